@@ -1,0 +1,34 @@
+// The words that name a position, and how two spellings of them are compared.
+import unicode
+
+// A label has a line for each row of the chart that it was stacked on.
+pub data Label { lines: List<Text> }
+
+pub fn Label.text(self) -> Text { @lines.join(" / ") }
+
+// Labels with the same key name the same thing, however they're wrapped or capitalized.
+pub fn Label.key(self) -> Text { key_of(@lines.join(" ")) }
+
+// The words of `text` in lower case, without punctuation, and with one space between them.
+pub fn key_of(text: Str) -> Text {
+  var spaced = ""
+  for c in unicode.name_key(text).chars {
+    match c {
+      '.' | '\'' | '’' => {}                  // "V.P." is "VP".
+      '+' | '#' | '&' => spaced.push_char(c)  // "C++" isn't "C#".
+      else => spaced.push_char(if unicode.is_punctuation_or_symbol(c) { ' ' } else { c })
+    }
+  }
+
+  unicode.words(spaced).join(" ")
+}
+
+test "wrapping, case and punctuation don't change a key" {
+  expect Label { lines: ["V.P.,", "Sales"] }.key() == Label { lines: ["vp - SALES"] }.key()
+  expect key_of("Zoe\u{308}") == key_of("ZOË")
+}
+
+test "different words have different keys" {
+  expect key_of("C++ Lead") != key_of("C# Lead")
+  expect key_of("Ann Alee") != key_of("Anna Lee")
+}

@@ -1,0 +1,165 @@
+// An organization: a tree of positions, and the numbers that describe it.
+import ./label { Label }
+
+// Positions are known by their indexes in `Org.positions`.
+pub const top = 0
+
+pub data Position {
+  label: Label,
+  manager: Size? = none,
+  is_assistant: Bool = false,
+  line: Int = 0,  // The line of the file where it's first drawn.
+}
+
+pub type Org { pub readonly positions: List<Position> }
+  // Everyone but the top has a manager. Managers come first, so no chain of them is a loop.
+  claim @positions.size > 0 and @positions[top].manager is none
+  claim every id in 1..@positions.size { @positions[id].manager is some(boss) and boss < id }
+
+pub fn Org.new(take first: Position) -> Org {
+  require first.manager is none
+
+  Org { positions: [first] }
+}
+
+pub fn Org.size(self) -> Size { @positions.size }
+
+// Adds a position below one that's already there, and returns its index.
+pub fn Org.add(edit self, take position: Position) -> Size {
+  require position.manager is some(boss) and boss < @positions.size
+  claim @positions == old @positions + [old position] and result == old @positions.size
+
+  @positions.push(position)
+  @positions.size - 1
+}
+
+// Each position's direct reports, in the order that they were added.
+pub fn Org.reports(self) -> List<List<Size>> {
+  var reports = List.filled(@size(), List<Size>())
+  for id, position in @positions {
+    if position.manager is some(boss) { reports[boss].push(id) }
+  }
+
+  reports
+}
+
+// Every position, each followed by its whole team. A manager's assistants come first.
+pub fn Org.reading_order(self) -> List<Size> {
+  reports = @reports()
+  var order = List<Size>(), waiting: List<Size> = [top]
+  while waiting.pop() is some(id) {
+    order.push(id)
+    waiting.extend(reports[id].sorted_by(report => not @positions[report].is_assistant).reversed())
+  }
+
+  order
+}
+
+// The number of solid lines between each position and the top.
+pub fn Org.depths(self) -> List<Int> {
+  claim result.size == @positions.size and result[top] == 0
+  claim every id, position in @positions {
+    if position.manager is some(boss) { result[id] == result[boss] + 1 }
+  }
+
+  var depths = List<Int>()
+  for position in @positions {
+    depths.push(if position.manager is some(boss) { depths[boss] + 1 } else { 0 })
+  }
+
+  depths
+}
+
+// The number of positions below each one, at any depth.
+pub fn Org.team_sizes(self) -> List<Int> {
+  claim result.size == @positions.size
+  claim every boss in 0..@positions.size {
+    result[boss] == count_below(@positions, boss, 0, @positions.size)
+  }
+
+  // Nobody is left out of the whole organization, or counted in it twice.
+  claim result[top] == @positions.size - 1
+
+  var sizes = List.filled(@size(), 0)
+  for id in reverse 0..@size() {
+    invariant sizes.size == @positions.size
+    invariant every boss in 0..sizes.size {
+      sizes[boss] == count_below(@positions, boss, id, sizes.size)
+    }
+
+    prove every boss in 0..sizes.size {
+      count_below(@positions, boss, id, sizes.size)
+        == count_below(@positions, boss, id + 1, sizes.size)
+          + if @positions[id].manager == boss { sizes[id] + 1 } else { 0 }
+    } by {
+      one_more_line(@positions, boss, id, sizes.size)
+    }
+
+    if @positions[id].manager is some(boss) { sizes[boss] += sizes[id] + 1 }
+  }
+
+  proof all_below_top(self, @positions.size)
+  sizes
+}
+
+// Whether solid lines lead up from `id` to `boss`, using only those of the positions from `first`
+// on.
+spec fn is_below(positions: [Position], id: Int, boss: Int, first: Int) -> Bool {
+  decreases max(id, 0)
+  claim if result { boss < id and first <= id }
+
+  if not (0 <= id < positions.size and first <= id) { return false }
+  manager = positions[id].manager else return false
+  manager < id and (manager == boss or is_below(positions, manager, boss, first))
+}
+
+// How many of the positions before `end` are below `boss` in that way.
+spec fn count_below(positions: [Position], boss: Int, first: Int, end: Int) -> Int {
+  claim if end <= first { result == 0 }
+
+  if end <= 0 { return 0 }
+  count_below(positions, boss, first, end - 1)
+    + if is_below(positions, end - 1, boss, first) { 1 } else { 0 }
+}
+
+// Taking in the line from `first` to its manager puts `first` and its team below that manager.
+proof fn one_more_line(positions: [Position], boss: Int, first: Int, end: Int) {
+  require 0 <= first < positions.size
+  require if positions[first].manager is some(manager) { manager < first }
+  claim count_below(positions, boss, first, end)
+    == count_below(positions, boss, first + 1, end)
+      + if positions[first].manager == boss and first < end {
+        count_below(positions, first, first + 1, end) + 1
+      } else {
+        0
+      }
+
+  if end > 0 {
+    one_more_line(positions, boss, first, end - 1)
+    one_more_line_for(positions, end - 1, boss, first)
+  }
+}
+
+proof fn one_more_line_for(positions: [Position], id: Int, boss: Int, first: Int) {
+  decreases max(id, 0)
+  require 0 <= first < positions.size
+  require if positions[first].manager is some(manager) { manager < first }
+
+  spec is_joined =
+    positions[first].manager == boss and (id == first or is_below(positions, id, first, first + 1))
+  claim is_below(positions, id, boss, first)
+    == (is_below(positions, id, boss, first + 1) or is_joined)
+  claim not (is_below(positions, id, boss, first + 1) and is_joined)
+
+  if 0 <= id < positions.size and positions[id].manager is some(manager) and manager < id {
+    one_more_line_for(positions, manager, boss, first)
+  }
+}
+
+proof fn all_below_top(org: Org, end: Int) {
+  require 1 <= end <= org.positions.size
+  claim every id in 1..end { is_below(org.positions, id, top, 0) }
+  claim count_below(org.positions, top, 0, end) == end - 1
+
+  if end > 1 { all_below_top(org, end - 1) }
+}
