@@ -1,0 +1,202 @@
+// Tells the lines on a page from its words. The same characters serve for both, as in
+// "J.-P. Roy ....", so each is judged by its neighbors.
+import ./grid { Direction, Grid, Spot, opposite }
+
+pub type Style = solid | dotted
+
+// A piece of a line, with the directions that it points in.
+pub data Stroke { style: Style, up: Bool, down: Bool, left: Bool, right: Bool }
+
+pub fn Stroke.points(self, direction: Direction) -> Bool {
+  match direction {
+    :up => @up
+    :down => @down
+    :left => @left
+    :right => @right
+  }
+}
+
+pub fn Stroke.is_upright(self) -> Bool { @up or @down }
+
+pub fn Stroke.is_flat(self) -> Bool { @left or @right }
+
+pub fn upright(style: Style) -> Stroke {
+  Stroke { style, up: true, down: true, left: false, right: false }
+}
+
+fn flat(style: Style) -> Stroke {
+  Stroke { style, up: false, down: false, left: true, right: true }
+}
+
+const cross = Stroke { style: :solid, up: true, down: true, left: true, right: true }
+
+pub type Ink = blank | text | stroke(Stroke)
+
+// What's in each column of each row of `grid`.
+pub fn classify(grid: Grid) -> List<List<Ink>> {
+  var rows = List<List<Ink>>()
+  for row in grid.first_row..grid.end_row() {
+    var inks = List<Ink>()
+    for column in 0..grid.width(row) {
+      inks.push(ink_at(grid, Spot { row, column }, inks.last() == :text))
+    }
+
+    rows.push(inks)
+  }
+
+  rows
+}
+
+fn ink_at(grid: Grid, spot: Spot, follows_text: Bool) -> Ink {
+  c = grid.at(spot)
+  if c == ' ' { return :blank }
+  stroke = drawing_stroke(c) else corner(grid, spot) else typed_stroke(grid, spot, follows_text)
+  found = stroke else return :text
+  is_joint = found.is_upright() and found.is_flat()
+  :stroke(if is_joint { Stroke { ..found, style: joint_style(grid, spot, found) } } else { found })
+}
+
+// The stroke for a character that's never part of a name.
+fn drawing_stroke(c: Char) -> Stroke? {
+  match c {
+    '|' | '│' | '┃' | '║' => upright(:solid)
+    '¦' | '╎' | '╏' | '┆' | '┇' | '┊' | '┋' | '⋮' => upright(:dotted)
+    '─' | '━' | '═' => flat(:solid)
+    '╌' | '╍' | '┄' | '┅' | '┈' | '┉' | '⋯' => flat(:dotted)
+    '┌'..='┏' | '╒'..='╔' | '╭' => Stroke { ..cross, up: false, left: false }
+    '┐'..='┓' | '╕'..='╗' | '╮' => Stroke { ..cross, up: false, right: false }
+    '└'..='┗' | '╘'..='╚' | '╰' => Stroke { ..cross, down: false, left: false }
+    '┘'..='┛' | '╛'..='╝' | '╯' => Stroke { ..cross, down: false, right: false }
+    '├'..='┣' | '╞'..='╠' => Stroke { ..cross, left: false }
+    '┤'..='┫' | '╡'..='╣' => Stroke { ..cross, right: false }
+    '┬'..='┳' | '╤'..='╦' => Stroke { ..cross, up: false }
+    '┴'..='┻' | '╧'..='╩' => Stroke { ..cross, down: false }
+    '┼'..='╋' | '╪'..='╬' => cross
+    else => none
+  }
+}
+
+fn is_dash(c: Char) -> Bool { c is '-' | '_' | '=' | '–' | '—' }
+
+fn is_dot(c: Char) -> Bool { c is '.' | '·' | '…' }
+
+fn may_be_line(c: Char) -> Bool {
+  is_dash(c) or is_dot(c) or c is '+' | ':' or drawing_stroke(c) is not none
+}
+
+fn is_word(c: Char) -> Bool { c != ' ' and not may_be_line(c) }
+
+// A rounded corner, as in ".--" above a bar or "`--" below one.
+fn corner(grid: Grid, spot: Spot) -> Stroke? {
+  toward_bar: Direction = match grid.at(spot) {
+    '.' | ',' => :down
+    '\'' | '`' | '\\' | '/' => :up
+    else => return none
+  }
+
+  (before, after) = (grid.at(spot.step(:left)), grid.at(spot.step(:right)))
+  is_corner = (is_dash(before) or is_dash(after))
+    and not (is_word(before) or is_word(after))
+    and grid.at(spot.step(toward_bar)) is '|' | '+'
+  if is_corner {
+    Stroke { ..cross, up: toward_bar == :up, down: toward_bar == :down }
+  } else {
+    none
+  }
+}
+
+// The stroke for a character that could also be punctuation, or none where it is.
+fn typed_stroke(grid: Grid, spot: Spot, follows_text: Bool) -> Stroke? {
+  c = grid.at(spot)
+  (before, after) = (grid.at(spot.step(:left)), grid.at(spot.step(:right)))
+  if is_dash(c) {
+    if is_dashed(grid, spot) { return flat(:dotted) }
+    is_alone = (follows_text or not may_be_line(before)) and not may_be_line(after)
+    return if is_alone and (follows_text or is_near_word(grid, spot)) { none } else { flat(:solid) }
+  }
+
+  if is_dot(c) {
+    if (follows_text and not is_dot(after)) or (before == ' ' and is_word(after)) { return none }
+    is_in_row = is_dot(nearest(grid, spot, :left)) or is_dot(nearest(grid, spot, :right))
+    if is_in_row or may_be_line(before) or may_be_line(after) { return flat(:dotted) }
+    return if is_between_words(grid, spot) { none } else { upright(:dotted) }
+  }
+
+  (above, below) = (grid.at(spot.step(:up)), grid.at(spot.step(:down)))
+  match c {
+    '+' => {
+      is_in_word = (follows_text and not is_dash(after)) or (before == ' ' and is_word(after))
+      if is_in_word or is_between_words(grid, spot) { none } else { cross }
+    }
+    ':' => {
+      is_spaced_colon = is_between_words(grid, spot) and above != ':' and below != ':'
+      if follows_text or is_spaced_colon { none } else { upright(:dotted) }
+    }
+    // An arrowhead is just the end of its line, since charts point them either way.
+    '>' | '►' | '▶' if not follows_text => flat(try style_beside(grid, spot, :left))
+    '<' | '◄' | '◀' => flat(try style_beside(grid, spot, :right))
+    'v' | '▼' if not is_near_word(grid, spot) => upright(try style_beside(grid, spot, :up))
+    '^' | '▲' if not is_near_word(grid, spot) => upright(try style_beside(grid, spot, :down))
+    else => none
+  }
+}
+
+// The next character that way, looking past one space.
+fn nearest(grid: Grid, spot: Spot, direction: Direction) -> Char {
+  next = grid.at(spot.step(direction))
+  if next == ' ' { grid.at(spot.step(direction, 2)) } else { next }
+}
+
+fn is_near_word(grid: Grid, spot: Spot) -> Bool {
+  is_word(nearest(grid, spot, :left)) or is_word(nearest(grid, spot, :right))
+}
+
+// A word may end in a dot, as in "V.P. + Counsel".
+fn is_between_words(grid: Grid, spot: Spot) -> Bool {
+  before = nearest(grid, spot, :left)
+  (is_word(before) or (before == '.' and is_word(grid.at(spot.step(:left, 3)))))
+    and is_word(nearest(grid, spot, :right))
+}
+
+// Whether this is one of the dashes in "- - -".
+fn is_dashed(grid: Grid, spot: Spot) -> Bool {
+  is_single_dash(grid, spot)
+    and [Direction.left, Direction.right].any(
+      side => grid.at(spot.step(side)) == ' ' and is_single_dash(grid, spot.step(side, 2))
+    )
+}
+
+fn is_single_dash(grid: Grid, spot: Spot) -> Bool {
+  is_dash(grid.at(spot))
+    and not is_dash(grid.at(spot.step(:left)))
+    and not is_dash(grid.at(spot.step(:right)))
+}
+
+// The style of the straight line that arrives at `spot` from that direction, if one does.
+fn style_beside(grid: Grid, spot: Spot, direction: Direction) -> Style? {
+  next = spot.step(direction)
+  c = grid.at(next)
+  if drawing_stroke(c) is some(stroke) {
+    is_straight = stroke.is_upright() != stroke.is_flat()
+    return if is_straight and stroke.points(opposite(direction)) { stroke.style } else { none }
+  }
+
+  if not direction.is_sideways() {
+    return if c == ':' { :dotted } else { none }
+  }
+
+  if is_dash(c) {
+    return if is_dashed(grid, next) { :dotted } else { :solid }
+  }
+
+  is_spaced = c == ' ' and is_dashed(grid, next.step(direction))
+  if is_spaced or is_dot(nearest(grid, spot, direction)) { :dotted } else { none }
+}
+
+// Corners and tees look the same in both styles. One is dotted if only dotted lines meet at it.
+fn joint_style(grid: Grid, spot: Spot, joint: Stroke) -> Style {
+  styles = Direction.all
+    .filter(direction => joint.points(direction))
+    .filter_map(direction => style_beside(grid, spot, direction))
+  if styles.has(:dotted) and not styles.has(:solid) { :dotted } else { :solid }
+}
