@@ -1,0 +1,121 @@
+// A page whose words have been grouped into blocks, with the strokes that lie between them.
+import graph
+import printf
+import ./grid { Grid, Spot }
+import ./ink { Ink, Stroke }
+import ./remark { Refusal }
+
+// Words that belong together. `spot` is where the first of them begins.
+pub data Block { lines: List<Text>, spot: Spot, last_row: Int }
+
+type Cell = blank | block(Size) | stroke(Stroke)
+
+pub type Sheet { pub readonly blocks: List<Block>, first_row: Int, cells: List<List<Cell>> }
+
+// Words on one row with single spaces between them, up to the column `end`.
+data Phrase { start: Spot, end: Int }
+
+pub fn Sheet.new(grid: Grid) -> Sheet {
+  inks = ink.classify(grid)
+  cells =
+    inks.map(row => row.map(each => if each is :stroke(s) { Cell.stroke(s) } else { Cell.blank }))
+  var sheet = Sheet { blocks: [], first_row: grid.first_row, cells }
+  var phrases = List<Phrase>()
+  for index, row in inks { phrases.append(phrases_in(row, grid.first_row + index)) }
+  for phrase in phrases { refuse_slant(grid, phrase) }
+  for stack in sheet.stacks(phrases) { sheet.add_block(grid, stack) }
+  sheet
+}
+
+fn Sheet.cell(self, spot: Spot) -> Cell {
+  row = @cells.get(spot.row - @first_row) else return :blank
+  row.get(spot.column) else :blank
+}
+
+pub fn Sheet.is_blank(self, spot: Spot) -> Bool { @cell(spot) == :blank }
+
+pub fn Sheet.block_at(self, spot: Spot) -> Size? {
+  if @cell(spot) is :block(id) { id } else { none }
+}
+
+pub fn Sheet.stroke_at(self, spot: Spot) -> Stroke? {
+  if @cell(spot) is :stroke(stroke) { stroke } else { none }
+}
+
+// Every stroke, in reading order.
+pub fn Sheet.strokes(self) -> List<(Spot, Stroke)> {
+  var strokes = List<(Spot, Stroke)>()
+  for index, row in @cells {
+    for column, cell in row {
+      if cell is :stroke(stroke) {
+        strokes.push((Spot { row: @first_row + index, column }, stroke))
+      }
+    }
+  }
+
+  strokes
+}
+
+fn Sheet.set(edit self, spot: Spot, cell: Cell) {
+  @cells[spot.row - @first_row][spot.column] = cell
+}
+
+fn phrases_in(inks: [Ink], row: Int) -> List<Phrase> {
+  var phrases = List<Phrase>()
+  for column, each in inks {
+    if each != :text { continue }
+    before = inks.get(column - 1)
+    if before == :text or (before == :blank and inks.get(column - 2) == :text) {
+      phrases[phrases.size - 1].end = column + 1
+    } else {
+      phrases.push(Phrase { start: Spot { row, column }, end: column + 1 })
+    }
+  }
+
+  phrases
+}
+
+// Read as words, the slashes of a slanted line would glue a manager and reports into one name.
+fn refuse_slant(grid: Grid, phrase: Phrase) {
+  if grid.text(phrase.start, phrase.end).chars.all(c => c is '/' | '\\' | ' ') {
+    fail Refusal {
+      spot: phrase.start,
+      message: "slanted lines can't be read; draw this with | and -",
+    }
+  }
+}
+
+// Groups the phrases that stand directly above one another. Everything stays in reading order.
+fn Sheet.stacks(self, phrases: [Phrase]) -> List<List<Phrase>> {
+  var stacks = graph.UnionFind.new(), owners = Map<Spot, Size>()
+  for id, phrase in phrases {
+    for column in phrase.start.column..phrase.end {
+      spot = Spot { ..phrase.start, column }
+      owners[spot] = id
+      if owners.get(spot.step(:up)) is some(above) { _ = stacks.union(above, id) }
+    }
+  }
+
+  var groups = Map<Int, List<Phrase>>()
+  for id, phrase in phrases { groups.get_or_insert(stacks.find(id), []).push(phrase) }
+  groups.values()
+}
+
+fn Sheet.add_block(edit self, grid: Grid, phrases: [Phrase]) {
+  var lines = List<Text>(), last_row = -1
+  for phrase in phrases {
+    text = printf.replace_control_chars(grid.text(phrase.start, phrase.end))
+    if phrase.start.row == last_row {
+      lines[lines.size - 1].add(" {text}")
+    } else {
+      lines.push(text)
+    }
+
+    last_row = phrase.start.row
+    for column in phrase.start.column..phrase.end {
+      @set(Spot { ..phrase.start, column }, :block(@blocks.size))
+    }
+  }
+
+  @blocks.push(Block { lines, spot: phrases[0].start, last_row })
+}
