@@ -1,0 +1,124 @@
+// Follows the strokes on a sheet, and finds which blocks each connected set of them reaches.
+import graph
+import ./grid { Direction, Spot, opposite }
+import ./ink { Stroke, Style }
+import ./sheet { Sheet }
+
+// How many blank columns may lie between the end of a flat line and its name.
+const max_side_gap = 3
+
+// How surely a line is meant to meet a block, surest first.
+pub type Contact =
+  | aimed    // The line runs toward the block, and stops.
+  | joint    // The block stands on a corner or a tee, perhaps by chance.
+  | passing  // A flat line runs just above or below the block.
+
+// `toward` is the way from the line to the block, so it's :up at the manager's end.
+pub data End { block: Size, toward: Direction, contact: Contact, spot: Spot }
+
+// All the strokes that are connected to each other. `spot` is the first of them.
+pub data Wire {
+  style: Style,
+  spot: Spot,
+  ends: List<End> = [],
+  loose_end: Spot? = none,  // A flat line that overhangs doesn't count.
+}
+
+// A stroke, and the directions in which its line goes on.
+data Piece { id: Size, stroke: Stroke, joins: List<Direction> = [] }
+
+fn Piece.joins_sideways(self) -> Bool { @joins.any(direction => direction.is_sideways()) }
+
+pub fn follow(sheet: Sheet) -> List<Wire> {
+  var pieces = Map<Spot, Piece>(), connected = graph.UnionFind.new()
+  strokes = sheet.strokes()
+  for id, (spot, stroke) in strokes { pieces[spot] = Piece { id, stroke } }
+  for id, (spot, stroke) in strokes {
+    for direction in Direction.all {
+      (next, way_back) = continuation(sheet, spot, stroke, direction) else continue
+      edit piece = pieces[spot]
+      piece.joins.push_unique(direction)
+      edit other = pieces[next]
+      other.joins.push_unique(way_back)
+      _ = connected.union(id, other.id)
+    }
+  }
+
+  var wires = Map<Size, Wire>()
+  for spot, piece in pieces {
+    edit wire =
+      wires.get_or_insert(connected.find(piece.id), Wire { style: piece.stroke.style, spot })
+    ends = Direction.all.filter_map(direction => end_at(sheet, spot, piece, direction))
+    is_loose = piece.stroke.is_upright() and piece.joins.size + ends.size < 2
+    if is_loose and wire.loose_end is none { wire.loose_end = spot }
+    wire.ends.extend(ends)
+  }
+
+  wires.values()
+}
+
+// The stroke that carries this one on in `direction`, and the way back from it. It's enough that
+// one of the two points at the other, as where a | meets a row of dashes.
+fn continuation(
+  sheet: Sheet,
+  spot: Spot,
+  stroke: Stroke,
+  direction: Direction,
+) -> (Spot, Direction)? {
+  if not stroke.points(direction) { return none }
+  next = spot.step(direction)
+  if sheet.stroke_at(next)?.style == stroke.style { return (next, opposite(direction)) }
+
+  // A row of underscores is typed between the bars that hang from its ends, and not over them.
+  below = next.step(:down)
+  is_shoulder = not stroke.is_upright()
+    and sheet.is_blank(next)
+    and sheet.stroke_at(below) == ink.upright(stroke.style)
+  if is_shoulder { (below, :up) } else { none }
+}
+
+fn end_at(sheet: Sheet, spot: Spot, piece: Piece, toward: Direction) -> End? {
+  if piece.joins.has(toward) { return none }
+  if toward.is_sideways() {
+    is_tip = not piece.stroke.is_upright() and piece.joins.all(way => way.is_sideways())
+    if not is_tip { return none }
+    return End { block: try block_beside(sheet, spot, toward), toward, contact: :aimed, spot }
+  }
+
+  if piece.stroke.points(toward) and not piece.joins_sideways() {
+    return End { block: try block_in_line(sheet, spot, toward), toward, contact: :aimed, spot }
+  }
+
+  block = try sheet.block_at(spot.step(toward))
+  contact: Contact = if not piece.stroke.points(toward) {
+    :passing
+  } else if toward == :up {
+    :joint
+  } else {
+    :aimed
+  }
+
+  End { block, toward, contact, spot }
+}
+
+fn block_beside(sheet: Sheet, spot: Spot, toward: Direction) -> Size? {
+  for distance in 1..=max_side_gap + 1 {
+    next = spot.step(toward, distance)
+    if not sheet.is_blank(next) { return sheet.block_at(next) }
+  }
+
+  none
+}
+
+// A typist's upright line may miss its name by a column, or stop a row short of it.
+fn block_in_line(sheet: Sheet, spot: Spot, toward: Direction) -> Size? {
+  for distance in 1..=2 {
+    next = spot.step(toward, distance)
+    if not sheet.is_blank(next) { return sheet.block_at(next) }
+    if (sheet.block_at(next.step(:left)) else sheet.block_at(next.step(:right))) is some(block) {
+      return block
+    }
+  }
+
+  none
+}
