@@ -1,0 +1,77 @@
+import ./outline { reading }
+
+test "names hang from shared lines" {
+  page = """
+               Ada
+               CEO
+                |
+        +-------+-------+
+        |       |       |
+       Ben     Cara    Dev
+        |
+      __|__
+     |     |
+    Eve   Fay
+    """
+  expect reading(page) == "Ada / CEO(Ben(Eve Fay) Cara Dev)"
+}
+
+test "names may touch the shared line, with no upright to them" {
+  expect reading("  Boss\n   |\n----------\nAl  Bo  Cy") == "Boss(Al Bo Cy)"
+  expect reading("  Boss\n----------\nAl  Bo  Cy") == "Boss(Al Bo Cy)"
+  expect reading("  Boss\n+--+--+\nAl    Bo") == "Boss(Al Bo)"
+}
+
+test "a long name that ends just above another manager's line isn't on it" {
+  page = """
+          Ada
+           |
+      +----+----+
+      Ben      Cy
+      CFO       |
+      +---------+
+      |         |
+      Di       Ed
+    """
+  expect reading(page) == "Ada(Ben / CFO Cy(Di Ed))"
+}
+
+test "a heading is left out with a note, and its underline is ignored" {
+  expect reading("ACME\n====\nBoss\n |\nAl")
+    == "Boss(Al)\n1:1: left out \"ACME\", which no line joins to the chart"
+}
+
+test "one name alone is a chart, and nothing isn't" {
+  expect reading("Boss") == "Boss"
+  expect reading(each("", "Al  Bo"))
+    == "refused at 1:1: found no top position with a line down to its reports"
+}
+
+test "two managers for one position are refused" {
+  expect reading("Al  Bo\n|   |\n+-+-+\n  |\n  Cy")
+    == `refused at 2:1: this line has two managers above it, "Al" and "Bo"`
+  expect reading("Al  Bo\n|   |\nCyril")
+    == `refused at 3:1: "Cyril" has two solid-line managers, "Al" and "Bo"`
+}
+
+test "names that run together are refused" {
+  expect reading(" Boss\n  |\n+-+-+\nAl Bob").contains("put two spaces between them")
+}
+
+test "a line that misses its name is refused" {
+  expect reading("Boss\n|\n+---+\n|   |\nAl      Bo")
+    == "refused at 4:5: this line doesn't reach a name or another line"
+  expect reading("Boss\n|\nAl\n|\n    Bo")
+    == "refused at 4:1: this line doesn't reach a name or another line"
+}
+
+test "a team with no way to the top is refused" {
+  expect reading("Al  Bo\n|   |\nCy  Di").starts_with("refused at 1:5: ")
+  expect reading("Al\n|\nBo\n\n+---+\n|   |\nCy  Di")
+    == "refused at 5:1: this line has no manager above it"
+}
+
+test "a loop of managers is refused" {
+  expect reading("Top  +---+\n|    |   |\nAl   Bo  |\n     |   |\n     +---+")
+    .starts_with("refused at 3:6")
+}

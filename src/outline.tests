@@ -1,0 +1,21 @@
+// Helpers that let a test state an organization in one line.
+import ./chart
+import ./org { Org }
+import ./remark
+
+// An organization as "Boss(Al Bo(Cy))".
+pub fn outline(whole: Org) -> Text { outline_from(whole, whole.reports(), org.top) }
+
+fn outline_from(whole: Org, reports: [List<Size>], id: Size) -> Text {
+  name = whole.positions[id].label.text()
+  team = reports[id].map(report => outline_from(whole, reports, report)).join(" ")
+  if team.is_empty() { name } else { "{name}({team})" }
+}
+
+// A chart's outline and then its notes, or else why it was refused.
+pub fn reading(text: Str) -> Text {
+  found = chart.read(text) catch e { return "refused at {remark.place(e.spot)}: {e.message}" }
+  var lines: List<Text> = [outline(found.org)]
+  for note in found.notes { lines.push("{remark.place(note.spot)}: {note.message}") }
+  lines.join("\n")
+}
