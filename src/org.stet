@@ -70,6 +70,9 @@ pub fn Org.depths(self) -> List<Int> {
   depths
 }
 
+// The length of the longest chain of solid lines.
+pub fn Org.depth(self) -> Int { @depths().max() else panic("there's always a top") }
+
 // The number of positions below each one, at any depth.
 pub fn Org.team_sizes(self) -> List<Int> {
   claim result.size == @positions.size
