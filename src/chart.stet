@@ -8,11 +8,11 @@ import ./sheet { Sheet }
 pub data Chart { org: Org, notes: List<Note> }
 
 pub fn read(text: Str) -> Chart {
-  figures = drawing.read(Sheet(Grid(text.lines()))).figures
-  var reports = List.filled(figures.size, List<Size>())
-  for id, figure in figures {
+  drawn = drawing.read(Sheet(Grid(text.lines())))
+  figures = drawn.figures
+  reports = drawn.reports()
+  for figure in figures {
     if figure.stub is some(stub) and not stub.is_flat { fail drawing.leads_nowhere(stub.spot) }
-    if figure.manager is some(boss) { reports[boss].push(id) }
   }
 
   first = find_top(figures, reports)
@@ -54,5 +54,10 @@ fn find_top(figures: [Figure], reports: [List<Size>]) -> Size {
 }
 
 fn position_of(figure: Figure, manager: Size?) -> Position {
-  Position { label: figure.label, manager, line: figure.spot.row + 1 }
+  Position {
+    label: figure.label,
+    manager,
+    is_assistant: figure.is_assistant,
+    line: figure.spot.row + 1,
+  }
 }

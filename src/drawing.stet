@@ -6,14 +6,33 @@ import ./sheet { Sheet }
 import ./wires { Contact, Wire }
 
 // One block of words. It may turn out to be a position, or only a heading.
-pub data Figure { label: Label, spot: Spot, manager: Size? = none, stub: Stub? = none }
+pub data Figure {
+  label: Label,
+  spot: Spot,
+  manager: Size? = none,
+  is_assistant: Bool = false,
+  stub: Stub? = none,
+}
 
 // A line that leaves a figure and reaches nothing else. A flat one may be a heading's ornament.
 pub data Stub { spot: Spot, is_flat: Bool }
 
 pub fn Figure.quoted(self) -> Text { "\"{@label.text()}\"" }
 
-pub data Drawing { figures: List<Figure> }
+// A solid line that meets every name from the side, so its shape doesn't say who assists whom.
+data SideLine { spot: Spot, figures: List<Size> }
+
+pub type Drawing { pub readonly figures: List<Figure>, side_lines: List<SideLine> = [] }
+
+// The figures that hang from each figure.
+pub fn Drawing.reports(self) -> List<List<Size>> {
+  var reports = List.filled(@figures.size, List<Size>())
+  for id, figure in @figures {
+    if figure.manager is some(boss) { reports[boss].push(id) }
+  }
+
+  reports
+}
 
 pub fn read(sheet: Sheet) -> Drawing {
   var drawing = Drawing {
@@ -26,26 +45,32 @@ pub fn read(sheet: Sheet) -> Drawing {
   solid = wires.follow(sheet).filter(wire => wire.style == :solid)
   entered = Set.of(solid.flat_map(wire => reached(wire, :down, :aimed)))
   for wire in solid { drawing.add_solid(wire, Junction(wire, entered)) }
+  drawing.settle_side_lines()
   drawing
 }
 
 // The blocks that a solid wire really joins.
-data Junction { above: List<Size>, below: List<Size> }
+data Junction { above: List<Size>, below: List<Size>, beside: List<Size> }
 
 // A name that merely touches a wire counts only where the wire, or the name, would otherwise lack
 // an end. `entered` has the blocks that some line comes down to.
 fn Junction.new(wire: Wire, entered: Set<Size>) -> Junction {
+  beside = distinct(reached(wire, :left, :aimed) + reached(wire, :right, :aimed))
+  sides = Set.of(beside)
+  hanging = distinct(reached(wire, :down, :passing))
+    .filter(block => not entered.has(block) and not sides.has(block))
   var above = reached(wire, :up, :aimed), below = reached(wire, :down, :aimed)
-  hanging = distinct(reached(wire, :down, :passing).filter(block => not entered.has(block)))
-  if above.is_empty() { above = reached(wire, :up, :joint) }
+  if above.is_empty() {
+    above = reached(wire, :up, :joint).filter(block => not sides.has(block))
+  }
 
   // With less than this below it, a line under some words is an underline.
-  if above.is_empty() and (below.size > 0 or hanging.size > 1) {
+  if above.is_empty() and beside.is_empty() and (below.size > 0 or hanging.size > 1) {
     above = reached(wire, :up, :passing)
   }
 
   if not above.is_empty() { below.extend(hanging) }
-  Junction { above: distinct(above), below }
+  Junction { above: distinct(above), below, beside }
 }
 
 fn reached(wire: Wire, toward: Direction, contact: Contact) -> List<Size> {
@@ -55,15 +80,21 @@ fn reached(wire: Wire, toward: Direction, contact: Contact) -> List<Size> {
 fn distinct(blocks: [Size]) -> List<Size> { Set.of(blocks).keys() }
 
 fn Drawing.add_solid(edit self, wire: Wire, junction: Junction) {
-  if not @is_link(wire, junction.above + junction.below) { return }
-  match junction.above {
-    [] => fail Refusal { spot: wire.spot, message: "this line has no manager above it" }
-    [boss] => for report in junction.below { @set_manager(report, boss) }
-    [first, second, ..] => fail Refusal {
-      spot: wire.spot,
-      message: "this line has two managers above it, {@figures[first].quoted()} and "
-        + @figures[second].quoted(),
-    }
+  Junction { above, below, beside } = junction
+  if not @is_link(wire, above + below + beside) { return }
+  if above is [boss] {
+    for assistant in beside { @set_manager(assistant, boss, is_assistant: true) }
+    for report in below { @set_manager(report, boss, is_assistant: false) }
+  } else if above is [first, second, ..] {
+    names = "{@figures[first].quoted()} and {@figures[second].quoted()}"
+    fail Refusal { spot: wire.spot, message: "this line has two managers above it, {names}" }
+  } else if below.is_empty() {
+    @side_lines.push(SideLine { spot: wire.spot, figures: beside })
+  } else {
+    // A line that leaves a manager's side and turns down is an assistant's, unless it's shared.
+    [boss] = beside
+      else fail Refusal { spot: wire.spot, message: "this line has no manager above it" }
+    for report in below { @set_manager(report, boss, is_assistant: below.size == 1) }
   }
 }
 
@@ -85,7 +116,7 @@ pub fn leads_nowhere(spot: Spot) -> Refusal {
   Refusal { spot, message: "this line doesn't reach a name or another line" }
 }
 
-fn Drawing.set_manager(edit self, report: Size, boss: Size) {
+fn Drawing.set_manager(edit self, report: Size, boss: Size, is_assistant: Bool) {
   // A second manager is refused, and never replaces the first.
   claim if (old @figures)[report].manager is not none { fails }
   claim if succeeds { @figures[report].manager == boss }
@@ -103,4 +134,63 @@ fn Drawing.set_manager(edit self, report: Size, boss: Size) {
   }
 
   @figures[report].manager = boss
+  @figures[report].is_assistant = is_assistant
+}
+
+// The signs that a figure is the manager on a side line, surest first.
+type Standing = has_manager | has_reports
+
+fn Drawing.standings(self) -> List<Standing?> {
+  reports = @reports()
+  List.filled_by(@figures.size, id => {
+    standing: Standing? = if @figures[id].manager is not none {
+      :has_manager
+    } else if not reports[id].is_empty() {
+      :has_reports
+    } else {
+      none
+    }
+
+    standing
+  })
+}
+
+// Works outward along the side lines from the figures that are known to be in the chart. A line
+// with no standing at either end, as in a legend, links nobody.
+fn Drawing.settle_side_lines(edit self) {
+  standings = @standings()
+  var lines_at = List.filled(@figures.size, List<Size>()), settled = Set<Size>()
+  for index, line in @side_lines {
+    for id in line.figures { lines_at[id].push(index) }
+  }
+
+  for standing in Standing.all {
+    var waiting = List<Size>()
+    for id in reverse 0..standings.size {
+      if standings[id] == standing { waiting.push(id) }
+    }
+
+    while waiting.pop() is some(boss) {
+      for index in lines_at[boss] {
+        if not settled.add(index) { continue }
+        line = copy @side_lines[index]
+        for other in line.figures.filter(id => id != boss) {
+          if standings[other] == standing and standing != :has_manager {
+            fail @unclear_side(line, boss, other)
+          }
+
+          @set_manager(other, boss, is_assistant: true)
+          waiting.push(other)
+        }
+      }
+    }
+  }
+}
+
+fn Drawing.unclear_side(self, line: SideLine, one: Size, other: Size) -> Refusal {
+  names = "{@figures[one].quoted()} and {@figures[other].quoted()}"
+  Refusal {
+    spot: line.spot,
+    message: "can't tell which of {names} is the assistant; branch this line off below the manager",
+  }
 }

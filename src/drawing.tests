@@ -75,3 +75,50 @@ test "a loop of managers is refused" {
   expect reading("Top  +---+\n|    |   |\nAl   Bo  |\n     |   |\n     +---+")
     .starts_with("refused at 3:6")
 }
+
+test "a branch off the stem is an assistant's, on either side" {
+  page = """
+          Ada
+           |
+    Kim ---+--- Sam Lee
+           |    Secretary
+       +---+-----+
+       |         |
+      Ben       Cy
+    """
+  expect reading(page) == "Ada(*Kim *Sam Lee / Secretary Ben Cy)"
+}
+
+test "of two names side by side, the one with a place in the chart is the manager" {
+  expect reading("Kim --- Ada --- Sam\n         |\n        Ben") == "Ada(*Kim *Sam Ben)"
+  expect reading("                Ada\n                 |\nJo --- Kim --- Ben")
+    == "Ada(Ben(*Kim(*Jo)))"
+  expect reading("Ada\n|\nBen --- Kim\n         |\n        Jo") == "Ada(Ben(*Kim(Jo)))"
+}
+
+test "a line from a manager's side may turn down" {
+  expect reading("Ada ---+\n|      |\nBen   Sam") == "Ada(Ben *Sam)"
+  expect reading("Ada ---+----+\n       |    |\n      Ben  Cy") == "Ada(Ben Cy)"
+}
+
+test "each branch in a column begins a new name" {
+  expect reading("Ada\n+-- Kim\n|   Clerk\n+-- Sam\n`-- Jo") == "Ada(*Kim / Clerk *Sam *Jo)"
+}
+
+test "a side line between two who have managers is refused" {
+  expect reading("   Ada\n    |\n+---+---+\n|       |\nBen --- Cy")
+    == `refused at 5:9: "Cy" has two solid-line managers, "Ada" and "Ben"`
+}
+
+test "a side line that could go either way is refused" {
+  expect reading("Ada --- Sam\n|        |\nBen     Jo")
+    .contains(`which of "Ada" and "Sam" is the assistant`)
+}
+
+test "a legend's sample line links nobody" {
+  expect reading("Ada\n|\nBen\n\nKey ---- solid").lines() == [
+    "Ada(Ben)",
+    `5:1: left out "Key", which no line joins to the chart`,
+    `5:10: left out "solid", which no line joins to the chart`,
+  ]
+}

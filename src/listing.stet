@@ -1,14 +1,15 @@
 // Writes the reporting list.
 import unicode
-import ./org { Org, top }
+import ./org { Org, Position }
 
 pub fn text(whole: Org) -> Text {
   (depths, team_sizes, reports) = (whole.depths(), whole.team_sizes(), whole.reports())
-  var rows: List<List<Text>> = [["Position", "Depth", "Direct", "Team", "Reports to"]]
+  var rows: List<List<Text>> = [["Position", "Role", "Depth", "Direct", "Team", "Reports to"]]
   for id in whole.reading_order() {
     position = whole.positions[id]
     rows.push([
       "  ".repeat(depths[id]) + position.label.text(),
+      role(position, reports[id].size),
       "{depths[id]}",
       "{reports[id].size}",
       "{team_sizes[id]}",
@@ -16,13 +17,18 @@ pub fn text(whole: Org) -> Text {
     ])
   }
 
-  "{summary(whole)}\n\n" + unicode.format_table(rows, [:left, :right, :right, :right])
+  "{summary(whole)}\n\n" + unicode.format_table(rows, [:left, :left, :right, :right, :right])
+}
+
+fn role(position: Position, direct_reports: Int) -> Str {
+  if position.is_assistant { "assistant" } else if direct_reports > 0 { "manager" } else { "staff" }
 }
 
 fn summary(whole: Org) -> Text {
   managers = whole.reports().count(direct => not direct.is_empty())
-  "{positions(whole.size())}, {managers.with_noun("manager", "managers")}, "
-    + "management depth {whole.depth()}"
+  assistants = whole.positions.count(position => position.is_assistant)
+  "{positions(whole.size())}, {managers} with reports, "
+    + "{assistants.with_noun("assistant", "assistants")}, management depth {whole.depth()}"
 }
 
 pub fn positions(count: Int) -> Text { count.with_noun("position", "positions") }

@@ -5,6 +5,7 @@ const current = """
       Ada
       CEO
        |
+       +-- Sam
    +---+---+
   Ben     Cy
    |
@@ -12,13 +13,14 @@ const current = """
   """
 
 const current_list = """
-  4 positions, 2 managers, management depth 2
+  5 positions, 2 with reports, 1 assistant, management depth 2
 
-  Position   Depth  Direct  Team  Reports to
-  Ada / CEO      0       2     3  -
-    Ben          1       1     1  Ada / CEO
-      Di         2       0     0  Ben
-    Cy           1       0     0  Ada / CEO
+  Position   Role       Depth  Direct  Team  Reports to
+  Ada / CEO  manager        0       3     4  -
+    Sam      assistant      1       0     0  Ada / CEO
+    Ben      manager        1       1     1  Ada / CEO
+      Di     staff          2       0     0  Ben
+    Cy       staff          1       0     0  Ada / CEO
 
   """
 

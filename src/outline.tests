@@ -3,11 +3,12 @@ import ./chart
 import ./org { Org }
 import ./remark
 
-// An organization as "Boss(Al Bo(Cy))".
+// An organization as "Boss(*Al Bo(Cy))", where * marks an assistant.
 pub fn outline(whole: Org) -> Text { outline_from(whole, whole.reports(), org.top) }
 
 fn outline_from(whole: Org, reports: [List<Size>], id: Size) -> Text {
-  name = whole.positions[id].label.text()
+  position = whole.positions[id]
+  name = (if position.is_assistant { "*" } else { "" }) + position.label.text()
   team = reports[id].map(report => outline_from(whole, reports, report)).join(" ")
   if team.is_empty() { name } else { "{name}({team})" }
 }

@@ -1,9 +1,12 @@
 // A page whose words have been grouped into blocks, with the strokes that lie between them.
 import graph
 import printf
-import ./grid { Grid, Spot }
-import ./ink { Ink, Stroke }
+import ./grid { Direction, Grid, Spot }
+import ./ink { Ink, Stroke, Style }
 import ./remark { Refusal }
+
+// How many blank columns may lie between the end of a flat line and its name.
+const max_side_gap = 3
 
 // Words that belong together. `spot` is where the first of them begins.
 pub data Block { lines: List<Text>, spot: Spot, last_row: Int }
@@ -40,6 +43,16 @@ pub fn Sheet.block_at(self, spot: Spot) -> Size? {
 
 pub fn Sheet.stroke_at(self, spot: Spot) -> Stroke? {
   if @cell(spot) is :stroke(stroke) { stroke } else { none }
+}
+
+// The first thing that's within a side line's reach of `spot`.
+pub fn Sheet.next_beside(self, spot: Spot, side: Direction) -> Spot? {
+  for distance in 1..=max_side_gap + 1 {
+    next = spot.step(side, distance)
+    if not @is_blank(next) { return next }
+  }
+
+  none
 }
 
 // Every stroke, in reading order.
@@ -86,19 +99,41 @@ fn refuse_slant(grid: Grid, phrase: Phrase) {
 }
 
 // Groups the phrases that stand directly above one another. Everything stays in reading order.
+// In a column of names that each have a line to the same side, each line begins a new stack.
 fn Sheet.stacks(self, phrases: [Phrase]) -> List<List<Phrase>> {
   var stacks = graph.UnionFind.new(), owners = Map<Spot, Size>()
+
+  // For each phrase, its own and those of the stack above it.
+  var spurs_so_far = List<List<Spur>>()
   for id, phrase in phrases {
+    own_spurs = @spurs(phrase)
+    var spurs = copy own_spurs
     for column in phrase.start.column..phrase.end {
       spot = Spot { ..phrase.start, column }
       owners[spot] = id
-      if owners.get(spot.step(:up)) is some(above) { _ = stacks.union(above, id) }
+      above = owners.get(spot.step(:up)) else continue
+      if own_spurs.any(spur => spurs_so_far[above].has(spur)) { continue }
+      _ = stacks.union(above, id)
+      for spur in spurs_so_far[above] { spurs.push_unique(spur) }
     }
+
+    spurs_so_far.push(spurs)
   }
 
   var groups = Map<Int, List<Phrase>>()
   for id, phrase in phrases { groups.get_or_insert(stacks.find(id), []).push(phrase) }
   groups.values()
+}
+
+// A flat line that comes to a phrase from one side.
+data Spur { side: Direction, style: Style }
+
+fn Sheet.spurs(self, phrase: Phrase) -> List<Spur> {
+  last = Spot { ..phrase.start, column: phrase.end - 1 }
+  [(phrase.start, Direction.left), (last, Direction.right)].filter_map(((edge, side)) => {
+    stroke = try @stroke_at(try @next_beside(edge, side))
+    if stroke.is_upright() { none } else { some(Spur { side, style: stroke.style }) }
+  })
 }
 
 fn Sheet.add_block(edit self, grid: Grid, phrases: [Phrase]) {

@@ -4,9 +4,6 @@ import ./grid { Direction, Spot, opposite }
 import ./ink { Stroke, Style }
 import ./sheet { Sheet }
 
-// How many blank columns may lie between the end of a flat line and its name.
-const max_side_gap = 3
-
 // How surely a line is meant to meet a block, surest first.
 pub type Contact =
   | aimed    // The line runs toward the block, and stops.
@@ -82,7 +79,8 @@ fn end_at(sheet: Sheet, spot: Spot, piece: Piece, toward: Direction) -> End? {
   if toward.is_sideways() {
     is_tip = not piece.stroke.is_upright() and piece.joins.all(way => way.is_sideways())
     if not is_tip { return none }
-    return End { block: try block_beside(sheet, spot, toward), toward, contact: :aimed, spot }
+    block = try sheet.block_at(try sheet.next_beside(spot, toward))
+    return End { block, toward, contact: :aimed, spot }
   }
 
   if piece.stroke.points(toward) and not piece.joins_sideways() {
@@ -99,15 +97,6 @@ fn end_at(sheet: Sheet, spot: Spot, piece: Piece, toward: Direction) -> End? {
   }
 
   End { block, toward, contact, spot }
-}
-
-fn block_beside(sheet: Sheet, spot: Spot, toward: Direction) -> Size? {
-  for distance in 1..=max_side_gap + 1 {
-    next = spot.step(toward, distance)
-    if not sheet.is_blank(next) { return sheet.block_at(next) }
-  }
-
-  none
 }
 
 // A typist's upright line may miss its name by a column, or stop a row short of it.

@@ -20,7 +20,7 @@ expect_text() {
 
 printf 'Al\n|\nBo\n' > chart
 expect_exit 0 "$PROGRAM" chart
-expect_text out '2 positions, 1 manager, management depth 1'
+expect_text out '2 positions, 1 with reports, 0 assistants, management depth 1'
 
 printf 'Al\n|\nBo\n|\n' > torn
 expect_exit 1 "$PROGRAM" torn
