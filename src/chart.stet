@@ -1,7 +1,7 @@
 // Reads a typed chart as an organization.
-import ./drawing { Figure }
+import ./drawing { Drawing, Figure }
 import ./grid { Grid, Spot }
-import ./org { Org, Position }
+import ./org { DottedLine, Org, Position }
 import ./remark { Note, Refusal }
 import ./sheet { Sheet }
 
@@ -11,23 +11,27 @@ pub fn read(text: Str) -> Chart {
   drawn = drawing.read(Sheet(Grid(text.lines())))
   figures = drawn.figures
   reports = drawn.reports()
-  for figure in figures {
-    if figure.stub is some(stub) and not stub.is_flat { fail drawing.leads_nowhere(stub.spot) }
+  for id, figure in figures {
+    is_linked = figure.manager is not none or not reports[id].is_empty()
+    if figure.stub is some(stub) and (is_linked or not stub.is_flat) {
+      fail drawing.leads_nowhere(stub.spot)
+    }
   }
 
   first = find_top(figures, reports)
   var chart = Chart { org: Org(position_of(figures[first], none)), notes: [] }
-  var is_placed = List.filled(figures.size, false)
+  var placed = List<Size?>.filled(figures.size, none)
   var waiting: List<(Size, Size)> = [(first, org.top)]
   while waiting.pop() is some((id, position)) {
-    is_placed[id] = true
+    placed[id] = position
     for report in reports[id] {
       waiting.push((report, chart.org.add(position_of(figures[report], position))))
     }
   }
 
+  add_dotted(edit chart.org, drawn, placed)
   for id, figure in figures {
-    if is_placed[id] { continue }
+    if placed[id] is not none { continue }
     if figure.manager is not none or not reports[id].is_empty() {
       fail Refusal {
         spot: figure.spot,
@@ -40,6 +44,28 @@ pub fn read(text: Str) -> Chart {
   }
 
   chart
+}
+
+// Of two names that are drawn level, the one nearer the top of the organization is the manager.
+fn add_dotted(edit whole: Org, drawn: Drawing, placed: [Size?]) {
+  depths = whole.depths()
+  for link in drawn.dotted {
+    // A dotted line in a legend has no position at either end.
+    if placed[link.upper] is none and placed[link.lower] is none { continue }
+    upper = placed[link.upper] else fail only_dotted(drawn.figures[link.upper])
+    lower = placed[link.lower] else fail only_dotted(drawn.figures[link.lower])
+    is_reversed = link.is_level and depths[lower] < depths[upper]
+    (manager, report) = if is_reversed { (lower, upper) } else { (upper, lower) }
+    is_between_peers = link.is_level and depths[lower] == depths[upper]
+    whole.add_dotted(DottedLine { manager, report, is_between_peers })
+  }
+}
+
+fn only_dotted(figure: Figure) -> Refusal {
+  Refusal {
+    spot: figure.spot,
+    message: "{figure.quoted()} has a dotted line, but no solid-line manager",
+  }
 }
 
 fn find_top(figures: [Figure], reports: [List<Size>]) -> Size {

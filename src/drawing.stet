@@ -3,12 +3,13 @@ import ./grid { Direction, Spot }
 import ./label { Label }
 import ./remark { Refusal }
 import ./sheet { Sheet }
-import ./wires { Contact, Wire }
+import ./wires { Contact, Tap, Wire }
 
 // One block of words. It may turn out to be a position, or only a heading.
 pub data Figure {
   label: Label,
   spot: Spot,
+  last_row: Int,
   manager: Size? = none,
   is_assistant: Bool = false,
   stub: Stub? = none,
@@ -22,13 +23,24 @@ pub fn Figure.quoted(self) -> Text { "\"{@label.text()}\"" }
 // A solid line that meets every name from the side, so its shape doesn't say who assists whom.
 data SideLine { spot: Spot, figures: List<Size> }
 
-pub type Drawing { pub readonly figures: List<Figure>, side_lines: List<SideLine> = [] }
+// `upper` is drawn above `lower`, unless they're level.
+pub data DottedLink { upper: Size, lower: Size, is_level: Bool, spot: Spot }
 
-// The figures that hang from each figure.
+pub type Drawing {
+  pub readonly figures: List<Figure>,
+  pub readonly dotted: List<DottedLink> = [],
+  side_lines: List<SideLine> = [],
+}
+
+// The figures that hang from each figure: its assistants, and then the rest from left to right.
 pub fn Drawing.reports(self) -> List<List<Size>> {
   var reports = List.filled(@figures.size, List<Size>())
   for id, figure in @figures {
     if figure.manager is some(boss) { reports[boss].push(id) }
+  }
+
+  for edit team in reports {
+    team.sort_by(id => if @figures[id].is_assistant { -1 } else { @figures[id].spot.column })
   }
 
   reports
@@ -39,12 +51,21 @@ pub fn read(sheet: Sheet) -> Drawing {
     figures: sheet.blocks.map(block => Figure {
       label: Label { lines: block.lines },
       spot: block.spot,
+      last_row: block.last_row,
     }),
   }
 
-  solid = wires.follow(sheet).filter(wire => wire.style == :solid)
+  traced = wires.follow(sheet)
+  solid = traced.filter(wire => wire.style == :solid)
   entered = Set.of(solid.flat_map(wire => reached(wire, :down, :aimed)))
-  for wire in solid { drawing.add_solid(wire, Junction(wire, entered)) }
+  junctions = traced.map(wire => Junction(wire, entered))
+  for index, wire in traced {
+    match wire.style {
+      :solid => drawing.add_solid(wire, junctions[index])
+      :dotted => drawing.add_dotted(wire, junctions)
+    }
+  }
+
   drawing.settle_side_lines()
   drawing
 }
@@ -95,6 +116,37 @@ fn Drawing.add_solid(edit self, wire: Wire, junction: Junction) {
     [boss] = beside
       else fail Refusal { spot: wire.spot, message: "this line has no manager above it" }
     for report in below { @set_manager(report, boss, is_assistant: below.size == 1) }
+  }
+}
+
+// The highest name on a dotted line is the manager of the others. A line that stops at a solid one
+// reaches that line's manager.
+fn Drawing.add_dotted(edit self, wire: Wire, junctions: [Junction]) {
+  var aimed = wire.ends.filter(end => end.contact == :aimed).map(end => end.block)
+  if reached(wire, :up, :aimed).is_empty() { aimed.extend(reached(wire, :up, :joint)) }
+  ends = distinct(aimed + wire.taps.map(tap => tapped_manager(tap, junctions[tap.wire])))
+    .sorted_by(id => (@figures[id].last_row, @figures[id].spot.column))
+  if not @is_link(wire, ends) { return }
+
+  upper = ends[0]
+  for lower in ends[1..] {
+    is_level = @figures[lower].spot.row <= @figures[upper].last_row
+    if is_level and ends.size > 2 {
+      message = "can't tell who is the manager on this dotted line; draw a line for each pair"
+      fail Refusal { spot: wire.spot, message }
+    }
+
+    @dotted.push(DottedLink { upper, lower, is_level, spot: wire.spot })
+  }
+}
+
+// On the drop to one of several reports, the line could as well be meant for that report.
+fn tapped_manager(tap: Tap, junction: Junction) -> Size {
+  is_unclear = tap.is_on_drop and junction.below.size > 1
+  if junction.above is [boss] and not is_unclear { return boss }
+  fail Refusal {
+    spot: tap.spot,
+    message: "can't tell whom this dotted line is for; take it to a name",
   }
 }
 

@@ -97,7 +97,7 @@ test "of two names side by side, the one with a place in the chart is the manage
 }
 
 test "a line from a manager's side may turn down" {
-  expect reading("Ada ---+\n|      |\nBen   Sam") == "Ada(Ben *Sam)"
+  expect reading("Ada ---+\n|      |\nBen   Sam") == "Ada(*Sam Ben)"
   expect reading("Ada ---+----+\n       |    |\n      Ben  Cy") == "Ada(Ben Cy)"
 }
 
@@ -121,4 +121,84 @@ test "a legend's sample line links nobody" {
     `5:1: left out "Key", which no line joins to the chart`,
     `5:10: left out "solid", which no line joins to the chart`,
   ]
+}
+
+test "a dotted line crosses solid ones without joining them" {
+  across = each(".....|.....", " . . | . . ", "- - -|- - -", "┄┄┄┄┄│┄┄┄┄┄", ".....+....>")
+  expect reading(
+    "        Ada\n         |\n+--------+--------+\n|        |        |\nBen {across}  Cy\n         |\n         Di"
+  ) == "Ada(Ben Di Cy) Ben~Cy"
+
+  page = """
+    Ada ......
+     |       :
+     +-------:---+
+     |       :   |
+    Ben      :  Cy
+     |       :
+     +---+   :
+     |   |   :
+    Di  Edward
+    """
+  expect reading(page) == "Ada(Ben(Di Edward) Cy) Edward>Ada"
+}
+
+test "a dotted line may turn corners and branch" {
+  page = """
+        Ada
+         |
+    +----+----+
+    Ben       Cy - - -+
+    |                 :
+    +---+             :
+    |   |             :
+    Di  Ed ...........:
+    :                 :
+    :.................:
+    """
+  expect reading(page) == "Ada(Ben(Di Ed) Cy) Di>Cy Ed>Cy"
+}
+
+test "of two level names, the one nearer the top is the dotted-line manager" {
+  page = """
+       Ada
+        |
+    +---+---+
+    Ben     |
+    |       |
+    Di .... Cy
+    """
+  expect reading(page) == "Ada(Ben(Di) Cy) Di>Cy"
+}
+
+test "a dotted line from a shared line is that manager's" {
+  page = """
+       Ada
+        |
+    +---+---+---
+    Ben     Cy :
+            |  :
+            Dinah
+    """
+  expect reading(page) == "Ada(Ben Cy(Dinah)) Dinah>Ada"
+}
+
+test "a dotted line that stops at one report's drop is refused" {
+  expect reading("   Ada\n    |\n+---+---+\nBen ....|\n        Cy")
+    == "refused at 4:8: can't tell whom this dotted line is for; take it to a name"
+}
+
+test "a dotted line among three level names is refused" {
+  expect reading("   Ada\n    |\n+---+---+\nAl  Bo  Cy\n:   :   :\n:...:...:")
+    .contains("draw a line for each pair")
+}
+
+test "a dotted line doesn't stand in for a solid one" {
+  expect reading("Ada ... Auditor\n|\nBen")
+    == `refused at 1:9: "Auditor" has a dotted line, but no solid-line manager`
+}
+
+test "a dotted line that leads nowhere is refused" {
+  expect reading(each("Ada\n|\nBen .....", "Ada\n|\nBen ....:"))
+    .ends_with("this line doesn't reach a name or another line")
 }

@@ -1,6 +1,6 @@
 // Writes the reporting list.
 import unicode
-import ./org { Org, Position }
+import ./org { DottedLine, Org, Position }
 
 pub fn text(whole: Org) -> Text {
   (depths, team_sizes, reports) = (whole.depths(), whole.team_sizes(), whole.reports())
@@ -17,7 +17,29 @@ pub fn text(whole: Org) -> Text {
     ])
   }
 
-  "{summary(whole)}\n\n" + unicode.format_table(rows, [:left, :left, :right, :right, :right])
+  "{summary(whole)}\n\n"
+    + unicode.format_table(rows, [:left, :left, :right, :right, :right])
+    + dotted_lines(whole)
+}
+
+fn dotted_lines(whole: Org) -> Text {
+  if whole.dotted.is_empty() { return "" }
+  var section = "\nDotted lines, which count in no team\n"
+  for _, line in whole.dotted {
+    report = whole.positions[line.report].label.text()
+    manager = whole.positions[line.manager].label.text()
+    section.add("  {dotted_line(line, report, manager)}\n")
+  }
+
+  section
+}
+
+pub fn dotted_line(line: DottedLine, report: Str, manager: Str) -> Text {
+  if line.is_between_peers {
+    "{manager} and {report}, as peers"
+  } else {
+    "{report} reports to {manager}"
+  }
 }
 
 fn role(position: Position, direct_reports: Int) -> Str {

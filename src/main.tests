@@ -8,8 +8,8 @@ const current = """
        +-- Sam
    +---+---+
   Ben     Cy
-   |
-  Di
+   |      :
+  Di .....:
   """
 
 const current_list = """
@@ -21,6 +21,9 @@ const current_list = """
     Ben      manager        1       1     1  Ada / CEO
       Di     staff          2       0     0  Ben
     Cy       staff          1       0     0  Ada / CEO
+
+  Dotted lines, which count in no team
+    Di reports to Cy
 
   """
 

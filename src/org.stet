@@ -11,7 +11,13 @@ pub data Position {
   line: Int = 0,  // The line of the file where it's first drawn.
 }
 
-pub type Org { pub readonly positions: List<Position> }
+// Between peers neither is the manager, and the order of the two means nothing.
+pub data DottedLine { manager: Size, report: Size, is_between_peers: Bool }
+
+pub type Org {
+  pub readonly positions: List<Position>,
+  pub readonly dotted: Map<(Size, Size), DottedLine> = Map(),  // Keyed by `pair`.
+}
   // Everyone but the top has a manager. Managers come first, so no chain of them is a loop.
   claim @positions.size > 0 and @positions[top].manager is none
   claim every id in 1..@positions.size { @positions[id].manager is some(boss) and boss < id }
@@ -31,6 +37,18 @@ pub fn Org.add(edit self, take position: Position) -> Size {
 
   @positions.push(position)
   @positions.size - 1
+}
+
+// The same for a dotted line's two ends in either order.
+pub fn pair(one: Size, other: Size) -> (Size, Size) { (min(one, other), max(one, other)) }
+
+// A line that's drawn twice is kept once, with its direction if either drawing gives one.
+pub fn Org.add_dotted(edit self, line: DottedLine) {
+  require line.manager < @positions.size and line.report < @positions.size
+  claim @positions == old @positions
+
+  edit kept = @dotted.get_or_insert(pair(line.manager, line.report), line)
+  if kept.is_between_peers { kept = line }
 }
 
 // Each position's direct reports, in the order that they were added.
@@ -103,6 +121,12 @@ pub fn Org.team_sizes(self) -> List<Int> {
 
   proof all_below_top(self, @positions.size)
   sizes
+}
+
+// Dotted lines never add to a head count: the solid lines alone settle every team's size.
+pub proof fn dotted_lines_count_for_nothing(one: Org, other: Org) {
+  require one.positions == other.positions
+  claim one.team_sizes() == other.team_sizes()
 }
 
 // Whether solid lines lead up from `id` to `boss`, using only those of the positions from `first`

@@ -3,8 +3,18 @@ import ./chart
 import ./org { Org }
 import ./remark
 
-// An organization as "Boss(*Al Bo(Cy))", where * marks an assistant.
-pub fn outline(whole: Org) -> Text { outline_from(whole, whole.reports(), org.top) }
+// An organization as "Boss(*Al Bo(Cy)) Cy>Al Al~Bo", where * marks an assistant, > is a dotted line
+// to a manager and ~ is one between peers.
+pub fn outline(whole: Org) -> Text {
+  var text = outline_from(whole, whole.reports(), org.top)
+  for _, line in whole.dotted {
+    report = whole.positions[line.report].label.text()
+    manager = whole.positions[line.manager].label.text()
+    text.add(if line.is_between_peers { " {manager}~{report}" } else { " {report}>{manager}" })
+  }
+
+  text
+}
 
 fn outline_from(whole: Org, reports: [List<Size>], id: Size) -> Text {
   position = whole.positions[id]

@@ -13,11 +13,16 @@ pub type Contact =
 // `toward` is the way from the line to the block, so it's :up at the manager's end.
 pub data End { block: Size, toward: Direction, contact: Contact, spot: Spot }
 
+// A dotted line stops at the solid wire with this index. `is_on_drop` says that it's on the last
+// straight stretch down to a name.
+pub data Tap { wire: Size, spot: Spot, is_on_drop: Bool }
+
 // All the strokes that are connected to each other. `spot` is the first of them.
 pub data Wire {
   style: Style,
   spot: Spot,
   ends: List<End> = [],
+  taps: List<Tap> = [],
   loose_end: Spot? = none,  // A flat line that overhangs doesn't count.
 }
 
@@ -41,17 +46,30 @@ pub fn follow(sheet: Sheet) -> List<Wire> {
     }
   }
 
-  var wires = Map<Size, Wire>()
+  var indexes = Map<Size, Size>(), wires = List<Wire>()
   for spot, piece in pieces {
-    edit wire =
-      wires.get_or_insert(connected.find(piece.id), Wire { style: piece.stroke.style, spot })
-    ends = Direction.all.filter_map(direction => end_at(sheet, spot, piece, direction))
-    is_loose = piece.stroke.is_upright() and piece.joins.size + ends.size < 2
-    if is_loose and wire.loose_end is none { wire.loose_end = spot }
-    wire.ends.extend(ends)
+    if indexes.get_or_insert(connected.find(piece.id), wires.size) == wires.size {
+      wires.push(Wire { style: piece.stroke.style, spot })
+    }
   }
 
-  wires.values()
+  for spot, piece in pieces {
+    ends = Direction.all.filter_map(direction => end_at(sheet, spot, piece, direction))
+    edit wire = wires[indexes[connected.find(piece.id)]]
+    wire.ends.extend(ends)
+    if tapped_stroke(sheet, spot, piece) is some(solid) {
+      tapped = indexes[connected.find(pieces[solid].id)]
+      wire.taps.push(Tap { wire: tapped, spot, is_on_drop: is_on_drop(sheet, pieces, solid) })
+    } else if wire.loose_end is none and is_loose(piece, ends) {
+      wire.loose_end = spot
+    }
+  }
+
+  wires
+}
+
+fn is_loose(piece: Piece, ends: [End]) -> Bool {
+  piece.stroke.is_upright() and piece.joins.size + ends.size < 2
 }
 
 // The stroke that carries this one on in `direction`, and the way back from it. It's enough that
@@ -63,15 +81,62 @@ fn continuation(
   direction: Direction,
 ) -> (Spot, Direction)? {
   if not stroke.points(direction) { return none }
-  next = spot.step(direction)
-  if sheet.stroke_at(next)?.style == stroke.style { return (next, opposite(direction)) }
+  way_back = opposite(direction)
+  var next = past_gap(sheet, spot, stroke, direction)
+  if sheet.stroke_at(next)?.style == stroke.style { return (next, way_back) }
+
+  // Solid and dotted lines cross without joining.
+  while sheet.stroke_at(next) is some(other)
+      and other.style != stroke.style
+      and crosses(other, direction) {
+    next = past_gap(sheet, next, stroke, direction)
+  }
+
+  if sheet.stroke_at(next) is some(beyond)
+      and beyond.style == stroke.style
+      and beyond.points(way_back) {
+    return (next, way_back)
+  }
 
   // A row of underscores is typed between the bars that hang from its ends, and not over them.
-  below = next.step(:down)
+  shoulder = spot.step(direction)
   is_shoulder = not stroke.is_upright()
-    and sheet.is_blank(next)
-    and sheet.stroke_at(below) == ink.upright(stroke.style)
-  if is_shoulder { (below, :up) } else { none }
+    and sheet.is_blank(shoulder)
+    and sheet.stroke_at(shoulder.step(:down)) == ink.upright(stroke.style)
+  if is_shoulder { (shoulder.step(:down), :up) } else { none }
+}
+
+fn crosses(stroke: Stroke, direction: Direction) -> Bool {
+  if direction.is_sideways() { stroke.is_upright() } else { stroke.is_flat() }
+}
+
+// The next spot along a line. A flat dotted line may have a space after each dot.
+fn past_gap(sheet: Sheet, spot: Spot, stroke: Stroke, direction: Direction) -> Spot {
+  next = spot.step(direction)
+  is_gap = stroke.style == :dotted and direction.is_sideways() and sheet.is_blank(next)
+  if is_gap { next.step(direction) } else { next }
+}
+
+// The solid stroke that a dotted line runs straight into and stops at.
+fn tapped_stroke(sheet: Sheet, spot: Spot, piece: Piece) -> Spot? {
+  if piece.stroke.style != :dotted { return none }
+  for direction in Direction.all {
+    is_tip = piece.stroke.points(direction) and piece.joins.all(way => way == opposite(direction))
+    next = past_gap(sheet, spot, piece.stroke, direction)
+    if is_tip and sheet.stroke_at(next)?.style == :solid { return next }
+  }
+
+  none
+}
+
+fn is_on_drop(sheet: Sheet, pieces: Map<Spot, Piece>, start: Spot) -> Bool {
+  var spot = start
+  while sheet.stroke_at(spot) is some(stroke) {
+    if stroke.style == :solid and pieces[spot].joins_sideways() { return false }
+    spot = spot.step(:down)
+  }
+
+  true
 }
 
 fn end_at(sheet: Sheet, spot: Spot, piece: Piece, toward: Direction) -> End? {
