@@ -1,6 +1,7 @@
 // A page whose words have been grouped into blocks, with the strokes that lie between them.
 import graph
 import printf
+import ./boxes { Frame }
 import ./grid { Direction, Grid, Spot }
 import ./ink { Ink, Stroke, Style }
 import ./remark { Refusal }
@@ -26,7 +27,26 @@ pub fn Sheet.new(grid: Grid) -> Sheet {
   var phrases = List<Phrase>()
   for index, row in inks { phrases.append(phrases_in(row, grid.first_row + index)) }
   for phrase in phrases { refuse_slant(grid, phrase) }
-  for stack in sheet.stacks(phrases) { sheet.add_block(grid, stack) }
+
+  // All the words in a box are one block, which takes in the box's sides.
+  frames = boxes.find(inks).map(frame => Frame {
+    ..frame,
+    top: frame.top + grid.first_row,
+    bottom: frame.bottom + grid.first_row,
+  })
+
+  for id, frame in frames { sheet.fill(frame, id) }
+  var boxed = List.filled(frames.size, List<Phrase>()), unboxed = List<Phrase>()
+  for phrase in phrases {
+    if sheet.block_at(phrase.start) is some(id) {
+      boxed[id].push(phrase)
+    } else {
+      unboxed.push(phrase)
+    }
+  }
+
+  for stack in boxed + sheet.stacks(unboxed) { sheet.add_block(grid, stack) }
+  for frame in frames { sheet.keep_tees(inks, frame) }
   sheet
 }
 
@@ -71,6 +91,27 @@ pub fn Sheet.strokes(self) -> List<(Spot, Stroke)> {
 
 fn Sheet.set(edit self, spot: Spot, cell: Cell) {
   @cells[spot.row - @first_row][spot.column] = cell
+}
+
+fn Sheet.fill(edit self, frame: Frame, block: Size) {
+  for row in frame.top..=frame.bottom {
+    @cells[row - @first_row].grow_to(frame.right + 1, :blank)
+    for column in frame.left..=frame.right { @set(Spot { row, column }, :block(block)) }
+  }
+}
+
+// Where a box stands right on another name, or under one, a tee in its side is all the line there
+// is.
+fn Sheet.keep_tees(edit self, inks: [List<Ink>], frame: Frame) {
+  for (row, outward) in [(frame.top, Direction.up), (frame.bottom, Direction.down)] {
+    for column in frame.left + 1..frame.right {
+      spot = Spot { row, column }
+      tee = boxes.stroke_at(inks, Spot { row: row - @first_row, column }) else continue
+      if tee.points(outward) and @block_at(spot.step(outward)) is not none {
+        @set(spot, :stroke(ink.upright(tee.style)))
+      }
+    }
+  }
 }
 
 fn phrases_in(inks: [Ink], row: Int) -> List<Phrase> {

@@ -1,0 +1,71 @@
+// Finds the boxes that some charts draw around their names.
+import ./grid { Spot }
+import ./ink { Ink, Stroke, Style }
+
+// The rows and columns of a box's four sides.
+pub data Frame { top: Int, bottom: Int, left: Int, right: Int }
+
+// Here rows count from the top of the page.
+pub fn find(inks: [List<Ink>]) -> List<Frame> {
+  var frames = List<Frame>(), last_bottoms = Map<Int, Int>()
+  for row, cells in inks {
+    var last_stroke: Int? = none
+    for right, cell in cells {
+      if cell is not :stroke(_) { continue }
+      left = replace(edit last_stroke, right) else continue
+      is_compartment = last_bottoms.get(left) is some(bottom) and row < bottom
+      if not is_compartment and frame_from(inks, row, left, right) is some(frame) {
+        frames.push(frame)
+        last_bottoms[left] = frame.bottom
+      }
+    }
+  }
+
+  frames
+}
+
+pub fn stroke_at(inks: [List<Ink>], spot: Spot) -> Stroke? {
+  if (try inks.get(spot.row)).get(spot.column) is some(:stroke(stroke)) { stroke } else { none }
+}
+
+// The box whose walls begin on `first_row`, if there is one with words in it. It goes on past a
+// rule, as between a name and a title, if its walls do.
+fn frame_from(inks: [List<Ink>], first_row: Int, left: Int, right: Int) -> Frame? {
+  style = (try stroke_at(inks, Spot { row: first_row, column: left })).style
+  if not is_rule(inks, first_row - 1, left, right, style) { return none }
+
+  var frame: Frame? = none, has_words = false
+  for row in first_row..inks.size {
+    if has_words and is_rule(inks, row, left, right, style) {
+      frame = Frame { top: first_row - 1, bottom: row, left, right }
+      has_words = false
+    } else if is_walled(inks, row, left, right, style) {
+      has_words = has_words or inks[row][left..right].has(:text)
+    } else {
+      break
+    }
+  }
+
+  frame
+}
+
+// Whether a line runs all the way between two columns. Other lines may meet it on the way.
+fn is_rule(inks: [List<Ink>], row: Int, left: Int, right: Int, style: Style) -> Bool {
+  var has_flat = false
+  for column in left + 1..right {
+    stroke = stroke_at(inks, Spot { row, column }) else return false
+    if stroke.is_flat() and stroke.style != style { return false }
+    has_flat = has_flat or stroke.is_flat()
+  }
+
+  has_flat
+}
+
+// Whether a row has a wall in both columns, and no line between them.
+fn is_walled(inks: [List<Ink>], row: Int, left: Int, right: Int, style: Style) -> Bool {
+  [left, right].all(
+    column => stroke_at(inks, Spot { row, column }) is some(wall)
+      and wall.is_upright()
+      and wall.style == style
+  ) and not inks[row][left + 1..right].any(cell => cell is :stroke(_))
+}
