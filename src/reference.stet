@@ -1,0 +1,60 @@
+// Takes remarks such as "(see page 2)" and "continued" out of a label.
+import ./label
+import ./pages
+
+// Says that a position is drawn somewhere else too, and on which pages if it knows.
+pub data Reference { pages: List<Int> }
+
+// The lines that name the position, and the reference that was among them.
+pub fn separate(lines: [Text]) -> (List<Text>, Reference?) {
+  var kept = List<Text>(), found: Reference? = none, next = 0
+  while next < lines.size {
+    // A reference may be wrapped onto a second line, unless that opens its own parentheses.
+    may_wrap = lines.get(next + 1) is some(below) and not below.has('(') and not below.has('[')
+    wrapped = if may_wrap { cut("{lines[next]} {lines[next + 1]}", lines[next].size) } else { none }
+    if (wrapped else cut(lines[next], lines[next].size)) is some((name, reference)) {
+      if not name.is_empty() { kept.push(name) }
+      found = Reference { pages: (found?.pages else []) + reference.pages }
+    } else {
+      kept.push(lines[next])
+    }
+
+    next += if wrapped is none { 1 } else { 2 }
+  }
+
+  (kept, found)
+}
+
+// Splits off a reference that begins in the first `size` bytes, and runs to the end.
+fn cut(text: Str, size: Size) -> (Text, Reference)? {
+  head = text[..size]
+  for start in [
+    some(0),
+    head.find_last('('),
+    head.find_last('['),
+    head.find_last(','),
+    head.find_last('-'),
+  ] {
+    at = start else continue
+    if parse(text[at..]) is some(reference) { return (text[..at].trim(), reference) }
+  }
+
+  none
+}
+
+fn parse(text: Str) -> Reference? {
+  var numbers = List<Int>(), has_page = false, is_continued = false
+  for word in label.key_of(text.replace(".", " ")).words() {
+    match word {
+      "continued" | "continues" | "contd" | "overleaf" => is_continued = true
+      // Without parentheses, "Cont." may be the Controller.
+      "cont" => is_continued = text.has('(') or text.has('[')
+      "page" | "pages" | "pg" | "p" | "pp" => has_page = true
+      "next" | "previous" => is_continued = is_continued or text.lower_ascii().contains("page")
+      "see" | "on" | "from" | "to" | "and" => {}
+      else => if has_page { numbers.push(try pages.parse_number(word)) } else { return none }
+    }
+  }
+
+  if is_continued or not numbers.is_empty() { Reference { pages: numbers } } else { none }
+}

@@ -1,0 +1,42 @@
+fn separated(text: Str) -> Text {
+  (name, reference) = separate(text.lines().map(line => "{line}"))
+  name.join("/") + if reference is some(found) { " {found.pages}" } else { "" }
+}
+
+test "a reference is found beside, below or above a name" {
+  text = each(
+    "Cy (see page 2)",
+    "Cy\n(p. 2)",
+    "Cy\n(p.2)",
+    "Cy, continued on page 2",
+    "(from page 2)\nCy",
+    "Cy\n(continued on\npage 2)",
+    "Cy (see\npage 2)",
+    "Cy - cont'd from page 2",
+    "Cy [Page 2]",
+  )
+  expect separated(text) == "Cy [2]"
+}
+
+test "a reference needn't name just one page" {
+  expect separated(each("Cy (cont.)\nCTO", "Cy\nCTO\nContinued", "Cy\nCTO (see next page)"))
+    == "Cy/CTO []"
+  expect separated("Cy (pages 2, 3 and 5)") == "Cy [2, 3, 5]"
+}
+
+test "a reference may stand alone" { expect separated("see page 2") == " [2]" }
+
+test "names aren't mistaken for references" {
+  name = each(
+    "Larry\nPage",
+    "Ann\nCont.",
+    "Engineer (2)",
+    "Head of Continued Care",
+    "Lee (acting)",
+    "P 2x",
+    "P2",
+  )
+  expect separated(name) == name.replace("\n", "/")
+  expect separated("Larry\nPage\n(see page 2)") == "Larry/Page [2]"
+  expect separated("Ann\nTo\n(see page 2)") == "Ann/To [2]"
+}
