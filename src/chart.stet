@@ -1,49 +1,169 @@
-// Reads a typed chart as an organization.
+// Reads a typed chart as an organization, and accounts for every name on it.
+import ./assembly { Assembly }
 import ./drawing { Drawing, Figure }
-import ./grid { Grid, Spot }
-import ./org { DottedLine, Org, Position }
+import ./grid { Spot }
+import ./names { Names }
+import ./org { DottedLine, Org }
+import ./pages
 import ./remark { Note, Refusal }
-import ./sheet { Sheet }
 
 pub data Chart { org: Org, notes: List<Note> }
 
 pub fn read(text: Str) -> Chart {
-  drawn = drawing.read(Sheet(Grid(text.lines())))
-  figures = drawn.figures
-  reports = drawn.reports()
-  for id, figure in figures {
-    is_linked = figure.manager is not none or not reports[id].is_empty()
-    if figure.stub is some(stub) and (is_linked or not stub.is_flat) {
+  all_pages = pages.split(text)
+  drawn = drawing.read(all_pages)
+  forest = Forest(drawn)
+  top = forest.find_top(drawn.figures)
+  var whole = Assembly(drawn.figures, forest.reports, top)
+
+  // Pages may be out of order, so a tree that fits nowhere yet is tried again.
+  var waiting = forest.heads.filter(head => head != top)
+  loop {
+    var unjoined = List<Size>()
+    for head in waiting {
+      may_abbreviate =
+        not forest.is_elsewhere(forest.hanging.exact(drawn.figures[head].label), head)
+      if not whole.join(head, may_abbreviate) { unjoined.push(head) }
+    }
+
+    if unjoined.size == waiting.size { break }
+    waiting = unjoined
+  }
+
+  join_mentions(edit whole, drawn, forest)
+  for id, figure in drawn.figures {
+    check_marks(whole, figure, whole.placed[id], forest.is_in_tree(id))
+  }
+
+  check_pages(drawn.figures, whole.placed, Set.of(all_pages.map(page => page.number)))
+  if waiting.first() is some(head) { fail second_top(drawn.figures[head], drawn.figures[top]) }
+  add_dotted(edit whole.org, drawn, whole.placed)
+  notes = whole.notes + left_out(drawn.figures, whole.placed) + shared_labels(whole, drawn.figures)
+  Chart { org: whole.org, notes: notes.sorted_by(note => (note.spot.row, note.spot.column)) }
+}
+
+// The trees that a drawing's solid lines make.
+data Forest {
+  reports: List<List<Size>>,
+  heads: List<Size> = [],  // The figures that have reports, and no manager.
+  head_of: List<Size?>,
+  hanging: Names = Names(),  // The figures that have a manager.
+}
+
+fn Forest.new(drawn: Drawing) -> Forest {
+  var forest = Forest {
+    reports: drawn.reports(),
+    head_of: List<Size?>.filled(drawn.figures.size, none),
+  }
+
+  for head, figure in drawn.figures {
+    if figure.manager is not none { forest.hanging.add(figure.label, head) }
+    if figure.manager is not none or forest.reports[head].is_empty() { continue }
+    forest.heads.push(head)
+    var waiting: List<Size> = [head]
+    while waiting.pop() is some(id) {
+      forest.head_of[id] = head
+      waiting.extend(forest.reports[id])
+    }
+  }
+
+  for id, figure in drawn.figures {
+    if figure.manager is not none and not forest.is_in_tree(id) {
+      fail Refusal {
+        spot: figure.spot,
+        message: "the solid lines above {figure.quoted()} go around in a loop",
+      }
+    }
+  }
+
+  forest
+}
+
+fn Forest.is_in_tree(self, id: Size) -> Bool { @head_of[id] is not none }
+
+fn Forest.is_elsewhere(self, ids: [Size], head: Size) -> Bool {
+  ids.any(id => @head_of[id] != head)
+}
+
+// The first head that hangs in no other tree. If they all do, the top only shares its label.
+fn Forest.find_top(self, figures: [Figure]) -> Size {
+  for head in @heads {
+    name = figures[head].label
+    if not @is_elsewhere(@hanging.exact(name) + @hanging.abbreviated(name), head) { return head }
+  }
+
+  if @heads.first() is some(head) { return head }
+  if figures is [only] and not only.is_pointer { return 0 }
+  spot = figures.first()?.spot else Spot { row: 0, column: 0 }
+  fail Refusal { spot, message: "found no top position with a line down to its reports" }
+}
+
+// A name with no solid line may stand for a position on another page, as at a dotted line's end.
+fn join_mentions(edit whole: Assembly, drawn: Drawing, forest: Forest) {
+  dotted = Set.of(drawn.dotted.flat_map(link => [link.upper, link.lower]))
+  for id, figure in drawn.figures {
+    if whole.placed[id] is not none or forest.is_in_tree(id) or figure.is_pointer { continue }
+    if dotted.has(id) or figure.is_marked() { _ = whole.join(id, may_abbreviate: true) }
+  }
+}
+
+// A page reference, or a solid line that runs out, promises that the position goes on elsewhere.
+// If it doesn't, part of the organization is missing.
+fn check_marks(whole: Assembly, figure: Figure, position: Size?, is_in_tree: Bool) {
+  is_repeated = position is some(id) and whole.drawn_as[id].size > 1
+  for stub in figure.stubs {
+    is_ornament = stub.is_flat and not is_in_tree
+    if not (is_ornament or (is_repeated and stub.style == :solid)) {
       fail drawing.leads_nowhere(stub.spot)
     }
   }
 
-  first = find_top(figures, reports)
-  var chart = Chart { org: Org(position_of(figures[first], none)), notes: [] }
-  var placed = List<Size?>.filled(figures.size, none)
-  var waiting: List<(Size, Size)> = [(first, org.top)]
-  while waiting.pop() is some((id, position)) {
-    placed[id] = position
-    for report in reports[id] {
-      waiting.push((report, chart.org.add(position_of(figures[report], position))))
-    }
+  if figure.reference is not none and is_in_tree and not is_repeated {
+    message = "{figure.quoted()} refers to another page, but isn't drawn anywhere else"
+    fail Refusal { spot: figure.spot, message }
   }
+}
 
-  add_dotted(edit chart.org, drawn, placed)
+// A file with no page breaks is all page 1, so its references can't be checked by number.
+fn check_pages(figures: [Figure], placed: [Size?], numbers: Set<Int>) {
   for id, figure in figures {
-    if placed[id] is not none { continue }
-    if figure.manager is not none or not reports[id].is_empty() {
+    missing = figure.referred_pages().filter(page => not numbers.has(page))
+    if numbers.size > 1 and placed[id] is not none and missing.first() is some(page) {
       fail Refusal {
         spot: figure.spot,
-        message: "no solid line leads from {figure.quoted()} to the top",
+        message: "{figure.quoted()} refers to page {page}, which isn't in the file",
       }
     }
+  }
+}
 
-    message = "left out {figure.quoted()}, which no line joins to the chart"
-    chart.notes.push(Note { spot: figure.spot, message })
+fn second_top(figure: Figure, top: Figure) -> Refusal {
+  message = "{figure.quoted()} has no solid-line manager, and doesn't repeat a position under "
+    + "the top, {top.quoted()}"
+  Refusal { spot: figure.spot, message }
+}
+
+fn left_out(figures: [Figure], placed: [Size?]) -> List<Note> {
+  var notes = List<Note>()
+  for id, figure in figures {
+    if placed[id] is not none or figure.is_pointer { continue }
+    notes.push(Note {
+      spot: figure.spot,
+      message: "left out {figure.quoted()}, which no line joins to the chart",
+    })
   }
 
-  chart
+  notes
+}
+
+fn shared_labels(whole: Assembly, figures: [Figure]) -> List<Note> {
+  whole.names.duplicates().map(ids => {
+    second = figures[whole.drawn_as[ids[1]][0]]
+    Note {
+      spot: second.spot,
+      message: "counted {second.quoted()} as {ids.size} separate positions",
+    }
+  })
 }
 
 // Of two names that are drawn level, the one nearer the top of the organization is the manager.
@@ -54,6 +174,13 @@ fn add_dotted(edit whole: Org, drawn: Drawing, placed: [Size?]) {
     if placed[link.upper] is none and placed[link.lower] is none { continue }
     upper = placed[link.upper] else fail only_dotted(drawn.figures[link.upper])
     lower = placed[link.lower] else fail only_dotted(drawn.figures[link.lower])
+    if upper == lower {
+      fail Refusal {
+        spot: link.spot,
+        message: "this dotted line joins {drawn.figures[link.upper].quoted()} to itself",
+      }
+    }
+
     is_reversed = link.is_level and depths[lower] < depths[upper]
     (manager, report) = if is_reversed { (lower, upper) } else { (upper, lower) }
     is_between_peers = link.is_level and depths[lower] == depths[upper]
@@ -65,25 +192,5 @@ fn only_dotted(figure: Figure) -> Refusal {
   Refusal {
     spot: figure.spot,
     message: "{figure.quoted()} has a dotted line, but no solid-line manager",
-  }
-}
-
-fn find_top(figures: [Figure], reports: [List<Size>]) -> Size {
-  for id, figure in figures {
-    if figure.manager is none and (figures.size == 1 or not reports[id].is_empty()) { return id }
-  }
-
-  fail Refusal {
-    spot: figures.first()?.spot else Spot { row: 0, column: 0 },
-    message: "found no top position with a line down to its reports",
-  }
-}
-
-fn position_of(figure: Figure, manager: Size?) -> Position {
-  Position {
-    label: figure.label,
-    manager,
-    is_assistant: figure.is_assistant,
-    line: figure.spot.row + 1,
   }
 }

@@ -1,22 +1,48 @@
 // What a chart shows, as it's drawn: each block of words, and whom it hangs from.
 import ./grid { Direction, Spot }
+import ./ink { Style }
 import ./label { Label }
+import ./names { Names }
+import ./pages { Page }
+import ./reference { Reference }
 import ./remark { Refusal }
-import ./sheet { Sheet }
-import ./wires { Contact, Tap, Wire }
+import ./sheet { Block, Sheet }
+import ./wires { Contact, End, Tap, Wire }
 
 // One block of words. It may turn out to be a position, or only a heading.
 pub data Figure {
   label: Label,
+  page: Int,
   spot: Spot,
   last_row: Int,
+  reference: Reference?,
+  is_pointer: Bool,  // It's nothing but a reference.
   manager: Size? = none,
   is_assistant: Bool = false,
-  stub: Stub? = none,
+  stubs: List<Stub> = [],
 }
 
 // A line that leaves a figure and reaches nothing else. A flat one may be a heading's ornament.
-pub data Stub { spot: Spot, is_flat: Bool }
+pub data Stub { spot: Spot, style: Style, is_flat: Bool }
+
+fn Figure.new(block: Block, page: Int) -> Figure {
+  (lines, found) = reference.separate(block.lines)
+  Figure {
+    label: Label { lines: if lines.is_empty() { block.lines } else { lines } },
+    page,
+    spot: block.spot,
+    last_row: block.last_row,
+    reference: found,
+    is_pointer: lines.is_empty(),
+  }
+}
+
+// Whether the figure shows that it's drawn somewhere else too.
+pub fn Figure.is_marked(self) -> Bool {
+  @reference is not none or @stubs.any(stub => not stub.is_flat)
+}
+
+pub fn Figure.referred_pages(self) -> List<Int> { @reference?.pages else [] }
 
 pub fn Figure.quoted(self) -> Text { "\"{@label.text()}\"" }
 
@@ -46,28 +72,33 @@ pub fn Drawing.reports(self) -> List<List<Size>> {
   reports
 }
 
-pub fn read(sheet: Sheet) -> Drawing {
-  var drawing = Drawing {
-    figures: sheet.blocks.map(block => Figure {
-      label: Label { lines: block.lines },
-      spot: block.spot,
-      last_row: block.last_row,
-    }),
+pub fn read(all_pages: [Page]) -> Drawing {
+  var drawing = Drawing { figures: [] }
+  for page in all_pages { drawing.add_page(page) }
+  drawing.settle_side_lines()
+  drawing
+}
+
+fn Drawing.add_page(edit self, page: Page) {
+  sheet = Sheet(page.grid)
+
+  // From here on, a wire's ends are numbered among the figures of all the pages.
+  var traced = wires.follow(sheet)
+  for edit wire in traced {
+    wire.ends = wire.ends.map(end => End { ..end, block: end.block + @figures.size })
   }
 
-  traced = wires.follow(sheet)
+  for block in sheet.blocks { @figures.push(Figure(block, page.number)) }
+
   solid = traced.filter(wire => wire.style == :solid)
   entered = Set.of(solid.flat_map(wire => reached(wire, :down, :aimed)))
   junctions = traced.map(wire => Junction(wire, entered))
   for index, wire in traced {
     match wire.style {
-      :solid => drawing.add_solid(wire, junctions[index])
-      :dotted => drawing.add_dotted(wire, junctions)
+      :solid => @add_solid(wire, @without_pointers(junctions[index]))
+      :dotted => @add_dotted(wire, junctions)
     }
   }
-
-  drawing.settle_side_lines()
-  drawing
 }
 
 // The blocks that a solid wire really joins.
@@ -94,15 +125,34 @@ fn Junction.new(wire: Wire, entered: Set<Size>) -> Junction {
   Junction { above: distinct(above), below, beside }
 }
 
+fn Junction.ends(self) -> List<Size> { @above + @beside + @below }
+
 fn reached(wire: Wire, toward: Direction, contact: Contact) -> List<Size> {
   wire.ends.filter(end => end.toward == toward and end.contact == contact).map(end => end.block)
 }
 
 fn distinct(blocks: [Size]) -> List<Size> { Set.of(blocks).keys() }
 
+// A reference at the end of a line belongs to the line's manager, or else to its only name.
+fn Drawing.without_pointers(edit self, junction: Junction) -> Junction {
+  named = Junction {
+    above: junction.above.filter(id => not @figures[id].is_pointer),
+    below: junction.below.filter(id => not @figures[id].is_pointer),
+    beside: junction.beside.filter(id => not @figures[id].is_pointer),
+  }
+
+  pointers = junction.ends().filter(id => @figures[id].is_pointer)
+  if named.ends().first() is some(owner) and not pointers.is_empty() {
+    pages = ([owner] + pointers).flat_map(id => @figures[id].referred_pages())
+    @figures[owner].reference = Reference { pages }
+  }
+
+  named
+}
+
 fn Drawing.add_solid(edit self, wire: Wire, junction: Junction) {
   Junction { above, below, beside } = junction
-  if not @is_link(wire, above + below + beside) { return }
+  if not @is_link(wire, junction.ends()) { return }
   if above is [boss] {
     for assistant in beside { @set_manager(assistant, boss, is_assistant: true) }
     for report in below { @set_manager(report, boss, is_assistant: false) }
@@ -153,10 +203,8 @@ fn tapped_manager(tap: Tap, junction: Junction) -> Size {
 // Whether a wire that reaches these figures links them. One that reaches none is decoration.
 fn Drawing.is_link(edit self, wire: Wire, ends: [Size]) -> Bool {
   if ends is [only] {
-    @figures[only].stub = Stub {
-      spot: wire.loose_end else wire.spot,
-      is_flat: wire.loose_end is none,
-    }
+    spot = wire.loose_end else wire.spot
+    @figures[only].stubs.push(Stub { spot, style: wire.style, is_flat: wire.loose_end is none })
   } else if ends.size > 1 and wire.loose_end is some(spot) {
     fail leads_nowhere(spot)
   }
@@ -190,15 +238,24 @@ fn Drawing.set_manager(edit self, report: Size, boss: Size, is_assistant: Bool) 
 }
 
 // The signs that a figure is the manager on a side line, surest first.
-type Standing = has_manager | has_reports
+type Standing = has_manager | has_reports | is_marked | is_named_elsewhere
 
 fn Drawing.standings(self) -> List<Standing?> {
   reports = @reports()
+  var linked = Names()
+  for id, figure in @figures {
+    if figure.manager is not none or not reports[id].is_empty() { linked.add(figure.label, id) }
+  }
+
   List.filled_by(@figures.size, id => {
     standing: Standing? = if @figures[id].manager is not none {
       :has_manager
     } else if not reports[id].is_empty() {
       :has_reports
+    } else if @figures[id].is_marked() {
+      :is_marked
+    } else if linked.count(@figures[id].label) > 0 {
+      :is_named_elsewhere
     } else {
       none
     }

@@ -9,6 +9,15 @@ pub fn Label.text(self) -> Text { @lines.join(" / ") }
 // Labels with the same key name the same thing, however they're wrapped or capitalized.
 pub fn Label.key(self) -> Text { key_of(@lines.join(" ")) }
 
+// The keys of a label's lines and of what its commas separate, such as a name and a title.
+pub fn Label.parts(self) -> List<Text> {
+  pieces = @lines.flat_map(line => [line] + line.split(',').map(piece => "{piece}"))
+  whole = @key()
+  Set.of(pieces.map(piece => key_of(piece)))
+    .keys()
+    .filter(part => part != whole and not part.is_empty())
+}
+
 // The words of `text` in lower case, without punctuation, and with one space between them.
 pub fn key_of(text: Str) -> Text {
   var spaced = ""

@@ -4,7 +4,9 @@ import ./org { DottedLine, Org, Position }
 
 pub fn text(whole: Org) -> Text {
   (depths, team_sizes, reports) = (whole.depths(), whole.team_sizes(), whole.reports())
-  var rows: List<List<Text>> = [["Position", "Role", "Depth", "Direct", "Team", "Reports to"]]
+  var rows: List<List<Text>> = [
+    ["Position", "Role", "Depth", "Direct", "Team", "Page", "Reports to"],
+  ]
   for id in whole.reading_order() {
     position = whole.positions[id]
     rows.push([
@@ -13,6 +15,7 @@ pub fn text(whole: Org) -> Text {
       "{depths[id]}",
       "{reports[id].size}",
       "{team_sizes[id]}",
+      position.pages.sorted().map(page => "{page}").join(","),
       if position.manager is some(boss) { whole.positions[boss].label.text() } else { "-" },
     ])
   }

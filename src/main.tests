@@ -15,12 +15,12 @@ const current = """
 const current_list = """
   5 positions, 2 with reports, 1 assistant, management depth 2
 
-  Position   Role       Depth  Direct  Team  Reports to
-  Ada / CEO  manager        0       3     4  -
-    Sam      assistant      1       0     0  Ada / CEO
-    Ben      manager        1       1     1  Ada / CEO
-      Di     staff          2       0     0  Ben
-    Cy       staff          1       0     0  Ada / CEO
+  Position   Role       Depth  Direct  Team  Page  Reports to
+  Ada / CEO  manager        0       3     4  1     -
+    Sam      assistant      1       0     0  1     Ada / CEO
+    Ben      manager        1       1     1  1     Ada / CEO
+      Di     staff          2       0     0  1     Ben
+    Cy       staff          1       0     0  1     Ada / CEO
 
   Dotted lines, which count in no team
     Di reports to Cy

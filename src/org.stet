@@ -9,6 +9,7 @@ pub data Position {
   manager: Size? = none,
   is_assistant: Bool = false,
   line: Int = 0,  // The line of the file where it's first drawn.
+  pages: List<Int> = [],
 }
 
 // Between peers neither is the manager, and the order of the two means nothing.
@@ -37,6 +38,14 @@ pub fn Org.add(edit self, take position: Position) -> Size {
 
   @positions.push(position)
   @positions.size - 1
+}
+
+// Records that a position is drawn on this page too.
+pub fn Org.add_page(edit self, id: Size, page: Int) {
+  claim @positions.map(position => position.manager)
+    == (old @positions).map(position => position.manager)
+
+  @positions[id].pages.push_unique(page)
 }
 
 // The same for a dotted line's two ends in either order.

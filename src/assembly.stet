@@ -1,0 +1,169 @@
+// Joins the separate trees of a drawing into one organization. A figure with no manager above it
+// repeats a position that hangs somewhere else, and that position counts once.
+import ./drawing { Figure }
+import ./names { Names }
+import ./org { Org, Position }
+import ./remark { Note, Refusal }
+
+pub type Assembly {
+  figures: List<Figure>,
+  figure_reports: List<List<Size>>,
+  pub org: Org,
+  pub notes: List<Note> = [],
+  pub readonly placed: List<Size?>,              // Each figure's position.
+  pub readonly drawn_as: List<List<Size>> = [],  // Each position's figures.
+  pub readonly names: Names = Names(),           // Of the positions.
+  reports: List<List<Size>> = [],                // Of the positions.
+}
+
+// Begins with the tree below the figure `top`.
+pub fn Assembly.new(
+  take figures: List<Figure>,
+  take figure_reports: List<List<Size>>,
+  top: Size,
+) -> Assembly {
+  whole = Org(position_of(figures[top], none))
+  placed = List<Size?>.filled(figures.size, none)
+  var assembly = Assembly { figures, figure_reports, org: whole, placed }
+  assembly.register(top, org.top)
+  assembly.place_team(top)
+  assembly
+}
+
+fn position_of(figure: Figure, manager: Size?) -> Position {
+  Position {
+    label: figure.label,
+    manager,
+    is_assistant: figure.is_assistant,
+    line: figure.spot.row + 1,
+    pages: [figure.page],
+  }
+}
+
+fn Assembly.register(edit self, figure: Size, position: Size) {
+  @placed[figure] = position
+  @drawn_as.push([figure])
+  @reports.push([])
+  @names.add(@figures[figure].label, position)
+}
+
+// Places a figure that has no manager, and its team, as a repeat of the position that it names.
+// Returns false if no position has that name yet.
+pub fn Assembly.join(edit self, head: Size, may_abbreviate: Bool) -> Bool {
+  figure = copy @figures[head]
+  var candidates = @names.exact(figure.label)
+  is_abbreviated = candidates.is_empty() and may_abbreviate
+  if is_abbreviated { candidates = @names.abbreviated(figure.label) }
+  if candidates.is_empty() { return false }
+
+  position = @choose(figure, candidates)
+  if is_abbreviated and not @is_announced(figure, position) { @note_repeat(figure, position) }
+  @repeat(head, position)
+  @place_team(head)
+  true
+}
+
+// Tells positions with the same label apart by their page references.
+fn Assembly.choose(self, figure: Figure, candidates: [Size]) -> Size {
+  var left = narrowed(candidates, id => @refers_to(id, figure.page))
+  left = narrowed(left, id => @is_referred_to(id, figure))
+  left = narrowed(left, id => @is_marked(id) and @drawn_as[id].size == 1)
+  if left is [only] { return only }
+
+  places = left.map(id => remark.place(@figures[@drawn_as[id][0]].spot)).join(", ")
+  message = "{figure.quoted()} could repeat any of the positions at {places}; "
+    + "add \"(see page {figure.page})\" to the right one"
+  fail Refusal { spot: figure.spot, message }
+}
+
+// The candidates that pass a test, or all of them if none does.
+fn narrowed(candidates: [Size], passes: fn(Size) -> Bool) -> List<Size> {
+  passing = candidates.filter(passes)
+  if passing.is_empty() { candidates } else { passing }
+}
+
+fn Assembly.repeat(edit self, figure: Size, position: Size) {
+  // A repeat adds nobody.
+  claim @org.size() == (old @org).size()
+
+  @placed[figure] = position
+  @drawn_as[position].push(figure)
+  @org.add_page(position, @figures[figure].page)
+}
+
+fn Assembly.note_repeat(edit self, figure: Figure, position: Size) {
+  first = @org.positions[position]
+  message =
+    "counted {figure.quoted()} once, as a repeat of \"{first.label.text()}\" on line {first.line}"
+  @notes.push(Note { spot: figure.spot, message })
+}
+
+fn Assembly.place_team(edit self, head: Size) {
+  var waiting: List<Size> = [head]
+  while waiting.pop() is some(boss) {
+    @place_reports(boss)
+    waiting.extend(@figure_reports[boss].reversed())
+  }
+}
+
+// A continuation may draw some of a manager's reports again, to show where its own team belongs.
+fn Assembly.place_reports(edit self, boss: Size) {
+  manager = @placed[boss] else panic("a manager is placed before the reports")
+  var known = Names(), drawn = Names(), repeated = Set<Size>()
+  for position in @reports[manager] { known.add(@org.positions[position].label, position) }
+  for report in @figure_reports[boss] { drawn.add(@figures[report].label, report) }
+
+  for report in copy @figure_reports[boss] {
+    figure = copy @figures[report]
+    if @repeated_report(report, known, drawn) is some(position) and repeated.add(position) {
+      if not (figure.is_assistant or @is_announced(figure, position)) {
+        @note_repeat(figure, position)
+      }
+
+      @repeat(report, position)
+    } else {
+      position = @org.add(position_of(figure, manager))
+      @register(report, position)
+      @reports[manager].push(position)
+    }
+  }
+}
+
+// Which of a manager's `known` reports this figure repeats. Where the label is shared, as by three
+// engineers, only a page reference can say that it's the same one.
+fn Assembly.repeated_report(self, report: Size, known: Names, drawn: Names) -> Size? {
+  figure = @figures[report]
+  var candidates = known.exact(figure.label)
+  if candidates.is_empty() and (figure.is_marked() or not @figure_reports[report].is_empty()) {
+    candidates = known.abbreviated(figure.label)
+  }
+
+  tied = candidates.filter(id => @refers_to(id, figure.page) or @is_referred_to(id, figure))
+  if tied is [only] { return only }
+  [only] = candidates else return none
+  (own_pages, other_pages) = (figure.referred_pages(), @referred_pages(only))
+  lead_apart =
+    own_pages.size > 0 and other_pages.size > 0 and not own_pages.any(page => other_pages.has(page))
+  if lead_apart or drawn.count(figure.label) > 1 { none } else { only }
+}
+
+fn Assembly.referred_pages(self, position: Size) -> List<Int> {
+  @drawn_as[position].flat_map(id => @figures[id].referred_pages())
+}
+
+fn Assembly.refers_to(self, position: Size, page: Int) -> Bool {
+  @referred_pages(position).has(page)
+}
+
+fn Assembly.is_referred_to(self, position: Size, figure: Figure) -> Bool {
+  figure.referred_pages().any(page => @org.positions[position].pages.has(page))
+}
+
+fn Assembly.is_marked(self, position: Size) -> Bool {
+  @drawn_as[position].any(id => @figures[id].is_marked())
+}
+
+// Whether the chart itself says that there's a repeat, so that no note has to.
+fn Assembly.is_announced(self, figure: Figure, position: Size) -> Bool {
+  figure.is_marked() or @is_marked(position)
+}

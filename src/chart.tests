@@ -1,0 +1,95 @@
+import ./outline { reading }
+
+const first_page = "   Ada\n    |\n+---+---+\nBen     Cy\n        CTO\n"
+
+// The pages of one file.
+fn reading_pages(texts: [Str]) -> Text { reading(texts.join("\n\u{c}")) }
+
+test "a position that heads a continuation counts once" {
+  head = each(
+    "Cy\nCTO",
+    "CY, cto",
+    "Cy (continued)",
+    "Cy\nCTO\n(from page 1)",
+    "(from page 1)\n|\nCy\nCTO",
+    "|\nCy\nCTO",
+  )
+  expect reading_pages([first_page, "{head}\n|\nDi"]) == "Ada(Ben Cy / CTO(Di))"
+}
+
+test "a position may point to its continuation" {
+  mark =
+    each("        (see page 2)", "        |\n     see page 2", "        |", "        |\n        v")
+  expect reading_pages([first_page + mark, "Cy\n|\nDi"]) == "Ada(Ben Cy / CTO(Di))"
+}
+
+test "pages needn't be in order, or even be separated" {
+  expect reading_pages(["Di\n|\nEd", "Ben\n|\nDi", first_page]) == "Ada(Ben(Di(Ed)) Cy / CTO)"
+  expect reading("{first_page}\nBen\n|\nDi") == "Ada(Ben(Di) Cy / CTO)"
+}
+
+test "a wide team may go on over several pages, with its assistant on each" {
+  expect reading_pages(["Ada --- Sam\n|\nBen", "Ada --- Sam\n|\nCy"]) == "Ada(*Sam Ben Cy)"
+  expect reading_pages([first_page, "Sam --- Ben"]) == "Ada(Ben(*Sam) Cy / CTO)"
+}
+
+test "a guess that the chart doesn't announce gets a note" {
+  expect reading_pages([first_page, "Cy\n|\nDi"])
+    == "Ada(Ben Cy / CTO(Di))\n7:1: counted \"Cy\" once, as a repeat of \"Cy / CTO\" on line 4"
+  expect reading_pages([first_page, "Ada\n|\nBen\n|\nDi"])
+    == "Ada(Ben(Di) Cy / CTO)\n9:1: counted \"Ben\" once, as a repeat of \"Ben\" on line 4"
+}
+
+test "a label that hangs in several places is several positions" {
+  expect reading_pages([first_page, "Ben\n|\nClerk", "Cy CTO\n+------+\nClerk  Clerk"])
+    == "Ada(Ben(Clerk) Cy / CTO(Clerk Clerk))\n12:1: counted \"Clerk\" as 3 separate positions"
+  expect reading_pages(["Ada\n+------+\nClerk  Clerk", "Ada\n|\nClerk"])
+    .starts_with("Ada(Clerk Clerk Clerk)\n")
+}
+
+test "the top may share its label with someone below it" {
+  expect reading_pages(["Head\n|\nBen", "Ben\n|\nHead"])
+    == "Head(Ben(Head))\n6:1: counted \"Head\" as 2 separate positions"
+}
+
+test "page numbers tell positions with one label apart" {
+  leads = "Ada\n+---------+\nLead      Lead\n"
+  expect reading_pages([leads + "(p. 3)    (p. 2)", "Lead\n|\nAl", "Lead\n|\nBo"])
+    .starts_with("Ada(Lead(Bo) Lead(Al))\n")
+  expect reading_pages(["Ada\n|\nLead (p. 3)", "Ada\n|\nLead (p. 4)", "Lead\n|\nAl", "Lead\n|\nBo"])
+    .starts_with("Ada(Lead(Al) Lead(Bo))\n")
+  expect reading_pages([leads, "Lead\n|\nAl"])
+    == `refused at 5:1: "Lead" could repeat any of the positions at 3:1, 3:11; add "(see page 2)" to the right one`
+}
+
+test "a dotted line may end at a name from another page" {
+  expect reading_pages([first_page, "Ben\n|\nDi ..... Cy (page 1)"])
+    == "Ada(Ben(Di) Cy / CTO) Di>Cy / CTO"
+  expect reading_pages(["Ada ... Di\n|\nBen", "Ben\n|\nDi ... Ada"]) == "Ada(Ben(Di)) Di>Ada"
+}
+
+test "a dotted line from a position to its own repeat is refused" {
+  expect reading("Ada\n|\nBen ... Ben") == `refused at 3:5: this dotted line joins "Ben" to itself`
+}
+
+test "a missing page is refused" {
+  expect reading(first_page + "        (see page 2)")
+    == `refused at 4:9: "Cy / CTO" refers to another page, but isn't drawn anywhere else`
+  expect reading_pages([first_page + "        (pages 2 and 3)", "Cy\n|\nDi"])
+    == `refused at 4:9: "Cy / CTO" refers to page 3, which isn't in the file`
+}
+
+test "a continuation of nobody is refused" {
+  expect reading_pages([first_page, "Zed\n|\nDi"])
+    == `refused at 7:1: "Zed" has no solid-line manager, and doesn't repeat a position under the top, "Ada"`
+}
+
+test "a repeat under another manager is refused" {
+  expect reading_pages([first_page, "Ben\n|\nCy (continued)\nCTO\n|\nDi"])
+    .starts_with("refused at 9:1: ")
+}
+
+test "a dotted line can't run off the page" {
+  expect reading_pages([first_page + "        :", "Cy CTO\n|\nDi"])
+    == "refused at 6:9: this line doesn't reach a name or another line"
+}
