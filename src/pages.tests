@@ -27,3 +27,8 @@ test "a name or a reference doesn't begin a page" {
   line = each("Larry Page", "Page", "(page 2)", "see page 2", "Page 2 Editor")
   expect drawn_pages("|\n{line}\n|") == [(1, 0), (1, 2)]
 }
+
+test "a page of words has a number, but the rest of a footer doesn't" {
+  expect drawn_pages("|\n\u{c}Al ... Bo\n\u{c}|") == [(1, 0), (3, 2)]
+  expect drawn_pages("|\nPage 1\nConfidential\n\u{c}|\nPage 2") == [(1, 0), (2, 3)]
+}
