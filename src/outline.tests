@@ -1,6 +1,7 @@
 // Helpers that let a test state an organization in one line.
 import ./chart
-import ./org { Org }
+import ./label { Label }
+import ./org { DottedLine, Org, Position }
 import ./remark
 
 // An organization as "Boss(*Al Bo(Cy)) Cy>Al Al~Bo", where * marks an assistant, > is a dotted line
@@ -29,4 +30,42 @@ pub fn reading(text: Str) -> Text {
   var lines: List<Text> = [outline(found.org)]
   for note in found.notes { lines.push("{remark.place(note.spot)}: {note.message}") }
   lines.join("\n")
+}
+
+// The organization that an outline such as "Boss(*Al Bo(Cy)) Cy>Al" describes, with one-word names.
+pub fn from_outline(text: Str) -> Org {
+  words = text.replace("(", " ( ").replace(")", " ) ").words().map(word => "{word}")
+  var whole = Org(Position { label: Label { lines: [words[0]] } }), managers = List<Size>()
+  for word in words[1..] {
+    if word == "(" {
+      managers.push(whole.size() - 1)
+    } else if word == ")" {
+      _ = managers.pop()
+    } else if word.cut('>') is (report, some(manager)) {
+      whole.add_dotted(DottedLine {
+        manager: named(whole, manager),
+        report: named(whole, report),
+        is_between_peers: false,
+      })
+    } else if word.cut('~') is (one, some(other)) {
+      whole.add_dotted(DottedLine {
+        manager: named(whole, one),
+        report: named(whole, other),
+        is_between_peers: true,
+      })
+    } else {
+      name = Label { lines: [word.trim_prefix("*")] }
+      _ = whole.add(Position {
+        label: name,
+        manager: managers.last(),
+        is_assistant: word.starts_with("*"),
+      })
+    }
+  }
+
+  whole
+}
+
+fn named(whole: Org, name: Str) -> Size {
+  whole.positions.find_where(position => position.label.text() == name) else panic("no {name}")
 }
