@@ -1,0 +1,116 @@
+// What a reorganization changes. A position that keeps its manager hasn't moved, wherever that
+// manager goes, which is what makes a whole team's move a single change.
+import ./org { DottedLine, Org }
+import ./pairing { Pairing }
+
+// A manager in the current chart, and one in the proposed chart. The top has none.
+pub data Route { from: Size?, to: Size? }
+
+// `added` and `dotted_added` are in the proposed chart's indexes, and the rest in the current
+// one's.
+pub data Changes {
+  moves: Map<Route, List<Size>>,  // All who take one route are one move.
+  added: List<Size>,
+  removed: List<Size>,
+  recast: List<Size>,  // These become assistants, or stop being assistants.
+  dotted_added: List<DottedLine>,
+  dotted_removed: List<DottedLine>,
+}
+
+pub fn Changes.is_empty(self) -> Bool {
+  @moves.is_empty()
+    and @added.is_empty()
+    and @removed.is_empty()
+    and @recast.is_empty()
+    and @dotted_added.is_empty()
+    and @dotted_removed.is_empty()
+}
+
+pub fn find(current: Org, proposed: Org, pairs: Pairing) -> Changes {
+  require pairs.forward.size == current.size() and pairs.backward.size == proposed.size()
+
+  // A position that keeps its manager is in no move.
+  claim every route, ids in result.moves {
+    every id in ids {
+      has_new_manager(current, proposed, pairs, id)
+        and is_route_of(current, proposed, pairs, id, route)
+    }
+  }
+
+  // Every other one that's in both charts is in the move from its old manager to its new one.
+  claim every id in 0..current.size() {
+    if has_new_manager(current, proposed, pairs, id) {
+      any _, ids in result.moves { ids.has(id) }
+    }
+  }
+
+  claim every id in 0..current.size() { result.removed.has(id) == (pairs.forward[id] is none) }
+  claim every id in 0..proposed.size() { result.added.has(id) == (pairs.backward[id] is none) }
+
+  var moves = Map<Route, List<Size>>(), recast = List<Size>()
+  for id, position in current.positions {
+    other = pairs.forward[id] else continue
+    counterpart = proposed.positions[other]
+    if position.is_assistant != counterpart.is_assistant { recast.push(id) }
+    if not keeps_manager(current, proposed, pairs, id) {
+      moves.get_or_insert(Route { from: position.manager, to: counterpart.manager }, []).push(id)
+    }
+  }
+
+  Changes {
+    moves,
+    added: unpaired(pairs.backward),
+    removed: unpaired(pairs.forward),
+    recast,
+    dotted_added: proposed.dotted.values()
+      .filter(line => not has_dotted(current, line, pairs.backward)),
+    dotted_removed: current.dotted.values()
+      .filter(line => not has_dotted(proposed, line, pairs.forward)),
+  }
+}
+
+// Whether a position is in both charts, under the same manager or at the top of both.
+pub fn keeps_manager(current: Org, proposed: Org, pairs: Pairing, id: Size) -> Bool {
+  other = pairs.forward[id] else return false
+  new_manager = proposed.positions[other].manager
+  old_manager = current.positions[id].manager else return new_manager is none
+  new_manager is not none and pairs.forward[old_manager] == new_manager
+}
+
+// Whether a position is in both charts, and its proposed manager isn't its current one.
+spec fn has_new_manager(current: Org, proposed: Org, pairs: Pairing, id: Int) -> Bool {
+  some(some(other)) = pairs.forward.get(id) else return false
+  (some(was), some(now)) =
+    (current.positions.get(id), proposed.positions.get(other)) else return false
+  match (was.manager, now.manager) {
+    (none, none) => false
+    (some(old_boss), some(new_boss)) => pairs.backward.get(new_boss) != some(some(old_boss))
+    else => true
+  }
+}
+
+spec fn is_route_of(current: Org, proposed: Org, pairs: Pairing, id: Int, route: Route) -> Bool {
+  some(some(other)) = pairs.forward.get(id) else return false
+  (some(was), some(now)) =
+    (current.positions.get(id), proposed.positions.get(other)) else return false
+  route.from == was.manager and route.to == now.manager
+}
+
+fn unpaired(counterparts: [Size?]) -> List<Size> {
+  claim every id in 0..counterparts.size { result.has(id) == (counterparts[id] is none) }
+
+  var ids = List<Size>()
+  for id, counterpart in counterparts {
+    if counterpart is none { ids.push(id) }
+  }
+
+  ids
+}
+
+// Whether `whole` has a line from the other chart. A line between peers has no direction to differ.
+fn has_dotted(whole: Org, line: DottedLine, counterparts: [Size?]) -> Bool {
+  (some(manager), some(report)) =
+    (counterparts[line.manager], counterparts[line.report]) else return false
+  twin = whole.dotted.get(org.pair(manager, report)) else return false
+  twin.manager == manager or twin.is_between_peers or line.is_between_peers
+}

@@ -1,0 +1,145 @@
+import random
+import ./label { Label }
+import ./matching
+import ./org { Position }
+import ./outline { from_outline }
+
+fn compared(current: Org, proposed: Org) -> Changes {
+  find(current, proposed, matching.pair_up(current, proposed))
+}
+
+type Title = clerk | lead | typist
+
+// A position with no title has a name of its own.
+data Seat { boss: u8, title: Title?, is_assistant: Bool }
+
+type Seats = List<Seat> where it.size <= 20
+
+// An organization as plain lists, in any order.
+data Plan { names: List<Text>, bosses: List<Int?>, assistants: List<Bool> }
+
+fn plan_of(seats: [Seat]) -> Plan {
+  var plan = Plan { names: ["top"], bosses: [none], assistants: [false] }
+  for index, seat in seats {
+    plan.names.push(if seat.title is some(title) { "{title.name}" } else { "N{index}" })
+    plan.bosses.push(Int(seat.boss) % (index + 1))
+    plan.assistants.push(seat.is_assistant)
+  }
+
+  plan
+}
+
+fn Plan.under(self, boss: Int?) -> List<Int> {
+  var ids = List<Int>()
+  for id, each in @bosses {
+    if each == boss { ids.push(id) }
+  }
+
+  ids
+}
+
+fn Plan.is_within(self, id: Int, head: Int) -> Bool {
+  id == head or (@bosses[id] is some(boss) and @is_within(boss, head))
+}
+
+// The seed shuffles each manager's reports.
+fn Plan.build(self, seed: u8) -> Org {
+  var rng = random.new(seed), whole = Org(Position { label: Label { lines: [@names[0]] } })
+  var waiting: List<(Int, Size)> = [(0, org.top)]
+  while waiting.pop() is some((boss, manager)) {
+    var ids = @under(boss)
+    rng.shuffle(edit ids)
+    for id in ids {
+      position = Position {
+        label: Label { lines: [@names[id]] },
+        manager,
+        is_assistant: @assistants[id],
+      }
+
+      waiting.push((id, whole.add(position)))
+    }
+  }
+
+  whole
+}
+
+// The same text for two plans if they differ only in order.
+fn Plan.canonical(self, boss: Int? = none) -> Text {
+  @under(boss).map(id => "{@names[id]} {@assistants[id]} ({@canonical(id)})").sorted().join(", ")
+}
+
+test "a chart that's only drawn in another order has no changes" (seats: Seats, seed: u8) {
+  plan = plan_of(seats)
+  expect compared(plan.build(0), plan.build(seed)).is_empty()
+}
+
+test "a team that moves intact is one move" (seats: Seats, head: u8, target: u8, seed: u8) {
+  var plan = plan_of(seats)
+  (mover, boss) = (Int(head) % plan.names.size, Int(target) % plan.names.size)
+  if plan.is_within(boss, mover) or plan.bosses[mover] == boss { return }
+
+  // The old and new managers and those above them have names, or no one answer would be right.
+  old_boss = plan.bosses[mover] else panic("the top has everyone within its team")
+  for id in 0..plan.names.size {
+    if plan.is_within(boss, id) or plan.is_within(old_boss, id) { plan.names[id] = "M{id}" }
+  }
+
+  var moved = copy plan
+  moved.bosses[mover] = boss
+  (current, proposed) = (plan.build(0), moved.build(seed))
+  found = compared(current, proposed)
+  [(route, ids)] =
+    found.moves.map((key, value) => (key, value)) else panic("{found.moves.size} moves")
+  expect ids.map(id => current.positions[id].label.text()) == [plan.names[mover]]
+  expect route.from.map(id => current.positions[id].label.text()) == "M{old_boss}"
+  expect route.to.map(id => proposed.positions[id].label.text()) == "M{boss}"
+  expect Changes { ..found, moves: Map() }.is_empty()
+}
+
+test "making the changes to the current chart gives the proposed one" (
+  before: Seats,
+  after: Seats,
+) {
+  (current, proposed) = (plan_of(before).build(0), plan_of(after).build(1))
+  pairs = matching.pair_up(current, proposed)
+  found = find(current, proposed, pairs)
+
+  // The added positions go after the current ones.
+  places = List.filled_by(
+    proposed.size(),
+    id => pairs.backward[id] else (current.size() + (found.added.find(id) else panic("not added"))),
+  )
+  all = current.positions + found.added.map(id => proposed.positions[id])
+  var plan = Plan {
+    names: all.map(position => position.label.text()),
+    bosses: List<Int?>(),
+    assistants: all.map(position => position.is_assistant),
+  }
+
+  for position in current.positions { plan.bosses.push(position.manager) }
+  for id in found.added {
+    plan.bosses.push(proposed.positions[id].manager.map(boss => places[boss]))
+  }
+
+  for route, ids in found.moves {
+    for id in ids { plan.bosses[id] = route.to.map(boss => places[boss]) }
+  }
+
+  for id in found.recast { plan.assistants[id] = not plan.assistants[id] }
+  for id in found.removed { plan.bosses[id] = -1 }
+  expect plan.canonical() == plan_of(after).canonical()
+  expect current.size() + found.added.size - found.removed.size == proposed.size()
+
+  // A position that's only somewhere else isn't called removed.
+  expect not found.removed.any(
+    id => found.added.any(other => proposed.positions[other].label == current.positions[id].label)
+  )
+}
+
+test "dotted lines are compared by their ends" {
+  found =
+    compared(from_outline("A(B(D) C(E)) D>C E>B B~C"), from_outline("A(C(E) B(D)) C>D E>A B>C"))
+  expect found.moves.is_empty()
+  expect found.dotted_removed.map(line => (line.report, line.manager)) == [(2, 3), (4, 1)]
+  expect found.dotted_added.map(line => (line.report, line.manager)) == [(1, 4), (2, 0)]
+}
