@@ -35,7 +35,7 @@ fn position_of(figure: Figure, manager: Size?) -> Position {
     label: figure.label,
     manager,
     is_assistant: figure.is_assistant,
-    line: figure.spot.row + 1,
+    spot: figure.spot,
     pages: [figure.page],
   }
 }
@@ -70,7 +70,7 @@ fn Assembly.choose(self, figure: Figure, candidates: [Size]) -> Size {
   left = narrowed(left, id => @is_marked(id) and @drawn_as[id].size == 1)
   if left is [only] { return only }
 
-  places = left.map(id => remark.place(@figures[@drawn_as[id][0]].spot)).join(", ")
+  places = left.map(id => remark.place(@org.positions[id].spot)).join(", ")
   message = "{figure.quoted()} could repeat any of the positions at {places}; "
     + "add \"(see page {figure.page})\" to the right one"
   fail Refusal { spot: figure.spot, message }
@@ -93,8 +93,7 @@ fn Assembly.repeat(edit self, figure: Size, position: Size) {
 
 fn Assembly.note_repeat(edit self, figure: Figure, position: Size) {
   first = @org.positions[position]
-  message =
-    "counted {figure.quoted()} once, as a repeat of \"{first.label.text()}\" on line {first.line}"
+  message = "counted {figure.quoted()} once, as a repeat of \"{first.label.text()}\" on line {first.spot.row + 1}"
   @notes.push(Note { spot: figure.spot, message })
 }
 

@@ -1,19 +1,24 @@
-// untangle CHART
+// untangle CHART [PROPOSED]
 //
-// Reads a typed organization chart, and prints who reports to whom.
+// Reads a typed organization chart, and prints who reports to whom, and what a proposal changes.
 import cli
 import io
 import ./chart
+import ./comparison
 import ./listing
 import ./org { Org }
 import ./remark
 
-// Lists who reports to whom in a typed organization chart.
+// Lists who reports to whom in a typed organization chart, and what a proposed chart changes.
 data Options {
-  current: cli.FileOrDash,  // the chart, as a text file, or - for standard input
+  current: cli.FileOrDash,    // the chart, as a text file, or - for standard input
+  proposed: cli.FileOrDash?,  // a proposed chart to compare it with
+  changes_only: Bool,         // leave out the two reporting lists
 }
+  where not changes_only or proposed is not none, "--changes-only needs a proposed chart",
+    current.text() != "-" or proposed?.text() != "-", "only one chart can come from standard input"
 
-Options is cli.Cli { current as "CHART" }
+Options is cli.Cli { current as "CHART", proposed as "PROPOSED" }
 
 // The ways that a run can fail. Each one holds the message for the user.
 type Failure = refused(Text) | read_failed(Text) | write_failed(Text)
@@ -33,8 +38,16 @@ fn load(file: cli.FileOrDash) -> Org {
   found.org
 }
 
+fn report(options: Options) -> Text {
+  current = load(options.current)
+  proposed = load(options.proposed else return listing.text(current))
+  differences = comparison.text(current, proposed)
+  if options.changes_only { return differences }
+  "CURRENT\n{listing.text(current)}\nPROPOSED\n{listing.text(proposed)}\nCHANGES\n{differences}"
+}
+
 fn run(options: Options) {
-  output = listing.text(load(options.current))
+  output = report(options)
   io.with_stdout(printer => printer(output)) catch e {
     fail Failure.write_failed("the output is incomplete: {e.text()}")
   }

@@ -38,6 +38,39 @@ test "a chart is listed, from a file or standard input" with scenarios {
   })
 }
 
+test "a proposed chart adds its list, and the changes" with scenarios {
+  with_tool(() => {
+    expect run_command("current -", input: current) == CommandResult {
+      stdout: "CURRENT\n{current_list}\nPROPOSED\n{current_list}\nCHANGES\nNo changes.\n",
+    }
+
+    expect run_command("current - --changes-only", input: current.replace("Sam", "Kim")).stdout
+        .lines()[3..]
+      == ["Added", "  Kim, assistant to Ada / CEO", "", "Removed", "  Sam, assistant to Ada / CEO"]
+    expect run_command(each("current --changes-only", "- -")).exit_code == 2
+  })
+}
+
+test "a manager whose label is shared is named by its place" with scenarios {
+  with_tool(() => {
+    scenarios.write_file("leads", "Ada\n+-----+\nLead  Lead\n|     |\nAl    Bo")
+    stdout = run_command(
+      "leads - --changes-only",
+      input: "Ada\n+-----+\nLead  Lead\n|     +---+\nAl    Bo  Cy",
+    ).stdout
+    expect stdout.ends_with("  Cy, under Lead (at 3:7 in the proposed chart)\n")
+  })
+}
+
+test "nothing is listed if the proposed chart is refused" with scenarios {
+  with_tool(() => {
+    expect run_command("current -", input: "") == CommandResult {
+      exit_code: 1,
+      stderr: "untangle: -:1:1: found no top position with a line down to its reports\n",
+    }
+  })
+}
+
 test "notes go to standard error" with scenarios {
   with_tool(() => {
     stderr = "untangle: -:1:1: note: left out \"ACME\", which no line joins to the chart\n"

@@ -1,4 +1,5 @@
 // An organization: a tree of positions, and the numbers that describe it.
+import ./grid { Spot }
 import ./label { Label }
 
 // Positions are known by their indexes in `Org.positions`.
@@ -8,7 +9,7 @@ pub data Position {
   label: Label,
   manager: Size? = none,
   is_assistant: Bool = false,
-  line: Int = 0,  // The line of the file where it's first drawn.
+  spot: Spot = Spot { row: 0, column: 0 },  // Where it's first drawn.
   pages: List<Int> = [],
 }
 

@@ -1,0 +1,157 @@
+// Describes a reorganization in words.
+import ./changes { Route }
+import ./listing { positions }
+import ./matching
+import ./names { Names }
+import ./org { DottedLine, Org }
+import ./pairing { Pairing }
+import ./remark
+
+pub fn text(current: Org, proposed: Org) -> Text {
+  pairs = matching.pair_up(current, proposed)
+  found = changes.find(current, proposed, pairs)
+  if found.is_empty() { return "No changes.\n" }
+
+  (before, after) = (View(current, "current"), View(proposed, "proposed"))
+  story = Story { before, after, pairs }
+  moves = found.moves.entry_list().sorted_by(entry => before.ranks[entry.value[0]])
+  [
+    "{found.moves.size.with_noun("move", "moves")}, {positions(found.added.size)} added, {found.removed.size} removed\n",
+    "Head count {change(current.size(), proposed.size())}, management depth {change(current.depth(), proposed.depth())}\n",
+    section("Moved", moves.flat_map(entry => story.describe_move(entry.key, entry.value))),
+    section("Added", after.teams(found.added)),
+    section("Removed", before.teams(found.removed)),
+    section("Changed role", found.recast.map(id => before.recast(id))),
+    section("Dotted lines added", found.dotted_added.map(line => after.dotted(line))),
+    section("Dotted lines removed", found.dotted_removed.map(line => before.dotted(line))),
+  ].join("")
+}
+
+fn change(before: Int, after: Int) -> Text {
+  if before == after { "stays {before}" } else { "goes from {before} to {after}" }
+}
+
+fn section(title: Str, lines: [Text]) -> Text {
+  if lines.is_empty() { "" } else { "\n{title}\n" + lines.map(line => "  {line}\n").join("") }
+}
+
+// One of the two charts. A position's rank is its place in `order`, where its team follows it.
+data View {
+  org: Org,
+  title: Text,
+  names: Names,
+  order: List<Size>,
+  ranks: List<Int>,
+  team_sizes: List<Int>,
+}
+
+fn View.new(whole: Org, title: Str) -> View {
+  order = whole.reading_order()
+  var names = Names(), ranks = List.filled(whole.size(), 0)
+  for rank, id in order {
+    ranks[id] = rank
+    names.add(whole.positions[id].label, id)
+  }
+
+  View { org: whole, title, names, order, ranks, team_sizes: whole.team_sizes() }
+}
+
+fn View.label(self, id: Size) -> Text { @org.positions[id].label.text() }
+
+// A position's label, and where it's drawn if others share that.
+fn View.name(self, id: Size) -> Text {
+  position = @org.positions[id]
+  is_shared = @names.count(position.label) > 1
+  if is_shared {
+    "{@label(id)} (at {remark.place(position.spot)} in the {@title} chart)"
+  } else {
+    @label(id)
+  }
+}
+
+fn View.manager(self, id: Size?) -> Text {
+  if id is some(boss) { @name(boss) } else { "the top" }
+}
+
+fn View.team(self, id: Size) -> [Size] { @order[@ranks[id] + 1..@ranks[id] + 1 + @team_sizes[id]] }
+
+fn View.is_below(self, id: Size, boss: Size) -> Bool {
+  @ranks[boss] < @ranks[id] <= @ranks[boss] + @team_sizes[boss]
+}
+
+// Lists the positions, each indented below its manager if that's listed just above it.
+fn View.teams(self, ids: [Size]) -> List<Text> {
+  var lines = List<Text>(), managers = List<Size>()
+  for id in ids.sorted_by(each => @ranks[each]) {
+    position = @org.positions[id]
+    while not managers.is_empty() and managers.last() != position.manager { _ = managers.pop() }
+    place = match position.manager {
+      none => ", at the top"
+      some(boss) if position.is_assistant => ", assistant to {@name(boss)}"
+      some(boss) => if managers.is_empty() { ", under {@name(boss)}" } else { "" }
+    }
+
+    lines.push("  ".repeat(managers.size) + @label(id) + place)
+    managers.push(id)
+  }
+
+  lines
+}
+
+fn View.recast(self, id: Size) -> Text {
+  "{@name(id)} "
+    + if @org.positions[id].is_assistant {
+      "stops being an assistant"
+    } else {
+      "becomes an assistant"
+    }
+}
+
+fn View.dotted(self, line: DottedLine) -> Text {
+  listing.dotted_line(line, @name(line.report), @name(line.manager))
+}
+
+data Story { before: View, after: View, pairs: Pairing }
+
+fn Story.describe_move(self, route: Route, heads: [Size]) -> List<Text> {
+  ends: List<Text> = ["  from {@before.manager(route.from)}", "  to   {@after.manager(route.to)}"]
+  if heads is [only] { return [@mover(only)] + ends }
+
+  size = heads.sum(id => 1 + @followers(id))
+  is_whole = route.from is some(boss)
+    and size == @before.team_sizes[boss]
+    and heads.all(id => @is_intact(id))
+  title = if is_whole { "A whole team of {size}, intact" } else { "A group of {size}" }
+  [title] + ends + heads.sorted_by(id => @before.ranks[id]).map(id => "  - {@mover(id)}")
+}
+
+// A position that moves, and how much of its team goes with it.
+fn Story.mover(self, id: Size) -> Text {
+  (name, size, followers) = (@before.label(id), @before.team_sizes[id], @followers(id))
+  new_size = @after.team_sizes[@counterpart(id)]
+  gains = if new_size > followers { ", gaining {new_size - followers}" } else { "" }
+  if size == 0 {
+    name + gains
+  } else if @is_intact(id) {
+    "{name}, with a team of {size} intact{gains}"
+  } else if followers == size {
+    "{name}, with a team of {size} rearranged{gains}"
+  } else {
+    "{name}, with {if followers == 0 { "none" } else { "{followers}" }} of a team of {size}{gains}"
+  }
+}
+
+fn Story.counterpart(self, id: Size) -> Size {
+  @pairs.forward[id] else panic("a position that moves is in both charts")
+}
+
+// How many of a position's team are still somewhere in it.
+fn Story.followers(self, id: Size) -> Int {
+  head = @counterpart(id)
+  @before.team(id)
+    .count(member => @pairs.forward[member] is some(other) and @after.is_below(other, head))
+}
+
+fn Story.is_intact(self, id: Size) -> Bool {
+  @before.team(id).all(member => changes.keeps_manager(@before.org, @after.org, @pairs, member))
+}

@@ -1,0 +1,86 @@
+import ./outline { from_outline }
+
+fn described(current: Str, proposed: Str) -> Text {
+  text(from_outline(current), from_outline(proposed))
+}
+
+// The description after its two lines of totals.
+fn details(current: Str, proposed: Str) -> List<Text> {
+  described(current, proposed).lines()[3..].map(line => "{line}")
+}
+
+test "the same chart has no changes" { expect described("A(B C)", "A(c b)") == "No changes.\n" }
+
+test "a team that moves intact is one move, and its members aren't named" {
+  expect described("A(B(C(D E(F))) G(H))", "A(B G(H(C(D E(F)))))") == """
+    1 move, 0 positions added, 0 removed
+    Head count stays 8, management depth goes from 4 to 5
+
+    Moved
+      C, with a team of 3 intact
+        from B
+        to   H
+
+    """
+}
+
+test "a team that gets a new manager is one move" {
+  expect details("A(B(C(D) E))", "A(X(C(D) E))") == [
+    "Moved",
+    "  A whole team of 3, intact",
+    "    from B",
+    "    to   X",
+    "    - C, with a team of 1 intact",
+    "    - E",
+    "",
+    "Added",
+    "  X, under A",
+    "",
+    "Removed",
+    "  B, under A",
+  ]
+  expect details("A(B(C D E) F)", "A(B(C) F(D E))")[1] == "  A group of 2"
+}
+
+test "a team that changes on the way isn't called intact" {
+  current = "A(B(C D) E)"
+  expect details(current, "A(E(B(C)))")[1] == "  B, with 1 of a team of 2"
+  expect details(current, "A(E(B(C(D))))")[1] == "  B, with a team of 2 rearranged"
+  expect details(current, "A(C D E(B(X)))")[1] == "  B, with none of a team of 2, gaining 1"
+  expect details(current, "A(E(B(C D X)))")[1] == "  B, with a team of 2 intact, gaining 1"
+}
+
+test "a new team is listed as a team" {
+  expect details("A(B)", "A(*S B(X(Y(Z) W)))")
+    == ["Added", "  S, assistant to A", "  X, under B", "    Y", "      Z", "    W"]
+}
+
+test "the top may change" {
+  expect details("A(B)", "X(A(B))") == [
+    "Moved",
+    "  A, with a team of 1 intact",
+    "    from the top",
+    "    to   X",
+    "",
+    "Added",
+    "  X, at the top",
+  ]
+}
+
+test "roles and dotted lines change without any move" {
+  expect described("A(*B C(D)) D>A", "A(B C(*D)) B~C") == """
+    0 moves, 0 positions added, 0 removed
+    Head count stays 4, management depth stays 2
+
+    Changed role
+      B stops being an assistant
+      D becomes an assistant
+
+    Dotted lines added
+      B and C, as peers
+
+    Dotted lines removed
+      D reports to A
+
+    """
+}
