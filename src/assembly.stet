@@ -36,7 +36,7 @@ fn position_of(figure: Figure, manager: Size?) -> Position {
     manager,
     is_assistant: figure.is_assistant,
     spot: figure.spot,
-    pages: [figure.page],
+    page: figure.page,
   }
 }
 
@@ -88,7 +88,6 @@ fn Assembly.repeat(edit self, figure: Size, position: Size) {
 
   @placed[figure] = position
   @drawn_as[position].push(figure)
-  @org.add_page(position, @figures[figure].page)
 }
 
 fn Assembly.note_repeat(edit self, figure: Figure, position: Size) {
@@ -155,7 +154,7 @@ fn Assembly.refers_to(self, position: Size, page: Int) -> Bool {
 }
 
 fn Assembly.is_referred_to(self, position: Size, figure: Figure) -> Bool {
-  figure.referred_pages().any(page => @org.positions[position].pages.has(page))
+  figure.referred_pages().any(page => @drawn_as[position].any(id => @figures[id].page == page))
 }
 
 fn Assembly.is_marked(self, position: Size) -> Bool {

@@ -1,6 +1,6 @@
 // Describes a reorganization in words.
 import ./changes { Route }
-import ./listing { positions }
+import ./listing { counted }
 import ./matching
 import ./names { Names }
 import ./org { DottedLine, Org }
@@ -16,7 +16,7 @@ pub fn text(current: Org, proposed: Org) -> Text {
   story = Story { before, after, pairs }
   moves = found.moves.entry_list().sorted_by(entry => before.ranks[entry.value[0]])
   [
-    "{found.moves.size.with_noun("move", "moves")}, {positions(found.added.size)} added, {found.removed.size} removed\n",
+    "{counted(found.moves.size, "move")}, {counted(found.added.size, "position")} added, {found.removed.size} removed\n",
     "Head count {change(current.size(), proposed.size())}, management depth {change(current.depth(), proposed.depth())}\n",
     section("Moved", moves.flat_map(entry => story.describe_move(entry.key, entry.value))),
     section("Added", after.teams(found.added)),

@@ -15,7 +15,7 @@ pub fn text(whole: Org) -> Text {
       "{depths[id]}",
       "{reports[id].size}",
       "{team_sizes[id]}",
-      position.pages.sorted().map(page => "{page}").join(","),
+      "{position.page}",
       if position.manager is some(boss) { whole.positions[boss].label.text() } else { "-" },
     ])
   }
@@ -52,8 +52,10 @@ fn role(position: Position, direct_reports: Int) -> Str {
 fn summary(whole: Org) -> Text {
   managers = whole.reports().count(direct => not direct.is_empty())
   assistants = whole.positions.count(position => position.is_assistant)
-  "{positions(whole.size())}, {managers} with reports, "
-    + "{assistants.with_noun("assistant", "assistants")}, management depth {whole.depth()}"
+  "{counted(whole.size(), "position")}, {managers} with reports, "
+    + "{counted(assistants, "assistant")}, management depth {whole.depth()}"
 }
 
-pub fn positions(count: Int) -> Text { count.with_noun("position", "positions") }
+pub fn counted(count: Int, noun: Str) -> Text {
+  "{count} {noun}{if count == 1 { "" } else { "s" }}"
+}

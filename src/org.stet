@@ -9,8 +9,8 @@ pub data Position {
   label: Label,
   manager: Size? = none,
   is_assistant: Bool = false,
-  spot: Spot = Spot { row: 0, column: 0 },  // Where it's first drawn.
-  pages: List<Int> = [],
+  spot: Spot = Spot { row: 0, column: 0 },  // Where it hangs from its manager.
+  page: Int = 1,
 }
 
 // Between peers neither is the manager, and the order of the two means nothing.
@@ -39,14 +39,6 @@ pub fn Org.add(edit self, take position: Position) -> Size {
 
   @positions.push(position)
   @positions.size - 1
-}
-
-// Records that a position is drawn on this page too.
-pub fn Org.add_page(edit self, id: Size, page: Int) {
-  claim @positions.map(position => position.manager)
-    == (old @positions).map(position => position.manager)
-
-  @positions[id].pages.push_unique(page)
 }
 
 // The same for a dotted line's two ends in either order.
