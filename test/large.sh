@@ -1,0 +1,36 @@
+#!/bin/sh
+# Runs the built program on charts far larger than anyone types: 2,000 pages, one very wide team,
+# and one very long chain.
+set -eu
+
+# Departments on a page each, all with 50 clerks. With 1, the last department is under the first.
+departments() {
+  awk -v moved="$1" 'BEGIN {
+    for (i = 0; i < 50; i++) { bar = bar (i < 49 ? "+------" : "+"); clerks = clerks "Clerk  " }
+    for (d = 1; d <= 1000; d++) {
+      printf "%s\n|\nHead %d\n\f", (moved && d == 1000 ? "Head 1" : "Top"), d
+      printf "Head %d\n|\n%s\n%s\n\f", d, bar, clerks
+    }
+  }'
+}
+
+departments 0 > current
+departments 1 > proposed
+"$PROGRAM" current proposed > out 2> err
+grep -qx '51001 positions, 1001 with reports, 0 assistants, management depth 2' out
+grep -qx '1 move, 0 positions added, 0 removed' out
+grep -qx '  Head 1000, with a team of 50 intact' out
+
+awk 'BEGIN {
+  printf "Top\n|\n"
+  for (i = 0; i < 20000; i++) printf "+-------"
+  printf "\n"
+  for (i = 0; i < 20000; i++) printf "N%-7d", i
+}' > wide
+"$PROGRAM" wide > out
+grep -qx '20001 positions, 1 with reports, 0 assistants, management depth 1' out
+
+awk 'BEGIN { printf "Top\n"; for (i = 0; i < 50000; i++) printf "|\nN%d\n", i }' > deep
+sed 's/^Top$/New/' deep > renamed
+"$PROGRAM" deep renamed --changes-only > out
+grep -qx '  N0, with a team of 49999 intact' out
