@@ -159,6 +159,12 @@ test "a dotted line may turn corners and branch" {
   expect reading(page) == "Ada(Ben(Di Ed) Cy) Di>Cy Ed>Cy"
 }
 
+test "spaced dots may stop a column short of their corner" {
+  last_row = each("Di . . .", "Di  . . .")
+  expect reading("   Ada\n    |\n+---+---+\nBen     Cy\n|       .\n{last_row}")
+    == "Ada(Ben(Di) Cy) Di>Cy"
+}
+
 test "of two level names, the one nearer the top is the dotted-line manager" {
   page = """
        Ada

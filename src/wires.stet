@@ -99,11 +99,17 @@ fn continuation(
   }
 
   // A row of underscores is typed between the bars that hang from its ends, and not over them.
+  // Spaced dots can stop a column short of a corner too, whichever way it turns.
   shoulder = spot.step(direction)
-  is_shoulder = not stroke.is_upright()
-    and sheet.is_blank(shoulder)
-    and sheet.stroke_at(shoulder.step(:down)) == ink.upright(stroke.style)
-  if is_shoulder { (shoulder.step(:down), :up) } else { none }
+  if stroke.is_upright() or not sheet.is_blank(shoulder) { return none }
+  for turn in [Direction.down, Direction.up] {
+    may_turn = turn == :down or stroke.style == :dotted
+    if may_turn and sheet.stroke_at(shoulder.step(turn)) == ink.upright(stroke.style) {
+      return (shoulder.step(turn), opposite(turn))
+    }
+  }
+
+  none
 }
 
 fn crosses(stroke: Stroke, direction: Direction) -> Bool {
