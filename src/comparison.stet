@@ -88,10 +88,14 @@ fn View.teams(self, ids: [Size]) -> List<Text> {
     place = match position.manager {
       none => ", at the top"
       some(boss) if position.is_assistant => ", assistant to {@name(boss)}"
-      some(boss) => if managers.is_empty() { ", under {@name(boss)}" } else { "" }
+      some(boss) => if 0 < managers.size <= listing.max_indent {
+        ""
+      } else {
+        ", under {@name(boss)}"
+      }
     }
 
-    lines.push("  ".repeat(managers.size) + @label(id) + place)
+    lines.push(listing.indent(managers.size) + @label(id) + place)
     managers.push(id)
   }
 

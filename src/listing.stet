@@ -2,6 +2,11 @@
 import unicode
 import ./org { DottedLine, Org, Position }
 
+// Deeper positions line up with this level, or one long chain would widen every row.
+pub const max_indent = 20
+
+pub fn indent(depth: Int) -> Text { "  ".repeat(min(depth, max_indent)) }
+
 pub fn text(whole: Org) -> Text {
   (depths, team_sizes, reports) = (whole.depths(), whole.team_sizes(), whole.reports())
   var rows: List<List<Text>> = [
@@ -10,7 +15,7 @@ pub fn text(whole: Org) -> Text {
   for id in whole.reading_order() {
     position = whole.positions[id]
     rows.push([
-      "  ".repeat(depths[id]) + position.label.text(),
+      indent(depths[id]) + position.label.text(),
       role(position, reports[id].size),
       "{depths[id]}",
       "{reports[id].size}",

@@ -32,5 +32,10 @@ grep -qx '20001 positions, 1 with reports, 0 assistants, management depth 1' out
 
 awk 'BEGIN { printf "Top\n"; for (i = 0; i < 50000; i++) printf "|\nN%d\n", i }' > deep
 sed 's/^Top$/New/' deep > renamed
-"$PROGRAM" deep renamed --changes-only > out
+"$PROGRAM" deep renamed > out
+grep -q '^ *N49999  *staff  *50000 .* N49998$' out
 grep -qx '  N0, with a team of 49999 intact' out
+
+printf 'Top\n' > alone
+"$PROGRAM" alone deep --changes-only > out
+grep -qx ' *N49999, under N49998' out
