@@ -14,3 +14,28 @@ SPEC.md is a short brief, so these were decided here. The owner may want them ot
 4. No name is dropped in silence. It's in the list, or a note says that it was left out, or the chart is refused.
 5. A team that moves intact is reported as one move, and nobody who keeps their manager is said to move.
 6. The changes are complete: making them to the current chart gives the proposed one.
+
+## Other rules
+Reading
+- Labels are the same if they differ only in case, wrapping or punctuation. `+`, `#` and `&` count.
+- One dash between words is punctuation, and two are a line, so "Ann -- CFO" is two positions.
+- An upright line may miss its name by one column or one blank row. A side line may stop three columns short.
+- A name that only stands on a shared line is its manager unless another comes down to that line.
+- Arrowheads are ignored, and slanted lines are refused. Tabs stop every 8 columns, and a message's column is the one on screen.
+- Of two names side by side, the manager is the one with a manager, or else with reports, or else the one that's repeated elsewhere. A tie is refused. If neither is any of those, both are left out, as a legend is.
+- A line that leaves a manager's side and turns down is an assistant's, unless several names hang from it.
+- Of two level names on a dotted line, the manager is the one nearer the top. At the same depth they're peers.
+- A dotted line that stops at a solid one reaches that line's manager. On the drop to one of several reports, it's refused.
+- A position with only dotted lines is refused, unless it repeats one that has a solid line.
+
+Pages
+- A continuation may give just one line of the label, or one part between commas.
+- If a repeat could be several positions, page references decide, or else it's refused.
+- A page reference, or a solid line that runs out, is refused unless the position is drawn again. So is a reference to a page that the file lacks, if it has page breaks.
+- The list's Page is where the position hangs from its manager. Indenting stops at depth 20.
+
+Changes
+- A position is its whole label, so a new name or title is one position removed and one added. Its team then makes one move.
+- All who go from the same old manager to the same new one are one move.
+- A team is intact if everyone in it stays and keeps their manager, even if it gains people.
+- If a label such as "Clerk" is lost in one place and gained in another, that's a move.

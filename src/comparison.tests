@@ -1,3 +1,4 @@
+import ./chart
 import ./outline { from_outline }
 
 fn described(current: Str, proposed: Str) -> Text {
@@ -81,6 +82,38 @@ test "roles and dotted lines change without any move" {
 
     Dotted lines removed
       D reports to A
+
+    """
+}
+
+const current_example: [u8] = embed "../examples/current.txt"
+const proposed_example: [u8] = embed "../examples/proposed.txt"
+
+test "the README's example" {
+  (current, proposed) =
+    (chart.read(current_example.utf8_lossy()), chart.read(proposed_example.utf8_lossy()))
+  expect current.notes.is_empty() and proposed.notes.is_empty()
+  expect text(current.org, proposed.org) == """
+    2 moves, 1 position added, 1 removed
+    Head count stays 11, management depth goes from 3 to 4
+
+    Moved
+      Gus Hale / Plant Manager, with a team of 2 intact
+        from Cara Singh / V.P. Operations
+        to   Lou Diaz / Site Director
+      Ida Roy / Buyer
+        from Cara Singh / V.P. Operations
+        to   Ben Ruiz / CFO
+
+    Added
+      Lou Diaz / Site Director, under Cara Singh / V.P. Operations
+
+    Removed
+      Fay Stone / Sales Ops, under Dev Patel / V.P. Sales
+
+    Dotted lines removed
+      Eve Wong / Controller and Fay Stone / Sales Ops, as peers
+      Ida Roy / Buyer reports to Ben Ruiz / CFO
 
     """
 }
