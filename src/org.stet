@@ -105,7 +105,6 @@ pub fn Org.team_sizes(self) -> List<Int> {
 
   var sizes = List.filled(@size(), 0)
   for id in reverse 0..@size() {
-    invariant sizes.size == @positions.size
     invariant every boss in 0..sizes.size {
       sizes[boss] == count_below(@positions, boss, id, sizes.size)
     }
