@@ -1,71 +1,9 @@
-import random
-import ./label { Label }
 import ./matching
-import ./org { Position }
 import ./outline { from_outline }
+import ./plan { Plan, Seats, plan_of }
 
 fn compared(current: Org, proposed: Org) -> Changes {
   find(current, proposed, matching.pair_up(current, proposed))
-}
-
-type Title = clerk | lead | typist
-
-// A position with no title has a name of its own.
-data Seat { boss: u8, title: Title?, is_assistant: Bool }
-
-type Seats = List<Seat> where it.size <= 20
-
-// An organization as plain lists, in any order.
-data Plan { names: List<Text>, bosses: List<Int?>, assistants: List<Bool> }
-
-fn plan_of(seats: [Seat]) -> Plan {
-  var plan = Plan { names: ["top"], bosses: [none], assistants: [false] }
-  for index, seat in seats {
-    plan.names.push(if seat.title is some(title) { "{title.name}" } else { "N{index}" })
-    plan.bosses.push(Int(seat.boss) % (index + 1))
-    plan.assistants.push(seat.is_assistant)
-  }
-
-  plan
-}
-
-fn Plan.under(self, boss: Int?) -> List<Int> {
-  var ids = List<Int>()
-  for id, each in @bosses {
-    if each == boss { ids.push(id) }
-  }
-
-  ids
-}
-
-fn Plan.is_within(self, id: Int, head: Int) -> Bool {
-  id == head or (@bosses[id] is some(boss) and @is_within(boss, head))
-}
-
-// The seed shuffles each manager's reports.
-fn Plan.build(self, seed: u8) -> Org {
-  var rng = random.new(seed), whole = Org(Position { label: Label { lines: [@names[0]] } })
-  var waiting: List<(Int, Size)> = [(0, org.top)]
-  while waiting.pop() is some((boss, manager)) {
-    var ids = @under(boss)
-    rng.shuffle(edit ids)
-    for id in ids {
-      position = Position {
-        label: Label { lines: [@names[id]] },
-        manager,
-        is_assistant: @assistants[id],
-      }
-
-      waiting.push((id, whole.add(position)))
-    }
-  }
-
-  whole
-}
-
-// The same text for two plans if they differ only in order.
-fn Plan.canonical(self, boss: Int? = none) -> Text {
-  @under(boss).map(id => "{@names[id]} {@assistants[id]} ({@canonical(id)})").sorted().join(", ")
 }
 
 test "a chart that's only drawn in another order has no changes" (seats: Seats, seed: u8) {

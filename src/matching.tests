@@ -1,4 +1,8 @@
+import random
+import ./changes { Changes }
 import ./outline { from_outline }
+import ./pairing_model
+import ./plan { Plan, random_plan }
 
 // Each position's counterpart, counting the names of an outline from 0.
 fn counterparts(current: Str, proposed: Str) -> Text {
@@ -25,4 +29,46 @@ test "two teams of lookalikes that move are kept apart" {
 
 test "a team that moves doesn't lose a member to a lookalike" {
   expect counterparts("A(E B(L(E F)) C(L(G)) D)", "A(B C(L(G)) D(L(E)))") == "0 - 1 6 7 - 2 3 4 5"
+}
+
+fn compared(current: Org, proposed: Org) -> Changes {
+  changes.find(current, proposed, pair_up(current, proposed))
+}
+
+test "lookalikes in another order have no changes, even with dotted lines" (seed: u32) {
+  var rng = random.new(seed), plan = random_plan(edit rng, rng.between(2, 120))
+  plan.add_dotted(edit rng, rng.below(12))
+  expect compared(plan.build(0), plan.build(1)).is_empty()
+}
+
+test "one move is reported as one, whatever the labels" (seed: u32, is_group: Bool) {
+  var rng = random.new(seed), plan = random_plan(edit rng, rng.between(2, 120)), moved = copy plan
+  moved.move_team(edit rng, is_group)
+  found = compared(plan.build(0), moved.build(1))
+  expect found.moves.size == if plan.canonical() == moved.canonical() { 0 } else { 1 }
+  expect Changes { ..found, moves: Map() }.is_empty()
+  if not is_group { expect found.moves.all((_, ids) => ids.size == 1) }
+}
+
+// Two small charts, with a few moves between them and perhaps a new title or role.
+fn small_reorganization(edit rng: random.Rng) -> (Org, Org) {
+  plan = random_plan(edit rng, rng.between(4, 7))
+  var moved = copy plan
+  for _ in 0..rng.between(2, 5) { moved.move_team(edit rng, rng.chance(0.3)) }
+  if rng.chance(0.3) { moved.names[rng.below(plan.names.size)] = "T{rng.below(4)}" }
+  if rng.chance(0.2) { moved.assistants[rng.between(1, plan.names.size - 1)] = true }
+  (plan.build(0), moved.build(1))
+}
+
+test "a distinctive team is broken up only to save a move" (seed: u32) {
+  var rng = random.new(seed)
+  for _ in 0..10 {
+    (current, proposed) = small_reorganization(edit rng)
+    chosen = pairing_model.outcome(current, proposed, pair_up(current, proposed).forward)
+    if chosen.broken.is_empty() { continue }
+    for rival in pairing_model.rivals(current, proposed) {
+      keeps_more = rival.broken.size < chosen.broken.size and chosen.broken.has_all(rival.broken)
+      if keeps_more { expect rival.moves > chosen.moves }
+    }
+  }
 }

@@ -1,0 +1,104 @@
+// Helpers that let a test generate an organization, and reorganize it.
+import random
+import ./label { Label }
+import ./org { DottedLine, Org, Position }
+
+pub type Title = clerk | lead | typist
+
+// A position with no title has a name of its own.
+pub data Seat { boss: u8, title: Title?, is_assistant: Bool }
+
+pub type Seats = List<Seat> where it.size <= 20
+
+// An organization as plain lists, in any order.
+pub data Plan {
+  names: List<Text>,
+  bosses: List<Int?>,
+  assistants: List<Bool>,
+  dotted: List<(Int, Int)> = [],  // Each is a report and a manager.
+}
+
+pub fn plan_of(seats: [Seat]) -> Plan {
+  var plan = Plan { names: ["top"], bosses: [none], assistants: [false] }
+  for index, seat in seats {
+    plan.names.push(if seat.title is some(title) { "{title.name}" } else { "N{index}" })
+    plan.bosses.push(Int(seat.boss) % (index + 1))
+    plan.assistants.push(seat.is_assistant)
+  }
+
+  plan
+}
+
+// A plan with so few titles that many of its teams look alike.
+pub fn random_plan(edit rng: random.Rng, size: Int) -> Plan {
+  var plan = plan_of([])
+  titles = rng.between(1, 3)
+  for id in 1..size {
+    plan.names.push(if rng.below(12) == 0 { "N{id}" } else { "T{rng.below(titles)}" })
+    plan.bosses.push(rng.below(id))
+    plan.assistants.push(rng.below(10) == 0)
+  }
+
+  plan
+}
+
+pub fn Plan.add_dotted(edit self, edit rng: random.Rng, tries: Int) {
+  for _ in 0..tries {
+    (one, other) = (rng.below(@names.size), rng.below(@names.size))
+    if one != other { @dotted.push((one, other)) }
+  }
+}
+
+// Moves one position with its team, and with `is_group` some of its peers too. It may move nobody.
+pub fn Plan.move_team(edit self, edit rng: random.Rng, is_group: Bool = false) {
+  (head, boss) = (rng.below(@names.size), rng.below(@names.size))
+  for id in @under(@bosses[head]) {
+    if (id == head or (is_group and rng.chance(0.7))) and not @is_within(boss, id) {
+      @bosses[id] = boss
+    }
+  }
+}
+
+pub fn Plan.under(self, boss: Int?) -> List<Int> {
+  var ids = List<Int>()
+  for id, each in @bosses {
+    if each == boss { ids.push(id) }
+  }
+
+  ids
+}
+
+pub fn Plan.is_within(self, id: Int, head: Int) -> Bool {
+  id == head or (@bosses[id] is some(boss) and @is_within(boss, head))
+}
+
+// The seed shuffles each manager's reports.
+pub fn Plan.build(self, seed: u8) -> Org {
+  var rng = random.new(seed), whole = Org(Position { label: Label { lines: [@names[0]] } })
+  var waiting: List<(Int, Size)> = [(0, org.top)], places = List<Size>.filled(@names.size, org.top)
+  while waiting.pop() is some((boss, manager)) {
+    var ids = @under(boss)
+    rng.shuffle(edit ids)
+    for id in ids {
+      position = Position {
+        label: Label { lines: [@names[id]] },
+        manager,
+        is_assistant: @assistants[id],
+      }
+
+      places[id] = whole.add(position)
+      waiting.push((id, places[id]))
+    }
+  }
+
+  for (report, boss) in @dotted {
+    whole.add_dotted(DottedLine { manager: places[boss], report: places[report], is_between_peers: false })
+  }
+
+  whole
+}
+
+// The same text for two plans if they differ only in order.
+pub fn Plan.canonical(self, boss: Int? = none) -> Text {
+  @under(boss).map(id => "{@names[id]} {@assistants[id]} ({@canonical(id)})").sorted().join(", ")
+}
