@@ -108,7 +108,7 @@ fn unpaired(counterparts: [Size?]) -> List<Size> {
 }
 
 // Whether `whole` has a line from the other chart. A line between peers has no direction to differ.
-fn has_dotted(whole: Org, line: DottedLine, counterparts: [Size?]) -> Bool {
+pub fn has_dotted(whole: Org, line: DottedLine, counterparts: [Size?]) -> Bool {
   (some(manager), some(report)) =
     (counterparts[line.manager], counterparts[line.report]) else return false
   twin = whole.dotted.get(org.pair(manager, report)) else return false

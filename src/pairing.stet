@@ -28,3 +28,10 @@ pub fn Pairing.add(edit self, current: Size, proposed: Size) -> Bool {
   @backward[proposed] = current
   true
 }
+
+// Leaves a current position, and any counterpart that it had, unpaired.
+pub fn Pairing.remove(edit self, current: Size) {
+  proposed = @forward[current] else return
+  @forward[current] = none
+  @backward[proposed] = none
+}

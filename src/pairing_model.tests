@@ -11,7 +11,9 @@ pub data Outcome {
 fn pattern(whole: Org, id: Int) -> Text {
   var below = List<Text>()
   for report, position in whole.positions {
-    if position.manager == id { below.push("{position.is_assistant} {pattern(whole, report)}") }
+    if position.manager == id {
+      below.push("{position.is_assistant} {pattern(whole, report)}")
+    }
   }
 
   "{whole.positions[id].label.text()}({below.sorted().join(",")})"
@@ -35,7 +37,10 @@ fn distinctive(current: Org, proposed: Org) -> Map<Int, Int> {
 }
 
 fn patterns(whole: Org, with_role: Bool) -> List<Text> {
-  List.filled_by(whole.size(), id => "{with_role and whole.positions[id].is_assistant} {pattern(whole, id)}")
+  List.filled_by(
+    whole.size(),
+    id => "{with_role and whole.positions[id].is_assistant} {pattern(whole, id)}",
+  )
 }
 
 fn is_team_kept(current: Org, proposed: Org, forward: [Size?], id: Int) -> Bool {

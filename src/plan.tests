@@ -92,7 +92,11 @@ pub fn Plan.build(self, seed: u8) -> Org {
   }
 
   for (report, boss) in @dotted {
-    whole.add_dotted(DottedLine { manager: places[boss], report: places[report], is_between_peers: false })
+    whole.add_dotted(DottedLine {
+      manager: places[boss],
+      report: places[report],
+      is_between_peers: false,
+    })
   }
 
   whole

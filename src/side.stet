@@ -1,0 +1,77 @@
+// What's known of each position in the two charts that are compared, before any are paired.
+import ./org { DottedLine, Org }
+
+// Keys, patterns and shapes are numbers, which mean the same in both charts.
+pub data Side {
+  org: read Org,
+  keys: List<Size>,      // The same for the same label.
+  patterns: List<Size>,  // The same if two positions and their whole teams look the same.
+  shapes: List<Size>,    // The same if their own roles are too.
+  by_key: Map<Size, List<Size>>,
+  reports: List<List<Size>>,
+  dotted: List<List<DottedLine>>,  // The lines that end at each position.
+  team_sizes: List<Int>,
+}
+
+// `distinctive` has the managers of the teams whose pattern is in each chart just once.
+pub data Sides { before: Side, after: Side, distinctive: Map<Size, Size> }
+
+pub fn Sides.new(current: Org, proposed: Org) -> Sides {
+  var numbers = Numbers {}
+  (before, after) = (Side(current, edit numbers), Side(proposed, edit numbers))
+  once = once_in_each(before.patterns, after.patterns) + once_in_each(before.shapes, after.shapes)
+  distinctive = Map.of_pairs(once.filter(((id, _)) => before.team_sizes[id] > 0))
+  Sides { before, after, distinctive }
+}
+
+// For each number that's in both lists just once, where it is.
+pub fn once_in_each(ones: [Size], others: [Size]) -> List<(Size, Size)> {
+  places = places_of(others)
+  places_of(ones).filter_map((number, ids) => {
+    if ids is [one] and places.get(number) is some([other]) { some((one, other)) } else { none }
+  })
+}
+
+fn places_of(numbers: [Size]) -> Map<Size, List<Size>> {
+  var places = Map<Size, List<Size>>()
+  for id, number in numbers { places.get_or_insert(number, []).push(id) }
+  places
+}
+
+data Numbers { keys: Map<Text, Size> = Map(), patterns: Map<(Size, List<Size>), Size> = Map() }
+
+fn Side.new(whole: Org, edit numbers: Numbers) -> Side {
+  from whole
+
+  reports = whole.reports()
+  keys = whole.positions.map(
+    position => numbers.keys.get_or_insert(position.label.key(), numbers.keys.size)
+  )
+  var patterns = List<Size>.filled(whole.size(), 0), shapes = List<Size>.filled(whole.size(), 0)
+  for id, position in reverse whole.positions {
+    below = reports[id].map(report => shapes[report]).sorted()
+    patterns[id] = numbers.patterns.get_or_insert((keys[id], below), numbers.patterns.size)
+    shapes[id] = 2 * patterns[id] + if position.is_assistant { 1 } else { 0 }
+  }
+
+  var dotted = List.filled(whole.size(), List<DottedLine>())
+  for _, line in whole.dotted {
+    dotted[line.manager].push(line)
+    dotted[line.report].push(line)
+  }
+
+  Side {
+    org: whole,
+    keys,
+    patterns,
+    shapes,
+    by_key: places_of(keys),
+    reports,
+    dotted,
+    team_sizes: whole.team_sizes(),
+  }
+}
+
+pub fn Side.manager(self, id: Size) -> Size? { @org.positions[id].manager }
+
+pub fn Side.is_assistant(self, id: Size) -> Bool { @org.positions[id].is_assistant }
