@@ -4,11 +4,16 @@ import ./guess
 import ./org { Org }
 import ./pairing { Pairing }
 import ./side { Sides }
+import ./single_move
 import ./tally { Tally }
 
 pub fn pair_up(current: Org, proposed: Org) -> Pairing {
   sides = Sides(current, proposed)
-  in_place = Tally(sides, guess.complete(sides, []))
-  whole = Tally(sides, guess.complete(sides, sides.distinctive.map((one, other) => (one, other))))
-  if whole.cost() < in_place.cost() { whole.pairs } else { in_place.pairs }
+  var best = Tally(sides, guess.complete(sides, []))
+  for given in [sides.distinctive.map((one, other) => (one, other))] + single_move.find(sides) {
+    rival = Tally(sides, guess.complete(sides, given))
+    if rival.cost() < best.cost() { best = rival }
+  }
+
+  best.pairs
 }

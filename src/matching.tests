@@ -44,10 +44,27 @@ test "lookalikes in another order have no changes, even with dotted lines" (seed
 test "one move is reported as one, whatever the labels" (seed: u32, is_group: Bool) {
   var rng = random.new(seed), plan = random_plan(edit rng, rng.between(2, 120)), moved = copy plan
   moved.move_team(edit rng, is_group)
-  found = compared(plan.build(0), moved.build(1))
+  (current, proposed) = (plan.build(0), moved.build(1))
+  pairs = pair_up(current, proposed)
+  found = changes.find(current, proposed, pairs)
   expect found.moves.size == if plan.canonical() == moved.canonical() { 0 } else { 1 }
   expect Changes { ..found, moves: Map() }.is_empty()
-  if not is_group { expect found.moves.all((_, ids) => ids.size == 1) }
+
+  // One team's move is told as a group's only if that keeps more distinctive teams whole.
+  expect is_group
+    or found.moves.all((_, ids) => ids.size == 1)
+    or pairing_model.outcome(current, proposed, pairs.forward).broken.size
+      < pairing_model.outcome(current, proposed, plan.counterparts(moved)).broken.size
+}
+
+test "of two ways to make one move, the one that keeps a distinctive team whole is taken" {
+  // The lone L could go below L(L), but it's L(L) that goes below the lone one.
+  expect counterparts("A(L(L) L B(L))", "A(L(L(L)) B(L))") == "0 2 3 1 4 5"
+}
+
+test "one move comes before no moves and two changes of role" {
+  found = compared(from_outline("A(L(*E E) L(E))"), from_outline("A(L(*E) L(E E))"))
+  expect found.moves.size == 1 and found.recast.is_empty()
 }
 
 // Two small charts, with a few moves between them and perhaps a new title or role.

@@ -73,7 +73,17 @@ pub fn Plan.is_within(self, id: Int, head: Int) -> Bool {
 }
 
 // The seed shuffles each manager's reports.
-pub fn Plan.build(self, seed: u8) -> Org {
+pub fn Plan.build(self, seed: u8) -> Org { @build_with_places(seed).0 }
+
+// The true pairing of `build(0)` with the `build(1)` of a reorganized copy.
+pub fn Plan.counterparts(self, moved: Plan) -> List<Size?> {
+  (ones, others) = (@build_with_places(0).1, moved.build_with_places(1).1)
+  var forward = List<Size?>.filled(ones.size, none)
+  for id, one in ones { forward[one] = others[id] }
+  forward
+}
+
+fn Plan.build_with_places(self, seed: u8) -> (Org, List<Size>) {
   var rng = random.new(seed), whole = Org(Position { label: Label { lines: [@names[0]] } })
   var waiting: List<(Int, Size)> = [(0, org.top)], places = List<Size>.filled(@names.size, org.top)
   while waiting.pop() is some((boss, manager)) {
@@ -99,7 +109,7 @@ pub fn Plan.build(self, seed: u8) -> Org {
     })
   }
 
-  whole
+  (whole, places)
 }
 
 // The same text for two plans if they differ only in order.
