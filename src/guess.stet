@@ -2,7 +2,7 @@
 // keeps people with their managers, and then looks for teams that have moved together.
 import ./org { top }
 import ./pairing { Pairing }
-import ./side { Side, Sides }
+import ./side { Feature, Side, Sides }
 
 // Pairs the `given` positions, and then as many others with the same label as can be.
 pub fn complete(sides: Sides, given: [(Size, Size)]) -> Pairing {
@@ -81,7 +81,7 @@ fn Matcher.settle(edit self) {
 
 // Pairs as many as have the same label: the same shape first, and then the most similar reports.
 fn Matcher.pair_alike(edit self, ones: [Size], others: [Size]) {
-  @pair_equal(ones, others, :shape)
+  @pair_same(ones, others)
   @pair_similar(
     ones.filter(id => @pairs.forward[id] is none),
     others.filter(id => @pairs.backward[id] is none),
@@ -89,26 +89,22 @@ fn Matcher.pair_alike(edit self, ones: [Size], others: [Size]) {
   @pair_equal(ones, others, :key)
 }
 
-type Feature = shape | key
-
-fn feature_of(chart: Side, id: Size, feature: Feature) -> Size {
-  match feature {
-    :shape => chart.shapes[id]
-    :key => chart.keys[id]
-  }
+// Pairs those whose teams are the same, as their dotted lines suggest if there's a choice.
+fn Matcher.pair_same(edit self, ones: [Size], others: [Size]) {
+  for feature in [Feature.mark, :look, :shape] { @pair_equal(ones, others, feature) }
 }
 
 fn Matcher.pair_equal(edit self, ones: [Size], others: [Size], feature: Feature) {
-  var free = Map<Size, List<Size>>()
+  var free = Map<u64, List<Size>>()
   for _, other in reverse others {
     if @pairs.backward[other] is none {
-      free.get_or_insert(feature_of(@after, other, feature), []).push(other)
+      free.get_or_insert(@after.feature(other, feature), []).push(other)
     }
   }
 
   for one in ones {
     if @pairs.forward[one] is not none { continue }
-    edit alike = free.get(feature_of(@before, one, feature)) else continue
+    edit alike = free.get(@before.feature(one, feature)) else continue
     if alike.pop() is some(other) { @pair(one, other) }
   }
 }
@@ -149,7 +145,7 @@ fn Matcher.pair_bundles(edit self, wants_managers: Bool) {
     edit alike = free.get(shapes_of(@before, ones)) else continue
     while alike.pop() is some(others) {
       if others.any(id => @pairs.backward[id] is not none) { continue }
-      @pair_equal(ones, others, :shape)
+      @pair_same(ones, others)
       @settle()
       break
     }

@@ -10,7 +10,8 @@ import ./tally { Tally }
 pub fn pair_up(current: Org, proposed: Org) -> Pairing {
   sides = Sides(current, proposed)
   var best = Tally(sides, guess.complete(sides, []))
-  for given in [sides.distinctive.map((one, other) => (one, other))] + single_move.find(sides) {
+  single_moves = Set.of(single_move.find(sides, :look) + single_move.find(sides, :shape)).keys()
+  for given in [sides.distinctive.map((one, other) => (one, other))] + single_moves {
     rival = Tally(sides, guess.complete(sides, given))
     if rival.cost() < best.cost() { best = rival }
   }

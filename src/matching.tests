@@ -2,7 +2,7 @@ import random
 import ./changes { Changes }
 import ./outline { from_outline }
 import ./pairing_model
-import ./plan { Plan, random_plan }
+import ./plan { plan_of, random_plan }
 
 // Each position's counterpart, counting the names of an outline from 0.
 fn counterparts(current: Str, proposed: Str) -> Text {
@@ -41,6 +41,33 @@ test "lookalikes in another order have no changes, even with dotted lines" (seed
   expect compared(plan.build(0), plan.build(1)).is_empty()
 }
 
+test "identical departments in another order have no changes" (seed: u32) {
+  var rng = random.new(seed), plan = plan_of([])
+  department = random_plan(edit rng, rng.between(1, 6))
+  (size, copies) = (department.names.size, rng.between(2, 12))
+  for index in 0..copies {
+    plan.names.extend(department.names)
+    plan.assistants.extend(department.assistants)
+    for boss in department.bosses {
+      plan.bosses.push(boss.map(id => 1 + index * size + id) else 0)
+    }
+  }
+
+  // Each has the same dotted lines, to itself or to another department.
+  var targets = List.filled_by(copies, index => index)
+  for _ in 0..rng.between(1, 4) {
+    (from, to) = (rng.below(size), rng.below(size))
+    for index, target in targets {
+      (report, boss) = (1 + index * size + from, 1 + target * size + to)
+      if report != boss { plan.dotted.push((report, boss)) }
+    }
+
+    rng.shuffle(edit targets)
+  }
+
+  expect compared(plan.build(0), plan.build(1)).is_empty()
+}
+
 test "one move is reported as one, whatever the labels" (seed: u32, is_group: Bool) {
   var rng = random.new(seed), plan = random_plan(edit rng, rng.between(2, 120)), moved = copy plan
   moved.move_team(edit rng, is_group)
@@ -55,6 +82,12 @@ test "one move is reported as one, whatever the labels" (seed: u32, is_group: Bo
     or found.moves.all((_, ids) => ids.size == 1)
     or pairing_model.outcome(current, proposed, pairs.forward).broken.size
       < pairing_model.outcome(current, proposed, plan.counterparts(moved)).broken.size
+}
+
+test "of two lookalikes, the one that moves is known by its dotted line" {
+  // In each chart, the first E has the line.
+  found = compared(from_outline("A(X L(E E) L(E)) E>X"), from_outline("A(X L(E) L(E E)) E>X"))
+  expect found.moves.values() == [[4]] and Changes { ..found, moves: Map() }.is_empty()
 }
 
 test "of two ways to make one move, the one that keeps a distinctive team whole is taken" {

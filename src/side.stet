@@ -1,12 +1,15 @@
 // What's known of each position in the two charts that are compared, before any are paired.
+import ./marks
 import ./org { DottedLine, Org }
 
-// Keys, patterns and shapes are numbers, which mean the same in both charts.
+// The numbers in the first five lists mean the same in both charts.
 pub data Side {
   org: read Org,
   keys: List<Size>,      // The same for the same label.
   patterns: List<Size>,  // The same if two positions and their whole teams look the same.
   shapes: List<Size>,    // The same if their own roles are too.
+  looks: List<Size>,     // The same if their teams' dotted lines also lead to the same labels.
+  marks: List<u64>,      // These tell apart the same looks, by just where those lines lead.
   by_key: Map<Size, List<Size>>,
   reports: List<List<Size>>,
   dotted: List<List<DottedLine>>,  // The lines that end at each position.
@@ -38,7 +41,15 @@ fn places_of(numbers: [Size]) -> Map<Size, List<Size>> {
   places
 }
 
-data Numbers { keys: Map<Text, Size> = Map(), patterns: Map<(Size, List<Size>), Size> = Map() }
+data Numbers {
+  keys: Map<Text, Size> = Map(),
+  patterns: Map<(Size, List<Size>, List<Size>), Size> = Map(),
+}
+
+// The number for a label, with the shapes or looks of its reports, and its dotted lines' labels.
+fn Numbers.pattern(edit self, key: Size, below: [Size], dotted: [Size] = []) -> Size {
+  @patterns.get_or_insert((key, below.sorted(), dotted.sorted()), @patterns.size)
+}
 
 fn Side.new(whole: Org, edit numbers: Numbers) -> Side {
   from whole
@@ -47,17 +58,19 @@ fn Side.new(whole: Org, edit numbers: Numbers) -> Side {
   keys = whole.positions.map(
     position => numbers.keys.get_or_insert(position.label.key(), numbers.keys.size)
   )
-  var patterns = List<Size>.filled(whole.size(), 0), shapes = List<Size>.filled(whole.size(), 0)
-  for id, position in reverse whole.positions {
-    below = reports[id].map(report => shapes[report]).sorted()
-    patterns[id] = numbers.patterns.get_or_insert((keys[id], below), numbers.patterns.size)
-    shapes[id] = 2 * patterns[id] + if position.is_assistant { 1 } else { 0 }
-  }
-
   var dotted = List.filled(whole.size(), List<DottedLine>())
   for _, line in whole.dotted {
     dotted[line.manager].push(line)
     dotted[line.report].push(line)
+  }
+
+  var patterns = List<Size>.filled(whole.size(), 0), shapes = copy patterns, looks = copy patterns
+  for id, position in reverse whole.positions {
+    role = if position.is_assistant { 1 } else { 0 }
+    ends = dotted[id].map(line => keys[if line.report == id { line.manager } else { line.report }])
+    patterns[id] = numbers.pattern(keys[id], reports[id].map(report => shapes[report]))
+    shapes[id] = 2 * patterns[id] + role
+    looks[id] = 2 * numbers.pattern(keys[id], reports[id].map(report => looks[report]), ends) + role
   }
 
   Side {
@@ -65,10 +78,23 @@ fn Side.new(whole: Org, edit numbers: Numbers) -> Side {
     keys,
     patterns,
     shapes,
+    looks,
+    marks: marks.of(whole, looks),
     by_key: places_of(keys),
     reports,
     dotted,
     team_sizes: whole.team_sizes(),
+  }
+}
+
+pub type Feature = mark | look | shape | key
+
+pub fn Side.feature(self, id: Size, feature: Feature) -> u64 {
+  match feature {
+    :mark => @marks[id]
+    :look => u64(@looks[id])
+    :shape => u64(@shapes[id])
+    :key => u64(@keys[id])
   }
 }
 

@@ -4,15 +4,16 @@
 // the reports whose teams are the same in both charts can be set aside. What's left is one path
 // down from the top, which forks at most once, toward those two managers.
 import ./org { top }
-import ./side { Side, Sides }
+import ./side { Feature, Side, Sides }
 
 // Each way lists the managers along its paths, and those who move. The rest keep their managers.
-pub fn find(sides: Sides) -> List<List<(Size, Size)>> {
-  forward = Direction { from: sides.before, to: sides.after }
-  backward = Direction { from: sides.after, to: sides.before }
+// Teams are the same if they have the same `feature`.
+pub fn find(sides: Sides, feature: Feature) -> List<List<(Size, Size)>> {
+  forward = Direction { from: sides.before, to: sides.after, feature }
   trunk = forward.follow(top, top) else return []
   downward = forward.moves_down(trunk.lost, trunk.gained)
-  upward = backward.moves_down(trunk.gained, trunk.lost)
+  upward = forward.reversed()
+    .moves_down(trunk.gained, trunk.lost)
     .map(pairs => pairs.map(((other, one)) => (one, other)))
   (downward + upward + forward.moves_across(trunk.lost, trunk.gained)).map(
     pairs => trunk.path + pairs
@@ -20,7 +21,9 @@ pub fn find(sides: Sides) -> List<List<(Size, Size)>> {
 }
 
 // A move up is found as a move down, from the proposed chart to the current one.
-data Direction { from: read Side, to: read Side }
+data Direction { from: read Side, to: read Side, feature: Feature }
+
+fn Direction.reversed(self) -> Direction { Direction { from: @to, to: @from, feature: @feature } }
 
 // Pairs of managers, each below the one before, and the reports that the last has lost and gained.
 data Trail { path: List<(Size, Size)>, lost: List<Size>, gained: List<Size> }
@@ -32,24 +35,21 @@ fn Direction.follow(self, first: Size, first_other: Size) -> Trail? {
     if @from.keys[one] != @to.keys[other] { return none }
     if @from.is_assistant(one) != @to.is_assistant(other) { return none }
     path.push((one, other))
-    (lost, gained) = @unmatched(@from.reports[one], @to.reports[other])
+    lost = @unmatched(@from.reports[one], @to.reports[other])
+    gained = @reversed().unmatched(@to.reports[other], @from.reports[one])
     ([next], [next_other]) = (lost, gained) else return Trail { path, lost, gained }
     one = next
     other = next_other
   }
 }
 
-// What's left of two lists of positions, once those with the same shape cancel out.
-fn Direction.unmatched(self, ones: [Size], others: [Size]) -> (List<Size>, List<Size>) {
-  (without(ones, @from, others, @to), without(others, @to, ones, @from))
-}
-
-fn without(ids: [Size], chart: Side, others: [Size], other_chart: Side) -> List<Size> {
-  var counts = Map<Size, Int>(), rest = List<Size>()
-  for other in others { counts.increment(other_chart.shapes[other]) }
-  for id in ids {
-    edit count = counts.get_or_insert(chart.shapes[id], 0)
-    if count > 0 { count -= 1 } else { rest.push(id) }
+// What's left of `ones`, once each of `others` has canceled out one with the same team.
+fn Direction.unmatched(self, ones: [Size], others: [Size]) -> List<Size> {
+  var counts = Map<u64, Int>(), rest = List<Size>()
+  for other in others { counts.increment(@to.feature(other, @feature)) }
+  for one in ones {
+    edit count = counts.get_or_insert(@from.feature(one, @feature), 0)
+    if count > 0 { count -= 1 } else { rest.push(one) }
   }
 
   rest
@@ -57,10 +57,10 @@ fn without(ids: [Size], chart: Side, others: [Size], other_chart: Side) -> List<
 
 // The pairs for a move of `movers` to the end of `trail`, if they're all that changes there.
 fn Direction.arrival(self, movers: [Size], trail: Trail) -> List<(Size, Size)>? {
-  ones = movers.sorted_by(id => @from.shapes[id])
-  others = trail.gained.sorted_by(id => @to.shapes[id])
-  if not trail.lost.is_empty() { return none }
-  if ones.map(id => @from.shapes[id]) != others.map(id => @to.shapes[id]) { return none }
+  if not trail.lost.is_empty() or movers.size != trail.gained.size { return none }
+  if not @unmatched(movers, trail.gained).is_empty() { return none }
+  ones = movers.sorted_by(id => @from.feature(id, @feature))
+  others = trail.gained.sorted_by(id => @to.feature(id, @feature))
   trail.path + List.filled_by(ones.size, index => (ones[index], others[index]))
 }
 
@@ -71,9 +71,7 @@ fn Direction.moves_down(self, lost: [Size], gained: [Size]) -> List<List<(Size, 
   // The one who stays is the only one missing from the new manager's reports.
   var hosts = Set<Size>()
   for reports in @to.reports {
-    if reports.size + 1 >= lost.size and without(lost, @from, reports, @to) is [host] {
-      hosts.add(host)
-    }
+    if reports.size + 1 >= lost.size and @unmatched(lost, reports) is [host] { hosts.add(host) }
   }
 
   hosts.keys().filter_map(host => @arrival(lost.filter(id => id != host), try @follow(host, grown)))
