@@ -3,6 +3,7 @@
 import ./guess
 import ./org { Org }
 import ./pairing { Pairing }
+import ./review
 import ./side { Sides }
 import ./single_move
 import ./tally { Tally }
@@ -16,5 +17,6 @@ pub fn pair_up(current: Org, proposed: Org) -> Pairing {
     if rival.cost() < best.cost() { best = rival }
   }
 
+  if best.cost().is_complex { review.improve(edit best) }
   best.pairs
 }

@@ -122,3 +122,10 @@ test "a distinctive team is broken up only to save a move" (seed: u32) {
     }
   }
 }
+
+test "a small chart gets the fewest moves that it could" (seed: u32) {
+  var rng = random.new(seed)
+  (current, proposed) = small_reorganization(edit rng)
+  chosen = pairing_model.outcome(current, proposed, pair_up(current, proposed).forward)
+  expect chosen.moves == pairing_model.rivals(current, proposed).map(rival => rival.moves).min()
+}

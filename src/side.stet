@@ -101,3 +101,10 @@ pub fn Side.feature(self, id: Size, feature: Feature) -> u64 {
 pub fn Side.manager(self, id: Size) -> Size? { @org.positions[id].manager }
 
 pub fn Side.is_assistant(self, id: Size) -> Bool { @org.positions[id].is_assistant }
+
+// Whether a label leaves a choice of who is who: it's in both charts, and twice in one of them.
+pub fn Sides.is_in_doubt(self, key: Size) -> Bool {
+  ones = @before.by_key.get(key) else return false
+  others = @after.by_key.get(key) else return false
+  ones.size + others.size > 2
+}

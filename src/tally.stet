@@ -26,6 +26,7 @@ pub type Tally {
   movers: Int = 0,
   broken_teams: Int,
   other_changes: Int,
+  pub readonly steps: Int = 0,  // The work done so far, by which a search limits its time.
 }
 
 pub fn Tally.new(sides: Sides, pairs: Pairing) -> Tally {
@@ -78,6 +79,8 @@ fn Tally.traffic(self, one: Size, other: Size) -> Traffic {
   @routes.get(Route { from: one, to: other }) else Traffic {}
 }
 
+pub fn Tally.shares_reports(self, one: Size, other: Size) -> Bool { @traffic(one, other).count > 0 }
+
 fn Tally.keeps_role(self, one: Size, other: Size) -> Bool {
   @sides.before.is_assistant(one) == @sides.after.is_assistant(other)
 }
@@ -100,6 +103,7 @@ fn Tally.count_pair(edit self, one: Size, other: Size, step: Int) {
 
   dotted =
     @sides.before.dotted[one].count(line => changes.has_dotted(proposed, line, @pairs.forward))
+  @steps += 1 + @sides.before.dotted[one].size
   @other_changes -= step * (2 + 2 * dotted - if @keeps_role(one, other) { 0 } else { 1 })
 }
 
@@ -122,5 +126,6 @@ fn Tally.count_whole(edit self, first: Size, step: Int) {
     @routes.get_or_insert(@route(one, other), Traffic {}).whole += step
     if @is_whole(boss) == was_whole { return }
     one = boss
+    @steps += 1
   }
 }
