@@ -129,3 +129,35 @@ test "a small chart gets the fewest moves that it could" (seed: u32) {
   chosen = pairing_model.outcome(current, proposed, pair_up(current, proposed).forward)
   expect chosen.moves == pairing_model.rivals(current, proposed).map(rival => rival.moves).min()
 }
+
+// A large chart, with `count` copies of some departments. Each copy has its number in place of #.
+fn company(departments: Str, count: Int) -> Org {
+  copies = List.filled_by(count, index => departments.replace("#", "{index}"))
+  from_outline("Top({copies.join(" ")})")
+}
+
+// The labels of those who move, without their numbers, and how many there are of each.
+fn movers(current: Org, proposed: Org) -> List<(Text, Int)> {
+  var counts = Map<Text, Int>()
+  for _, ids in compared(current, proposed).moves {
+    for id in ids {
+      counts.increment(current.positions[id].label.text().trim_chars(digits))
+    }
+  }
+
+  counts.map((name, count) => (name, count)).sorted()
+}
+
+const digits = ascii_set("0123456789")
+
+test "in a large chart, each team that moves between lookalikes is one move" {
+  current = company("VP#(M(S(A#)) M(S(C#) S(C# A#)))", 40)
+  proposed = company("VP#(M(S(A#) S(C# A#)) M(S(C#)))", 40)
+  expect movers(current, proposed) == [("S", 40)]
+}
+
+test "in a large chart, some teams are broken up to save moves while others stay whole" {
+  current = company("A#(S(C# C#)) B#(S(C#)) D#(V(W# X#)) E#(V(Y# Z#))", 40)
+  proposed = company("A#(S(C#)) B#(S(C# C#)) D#(V(Y# Z#)) E#(V(W# X#))", 40)
+  expect movers(current, proposed) == [("C", 40), ("V", 80)]
+}
