@@ -161,3 +161,12 @@ test "in a large chart, some teams are broken up to save moves while others stay
   proposed = company("A#(S(C#)) B#(S(C# C#)) D#(V(Y# Z#)) E#(V(W# X#))", 40)
   expect movers(current, proposed) == [("C", 40), ("V", 80)]
 }
+
+test "the same goes for teams too large to search, even if three of them trade places" {
+  (few, some_more, many) = ("C# ".repeat(70), "C# ".repeat(71), "C# ".repeat(72))
+  current =
+    company("A#(S({many})) B#(S({some_more})) D#(S({few})) E#(V(X#)) F#(V(Y#)) G#(V(Z#))", 3)
+  proposed =
+    company("A#(S({few})) B#(S({many})) D#(S({some_more})) E#(V(Y#)) F#(V(Z#)) G#(V(X#))", 3)
+  expect movers(current, proposed) == [("C", 6), ("V", 9)]
+}

@@ -15,9 +15,10 @@ const max_positions = 120  // A search of more would seldom get far.
 const round_steps = 2_000_000
 const max_area_steps = 50_000
 
-pub fn improve(edit tally: Tally) {
+// With `keeps_teams`, it leaves alone everyone in a distinctive team.
+pub fn improve(edit tally: Tally, keeps_teams: Bool) {
   sides = tally.sides
-  atlas = Atlas(sides)
+  atlas = Atlas(sides, if keeps_teams { sides.distinctive } else { Map() })
   for size in area_sizes {
     moves = changes.find(sides.before.org, sides.after.org, tally.pairs).moves
     for route, movers in moves {
@@ -44,20 +45,31 @@ data Atlas {
   ranks: List<Int>,                    // The order in which a search takes the current positions.
 }
 
-fn Atlas.new(sides: Sides) -> Atlas {
+// The teams of the managers in `kept` aren't in doubt.
+fn Atlas.new(sides: Sides, kept: Map<Size, Size>) -> Atlas {
   var atlas = Atlas { in_doubt: Set(), neighbors: Map(), ranks: search_ranks(sides) }
-  atlas.add(sides, sides.before, id => Place.current(id))
-  atlas.add(sides, sides.after, id => Place.proposed(id))
+  atlas.add(sides.before, doubts(sides, sides.before, kept.keys()), id => Place.current(id))
+  atlas.add(sides.after, doubts(sides, sides.after, kept.values()), id => Place.proposed(id))
   atlas
 }
 
-fn Atlas.add(edit self, sides: Sides, chart: Side, place: fn(Size) -> Place) {
-  for id, key in chart.keys {
-    if sides.is_in_doubt(key) { @in_doubt.add(place(id)) }
-    var near = chart.reports[id].sorted_by(report => -chart.team_sizes[report])
+// Whether each position's label leaves a choice, and it's outside the teams of `kept`.
+fn doubts(sides: Sides, chart: Side, kept: [Size]) -> List<Bool> {
+  var is_kept = List.filled(chart.org.size(), false)
+  for id in kept { is_kept[id] = true }
+  for id in 0..is_kept.size {
+    if chart.manager(id) is some(boss) and is_kept[boss] { is_kept[id] = true }
+  }
+
+  List.filled_by(is_kept.size, id => not is_kept[id] and sides.is_in_doubt(chart.keys[id]))
+}
+
+fn Atlas.add(edit self, chart: Side, is_in_doubt: [Bool], place: fn(Size) -> Place) {
+  for id, reports in chart.reports {
+    if is_in_doubt[id] { @in_doubt.add(place(id)) }
+    var near = reports.sorted_by(report => -chart.team_sizes[report])
     if chart.manager(id) is some(boss) { near.insert(0, boss) }
-    @neighbors[place(id)] =
-      near.filter(each => sides.is_in_doubt(chart.keys[each])).map(each => place(each))
+    @neighbors[place(id)] = near.filter(each => is_in_doubt[each]).map(each => place(each))
   }
 }
 
