@@ -54,10 +54,17 @@ fn bundles_of(chart: Side, counterparts: [Size?], other: Side) -> List<List<Size
 
 fn shapes_of(chart: Side, ids: [Size]) -> List<Size> { ids.map(id => chart.shapes[id]).sorted() }
 
-// How many direct reports have each label.
-fn staffing(chart: Side, id: Size) -> Map<Size, Int> {
-  var counts = Map<Size, Int>()
-  for report in chart.reports[id] { counts.increment(chart.keys[report]) }
+// How many direct reports have each label, and how many people are in their teams of each shape.
+fn staffing(chart: Side, id: Size) -> Map<(Feature, Size), Int> {
+  var counts = Map<(Feature, Size), Int>()
+  for report in chart.reports[id] {
+    counts.increment((:key, chart.keys[report]))
+    size = chart.team_sizes[report]
+    if size > 0 {
+      counts.get_or_insert((:shape, chart.shapes[report]), 0) += size
+    }
+  }
+
   counts
 }
 
@@ -110,19 +117,19 @@ fn Matcher.pair_equal(edit self, ones: [Size], others: [Size], feature: Feature)
 }
 
 fn Matcher.pair_similar(edit self, ones: [Size], others: [Size]) {
-  // For a manager's label and a report's, the managers who have such reports, and how many.
-  var employers = Map<(Size, Size), List<(Size, Int)>>()
+  // For a manager's label and a kind of report, the managers who have such reports, and how many.
+  var employers = Map<(Size, (Feature, Size)), List<(Size, Int)>>()
   for other in others {
-    for key, count in staffing(@after, other) {
-      employers.get_or_insert((@after.keys[other], key), []).push((other, count))
+    for kind, count in staffing(@after, other) {
+      employers.get_or_insert((@after.keys[other], kind), []).push((other, count))
     }
   }
 
   var candidates = List<(Int, Size, Size)>()
   for one in ones {
     var in_common = Map<Size, Int>()
-    for key, own_count in staffing(@before, one) {
-      alike = employers.get((@before.keys[one], key)) else continue
+    for kind, own_count in staffing(@before, one) {
+      alike = employers.get((@before.keys[one], kind)) else continue
       for (other, count) in alike { in_common.get_or_insert(other, 0) += min(own_count, count) }
     }
 

@@ -170,3 +170,9 @@ test "the same goes for teams too large to search, even if three of them trade p
     company("A#(S({few})) B#(S({many})) D#(S({some_more})) E#(V(Y#)) F#(V(Z#)) G#(V(X#))", 3)
   expect movers(current, proposed) == [("C", 6), ("V", 9)]
 }
+
+test "among many managers with one title, each is known by the teams that it keeps" {
+  current = company("M(S(A#) S(B#) S(C#)) M(S(D#) S(E#))", 60)
+  proposed = company("M(S(D#) S(E#) S(C#)) M(S(A#) S(B#))", 60)
+  expect movers(current, proposed) == [("S", 60)]
+}
