@@ -2,7 +2,7 @@ import random
 import ./changes { Changes }
 import ./outline { from_outline }
 import ./pairing_model
-import ./plan { plan_of, random_plan }
+import ./plan { Plan, plan_of, random_plan }
 
 // Each position's counterpart, counting the names of an outline from 0.
 fn counterparts(current: Str, proposed: Str) -> Text {
@@ -41,7 +41,8 @@ test "lookalikes in another order have no changes, even with dotted lines" (seed
   expect compared(plan.build(0), plan.build(1)).is_empty()
 }
 
-test "identical departments in another order have no changes" (seed: u32) {
+// A company of identical departments.
+fn franchise(seed: u32) -> Plan {
   var rng = random.new(seed), plan = plan_of([])
   department = random_plan(edit rng, rng.between(1, 6))
   (size, copies) = (department.names.size, rng.between(2, 12))
@@ -65,7 +66,31 @@ test "identical departments in another order have no changes" (seed: u32) {
     rng.shuffle(edit targets)
   }
 
+  plan
+}
+
+test "identical departments in another order have no changes" (seed: u32) {
+  plan = franchise(seed)
   expect compared(plan.build(0), plan.build(1)).is_empty()
+}
+
+test "departments that differ only in which others they have lines to are told apart" {
+  plan = franchise(481_476_545)
+  expect compared(plan.build(0), plan.build(u8(each(1..20)))).is_empty()
+}
+
+test "a line to one's own manager is told from a line to a lookalike" {
+  // Twelve Ls each have two Es, with a line to that L and to one further along.
+  var plan = plan_of([])
+  for index in 0..12 {
+    boss = 1 + 3 * index
+    plan.names.extend(["L", "E", "E"])
+    plan.bosses.extend([0, boss, boss])
+    plan.assistants.extend([false; 3])
+    plan.dotted.extend([(boss + 1, boss), (boss + 2, 1 + 3 * ((index + 4) % 12))])
+  }
+
+  expect compared(plan.build(0), plan.build(u8(each(1..20)))).is_empty()
 }
 
 test "one move is reported as one, whatever the labels" (seed: u32, is_group: Bool) {

@@ -1,6 +1,6 @@
 #!/bin/sh
 # Runs the built program on charts far larger than anyone types: 2,000 pages, one very wide team,
-# and one very long chain.
+# one very long chain, and thousands of managers who share a title.
 set -eu
 
 # Departments on a page each, all with 50 clerks. With 1, the last department is under the first.
@@ -39,3 +39,23 @@ grep -qx '  N0, with a team of 49999 intact' out
 printf 'Top\n' > alone
 "$PROGRAM" alone deep --changes-only > out
 grep -qx ' *N49999, under N49998' out
+
+# 2,000 departments, each with a Supervisor of five clerks and one of two named people. The named
+# teams of the first $1 departments each move to the department before.
+supervisors() {
+  awk -v moves="$1" 'BEGIN {
+    for (d = 0; d < 2000; d++) {
+      team = d < moves ? (d + 1) % moves : d
+      printf "Top\n|\nHead %d\n|\n+----------------------------------+\n", d
+      printf "Supervisor                         Supervisor\n|                                  |\n"
+      printf "+------+------+------+------+      +---------+\n"
+      printf "Clerk  Clerk  Clerk  Clerk  Clerk  A%-9dB%d\n\f", team, team
+    }
+  }'
+}
+
+supervisors 0 > current
+supervisors 1000 > proposed
+"$PROGRAM" current proposed --changes-only > out 2> err
+grep -qx '1000 moves, 0 positions added, 0 removed' out
+test "$(grep -cx '  Supervisor, with a team of 2 intact' out)" = 1000
