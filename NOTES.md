@@ -1,22 +1,22 @@
 # Notes
 
 ## Open questions
-SPEC.md is a short brief, so these were decided here. The owner may want them otherwise.
-- **Is a name that hangs in two places one position or two?** Charts are full of labels such as "Engineer" and "Vacant", so it's two, and a note says so. A repeat is one position only where it heads a continuation, or hangs under the same manager again on one.
-- **Is a column of names off the side of a stem a list of assistants?** Yes. Every sideways solid link is read as an assistant's, though some charts draw ordinary staff that way to save width.
-- **Do assistants count in a team?** Yes, like any solid-line report.
-- **What is management depth?** The number of solid lines between a position and the top, which has depth 0.
+- **Is a manager's own role part of its team's pattern?** Here a team is distinctive if it's so either with that or without it.
+- **What if one move explains a proposal, and so do changes of role or dotted lines with no move?** Here the report has the one move, even if that breaks up a distinctive team.
 
 ## Rules that must always hold
 1. Everyone but the top has exactly one solid-line manager. A chart that says otherwise is refused, with the place to look at.
 2. A team's size is the number of positions below its manager by solid lines. A dotted line never adds to a head count.
 3. A position that's repeated to continue on another page counts once.
 4. No name is dropped in silence. It's in the list, or a note says that it was left out, or the chart is refused.
-5. A team that moves intact is reported as one move, and nobody who keeps their manager is said to move.
+5. A team that moves intact is reported as one move, and nobody who keeps their manager is said to move. Where labels repeat, that's within README.md's two rules for them.
 6. The changes are complete: making them to the current chart gives the proposed one.
 
 ## Other rules
 Reading
+- A label that hangs in two places is two positions, and a note says so. A repeat is one position only where it heads a continuation, or hangs under the same manager again on one.
+- Every sideways solid link is an assistant's, even in a column of names off the side of a stem.
+- Assistants count in a team. Management depth is the number of solid lines up to the top, which has depth 0.
 - Labels are the same if they differ only in case, wrapping or punctuation. `+`, `#` and `&` count.
 - One dash between words is punctuation, and two are a line, so "Ann -- CFO" is two positions.
 - An upright line may miss its name by one column or one blank row. A side line may stop three columns short.
@@ -39,3 +39,5 @@ Changes
 - All who go from the same old manager to the same new one are one move.
 - A team is intact if everyone in it stays and keeps their manager, even if it gains people.
 - If a label such as "Clerk" is lost in one place and gained in another, that's a move.
+- Of pairings with as many moves, the report takes the one that breaks up the fewest distinctive teams, then the one with the fewest changes of role and dotted lines, then the one where the fewest get a new manager.
+- A position with nobody below it isn't a team, so it's never distinctive.

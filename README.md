@@ -108,6 +108,25 @@ that gives someone two solid-line managers or none, is refused with a line and c
 The exit code is 0 for a report, 1 for a refused chart, 2 for a wrong command line or a file that
 can't be read, and 3 if output was lost.
 
+## When labels repeat
+
+Two charts can't always settle which "Supervisor" or "Vacant" is which, so these rules decide:
+
+1. If moving one team intact turns the current chart into the proposed one, the report has one
+   move. If the charts differ only in left-to-right order, it's "No changes."
+2. A team is distinctive if its manager and everyone below form a pattern of labels, assistants and
+   solid lines that's in each chart exactly once, in any left-to-right order. Distinctive teams are
+   kept whole with their managers, whether they stay or move. They're broken up only when that
+   gives fewer moves in all, as when one clerk changes supervisors. On a tie they stay whole.
+
+Beyond that the pairing is a guess, and it may give more moves than are needed. The search for it
+does a limited amount of work, so that large charts still compare in seconds:
+- It can usually try every pairing of up to about 20 positions that share labels. With more, it
+  tries those near each move, and "fewer moves" means fewer than the best that it found with the
+  distinctive teams whole.
+- Dotted lines help to tell lookalikes apart. Where a great many lookalikes have them, a line that
+  hasn't changed may be listed as removed and added.
+
 ## What's proved, and what's tested
 
 Proved, about the organization once it has been read:
@@ -123,8 +142,9 @@ Proved, about the organization once it has been read:
 Only tested:
 - Reading the drawing: words, lines, boxes and pages, that a continuation counts once, and that no
   name is dropped in silence. Generated charts are typed out and read back, whole and damaged.
-- Choosing each position's counterpart. Where managers share a label that's a best guess, and it
-  may give more moves than are needed. Tests make the changes to one chart, and get the other.
+- Choosing each position's counterpart, and so both rules for labels that repeat. The first is
+  tried on generated charts of up to 120 positions, and the second against every pairing of charts
+  of up to 7. Tests also make the changes to one chart, and get the other.
 - Changes of role and of dotted lines, the word "intact", and all the printed text.
 
 test/large.sh compares two charts of 51,001 positions on 2,000 pages, which takes about two seconds.

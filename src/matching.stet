@@ -1,5 +1,6 @@
 // Finds each position's counterpart in a proposed chart. Only positions with the same label are
 // paired. Where several share a label, the pairing with the lowest `tally.Cost` that's found wins.
+// README.md has the rules, under "When labels repeat".
 import ./blend
 import ./guess
 import ./org { Org }
@@ -11,6 +12,8 @@ import ./tally { Tally }
 
 pub fn pair_up(current: Org, proposed: Org) -> Pairing {
   sides = Sides(current, proposed)
+
+  // One guess trusts where people sit, and the other starts from the distinctive teams.
   in_place = Tally(sides, guess.complete(sides, []))
   var best =
     Tally(sides, guess.complete(sides, sides.distinctive.map((one, other) => (one, other))))
