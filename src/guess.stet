@@ -54,14 +54,14 @@ fn bundles_of(chart: Side, counterparts: [Size?], other: Side) -> List<List<Size
 
 fn shapes_of(chart: Side, ids: [Size]) -> List<Size> { ids.map(id => chart.shapes[id]).sorted() }
 
-// How many direct reports have each label, and how many people are in their teams of each shape.
+// How many direct reports have each label, and how many people lead or are in teams of each shape.
 fn staffing(chart: Side, id: Size) -> Map<(Feature, Size), Int> {
   var counts = Map<(Feature, Size), Int>()
   for report in chart.reports[id] {
     counts.increment((:key, chart.keys[report]))
     size = chart.team_sizes[report]
     if size > 0 {
-      counts.get_or_insert((:shape, chart.shapes[report]), 0) += size
+      counts.get_or_insert((:shape, chart.shapes[report]), 0) += size + 1
     }
   }
 
