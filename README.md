@@ -121,9 +121,9 @@ Two charts can't always settle which "Supervisor" or "Vacant" is which, so these
 
 Beyond that the pairing is a guess, and it may give more moves than are needed. The search for it
 does a limited amount of work, so that large charts still compare in seconds:
-- It can usually try every pairing of up to about 20 positions that share labels. With more, it
-  tries those near each move, and "fewer moves" means fewer than the best that it found with the
-  distinctive teams whole.
+- With up to about 20 positions that share labels, it usually finds the fewest moves. With more, it
+  mostly tries those near each move. Where it can't try every pairing, "fewer moves" means fewer
+  than the best that it found with the distinctive teams whole.
 - Dotted lines help to tell lookalikes apart. Where a great many lookalikes have them, a line that
   hasn't changed may be listed as removed and added.
 
