@@ -11,8 +11,30 @@ import ./single_move
 import ./tally { Tally }
 
 pub fn pair_up(current: Org, proposed: Org) -> Pairing {
-  sides = Sides(current, proposed)
+  claim result.forward.size == current.size() and result.backward.size == proposed.size()
 
+  // A position is never taken for one with another label.
+  claim every one, was in current.positions {
+    if result.forward[one] is some(other) {
+      was.label.key() == proposed.positions[other].label.key()
+    }
+  }
+
+  // A label is never left unpaired in both charts.
+  claim every one, was in current.positions {
+    every other, now in proposed.positions {
+      if result.forward[one] is none and result.backward[other] is none {
+        was.label.key() != now.label.key()
+      }
+    }
+  }
+
+  sides = Sides(current, proposed)
+  pairing.by_keys(sides.before.keys, sides.after.keys, best_found(sides))
+}
+
+// The search goes by hashes and stops when its steps run out, so nothing is proved of its answer.
+fn best_found(sides: Sides) -> Pairing {
   // One guess trusts where people sit, and the other starts from the distinctive teams.
   in_place = Tally(sides, guess.complete(sides, []))
   var best =

@@ -41,6 +41,18 @@ test "lookalikes in another order have no changes, even with dotted lines" (seed
   expect compared(plan.build(0), plan.build(1)).is_empty()
 }
 
+// `pair_up` would mend such a slip in silence, at the price of a worse pairing.
+test "the search itself pairs only the same labels, and as many as can be" (seed: u32) {
+  var rng = random.new(seed), plan = random_plan(edit rng, rng.between(2, 14))
+  var other = random_plan(edit rng, rng.between(2, 14))
+  plan.add_dotted(edit rng, rng.below(4))
+  other.add_dotted(edit rng, rng.below(4))
+  (current, proposed) = (plan.build(0), other.build(1))
+  sides = Sides(current, proposed)
+  found = best_found(sides)
+  expect pairing.by_keys(sides.before.keys, sides.after.keys, found).forward == found.forward
+}
+
 // A company of identical departments.
 fn franchise(seed: u32) -> Plan {
   var rng = random.new(seed), plan = plan_of([])

@@ -20,11 +20,43 @@ pub data Side {
 pub data Sides { before: Side, after: Side, distinctive: Map<Size, Size> }
 
 pub fn Sides.new(current: Org, proposed: Org) -> Sides {
+  claim result.before.keys.size == current.size() and result.after.keys.size == proposed.size()
+  claim every one, was in current.positions {
+    every other, now in proposed.positions {
+      (result.before.keys[one] == result.after.keys[other]) == (was.label.key() == now.label.key())
+    }
+  }
+
+  keys = numbered(label_keys(current) + label_keys(proposed))
   var numbers = Numbers {}
-  (before, after) = (Side(current, edit numbers), Side(proposed, edit numbers))
+  before = Side(current, keys[..current.size()], edit numbers)
+  after = Side(proposed, keys[current.size()..], edit numbers)
   once = once_in_each(before.patterns, after.patterns) + once_in_each(before.shapes, after.shapes)
   distinctive = Map.of_pairs(once.filter(((id, _)) => before.team_sizes[id] > 0))
   Sides { before, after, distinctive }
+}
+
+fn label_keys(whole: Org) -> List<Text> { whole.positions.map(position => position.label.key()) }
+
+// A number for each text: the place where it first comes.
+fn numbered(texts: [Text]) -> List<Size> {
+  claim result.size == texts.size
+  claim every one in 0..texts.size {
+    every other in 0..texts.size {
+      (result[one] == result[other]) == (texts[one] == texts[other])
+    }
+  }
+
+  var firsts = Map<Text, Size>(), numbers = List<Size>()
+  for index, text in texts {
+    invariant numbers.size == index
+    invariant every key, first in firsts { first < index and texts[first] == key }
+    invariant every done in 0..index { firsts.get(texts[done]) == numbers[done] }
+
+    numbers.push(firsts.get_or_insert(text, index))
+  }
+
+  numbers
 }
 
 // For each number that's in both lists just once, where it is.
@@ -41,23 +73,18 @@ fn places_of(numbers: [Size]) -> Map<Size, List<Size>> {
   places
 }
 
-data Numbers {
-  keys: Map<Text, Size> = Map(),
-  patterns: Map<(Size, List<Size>, List<Size>), Size> = Map(),
-}
+data Numbers { patterns: Map<(Size, List<Size>, List<Size>), Size> = Map() }
 
 // The number for a label, with the shapes or looks of its reports, and its dotted lines' labels.
 fn Numbers.pattern(edit self, key: Size, below: [Size], dotted: [Size] = []) -> Size {
   @patterns.get_or_insert((key, below.sorted(), dotted.sorted()), @patterns.size)
 }
 
-fn Side.new(whole: Org, edit numbers: Numbers) -> Side {
+fn Side.new(whole: Org, take keys: List<Size>, edit numbers: Numbers) -> Side {
   from whole
+  claim result.keys == old keys
 
   reports = whole.reports()
-  keys = whole.positions.map(
-    position => numbers.keys.get_or_insert(position.label.key(), numbers.keys.size)
-  )
   var dotted = List.filled(whole.size(), List<DottedLine>())
   for _, line in whole.dotted {
     dotted[line.manager].push(line)
