@@ -18,6 +18,15 @@ pub data Changes {
 }
 
 pub fn Changes.is_empty(self) -> Bool {
+  claim result
+    == (@moves.size
+        + @added.size
+        + @removed.size
+        + @recast.size
+        + @dotted_added.size
+        + @dotted_removed.size
+      == 0)
+
   @moves.is_empty()
     and @added.is_empty()
     and @removed.is_empty()
@@ -46,6 +55,26 @@ pub fn find(current: Org, proposed: Org, pairs: Pairing) -> Changes {
 
   claim every id in 0..current.size() { result.removed.has(id) == (pairs.forward[id] is none) }
   claim every id in 0..proposed.size() { result.added.has(id) == (pairs.backward[id] is none) }
+  claim every id in 0..current.size() {
+    result.recast.has(id)
+      == (pairs.forward[id] is some(other)
+        and current.positions[id].is_assistant != proposed.positions[other].is_assistant)
+  }
+
+  claim every line: DottedLine {
+    result.dotted_added.has(line)
+      == (proposed.dotted.values().has(line) and not is_drawn_in(current, line, pairs.backward))
+  }
+
+  claim every line: DottedLine {
+    result.dotted_removed.has(line)
+      == (current.dotted.values().has(line) and not is_drawn_in(proposed, line, pairs.forward))
+  }
+
+  // No move is empty, and no position is listed twice, or made up.
+  claim every _, ids in result.moves { ids.size > 0 and is_rising(ids, current.size()) }
+  claim is_rising(result.removed, current.size()) and is_rising(result.added, proposed.size())
+  claim is_rising(result.recast, current.size())
 
   var moves = Map<Route, List<Size>>(), recast = List<Size>()
   for id, position in current.positions {
@@ -67,6 +96,36 @@ pub fn find(current: Org, proposed: Org, pairs: Pairing) -> Changes {
     dotted_removed: current.dotted.values()
       .filter(line => not has_dotted(proposed, line, pairs.forward)),
   }
+}
+
+// Whoever makes just the listed moves leaves nobody under the wrong manager, or under one who has
+// been removed.
+pub proof fn moves_are_complete(current: Org, proposed: Org, pairs: Pairing, id: Size) {
+  require pairs.forward.size == current.size() and pairs.backward.size == proposed.size()
+  require id < current.size()
+  claim if pairs.forward[id] is some(other) and find(current, proposed, pairs) returns found {
+    wanted = proposed.positions[other].manager
+    if any _, ids in found.moves { ids.has(id) } {
+      every route, ids in found.moves {
+        if ids.has(id) { route.to == wanted }
+      }
+    } else if current.positions[id].manager is some(boss) {
+      not found.removed.has(boss) and pairs.forward[boss] == wanted
+    } else {
+      wanted is none
+    }
+  }
+}
+
+// However large a team is, it makes one move if only its head has a new manager.
+pub proof fn intact_team_is_one_move(current: Org, proposed: Org, pairs: Pairing, head: Size) {
+  require pairs.forward.size == current.size() and pairs.backward.size == proposed.size()
+  require head < current.size()
+  require every id in 0..current.size() {
+    has_new_manager(current, proposed, pairs, id) == (id == head)
+  }
+
+  claim find(current, proposed, pairs).moves.values() == [[head]]
 }
 
 // Whether a position is in both charts, under the same manager or at the top of both.
@@ -96,7 +155,28 @@ spec fn is_route_of(current: Org, proposed: Org, pairs: Pairing, id: Int, route:
   route.from == was.manager and route.to == now.manager
 }
 
+// Whether `whole` has a dotted line between the counterparts of this one's ends, and the two lines
+// don't name opposite managers.
+spec fn is_drawn_in(whole: Org, line: DottedLine, counterparts: [Size?]) -> Bool {
+  (some(some(manager)), some(some(report))) =
+    (counterparts.get(line.manager), counterparts.get(line.report)) else return false
+  any _, twin in whole.dotted {
+    (twin.manager == manager and twin.report == report)
+      or (twin.manager == report
+        and twin.report == manager
+        and (twin.is_between_peers or line.is_between_peers))
+  }
+}
+
+// Whether each id is above the one before it, and below `end`.
+spec fn is_rising(ids: [Size], end: Int) -> Bool {
+  every at, id in ids {
+    id < end and every before in 0..at { ids[before] < id }
+  }
+}
+
 fn unpaired(counterparts: [Size?]) -> List<Size> {
+  claim is_rising(result, counterparts.size)
   claim every id in 0..counterparts.size { result.has(id) == (counterparts[id] is none) }
 
   var ids = List<Size>()
@@ -109,6 +189,8 @@ fn unpaired(counterparts: [Size?]) -> List<Size> {
 
 // Whether `whole` has a line from the other chart. A line between peers has no direction to differ.
 pub fn has_dotted(whole: Org, line: DottedLine, counterparts: [Size?]) -> Bool {
+  claim result == is_drawn_in(whole, line, counterparts)
+
   (some(manager), some(report)) =
     (counterparts[line.manager], counterparts[line.report]) else return false
   twin = whole.dotted.get(org.pair(manager, report)) else return false

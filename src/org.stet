@@ -24,6 +24,11 @@ pub type Org {
   claim @positions.size > 0 and @positions[top].manager is none
   claim every id in 1..@positions.size { @positions[id].manager is some(boss) and boss < id }
 
+  // A dotted line joins two of the positions, and no others join the same two.
+  claim every ends, line in @dotted {
+    ends == pair(line.manager, line.report) and ends.1 < @positions.size
+  }
+
 pub fn Org.new(take first: Position) -> Org {
   require first.manager is none
 
@@ -48,6 +53,10 @@ pub fn pair(one: Size, other: Size) -> (Size, Size) { (min(one, other), max(one,
 pub fn Org.add_dotted(edit self, line: DottedLine) {
   require line.manager < @positions.size and line.report < @positions.size
   claim @positions == old @positions
+  claim @dotted.has(pair(line.manager, line.report))
+  claim every ends, kept in old @dotted {
+    @dotted.get(ends) == kept or (ends == pair(line.manager, line.report) and kept.is_between_peers)
+  }
 
   edit kept = @dotted.get_or_insert(pair(line.manager, line.report), line)
   if kept.is_between_peers { kept = line }
