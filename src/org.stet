@@ -64,8 +64,23 @@ pub fn Org.add_dotted(edit self, line: DottedLine) {
 
 // Each position's direct reports, in the order that they were added.
 pub fn Org.reports(self) -> List<List<Size>> {
+  claim result.size == @positions.size
+  claim every boss, direct in result {
+    every id: Size {
+      direct.count_of(id)
+        == if id < @positions.size and @positions[id].manager == boss { 1 } else { 0 }
+    }
+  }
+
   var reports = List.filled(@size(), List<Size>())
   for id, position in @positions {
+    invariant reports.size == @positions.size
+    invariant every boss, direct in reports {
+      every each: Size {
+        direct.count_of(each) == if each < id and @positions[each].manager == boss { 1 } else { 0 }
+      }
+    }
+
     if position.manager is some(boss) { reports[boss].push(id) }
   }
 
@@ -74,14 +89,38 @@ pub fn Org.reports(self) -> List<List<Size>> {
 
 // Every position, each followed by its whole team. A manager's assistants come first.
 pub fn Org.reading_order(self) -> List<Size> {
+  // Nobody is left out, or comes twice.
+  claim every id in 0..@positions.size { result.count_of(id) == 1 }
+  claim every id in result { id < @positions.size }
+
   reports = @reports()
   var order = List<Size>(), waiting: List<Size> = [top]
   while waiting.pop() is some(id) {
+    // A position has been reached as often as its manager has been listed.
+    invariant every each, position in @positions {
+      order.count_of(each) + waiting.count_of(each)
+        == if position.manager is some(boss) { order.count_of(boss) } else { 1 }
+    }
+
+    invariant every each in order { each < @positions.size }
+
     order.push(id)
     waiting.extend(reports[id].sorted_by(report => not @positions[report].is_assistant).reversed())
   }
 
+  proof each_comes_once(self, order, @positions.size)
   order
+}
+
+proof fn each_comes_once(org: Org, order: [Size], end: Int) {
+  require 0 <= end <= org.positions.size
+  require every id, position in org.positions {
+    order.count_of(id) == if position.manager is some(boss) { order.count_of(boss) } else { 1 }
+  }
+
+  claim every id in 0..end { order.count_of(id) == 1 }
+
+  if end > 0 { each_comes_once(org, order, end - 1) }
 }
 
 // The number of solid lines between each position and the top.
@@ -100,7 +139,11 @@ pub fn Org.depths(self) -> List<Int> {
 }
 
 // The length of the longest chain of solid lines.
-pub fn Org.depth(self) -> Int { @depths().max() else panic("there's always a top") }
+pub fn Org.depth(self) -> Int {
+  claim @depths().has(result) and every depth in @depths() { depth <= result }
+
+  @depths().max() else panic("there's always a top")
+}
 
 // The number of positions below each one, at any depth.
 pub fn Org.team_sizes(self) -> List<Int> {
