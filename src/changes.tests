@@ -1,6 +1,6 @@
 import ./matching
 import ./outline { from_outline }
-import ./plan { Plan, Seats, plan_of }
+import ./plan { Plan, Seats, Steps, plan_of, reorganization }
 
 fn compared(current: Org, proposed: Org) -> Changes {
   find(current, proposed, matching.pair_up(current, proposed))
@@ -38,7 +38,20 @@ test "making the changes to the current chart gives the proposed one" (
   before: Seats,
   after: Seats,
 ) {
-  (current, proposed) = (plan_of(before).build(0), plan_of(after).build(1))
+  check_changes(plan_of(before), plan_of(after))
+}
+
+test "so does making those of a reorganization, with its dotted lines" (
+  seed: u32,
+  steps: Steps,
+  has_lookalikes: Bool,
+) {
+  (before, after) = reorganization(seed, steps, has_lookalikes)
+  check_changes(before, after)
+}
+
+fn check_changes(before: Plan, after: Plan) {
+  (current, proposed) = (before.build(0), after.build(1))
   pairs = matching.pair_up(current, proposed)
   found = find(current, proposed, pairs)
 
@@ -65,13 +78,30 @@ test "making the changes to the current chart gives the proposed one" (
 
   for id in found.recast { plan.assistants[id] = not plan.assistants[id] }
   for id in found.removed { plan.bosses[id] = -1 }
-  expect plan.canonical() == plan_of(after).canonical()
+  expect plan.canonical() == after.canonical()
   expect current.size() + found.added.size - found.removed.size == proposed.size()
 
   // A position that's only somewhere else isn't called removed.
   expect not found.removed.any(
     id => found.added.any(other => proposed.positions[other].label == current.positions[id].label)
   )
+
+  var lines = current.dotted.values()
+  for line in found.dotted_removed { _ = lines.remove(lines.find(line) else panic("not a line")) }
+  for line in found.dotted_added {
+    lines.push(DottedLine { ..line, manager: places[line.manager], report: places[line.report] })
+  }
+
+  expect lines.size == proposed.dotted.size
+  for _, wanted in proposed.dotted {
+    (manager, report) = (places[wanted.manager], places[wanted.report])
+    [line] = lines.filter(
+      each => [each.manager, each.report].sorted() == [manager, report].sorted()
+    ) else panic("there isn't just one line between {manager} and {report}")
+
+    // A line between peers has no direction, so it agrees with either (see NOTES.md).
+    expect line.manager == manager or line.is_between_peers or wanted.is_between_peers
+  }
 }
 
 test "dotted lines are compared by their ends" {

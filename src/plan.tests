@@ -16,6 +16,7 @@ pub data Plan {
   bosses: List<Int?>,
   assistants: List<Bool>,
   dotted: List<(Int, Int)> = [],  // Each is a report and a manager.
+  peers: List<(Int, Int)> = [],   // Dotted lines with no direction.
 }
 
 pub fn plan_of(seats: [Seat]) -> Plan {
@@ -57,6 +58,99 @@ pub fn Plan.move_team(edit self, edit rng: random.Rng, is_group: Bool = false) {
       @bosses[id] = boss
     }
   }
+}
+
+pub type Step =
+  | move_team
+  | move_group
+  | hire
+  | dismiss
+  | rename
+  | add_layer
+  | trade_places
+  | recast
+  | draw_dotted
+  | draw_peers
+  | erase_dotted
+  | reverse_dotted
+  | level_dotted
+
+pub type Steps = List<Step> where it.size <= 8
+
+// A plan with dotted lines of both kinds, and the same plan after `steps`. With `has_lookalikes`
+// most of its labels repeat, and otherwise none does.
+pub fn reorganization(seed: u32, steps: [Step], has_lookalikes: Bool) -> (Plan, Plan) {
+  var rng = random.new(seed), plan = random_plan(edit rng, rng.between(2, 14))
+  if not has_lookalikes { plan.names = List.filled_by(plan.names.size, id => "N{id}") }
+  for step in [Step.draw_dotted, :draw_dotted, :draw_dotted, :draw_peers] {
+    plan.change(edit rng, step, "")
+  }
+
+  var changed = copy plan
+  for index, step in steps {
+    changed.change(edit rng, step, if has_lookalikes { "T{rng.below(4)}" } else { "New{index}" })
+  }
+
+  (plan, changed)
+}
+
+// `name` is for a step that needs a new one.
+fn Plan.change(edit self, edit rng: random.Rng, step: Step, name: Str) {
+  (one, other) = (rng.below(@names.size), rng.below(@names.size))
+  match step {
+    :move_team | :move_group => @move_team(edit rng, is_group: step == :move_group)
+    :hire => {
+      // Some new positions come with a team of their own.
+      boss = @hire(name, one, rng.chance(0.2))
+      for index in 0..rng.below(3) {
+        _ = @hire("{name}x{index}", rng.between(boss, boss + index), rng.chance(0.2))
+      }
+    }
+    :dismiss => if @bosses[one] is some(boss) { @dismiss(one, heir: boss) }
+    :rename => @names[one] = name
+    :add_layer => {
+      reports = @under(one)
+      below = @hire(replace(edit @names[one], "{name}"), one, false)
+      for id in reports { @bosses[id] = below }
+    }
+    :trade_places => @names.swap(one, other)
+    :recast => if one > 0 { @assistants[one] = not @assistants[one] }
+    :draw_dotted => if one != other { @dotted.push((one, other)) }
+    :draw_peers => if one != other { @peers.push((one, other)) }
+    :erase_dotted => _ = if rng.chance(0.7) { @dotted.pop() } else { @peers.pop() }
+    :reverse_dotted => if @dotted.pop() is some((report, boss)) {
+      @dotted.insert(0, (boss, report))
+    }
+    :level_dotted => if @dotted.pop() is some(ends) { @peers.push(ends) }
+  }
+}
+
+fn Plan.hire(edit self, name: Str, boss: Int, is_assistant: Bool) -> Int {
+  @names.push(name)
+  @bosses.push(boss)
+  @assistants.push(is_assistant)
+  @names.size - 1
+}
+
+// The reports of `gone` pass to `heir`, and those after it in the lists move up one.
+fn Plan.dismiss(edit self, gone: Int, heir: Int) {
+  for id in @under(gone) { @bosses[id] = heir }
+  _ = @names.remove(gone)
+  _ = @bosses.remove(gone)
+  _ = @assistants.remove(gone)
+  @bosses = @bosses.map(boss => boss.map(id => renumbered(id, gone)))
+  @dotted = lines_without(@dotted, gone)
+  @peers = lines_without(@peers, gone)
+}
+
+fn renumbered(id: Int, gone: Int) -> Int {
+  if id > gone { id - 1 } else { id }
+}
+
+fn lines_without(lines: [(Int, Int)], gone: Int) -> List<(Int, Int)> {
+  lines
+    .filter(((one, other)) => one != gone and other != gone)
+    .map(((one, other)) => (renumbered(one, gone), renumbered(other, gone)))
 }
 
 pub fn Plan.under(self, boss: Int?) -> List<Int> {
@@ -101,11 +195,11 @@ fn Plan.build_with_places(self, seed: u8) -> (Org, List<Size>) {
     }
   }
 
-  for (report, boss) in @dotted {
+  for index, (report, boss) in @dotted + @peers {
     whole.add_dotted(DottedLine {
       manager: places[boss],
       report: places[report],
-      is_between_peers: false,
+      is_between_peers: index >= @dotted.size,
     })
   }
 
