@@ -1,5 +1,6 @@
 // Helpers that let a test generate an organization, and reorganize it.
 import random
+import ./grid { Spot }
 import ./label { Label }
 import ./org { DottedLine, Org, Position }
 
@@ -125,7 +126,7 @@ fn Plan.change(edit self, edit rng: random.Rng, step: Step, name: Str) {
   }
 }
 
-fn Plan.hire(edit self, name: Str, boss: Int, is_assistant: Bool) -> Int {
+pub fn Plan.hire(edit self, name: Str, boss: Int, is_assistant: Bool) -> Int {
   @names.push(name)
   @bosses.push(boss)
   @assistants.push(is_assistant)
@@ -166,7 +167,28 @@ pub fn Plan.is_within(self, id: Int, head: Int) -> Bool {
   id == head or (@bosses[id] is some(boss) and @is_within(boss, head))
 }
 
-// The seed shuffles each manager's reports.
+// Each line's report and manager, and whether they're peers. Of several between the same two, the
+// first that has a direction counts.
+pub fn Plan.dotted_lines(self) -> List<(Int, Int, Bool)> {
+  var lines = Map<List<Int>, (Int, Int, Bool)>()
+  for (one, other) in @peers { lines[[one, other].sorted()] = (one, other, true) }
+  for _, (one, other) in reverse @dotted { lines[[one, other].sorted()] = (one, other, false) }
+  lines.values()
+}
+
+// Everyone below `head`, at any depth.
+pub fn Plan.team(self, head: Int) -> List<Int> { @under(head).flat_map(id => [id] + @team(id)) }
+
+pub fn Plan.depth(self, id: Int) -> Int {
+  if @bosses[id] is some(boss) { @depth(boss) + 1 } else { 0 }
+}
+
+pub fn Plan.greatest_depth(self) -> Int {
+  List.filled_by(@names.size, id => @depth(id)).max() else panic("there's always a top")
+}
+
+// The seed shuffles each manager's reports. Each position is on a page and a line of its own, so
+// that the printed text shows which of several lookalikes it means.
 pub fn Plan.build(self, seed: u8) -> Org { @build_with_places(seed).0 }
 
 // The true pairing of `build(0)` with the `build(1)` of a reorganized copy.
@@ -188,6 +210,8 @@ fn Plan.build_with_places(self, seed: u8) -> (Org, List<Size>) {
         label: Label { lines: [@names[id]] },
         manager,
         is_assistant: @assistants[id],
+        spot: Spot { row: id, column: 0 },
+        page: id + 1,
       }
 
       places[id] = whole.add(position)
