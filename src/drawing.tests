@@ -89,6 +89,19 @@ test "a branch off the stem is an assistant's, on either side" {
   expect reading(page) == "Ada(*Kim *Sam Lee / Secretary Ben Cy)"
 }
 
+test "a side line reaches a centered name if it comes near the longer title below" {
+  page = """
+                   Ada
+                    |
+       Kim     -----+-----        Sam
+    Secretary       |      Executive Assistant
+                   Ben
+    """
+  expect reading(page) == "Ada(*Kim / Secretary *Sam / Executive Assistant Ben)"
+  expect reading("Ada\n|\n+--        Sam\n|      Executive\nBen")
+    == "Ada(Ben)\n3:12: left out \"Sam / Executive\", which no line joins to the chart"
+}
+
 test "of two names side by side, the one with a place in the chart is the manager" {
   expect reading("Kim --- Ada --- Sam\n         |\n        Ben") == "Ada(*Kim *Sam Ben)"
   expect reading("                Ada\n                 |\nJo --- Kim --- Ben")

@@ -9,8 +9,9 @@ import ./remark { Refusal }
 // How many blank columns may lie between the end of a flat line and its name.
 const max_side_gap = 3
 
-// Words that belong together. `spot` is where the first of them begins.
-pub data Block { lines: List<Text>, spot: Spot, last_row: Int }
+// Words that belong together. `spot` is where the first of them begins, and `left` and `right` are
+// the outermost columns that any of them takes.
+pub data Block { lines: List<Text>, spot: Spot, last_row: Int, left: Int, right: Int }
 
 type Cell = blank | block(Size) | stroke(Stroke)
 
@@ -65,8 +66,27 @@ pub fn Sheet.stroke_at(self, spot: Spot) -> Stroke? {
   if @cell(spot) is :stroke(stroke) { stroke } else { none }
 }
 
+// The block that a flat line points to, if the line ends at `spot` and within reach of it. Under a
+// centered name, a longer title may be all that comes near.
+pub fn Sheet.block_beside(self, spot: Spot, side: Direction) -> Size? {
+  if @next_beside(spot, side) is some(near) { return @block_at(near) }
+  var next = spot.step(side)
+  while 0 <= next.column < @cells[spot.row - @first_row].size and @is_blank(next) {
+    next = next.step(side)
+  }
+
+  id = try @block_at(next)
+  gap = if side == :right {
+    @blocks[id].left - spot.column - 1
+  } else {
+    spot.column - @blocks[id].right - 1
+  }
+
+  if 0 <= gap <= max_side_gap { id } else { none }
+}
+
 // The first thing that's within a side line's reach of `spot`.
-pub fn Sheet.next_beside(self, spot: Spot, side: Direction) -> Spot? {
+fn Sheet.next_beside(self, spot: Spot, side: Direction) -> Spot? {
   for distance in 1..=max_side_gap + 1 {
     next = spot.step(side, distance)
     if not @is_blank(next) { return next }
@@ -193,5 +213,7 @@ fn Sheet.add_block(edit self, grid: Grid, phrases: [Phrase]) {
     }
   }
 
-  @blocks.push(Block { lines, spot: phrases[0].start, last_row })
+  left = phrases.map(phrase => phrase.start.column).min() else panic("a block has words")
+  right = phrases.map(phrase => phrase.end - 1).max() else panic("a block has words")
+  @blocks.push(Block { lines, spot: phrases[0].start, last_row, left, right })
 }

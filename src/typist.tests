@@ -1,18 +1,35 @@
 // Types an organization out as a chart, for tests to read back. It shares no code with the reader.
+import ./paper { Paper }
 
 // Each hire joins below someone who is already there. Person 0 is the top.
 pub data Hire { boss: u8, is_assistant: Bool, has_title: Bool, starts_page: Bool }
 
-pub table Typeface | bar: Char | dash: Char | joint: Char | corner: Char {
-  plus             | '|'       | '-'        | '+'         | '+'
-  dashes           | '|'       | '-'        | '-'         | '-'
-  underscore       | '|'       | '_'        | '|'         | '_'
-  drawing          | '│'       | '─'        | '┼'         | '┬'
+// `joint` is where a stem crosses a shared line, `tee` where it ends on one, and `corner` where a
+// report hangs.
+pub table Typeface | bar: Char | dash: Char | joint: Char | tee: Char | corner: Char
+    | left_end: Char | right_end: Char {
+  plus       | '|' | '-' | '+' | '+' | '+' | '+' | '+'
+  dashes     | '|' | '-' | '-' | '-' | '-' | '-' | '-'
+  underscore | '|' | '_' | '|' | '|' | '_' | '_' | '_'
+  drawing    | '│' | '─' | '┼' | '┴' | '┬' | '┌' | '┐'
+}
+
+// The columns between two teams, and the rows of each upright line.
+pub table Spacing | gap: Int | stem: Int {
+  tight           | 2        | 1
+  roomy           | 9        | 3
 }
 
 pub type Break = form_feed | header | blank_lines
 
-pub data Habits { typeface: Typeface, is_boxed: Bool, page_break: Break, marks_pages: Bool }
+pub data Habits {
+  typeface: Typeface,
+  spacing: Spacing,
+  is_centered: Bool,
+  is_boxed: Bool,
+  page_break: Break,
+  marks_pages: Bool,
+}
 
 pub data Typist { hires: List<Hire>, habits: Habits }
 
@@ -59,86 +76,107 @@ pub fn Typist.chart(self) -> Text {
       :blank_lines => "\n\n"
     })
 
-    var paper = Paper {}
-    _ = @type_team(edit paper, head, 0, 0, is_head: true)
-    for row in paper.rows { text.add(row.map(c => "{c}").join("") + "\n") }
+    text.add(@type_team(head, is_head: true).text())
   }
 
   text
 }
 
-// Types a team with its top left corner there, and returns the column where the next may begin.
-fn Typist.type_team(
-  self,
-  edit paper: Paper,
-  person: Int,
-  top: Int,
-  left: Int,
-  is_head: Bool,
-) -> Int {
-  face = @habits.typeface
-  stem = left + 3
-  var (row, right) = @type_name(edit paper, person, top, left, is_head)
-  if @starts_page(person) and not is_head { return right + 2 }
-
-  for assistant in @team(person).filter(other => @is_assistant(other)) {
-    (below, edge) = @type_name(edit paper, assistant, row + 1, stem + 5, is_head: false)
-    for each in row..below { paper.put(each, stem, face.bar) }
-    spur = row + if @habits.is_boxed { 2 } else { 1 }
-    for column in stem + 1..stem + 4 { paper.put(spur, column, face.dash) }
-    if not @team(person).any(other => other > assistant or not @is_assistant(other)) {
-      for each in spur + 1..below { paper.put(each, stem, ' ') }
-    }
-
-    row = below
-    right = max(right, edge)
+// A team, with its manager's name at row 0, and the stem below that in column 0.
+fn Typist.type_team(self, person: Int, is_head: Bool) -> Paper {
+  var paper = @type_name(person, is_head)
+  if @starts_page(person) and not is_head { return paper }
+  team = @team(person)
+  reports = team.filter(other => not @is_assistant(other))
+  var row = paper.bottom + 1, stem_end = paper.bottom
+  stem_start = copy row
+  for index, assistant in team.filter(other => @is_assistant(other)) {
+    stem_end = @type_assistant(
+      edit paper,
+      assistant,
+      row + 1,
+      is_left: @habits.is_centered and index % 2 == 1,
+    )
+    row = paper.bottom + 1
   }
 
-  var next = left, last_drop = stem
-  for report in @team(person).filter(other => not @is_assistant(other)) {
-    drop = next + 3
-    paper.put(row, stem, face.bar)
-    for column in last_drop + 1..drop { paper.put(row + 1, column, face.dash) }
-    paper.put(row + 1, drop, if drop == stem { face.joint } else { face.corner })
-    paper.put(row + 2, drop, face.bar)
-    last_drop = drop
-    next = @type_team(edit paper, report, row + 3, next, is_head: false)
+  if not reports.is_empty() {
+    stem_end = row + @habits.spacing.stem - 1
+    @type_reports(
+      edit paper,
+      reports.map(report => @type_team(report, is_head: false)),
+      stem_end + 1,
+    )
   }
 
-  max(right + 2, next)
+  for each in stem_start..=stem_end { paper.put(each, 0, @habits.typeface.bar) }
+  paper
 }
 
-// Returns the row below the name, and the column after it.
-fn Typist.type_name(
-  self,
-  edit paper: Paper,
-  person: Int,
-  top: Int,
-  left: Int,
-  is_head: Bool,
-) -> (Int, Int) {
-  var lines = @name(person).map(line => line.pad_start(4))
+// Returns the row of the line to the assistant.
+fn Typist.type_assistant(self, edit paper: Paper, person: Int, top: Int, is_left: Bool) -> Int {
+  name = @type_name(person, is_head: false)
+  paper.paste(name, top, if is_left { -5 - name.right } else { 5 - name.left })
+  spur = top + if @habits.is_boxed { 1 } else { 0 }
+  for column in 1..4 {
+    paper.put(spur, if is_left { -column } else { column }, @habits.typeface.dash)
+  }
+
+  spur
+}
+
+// Hangs some teams from a shared line in `row`.
+fn Typist.type_reports(self, edit paper: Paper, teams: [Paper], row: Int) {
+  (face, spacing) = (@habits.typeface, @habits.spacing)
+  var drops: List<Int> = [0]
+  for index in 1..teams.size {
+    drops.push(drops[index - 1] + teams[index - 1].right + spacing.gap + 1 - teams[index].left)
+  }
+
+  span = drops[teams.size - 1]
+  first = if @habits.is_centered { -span / 2 } else { 0 }
+  for column in first..=first + span { paper.put(row, column, face.dash) }
+  for index, team in teams {
+    column = first + drops[index]
+    paper.put(row, column, face.corner)
+    for each in 1..=spacing.stem { paper.put(row + each, column, face.bar) }
+    paper.paste(team, row + spacing.stem + 1, column)
+  }
+
+  is_on_drop = drops.has(-first)
+  paper.put(row, 0, if is_on_drop { face.joint } else { face.tee })
+  if @habits.is_centered and span > 0 {
+    paper.put(row, first, face.left_end)
+    paper.put(row, first + span, face.right_end)
+  } else if @habits.is_centered {
+    paper.put(row, 0, face.bar)
+  }
+}
+
+fn Typist.type_name(self, person: Int, is_head: Bool) -> Paper {
+  var lines = @name(person)
   if @habits.marks_pages and @starts_page(person) {
     lines.push(if is_head { "(cont.)" } else { "(see next page)" })
   }
 
-  width = lines.map(line => line.size).max() else 0
+  widest = lines.map(line => line.size).max() else panic("a name has a line")
+  lines = lines.map(
+    line => line.pad_start(
+      if @habits.is_centered { line.size + widest / 2 - line.size / 2 } else { 4 }
+    )
+  )
+  var left = if @habits.is_centered { -(widest / 2) } else { -3 }
   if @habits.is_boxed {
+    width = max(widest, 4)
     rule = "+{"-".repeat(width + 2)}+"
     lines = [rule] + lines.map(line => "| {line.pad_end(width)} |") + [rule]
+    if @habits.is_centered { left -= 2 }
   }
 
+  var paper = Paper {}
   for row, line in lines {
-    for column, c in line.char_list() { paper.put(top + row, left + column, c) }
+    for column, c in line.char_list() { paper.put(row, left + column, c) }
   }
 
-  (top + lines.size, left + width + if @habits.is_boxed { 4 } else { 0 })
-}
-
-data Paper { rows: List<List<Char>> = [] }
-
-fn Paper.put(edit self, row: Int, column: Int, c: Char) {
-  @rows.grow_to(row + 1, [])
-  @rows[row].grow_to(column + 1, ' ')
-  @rows[row][column] = c
+  paper
 }

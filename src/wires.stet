@@ -150,8 +150,7 @@ fn end_at(sheet: Sheet, spot: Spot, piece: Piece, toward: Direction) -> End? {
   if toward.is_sideways() {
     is_tip = not piece.stroke.is_upright() and piece.joins.all(way => way.is_sideways())
     if not is_tip { return none }
-    block = try sheet.block_at(try sheet.next_beside(spot, toward))
-    return End { block, toward, contact: :aimed, spot }
+    return End { block: try sheet.block_beside(spot, toward), toward, contact: :aimed, spot }
   }
 
   if piece.stroke.points(toward) and not piece.joins_sideways() {
