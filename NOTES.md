@@ -29,7 +29,7 @@ Reading
 - A position with only dotted lines is refused, unless it repeats one that has a solid line.
 
 Pages
-- A continuation may give just one line of the label, or one part between commas.
+- A continuation may give just one line of the label, or one part between commas. If it gives more than the position's label, the list has the shorter one, and a note has the longer.
 - If a repeat could be several positions, page references decide, or else it's refused.
 - A page reference, or a solid line that runs out, is refused unless the position is drawn again. So is a reference to a page that the file lacks, if it has page breaks.
 - The list's Page is where the position hangs from its manager. Indenting stops at depth 20.

@@ -57,7 +57,8 @@ pub fn Assembly.join(edit self, head: Size, may_abbreviate: Bool) -> Bool {
   if candidates.is_empty() { return false }
 
   position = @choose(figure, candidates)
-  if is_abbreviated and not @is_announced(figure, position) { @note_repeat(figure, position) }
+  is_guess = is_abbreviated and not @is_announced(figure, position)
+  if is_guess or @says_more(figure, position) { @note_repeat(figure, position) }
   @repeat(head, position)
   @place_team(head)
   true
@@ -114,10 +115,8 @@ fn Assembly.place_reports(edit self, boss: Size) {
   for report in copy @figure_reports[boss] {
     figure = copy @figures[report]
     if @repeated_report(report, known, drawn) is some(position) and repeated.add(position) {
-      if not (figure.is_assistant or @is_announced(figure, position)) {
-        @note_repeat(figure, position)
-      }
-
+      is_guess = not (figure.is_assistant or @is_announced(figure, position))
+      if is_guess or @says_more(figure, position) { @note_repeat(figure, position) }
       @repeat(report, position)
     } else {
       position = @org.add(position_of(figure, manager))
@@ -164,4 +163,9 @@ fn Assembly.is_marked(self, position: Size) -> Bool {
 // Whether the chart itself says that there's a repeat, so that no note has to.
 fn Assembly.is_announced(self, figure: Figure, position: Size) -> Bool {
   figure.is_marked() or @is_marked(position)
+}
+
+// Whether a repeat has words that the list will leave out, as "Cy / CTO" has beside "CTO".
+fn Assembly.says_more(self, figure: Figure, position: Size) -> Bool {
+  figure.label.parts().has(@org.positions[position].label.key())
 }

@@ -40,6 +40,17 @@ test "a guess that the chart doesn't announce gets a note" {
     == "Ada(Ben(Di) Cy / CTO)\n9:1: counted \"Ben\" once, as a repeat of \"Ben\" on line 4"
 }
 
+test "a name that only the repeat gives gets a note, even if the repeat is announced" {
+  note = `counted "Cy / CTO" once, as a repeat of "CTO" on line 3`
+  marked = "Ada\n|\nCTO (see page 2)"
+  expect reading_pages([marked, "Cy\nCTO\n|\nDi"]) == "Ada(CTO(Di))\n4:1: {note}"
+  expect reading_pages([marked, "Ada\n|\nCy\nCTO (continued)\n|\nDi"])
+    == "Ada(CTO(Di))\n6:1: {note}"
+  expect reading_pages(["Ada\n|\nCTO", "|\nCy\nCTO"]) == "Ada(CTO)\n5:1: {note}"
+  expect reading_pages(["Ada\n|\n+-- CTO", "Ada\n|\n+-- Cy\n    CTO (continued)"])
+    == "Ada(*CTO)\n6:5: {note}"
+}
+
 test "a label that hangs in several places is several positions" {
   expect reading_pages([first_page, "Ben\n|\nClerk", "Cy CTO\n+------+\nClerk  Clerk"])
     == "Ada(Ben(Clerk) Cy / CTO(Clerk Clerk))\n12:1: counted \"Clerk\" as 3 separate positions"
