@@ -136,20 +136,27 @@ fn Assembly.repeated_report(self, report: Size, known: Names, drawn: Names) -> S
   }
 
   tied = candidates.filter(id => @refers_to(id, figure.page) or @is_referred_to(id, figure))
-  if tied is [only] { return only }
+  if narrowed(tied, id => @refers_to(id, figure.page)) is [only] { return only }
   [only] = candidates else return none
   (own_pages, other_pages) = (figure.referred_pages(), @referred_pages(only))
   lead_apart =
     own_pages.size > 0 and other_pages.size > 0 and not own_pages.any(page => other_pages.has(page))
-  if lead_apart or drawn.count(figure.label) > 1 { none } else { only }
+
+  // In a file with no page breaks, "(see page 3)" and "(from page 2)" may well be one position.
+  may_look_back = figure.looks_back() and figure.page == @org.positions[only].page
+  if (lead_apart and not may_look_back) or drawn.count(figure.label) > 1 { none } else { only }
 }
 
 fn Assembly.referred_pages(self, position: Size) -> List<Int> {
   @drawn_as[position].flat_map(id => @figures[id].referred_pages())
 }
 
+// In a file with no page breaks, a repeat's "(from page 1)" doesn't say that more is to come there.
 fn Assembly.refers_to(self, position: Size, page: Int) -> Bool {
-  @referred_pages(position).has(page)
+  first = @drawn_as[position][0]
+  @drawn_as[position].any(
+    id => @figures[id].referred_pages().has(page) and (id == first or @figures[id].page != page)
+  )
 }
 
 fn Assembly.is_referred_to(self, position: Size, figure: Figure) -> Bool {

@@ -73,6 +73,25 @@ test "page numbers tell positions with one label apart" {
     == `refused at 5:1: "Lead" could repeat any of the positions at 3:1, 3:11; add "(see page 2)" to the right one`
 }
 
+test "of two lookalikes on the page that a repeat comes from, it's the one that points to it" {
+  leads = "Ada\n+-----+\nLead  Lead (see page 2)"
+  expect reading_pages([leads, "Ada\n|\nLead (from page 1)\n|\nAl"])
+    == "Ada(Lead Lead(Al))\n3:7: counted \"Lead\" as 2 separate positions"
+}
+
+test "with no page breaks, a repeat from page 1 doesn't draw the next lookalike to it" {
+  parts = [
+    "Ada\n|\nLead (see page 2)",
+    "Lead (from page 1)\n|\nLead (see page 3)",
+    "Lead (from page 2)\n|\nAl",
+  ]
+  expect reading(parts.join("\n\n\n")).starts_with("Ada(Lead(Lead(Al)))\n")
+}
+
+test "with no page breaks, a repeat under its manager may still say which page it's from" {
+  expect reading("Ada\n|\nBen (see page 3)\n\n\nAda\n|\nBen (from page 2)\n|\nAl") == "Ada(Ben(Al))"
+}
+
 test "a dotted line may end at a name from another page" {
   expect reading_pages([first_page, "Ben\n|\nDi ..... Cy (page 1)"])
     == "Ada(Ben(Di) Cy / CTO) Di>Cy / CTO"

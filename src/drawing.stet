@@ -44,6 +44,8 @@ pub fn Figure.is_marked(self) -> Bool {
 
 pub fn Figure.referred_pages(self) -> List<Int> { @reference?.pages else [] }
 
+pub fn Figure.looks_back(self) -> Bool { @reference?.looks_back else false }
+
 pub fn Figure.quoted(self) -> Text { "\"{@label.text()}\"" }
 
 // A solid line that meets every name from the side, so its shape doesn't say who assists whom.
@@ -144,7 +146,8 @@ fn Drawing.without_pointers(edit self, junction: Junction) -> Junction {
   pointers = junction.ends().filter(id => @figures[id].is_pointer)
   if named.ends().first() is some(owner) and not pointers.is_empty() {
     pages = ([owner] + pointers).flat_map(id => @figures[id].referred_pages())
-    @figures[owner].reference = Reference { pages }
+    looks_back = ([owner] + pointers).any(id => @figures[id].looks_back())
+    @figures[owner].reference = Reference { pages, looks_back }
   }
 
   named

@@ -1,9 +1,28 @@
 // A sheet for the typist. It has no edges, so a team can be typed first, and put in its place
 // later.
 
+// The rows and columns that a person's name takes, with any box. `is_head` says that no line comes
+// to it from a manager.
+pub data Patch { person: Int, is_head: Bool, top: Int, bottom: Int, left: Int, right: Int }
+
+pub fn Patch.moved(self, down: Int, across: Int) -> Patch {
+  Patch {
+    ..self,
+    top: @top + down,
+    bottom: @bottom + down,
+    left: @left + across,
+    right: @right + across,
+  }
+}
+
+pub fn Patch.has(self, row: Int, column: Int) -> Bool {
+  @top <= row <= @bottom and @left <= column <= @right
+}
+
 // `left`, `right` and `bottom` are the furthest that anything has been typed.
 pub data Paper {
   cells: Map<(Int, Int), Char> = Map(),
+  patches: List<Patch> = [],
   left: Int = 0,
   right: Int = 0,
   bottom: Int = 0,
@@ -20,6 +39,7 @@ pub fn Paper.put(edit self, row: Int, column: Int, c: Char) {
 
 pub fn Paper.paste(edit self, other: Paper, down: Int, across: Int) {
   for (row, column), c in other.cells { @put(row + down, column + across, c) }
+  @patches.append(other.patches.map(patch => patch.moved(down, across)))
 }
 
 pub fn Paper.text(self) -> Text {

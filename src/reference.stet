@@ -2,8 +2,14 @@
 import ./label
 import ./pages
 
-// Says that a position is drawn somewhere else too, and on which pages if it knows.
-pub data Reference { pages: List<Int> }
+// Says that a position is drawn somewhere else too, and on which pages if it knows. One that
+// `looks_back`, as "(from page 1)" does, is on a repeat.
+pub data Reference { pages: List<Int>, looks_back: Bool = false }
+
+fn Reference.with_earlier(take self, earlier: Reference?) -> Reference {
+  first = earlier else return self
+  Reference { pages: first.pages + @pages, looks_back: first.looks_back or @looks_back }
+}
 
 // The lines that name the position, and the reference that was among them.
 pub fn separate(lines: [Text]) -> (List<Text>, Reference?) {
@@ -14,7 +20,7 @@ pub fn separate(lines: [Text]) -> (List<Text>, Reference?) {
     wrapped = if may_wrap { cut("{lines[next]} {lines[next + 1]}", lines[next].size) } else { none }
     if (wrapped else cut(lines[next], lines[next].size)) is some((name, reference)) {
       if not name.is_empty() { kept.push(name) }
-      found = Reference { pages: (found?.pages else []) + reference.pages }
+      found = reference.with_earlier(found)
     } else {
       kept.push(lines[next])
     }
@@ -43,7 +49,7 @@ fn cut(text: Str, size: Size) -> (Text, Reference)? {
 }
 
 fn parse(text: Str) -> Reference? {
-  var numbers = List<Int>(), has_page = false, is_continued = false
+  var numbers = List<Int>(), has_page = false, is_continued = false, looks_back = false
   for word in label.key_of(text.replace(".", " ")).words() {
     match word {
       "continued" | "continues" | "contd" | "overleaf" => is_continued = true
@@ -51,10 +57,15 @@ fn parse(text: Str) -> Reference? {
       "cont" => is_continued = text.has('(') or text.has('[')
       "page" | "pages" | "pg" | "p" | "pp" => has_page = true
       "next" | "previous" => is_continued = is_continued or text.lower_ascii().contains("page")
-      "see" | "on" | "from" | "to" | "and" => {}
+      "from" => looks_back = true
+      "see" | "on" | "to" | "and" => {}
       else => if has_page { numbers.push(try pages.parse_number(word)) } else { return none }
     }
   }
 
-  if is_continued or not numbers.is_empty() { Reference { pages: numbers } } else { none }
+  if is_continued or not numbers.is_empty() {
+    Reference { pages: numbers, looks_back }
+  } else {
+    none
+  }
 }

@@ -1,37 +1,79 @@
 // Generated charts, read back whole and damaged.
-import ./chart
-import ./typist { Habits, Hire, Typist }
+import ./chart { Chart }
+import ./typist { Habits, Hire, Typed, Typist }
 
 type Hires = List<Hire> where it.size <= 25
 
 test "an organization that's typed out reads back the same" (hires: Hires, habits: Habits) {
-  typed = Typist { hires, habits }
-
-  found = chart.read(typed.chart())
-  expect found.notes.is_empty()
-  positions = found.org.positions
-  expect positions.size == typed.size()
-
-  (team_sizes, depths) = (found.org.team_sizes(), found.org.depths())
-  for person in 0..typed.size() {
-    id = positions.find_where(each => each.label.lines == typed.name(person))
-      else panic("N{person}x is missing")
-    manager = positions[id].manager.map(boss => copy positions[boss].label.lines)
-    expect manager == if person == 0 { none } else { some(typed.name(typed.boss(person))) }
-    expect positions[id].is_assistant == typed.is_assistant(person)
-    expect depths[id] == superiors(typed, person).size
-
-    var team_size = 0
-    for other in 0..typed.size() {
-      if superiors(typed, other).has(person) { team_size += 1 }
-    }
-
-    expect team_sizes[id] == team_size
-  }
+  check_reading(Typist { hires, habits })
 }
 
-fn superiors(typed: Typist, person: Int) -> List<Int> {
-  if person == 0 { [] } else { [typed.boss(person)] + superiors(typed, typed.boss(person)) }
+fn check_reading(typist: Typist) {
+  typed = typist.chart()
+  found = chart.read(typed.text) catch e {
+    // Only page numbers are sure to say which of several lookalikes goes on.
+    is_unclear = not typist.has_numbers()
+      and typist.everyone()
+        .any(person => typist.starts_page(person) and typist.has_lookalike(person))
+    expect is_unclear and e.message.contains("could repeat any of the positions")
+    return
+  }
+
+  people = people_of(found, typed)
+  expect people.sorted() == typist.everyone()
+
+  (team_sizes, depths) = (found.org.team_sizes(), found.org.depths())
+  for id, position in found.org.positions {
+    person = people[id]
+    expect position.label.lines == typist.name(person)
+    expect position.manager.map(boss => people[boss])
+      == if person == 0 { none } else { some(typist.boss(person)) }
+    expect position.is_assistant == typist.is_assistant(person)
+    expect depths[id] == superiors(typist, person).size
+    expect team_sizes[id] == people.count(other => superiors(typist, other).has(person))
+  }
+
+  expect found.notes.map(note => "{note.message.cut_text(" on line").0}").sorted()
+    == notes_for(typist).sorted()
+}
+
+// Who each position is, going by where the reader says that it hangs.
+fn people_of(found: Chart, typed: Typed) -> List<Int> {
+  var people = List<Int>()
+  for position in found.org.positions {
+    (page, patch) = typed.patches.first_where(
+      ((_, each)) => each.has(position.spot.row, position.spot.column)
+    ) else panic("{position.label.text()} isn't where a name was typed")
+    expect position.page == page and patch.is_head == (position.manager is none)
+    people.push(patch.person)
+  }
+
+  people
+}
+
+fn notes_for(typist: Typist) -> List<Text> {
+  var notes = List<Text>(), counts = Map<Text, Int>()
+  for person in typist.everyone() {
+    quoted = "\"{typist.name(person).join(" / ")}\""
+    counts.increment(quoted)
+    if typist.repeats_manager(person) and typist.habits.marks == :unmarked {
+      notes.push("counted {quoted} once, as a repeat of {quoted}")
+    }
+  }
+
+  for quoted, count in counts {
+    if count > 1 { notes.push("counted {quoted} as {count} separate positions") }
+  }
+
+  notes
+}
+
+fn superiors(typist: Typist, person: Int) -> List<Int> {
+  if person == 0 {
+    []
+  } else {
+    [typist.boss(person)] + superiors(typist, typist.boss(person))
+  }
 }
 
 table Slip  | text: Str {
@@ -54,7 +96,7 @@ test "a damaged chart is refused, or else accounts for every name" (
   habits: Habits,
   slips: List<(u16, Slip)>,
 ) {
-  var pieces = Typist { hires, habits }.chart().char_list().map(c => "{c}")
+  var pieces = Typist { hires, habits }.chart().text.char_list().map(c => "{c}")
   for (at, slip) in slips.first_items(4) { pieces[Int(at) % pieces.size] = slip.text }
   text = pieces.join("")
 

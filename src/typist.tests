@@ -1,8 +1,17 @@
 // Types an organization out as a chart, for tests to read back. It shares no code with the reader.
-import ./paper { Paper }
+import ./paper { Paper, Patch }
 
 // Each hire joins below someone who is already there. Person 0 is the top.
-pub data Hire { boss: u8, is_assistant: Bool, has_title: Bool, starts_page: Bool }
+pub data Hire { boss: u8, is_assistant: Bool, naming: Naming, paging: Paging }
+
+// The last two are labels that several may share.
+pub type Naming = name | name_and_title | clerk | team_lead
+
+// Where someone's team is typed. With `under_manager`, its page begins with their own manager.
+pub type Paging = same_page | own_page | under_manager
+
+// How both ends of a continuation say so.
+pub type Marks = unmarked | worded | numbered
 
 // `joint` is where a stem crosses a shared line, `tee` where it ends on one, and `corner` where a
 // report hangs.
@@ -28,7 +37,7 @@ pub data Habits {
   is_centered: Bool,
   is_boxed: Bool,
   page_break: Break,
-  marks_pages: Bool,
+  marks: Marks,
 }
 
 pub data Typist { hires: List<Hire>, habits: Habits }
@@ -42,11 +51,23 @@ pub fn Typist.is_assistant(self, person: Int) -> Bool {
 }
 
 pub fn Typist.name(self, person: Int) -> List<Text> {
-  if person > 0 and @hires[person - 1].has_title {
-    ["J.-P. N{person}x", "V.P. - Sales & Ads"]
-  } else {
-    ["N{person}x"]
+  match if person == 0 { Naming.name } else { @hires[person - 1].naming } {
+    :name => ["N{person}x"]
+    :name_and_title => ["J.-P. N{person}x", "V.P. - Sales & Ads"]
+    :clerk => ["Clerk"]
+    :team_lead => ["Team", "Lead"]
   }
+}
+
+pub fn Typist.everyone(self) -> List<Int> { List.filled_by(@size(), person => person) }
+
+pub fn Typist.has_lookalike(self, person: Int) -> Bool {
+  @everyone().count(other => @name(other) == @name(person)) > 1
+}
+
+// Whether the pages have numbers, and the marks give them.
+pub fn Typist.has_numbers(self) -> Bool {
+  @habits.marks == :numbered and @habits.page_break != :blank_lines
 }
 
 fn Typist.team(self, person: Int) -> List<Int> {
@@ -59,27 +80,62 @@ fn Typist.team(self, person: Int) -> List<Int> {
 }
 
 // An assistant's own staff always go on another page.
-fn Typist.starts_page(self, person: Int) -> Bool {
+pub fn Typist.starts_page(self, person: Int) -> Bool {
   person > 0
     and not @team(person).is_empty()
-    and (@hires[person - 1].starts_page or @is_assistant(person))
+    and (@hires[person - 1].paging != :same_page or @is_assistant(person))
 }
 
-pub fn Typist.chart(self) -> Text {
-  var text = "", page = 0
-  for head in 0..@size() {
-    if head > 0 and not @starts_page(head) { continue }
-    page += 1
-    text.add(match @habits.page_break {
+// Nothing would say which lookalike the repeated manager is, or that a lookalike below that manager
+// isn't one more, except a page number.
+pub fn Typist.repeats_manager(self, person: Int) -> Bool {
+  @starts_page(person)
+    and @hires[person - 1].paging == :under_manager
+    and not @is_assistant(person)
+    and not @has_lookalike(@boss(person))
+    and (@has_numbers() or not @has_lookalike(person))
+}
+
+// Those whose teams begin a page, in the order of their pages.
+fn Typist.heads(self) -> List<Int> {
+  @everyone().filter(person => person == 0 or @starts_page(person))
+}
+
+// The page that has a person's reports.
+fn Typist.page_of_team(self, person: Int) -> Int {
+  @heads().find(person).map(index => index + 1) else @page_of_team(@boss(person))
+}
+
+// Each patch has its page, and its place in the whole text.
+pub data Typed { text: Text = "", patches: List<(Int, Patch)> = [] }
+
+pub fn Typist.chart(self) -> Typed {
+  var typed = Typed {}
+  for index, head in @heads() {
+    typed.text.add(match @habits.page_break {
       :form_feed => "\u{c}"
-      :header => "--- Page {page} ---\n"
+      :header => "--- Page {index + 1} ---\n"
       :blank_lines => "\n\n"
     })
 
-    text.add(@type_team(head, is_head: true).text())
+    paper = @type_page(head)
+    (down, page) =
+      (typed.text.count("\n"), if @habits.page_break == :blank_lines { 1 } else { index + 1 })
+    for patch in paper.patches { typed.patches.push((page, patch.moved(down, -paper.left))) }
+    typed.text.add(paper.text())
   }
 
-  text
+  typed
+}
+
+fn Typist.type_page(self, head: Int) -> Paper {
+  var team = @type_team(head, is_head: true)
+  if not @repeats_manager(head) { return team }
+  team.patches[0].is_head = false
+  var paper = @type_lines(@boss(head), @name(@boss(head)), is_head: true)
+  paper.put(paper.bottom + 1, 0, @habits.typeface.bar)
+  @type_reports(edit paper, [team], paper.bottom + 1)
+  paper
 }
 
 // A team, with its manager's name at row 0, and the stem below that in column 0.
@@ -155,10 +211,22 @@ fn Typist.type_reports(self, edit paper: Paper, teams: [Paper], row: Int) {
 
 fn Typist.type_name(self, person: Int, is_head: Bool) -> Paper {
   var lines = @name(person)
-  if @habits.marks_pages and @starts_page(person) {
-    lines.push(if is_head { "(cont.)" } else { "(see next page)" })
+  if @starts_page(person) {
+    match @habits.marks {
+      :unmarked => {}
+      :worded => lines.push(if is_head { "(cont.)" } else { "(see next page)" })
+      :numbered if not is_head => lines.push("(see page {@page_of_team(person)})")
+      :numbered => lines.push(
+        if person % 2 == 0 { "(cont.)" } else { "(from page {@page_of_team(@boss(person))})" }
+      )
+    }
   }
 
+  @type_lines(person, lines, is_head)
+}
+
+fn Typist.type_lines(self, person: Int, take words: List<Text>, is_head: Bool) -> Paper {
+  var lines = words
   widest = lines.map(line => line.size).max() else panic("a name has a line")
   lines = lines.map(
     line => line.pad_start(
@@ -177,6 +245,15 @@ fn Typist.type_name(self, person: Int, is_head: Bool) -> Paper {
   for row, line in lines {
     for column, c in line.char_list() { paper.put(row, left + column, c) }
   }
+
+  paper.patches.push(Patch {
+    person,
+    is_head,
+    top: 0,
+    bottom: paper.bottom,
+    left,
+    right: paper.right,
+  })
 
   paper
 }
