@@ -155,7 +155,7 @@ fn Assembly.referred_pages(self, position: Size) -> List<Int> {
 fn Assembly.refers_to(self, position: Size, page: Int) -> Bool {
   first = @drawn_as[position][0]
   @drawn_as[position].any(
-    id => @figures[id].referred_pages().has(page) and (id == first or @figures[id].page != page)
+    id => @figures[id].refers_to(page) and (id == first or @figures[id].page != page)
   )
 }
 

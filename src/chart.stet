@@ -16,20 +16,7 @@ pub fn read(text: Str) -> Chart {
   top = forest.find_top(drawn.figures)
   var whole = Assembly(drawn.figures, forest.reports, top)
 
-  // Pages may be out of order, so a tree that fits nowhere yet is tried again.
-  var waiting = forest.heads.filter(head => head != top)
-  loop {
-    var unjoined = List<Size>()
-    for head in waiting {
-      may_abbreviate =
-        not forest.is_elsewhere(forest.hanging.exact(drawn.figures[head].label), head)
-      if not whole.join(head, may_abbreviate) { unjoined.push(head) }
-    }
-
-    if unjoined.size == waiting.size { break }
-    waiting = unjoined
-  }
-
+  waiting = join_trees(edit whole, drawn.figures, forest, forest.heads.filter(head => head != top))
   join_mentions(edit whole, drawn, forest)
   for id, figure in drawn.figures {
     check_marks(whole, figure, whole.placed[id], forest.is_in_tree(id))
@@ -42,18 +29,50 @@ pub fn read(text: Str) -> Chart {
   Chart { org: whole.org, notes: notes.sorted_by(note => (note.spot.row, note.spot.column)) }
 }
 
+// Joins the trees below `heads`, and returns those that fit nowhere. Pages may be out of order, so
+// a tree waits for those that it's known to go on from, and one that doesn't fit yet is tried
+// again.
+fn join_trees(
+  edit whole: Assembly,
+  figures: [Figure],
+  forest: Forest,
+  take heads: List<Size>,
+) -> List<Size> {
+  var waiting = heads, is_stuck = false
+  loop {
+    var unjoined = List<Size>()
+    for head in waiting {
+      // References can go around in a circle, and then one tree has to go first.
+      is_ready = is_stuck or forest.awaited[head].all(id => whole.placed[id] is not none)
+      may_abbreviate = not forest.is_elsewhere(forest.hanging.exact(figures[head].label), head)
+      if is_ready and whole.join(head, may_abbreviate) {
+        is_stuck = false
+      } else {
+        unjoined.push(head)
+      }
+    }
+
+    if is_stuck { return unjoined }
+    is_stuck = unjoined.size == waiting.size
+    waiting = unjoined
+  }
+}
+
 // The trees that a drawing's solid lines make.
 data Forest {
   reports: List<List<Size>>,
   heads: List<Size> = [],  // The figures that have reports, and no manager.
   head_of: List<Size?>,
   hanging: Names = Names(),  // The figures that have a manager.
+  // For each head, the heads of the trees that page numbers say it goes on from.
+  awaited: List<List<Size>>,
 }
 
 fn Forest.new(drawn: Drawing) -> Forest {
   var forest = Forest {
     reports: drawn.reports(),
     head_of: List<Size?>.filled(drawn.figures.size, none),
+    awaited: List.filled(drawn.figures.size, List<Size>()),
   }
 
   for head, figure in drawn.figures {
@@ -76,7 +95,23 @@ fn Forest.new(drawn: Drawing) -> Forest {
     }
   }
 
+  for id in 0..drawn.figures.size { forest.add_awaited(drawn.figures, id) }
   forest
+}
+
+// A team may go on below a head, or below a marked figure whose manager is drawn again above it.
+fn Forest.add_awaited(edit self, figures: [Figure], id: Size) {
+  (figure, head) = (figures[id], @head_of[id] else return)
+  if @reports[id].is_empty() or (id != head and not figure.is_marked()) { return }
+  for other in @hanging.exact(figure.label) {
+    points_here = figures[other].refers_to(figure.page) and not figures[other].looks_back()
+    is_tied = points_here or figure.refers_to(figures[other].page)
+    if is_tied
+        and figures[other].page != figure.page
+        and (id == head or @reports[other].is_empty()) {
+      @awaited[head].push_unique(@head_of[other] else panic("a figure that hangs is in a tree"))
+    }
+  }
 }
 
 fn Forest.is_in_tree(self, id: Size) -> Bool { @head_of[id] is not none }
@@ -89,7 +124,11 @@ fn Forest.is_elsewhere(self, ids: [Size], head: Size) -> Bool {
 fn Forest.find_top(self, figures: [Figure]) -> Size {
   for head in @heads {
     name = figures[head].label
-    if not @is_elsewhere(@hanging.exact(name) + @hanging.abbreviated(name), head) { return head }
+    if @is_elsewhere(@hanging.exact(name) + @hanging.abbreviated(name), head) { continue }
+
+    // The top may head several pages, and this one may go on from another of them.
+    return @heads.first_where(other => @awaited[other].is_empty() and figures[other].label == name)
+      else head
   }
 
   if @heads.first() is some(head) { return head }

@@ -73,6 +73,30 @@ test "page numbers tell positions with one label apart" {
     == `refused at 5:1: "Lead" could repeat any of the positions at 3:1, 3:11; add "(see page 2)" to the right one`
 }
 
+test "page numbers decide even if the right lookalike hangs on a later page" {
+  (pointer, head) = each(("Lead (see page 2)", "Lead"), ("Lead", "Lead (from page 3)"))
+  expect reading_pages(["Ada\n+-----+\nLead  Ben", "{head}\n|\nAl", "Ben\n|\n{pointer}"])
+    .starts_with("Ada(Lead Ben(Lead(Al)))\n")
+  expect reading_pages([
+    "Ada\n|\nLead (from page 2)\n|\nAl",
+    "Ada\n+-----+\nLead  Lead (see page 1)",
+  ]).starts_with("Ada(Lead Lead(Al))\n")
+}
+
+test "a page doesn't wait for a lookalike that only looks back to it" {
+  expect reading_pages([
+    "Ada\n|\nLead (see page 3)",
+    "Lead\n|\nAl",
+    "Lead\n+------------------+\nLead (see page 2)  Ben\n                   |\n                   Lead (see page 4)",
+    "Ben\n|\nLead (from page 3)\n|\nBo",
+  ]).starts_with("Ada(Lead(Lead(Al) Ben(Lead(Bo))))\n")
+}
+
+test "pages that each wait for the other are still joined" {
+  expect reading_pages(["Ada\n|\nLead", "Lead\n|\nBen (see page 3)", "Ben\n|\nLead (see page 2)"])
+    == `refused at 9:1: "Lead" refers to another page, but isn't drawn anywhere else`
+}
+
 test "of two lookalikes on the page that a repeat comes from, it's the one that points to it" {
   leads = "Ada\n+-----+\nLead  Lead (see page 2)"
   expect reading_pages([leads, "Ada\n|\nLead (from page 1)\n|\nAl"])

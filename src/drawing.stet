@@ -44,6 +44,10 @@ pub fn Figure.is_marked(self) -> Bool {
 
 pub fn Figure.referred_pages(self) -> List<Int> { @reference?.pages else [] }
 
+pub fn Figure.refers_to(self, page: Int) -> Bool {
+  @reference is some(found) and found.pages.has(page)
+}
+
 pub fn Figure.looks_back(self) -> Bool { @reference?.looks_back else false }
 
 pub fn Figure.quoted(self) -> Text { "\"{@label.text()}\"" }

@@ -6,11 +6,6 @@ import ./pages
 // `looks_back`, as "(from page 1)" does, is on a repeat.
 pub data Reference { pages: List<Int>, looks_back: Bool = false }
 
-fn Reference.with_earlier(take self, earlier: Reference?) -> Reference {
-  first = earlier else return self
-  Reference { pages: first.pages + @pages, looks_back: first.looks_back or @looks_back }
-}
-
 // The lines that name the position, and the reference that was among them.
 pub fn separate(lines: [Text]) -> (List<Text>, Reference?) {
   var kept = List<Text>(), found: Reference? = none, next = 0
@@ -20,7 +15,8 @@ pub fn separate(lines: [Text]) -> (List<Text>, Reference?) {
     wrapped = if may_wrap { cut("{lines[next]} {lines[next + 1]}", lines[next].size) } else { none }
     if (wrapped else cut(lines[next], lines[next].size)) is some((name, reference)) {
       if not name.is_empty() { kept.push(name) }
-      found = reference.with_earlier(found)
+      looks_back = reference.looks_back or (found?.looks_back else false)
+      found = Reference { pages: (found?.pages else []) + reference.pages, looks_back }
     } else {
       kept.push(lines[next])
     }

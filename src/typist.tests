@@ -1,4 +1,5 @@
 // Types an organization out as a chart, for tests to read back. It shares no code with the reader.
+import random
 import ./paper { Paper, Patch }
 
 // Each hire joins below someone who is already there. Person 0 is the top.
@@ -38,6 +39,7 @@ pub data Habits {
   is_boxed: Bool,
   page_break: Break,
   marks: Marks,
+  shuffle: u8?,  // A seed for the order of the pages.
 }
 
 pub data Typist { hires: List<Hire>, habits: Habits }
@@ -96,9 +98,16 @@ pub fn Typist.repeats_manager(self, person: Int) -> Bool {
     and (@has_numbers() or not @has_lookalike(person))
 }
 
-// Those whose teams begin a page, in the order of their pages.
+// Those whose teams begin a page, in the order of their pages. Marks such as "(see next page)"
+// would be untrue in another order.
 fn Typist.heads(self) -> List<Int> {
-  @everyone().filter(person => person == 0 or @starts_page(person))
+  var heads = @everyone().filter(person => person == 0 or @starts_page(person))
+  if @habits.shuffle is some(seed) and @has_numbers() {
+    var rng = random.new(seed)
+    rng.shuffle(edit heads)
+  }
+
+  heads
 }
 
 // The page that has a person's reports.
