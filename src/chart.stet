@@ -120,15 +120,16 @@ fn Forest.is_elsewhere(self, ids: [Size], head: Size) -> Bool {
   ids.any(id => @head_of[id] != head)
 }
 
-// The first head that hangs in no other tree. If they all do, the top only shares its label.
+// The first head that hangs in no other tree. If they all do, the top only shares its label. The
+// top may head several pages, so one that goes on from another is passed over.
 fn Forest.find_top(self, figures: [Figure]) -> Size {
-  for head in @heads {
+  free = @heads.filter(head => {
     name = figures[head].label
-    if @is_elsewhere(@hanging.exact(name) + @hanging.abbreviated(name), head) { continue }
+    not @is_elsewhere(@hanging.exact(name) + @hanging.abbreviated(name), head)
+  })
 
-    // The top may head several pages, and this one may go on from another of them.
-    return @heads.first_where(other => @awaited[other].is_empty() and figures[other].label == name)
-      else head
+  if (free.first_where(head => @awaited[head].is_empty()) else free.first()) is some(head) {
+    return head
   }
 
   if @heads.first() is some(head) { return head }

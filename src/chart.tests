@@ -61,6 +61,8 @@ test "a label that hangs in several places is several positions" {
 test "the top may share its label with someone below it" {
   expect reading_pages(["Head\n|\nBen", "Ben\n|\nHead"])
     == "Head(Ben(Head))\n6:1: counted \"Head\" as 2 separate positions"
+  expect reading_pages(["Head (continued)\n|\nAl", "Head\n|\nHead (continued)"])
+    .starts_with("Head(Head(Al))\n")
 }
 
 test "page numbers tell positions with one label apart" {
