@@ -14,7 +14,12 @@ pub type Assembly {
   pub readonly drawn_as: List<List<Size>> = [],  // Each position's figures.
   pub readonly names: Names = Names(),           // Of the positions.
   reports: List<List<Size>> = [],                // Of the positions.
+  guesses: List<Guess> = [],
 }
+
+// A head that was joined to the only position that had its name so far, with no mark to confirm it.
+// Its tree added the positions from `first` up to `end`.
+data Guess { head: Size, position: Size, is_abbreviated: Bool, first: Size, end: Size }
 
 // Begins with the tree below the figure `top`.
 pub fn Assembly.new(
@@ -59,9 +64,40 @@ pub fn Assembly.join(edit self, head: Size, may_abbreviate: Bool) -> Bool {
   position = @choose(figure, candidates)
   is_guess = is_abbreviated and not @is_announced(figure, position)
   if is_guess or @says_more(figure, position) { @note_repeat(figure, position) }
+  is_confirmed = @is_marked(position) or @is_referred_to(position, figure)
+  first = @org.size()
   @repeat(head, position)
   @place_team(head)
+  if not is_confirmed {
+    @guesses.push(Guess { head, position, is_abbreviated, first, end: @org.size() })
+  }
+
   true
+}
+
+// Refuses a guess if a lookalike turned up later, unless that's somewhere below the head itself.
+pub fn Assembly.check_guesses(self) {
+  for guess in @guesses {
+    figure = @figures[guess.head]
+    alike = if guess.is_abbreviated {
+      @names.abbreviated(figure.label)
+    } else {
+      @names.exact(figure.label)
+    }
+
+    rivals = alike.filter(id => id >= guess.end and not @came_with(id, guess))
+    if not rivals.is_empty() { fail @unclear_repeat(figure, [guess.position] + rivals) }
+  }
+}
+
+// Whether a position is one that the guess added, or is below one.
+fn Assembly.came_with(self, position: Size, guess: Guess) -> Bool {
+  var id = position
+  while id >= guess.end {
+    id = @org.positions[id].manager else panic("only the top has no manager")
+  }
+
+  id >= guess.first
 }
 
 // Tells positions with the same label apart by their page references.
@@ -69,12 +105,15 @@ fn Assembly.choose(self, figure: Figure, candidates: [Size]) -> Size {
   var left = narrowed(candidates, id => @refers_to(id, figure.page))
   left = narrowed(left, id => @is_referred_to(id, figure))
   left = narrowed(left, id => @is_marked(id) and @drawn_as[id].size == 1)
-  if left is [only] { return only }
+  [only] = left else fail @unclear_repeat(figure, left)
+  only
+}
 
-  places = left.map(id => remark.place(@org.positions[id].spot)).join(", ")
+fn Assembly.unclear_repeat(self, figure: Figure, candidates: [Size]) -> Refusal {
+  places = candidates.map(id => remark.place(@org.positions[id].spot)).join(", ")
   message = "{figure.quoted()} could repeat any of the positions at {places}; "
     + "add \"(see page {figure.page})\" to the right one"
-  fail Refusal { spot: figure.spot, message }
+  Refusal { spot: figure.spot, message }
 }
 
 // The candidates that pass a test, or all of them if none does.

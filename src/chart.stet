@@ -24,6 +24,7 @@ pub fn read(text: Str) -> Chart {
 
   check_pages(drawn.figures, whole.placed, Set.of(all_pages.map(page => page.number)))
   if waiting.first() is some(head) { fail second_top(drawn.figures[head], drawn.figures[top]) }
+  whole.check_guesses()
   add_dotted(edit whole.org, drawn, whole.placed)
   notes = whole.notes + left_out(drawn.figures, whole.placed) + shared_labels(whole, drawn.figures)
   Chart { org: whole.org, notes: notes.sorted_by(note => (note.spot.row, note.spot.column)) }

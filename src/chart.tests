@@ -85,6 +85,16 @@ test "page numbers decide even if the right lookalike hangs on a later page" {
   ]).starts_with("Ada(Lead Lead(Al))\n")
 }
 
+test "an unmarked repeat is refused if a lookalike hangs on any page, except below it" {
+  first = "Ada\n+-----+\nLead  Ben"
+  expect reading_pages([first, "Lead\n|\nAl", "Ben\n|\nLead"])
+    == `refused at 4:1: "Lead" could repeat any of the positions at 3:1, 9:1; add "(see page 2)" to the right one`
+  expect reading_pages([first, "Lead\n|\nAl", "Al\n|\nLead"])
+    .starts_with("Ada(Lead(Al(Lead)) Ben)\n")
+  expect reading_pages([first + "\n|", "Lead\n|\nAl", "Ben\n|\nLead"])
+    .starts_with("Ada(Lead(Al) Ben(Lead))\n")
+}
+
 test "a page doesn't wait for a lookalike that only looks back to it" {
   expect reading_pages([
     "Ada\n|\nLead (see page 3)",

@@ -11,11 +11,7 @@ test "an organization that's typed out reads back the same" (hires: Hires, habit
 fn check_reading(typist: Typist) {
   typed = typist.chart()
   found = chart.read(typed.text) catch e {
-    // Only page numbers are sure to say which of several lookalikes goes on.
-    is_unclear = not typist.has_numbers()
-      and typist.everyone()
-        .any(person => typist.starts_page(person) and typist.has_lookalike(person))
-    expect is_unclear and e.message.contains("could repeat any of the positions")
+    expect is_unclear(typist) and e.message.contains("could repeat any of the positions")
     return
   }
 
@@ -35,6 +31,18 @@ fn check_reading(typist: Typist) {
 
   expect found.notes.map(note => "{note.message.cut_text(" on line").0}").sorted()
     == notes_for(typist).sorted()
+}
+
+// Whether a continuation might be taken for a lookalike's, which is the one reason to refuse a
+// chart.
+fn is_unclear(typist: Typist) -> Bool {
+  rivals = typist.everyone()
+    .filter(person => typist.starts_page(person) or typist.habits.marks == :unmarked)
+  not typist.has_numbers()
+    and rivals.any(
+      person => typist.starts_page(person)
+        and rivals.count(other => typist.name(other) == typist.name(person)) > 1
+    )
 }
 
 // Who each position is, going by where the reader says that it hangs.

@@ -102,7 +102,7 @@ pub fn Typist.repeats_manager(self, person: Int) -> Bool {
 // would be untrue in another order.
 fn Typist.heads(self) -> List<Int> {
   var heads = @everyone().filter(person => person == 0 or @starts_page(person))
-  if @habits.shuffle is some(seed) and @has_numbers() {
+  if @habits.shuffle is some(seed) and (@has_numbers() or @habits.marks == :unmarked) {
     var rng = random.new(seed)
     rng.shuffle(edit heads)
   }
