@@ -61,7 +61,7 @@ pub fn Assembly.join(edit self, head: Size, may_abbreviate: Bool) -> Bool {
   if is_abbreviated { candidates = @names.abbreviated(figure.label) }
   if candidates.is_empty() { return false }
 
-  position = @choose(figure, candidates)
+  position = @choose(figure, candidates, is_mention: @figure_reports[head].is_empty())
   is_guess = is_abbreviated and not @is_announced(figure, position)
   if is_guess or @says_more(figure, position) { @note_repeat(figure, position) }
   is_confirmed = @is_marked(position) or @is_referred_to(position, figure)
@@ -100,9 +100,11 @@ fn Assembly.came_with(self, position: Size, guess: Guess) -> Bool {
   id >= guess.first
 }
 
-// Tells positions with the same label apart by their page references.
-fn Assembly.choose(self, figure: Figure, candidates: [Size]) -> Size {
-  var left = narrowed(candidates, id => @refers_to(id, figure.page))
+// Tells positions with the same label apart by their page references. A mention has no team, so
+// it isn't what another position's "(see page 2)" promises, and its own reference comes first.
+fn Assembly.choose(self, figure: Figure, candidates: [Size], is_mention: Bool) -> Size {
+  var left = narrowed(candidates, id => is_mention and @is_referred_to(id, figure))
+  left = narrowed(left, id => @refers_to(id, figure.page))
   left = narrowed(left, id => @is_referred_to(id, figure))
   left = narrowed(left, id => @is_marked(id) and @drawn_as[id].size == 1)
   [only] = left else fail @unclear_repeat(figure, left)
@@ -198,8 +200,12 @@ fn Assembly.refers_to(self, position: Size, page: Int) -> Bool {
   )
 }
 
+// A reference is to a page where the position has a solid line, and isn't just mentioned.
 fn Assembly.is_referred_to(self, position: Size, figure: Figure) -> Bool {
-  figure.referred_pages().any(page => @drawn_as[position].any(id => @figures[id].page == page))
+  @drawn_as[position].any(
+    id => figure.refers_to(@figures[id].page)
+      and (@figures[id].manager is not none or not @figure_reports[id].is_empty())
+  )
 }
 
 fn Assembly.is_marked(self, position: Size) -> Bool {

@@ -209,6 +209,20 @@ fn shared_labels(whole: Assembly, figures: [Figure]) -> List<Note> {
 
 // Of two names that are drawn level, the one nearer the top of the organization is the manager.
 fn add_dotted(edit whole: Org, drawn: Drawing, placed: [Size?]) {
+  // Dotted lines add nobody, and change nobody's manager.
+  claim whole.positions == (old whole).positions
+
+  // None that reaches a position is lost.
+  claim if succeeds {
+    every link in drawn.dotted {
+      match (placed.get(link.upper), placed.get(link.lower)) {
+        (some(some(upper)), some(some(lower))) => whole.dotted.has(org.pair(upper, lower))
+        (some(none), some(none)) => true
+        else => false
+      }
+    }
+  }
+
   depths = whole.depths()
   for link in drawn.dotted {
     // A dotted line in a legend has no position at either end.

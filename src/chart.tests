@@ -134,6 +134,32 @@ test "a dotted line may end at a name from another page" {
   expect reading_pages(["Ada ... Di\n|\nBen", "Ben\n|\nDi ... Ada"]) == "Ada(Ben(Di)) Di>Ada"
 }
 
+test "a dotted line goes to the lookalike on the page that it names" {
+  // The other Lead points to the page that the dotted line is on.
+  pointing = chart_of([
+    "Ada\n+-----+\nBen   Lead (see page 2)",
+    "Lead\n|\nAl ... Lead (page 3)",
+    "Ben\n|\nLead",
+  ])
+  expect dotted_ends(pointing) == ["6:1 and 9:1"]
+
+  // Each Lead is mentioned on the other's page.
+  mentioned =
+    chart_of(["Ada ... Lead (page 2)\n+-----+\nBen   Lead", "Ben ... Lead (page 1)\n|\nLead"])
+  expect dotted_ends(mentioned) == ["1:1 and 6:1", "3:1 and 3:7"]
+}
+
+fn chart_of(texts: [Str]) -> Org { read(texts.join("\n\u{c}")).org }
+
+// Where each dotted line's manager hangs, and where its report does.
+fn dotted_ends(whole: Org) -> List<Text> {
+  whole.dotted.values().map(
+    line => [line.manager, line.report]
+      .map(id => remark.place(whole.positions[id].spot))
+      .join(" and ")
+  )
+}
+
 test "a dotted line from a position to its own repeat is refused" {
   expect reading("Ada\n|\nBen ... Ben") == `refused at 3:5: this dotted line joins "Ben" to itself`
 }

@@ -179,6 +179,9 @@ fn Drawing.add_solid(edit self, wire: Wire, junction: Junction) {
 // The highest name on a dotted line is the manager of the others. A line that stops at a solid one
 // reaches that line's manager.
 fn Drawing.add_dotted(edit self, wire: Wire, junctions: [Junction]) {
+  // A dotted line gives nobody a solid-line manager, and takes none away.
+  claim has_same_managers(@figures, old @figures)
+
   var aimed = wire.ends.filter(end => end.contact == :aimed).map(end => end.block)
   if reached(wire, :up, :aimed).is_empty() { aimed.extend(reached(wire, :up, :joint)) }
   ends = distinct(aimed + wire.taps.map(tap => tapped_manager(tap, junctions[tap.wire])))
@@ -197,6 +200,11 @@ fn Drawing.add_dotted(edit self, wire: Wire, junctions: [Junction]) {
   }
 }
 
+spec fn has_same_managers(figures: [Figure], others: [Figure]) -> Bool {
+  figures.size == others.size
+    and every id, figure in figures { figure.manager == others[id].manager }
+}
+
 // On the drop to one of several reports, the line could as well be meant for that report.
 fn tapped_manager(tap: Tap, junction: Junction) -> Size {
   is_unclear = tap.is_on_drop and junction.below.size > 1
@@ -209,6 +217,8 @@ fn tapped_manager(tap: Tap, junction: Junction) -> Size {
 
 // Whether a wire that reaches these figures links them. One that reaches none is decoration.
 fn Drawing.is_link(edit self, wire: Wire, ends: [Size]) -> Bool {
+  claim has_same_managers(@figures, old @figures)
+
   if ends is [only] {
     spot = wire.loose_end else wire.spot
     @figures[only].stubs.push(Stub { spot, style: wire.style, is_flat: wire.loose_end is none })

@@ -153,7 +153,7 @@ test "a dotted line crosses solid ones without joining them" {
      |   |   :
     Di  Edward
     """
-  expect reading(page) == "Ada(Ben(Di Edward) Cy) Edward>Ada"
+  expect reading(page.replace(":", each(":", "."))) == "Ada(Ben(Di Edward) Cy) Edward>Ada"
 }
 
 test "a dotted line may turn corners and branch" {

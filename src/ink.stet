@@ -78,6 +78,8 @@ fn drawing_stroke(c: Char) -> Stroke? {
 
 fn is_dash(c: Char) -> Bool { c is '-' | '_' | '=' | '–' | '—' }
 
+fn is_solid_flat(c: Char) -> Bool { is_dash(c) or drawing_stroke(c) == flat(:solid) }
+
 fn is_dot(c: Char) -> Bool { c is '.' | '·' | '…' }
 
 fn may_be_line(c: Char) -> Bool {
@@ -115,14 +117,24 @@ fn typed_stroke(grid: Grid, spot: Spot, follows_text: Bool) -> Stroke? {
     return if is_alone and (follows_text or is_near_word(grid, spot)) { none } else { flat(:solid) }
   }
 
+  (above, below) = (grid.at(spot.step(:up)), grid.at(spot.step(:down)))
   if is_dot(c) {
     if (follows_text and not is_dot(after)) or (before == ' ' and is_word(after)) { return none }
     is_in_row = is_dot(nearest(grid, spot, :left)) or is_dot(nearest(grid, spot, :right))
+
+    // A column of dots may be typed right through a solid line.
+    if not is_in_row
+        and is_dot(above)
+        and is_dot(below)
+        and is_solid_flat(before)
+        and is_solid_flat(after) {
+      return upright(:dotted)
+    }
+
     if is_in_row or may_be_line(before) or may_be_line(after) { return flat(:dotted) }
     return if is_between_words(grid, spot) { none } else { upright(:dotted) }
   }
 
-  (above, below) = (grid.at(spot.step(:up)), grid.at(spot.step(:down)))
   match c {
     '+' => {
       is_in_word = (follows_text and not is_dash(after)) or (before == ' ' and is_word(after))

@@ -3,7 +3,16 @@
 
 // The rows and columns that a person's name takes, with any box. `is_head` says that no line comes
 // to it from a manager.
-pub data Patch { person: Int, is_head: Bool, top: Int, bottom: Int, left: Int, right: Int }
+pub data Patch {
+  person: Int,
+  is_head: Bool,
+  top: Int,
+  bottom: Int,
+  left: Int,
+  right: Int,
+  first_row: Int,  // Of the words.
+  last_row: Int,
+}
 
 pub fn Patch.moved(self, down: Int, across: Int) -> Patch {
   Patch {
@@ -12,6 +21,8 @@ pub fn Patch.moved(self, down: Int, across: Int) -> Patch {
     bottom: @bottom + down,
     left: @left + across,
     right: @right + across,
+    first_row: @first_row + down,
+    last_row: @last_row + down,
   }
 }
 
@@ -23,6 +34,7 @@ pub fn Patch.has(self, row: Int, column: Int) -> Bool {
 pub data Paper {
   cells: Map<(Int, Int), Char> = Map(),
   patches: List<Patch> = [],
+  dotted: Set<(Int, Int)> = Set(),  // Where dotted lines run. They're drawn last, and never pasted.
   left: Int = 0,
   right: Int = 0,
   bottom: Int = 0,

@@ -1,5 +1,6 @@
 // Types an organization out as a chart, for tests to read back. It shares no code with the reader.
 import random
+import ./dotter { Dots }
 import ./paper { Paper, Patch }
 
 // Each hire joins below someone who is already there. Person 0 is the top.
@@ -42,7 +43,10 @@ pub data Habits {
   shuffle: u8?,  // A seed for the order of the pages.
 }
 
-pub data Typist { hires: List<Hire>, habits: Habits }
+// A dotted line that's wanted between two people. It's drawn if there's room for it.
+pub data Wish { one: u8, other: u8, dots: Dots, seed: u8 }
+
+pub data Typist { hires: List<Hire>, habits: Habits, wishes: List<Wish> = [] }
 
 pub fn Typist.size(self) -> Int { @hires.size + 1 }
 
@@ -115,8 +119,12 @@ fn Typist.page_of_team(self, person: Int) -> Int {
   @heads().find(person).map(index => index + 1) else @page_of_team(@boss(person))
 }
 
-// Each patch has its page, and its place in the whole text.
-pub data Typed { text: Text = "", patches: List<(Int, Patch)> = [] }
+// Each patch has its page, and its place in the whole text. `dotted` has the ends of each line.
+pub data Typed {
+  text: Text = "",
+  patches: List<(Int, Patch)> = [],
+  dotted: List<(Patch, Patch)> = [],
+}
 
 pub fn Typist.chart(self) -> Typed {
   var typed = Typed {}
@@ -127,7 +135,8 @@ pub fn Typist.chart(self) -> Typed {
       :blank_lines => "\n\n"
     })
 
-    paper = @type_page(head)
+    var paper = @type_page(head)
+    for wish in @wishes { @type_dotted(edit paper, wish, edit typed.dotted) }
     (down, page) =
       (typed.text.count("\n"), if @habits.page_break == :blank_lines { 1 } else { index + 1 })
     for patch in paper.patches { typed.patches.push((page, patch.moved(down, -paper.left))) }
@@ -135,6 +144,39 @@ pub fn Typist.chart(self) -> Typed {
   }
 
   typed
+}
+
+// Someone from another page is named again, to the right of everything else.
+fn Typist.type_dotted(self, edit paper: Paper, wish: Wish, edit drawn: List<(Patch, Patch)>) {
+  (one, other) = (Int(wish.one) % @size(), Int(wish.other) % @size())
+  is_drawn = drawn.any(((from, to)) => [from.person, to.person].sorted() == [one, other].sorted())
+  if one == other or is_drawn { return }
+  from = paper.patches.first_where(patch => patch.person == one) else return
+  var draft = copy paper, rng = random.new(wish.seed)
+  if not paper.patches.any(patch => patch.person == other) {
+    mention = @type_lines(other, @mention(other) else return, is_head: true)
+    draft.paste(mention, from.top + 4 * rng.below(2), paper.right + 10 - mention.left)
+  }
+
+  to = draft.patches.first_where(patch => patch.person == other) else panic("it's on the page")
+  if dotter.draw(edit draft, edit rng, from, to, wish.dots) {
+    paper = draft
+    drawn.push((from, to))
+  }
+}
+
+// The words that name someone from another page, unless they could as well mean a lookalike.
+fn Typist.mention(self, person: Int) -> List<Text>? {
+  if person == 0 or not @has_numbers() {
+    return if @has_lookalike(person) { none } else { @name(person) }
+  }
+
+  page = @page_of_team(@boss(person))
+  on_page = @everyone().filter(
+    other => @page_of_team(other) == page or (other > 0 and @page_of_team(@boss(other)) == page)
+  )
+  if on_page.count(other => @name(other) == @name(person)) > 1 { return none }
+  @name(person) + ["(page {page})"]
 }
 
 fn Typist.type_page(self, head: Int) -> Paper {
@@ -255,6 +297,7 @@ fn Typist.type_lines(self, person: Int, take words: List<Text>, is_head: Bool) -
     for column, c in line.char_list() { paper.put(row, left + column, c) }
   }
 
+  border = if @habits.is_boxed { 1 } else { 0 }
   paper.patches.push(Patch {
     person,
     is_head,
@@ -262,6 +305,8 @@ fn Typist.type_lines(self, person: Int, take words: List<Text>, is_head: Bool) -
     bottom: paper.bottom,
     left,
     right: paper.right,
+    first_row: border,
+    last_row: paper.bottom - border,
   })
 
   paper
