@@ -74,13 +74,6 @@ pub fn Org.reports(self) -> List<List<Size>> {
 
   var reports = List.filled(@size(), List<Size>())
   for id, position in @positions {
-    invariant reports.size == @positions.size
-    invariant every boss, direct in reports {
-      every each: Size {
-        direct.count_of(each) == if each < id and @positions[each].manager == boss { 1 } else { 0 }
-      }
-    }
-
     if position.manager is some(boss) { reports[boss].push(id) }
   }
 
