@@ -172,6 +172,19 @@ test "a dotted line may turn corners and branch" {
   expect reading(page) == "Ada(Ben(Di Ed) Cy) Di>Cy Ed>Cy"
 }
 
+test "a dotted corner near a title doesn't cut the title off" {
+  page = """
+    Ada
+    |
+    +-- Sam ......
+    |   Chief    :
+    |   Clerks   ...... Ben
+    |
+    Ben
+    """
+  expect reading(page) == "Ada(*Sam / Chief / Clerks Ben) Sam / Chief / Clerks~Ben"
+}
+
 test "spaced dots may stop a column short of their corner" {
   last_row = each("Di . . .", "Di  . . .")
   expect reading("   Ada\n    |\n+---+---+\nBen     Cy\n|       .\n{last_row}")

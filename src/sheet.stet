@@ -192,8 +192,15 @@ data Spur { side: Direction, style: Style }
 fn Sheet.spurs(self, phrase: Phrase) -> List<Spur> {
   last = Spot { ..phrase.start, column: phrase.end - 1 }
   [(phrase.start, Direction.left), (last, Direction.right)].filter_map(((edge, side)) => {
-    stroke = try @stroke_at(try @next_beside(edge, side))
-    if stroke.is_upright() { none } else { some(Spur { side, style: stroke.style }) }
+    near = try @next_beside(edge, side)
+    stroke = try @stroke_at(near)
+
+    // Where a row of dots turns a corner, it isn't coming to the phrase.
+    is_corner = stroke.style == :dotted
+      and [Direction.up, Direction.down].any(
+        way => @stroke_at(near.step(way)) == ink.upright(:dotted)
+      )
+    if stroke.is_upright() or is_corner { none } else { some(Spur { side, style: stroke.style }) }
   })
 }
 
