@@ -1,6 +1,9 @@
 # Notes
 
 ## Open questions
+- **Should a dotted line that gains or loses its direction be a change?** Here a line between peers matches either direction, so "B and C, as peers" can become "C reports to B" with "No changes." Rule 6 below holds only up to that.
+- **Should the report say which lookalike moves or is removed?** It gives the place of a manager whose label is shared, but not of a mover. If one manager has two Supervisors with teams of the same size, the words alone don't say which one moves, so a reader can't always follow rule 6.
+- **Should an unmarked continuation go to the lookalike on an earlier page?** Here it's refused if the same label hangs anywhere else, on any page, except below the continuation itself.
 - **Is a manager's own role part of its team's pattern?** Here a team is distinctive if it's so either with that or without it.
 - **What if one move explains a proposal, and so do changes of role or dotted lines with no move?** Here the report has the one move, even if that breaks up a distinctive team.
 
@@ -25,19 +28,22 @@ Reading
 - Of two names side by side, the manager is the one with a manager, or else with reports, or else the one that's repeated elsewhere. A tie is refused. If neither is any of those, both are left out, as a legend is.
 - A line that leaves a manager's side and turns down is an assistant's, unless several names hang from it.
 - Of two level names on a dotted line, the manager is the one nearer the top. At the same depth they're peers.
+- Two positions have at most one dotted line. If it's drawn twice, the first direction that's given counts.
 - A dotted line that stops at a solid one reaches that line's manager. On the drop to one of several reports, it's refused.
 - A position with only dotted lines is refused, unless it repeats one that has a solid line.
 
 Pages
 - A continuation may give just one line of the label, or one part between commas. If it gives more than the position's label, the list has the shorter one, and a note has the longer.
-- If a repeat could be several positions, page references decide, or else it's refused.
+- If a repeat could be several positions, page references decide, or else it's refused. Page numbers decide in any order of pages. Marks without numbers are matched in the order that the pages come.
+- A name at the end of a dotted line, such as "Lead (page 3)", is the one that has a solid line on that page.
 - A page reference, or a solid line that runs out, is refused unless the position is drawn again. So is a reference to a page that the file lacks, if it has page breaks.
 - The list's Page is where the position hangs from its manager. Indenting stops at depth 20.
 
 Changes
 - A position is its whole label, so a new name or title is one position removed and one added. Its team then makes one move.
 - All who go from the same old manager to the same new one are one move.
-- A team is intact if everyone in it stays and keeps their manager, even if it gains people.
+- A team is intact if everyone in it stays and keeps their manager, even if it gains people. It's rearranged if everyone is still in it, but not all under the same managers.
+- A move of several is "a whole team" if they're all of their old manager's reports, and each one's team is intact.
 - If a label such as "Clerk" is lost in one place and gained in another, that's a move.
 - Of pairings with as many moves, the report takes the one that breaks up the fewest distinctive teams, then the one with the fewest changes of role and dotted lines, then the one where the fewest get a new manager.
 - A position with nobody below it isn't a team, so it's never distinctive.

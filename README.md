@@ -129,22 +129,42 @@ does a limited amount of work, so that large charts still compare in seconds:
 
 ## What's proved, and what's tested
 
+The proofs cover calls that return. They don't rule out a crash.
+
 Proved, about the organization once it has been read:
 - Everyone but the top has exactly one solid-line manager, and no chain of managers loops. That a
   new position's manager is already there is checked on every call.
 - A team's size is the number of positions below its manager, and dotted lines never change it.
-  Each position's depth is one more than its manager's.
-- No position has two counterparts in the other chart. Those with none are exactly the ones added
-  and removed.
-- A position that keeps its manager is in no move, so a team that follows its manager adds none.
-  Every other position that's in both charts is in the move from its old manager to its new one.
+  Each position's depth is one more than its manager's, and the management depth is the greatest.
+- The order that the list follows has every position just once. Printing it is only tested.
+
+Proved, about the changes before they're put into words:
+- A position has at most one counterpart in the other chart, and it has the same label. No label is
+  left unpaired in both charts. Which spellings count as the same label is only tested.
+- Those with no counterpart are exactly the ones added and removed, each once.
+- A position that keeps its manager is in no move. Every other one that's in both charts is, once,
+  in the move from its old manager to its new one. So if only a team's head has a new manager,
+  there's just one move. Making the moves puts everyone who stays under their proposed manager.
+- The changes of role are exactly those who stay and become or stop being assistants.
+- A dotted line is added or removed exactly when the other chart has none between the same two
+  positions, or has it the other way around. A line between peers matches either direction.
+
+Proved, about three steps of reading:
+- Giving a name a second solid-line manager fails.
+- A line that has been recognized as dotted changes nobody's manager.
+- Adding the dotted lines that were traced changes no position, and loses none that reaches one.
 
 Only tested:
-- Reading the drawing: words, lines, boxes and pages, that a continuation counts once, and that no
-  name is dropped in silence. Generated charts are typed out and read back, whole and damaged.
-- Choosing each position's counterpart, and so both rules for labels that repeat. The first is
-  tried on generated charts of up to 120 positions, and the second against every pairing of charts
-  of up to 7. Tests also make the changes to one chart, and get the other.
-- Changes of role and of dotted lines, the word "intact", and all the printed text.
+- The rest of reading: words, boxes and pages, telling dotted lines from solid ones, that a
+  continuation counts once, and that no name is dropped in silence. Generated charts of up to 26
+  positions are typed out and read back, whole and damaged. They're centered or left-aligned, with
+  lookalikes, shuffled pages, and dotted lines that cross solid ones.
+- Only examples check shortened labels, a wide team that's split over pages, an assistant beside the
+  manager's name, and dotted lines that branch or stop at a solid one.
+- Choosing among lookalikes, and so both rules for labels that repeat. The first is tried on
+  generated charts of up to 120 positions, and the second against every pairing of charts of up to 7.
+- All the printed text. Tests read the list and the report of generated reorganizations back, and
+  compare them with a slow model, including "intact", "rearranged", "gaining" and "A whole team".
+  Where no label repeats, they also follow the report's words, and get the proposed chart.
 
 test/large.sh compares two charts of 51,001 positions on 2,000 pages, which takes about two seconds.
