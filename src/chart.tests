@@ -75,6 +75,12 @@ test "page numbers tell positions with one label apart" {
     == `refused at 5:1: "Lead" could repeat any of the positions at 3:1, 3:11; add "(see page 2)" to the right one`
 }
 
+test "a ruled title above the first page number doesn't swap two teams" {
+  numbered = "Page 1\nAda\n+-------+\nLead    Lead\n(p. 2)  (p. 3)\n"
+    + "Page 2\nLead\n|\nAl\nPage 3\nLead\n|\nBo"
+  expect reading("ACME\n════\n{numbered}").lines()[0] == "Ada(Lead(Al) Lead(Bo))"
+}
+
 test "page numbers decide even if the right lookalike hangs on a later page" {
   (pointer, head) = each(("Lead (see page 2)", "Lead"), ("Lead", "Lead (from page 3)"))
   expect reading_pages(["Ada\n+-----+\nLead  Ben", "{head}\n|\nAl", "Ben\n|\n{pointer}"])

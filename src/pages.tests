@@ -32,3 +32,12 @@ test "a page of words has a number, but the rest of a footer doesn't" {
   expect drawn_pages("|\n\u{c}Al ... Bo\n\u{c}|") == [(1, 0), (3, 2)]
   expect drawn_pages("|\nPage 1\nConfidential\n\u{c}|\nPage 2") == [(1, 0), (2, 3)]
 }
+
+test "footers needn't begin at 1" {
+  expect drawn_pages("Al\n|\nBo\nPage 5\n\u{c}Bo\n|\nCy\nPage 6") == [(5, 1), (6, 5)]
+}
+
+test "the end of a wrapped reference doesn't begin a page" {
+  start = each("see", "continued on", "Bo, from")
+  expect drawn_pages("|\n{start}\npage 3\n|") == [(1, 0), (1, 3)]
+}
