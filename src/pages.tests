@@ -41,3 +41,58 @@ test "the end of a wrapped reference doesn't begin a page" {
   start = each("see", "continued on", "Bo, from")
   expect drawn_pages("|\n{start}\npage 3\n|") == [(1, 0), (1, 3)]
 }
+
+type Numbering = headers | footers | both
+
+// What may be typed around a page's number, and isn't a chart.
+table Trim     | text: Str {
+  nothing      | ""
+  words        | "ACME\n\n"
+  rule         | "────────\n\n"
+  ruled_title  | "ACME\n════\n\n"
+  boxed_title  | "+------+\n| ACME |\n+------+\n\n"
+  barred_title | "ACME | R+D | Draft\n\n"
+  contents     | "Sales ...... 2\n\n"
+}
+
+table Body    | text: Str {
+  stem        | "Al\n|\nBo\n\n"
+  shared_line | "Al\n+---+\nBo  Cy\n\n"
+  bare_line   | "Al\n------\nBo  Cy\n\n"
+  side_line   | "Al --- Bo\n\n"
+}
+
+type Bodies = List<Body> where it.size <= 4
+
+test "each page has the number that's printed on it, whatever is typed around that" (
+  numbering: Numbering,
+  first: u8,
+  rest: Bodies,
+  above: Trim,
+  below: Trim,
+  has_form_feeds: Bool,
+) {
+  bodies = [each(Body.stem, Body.shared_line, Body.bare_line)] + rest
+  numbers = List.filled_by(bodies.size, index => Int(first) + 1 + index)
+  var text = ""
+  for index, body in bodies {
+    number = "{above.text}Page {numbers[index]}\n{below.text}"
+    if numbering != :footers { text.add(number) }
+    text.add(body.text)
+    if numbering != :headers { text.add(number) }
+    if has_form_feeds { text.add("\u{c}") }
+  }
+
+  // This is just how headers look if the first page has none, and the last page has only words.
+  if numbering == :footers and numbers[0] == 2 and below != :nothing { return }
+
+  expect split(text).filter(page => has_body(page.grid)).map(page => page.number) == numbers
+}
+
+fn has_body(page: Grid) -> Bool {
+  for row in page.first_row..page.end_row() {
+    if page.text(Spot { row, column: 0 }, page.width(row)).starts_with("Al") { return true }
+  }
+
+  false
+}
