@@ -33,6 +33,7 @@ Reading
 - A position with only dotted lines is refused, unless it repeats one that has a solid line.
 
 Pages
+- Page numbers are footers if there's a chart just above the first and none below the last. Otherwise each heads a page, unless it's below a chart on the page of that number. If they begin at 2 and any words follow the last, they're headers.
 - A continuation may give just one line of the label, or one part between commas. If it gives more than the position's label, the list has the shorter one, and a note has the longer.
 - If a repeat could be several positions, page references decide, or else it's refused. Page numbers decide in any order of pages. Marks without numbers are matched in the order that the pages come.
 - A name at the end of a dotted line, such as "Lead (page 3)", is the one that has a solid line on that page.

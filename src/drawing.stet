@@ -1,5 +1,5 @@
 // What a chart shows, as it's drawn: each block of words, and whom it hangs from.
-import ./grid { Direction, Spot }
+import ./grid { Direction, Grid, Spot }
 import ./ink { Style }
 import ./label { Label }
 import ./names { Names }
@@ -83,6 +83,13 @@ pub fn read(all_pages: [Page]) -> Drawing {
   for page in all_pages { drawing.add_page(page) }
   drawing.settle_side_lines()
   drawing
+}
+
+// Whether a name hangs from another here. A title's rule or box doesn't make a chart.
+pub fn has_chart(grid: Grid) -> Bool {
+  var drawing = Drawing { figures: [] }
+  drawing.add_page(Page { number: 1, grid })
+  drawing.figures.any(figure => figure.manager is not none)
 }
 
 fn Drawing.add_page(edit self, page: Page) {

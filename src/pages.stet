@@ -1,4 +1,5 @@
 // Splits a file into pages, at form feeds and at lines such as "--- Page 2 of 5 ---".
+import ./drawing
 import ./grid { Grid }
 import ./label
 
@@ -7,37 +8,82 @@ pub type PageNumber = Int where 0 <= it <= 1 << 32
 pub data Page { number: Int, grid: Grid }
 
 pub fn split(text: Str) -> List<Page> {
-  var pages = List<Page>(), lines = List<Str>(), number = 1, first_row = 0, follows_footer = false
-  for row, whole_line in text.lines() {
-    for index, line in whole_line.split('\u{c}').list() {
-      printed = printed_number(line)
-      if index > 0 or printed is not none {
-        pages.push(Page { number, grid: Grid(lines, first_row) })
-        has_drawing = lines.any(each => each.chars.any(c => is_drawing(c)))
-
-        // The page's own number after its drawing is a footer. Any other heads the next page.
-        is_footer = has_drawing and printed == number
-        if printed is some(heading) and not is_footer {
-          number = heading
-        } else if has_drawing or (not follows_footer and lines.any(each => not each.is_blank())) {
-          number += 1
-        }
-
-        lines.clear()
-        first_row = row
-        follows_footer = is_footer
-      }
-
-      lines.push(if printed is none { line } else { "" })
+  sections = sections_of(text)
+  has_footers = has_only_footers(sections)
+  var pages = List<Page>(), number = 1, follows_footer = false
+  for section in take sections {
+    // Among headers, the page's own number below its chart is still a footer.
+    is_footer = section.printed is some(printed)
+      and (has_footers or (printed == number and section.has_chart()))
+    if is_footer and section.printed is some(own) { number = own }
+    next = match section.printed {
+      some(printed) => if is_footer { printed + 1 } else { printed }
+      none if section.is_blank or (follows_footer and not section.has_chart()) => number
+      none => number + 1
     }
+
+    pages.push(Page { number, grid: section.grid })
+    number = next
+    follows_footer = is_footer
   }
 
-  pages.push(Page { number, grid: Grid(lines, first_row) })
   pages
 }
 
-// The text around a page's number, such as a heading, has none of these.
-fn is_drawing(c: Char) -> Bool { c is '|' | '+' | '─'..='╿' }
+// The lines up to a form feed, a page's number or the end of the file. `printed` is that number.
+data Section { grid: Grid, is_blank: Bool, printed: PageNumber? }
+
+fn Section.new(lines: [Str], first_row: Int, printed: PageNumber?) -> Section {
+  Section { grid: Grid(lines, first_row), is_blank: lines.all(line => line.is_blank()), printed }
+}
+
+fn Section.has_chart(self) -> Bool { drawing.has_chart(@grid) }
+
+fn sections_of(text: Str) -> List<Section> {
+  var sections = List<Section>(), lines = List<Str>(), first_row = 0
+  for row, whole_line in text.lines() {
+    for index, line in whole_line.split('\u{c}').list() {
+      if index > 0 {
+        sections.push(Section(lines, first_row, none))
+        lines.clear()
+        first_row = row
+      }
+
+      if printed_number(line) is some(printed) and not ends_reference(lines, line) {
+        sections.push(Section(lines, first_row, printed))
+        lines.clear()
+        first_row = row + 1
+      } else {
+        lines.push(line)
+      }
+    }
+  }
+
+  sections.push(Section(lines, first_row, none))
+  sections
+}
+
+// Whether a line is the rest of a reference, as "page 3" is below "continued on".
+fn ends_reference(above: [Str], line: Str) -> Bool {
+  last = above.last() else return false
+  line.trim().lower_ascii().starts_with("page")
+    and label.key_of(last).words().last() is some("see" | "on" | "from")
+}
+
+// Whether there's a chart just above the first page number, and none below the last.
+fn has_only_footers(sections: [Section]) -> Bool {
+  first = sections.find_where(section => section.printed is not none) else return false
+  last =
+    sections.find_last_where(section => section.printed is not none) else panic("there's a first")
+  if not sections[first].has_chart() { return false }
+
+  // Page 1 often has no header, and then the words below the last number may be a page of their
+  // own.
+  may_head_second = sections[first].printed == 2
+  sections[last + 1..].all(
+    section => section.is_blank or not (may_head_second or section.has_chart())
+  )
+}
 
 fn printed_number(line: Str) -> PageNumber? {
   // In parentheses, it's a reference from the name above it.

@@ -1,11 +1,13 @@
 import ./grid { Spot }
 
-// The number of each page that has a line on it, and that line's row.
+// Each | in `text` stands for a chart of three rows. Returns the page and the row of each one.
 fn drawn_pages(text: Str) -> List<(Int, Int)> {
   var found = List<(Int, Int)>()
-  for page in split(text) {
+  for page in split(text.replace("|", "Al\n|\nBo")) {
     for row in page.grid.first_row..page.grid.end_row() {
-      if page.grid.at(Spot { row, column: 0 }) == '|' { found.push((page.number, row)) }
+      if page.grid.at(Spot { row, column: 0 }) == '|' {
+        found.push((page.number, row - 1 - 2 * found.size))
+      }
     }
   }
 
@@ -34,12 +36,13 @@ test "a page of words has a number, but the rest of a footer doesn't" {
 }
 
 test "footers needn't begin at 1" {
-  expect drawn_pages("Al\n|\nBo\nPage 5\n\u{c}Bo\n|\nCy\nPage 6") == [(5, 1), (6, 5)]
+  expect drawn_pages("|\nPage 5\n\u{c}|\nPage 6") == [(5, 0), (6, 2)]
 }
 
 test "the end of a wrapped reference doesn't begin a page" {
   start = each("see", "continued on", "Bo, from")
   expect drawn_pages("|\n{start}\npage 3\n|") == [(1, 0), (1, 3)]
+  expect drawn_pages("|\n{start}\n-- page 3 --\n|") == [(1, 0), (3, 3)]
 }
 
 type Numbering = headers | footers | both
@@ -95,4 +98,9 @@ fn has_body(page: Grid) -> Bool {
   }
 
   false
+}
+
+test "a first page with no header doesn't make the other headers footers" {
+  expect drawn_pages("|\nPage 2\n|\nPage 3\nNotes") == [(1, 0), (2, 2)]
+  expect drawn_pages("|\n\u{c}Page 2\n|\n\u{c}Page 3") == [(1, 0), (2, 2)]
 }
