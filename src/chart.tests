@@ -177,6 +177,16 @@ test "a missing page is refused" {
     == `refused at 4:9: "Cy / CTO" refers to page 3, which isn't in the file`
 }
 
+test "a last form feed doesn't stand in for a missing page" {
+  expect reading_pages([first_page + "        (pages 2 and 3)", "Cy\n|\nDi", ""])
+    == `refused at 4:9: "Cy / CTO" refers to page 3, which isn't in the file`
+}
+
+test "a page that's missing from the middle of a range is refused" {
+  expect reading("Ada\n|\nCy (pages 2-4)\nPage 2\nCy\n|\nDi\nPage 4\nCy\n|\nEd")
+    == `refused at 3:1: "Cy" refers to page 3, which isn't in the file`
+}
+
 test "a continuation of nobody is refused" {
   expect reading_pages([first_page, "Zed\n|\nDi"])
     == `refused at 7:1: "Zed" has no solid-line manager, and doesn't repeat a position under the top, "Ada"`
