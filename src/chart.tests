@@ -187,6 +187,26 @@ test "a page that's missing from the middle of a range is refused" {
     == `refused at 3:1: "Cy" refers to page 3, which isn't in the file`
 }
 
+test "a team on several pages is refused just when one of them is lost" {
+  pointer = each("pages 2, 3 and 4", "pages 2-4", "pp. 2–4", "see pages 2 to 4", "pages 2-3, 4")
+  (above, below) =
+    each(("Page #\n", ""), ("Page #\n", "\u{c}"), ("", "Page #\n"), ("", "Page #\nDraft\n\u{c}"))
+  lost: Int? = each(none, some(2), some(3), some(4))
+  var text = ""
+  for number in 1..=4 {
+    body = if number == 1 { "Ada\n|\nCy ({pointer})" } else { "Cy\n|\nN{number}" }
+    if number != lost {
+      text.add("{above}{body}\n\n{below}".replace("#", "{number}"))
+    }
+  }
+
+  if lost is some(number) {
+    expect reading(text).ends_with("\"Cy\" refers to page {number}, which isn't in the file")
+  } else {
+    expect reading(text).lines()[0] == "Ada(Cy(N2 N3 N4))"
+  }
+}
+
 test "a continuation of nobody is refused" {
   expect reading_pages([first_page, "Zed\n|\nDi"])
     == `refused at 7:1: "Zed" has no solid-line manager, and doesn't repeat a position under the top, "Ada"`
