@@ -10,8 +10,7 @@ import ./remark { Note, Refusal }
 pub data Chart { org: Org, notes: List<Note> }
 
 pub fn read(text: Str) -> Chart {
-  all_pages = pages.split(text)
-  drawn = drawing.read(all_pages)
+  drawn = drawing.read(pages.split(text))
   forest = Forest(drawn)
   top = forest.find_top(drawn.figures)
   var whole = Assembly(drawn.figures, forest.reports, top)
@@ -22,8 +21,8 @@ pub fn read(text: Str) -> Chart {
     check_marks(whole, figure, whole.placed[id], forest.is_in_tree(id))
   }
 
-  check_pages(drawn.figures, whole.placed, Set.of(all_pages.map(page => page.number)))
   if waiting.first() is some(head) { fail second_top(drawn.figures[head], drawn.figures[top]) }
+  check_pages(drawn.figures, whole.placed)
   whole.check_guesses()
   add_dotted(edit whole.org, drawn, whole.placed)
   notes = whole.notes + left_out(drawn.figures, whole.placed) + shared_labels(whole, drawn.figures)
@@ -165,11 +164,22 @@ fn check_marks(whole: Assembly, figure: Figure, position: Size?, is_in_tree: Boo
   }
 }
 
-// A file with no page breaks is all page 1, so its references can't be checked by number.
-fn check_pages(figures: [Figure], placed: [Size?], numbers: Set<Int>) {
+// A file with no page breaks is all one page, so its references can't be checked by number.
+fn check_pages(figures: [Figure], placed: [Size?]) {
+  var charted = Set<Int>(), covers = Set<Int>()
   for id, figure in figures {
-    missing = figure.referred_pages().filter(page => not numbers.has(page))
-    if numbers.size > 1 and placed[id] is not none and missing.first() is some(page) {
+    // Later words with no position may be just the rest of a footer, so they aren't a page.
+    if placed[id] is not none {
+      charted.add(figure.page)
+    } else if charted.is_empty() {
+      covers.add(figure.page)
+    }
+  }
+
+  if charted.size == 1 { return }
+  for id, figure in figures {
+    missing = figure.referred_pages().filter(page => not (charted.has(page) or covers.has(page)))
+    if placed[id] is not none and missing.first() is some(page) {
       fail Refusal {
         spot: figure.spot,
         message: "{figure.quoted()} refers to page {page}, which isn't in the file",

@@ -207,6 +207,11 @@ test "a team on several pages is refused just when one of them is lost" {
   }
 }
 
+test "a cover is in the file, though a chart's own numbers may not count it" {
+  expect reading_pages(["ACME", "Ada\n|\nCy (see page 2)", "Cy (from page 1)\n|\nDi"]).lines()[0]
+    == "Ada(Cy(Di))"
+}
+
 test "a continuation of nobody is refused" {
   expect reading_pages([first_page, "Zed\n|\nDi"])
     == `refused at 7:1: "Zed" has no solid-line manager, and doesn't repeat a position under the top, "Ada"`

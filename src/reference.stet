@@ -2,6 +2,8 @@
 import ./label
 import ./pages
 
+const max_range = 1000  // Of a longer range of pages, only the two ends are kept.
+
 // Says that a position is drawn somewhere else too, and on which pages if it knows. One that
 // `looks_back`, as "(from page 1)" does, is on a repeat.
 pub data Reference { pages: List<Int>, looks_back: Bool = false }
@@ -46,7 +48,8 @@ fn cut(text: Str, size: Size) -> (Text, Reference)? {
 
 fn parse(text: Str) -> Reference? {
   var numbers = List<Int>(), has_page = false, is_continued = false, looks_back = false
-  for word in label.key_of(text.replace(".", " ")).words() {
+  words = words_of(text)
+  for index, word in words {
     match word {
       "continued" | "continues" | "contd" | "overleaf" => is_continued = true
       // Without parentheses, "Cont." may be the Controller.
@@ -55,7 +58,17 @@ fn parse(text: Str) -> Reference? {
       "next" | "previous" => is_continued = is_continued or text.lower_ascii().contains("page")
       "from" => looks_back = true
       "see" | "on" | "to" | "and" => {}
-      else => if has_page { numbers.push(try pages.parse_number(word)) } else { return none }
+      else => {
+        if not has_page { return none }
+        number = try pages.parse_number(word)
+        if words[index - 1] == "to"
+            and numbers.last() is some(first)
+            and number - first <= max_range {
+          for between in first + 1..number { numbers.push(between) }
+        }
+
+        numbers.push(number)
+      }
     }
   }
 
@@ -64,4 +77,10 @@ fn parse(text: Str) -> Reference? {
   } else {
     none
   }
+}
+
+// A dash is read as "to", as in "pages 2-4".
+fn words_of(text: Str) -> List<Text> {
+  spelled = text.replace(".", " ").replace("-", " to ").replace("–", " to ")
+  label.key_of(spelled).words().map(word => "{word}")
 }
