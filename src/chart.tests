@@ -101,6 +101,20 @@ test "an unmarked repeat is refused if a lookalike hangs on any page, except bel
     .starts_with("Ada(Lead(Al) Ben(Lead))\n")
 }
 
+test "a lookalike that points to page 3 doesn't get the team on page 2" {
+  refusal = `"Lead" could repeat any of the positions`
+  (al, bo) = ("Lead\n|\nAl", "Lead\n|\nBo")
+  expect reading_pages(["Ada\n+-----+\nLead  Lead (see page 3)", al, bo]).contains(refusal)
+  expect reading_pages(["Ada\n+-----+\nBen   Lead (see page 3)", al, bo, "Ben\n|\nLead"])
+    .contains(refusal)
+}
+
+test "a reference to another page doesn't announce a repeat on this one" {
+  (first, second) = each(("Lead (see page 3)", "Lead\n|\nAl"), ("Lead\n|\nAl", "Lead (see page 3)"))
+  expect reading_pages(["Ada\n|\n{first}", "Ada\n|\n{second}", "Lead\n|\nBo"])
+    .ends_with(`counted "Lead" once, as a repeat of "Lead" on line 3`)
+}
+
 test "a page doesn't wait for a lookalike that only looks back to it" {
   expect reading_pages([
     "Ada\n|\nLead (see page 3)",
@@ -153,6 +167,14 @@ test "a dotted line goes to the lookalike on the page that it names" {
   mentioned =
     chart_of(["Ada ... Lead (page 2)\n+-----+\nBen   Lead", "Ben ... Lead (page 1)\n|\nLead"])
   expect dotted_ends(mentioned) == ["1:1 and 6:1", "3:1 and 3:7"]
+}
+
+test "a page number picks a longer label over an exact one that isn't on that page" {
+  (first, last) = ("Ada\n+-----+\nLead  Ben", "Ben\n|\nAnn\nLead")
+  expect reading_pages(["{first} ... Lead (page 2)", last])
+    == "Ada(Lead Ben(Ann / Lead)) Ann / Lead>Ben"
+  expect reading_pages([first, "Lead (from page 3)\n|\nAl", last])
+    == "Ada(Lead Ben(Ann / Lead(Al)))"
 }
 
 fn chart_of(texts: [Str]) -> Org { read(texts.join("\n\u{c}")).org }
