@@ -117,13 +117,12 @@ fn meaning(typist: Typist, one: Patch, other: Patch) -> Text {
 // Whether a continuation might be taken for a lookalike's, which is the one reason to refuse a
 // chart.
 fn is_unclear(typist: Typist) -> Bool {
-  rivals = typist.everyone()
-    .filter(person => typist.starts_page(person) or typist.habits.marks == :unmarked)
-  not typist.has_numbers()
-    and rivals.any(
-      person => typist.starts_page(person)
-        and rivals.count(other => typist.name(other) == typist.name(person)) > 1
-    )
+  heads = typist.everyone().filter(person => typist.starts_page(person))
+  heads.any(person => if typist.is_unmarked(person) {
+    typist.has_lookalike(person)
+  } else {
+    not typist.has_numbers() and heads.count(other => typist.name(other) == typist.name(person)) > 1
+  })
 }
 
 // Who each position is, going by where the reader says that it hangs.
@@ -145,7 +144,7 @@ fn notes_for(typist: Typist) -> List<Text> {
   for person in typist.everyone() {
     quoted = "\"{typist.name(person).join(" / ")}\""
     counts.increment(quoted)
-    if typist.repeats_manager(person) and typist.habits.marks == :unmarked {
+    if typist.repeats_manager(person) and typist.is_unmarked(person) {
       notes.push("counted {quoted} once, as a repeat of {quoted}")
     }
   }

@@ -12,8 +12,8 @@ pub type Naming = name | name_and_title | clerk | team_lead
 // Where someone's team is typed. With `under_manager`, its page begins with their own manager.
 pub type Paging = same_page | own_page | under_manager
 
-// How both ends of a continuation say so.
-pub type Marks = unmarked | worded | numbered
+// How both ends of a continuation say so. With `mixed`, some are numbered and the rest unmarked.
+pub type Marks = unmarked | worded | numbered | mixed
 
 // `joint` is where a stem crosses a shared line, `tee` where it ends on one, and `corner` where a
 // report hangs.
@@ -73,7 +73,11 @@ pub fn Typist.has_lookalike(self, person: Int) -> Bool {
 
 // Whether the pages have numbers, and the marks give them.
 pub fn Typist.has_numbers(self) -> Bool {
-  @habits.marks == :numbered and @habits.page_break != :blank_lines
+  @habits.marks is :numbered | :mixed and @habits.page_break != :blank_lines
+}
+
+pub fn Typist.is_unmarked(self, person: Int) -> Bool {
+  @habits.marks == :unmarked or (@habits.marks == :mixed and @has_numbers() and person % 3 == 1)
 }
 
 fn Typist.team(self, person: Int) -> List<Int> {
@@ -99,7 +103,7 @@ pub fn Typist.repeats_manager(self, person: Int) -> Bool {
     and @hires[person - 1].paging == :under_manager
     and not @is_assistant(person)
     and not @has_lookalike(@boss(person))
-    and (@has_numbers() or not @has_lookalike(person))
+    and ((@has_numbers() and not @is_unmarked(person)) or not @has_lookalike(person))
 }
 
 // Those whose teams begin a page, in the order of their pages. Marks such as "(see next page)"
@@ -262,12 +266,11 @@ fn Typist.type_reports(self, edit paper: Paper, teams: [Paper], row: Int) {
 
 fn Typist.type_name(self, person: Int, is_head: Bool) -> Paper {
   var lines = @name(person)
-  if @starts_page(person) {
+  if @starts_page(person) and not @is_unmarked(person) {
     match @habits.marks {
-      :unmarked => {}
       :worded => lines.push(if is_head { "(cont.)" } else { "(see next page)" })
-      :numbered if not is_head => lines.push("(see page {@page_of_team(person)})")
-      :numbered => lines.push(
+      _ if not is_head => lines.push("(see page {@page_of_team(person)})")
+      else => lines.push(
         if person % 2 == 0 { "(cont.)" } else { "(from page {@page_of_team(@boss(person))})" }
       )
     }
