@@ -8,6 +8,7 @@ import ./remark { Note, Refusal }
 pub type Assembly {
   figures: List<Figure>,
   figure_reports: List<List<Size>>,
+  has_pages: Bool,  // Without page breaks, nothing shows where a reference's number leads.
   pub org: Org,
   pub notes: List<Note> = [],
   pub readonly placed: List<Size?>,              // Each figure's position.
@@ -29,7 +30,8 @@ pub fn Assembly.new(
 ) -> Assembly {
   whole = Org(position_of(figures[top], none))
   placed = List<Size?>.filled(figures.size, none)
-  var assembly = Assembly { figures, figure_reports, org: whole, placed }
+  has_pages = figures.any(figure => figure.manager is not none and figure.page != figures[top].page)
+  var assembly = Assembly { figures, figure_reports, has_pages, org: whole, placed }
   assembly.register(top, org.top)
   assembly.place_team(top)
   assembly
@@ -56,15 +58,17 @@ fn Assembly.register(edit self, figure: Size, position: Size) {
 // Returns false if no position has that name yet.
 pub fn Assembly.join(edit self, head: Size, may_abbreviate: Bool) -> Bool {
   figure = copy @figures[head]
+  is_mention = @figure_reports[head].is_empty()
   var candidates = @names.exact(figure.label)
-  is_abbreviated = candidates.is_empty() and may_abbreviate
+  is_abbreviated = (candidates.is_empty() and may_abbreviate)
+    or ((is_mention or figure.looks_back()) and @refers_to_abbreviated(figure))
   if is_abbreviated { candidates = @names.abbreviated(figure.label) }
   if candidates.is_empty() { return false }
 
-  position = @choose(figure, candidates, is_mention: @figure_reports[head].is_empty())
+  position = @choose(figure, candidates, is_mention)
   is_guess = is_abbreviated and not @is_announced(figure, position)
   if is_guess or @says_more(figure, position) { @note_repeat(figure, position) }
-  is_confirmed = @is_marked(position) or @is_referred_to(position, figure)
+  is_confirmed = @may_go_on(position, figure.page) or @is_referred_to(position, figure)
   first = @org.size()
   @repeat(head, position)
   @place_team(head)
@@ -73,6 +77,13 @@ pub fn Assembly.join(edit self, head: Size, may_abbreviate: Bool) -> Bool {
   }
 
   true
+}
+
+// Whether the pages that a figure refers to have its label only in a longer or a shorter form.
+fn Assembly.refers_to_abbreviated(self, figure: Figure) -> Bool {
+  @has_pages
+    and not @names.exact(figure.label).any(id => @is_referred_to(id, figure))
+    and @names.abbreviated(figure.label).any(id => @is_referred_to(id, figure))
 }
 
 // Refuses a guess if a lookalike turned up later, unless that's somewhere below the head itself.
@@ -106,7 +117,7 @@ fn Assembly.choose(self, figure: Figure, candidates: [Size], is_mention: Bool) -
   var left = narrowed(candidates, id => is_mention and @is_referred_to(id, figure))
   left = narrowed(left, id => @refers_to(id, figure.page))
   left = narrowed(left, id => @is_referred_to(id, figure))
-  left = narrowed(left, id => @is_marked(id) and @drawn_as[id].size == 1)
+  left = narrowed(left, id => @may_go_on(id, figure.page) and @drawn_as[id].size == 1)
   [only] = left else fail @unclear_repeat(figure, left)
   only
 }
@@ -208,13 +219,22 @@ fn Assembly.is_referred_to(self, position: Size, figure: Figure) -> Bool {
   )
 }
 
-fn Assembly.is_marked(self, position: Size) -> Bool {
+// Whether a mark that gives these numbers, if any, could be about one of `pages`.
+fn Assembly.may_mean(self, numbers: [Int], pages: [Int]) -> Bool {
+  not @has_pages or numbers.is_empty() or numbers.any(number => pages.has(number))
+}
+
+// Whether a position is marked as drawn elsewhere, and that could be on this page.
+fn Assembly.may_go_on(self, position: Size, page: Int) -> Bool {
   @drawn_as[position].any(id => @figures[id].is_marked())
+    and @may_mean(@referred_pages(position), [page])
 }
 
 // Whether the chart itself says that there's a repeat, so that no note has to.
 fn Assembly.is_announced(self, figure: Figure, position: Size) -> Bool {
-  figure.is_marked() or @is_marked(position)
+  its_pages = @drawn_as[position].map(id => @figures[id].page) + @referred_pages(position)
+  @may_go_on(position, figure.page)
+    or (figure.is_marked() and @may_mean(figure.referred_pages(), its_pages))
 }
 
 // Whether a repeat has words that the list will leave out, as "Cy / CTO" has beside "CTO".

@@ -103,7 +103,12 @@ fn Forest.new(drawn: Drawing) -> Forest {
 fn Forest.add_awaited(edit self, figures: [Figure], id: Size) {
   (figure, head) = (figures[id], @head_of[id] else return)
   if @reports[id].is_empty() or (id != head and not figure.is_marked()) { return }
-  for other in @hanging.exact(figure.label) {
+  var alike = @hanging.exact(figure.label)
+  if figure.looks_back() and not alike.any(other => figure.refers_to(figures[other].page)) {
+    alike.extend(@hanging.abbreviated(figure.label))
+  }
+
+  for other in alike {
     points_here = figures[other].refers_to(figure.page) and not figures[other].looks_back()
     is_tied = points_here or figure.refers_to(figures[other].page)
     if is_tied
