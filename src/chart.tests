@@ -33,6 +33,19 @@ test "a wide team may go on over several pages, with its assistant on each" {
   expect reading_pages([first_page, "Sam --- Ben"]) == "Ada(Ben(*Sam) Cy / CTO)"
 }
 
+test "a report who is drawn again by name alone counts once" {
+  expect reading_pages(["Ada --- Sam\n|       Secretary\nBen", "Ada --- Sam\n|\nCy"]).lines() == [
+    "Ada(*Sam / Secretary Ben Cy)",
+    `4:9: counted "Sam" once, as a repeat of "Sam / Secretary" on line 1`,
+  ]
+}
+
+test "a manager who is drawn again by name alone isn't taken for the assistant" {
+  first = "Ada\n+-- Secretary\n|\nBen\nCFO"
+  expect reading_pages([first, "Ben --- Secretary"]).contains("can't tell which of")
+  expect reading_pages([first, "Sam --- Ben"]).lines()[0] == "Ada(*Secretary Ben / CFO(*Sam))"
+}
+
 test "a guess that the chart doesn't announce gets a note" {
   expect reading_pages([first_page, "Cy\n|\nDi"])
     == "Ada(Ben Cy / CTO(Di))\n7:1: counted \"Cy\" once, as a repeat of \"Cy / CTO\" on line 4"
