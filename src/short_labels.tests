@@ -1,0 +1,77 @@
+// A second page draws part of a team again, and may shorten any label on it.
+import ./chart
+import ./outline { reading }
+
+type Form = whole | name | title
+
+fn typed(person: Int, form: Form) -> Text {
+  match form {
+    :whole => "N{person}, T{person}"
+    :name => "N{person}"
+    :title => "T{person}"
+  }
+}
+
+// `again` is how the second page gives this report, if it does.
+data Member { is_assistant: Bool, again: Form? }
+
+type Members = List<Member> where 1 <= it.size <= 5
+
+// Each of `team` is a label, and whether it's an assistant's.
+fn page(manager: Str, team: [(Text, Bool)]) -> Text {
+  var stem = "{manager}\n|\n", bar = "", names = ""
+  for (name, is_assistant) in team {
+    if is_assistant {
+      stem.add("+-- {name}\n")
+    } else {
+      bar.add(if bar.is_empty() { "|" } else { "---------+" })
+      names.add(name.pad_end(10))
+    }
+  }
+
+  "{stem}{bar}\n{names}\n\u{c}"
+}
+
+test "a name alone counts once, and a title alone is never counted again in silence" (
+  members: Members,
+  manager: Form,
+) {
+  var first = List<(Text, Bool)>()
+  var second: List<(Text, Bool)> = [("New", false)]
+  var titles = List<Text>()
+  for person, member in members {
+    first.push((typed(person, :whole), member.is_assistant))
+    if member.again is some(form) { second.push((typed(person, form), member.is_assistant)) }
+    if member.again == :title { titles.push(typed(person, :title)) }
+  }
+
+  found = chart.read(page(typed(9, :whole), first) + page(typed(9, manager), second))
+  reports = found.org.positions[1..]
+  expect reports.all(position => position.manager == 0)
+  expect reports.map(position => position.label.text()).sorted()
+    == (first.map(((name, _)) => name) + ["New"] + titles).sorted()
+  for title in titles {
+    expect found.notes.any(
+      note => note.message.starts_with("counted \"{title}\" as another position")
+    )
+  }
+}
+
+test "a manager beside an assistant is never read the other way around" {
+  ben = typed(1, each(Form.all))
+  assistant = each("Sam", "Secretary")
+  line = if each(true, false) { "{ben} --- {assistant}" } else { "{assistant} --- {ben}" }
+  first = typed(1, each(Form.all))
+
+  // A name and a title have nothing in common, so nobody could tell that they're one position.
+  if not (ben.contains(first) or first.contains(ben)) { return }
+
+  found = reading("Ada\n+-- Secretary\n|\n{first}\n\u{c}{line}")
+  if assistant == "Secretary" {
+    expect found.contains("can't tell which of")
+  } else if ben == first or ben == "N1" {
+    expect found.lines()[0] == "Ada(*Secretary {first}(*Sam))"
+  } else {
+    expect found.lines()[0] == "Ada(*Secretary {first})" and found.contains(`left out "Sam"`)
+  }
+}
