@@ -4,6 +4,7 @@
 - **Should a dotted line that gains or loses its direction be a change?** Here a line between peers matches either direction, so "B and C, as peers" can become "C reports to B" with "No changes." Rule 6 below holds only up to that.
 - **Should the report say which lookalike moves or is removed?** It gives the place of a manager whose label is shared, but not of a mover. If one manager has two Supervisors with teams of the same size, the words alone don't say which one moves, so a reader can't always follow rule 6.
 - **Should an unmarked continuation go to the lookalike on an earlier page?** Here it's refused if the same label hangs anywhere else, on any page, except below the continuation itself.
+- **Is a title alone a repeat of a report on another page?** "CFO" may be "Ben / CFO" again, but "Controller" isn't "Assistant / Controller". Here it's a repeat if it has a mark or a team, and otherwise another position. If it's unmarked, a note says which.
 - **Is a manager's own role part of its team's pattern?** Here a team is distinctive if it's so either with that or without it.
 - **What if one move explains a proposal, and so do changes of role or dotted lines with no move?** Here the report has the one move, even if that breaks up a distinctive team.
 
@@ -25,7 +26,7 @@ Reading
 - An upright line may miss its name by one column or one blank row. A side line may stop three columns short of the name, or of the label's widest line.
 - A name that only stands on a shared line is its manager unless another comes down to that line.
 - Arrowheads are ignored, and slanted lines are refused. Tabs stop every 8 columns, and a message's column is the one on screen.
-- Of two names side by side, the manager is the one with a manager, or else with reports, or else the one that's repeated elsewhere. A tie is refused. If neither is any of those, both are left out, as a legend is.
+- Of two names side by side, the manager is the one with a manager, or else with reports, or else the one that repeats a label or its start. A tie is refused, even if the other could repeat only a title. If neither is any of those, both are left out, as a legend is.
 - A line that leaves a manager's side and turns down is an assistant's, unless several names hang from it.
 - Of two level names on a dotted line, the manager is the one nearer the top. At the same depth they're peers.
 - Two positions have at most one dotted line. If it's drawn twice, the first direction that's given counts.
@@ -35,6 +36,7 @@ Reading
 Pages
 - Page numbers are footers if there's a chart just above the first and none below the last. Otherwise each heads a page, unless it's below a chart on the page of that number. If they begin at 2 and any words follow the last, they're headers.
 - A continuation may give just one line of the label, or one part between commas. If it gives more than the position's label, the list has the shorter one, and a note has the longer.
+- A report that's drawn again with no mark and no team counts once if it gives the start of the label, as "Ben" does for "Ben / CFO". With any other longer or shorter label it's another position, and a note says so.
 - If a repeat could be several positions, page references decide, or else it's refused. Page numbers decide in any order of pages, and "(see page 3)" says nothing about a repeat on page 2. Marks without numbers are matched in the order that the pages come.
 - A name at the end of a dotted line, such as "Lead (page 3)", is the one that has a solid line on that page, even if it's "Ann / Lead" there. The same goes for "Lead (from page 3)".
 - A page reference, or a solid line that runs out, is refused unless the position is drawn again. So is a reference to a page that the file lacks, if it has several pages. "Pages 2-4" refers to page 3 too. A page with no position counts as lacking, unless it's a cover.

@@ -144,9 +144,20 @@ fn Assembly.repeat(edit self, figure: Size, position: Size) {
 }
 
 fn Assembly.note_repeat(edit self, figure: Figure, position: Size) {
-  first = @org.positions[position]
-  message = "counted {figure.quoted()} once, as a repeat of \"{first.label.text()}\" on line {first.spot.row + 1}"
+  message = "counted {figure.quoted()} once, as a repeat of {@cited(position)}"
   @notes.push(Note { spot: figure.spot, message })
+}
+
+fn Assembly.note_similar(edit self, figure: Figure, position: Size) {
+  message =
+    "counted {figure.quoted()} as another position, though it may repeat {@cited(position)}; "
+      + "if it does, add \"(continued)\""
+  @notes.push(Note { spot: figure.spot, message })
+}
+
+fn Assembly.cited(self, position: Size) -> Text {
+  first = @org.positions[position]
+  "\"{first.label.text()}\" on line {first.spot.row + 1}"
 }
 
 fn Assembly.place_team(edit self, head: Size) {
@@ -167,10 +178,15 @@ fn Assembly.place_reports(edit self, boss: Size) {
   for report in copy @figure_reports[boss] {
     figure = copy @figures[report]
     if @repeated_report(report, known, drawn) is some(position) and repeated.add(position) {
-      is_guess = not (figure.is_assistant or @is_announced(figure, position))
+      is_plain_assistant = figure.is_assistant and known.count(figure.label) > 0
+      is_guess = not (is_plain_assistant or @is_announced(figure, position))
       if is_guess or @says_more(figure, position) { @note_repeat(figure, position) }
       @repeat(report, position)
     } else {
+      if @other_forms(figure, known, drawn).first() is some(similar) {
+        @note_similar(figure, similar)
+      }
+
       position = @org.add(position_of(figure, manager))
       @register(report, position)
       @reports[manager].push(position)
@@ -182,10 +198,11 @@ fn Assembly.place_reports(edit self, boss: Size) {
 // engineers, only a page reference can say that it's the same one.
 fn Assembly.repeated_report(self, report: Size, known: Names, drawn: Names) -> Size? {
   figure = @figures[report]
-  var candidates = known.exact(figure.label)
-  if candidates.is_empty() and (figure.is_marked() or not @figure_reports[report].is_empty()) {
-    candidates = known.abbreviated(figure.label)
-  }
+
+  // With no mark and no team, "Ben" repeats "Ben / CFO", but "Clerk" isn't "Senior / Clerk".
+  has_sign = figure.is_marked() or not @figure_reports[report].is_empty()
+  candidates = known.exact(figure.label) + @other_forms(figure, known, drawn)
+    .filter(id => has_sign or @org.positions[id].label.begins_with(figure.label))
 
   tied = candidates.filter(id => @refers_to(id, figure.page) or @is_referred_to(id, figure))
   if narrowed(tied, id => @refers_to(id, figure.page)) is [only] { return only }
@@ -197,6 +214,13 @@ fn Assembly.repeated_report(self, report: Size, known: Names, drawn: Names) -> S
   // In a file with no page breaks, "(see page 3)" and "(from page 2)" may well be one position.
   may_look_back = figure.looks_back() and figure.page == @org.positions[only].page
   if (lead_apart and not may_look_back) or drawn.count(figure.label) > 1 { none } else { only }
+}
+
+// The `known` reports whose labels are longer or shorter forms of this figure's, unless one has the
+// very same. Those who are `drawn` beside it are someone else.
+fn Assembly.other_forms(self, figure: Figure, known: Names, drawn: Names) -> List<Size> {
+  if known.count(figure.label) > 0 { return [] }
+  known.abbreviated(figure.label).filter(id => drawn.count(@org.positions[id].label) == 0)
 }
 
 fn Assembly.referred_pages(self, position: Size) -> List<Int> {

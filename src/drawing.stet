@@ -264,21 +264,29 @@ fn Drawing.set_manager(edit self, report: Size, boss: Size, is_assistant: Bool) 
 // The signs that a figure is the manager on a side line, surest first.
 type Standing = has_manager | has_reports | is_marked | is_named_elsewhere
 
-fn Drawing.standings(self) -> List<Standing?> {
+// The figures that have a manager or reports so far.
+fn Drawing.linked(self) -> Names {
   reports = @reports()
   var linked = Names()
   for id, figure in @figures {
     if figure.manager is not none or not reports[id].is_empty() { linked.add(figure.label, id) }
   }
 
+  linked
+}
+
+fn Drawing.standings(self, linked: Names) -> List<Standing?> {
+  reports = @reports()
   List.filled_by(@figures.size, id => {
+    name = @figures[id].label
     standing: Standing? = if @figures[id].manager is not none {
       :has_manager
     } else if not reports[id].is_empty() {
       :has_reports
     } else if @figures[id].is_marked() {
       :is_marked
-    } else if linked.count(@figures[id].label) > 0 {
+    } else if linked.count(name) > 0
+        or linked.abbreviated(name).any(other => @figures[other].label.begins_with(name)) {
       :is_named_elsewhere
     } else {
       none
@@ -291,7 +299,8 @@ fn Drawing.standings(self) -> List<Standing?> {
 // Works outward along the side lines from the figures that are known to be in the chart. A line
 // with no standing at either end, as in a legend, links nobody.
 fn Drawing.settle_side_lines(edit self) {
-  standings = @standings()
+  linked = @linked()
+  standings = @standings(linked)
   var lines_at = List.filled(@figures.size, List<Size>()), settled = Set<Size>()
   for index, line in @side_lines {
     for id in line.figures { lines_at[id].push(index) }
@@ -308,7 +317,10 @@ fn Drawing.settle_side_lines(edit self) {
         if not settled.add(index) { continue }
         line = copy @side_lines[index]
         for other in line.figures.filter(id => id != boss) {
-          if standings[other] == standing and standing != :has_manager {
+          // A title alone is too weak a sign to make a manager, but it's enough for a tie.
+          may_both_repeat = standing == :is_named_elsewhere
+            and not linked.abbreviated(@figures[other].label).is_empty()
+          if may_both_repeat or (standings[other] == standing and standing != :has_manager) {
             fail @unclear_side(line, boss, other)
           }
 

@@ -18,6 +18,9 @@ pub fn Label.parts(self) -> List<Text> {
     .filter(part => part != whole and not part.is_empty())
 }
 
+// Whether a label is a shorter one and then more words, as "Cy / CTO" is for "Cy".
+pub fn Label.begins_with(self, shorter: Label) -> Bool { @key().starts_with("{shorter.key()} ") }
+
 // The words of `text` in lower case, without punctuation, and with one space between them.
 pub fn key_of(text: Str) -> Text {
   var spaced = ""

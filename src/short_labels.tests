@@ -75,3 +75,13 @@ test "a manager beside an assistant is never read the other way around" {
     expect found.lines()[0] == "Ada(*Secretary {first})" and found.contains(`left out "Sam"`)
   }
 }
+
+test "a short label beside the whole one is someone else, and a marked title isn't" {
+  first = "Ada\n|\nSales, East\n\u{c}"
+  expect reading("{first}Ada\n+------+\nSales  Sales, East").lines()[0] == "Ada(Sales, East Sales)"
+  expect reading("{first}Ada\n|\nEast (continued)") == "Ada(Sales, East)"
+}
+
+test "a legend isn't joined to someone whose title it gives" {
+  expect reading("Ada\n|\nBen\nManager\n\nManager ---- Aide").lines()[0] == "Ada(Ben / Manager)"
+}
