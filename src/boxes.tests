@@ -43,3 +43,11 @@ test "a frame around the whole chart is no box" {
     "+---------+\n|         |\n|   Ada   |\n|    |    |\n|   Ben   |\n|         |\n+---------+"
   ) == "Ada(Ben)"
 }
+
+test "a box with a blank for the name is a position, and keeps its team" {
+  expect reading("Ada\n |\n+------+\n| ____ |\n| CTO  |\n+------+\n |\nBen") == "Ada(CTO(Ben))"
+}
+
+test "an empty box is refused, and isn't taken for part of the line" {
+  expect reading("Ada\n |\n+---+\n|   |\n+---+\n |\nBen").contains("this line makes a ring")
+}
