@@ -1,3 +1,4 @@
+import ./chart
 import ./outline { reading }
 
 test "names may be in boxes, or some of them" {
@@ -50,4 +51,41 @@ test "a box with a blank for the name is a position, and keeps its team" {
 
 test "an empty box is refused, and isn't taken for part of the line" {
   expect reading("Ada\n |\n+---+\n|   |\n+---+\n |\nBen").contains("this line makes a ring")
+}
+
+// A row in a box. One with an upright line in it may be a table, or a chart in a frame.
+table Filling | text: Str      | is_upright: Bool {
+  nothing     | ""             | false
+  words       | "Cy Young"     | false
+  blank       | "______"       | false
+  short_rule  | "------"       | false
+  dots        | "......"       | false
+  flanked     | "-- Vacant --" | false
+  long_dash   | "Cy -- CTO"    | false
+  trailing    | "TBD..."       | false
+  bullet      | "- Cy"         | false
+  bar         | "Cy | CTO"     | true
+  colon       | "Cy  :  CTO"   | true
+  plus        | "+ 3"          | true
+}
+
+type Fillings = List<Filling> where 1 <= it.size <= 3
+
+test "whatever is in a box, it's one position with its team, or the chart is refused" (
+  rows: Fillings,
+  is_tight: Bool,
+) {
+  margin = if is_tight { "" } else { " " }
+  walls = rows.map(row => "|{(margin + row.text).pad_end(14)}|\n").join("")
+  rule = "+--------------+\n"
+  has_words = rows.any(row => row.text.bytes.any(c => c.is_letter()))
+  found = chart.read("  Ada\n   |\n{rule}{walls}{rule}   |\n  Ben") catch _ {
+    expect not has_words or rows.any(row => row.is_upright)
+    return
+  }
+
+  expect found.org.positions.map(position => position.manager) == [none, 0, 1]
+  expect found.org.dotted.is_empty()
+    and found.org.positions.all(position => not position.is_assistant)
+  expect found.notes.is_empty() or rows.any(row => row.is_upright)
 }
