@@ -23,6 +23,7 @@ Reading
 - Assistants count in a team. Management depth is the number of solid lines up to the top, which has depth 0.
 - Labels are the same if they differ only in case, wrapping or punctuation. `+`, `#` and `&` count.
 - One dash between words is punctuation, and two are a line, so "Ann -- CFO" is two positions.
+- In a box, rows of dashes or dots are left out of the label. A box with no words is refused, as is any other ring in a solid line between names. One with an upright line in it is split there or refused.
 - An upright line may miss its name by one column or one blank row. A side line may stop three columns short of the name, or of the label's widest line.
 - A name that only stands on a shared line is its manager unless another comes down to that line.
 - Arrowheads are ignored, and slanted lines are refused. Tabs stop every 8 columns, and a message's column is the one on screen.

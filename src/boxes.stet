@@ -9,10 +9,10 @@ pub data Frame { top: Int, bottom: Int, left: Int, right: Int }
 pub fn find(inks: [List<Ink>]) -> List<Frame> {
   var frames = List<Frame>(), last_bottoms = Map<Int, Int>()
   for row, cells in inks {
-    var last_stroke: Int? = none
+    var last_wall: Int? = none
     for right, cell in cells {
-      if cell is not :stroke(_) { continue }
-      left = replace(edit last_stroke, right) else continue
+      if not is_upright(cell) { continue }
+      left = replace(edit last_wall, right) else continue
       is_compartment = last_bottoms.get(left) is some(bottom) and row < bottom
       if not is_compartment and frame_from(inks, row, left, right) is some(frame) {
         frames.push(frame)
@@ -36,7 +36,8 @@ fn frame_from(inks: [List<Ink>], first_row: Int, left: Int, right: Int) -> Frame
 
   var frame: Frame? = none, has_words = false
   for row in first_row..inks.size {
-    if has_words and is_rule(inks, row, left, right, style) {
+    if is_rule(inks, row, left, right, style) {
+      if not has_words { break }
       frame = Frame { top: first_row - 1, bottom: row, left, right }
       has_words = false
     } else if is_walled(inks, row, left, right, style) {
@@ -61,11 +62,13 @@ fn is_rule(inks: [List<Ink>], row: Int, left: Int, right: Int, style: Style) -> 
   has_flat
 }
 
-// Whether a row has a wall in both columns, and no line between them.
+// Whether a row has a wall in both columns, and no upright line between them.
 fn is_walled(inks: [List<Ink>], row: Int, left: Int, right: Int, style: Style) -> Bool {
   [left, right].all(
     column => stroke_at(inks, Spot { row, column }) is some(wall)
       and wall.is_upright()
       and wall.style == style
-  ) and not inks[row][left + 1..right].any(cell => cell is :stroke(_))
+  ) and not inks[row][left + 1..right].any(cell => is_upright(cell))
 }
+
+fn is_upright(cell: Ink) -> Bool { cell is :stroke(stroke) and stroke.is_upright() }

@@ -167,6 +167,13 @@ fn Drawing.without_pointers(edit self, junction: Junction) -> Junction {
 fn Drawing.add_solid(edit self, wire: Wire, junction: Junction) {
   Junction { above, below, beside } = junction
   if not @is_link(wire, junction.ends()) { return }
+
+  // The sides of a box that wasn't recognized would pass its team on to the manager above it.
+  if wire.ring is some(spot) {
+    message = "this line makes a ring; if that's a box, it needs a name, and no upright line inside"
+    fail Refusal { spot, message }
+  }
+
   if above is [boss] {
     for assistant in beside { @set_manager(assistant, boss, is_assistant: true) }
     for report in below { @set_manager(report, boss, is_assistant: false) }

@@ -24,6 +24,7 @@ pub data Wire {
   ends: List<End> = [],
   taps: List<Tap> = [],
   loose_end: Spot? = none,  // A flat line that overhangs doesn't count.
+  ring: Spot? = none,       // Where it runs back into itself.
 }
 
 // A stroke, and the directions in which its line goes on.
@@ -32,16 +33,18 @@ data Piece { id: Size, stroke: Stroke, joins: List<Direction> = [] }
 fn Piece.joins_sideways(self) -> Bool { @joins.any(direction => direction.is_sideways()) }
 
 pub fn follow(sheet: Sheet) -> List<Wire> {
-  var pieces = Map<Spot, Piece>(), connected = graph.UnionFind.new()
+  var pieces = Map<Spot, Piece>(), connected = graph.UnionFind.new(), rings = Set<Spot>()
   strokes = sheet.strokes()
   for id, (spot, stroke) in strokes { pieces[spot] = Piece { id, stroke } }
   for id, (spot, stroke) in strokes {
     for direction in Direction.all {
       (next, way_back) = continuation(sheet, spot, stroke, direction) else continue
       edit piece = pieces[spot]
+      is_new = not piece.joins.has(direction)
       piece.joins.push_unique(direction)
       edit other = pieces[next]
       other.joins.push_unique(way_back)
+      if is_new and connected.find(id) == connected.find(other.id) { rings.add(spot) }
       _ = connected.union(id, other.id)
     }
   }
@@ -57,6 +60,7 @@ pub fn follow(sheet: Sheet) -> List<Wire> {
     ends = Direction.all.filter_map(direction => end_at(sheet, spot, piece, direction))
     edit wire = wires[indexes[connected.find(piece.id)]]
     wire.ends.extend(ends)
+    if rings.has(spot) { wire.ring = spot }
     if tapped_stroke(sheet, spot, piece) is some(solid) {
       tapped = indexes[connected.find(pieces[solid].id)]
       wire.taps.push(Tap { wire: tapped, spot, is_on_drop: is_on_drop(sheet, pieces, solid) })
