@@ -156,6 +156,20 @@ test "a dotted line crosses solid ones without joining them" {
   expect reading(page.replace(":", each(":", "."))) == "Ada(Ben(Di Edward) Cy) Edward>Ada"
 }
 
+test "the last dash of a dashed line is still dotted beyond a stem" {
+  page = """
+    Ada
+    +--------+
+    |        |
+    Ben - - -|- Di
+             |
+             Cy
+             |
+             Di
+    """
+  expect reading(page) == "Ada(Ben Cy(Di)) Di>Ben"
+}
+
 test "a dotted line may turn corners and branch" {
   page = """
         Ada
