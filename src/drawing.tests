@@ -170,6 +170,29 @@ test "the last dash of a dashed line is still dotted beyond a stem" {
   expect reading(page) == "Ada(Ben Cy(Di)) Di>Ben"
 }
 
+test "a dotted line joins its two ends, wherever two stems cross it" {
+  pattern = each("- ", ". ", "..")
+  (one, other) = (each(5..=10), each(8..=19))
+  if other < one + 3 { return }
+
+  stems = "|".pad_end(one) + "|".pad_end(other - one) + "|".pad_end(22 - other) + "|"
+  var crossed = ""
+  for column, c in "Ben {pattern.repeat(9)[..17]} Zed".char_list() {
+    crossed.push_char(if column == one or column == other { '|' } else { c })
+  }
+
+  rows: List<Text> = [
+    "Ada",
+    stems.replace(" ", "-").replace("|", "+"),
+    "A".pad_end(one) + "B".pad_end(other - one) + "C".pad_end(22 - other) + "D",
+    stems,
+    crossed,
+    " " + stems[1..22],
+    "".pad_end(one) + "E".pad_end(other - one) + "F",
+  ]
+  expect reading(rows.join("\n")) == "Ada(A(Ben) B(E) C(F) D(Zed)) Ben~Zed"
+}
+
 test "a dotted line may turn corners and branch" {
   page = """
         Ada
