@@ -193,6 +193,10 @@ test "a dotted line joins its two ends, wherever two stems cross it" {
   expect reading(rows.join("\n")) == "Ada(A(Ben) B(E) C(F) D(Zed)) Ben~Zed"
 }
 
+test "columns of dots on both sides of a stem aren't rows that cross it" {
+  expect reading("Adaline\n. | .\n. | .\nBenedict") == "Adaline(Benedict) Benedict>Adaline"
+}
+
 test "a dotted line may turn corners and branch" {
   page = """
         Ada

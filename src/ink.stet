@@ -30,6 +30,8 @@ fn flat(style: Style) -> Stroke {
 
 const cross = Stroke { style: :solid, up: true, down: true, left: true, right: true }
 
+const sides = [Direction.left, Direction.right]
+
 pub type Ink = blank | text | stroke(Stroke)
 
 // What's in each column of each row of `grid`.
@@ -131,7 +133,9 @@ fn typed_stroke(grid: Grid, spot: Spot, follows_text: Bool) -> Stroke? {
       return upright(:dotted)
     }
 
-    if is_in_row or may_be_line(before) or may_be_line(after) { return flat(:dotted) }
+    is_crossed = not (is_dot(above) or is_dot(below))
+      and sides.any(side => past_stem(grid, spot, side) is some(far) and is_dot(grid.at(far)))
+    if is_in_row or is_crossed or may_be_line(before) or may_be_line(after) { return flat(:dotted) }
     return if is_between_words(grid, spot) { none } else { upright(:dotted) }
   }
 
@@ -153,10 +157,14 @@ fn typed_stroke(grid: Grid, spot: Spot, follows_text: Bool) -> Stroke? {
   }
 }
 
-// The next character that way, looking past one space.
+// The next spot that way, looking past one space.
+fn past_space(grid: Grid, spot: Spot, direction: Direction) -> Spot {
+  next = spot.step(direction)
+  if grid.at(next) == ' ' { next.step(direction) } else { next }
+}
+
 fn nearest(grid: Grid, spot: Spot, direction: Direction) -> Char {
-  next = grid.at(spot.step(direction))
-  if next == ' ' { grid.at(spot.step(direction, 2)) } else { next }
+  grid.at(past_space(grid, spot, direction))
 }
 
 fn is_near_word(grid: Grid, spot: Spot) -> Bool {
@@ -170,12 +178,27 @@ fn is_between_words(grid: Grid, spot: Spot) -> Bool {
     and is_word(nearest(grid, spot, :right))
 }
 
-// Whether this is one of the dashes in "- - -".
+// Whether this is one of the dashes in "- - -", even if stems cut it off from the rest.
 fn is_dashed(grid: Grid, spot: Spot) -> Bool {
-  is_single_dash(grid, spot)
-    and [Direction.left, Direction.right].any(
-      side => grid.at(spot.step(side)) == ' ' and is_single_dash(grid, spot.step(side, 2))
-    )
+  sides.any(side => {
+    var dash = spot
+    while is_single_dash(grid, dash) {
+      if grid.at(dash.step(side)) == ' ' and is_single_dash(grid, dash.step(side, 2)) {
+        return true
+      }
+
+      dash = past_stem(grid, dash, side) else break
+    }
+
+    false
+  })
+}
+
+// Where a spaced line would go on, if the next thing that way is a solid line that crosses it.
+fn past_stem(grid: Grid, spot: Spot, side: Direction) -> Spot? {
+  stem = past_space(grid, spot, side)
+  is_stem = grid.at(stem) == '+' or drawing_stroke(grid.at(stem)) == upright(:solid)
+  if is_stem { past_space(grid, stem, side) } else { none }
 }
 
 fn is_single_dash(grid: Grid, spot: Spot) -> Bool {
