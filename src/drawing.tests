@@ -275,3 +275,7 @@ test "a dotted line that leads nowhere is refused" {
   expect reading(each("Ada\n|\nBen .....", "Ada\n|\nBen ....:"))
     .ends_with("this line doesn't reach a name or another line")
 }
+
+test "an arrowhead right below a corner isn't part of the name" {
+  expect reading("   Ada\n    |\n +--+--+\n v     v\nBen   Cy") == "Ada(Ben Cy)"
+}
