@@ -279,3 +279,28 @@ test "a dotted line that leads nowhere is refused" {
 test "an arrowhead right below a corner isn't part of the name" {
   expect reading("   Ada\n    |\n +--+--+\n v     v\nBen   Cy") == "Ada(Ben Cy)"
 }
+
+test "an arrowhead at the end of a line never changes the reading" {
+  // Each chart has a # where the line ends, then what's typed there with no arrow, and the arrows.
+  (page, plain, arrows) = each(
+    ("Ada\n |\n #\nBen", "|", "vV▼↓"),
+    ("   Ada\n    |\n +--+--+\n #     #\nBen   Cy", "|", "vV▼↓"),
+    ("   Ada\n    |\n -------\n #     #\nBen   Cy", "|", "vV▼↓"),
+    ("   Ada\n    │\n ┌──┴──┐\n #     #\nBen   Cy", "│", "vV▼↓"),
+    (" Ada\n  |\n  #\n+-----+\n| Ben |\n+-----+", "|", "vV▼↓"),
+    ("Ada ....\n |     .\n |     #\nBenjamin Ng", ".", "vV▼↓"),
+    ("Ada ...+\n |     #\nBenjamin Ng", ":", "vV▼↓"),
+    ("   Ada\n    #\n +--+--+\n |     |\nBen   Cy", "|", "^▲↑"),
+    ("Ada ---# Sam\n |\nBen", "-", ">►→"),
+    ("Sam #--- Ada\n          |\n         Ben", "-", "<◄←"),
+  )
+  expect reading(page.replace("#", plain)).starts_with("Ada(")
+  for arrow in arrows.chars {
+    expect reading(page.replace("#", "{arrow}")) == reading(page.replace("#", plain))
+  }
+}
+
+test "a capital V may still be a name, or the end of one" {
+  expect reading("U\n|\nV\n|\nW") == "U(V(W))"
+  expect reading("Ada\n|\nEng.\n   V\nPlant") == "Ada(Eng. / V / Plant)"
+}
