@@ -26,7 +26,7 @@ Reading
 - In a box, rows of dashes or dots are left out of the label. A box with no words is refused, as is any other ring in a solid line between names. One with an upright line in it is split there or refused.
 - An upright line may miss its name by one column or one blank row. A side line may stop three columns short of the name, or of the label's widest line.
 - A name that only stands on a shared line is its manager unless another comes down to that line.
-- Arrowheads are ignored, and slanted lines are refused. Tabs stop every 8 columns, and a message's column is the one on screen.
+- Arrowheads are ignored, and a capital V is one between a line and the name or box just below. Slanted lines are refused. Tabs stop every 8 columns, and a message's column is the one on screen.
 - Of two names side by side, the manager is the one with a manager, or else with reports, or else the one that repeats a label or its start. A tie is refused, even if the other could repeat only a title. If neither is any of those, both are left out, as a legend is.
 - A line that leaves a manager's side and turns down is an assistant's, unless several names hang from it.
 - Of two level names on a dotted line, the manager is the one nearer the top. At the same depth they're peers.

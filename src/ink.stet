@@ -149,12 +149,22 @@ fn typed_stroke(grid: Grid, spot: Spot, follows_text: Bool) -> Stroke? {
       if follows_text or is_spaced_colon { none } else { upright(:dotted) }
     }
     // An arrowhead is just the end of its line, since charts point them either way.
-    '>' | '►' | '▶' if not follows_text => flat(try style_beside(grid, spot, :left))
-    '<' | '◄' | '◀' => flat(try style_beside(grid, spot, :right))
-    'v' | '▼' if not is_near_word(grid, spot) => upright(try style_beside(grid, spot, :up))
-    '^' | '▲' if not is_near_word(grid, spot) => upright(try style_beside(grid, spot, :down))
+    '>' | '►' | '▶' | '→' if not follows_text => flat(try style_beside(grid, spot, :left))
+    '<' | '◄' | '◀' | '←' => flat(try style_beside(grid, spot, :right))
+    'v' | '▼' | '↓' => upright_arrowhead(grid, spot, :up)
+    'V' if is_word(below) or is_solid_flat(below) => upright_arrowhead(grid, spot, :up)
+    '^' | '▲' | '↑' => upright_arrowhead(grid, spot, :down)
     else => none
   }
+}
+
+// The stroke for an arrowhead, if it stands apart from any word and has a line `behind` it.
+fn upright_arrowhead(grid: Grid, spot: Spot, behind: Direction) -> Stroke? {
+  shaft = spot.step(behind)
+  if is_near_word(grid, spot) or not may_be_line(grid.at(shaft)) { return none }
+  :stroke(stroke) =
+    ink_at(grid, shaft, follows_text: is_word(grid.at(shaft.step(:left)))) else return none
+  upright(stroke.style)
 }
 
 // The next spot that way, looking past one space.
