@@ -261,3 +261,7 @@ test "a dotted line can't run off the page" {
   expect reading_pages([first_page + "        :", "Cy CTO\n|\nDi"])
     == "refused at 6:9: this line doesn't reach a name or another line"
 }
+
+test "a pay grade isn't a page reference" {
+  expect reading("Chief\nD-1\n|\nOfficer\nP-4") == "Chief / D-1(Officer / P-4)"
+}
