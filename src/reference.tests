@@ -40,3 +40,10 @@ test "names aren't mistaken for references" {
   expect separated("Larry\nPage\n(see page 2)") == "Larry/Page [2]"
   expect separated("Ann\nTo\n(see page 2)") == "Ann/To [2]"
 }
+
+test "a grade stays in the label, whatever its letter and wherever it's typed" {
+  letter = each("ABCDEFGHIJKLMNOPQRSTUVWXYZ".char_list())
+  grade = "{letter}{each("4", "-4", "–4", "-3/4")}"
+  name = each("Ann\n#", "#\nAnn", "Ann (#)", "Ann [#]", "Ann, #", "Ann - #").replace("#", grade)
+  expect separated(name) == name.replace("\n", "/")
+}
