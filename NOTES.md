@@ -39,6 +39,7 @@ Pages
 - A continuation may give just one line of the label, or one part between commas. If it gives more than the position's label, the list has the shorter one, and a note has the longer.
 - A report that's drawn again with no mark and no team counts once if it gives the start of the label, as "Ben" does for "Ben / CFO". With any other longer or shorter label it's another position, and a note says so.
 - If a repeat could be several positions, page references decide, or else it's refused. Page numbers decide in any order of pages, and "(see page 3)" says nothing about a repeat on page 2. Marks without numbers are matched in the order that the pages come.
+- "p. 4" and "P 4" are page references, but "P-4" and "P4" are grades, and stay in the label.
 - A name at the end of a dotted line, such as "Lead (page 3)", is the one that has a solid line on that page, even if it's "Ann / Lead" there. The same goes for "Lead (from page 3)".
 - A page reference, or a solid line that runs out, is refused unless the position is drawn again. So is a reference to a page that the file lacks, if it has several pages. "Pages 2-4" refers to page 3 too. A page with no position counts as lacking, unless it's a cover.
 - The list's Page is where the position hangs from its manager. Indenting stops at depth 20.

@@ -54,6 +54,7 @@ fn parse(text: Str) -> Reference? {
       "continued" | "continues" | "contd" | "overleaf" => is_continued = true
       // Without parentheses, "Cont." may be the Controller.
       "cont" => is_continued = text.has('(') or text.has('[')
+      "p" if words.get(index + 1) == "to" => return none  // "P-4" is a pay grade.
       "page" | "pages" | "pg" | "p" | "pp" => has_page = true
       "next" | "previous" => is_continued = is_continued or text.lower_ascii().contains("page")
       "from" => looks_back = true
