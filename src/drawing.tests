@@ -304,3 +304,18 @@ test "a capital V may still be a name, or the end of one" {
   expect reading("U\n|\nV\n|\nW") == "U(V(W))"
   expect reading("Ada\n|\nEng.\n   V\nPlant") == "Ada(Eng. / V / Plant)"
 }
+
+test "two dotted lines from one side of a label don't hand its team to a lookalike" {
+  page = """
+    Ada
+    +----------+------+------+
+    |          |      |      |
+    |          |      Cy     Lead
+    |          |      :
+    Ann ..... Ben     :
+    Lead .............:
+    |
+    Al
+    """
+  expect reading(page) == "Ada(Ann / Lead(Al) Ben Cy Lead) Ann / Lead>Cy Ben~Ann / Lead"
+}
