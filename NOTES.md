@@ -30,6 +30,7 @@ Reading
 - Of two names side by side, the manager is the one with a manager, or else with reports, or else the one that repeats a label or its start. A tie is refused, even if the other could repeat only a title. If neither is any of those, both are left out, as a legend is.
 - A line that leaves a manager's side and turns down is an assistant's, unless several names hang from it.
 - Of two level names on a dotted line, the manager is the one nearer the top. At the same depth they're peers.
+- Stacked rows that each have a dotted line to the same side are separate names, unless an upright or a side line that's solid touches them.
 - Two positions have at most one dotted line. If it's drawn twice, the first direction that's given counts.
 - A dotted line that stops at a solid one reaches that line's manager. On the drop to one of several reports, it's refused.
 - A position with only dotted lines is refused, unless it repeats one that has a solid line.

@@ -160,14 +160,38 @@ fn refuse_slant(grid: Grid, phrase: Phrase) {
 }
 
 // Groups the phrases that stand directly above one another. Everything stays in reading order.
-// In a column of names that each have a line to the same side, each line begins a new stack.
+// Dotted lines part the rows of a list, but never a label that has a solid line.
 fn Sheet.stacks(self, phrases: [Phrase]) -> List<List<Phrase>> {
+  stacks = @stacks_parted_by(phrases, :solid).flat_map(stack => {
+    if stack.any(phrase => @has_solid_line(phrase)) {
+      List.filled(1, stack)
+    } else {
+      @stacks_parted_by(stack, :dotted)
+    }
+  })
+
+  stacks.sorted_by(stack => (stack[0].start.row, stack[0].start.column))
+}
+
+fn Sheet.has_solid_line(self, phrase: Phrase) -> Bool {
+  for column in phrase.start.column - 1..=phrase.end {
+    for way in [Direction.up, Direction.down] {
+      stroke = @stroke_at(Spot { ..phrase.start, column }.step(way)) else continue
+      if stroke.style == :solid and stroke.is_upright() { return true }
+    }
+  }
+
+  not @spurs(phrase, :solid).is_empty()
+}
+
+// In a column of names that each have a line of this style to the same side, each begins a stack.
+fn Sheet.stacks_parted_by(self, phrases: [Phrase], style: Style) -> List<List<Phrase>> {
   var stacks = graph.UnionFind.new(), owners = Map<Spot, Size>()
 
   // For each phrase, its own and those of the stack above it.
-  var spurs_so_far = List<List<Spur>>()
+  var spurs_so_far = List<List<Direction>>()
   for id, phrase in phrases {
-    own_spurs = @spurs(phrase)
+    own_spurs = @spurs(phrase, style)
     var spurs = copy own_spurs
     for column in phrase.start.column..phrase.end {
       spot = Spot { ..phrase.start, column }
@@ -186,10 +210,8 @@ fn Sheet.stacks(self, phrases: [Phrase]) -> List<List<Phrase>> {
   groups.values()
 }
 
-// A flat line that comes to a phrase from one side.
-data Spur { side: Direction, style: Style }
-
-fn Sheet.spurs(self, phrase: Phrase) -> List<Spur> {
+// The sides from which a flat line of this style comes to a phrase.
+fn Sheet.spurs(self, phrase: Phrase, style: Style) -> List<Direction> {
   last = Spot { ..phrase.start, column: phrase.end - 1 }
   [(phrase.start, Direction.left), (last, Direction.right)].filter_map(((edge, side)) => {
     near = try @next_beside(edge, side)
@@ -200,7 +222,7 @@ fn Sheet.spurs(self, phrase: Phrase) -> List<Spur> {
       and [Direction.up, Direction.down].any(
         way => @stroke_at(near.step(way)) == ink.upright(:dotted)
       )
-    if stroke.is_upright() or is_corner { none } else { some(Spur { side, style: stroke.style }) }
+    if stroke.style != style or stroke.is_upright() or is_corner { none } else { some(side) }
   })
 }
 
