@@ -3,6 +3,10 @@
 ## Open questions
 - **Should a dotted line that gains or loses its direction be a change?** Here a line between peers matches either direction, so "B and C, as peers" can become "C reports to B" with "No changes." Rule 6 below holds only up to that.
 - **Should the report say which lookalike moves or is removed?** It gives the place of a manager whose label is shared, but not of a mover. If one manager has two Supervisors with teams of the same size, the words alone don't say which one moves, so a reader can't always follow rule 6.
+- **Should two dotted lines be able to cross?** Here they join, as a line that branches both ways does, so three of the four names report to the highest, with no note. The chart could be refused instead.
+- **Should a dotted line that reaches no name get a note?** Here one that stops four columns short of both names is taken for an ornament, and dropped in silence.
+- **Should more signs of a lost page refuse a chart?** Here only a numbered reference, or a marked position that's drawn once, does. A file that ends at "Page 2 of 3", or on a repeat marked "(see next page)", is listed as it stands.
+- **Should "Co-founder" be "Cofounder", "J.P." be "J. P.", and "R&D" be "R & D"?** Here each pair differs, so respelling one is a position removed and one added.
 - **Should an unmarked continuation go to the lookalike on an earlier page?** Here it's refused if the same label hangs anywhere else, on any page, except below the continuation itself.
 - **Is a title alone a repeat of a report on another page?** "CFO" may be "Ben / CFO" again, but "Controller" isn't "Assistant / Controller". Here it's a repeat if it has a mark or a team, and otherwise another position. If it's unmarked, a note says which.
 - **Is a manager's own role part of its team's pattern?** Here a team is distinctive if it's so either with that or without it.
@@ -21,7 +25,7 @@ Reading
 - A label that hangs in two places is two positions, and a note says so. A repeat is one position only where it heads a continuation, or hangs under the same manager again on one.
 - Every sideways solid link is an assistant's, even in a column of names off the side of a stem.
 - Assistants count in a team. Management depth is the number of solid lines up to the top, which has depth 0.
-- Labels are the same if they differ only in case, wrapping or punctuation. `+`, `#` and `&` count.
+- Labels are the same if they have the same words, in any case or wrapping. Dots and apostrophes are ignored, `+`, `#` and `&` count as letters, and other punctuation parts words.
 - One dash between words is punctuation, and two are a line, so "Ann -- CFO" is two positions.
 - In a box, rows of dashes or dots are left out of the label. A box with no words is refused, as is any other ring in a solid line between names. One with an upright line in it is split there or refused.
 - An upright line may miss its name by one column or one blank row. A side line may stop three columns short of the name, or of the label's widest line.

@@ -94,11 +94,11 @@ Dotted lines removed
 
 | For | Type |
 |-|-|
-| A position | Words stacked on consecutive rows, at least two spaces from their neighbors, or anything in a box |
+| A position | Words stacked on consecutive rows, at least two spaces from their neighbors, or the words in a box |
 | Reports | Names that hang below a line from their manager: `\|`, `-`, `_`, `=`, `+` or box-drawing characters |
 | An assistant | A solid line, of two dashes or more, that meets the name from the side |
-| A dotted line | `....`, `. . .` or `- - -` across, and `:` or `.` down. It may cross solid lines. The higher name is the manager |
-| A new page | A form feed, or a line such as `Page 2` or `--- Page 2 of 5 ---` |
+| A dotted line | `....`, `. . .` or `- - -` across, and `:` or `.` down. It may cross solid lines, but it joins any dotted one that it meets. The higher name is the manager |
+| A new page | A form feed, or a header or footer such as `Page 2` or `--- Page 2 of 5 ---` |
 | A continuation | The position again, with no manager above it. `(see page 2)` and `(continued)` are optional |
 
 Read the notes on standard error. They name any text that was left out, such as a heading, any label
@@ -151,7 +151,7 @@ Proved, about the changes before they're put into words:
 
 Proved, about three steps of reading:
 - Giving a name a second solid-line manager fails.
-- A line that has been recognized as dotted changes nobody's manager.
+- Once words are grouped into names, a line that's recognized as dotted changes nobody's manager.
 - Adding the dotted lines that were traced changes no position, and loses none that reaches one.
 
 Only tested:
@@ -159,8 +159,8 @@ Only tested:
   continuation counts once, and that no name is dropped in silence. Generated charts of up to 26
   positions are typed out and read back, whole and damaged. They're centered or left-aligned, with
   lookalikes, shuffled pages, and dotted lines that cross solid ones.
-- Only examples check shortened labels, a wide team that's split over pages, an assistant beside the
-  manager's name, and dotted lines that branch or stop at a solid one.
+- Small generated charts check headers and footers, lost pages, shortened labels, what's in a box,
+  and arrowheads. Only examples check dotted lines that branch or stop at a solid one.
 - Choosing among lookalikes, and so both rules for labels that repeat. The first is tried on
   generated charts of up to 120 positions, and the second against every pairing of charts of up to 7.
 - All the printed text. Tests read the list and the report of generated reorganizations back, and
