@@ -255,3 +255,85 @@ test "managers who share a title are only drawn in another order" {
     """
   expect described(current, proposed) == "No changes.\n"
 }
+
+const two_supervisors = """
+                     Ada
+                      |
+            +---------+---------+
+            |                   |
+           Ben                 Cy
+            |
+      +-----+------+
+      |            |
+  Supervisor   Supervisor
+      |            |
+     Eve          Fay
+  """
+
+const one_supervisor = """
+                Ada
+                 |
+      +----------+----------+
+      |                     |
+     Ben                   Cy
+      |                     |
+  Supervisor               Fay
+      |
+     Eve
+  """
+
+test "of one manager's two supervisors, the one that moves is named by its place" {
+  proposed = """
+                       Ada
+                        |
+              +---------+---------+
+              |                   |
+             Ben                 Cy
+              |                   |
+          Supervisor          Supervisor
+              |                   |
+             Eve                 Fay
+    """
+  expect described(two_supervisors, proposed) == """
+    1 move, 0 positions added, 0 removed
+    Head count stays 7, management depth stays 3
+
+    Moved
+      Supervisor (at 9:14 in the current chart), with a team of 1 intact
+        from Ben
+        to   Cy
+
+    """
+}
+
+test "so is the one that's removed" {
+  expect described(two_supervisors, one_supervisor) == """
+    1 move, 0 positions added, 1 removed
+    Head count goes from 7 to 6, management depth stays 3
+
+    Moved
+      Fay
+        from Supervisor (at 9:14 in the current chart)
+        to   Cy
+
+    Removed
+      Supervisor (at 9:14 in the current chart), under Ben
+
+    """
+}
+
+test "so is the one that's added" {
+  expect described(one_supervisor, two_supervisors) == """
+    1 move, 1 position added, 0 removed
+    Head count goes from 6 to 7, management depth stays 3
+
+    Moved
+      Fay
+        from Cy
+        to   Supervisor (at 9:14 in the proposed chart)
+
+    Added
+      Supervisor (at 9:14 in the proposed chart), under Ben
+
+    """
+}
