@@ -1,79 +1,154 @@
-// Makes the printed changes to the current chart, going by nothing but the report's words.
+// Makes the printed changes to the current chart, going by nothing but the report's words and the
+// two charts' places. It never asks the program who is who.
+import random
 import ./comparison
 import ./plan { Plan, Steps, reorganization }
-import ./report_reader { Line, Report }
+import ./report_reader { Entry, Line, Report }
 
-// An organization in which no label repeats.
-data Roster {
-  bosses: Map<Text, Text>,
-  assistants: Set<Text>,
-  lines: Map<List<Text>, Line>,  // By their ends, in either order.
+// A chart on which a reader ticks off what the report mentions.
+data Checklist {
+  plan: Plan,
+  title: Text,
+  lines: Set<(Int, Int)>,  // Each is a report and a manager. Peers are in it both ways around.
+  listed: Set<Int> = Set(),  // Those who are added or removed.
+  moved: Map<Int, Int?> = Map(),  // Each mover's manager in the other chart.
 }
 
-fn ends(line: Line) -> List<Text> { [copy line.report, copy line.manager].sorted() }
-
-fn roster_of(plan: Plan) -> Roster {
-  var roster = Roster { bosses: Map(), assistants: Set(), lines: Map() }
-  for id, name in plan.names {
-    roster.bosses[name] = if plan.bosses[id] is some(boss) { plan.names[boss] } else { "the top" }
-    if plan.assistants[id] { roster.assistants.add(name) }
-  }
-
+fn Checklist.new(plan: Plan, title: Str) -> Checklist {
+  var lines = Set<(Int, Int)>()
   for (report, boss, is_between_peers) in plan.dotted_lines() {
-    line = Line { report: plan.names[report], manager: plan.names[boss], is_between_peers }
-    roster.lines[ends(line)] = line
+    lines.add((report, boss))
+    if is_between_peers { lines.add((boss, report)) }
   }
 
-  roster
+  Checklist { plan, title, lines }
 }
+
+fn Checklist.everyone(self) -> List<Int> { [0] + @plan.team(0) }
+
+fn Checklist.named(self, name: Str) -> List<Int> {
+  @everyone().filter(
+    id => name == @plan.names[id]
+      or name == "{@plan.names[id]} (at {id + 1}:1 in the {@title} chart)"
+  )
+}
+
+fn Checklist.only(self, name: Str) -> Int {
+  [id] = @named(name) else panic("{name} isn't just one position")
+  id
+}
+
+fn Checklist.manager(self, name: Str) -> Int? {
+  if name == "the top" { none } else { @only(name) }
+}
+
+// Where the words fit several of a manager's reports, a reader may take any of them.
+fn Checklist.pick(self, edit rng: random.Rng, name: Str, boss: Int?) -> Int {
+  fitting = @named(name).filter(id => @untouched_under(boss).has(id))
+  rng.choice(fitting) else panic("no {name} is left under that manager")
+}
+
+fn Checklist.untouched_under(self, boss: Int?) -> List<Int> {
+  @plan.under(boss).filter(id => not @listed.has(id) and not @moved.has(id))
+}
+
+fn Checklist.tick_entries(edit self, edit rng: random.Rng, entries: [Entry]) {
+  var ids = List<Int>()
+  for entry in entries {
+    boss = if entry.below is some(index) { some(ids[index]) } else { @manager(entry.boss) }
+    id = @pick(edit rng, entry.label, boss)
+    expect @plan.assistants[id] == entry.is_assistant
+    @listed.add(id)
+    ids.push(id)
+  }
+}
+
+fn Checklist.tick_lines(edit self, lines: [Line]) {
+  for line in lines {
+    (report, boss) = (@only(line.report), @only(line.manager))
+    expect @lines.swap_remove((report, boss))
+    expect @lines.swap_remove((boss, report)) == line.is_between_peers
+  }
+}
+
+// A line between peers has no direction, so it agrees with either (see NOTES.md).
+fn Checklist.ways(self, one: Int, other: Int) -> (Bool, Bool) {
+  (@lines.has((one, other)), @lines.has((other, one)))
+}
+
+fn agree(ways: (Bool, Bool), others: (Bool, Bool)) -> Bool {
+  ways == others or (ways.0 and others.0) or (ways.1 and others.1)
+}
+
+fn Checklist.line_count(self, id: Int) -> Int {
+  @everyone().count(other => @ways(id, other) != (false, false))
+}
+
+data Reader { before: Checklist, after: Checklist }
 
 // Each change has to be true of the chart, and has to change it, so none can be listed twice.
-fn Roster.follow(edit self, report: Report) {
+fn Reader.follow(edit self, edit rng: random.Rng, report: Report) {
+  @before.tick_entries(edit rng, report.removed)
+  @after.tick_entries(edit rng, report.added)
   for move in report.moves {
     for (name, _) in move.movers {
-      expect move.from != move.to and @bosses.get(name) == move.from
-      @bosses[name] = move.to
+      id = @before.pick(edit rng, name, @before.manager(move.from))
+      @before.moved[id] = @after.manager(move.to)
     }
   }
 
-  for entry in report.removed {
-    expect @bosses.swap_remove(entry.label) == entry.boss
-    expect @assistants.swap_remove(entry.label) == entry.is_assistant
-  }
-
-  for entry in report.added {
-    expect not @bosses.has(entry.label)
-    @bosses[entry.label] = entry.boss
-    if entry.is_assistant { @assistants.add(entry.label) }
-  }
-
   for (name, is_assistant) in report.recast {
-    expect if is_assistant { @assistants.add(name) } else { @assistants.swap_remove(name) }
+    id = @before.only(name)
+    expect not @before.listed.has(id) and @before.plan.assistants[id] != is_assistant
+    @before.plan.assistants[id] = is_assistant
   }
 
-  for line in report.dotted_removed { expect @lines.swap_remove(ends(line)) == line }
-  for line in report.dotted_added {
-    expect not @lines.has(ends(line)) and not report.dotted_removed.has(line)
-    @lines[ends(line)] = line
+  @before.tick_lines(report.dotted_removed)
+  @after.tick_lines(report.dotted_added)
+}
+
+// Whether the changed chart is the proposed one: each who is `waiting` can have a seat there, next
+// to those who have `seats` already. Managers come before their reports.
+fn Reader.can_seat(self, waiting: [Int], seats: Map<Int, Int>) -> Bool {
+  id = waiting.first() else return seats.size + @after.listed.size == @after.plan.names.size
+  old_boss = @before.plan.bosses[id]
+  var boss = old_boss.map(each => seats.get(each) else -1)  // Nobody is under a removed manager.
+  if @before.moved.get(id) is some(new_boss) {
+    if new_boss == boss { return false }
+    boss = new_boss
   }
+
+  @after.untouched_under(boss).any(seat => {
+    if seats.values().has(seat) or not @fits(id, seat, seats) { return false }
+    var more = copy seats
+    more[id] = seat
+    @can_seat(waiting[1..], more)
+  })
+}
+
+fn Reader.fits(self, id: Int, seat: Int, seats: Map<Int, Int>) -> Bool {
+  arrivals = @before.moved.count((_, boss) => boss == seat)
+  @before.plan.names[id] == @after.plan.names[seat]
+    and @before.plan.assistants[id] == @after.plan.assistants[seat]
+    and @before.untouched_under(id).size + arrivals == @after.untouched_under(seat).size
+    and @before.line_count(id) == @after.line_count(seat)
+    and seats.all((one, other) => agree(@before.ways(id, one), @after.ways(seat, other)))
 }
 
 test "following the printed report turns the current chart into the proposed one" (
   seed: u32,
   steps: Steps,
 ) {
-  (before, after) = reorganization(seed, steps, has_lookalikes: false)
+  (before, after) = reorganization(seed, steps, has_lookalikes: each(false, true))
   report = report_reader.read(comparison.text(before.build(0), after.build(1)))
-  var roster = roster_of(before)
-  roster.follow(report)
+  var rng = random.new(seed)
+  var reader = Reader { before: Checklist(before, "current"), after: Checklist(after, "proposed") }
+  reader.follow(edit rng, report)
 
-  wanted = roster_of(after)
-  expect roster.bosses == wanted.bosses and roster.assistants == wanted.assistants
-  expect Set.of(roster.lines.keys()) == Set.of(wanted.lines.keys())
-  for key, line in roster.lines {
-    // A line between peers has no direction, so it agrees with either (see NOTES.md).
-    expect line == wanted.lines[key] or line.is_between_peers or wanted.lines[key].is_between_peers
-  }
+  staying = reader.before.everyone().filter(id => not reader.before.listed.has(id))
+  expect reader.can_seat(staying, Map())
+  expect reader.before.listed.all(id => reader.before.line_count(id) == 0)
+  expect reader.after.listed.all(id => reader.after.line_count(id) == 0)
 
   // All who take one route are one move.
   expect Set.of(report.moves.map(move => (move.from, move.to))).size == report.moves.size

@@ -17,15 +17,26 @@ fn Half.name(self, position: Int?) -> Text {
   if is_shared { "{label} (at {id + 1}:1 in the {@title} chart)" } else { label }
 }
 
+// One who is moved, added or removed has a place only among lookalikes under the same manager, and
+// only if one of those is an assistant, or has a team or a dotted line.
+fn Half.listed_name(self, id: Int) -> Text {
+  alike = @plan.under(@plan.bosses[id]).filter(other => @plan.names[other] == @plan.names[id])
+  are_plain = alike.all(
+    other => not @plan.assistants[other]
+      and @plan.team(other).is_empty()
+      and @plan.dotted_lines().all(((report, boss, _)) => report != other and boss != other)
+  )
+  if alike.size == 1 or are_plain { @plan.names[id] } else { @name(id) }
+}
+
 fn Half.counterpart(self, id: Int) -> Int { @counterparts[id] else panic("{id} isn't in both") }
 
 // The entries for those who are only in this chart, each with its manager named in full.
 fn Half.entries(self) -> List<Entry> {
   @ids().filter(id => @counterparts[id] is none).map(id => Entry {
-    label: @plan.names[id],
+    label: @listed_name(id),
     boss: @name(@plan.bosses[id]),
     is_assistant: @plan.assistants[id],
-    is_named: true,
   })
 }
 
@@ -102,7 +113,7 @@ fn Model.report(self) -> Report {
       title: @title_for(heads),
       from: @before.name(route.0),
       to: @after.name(route.1),
-      movers: heads.map(id => (copy @before.plan.names[id], @words_for(id))).sorted(),
+      movers: heads.map(id => (@before.listed_name(id), @words_for(id))).sorted(),
     }),
     added: @after.entries(),
     removed: @before.entries(),
@@ -131,7 +142,7 @@ fn in_any_order<T: Shown>(items: [T]) -> List<Text> { items.map(item => "{item}"
 
 // An entry's indent may stand for its manager's name, and then only the label can be compared.
 fn check_entries(printed: [Entry], wanted: [Entry]) {
-  expect printed.all(entry => not entry.is_named or wanted.has(entry))
+  expect printed.all(entry => entry.below is not none or wanted.has(entry))
   [ours, theirs] = [printed, wanted].map(
     entries => entries
       .map(entry => (entry.label, entry.boss.cut_text(" (").0, entry.is_assistant))

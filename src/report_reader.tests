@@ -13,8 +13,8 @@ pub data Report {
 // Only a move of several has a title. Each mover is a label and the words after it.
 pub data Move { title: Text?, from: Text, to: Text, movers: List<(Text, Text)> }
 
-// Where only the indent shows the manager, `boss` is the label that the entry is below.
-pub data Entry { label: Text, boss: Text, is_assistant: Bool, is_named: Bool }
+// Where only the indent shows the manager, `below` is that entry's index, and `boss` is its label.
+pub data Entry { label: Text, boss: Text, is_assistant: Bool, below: Size? = none }
 
 pub data Line { report: Text, manager: Text, is_between_peers: Bool }
 
@@ -78,13 +78,14 @@ fn read_moves(lines: [Text]) -> List<Move> {
 }
 
 fn read_entries(lines: [Text]) -> List<Entry> {
-  var entries = List<Entry>(), above = List<Text>()
+  var entries = List<Entry>(), above = List<Size>()
   for line in lines {
     (label, place) = split_at(line.trim_start(), ", ")
     above.truncate((line.size - line.trim_start().size) / 2)
     is_assistant = place.starts_with("assistant")
+    below = if place.is_empty() { above.last() } else { none }
     boss = if place.is_empty() {
-      above.last() else panic("{label} has no manager")
+      copy entries[below else panic("{label} has no manager")].label
     } else {
       after(
         place,
@@ -98,8 +99,8 @@ fn read_entries(lines: [Text]) -> List<Entry> {
       )
     }
 
-    entries.push(Entry { label, boss, is_assistant, is_named: not place.is_empty() })
-    above.push(label)
+    above.push(entries.size)
+    entries.push(Entry { label, boss, is_assistant, below })
   }
 
   entries
