@@ -127,6 +127,12 @@ does a limited amount of work, so that large charts still compare in seconds:
 - Dotted lines help to tell lookalikes apart. Where a great many lookalikes have them, a line that
   hasn't changed may be listed as removed and added.
 
+The report tells lookalikes apart by line and column, as in "Supervisor (at 9:14 in the current
+chart)". A manager, a change of role and the end of a dotted line get a place if anyone in that
+chart shares the label. A position that's listed under Moved, Removed or Added gets one if its
+manager has another direct report with that label, unless none of those lookalikes is an assistant
+or has a team or a dotted line. Where several would do equally well, any may be named.
+
 ## What's proved, and what's tested
 
 The proofs cover calls that return. They don't rule out a crash.
@@ -165,6 +171,6 @@ Only tested:
   generated charts of up to 120 positions, and the second against every pairing of charts of up to 7.
 - All the printed text. Tests read the list and the report of generated reorganizations back, and
   compare them with a slow model, including "intact", "rearranged", "gaining" and "A whole team".
-  Where no label repeats, they also follow the report's words, and get the proposed chart.
+  They also follow the report's words, even where labels repeat, and get the proposed chart.
 
 test/large.sh compares two charts of 51,001 positions on 2,000 pages, which takes about two seconds.

@@ -43,6 +43,7 @@ data View {
   order: List<Size>,
   ranks: List<Int>,
   team_sizes: List<Int>,
+  confusable: Set<Size>,
 }
 
 fn View.new(whole: Org, title: Str) -> View {
@@ -53,7 +54,24 @@ fn View.new(whole: Org, title: Str) -> View {
     names.add(whole.positions[id].label, id)
   }
 
-  View { org: whole, title, names, order, ranks, team_sizes: whole.team_sizes() }
+  team_sizes = whole.team_sizes()
+  confusable = confusable_reports(whole, names, team_sizes)
+  View { org: whole, title, names, order, ranks, team_sizes, confusable }
+}
+
+// Those who share both a label and a manager, unless they're all so plain that any would do.
+fn confusable_reports(whole: Org, names: Names, team_sizes: [Int]) -> Set<Size> {
+  dotted = Set.of(whole.dotted.values().flat_map(line => [line.manager, line.report]))
+  var confusable = Set<Size>()
+  for ids in names.duplicates() {
+    for _, alike in ids.group_by(id => whole.positions[id].manager) {
+      stands_out =
+        alike.any(id => whole.positions[id].is_assistant or team_sizes[id] > 0 or dotted.has(id))
+      if alike.size > 1 and stands_out { confusable.extend(alike) }
+    }
+  }
+
+  confusable
 }
 
 fn View.label(self, id: Size) -> Text { @org.positions[id].label.text() }
@@ -67,6 +85,11 @@ fn View.name(self, id: Size) -> Text {
   } else {
     @label(id)
   }
+}
+
+// The name of a position whose manager is given too, which is often enough to tell which it is.
+fn View.name_in_team(self, id: Size) -> Text {
+  if @confusable.has(id) { @name(id) } else { @label(id) }
 }
 
 fn View.manager(self, id: Size?) -> Text {
@@ -95,7 +118,7 @@ fn View.teams(self, ids: [Size]) -> List<Text> {
       }
     }
 
-    lines.push(listing.indent(managers.size) + @label(id) + place)
+    lines.push(listing.indent(managers.size) + @name_in_team(id) + place)
     managers.push(id)
   }
 
@@ -131,7 +154,7 @@ fn Story.describe_move(self, route: Route, heads: [Size]) -> List<Text> {
 
 // A position that moves, and how much of its team goes with it.
 fn Story.mover(self, id: Size) -> Text {
-  (name, size, followers) = (@before.label(id), @before.team_sizes[id], @followers(id))
+  (name, size, followers) = (@before.name_in_team(id), @before.team_sizes[id], @followers(id))
   new_size = @after.team_sizes[@counterpart(id)]
   gains = if new_size > followers { ", gaining {new_size - followers}" } else { "" }
   if size == 0 {

@@ -42,9 +42,9 @@ fn Checklist.manager(self, name: Str) -> Int? {
   if name == "the top" { none } else { @only(name) }
 }
 
-// Where the words fit several of a manager's reports, a reader may take any of them.
-fn Checklist.pick(self, edit rng: random.Rng, name: Str, boss: Int?) -> Int {
-  fitting = @named(name).filter(id => @untouched_under(boss).has(id))
+// Where the words fit several of a manager's reports, a reader may take any that isn't `spared`.
+fn Checklist.pick(self, edit rng: random.Rng, name: Str, boss: Int?, spared: [Int] = []) -> Int {
+  fitting = @named(name).filter(id => @untouched_under(boss).has(id) and not spared.has(id))
   rng.choice(fitting) else panic("no {name} is left under that manager")
 }
 
@@ -52,11 +52,11 @@ fn Checklist.untouched_under(self, boss: Int?) -> List<Int> {
   @plan.under(boss).filter(id => not @listed.has(id) and not @moved.has(id))
 }
 
-fn Checklist.tick_entries(edit self, edit rng: random.Rng, entries: [Entry]) {
+fn Checklist.tick_entries(edit self, edit rng: random.Rng, entries: [Entry], spared: [Int] = []) {
   var ids = List<Int>()
   for entry in entries {
     boss = if entry.below is some(index) { some(ids[index]) } else { @manager(entry.boss) }
-    id = @pick(edit rng, entry.label, boss)
+    id = @pick(edit rng, entry.label, boss, spared)
     expect @plan.assistants[id] == entry.is_assistant
     @listed.add(id)
     ids.push(id)
@@ -84,16 +84,24 @@ fn Checklist.line_count(self, id: Int) -> Int {
   @everyone().count(other => @ways(id, other) != (false, false))
 }
 
-data Reader { before: Checklist, after: Checklist }
+// Each of `pools` is some plain lookalikes, of whom one moves and one becomes an assistant. Whether
+// that's the same one is read from the proposed chart (see NOTES.md).
+data Reader { before: Checklist, after: Checklist, pools: List<List<Int>> = [] }
 
 // Each change has to be true of the chart, and has to change it, so none can be listed twice.
 fn Reader.follow(edit self, edit rng: random.Rng, report: Report) {
-  @before.tick_entries(edit rng, report.removed)
+  // One who changes role is plainly not the lookalike who is removed.
+  recast = report.recast.map(((name, _)) => @before.only(name))
+  @before.tick_entries(edit rng, report.removed, spared: recast)
   @after.tick_entries(edit rng, report.added)
   for move in report.moves {
     for (name, _) in move.movers {
-      id = @before.pick(edit rng, name, @before.manager(move.from))
+      boss = @before.manager(move.from)
+      id = @before.pick(edit rng, name, boss)
       @before.moved[id] = @after.manager(move.to)
+      alike = @before.named(name)
+        .filter(each => @before.plan.bosses[each] == boss and not @before.listed.has(each))
+      if alike.any(each => recast.has(each)) { @pools.push(alike) }
     }
   }
 
@@ -110,7 +118,7 @@ fn Reader.follow(edit self, edit rng: random.Rng, report: Report) {
 // Whether the changed chart is the proposed one: each who is `waiting` can have a seat there, next
 // to those who have `seats` already. Managers come before their reports.
 fn Reader.can_seat(self, waiting: [Int], seats: Map<Int, Int>) -> Bool {
-  id = waiting.first() else return seats.size + @after.listed.size == @after.plan.names.size
+  id = waiting.first() else return @is_complete(seats)
   old_boss = @before.plan.bosses[id]
   var boss = old_boss.map(each => seats.get(each) else -1)  // Nobody is under a removed manager.
   if @before.moved.get(id) is some(new_boss) {
@@ -126,10 +134,19 @@ fn Reader.can_seat(self, waiting: [Int], seats: Map<Int, Int>) -> Bool {
   })
 }
 
+fn Reader.is_complete(self, seats: Map<Int, Int>) -> Bool {
+  seats.size + @after.listed.size == @after.plan.names.size
+    and @pools.all(
+      pool => pool.count(id => @before.plan.assistants[id])
+        == seats.count((id, seat) => pool.has(id) and @after.plan.assistants[seat])
+    )
+}
+
 fn Reader.fits(self, id: Int, seat: Int, seats: Map<Int, Int>) -> Bool {
   arrivals = @before.moved.count((_, boss) => boss == seat)
   @before.plan.names[id] == @after.plan.names[seat]
-    and @before.plan.assistants[id] == @after.plan.assistants[seat]
+    and (@before.plan.assistants[id] == @after.plan.assistants[seat]
+      or @pools.any(pool => pool.has(id)))
     and @before.untouched_under(id).size + arrivals == @after.untouched_under(seat).size
     and @before.line_count(id) == @after.line_count(seat)
     and seats.all((one, other) => agree(@before.ways(id, one), @after.ways(seat, other)))

@@ -86,7 +86,7 @@ test "one supervisor's team moves between managers who share a title" {
     Head count stays 10, management depth stays 3
 
     Moved
-      Supervisor, with a team of 2 intact
+      Supervisor (at 9:28 in the current chart), with a team of 2 intact
         from Manager (at 5:23 in the current chart)
         to   Manager (at 5:10 in the proposed chart)
 
@@ -336,4 +336,36 @@ test "so is the one that's added" {
       Supervisor (at 9:14 in the proposed chart), under Ben
 
     """
+}
+
+test "members of a group and indented entries get places, however the label is spelled" {
+  team = "+-----+-----+------+\nLead  LEAD  Clerk  Clerk\n|\nAl"
+  expect described("Ada\n|\nBen\n{team}", "Ada\n{team}").lines()[7..11] == [
+    "    - Lead (at 5:1 in the current chart), with a team of 1 intact",
+    "    - LEAD (at 5:7 in the current chart)",
+    "    - Clerk",
+    "    - Clerk",
+  ]
+  expect described("Ada", "Ada\n|\nBen\n{team}").lines()[4..] == [
+    "  Ben, under Ada",
+    "    Lead (at 5:1 in the proposed chart)",
+    "      Al",
+    "    LEAD (at 5:7 in the proposed chart)",
+    "    Clerk",
+    "    Clerk",
+  ]
+}
+
+test "a plain clerk who moves has no place, even if one of the clerks becomes an assistant" {
+  current = "Ada\n|\nBen\n+------+\nClerk  Clerk"
+  proposed = "Ada\n+------+\nClerk  Ben --- Clerk"
+  expect described(current, proposed).lines()[3..] == [
+    "Moved",
+    "  Clerk",
+    "    from Ben",
+    "    to   Ada",
+    "",
+    "Changed role",
+    "  Clerk (at 5:1 in the current chart) becomes an assistant",
+  ]
 }

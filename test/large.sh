@@ -58,4 +58,4 @@ supervisors 0 > current
 supervisors 1000 > proposed
 "$PROGRAM" current proposed --changes-only > out 2> err
 grep -qx '1000 moves, 0 positions added, 0 removed' out
-test "$(grep -cx '  Supervisor, with a team of 2 intact' out)" = 1000
+test "$(grep -cx '  Supervisor (at [0-9]*:36 in the current chart), with a team of 2 intact' out)" = 1000
