@@ -86,6 +86,50 @@ test "roles and dotted lines change without any move" {
     """
 }
 
+test "a dotted line that gains or loses its direction is one removed and one added" {
+  level = """
+    Ada
+    |
+    +--------+
+    |        |
+    Ben .... Cy
+    """
+  stepped = """
+    Ada
+    |
+    +----------+
+    |          |
+    Ben ...    |
+          :    |
+          :    |
+          :... Cy
+    """
+  (peers, directed) = (chart.read(level).org, chart.read(stepped).org)
+  expect text(peers, directed) == """
+    0 moves, 0 positions added, 0 removed
+    Head count stays 3, management depth stays 1
+
+    Dotted lines added
+      Cy reports to Ben
+
+    Dotted lines removed
+      Ben and Cy, as peers
+
+    """
+  expect text(directed, peers).lines()[3..] == [
+    "Dotted lines added",
+    "  Ben and Cy, as peers",
+    "",
+    "Dotted lines removed",
+    "  Cy reports to Ben",
+  ]
+}
+
+test "so is one that gains its direction by a move" {
+  expect details("A(B C D) B~C", "A(B D(C)) C>B")[5..]
+    == ["Dotted lines added", "  C reports to B", "", "Dotted lines removed", "  B and C, as peers"]
+}
+
 const current_example: [u8] = embed "../examples/current.txt"
 const proposed_example: [u8] = embed "../examples/proposed.txt"
 
