@@ -156,15 +156,14 @@ spec fn is_route_of(current: Org, proposed: Org, pairs: Pairing, id: Int, route:
 }
 
 // Whether `whole` has a dotted line between the counterparts of this one's ends, and the two lines
-// don't name opposite managers.
+// name the same manager, or are both between peers.
 spec fn is_drawn_in(whole: Org, line: DottedLine, counterparts: [Size?]) -> Bool {
   (some(some(manager)), some(some(report))) =
     (counterparts.get(line.manager), counterparts.get(line.report)) else return false
   any _, twin in whole.dotted {
-    (twin.manager == manager and twin.report == report)
-      or (twin.manager == report
-        and twin.report == manager
-        and (twin.is_between_peers or line.is_between_peers))
+    twin.is_between_peers == line.is_between_peers
+      and ((twin.manager == manager and twin.report == report)
+        or (twin.manager == report and twin.report == manager and line.is_between_peers))
   }
 }
 

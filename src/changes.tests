@@ -99,8 +99,8 @@ fn check_changes(before: Plan, after: Plan) {
       each => [each.manager, each.report].sorted() == [manager, report].sorted()
     ) else panic("there isn't just one line between {manager} and {report}")
 
-    // A line between peers has no direction, so it agrees with either (see NOTES.md).
-    expect line.manager == manager or line.is_between_peers or wanted.is_between_peers
+    expect line.is_between_peers == wanted.is_between_peers
+    expect line.manager == manager or line.is_between_peers
   }
 }
 
@@ -108,6 +108,7 @@ test "dotted lines are compared by their ends" {
   found =
     compared(from_outline("A(B(D) C(E)) D>C E>B B~C"), from_outline("A(C(E) B(D)) C>D E>A B>C"))
   expect found.moves.is_empty()
-  expect found.dotted_removed.map(line => (line.report, line.manager)) == [(2, 3), (4, 1)]
-  expect found.dotted_added.map(line => (line.report, line.manager)) == [(1, 4), (2, 0)]
+  expect found.dotted_removed.map(line => (line.report, line.manager)) == [(2, 3), (4, 1), (3, 1)]
+  expect found.dotted_added.map(line => (line.report, line.manager)) == [(1, 4), (2, 0), (3, 1)]
+  expect compared(from_outline("A(B C) B~C"), from_outline("A(C B) C~B")).is_empty()
 }

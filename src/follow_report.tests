@@ -71,13 +71,8 @@ fn Checklist.tick_lines(edit self, lines: [Line]) {
   }
 }
 
-// A line between peers has no direction, so it agrees with either (see NOTES.md).
 fn Checklist.ways(self, one: Int, other: Int) -> (Bool, Bool) {
   (@lines.has((one, other)), @lines.has((other, one)))
-}
-
-fn agree(ways: (Bool, Bool), others: (Bool, Bool)) -> Bool {
-  ways == others or (ways.0 and others.0) or (ways.1 and others.1)
 }
 
 fn Checklist.line_count(self, id: Int) -> Int {
@@ -149,7 +144,7 @@ fn Reader.fits(self, id: Int, seat: Int, seats: Map<Int, Int>) -> Bool {
       or @pools.any(pool => pool.has(id)))
     and @before.untouched_under(id).size + arrivals == @after.untouched_under(seat).size
     and @before.line_count(id) == @after.line_count(seat)
-    and seats.all((one, other) => agree(@before.ways(id, one), @after.ways(seat, other)))
+    and seats.all((one, other) => @before.ways(id, one) == @after.ways(seat, other))
 }
 
 test "following the printed report turns the current chart into the proposed one" (

@@ -127,6 +127,39 @@ test "of two lookalikes, the one that moves is known by its dotted line" {
   expect found.moves.values() == [[4]] and Changes { ..found, moves: Map() }.is_empty()
 }
 
+// Many of these lookalikes differ only in the direction of a dotted line to the top.
+fn plan_with_directions(edit rng: random.Rng) -> Plan {
+  var plan = random_plan(edit rng, rng.between(2, 120))
+  for id in 1..plan.names.size {
+    match rng.below(4) {
+      0 => plan.dotted.push((id, 0))
+      1 => plan.dotted.push((0, id))
+      2 => plan.peers.push((id, 0))
+      else => {}
+    }
+  }
+
+  plan
+}
+
+test "lookalikes are told apart by the directions of their dotted lines" (seed: u32) {
+  var rng = random.new(seed), plan = plan_with_directions(edit rng), moved = copy plan
+  expect compared(plan.build(0), plan.build(1)).is_empty()
+
+  moved.move_team(edit rng)
+  found = compared(plan.build(0), moved.build(1))
+  expect found.moves.size <= 1 and Changes { ..found, moves: Map() }.is_empty()
+}
+
+test "among lookalikes, a line that loses its direction is the only change" (seed: u32) {
+  var rng = random.new(seed), plan = plan_with_directions(edit rng), leveled = copy plan
+  leveled.peers.push(leveled.dotted.pop() else return)
+  found = compared(plan.build(0), leveled.build(1))
+  expect found.dotted_removed.map(line => line.is_between_peers) == [false]
+  expect found.dotted_added.map(line => line.is_between_peers) == [true]
+  expect Changes { ..found, dotted_added: [], dotted_removed: [] }.is_empty()
+}
+
 test "of two ways to make one move, the one that keeps a distinctive team whole is taken" {
   // The lone L could go below L(L), but it's L(L) that goes below the lone one.
   expect counterparts("A(L(L) L B(L))", "A(L(L(L)) B(L))") == "0 2 3 1 4 5"

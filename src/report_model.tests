@@ -40,13 +40,13 @@ fn Half.entries(self) -> List<Entry> {
   })
 }
 
-// The dotted lines that `other` doesn't have, or has the other way around.
+// The dotted lines that `other` doesn't have, or has with another direction or none.
 fn Half.lines_beyond(self, other: Half) -> List<Line> {
   @plan.dotted_lines().filter_map(((report, boss, is_between_peers)) => {
     (one, two) = (@counterparts[report], @counterparts[boss])
     is_kept = other.plan.dotted_lines().any(
-      ((low, high, is_level)) => (one == low and two == high)
-        or (one == high and two == low and (is_level or is_between_peers))
+      ((low, high, is_level)) => is_level == is_between_peers
+        and ((one == low and two == high) or (one == high and two == low and is_level))
     )
     if is_kept { return none }
     Line { report: @name(report), manager: @name(boss), is_between_peers }
