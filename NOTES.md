@@ -2,7 +2,6 @@
 
 ## Open questions
 - **Should one of two plain Clerks get a place when one moves and one becomes an assistant?** Here the mover has none, since neither is an assistant yet. So only a look at the proposed chart shows whether the Clerk under "Changed role" is the one who moves.
-- **Should a dotted line that gains or loses its direction be a change?** Here a line between peers matches either direction, so "B and C, as peers" can become "C reports to B" with "No changes." Rule 6 below holds only up to that.
 - **Should two dotted lines be able to cross?** Here they join, as a line that branches both ways does, so three of the four names report to the highest, with no note. The chart could be refused instead.
 - **Should a dotted line that reaches no name get a note?** Here one that stops four columns short of both names is taken for an ornament, and dropped in silence.
 - **Should more signs of a lost page refuse a chart?** Here only a numbered reference, or a marked position that's drawn once, does. A file that ends at "Page 2 of 3", or on a repeat marked "(see next page)", is listed as it stands.
@@ -18,7 +17,7 @@
 3. A position that's repeated to continue on another page counts once.
 4. No name is dropped in silence. It's in the list, or a note says that it was left out, or the chart is refused.
 5. A team that moves intact is reported as one move, and nobody who keeps their manager is said to move. Where labels repeat, that's within README.md's two rules for them.
-6. The changes are complete: with the two charts' places to hand, following the report's words from the current chart gives the proposed one, even where labels repeat.
+6. The changes are complete: with the two charts' places to hand, following the report's words from the current chart gives the proposed one, dotted directions included, even where labels repeat.
 
 ## Other rules
 Reading

@@ -90,6 +90,9 @@ Dotted lines removed
   Ida Roy / Buyer reports to Ben Ruiz / CFO
 ```
 
+A dotted line that's reversed, or that gains or loses its direction, is one line removed and one
+added, even if a move is the cause.
+
 ## How to type a chart
 
 | For | Type |
@@ -124,8 +127,8 @@ does a limited amount of work, so that large charts still compare in seconds:
 - With up to about 20 positions that share labels, it usually finds the fewest moves. With more, it
   mostly tries those near each move. Where it can't try every pairing, "fewer moves" means fewer
   than the best that it found with the distinctive teams whole.
-- Dotted lines help to tell lookalikes apart. Where a great many lookalikes have them, a line that
-  hasn't changed may be listed as removed and added.
+- Dotted lines and their directions help to tell lookalikes apart. Where a great many lookalikes
+  have them, a line that hasn't changed may be listed as removed and added.
 
 The report tells lookalikes apart by line and column, as in "Supervisor (at 9:14 in the current
 chart)". A manager, a change of role and the end of a dotted line get a place if anyone in that
@@ -153,7 +156,7 @@ Proved, about the changes before they're put into words:
   there's just one move. Making the moves puts everyone who stays under their proposed manager.
 - The changes of role are exactly those who stay and become or stop being assistants.
 - A dotted line is added or removed exactly when the other chart has none between the same two
-  positions, or has it the other way around. A line between peers matches either direction.
+  positions, has it the other way around, or only one of the two charts has it between peers.
 
 Proved, about three steps of reading:
 - Giving a name a second solid-line manager fails.

@@ -186,12 +186,13 @@ fn unpaired(counterparts: [Size?]) -> List<Size> {
   ids
 }
 
-// Whether `whole` has a line from the other chart. A line between peers has no direction to differ.
+// Whether `whole` has a line from the other chart, with the same direction or lack of one.
 pub fn has_dotted(whole: Org, line: DottedLine, counterparts: [Size?]) -> Bool {
   claim result == is_drawn_in(whole, line, counterparts)
 
   (some(manager), some(report)) =
     (counterparts[line.manager], counterparts[line.report]) else return false
   twin = whole.dotted.get(org.pair(manager, report)) else return false
-  twin.manager == manager or twin.is_between_peers or line.is_between_peers
+  twin.is_between_peers == line.is_between_peers
+    and (line.is_between_peers or twin.manager == manager)
 }

@@ -98,7 +98,7 @@ fn Matcher.pair_alike(edit self, ones: [Size], others: [Size]) {
 
 // Pairs those whose teams are the same, as their dotted lines suggest if there's a choice.
 fn Matcher.pair_same(edit self, ones: [Size], others: [Size]) {
-  for feature in [Feature.mark, :look, :shape] { @pair_equal(ones, others, feature) }
+  for feature in [Feature.mark, :bearing, :look, :shape] { @pair_equal(ones, others, feature) }
 }
 
 fn Matcher.pair_equal(edit self, ones: [Size], others: [Size], feature: Feature) {

@@ -6,7 +6,7 @@ import ./guess
 import ./org { Org }
 import ./pairing { Pairing }
 import ./review
-import ./side { Sides }
+import ./side { Feature, Sides }
 import ./single_move
 import ./tally { Tally }
 
@@ -39,7 +39,8 @@ fn best_found(sides: Sides) -> Pairing {
   in_place = Tally(sides, guess.complete(sides, []))
   var best =
     Tally(sides, guess.complete(sides, sides.distinctive.map((one, other) => (one, other))))
-  for given in Set.of(single_move.find(sides, :look) + single_move.find(sides, :shape)) {
+  ways = [Feature.bearing, :look, :shape].flat_map(feature => single_move.find(sides, feature))
+  for given in Set.of(ways) {
     rival = Tally(sides, guess.complete(sides, given))
     if rival.cost() < best.cost() { best = rival }
   }

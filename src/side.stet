@@ -2,13 +2,14 @@
 import ./marks
 import ./org { DottedLine, Org }
 
-// The numbers in the first five lists mean the same in both charts.
+// The numbers in the first six lists mean the same in both charts.
 pub data Side {
   org: read Org,
   keys: List<Size>,      // The same for the same label.
   patterns: List<Size>,  // The same if two positions and their whole teams look the same.
   shapes: List<Size>,    // The same if their own roles are too.
   looks: List<Size>,     // The same if their teams' dotted lines also lead to the same labels.
+  bearings: List<Size>,  // The same if those lines also have the same directions.
   marks: List<u64>,      // These tell apart the same looks, by just where those lines lead.
   by_key: Map<Size, List<Size>>,
   reports: List<List<Size>>,
@@ -75,7 +76,7 @@ fn places_of(numbers: [Size]) -> Map<Size, List<Size>> {
 
 data Numbers { patterns: Map<(Size, List<Size>, List<Size>), Size> = Map() }
 
-// The number for a label, with the shapes or looks of its reports, and its dotted lines' labels.
+// The number for a label, with the numbers for its reports and for its dotted lines.
 fn Numbers.pattern(edit self, key: Size, below: [Size], dotted: [Size] = []) -> Size {
   @patterns.get_or_insert((key, below.sorted(), dotted.sorted()), @patterns.size)
 }
@@ -91,13 +92,17 @@ fn Side.new(whole: Org, take keys: List<Size>, edit numbers: Numbers) -> Side {
     dotted[line.report].push(line)
   }
 
-  var patterns = List<Size>.filled(whole.size(), 0), shapes = copy patterns, looks = copy patterns
+  var patterns = List<Size>.filled(whole.size(), 0), shapes = copy patterns
+  var looks = copy patterns, bearings = copy patterns
   for id, position in reverse whole.positions {
     role = if position.is_assistant { 1 } else { 0 }
-    ends = dotted[id].map(line => keys[if line.report == id { line.manager } else { line.report }])
+    ends = dotted[id].map(line => keys[far_end(line, id)])
+    ways: List<Size> = dotted[id].map(line => 3 * keys[far_end(line, id)] + direction(line, id))
     patterns[id] = numbers.pattern(keys[id], reports[id].map(report => shapes[report]))
     shapes[id] = 2 * patterns[id] + role
     looks[id] = 2 * numbers.pattern(keys[id], reports[id].map(report => looks[report]), ends) + role
+    bearings[id] =
+      2 * numbers.pattern(keys[id], reports[id].map(report => bearings[report]), ways) + role
   }
 
   Side {
@@ -106,6 +111,7 @@ fn Side.new(whole: Org, take keys: List<Size>, edit numbers: Numbers) -> Side {
     patterns,
     shapes,
     looks,
+    bearings,
     marks: marks.of(whole, looks),
     by_key: places_of(keys),
     reports,
@@ -114,11 +120,21 @@ fn Side.new(whole: Org, take keys: List<Size>, edit numbers: Numbers) -> Side {
   }
 }
 
-pub type Feature = mark | look | shape | key
+fn far_end(line: DottedLine, id: Size) -> Size {
+  if line.report == id { line.manager } else { line.report }
+}
+
+// A number for each of the three ways that a line can meet a position.
+fn direction(line: DottedLine, id: Size) -> Size {
+  if line.is_between_peers { 0 } else if line.report == id { 1 } else { 2 }
+}
+
+pub type Feature = mark | bearing | look | shape | key
 
 pub fn Side.feature(self, id: Size, feature: Feature) -> u64 {
   match feature {
     :mark => @marks[id]
+    :bearing => u64(@bearings[id])
     :look => u64(@looks[id])
     :shape => u64(@shapes[id])
     :key => u64(@keys[id])
