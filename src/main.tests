@@ -79,6 +79,36 @@ test "notes go to standard error" with scenarios {
   })
 }
 
+test "a file that ends at page 2 of 3 is listed, with a note" with scenarios {
+  excerpt = """
+    --- Page 1 of 3 ---
+                 Ada
+                  |
+         +--------+--------+
+         |                 |
+        Ben               Cy
+
+    --- Page 2 of 3 ---
+        Ben
+         |
+        Eve
+    """
+  stdout = """
+    4 positions, 2 with reports, 0 assistants, management depth 2
+
+    Position  Role     Depth  Direct  Team  Page  Reports to
+    Ada       manager      0       2     3  1     -
+      Ben     manager      1       1     1  1     Ada
+        Eve   staff        2       0     0  2     Ben
+      Cy      staff        1       0     0  1     Ada
+
+    """
+  stderr = "untangle: -:8:1: note: page 3 is missing from the file\n"
+  with_tool(() => {
+    expect run_command("-", input: excerpt) == CommandResult { stdout, stderr }
+  })
+}
+
 test "a refused chart exits with 1, and one that can't be read with 2" with scenarios {
   with_tool(() => {
     scenarios.write_file("torn", "Al\n|\nBo\n|")
