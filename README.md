@@ -108,6 +108,10 @@ Read the notes on standard error. They name any text that was left out, such as 
 that was counted as several positions, and repeats that were guessed. A chart that can't be read, or
 that gives someone two solid-line managers or none, is refused with a line and column.
 
+Where page numbers say "of 5" or "/5", one note names those of pages 1 to 5 that are missing, with
+runs as ranges. If totals differ, the largest counts. A page with no position on it, or an
+unnumbered cover, isn't missing. The chart is still listed, since it may be an excerpt.
+
 The exit code is 0 for a report, 1 for a refused chart, 2 for a wrong command line or a file that
 can't be read, and 3 if output was lost.
 

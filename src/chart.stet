@@ -2,6 +2,7 @@
 import ./assembly { Assembly }
 import ./drawing { Drawing, Figure }
 import ./grid { Spot }
+import ./lost_pages
 import ./names { Names }
 import ./org { DottedLine, Org }
 import ./pages
@@ -10,7 +11,8 @@ import ./remark { Note, Refusal }
 pub data Chart { org: Org, notes: List<Note> }
 
 pub fn read(text: Str) -> Chart {
-  drawn = drawing.read(pages.split(text))
+  all_pages = pages.split(text)
+  drawn = drawing.read(all_pages)
   forest = Forest(drawn)
   top = forest.find_top(drawn.figures)
   var whole = Assembly(drawn.figures, forest.reports, top)
@@ -25,7 +27,11 @@ pub fn read(text: Str) -> Chart {
   check_pages(drawn.figures, whole.placed)
   whole.check_guesses()
   add_dotted(edit whole.org, drawn, whole.placed)
-  notes = whole.notes + left_out(drawn.figures, whole.placed) + shared_labels(whole, drawn.figures)
+  charted = whole.drawn_as.flat_map(ids => ids.map(id => drawn.figures[id].page))
+  notes = whole.notes
+    + left_out(drawn.figures, whole.placed)
+    + shared_labels(whole, drawn.figures)
+    + lost_pages.notes(all_pages, charted)
   Chart { org: whole.org, notes: notes.sorted_by(note => (note.spot.row, note.spot.column)) }
 }
 

@@ -73,6 +73,11 @@ pub fn Grid.text(self, start: Spot, end: Int) -> Str {
   row.text[row.starts[start.column]..row.starts[end]]
 }
 
+// The rows that aren't blank, without the spaces around them.
+pub fn Grid.typed_lines(self) -> List<Text> {
+  @rows.map(row => "{row.text.trim()}").filter(line => not line.is_empty())
+}
+
 test "tabs, wide characters and accents take the columns that they're shown in" {
   grid = Grid(["a\t|", "王伟 |", "e\u{301}\u{a0}|", "\u{feff}|"])
   expect [(0, 8), (1, 5), (2, 2), (3, 0)].all(

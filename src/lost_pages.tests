@@ -69,7 +69,8 @@ test "no page is missing where no total is given" {
 test "a page with no number on it isn't missing" {
   first = each("ACME\n\u{c}", "ACME\n\n", "Al\n|\nCy\n")
   third = each("Notes\n", "Bo\n|\nDi\n", "")
-  expect missing_notes("{first}Page 2 of 4\nAl\n|\nBo\n\u{c}{third}\u{c}Page 4 of 4").is_empty()
+  expect missing_notes("{first}Page 2 of 4\nAl\n|\nBo\n\u{c}{third}\u{c}Page 4 of 4\nEnd")
+    .is_empty()
   expect missing_notes("Al\n|\nBo\nPage 1 of 2\nBo\n|\nCy").is_empty()
 }
 

@@ -5,7 +5,11 @@ import ./label
 
 pub type PageNumber = Int where 0 <= it <= 1 << 32
 
-pub data Page { number: Int, grid: Grid }
+// A line such as "Page 2 of 5".
+pub data Printed { number: PageNumber, total: PageNumber? = none, row: Int }
+
+// `printed` is the line just below the grid, which is this page's footer or the next one's header.
+pub data Page { number: Int, grid: Grid, printed: Printed? = none }
 
 pub fn split(text: Str) -> List<Page> {
   sections = sections_of(text)
@@ -14,15 +18,15 @@ pub fn split(text: Str) -> List<Page> {
   for section in take sections {
     // Among headers, the page's own number below its chart is still a footer.
     is_footer = section.printed is some(printed)
-      and (has_footers or (printed == number and section.has_chart()))
-    if is_footer and section.printed is some(own) { number = own }
+      and (has_footers or (printed.number == number and section.has_chart()))
+    if is_footer and section.printed is some(own) { number = own.number }
     next = match section.printed {
-      some(printed) => if is_footer { printed + 1 } else { printed }
+      some(printed) => if is_footer { printed.number + 1 } else { printed.number }
       none if section.is_blank or (follows_footer and not section.has_chart()) => number
       none => number + 1
     }
 
-    pages.push(Page { number, grid: section.grid })
+    pages.push(Page { number, grid: section.grid, printed: section.printed })
     number = next
     follows_footer = is_footer
   }
@@ -31,9 +35,9 @@ pub fn split(text: Str) -> List<Page> {
 }
 
 // The lines up to a form feed, a page's number or the end of the file. `printed` is that number.
-data Section { grid: Grid, is_blank: Bool, printed: PageNumber? }
+data Section { grid: Grid, is_blank: Bool, printed: Printed? }
 
-fn Section.new(lines: [Str], first_row: Int, printed: PageNumber?) -> Section {
+fn Section.new(lines: [Str], first_row: Int, printed: Printed?) -> Section {
   Section { grid: Grid(lines, first_row), is_blank: lines.all(line => line.is_blank()), printed }
 }
 
@@ -49,7 +53,7 @@ fn sections_of(text: Str) -> List<Section> {
         first_row = row
       }
 
-      if printed_number(line) is some(printed) and not ends_reference(lines, line) {
+      if printed_number(line, row) is some(printed) and not ends_reference(lines, line) {
         sections.push(Section(lines, first_row, printed))
         lines.clear()
         first_row = row + 1
@@ -79,19 +83,28 @@ fn has_only_footers(sections: [Section]) -> Bool {
 
   // Page 1 often has no header, and then the words below the last number may be a page of their
   // own.
-  may_head_second = sections[first].printed == 2
+  may_head_second = sections[first].printed?.number == 2
   sections[last + 1..].all(
     section => section.is_blank or not (may_head_second or section.has_chart())
   )
 }
 
-fn printed_number(line: Str) -> PageNumber? {
+fn printed_number(line: Str, row: Int) -> Printed? {
   // In parentheses, it's a reference from the name above it.
   if line.has('(') or line.has(')') or line.has('|') { return none }
   match label.key_of(line.replace("#", " ")).words().list() {
-    ["page", digits] => parse_number(digits)
-    ["page", digits, total] | ["page", digits, "of", total] if parse_number(total) is not none =>
-      parse_number(digits)
+    ["page", digits] => Printed { number: try parse_number(digits), row }
+    ["page", digits, "of", total] => Printed {
+      number: try parse_number(digits),
+      total: try parse_number(total),
+      row,
+    }
+    // "Page 2/5" gives a total, but "Page 2-5" doesn't.
+    ["page", digits, second] if parse_number(second) is some(total) => Printed {
+      number: try parse_number(digits),
+      total: if line.has('/') { total } else { none },
+      row,
+    }
     else => none
   }
 }

@@ -1,0 +1,63 @@
+// Looks for signs that a file lacks some of its pages.
+import ./grid { Spot }
+import ./pages { Page }
+import ./remark { Note }
+
+// The note for the pages that "Page 2 of 5" promises, if the file lacks any. `charted` has the
+// numbers of the pages with a position.
+pub fn notes(all: [Page], charted: [Int]) -> List<Note> {
+  totals = all.filter_map(page => {
+    printed = try page.printed
+    some((try printed.total, printed.row))
+  })
+
+  (total, row) = totals.max() else return []
+  runs = gaps(charted + numbers_in(all), total)
+  if runs.is_empty() { return [] }
+  named = runs.map(((from, to)) => if from == to { "{from}" } else { "{from}-{to}" }).join(", ")
+  is_one = runs is [(from, to)] and from == to
+  subject = if is_one { "page {named} is" } else { "pages {named} are" }
+  [Note { spot: Spot { row, column: 0 }, message: "{subject} missing from the file" }]
+}
+
+// The first and last of each run of numbers, from 1 to `total`, that aren't `present`.
+fn gaps(present: [Int], total: Int) -> List<(Int, Int)> {
+  var runs = List<(Int, Int)>(), next = 1
+  for number in present.filter(each => each <= total).sorted() + [total + 1] {
+    if number > next { runs.push((next, number - 1)) }
+    next = number + 1
+  }
+
+  runs
+}
+
+// The printed numbers, and those of the pages that form feeds alone set apart. Other words next to
+// a number are the rest of its header or footer, and a form feed at either end begins no page.
+fn numbers_in(all: [Page]) -> List<Int> {
+  var numbers = List<Int>(), is_front = true
+  if has_unparted_cover(all) { numbers.push(all[0].number) }
+  for index, page in all {
+    if page.printed is some(printed) {
+      // The printed numbers may not count the covers.
+      if is_front { numbers.retain(number => number < printed.number) }
+      is_front = false
+      numbers.push(printed.number)
+    } else if (index == 0 or all[index - 1].printed is none)
+        and (0 < index < all.size - 1 or not page.grid.typed_lines().is_empty()) {
+      numbers.push(max(page.number, (numbers.last() else 0) + 1))
+    }
+  }
+
+  numbers
+}
+
+// Words above the first number are a cover even with no form feed, unless they're a title that's
+// above another number too.
+fn has_unparted_cover(all: [Page]) -> Bool {
+  words = all[0].grid.typed_lines()
+  all[0].printed is not none
+    and not words.is_empty()
+    and not all[1..].any(
+      page => page.printed is not none and page.grid.typed_lines().last_items(words.size) == words
+    )
+}
