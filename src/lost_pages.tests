@@ -1,4 +1,5 @@
 import ./chart
+import ./outline { reading }
 
 fn missing_notes(text: Str) -> List<Text> {
   chart.read(text).notes.map(note => note.message).filter(message => message.contains("missing"))
@@ -77,4 +78,24 @@ test "a page with no number on it isn't missing" {
 test "covers that the numbers don't count stand in for no page" {
   expect missing_notes("ACME\n\u{c}Contents\n\u{c}Page 1 of 2\nAl\n|\nBo")
     == ["page 2 is missing from the file"]
+}
+
+test "a file that ends on a repeat marked for the next page is refused" {
+  text = """
+    --- Page 1 ---
+                 Ada
+                  |
+         +--------+--------+
+         |                 |
+        Ben               Cy
+    (see next page)
+
+    --- Page 2 ---
+          Ben
+     (see next page)
+           |
+          Eve
+    """
+  expect reading(text)
+    == `refused at 10:7: "Ben" refers to the next page, but no later page has a position`
 }
