@@ -99,3 +99,54 @@ test "a file that ends on a repeat marked for the next page is refused" {
   expect reading(text)
     == `refused at 10:7: "Ben" refers to the next page, but no later page has a position`
 }
+
+test "a mark for the next page is refused just when no later page has a position" {
+  mark = each(
+    " (see next page)",
+    " (overleaf)",
+    ", continued OVERLEAF",
+    "\n(continued on\nnext page)",
+    "\n(see overleaf)\n(from page 1)",
+    " (from page 1, continued overleaf)",
+    " --- see next page",
+    " (see next page) --- from page 1",
+  )
+  layout = each("Page #\n@\n", "@\n\u{c}", "@\n\nPage #\n", "@\n\nPage #\nDraft\n\u{c}")
+  last = each("Ben\n|\nFay", "Ada\n|\nFay", "Fay --- Ben", "Notes", "", "lost")
+  var text = ""
+  for index, body in ["Ada\n|\nBen", "Ben{mark}\n|\nEve", "{last}"] {
+    if body != "lost" {
+      text.add(layout.replace("#", "{index + 1}").replace("@", body))
+    }
+  }
+
+  if last.contains("Fay") {
+    expect reading(text).starts_with("Ada(Ben(Eve")
+  } else {
+    expect reading(text)
+      .ends_with(`"Ben" refers to the next page, but no later page has a position`)
+  }
+}
+
+const marked_team = "Ben (see next page)\n|\nEve\n"
+
+test "page numbers say which page is later, unless they repeat" {
+  expect reading("Page 2\nBen\n|\nEve\nPage 1\nAda\n|\nBen (see next page)") == "Ada(Ben(Eve))"
+  expect reading("Page 2\n{marked_team}Page 1\nAda\n|\nBen").starts_with("refused at 2:1")
+  expect reading("Page 1\nAda\n|\nBen\nPage 2\n{marked_team}Page 1\nBen\n|\nFay")
+    == "Ada(Ben(Eve Fay))"
+}
+
+test "with no page breaks, the next page is where the position is drawn again further down" {
+  expect reading("Ada\n|\nBen\n\n\n{marked_team}\n\nBen\n|\nFay") == "Ada(Ben(Eve Fay))"
+  expect reading("Ada\n|\nBen\n\n\n{marked_team}").starts_with("refused at 6:1")
+}
+
+test "a repeat further down the last page isn't on the next one" {
+  expect reading("Ada\n|\nBen\n\u{c}{marked_team}\n\nBen\n|\nFay").starts_with("refused at 4:1")
+}
+
+test "a mark that looks back, or that's on no position, needs no later page" {
+  mark = each("(continued)", "(from previous page)", "(continued from overleaf)")
+  expect reading("Ada\n|\nBen\n\u{c}Ben {mark}\n|\nEve\n\n\n(see next page)") == "Ada(Ben(Eve))"
+}
