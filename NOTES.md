@@ -1,10 +1,11 @@
 # Notes
 
 ## Open questions
+- **Should "(see next page)" be refused in a file with no page breaks?** Such a file has no later page, but its pages may just be unseparated. Here it's accepted if that position is drawn again further down.
+- **Should "(continued from overleaf)" be refused on the last page?** It says "overleaf", but means the page before. Here it's accepted.
 - **Should one of two plain Clerks get a place when one moves and one becomes an assistant?** Here the mover has none, since neither is an assistant yet. So only a look at the proposed chart shows whether the Clerk under "Changed role" is the one who moves.
 - **Should two dotted lines be able to cross?** Here they join, as a line that branches both ways does, so three of the four names report to the highest, with no note. The chart could be refused instead.
 - **Should a dotted line that reaches no name get a note?** Here one that stops four columns short of both names is taken for an ornament, and dropped in silence.
-- **Should more signs of a lost page refuse a chart?** Here only a numbered reference, or a marked position that's drawn once, does. A file that ends on a repeat marked "(see next page)" is listed as it stands.
 - **Should "Co-founder" be "Cofounder", "J.P." be "J. P.", and "R&D" be "R & D"?** Here each pair differs, so respelling one is a position removed and one added.
 - **Should an unmarked continuation go to the lookalike on an earlier page?** Here it's refused if the same label hangs anywhere else, on any page, except below the continuation itself.
 - **Is a title alone a repeat of a report on another page?** "CFO" may be "Ben / CFO" again, but "Controller" isn't "Assistant / Controller". Here it's a repeat if it has a mark or a team, and otherwise another position. If it's unmarked, a note says which.
@@ -47,6 +48,7 @@ Pages
 - A name at the end of a dotted line, such as "Lead (page 3)", is the one that has a solid line on that page, even if it's "Ann / Lead" there. The same goes for "Lead (from page 3)".
 - A page reference, or a solid line that runs out, is refused unless the position is drawn again. So is a reference to a page that the file lacks, if it has several pages. "Pages 2-4" refers to page 3 too. A page with no position counts as lacking, unless it's a cover.
 - A page with no number isn't missing if it has a position, or if form feeds set it apart, even if it's blank. Nothing but blanks after the last form feed is no page. Words above the first header are a cover, and so page 1, unless the same words are above another page number.
+- For "next page" and "overleaf", a later page is one with a higher number. If two pages with positions share a number, it's one that's later in the file. Such words that are on no position are ignored.
 - The list's Page is where the position hangs from its manager. Indenting stops at depth 20.
 
 Changes

@@ -110,7 +110,10 @@ that gives someone two solid-line managers or none, is refused with a line and c
 
 Where page numbers say "of 5" or "/5", one note names those of pages 1 to 5 that are missing, with
 runs as ranges. If totals differ, the largest counts. A page with no position on it, or an
-unnumbered cover, isn't missing. The chart is still listed, since it may be an excerpt.
+unnumbered cover, isn't missing. The chart is still listed, since it may be an excerpt. But a
+position whose mark says "next page" or "overleaf" is refused if no later page has a position.
+"From overleaf" needs no later page, and in a file with no page breaks it's enough that the position
+is drawn again further down.
 
 The exit code is 0 for a report, 1 for a refused chart, 2 for a wrong command line or a file that
 can't be read, and 3 if output was lost.

@@ -27,6 +27,7 @@ pub fn read(text: Str) -> Chart {
   check_pages(drawn.figures, whole.placed)
   whole.check_guesses()
   add_dotted(edit whole.org, drawn, whole.placed)
+  lost_pages.check_next_pages(drawn.figures, whole.drawn_as, has_breaks: all_pages.size > 1)
   charted = whole.drawn_as.flat_map(ids => ids.map(id => drawn.figures[id].page))
   notes = whole.notes
     + left_out(drawn.figures, whole.placed)

@@ -13,6 +13,7 @@ import ./wires { Contact, End, Tap, Wire }
 pub data Figure {
   label: Label,
   page: Int,
+  page_start: Int,  // The page's first row, which tells apart two pages with one number.
   spot: Spot,
   last_row: Int,
   reference: Reference?,
@@ -25,11 +26,12 @@ pub data Figure {
 // A line that leaves a figure and reaches nothing else. A flat one may be a heading's ornament.
 pub data Stub { spot: Spot, style: Style, is_flat: Bool }
 
-fn Figure.new(block: Block, page: Int) -> Figure {
+fn Figure.new(block: Block, page: Page) -> Figure {
   (lines, found) = reference.separate(block.lines)
   Figure {
     label: Label { lines: if lines.is_empty() { block.lines } else { lines } },
-    page,
+    page: page.number,
+    page_start: page.grid.first_row,
     spot: block.spot,
     last_row: block.last_row,
     reference: found,
@@ -49,6 +51,8 @@ pub fn Figure.refers_to(self, page: Int) -> Bool {
 }
 
 pub fn Figure.looks_back(self) -> Bool { @reference?.looks_back else false }
+
+pub fn Figure.looks_ahead(self) -> Bool { @reference?.looks_ahead else false }
 
 pub fn Figure.quoted(self) -> Text { "\"{@label.text()}\"" }
 
@@ -101,7 +105,7 @@ fn Drawing.add_page(edit self, page: Page) {
     wire.ends = wire.ends.map(end => End { ..end, block: end.block + @figures.size })
   }
 
-  for block in sheet.blocks { @figures.push(Figure(block, page.number)) }
+  for block in sheet.blocks { @figures.push(Figure(block, page)) }
 
   solid = traced.filter(wire => wire.style == :solid)
   entered = Set.of(solid.flat_map(wire => reached(wire, :down, :aimed)))
@@ -156,9 +160,8 @@ fn Drawing.without_pointers(edit self, junction: Junction) -> Junction {
 
   pointers = junction.ends().filter(id => @figures[id].is_pointer)
   if named.ends().first() is some(owner) and not pointers.is_empty() {
-    pages = ([owner] + pointers).flat_map(id => @figures[id].referred_pages())
-    looks_back = ([owner] + pointers).any(id => @figures[id].looks_back())
-    @figures[owner].reference = Reference { pages, looks_back }
+    references = ([owner] + pointers).filter_map(id => @figures[id].reference)
+    @figures[owner].reference = reference.combined(references)
   }
 
   named

@@ -1,7 +1,31 @@
 // Looks for signs that a file lacks some of its pages.
+import ./drawing { Figure }
 import ./grid { Spot }
 import ./pages { Page }
-import ./remark { Note }
+import ./remark { Note, Refusal }
+
+// Refuses a position that says "next page" on the last page that has any. `drawn_as` has each
+// position's figures. With no page breaks, the position itself has to go on further down.
+pub fn check_next_pages(figures: [Figure], drawn_as: [List<Size>], has_breaks: Bool) {
+  charted = drawn_as.flat_map(ids => ids)
+
+  // Pages go by their numbers, unless two have the same one.
+  is_numbered = Set.of(charted.map(id => figures[id].page)).size
+    >= Set.of(charted.map(id => figures[id].page_start)).size
+  ranks = figures.map(figure => if is_numbered { figure.page } else { figure.page_start })
+  last = charted.map(id => ranks[id]).max()
+  for ids in drawn_as {
+    lowest = ids.map(id => figures[id].spot.row).max()
+    for id in ids {
+      figure = figures[id]
+      is_last = if has_breaks { ranks[id] == last } else { figure.spot.row == lowest }
+      if figure.looks_ahead() and is_last {
+        message = "{figure.quoted()} refers to the next page, but no later page has a position"
+        fail Refusal { spot: figure.spot, message }
+      }
+    }
+  }
+}
 
 // The note for the pages that "Page 2 of 5" promises, if the file lacks any. `charted` has the
 // numbers of the pages with a position.

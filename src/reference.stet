@@ -5,20 +5,30 @@ import ./pages
 const max_range = 1000  // Of a longer range of pages, only the two ends are kept.
 
 // Says that a position is drawn somewhere else too, and on which pages if it knows. One that
-// `looks_back`, as "(from page 1)" does, is on a repeat.
-pub data Reference { pages: List<Int>, looks_back: Bool = false }
+// `looks_back`, as "(from page 1)" does, is on a repeat. One that `looks_ahead` says "next page" or
+// "overleaf".
+pub data Reference { pages: List<Int>, looks_back: Bool, looks_ahead: Bool }
+
+// All that several references say, as one.
+pub fn combined(references: [Reference]) -> Reference? {
+  if references.is_empty() { return none }
+  Reference {
+    pages: references.flat_map(each => each.pages),
+    looks_back: references.any(each => each.looks_back),
+    looks_ahead: references.any(each => each.looks_ahead),
+  }
+}
 
 // The lines that name the position, and the reference that was among them.
 pub fn separate(lines: [Text]) -> (List<Text>, Reference?) {
-  var kept = List<Text>(), found: Reference? = none, next = 0
+  var kept = List<Text>(), found = List<Reference>(), next = 0
   while next < lines.size {
     // A reference may be wrapped onto a second line, unless that opens its own parentheses.
     may_wrap = lines.get(next + 1) is some(below) and not below.has('(') and not below.has('[')
     wrapped = if may_wrap { cut("{lines[next]} {lines[next + 1]}", lines[next].size) } else { none }
     if (wrapped else cut(lines[next], lines[next].size)) is some((name, reference)) {
       if not name.is_empty() { kept.push(name) }
-      looks_back = reference.looks_back or (found?.looks_back else false)
-      found = Reference { pages: (found?.pages else []) + reference.pages, looks_back }
+      found.push(reference)
     } else {
       kept.push(lines[next])
     }
@@ -26,7 +36,7 @@ pub fn separate(lines: [Text]) -> (List<Text>, Reference?) {
     next += if wrapped is none { 1 } else { 2 }
   }
 
-  (kept, found)
+  (kept, combined(found))
 }
 
 // Splits off a reference that begins in the first `size` bytes, and runs to the end.
@@ -73,8 +83,12 @@ fn parse(text: Str) -> Reference? {
     }
   }
 
+  // "From overleaf" is on the back of the leaf, and means the page before.
+  looks_ahead = (has_page and words.has("next"))
+    or (words.find_last_where(word => word == "overleaf") is some(at)
+      and words.get(at - 1) != "from")
   if is_continued or not numbers.is_empty() {
-    Reference { pages: numbers, looks_back }
+    Reference { pages: numbers, looks_back, looks_ahead }
   } else {
     none
   }
