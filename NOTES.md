@@ -4,7 +4,6 @@
 - **Should "(see next page)" be refused in a file with no page breaks?** Such a file has no later page, but its pages may just be unseparated. Here it's accepted if that position is drawn again further down.
 - **Should "(continued from overleaf)" be refused on the last page?** It says "overleaf", but means the page before. Here it's accepted.
 - **Should one of two plain Clerks get a place when one moves and one becomes an assistant?** Here the mover has none, since neither is an assistant yet. So only a look at the proposed chart shows whether the Clerk under "Changed role" is the one who moves.
-- **Should two dotted lines be able to cross?** Here they join, as a line that branches both ways does, so three of the four names report to the highest, with no note. The chart could be refused instead.
 - **Should a dotted line that reaches no name get a note?** Here one that stops four columns short of both names is taken for an ornament, and dropped in silence.
 - **Should "Co-founder" be "Cofounder", "J.P." be "J. P.", and "R&D" be "R & D"?** Here each pair differs, so respelling one is a position removed and one added.
 - **Should an unmarked continuation go to the lookalike on an earlier page?** Here it's refused if the same label hangs anywhere else, on any page, except below the continuation itself.

@@ -108,6 +108,9 @@ Read the notes on standard error. They name any text that was left out, such as 
 that was counted as several positions, and repeats that were guessed. A chart that can't be read, or
 that gives someone two solid-line managers or none, is refused with a line and column.
 
+Wherever dotted lines meet from all four sides, they're read as joined, and a note at that place says
+that they may have been meant to cross.
+
 Where page numbers say "of 5" or "/5", one note names those of pages 1 to 5 that are missing, with
 runs as ranges. If totals differ, the largest counts. A page with no position on it, or an
 unnumbered cover, isn't missing. The chart is still listed, since it may be an excerpt. But a

@@ -29,7 +29,8 @@ pub fn read(text: Str) -> Chart {
   add_dotted(edit whole.org, drawn, whole.placed)
   lost_pages.check_next_pages(drawn.figures, whole.drawn_as, has_breaks: all_pages.size > 1)
   charted = whole.drawn_as.flat_map(ids => ids.map(id => drawn.figures[id].page))
-  notes = whole.notes
+  notes = drawn.notes
+    + whole.notes
     + left_out(drawn.figures, whole.placed)
     + shared_labels(whole, drawn.figures)
     + lost_pages.notes(all_pages, charted)

@@ -5,7 +5,7 @@ import ./label { Label }
 import ./names { Names }
 import ./pages { Page }
 import ./reference { Reference }
-import ./remark { Refusal }
+import ./remark { Note, Refusal }
 import ./sheet { Block, Sheet }
 import ./wires { Contact, End, Tap, Wire }
 
@@ -65,6 +65,7 @@ pub data DottedLink { upper: Size, lower: Size, is_level: Bool, spot: Spot }
 pub type Drawing {
   pub readonly figures: List<Figure>,
   pub readonly dotted: List<DottedLink> = [],
+  pub readonly notes: List<Note> = [],
   side_lines: List<SideLine> = [],
 }
 
@@ -198,6 +199,12 @@ fn Drawing.add_solid(edit self, wire: Wire, junction: Junction) {
 fn Drawing.add_dotted(edit self, wire: Wire, junctions: [Junction]) {
   // A dotted line gives nobody a solid-line manager, and takes none away.
   claim has_same_managers(@figures, old @figures)
+
+  for spot in wire.crossroads {
+    message =
+      "the dotted lines that meet here were read as joined, and may have been meant to cross"
+    @notes.push(Note { spot, message })
+  }
 
   var aimed = wire.ends.filter(end => end.contact == :aimed).map(end => end.block)
   if reached(wire, :up, :aimed).is_empty() { aimed.extend(reached(wire, :up, :joint)) }

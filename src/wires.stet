@@ -23,8 +23,9 @@ pub data Wire {
   spot: Spot,
   ends: List<End> = [],
   taps: List<Tap> = [],
-  loose_end: Spot? = none,  // A flat line that overhangs doesn't count.
-  ring: Spot? = none,       // Where it runs back into itself.
+  loose_end: Spot? = none,      // A flat line that overhangs doesn't count.
+  ring: Spot? = none,           // Where it runs back into itself.
+  crossroads: List<Spot> = [],  // Where it goes on in all four directions.
 }
 
 // A stroke, and the directions in which its line goes on.
@@ -61,6 +62,7 @@ pub fn follow(sheet: Sheet) -> List<Wire> {
     edit wire = wires[indexes[connected.find(piece.id)]]
     wire.ends.extend(ends)
     if rings.has(spot) { wire.ring = spot }
+    if piece.joins.size == Direction.all.size { wire.crossroads.push(spot) }
     if tapped_stroke(sheet, spot, piece) is some(solid) {
       tapped = indexes[connected.find(pieces[solid].id)]
       wire.taps.push(Tap { wire: tapped, spot, is_on_drop: is_on_drop(sheet, pieces, solid) })
