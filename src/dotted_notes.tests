@@ -62,3 +62,16 @@ test "dotted lines get a note just where they meet from four sides, however they
     expect lines[0].count(">Cy") == 2 and lines.size == 1
   }
 }
+
+const left_out = "left out a dotted line, which joins no two positions"
+
+test "a dotted line that's short of both names gets a note" {
+  page = """
+                 Ada
+                  |
+         +--------+--------+
+         |                 |
+        Ben    .......    Cy
+    """
+  expect reading(page) == "Ada(Ben Cy)\n5:12: {left_out}"
+}
