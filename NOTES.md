@@ -4,12 +4,6 @@
 - **Should "(see next page)" be refused in a file with no page breaks?** Such a file has no later page, but its pages may just be unseparated. Here it's accepted if that position is drawn again further down.
 - **Should "(continued from overleaf)" be refused on the last page?** It says "overleaf", but means the page before. Here it's accepted.
 - **Should one of two plain Clerks get a place when one moves and one becomes an assistant?** Here the mover has none, since neither is an assistant yet. So only a look at the proposed chart shows whether the Clerk under "Changed role" is the one who moves.
-- **Should a dotted line that reaches no name get a note?** Here one that stops four columns short of both names is taken for an ornament, and dropped in silence.
-- **Should "Co-founder" be "Cofounder", "J.P." be "J. P.", and "R&D" be "R & D"?** Here each pair differs, so respelling one is a position removed and one added.
-- **Should an unmarked continuation go to the lookalike on an earlier page?** Here it's refused if the same label hangs anywhere else, on any page, except below the continuation itself.
-- **Is a title alone a repeat of a report on another page?** "CFO" may be "Ben / CFO" again, but "Controller" isn't "Assistant / Controller". Here it's a repeat if it has a mark or a team, and otherwise another position. If it's unmarked, a note says which.
-- **Is a manager's own role part of its team's pattern?** Here a team is distinctive if it's so either with that or without it.
-- **What if one move explains a proposal, and so do changes of role or dotted lines with no move?** Here the report has the one move, even if that breaks up a distinctive team.
 
 ## Rules that must always hold
 1. Everyone but the top has exactly one solid-line manager. A chart that says otherwise is refused, with the place to look at.
@@ -18,13 +12,14 @@
 4. No name is dropped in silence. It's in the list, or a note says that it was left out, or the chart is refused.
 5. A team that moves intact is reported as one move, and nobody who keeps their manager is said to move. Where labels repeat, that's within README.md's two rules for them.
 6. The changes are complete: with the two charts' places to hand, following the report's words from the current chart gives the proposed one, dotted directions included, even where labels repeat.
+7. No dotted line is dropped in silence. It's in the list, or a note says that it was left out, or the chart is refused.
 
 ## Other rules
 Reading
 - A label that hangs in two places is two positions, and a note says so. A repeat is one position only where it heads a continuation, or hangs under the same manager again on one.
 - Every sideways solid link is an assistant's, even in a column of names off the side of a stem.
 - Assistants count in a team. Management depth is the number of solid lines up to the top, which has depth 0.
-- Labels are the same if they have the same words, in any case or wrapping. Dots and apostrophes are ignored, `+`, `#` and `&` count as letters, and other punctuation parts words.
+- Labels are the same if they have the same words, in any case or wrapping. Dots and apostrophes are ignored, `+`, `#` and `&` count as letters, and other punctuation parts words. So "Co-founder" and "Cofounder" are different labels.
 - One dash between words is punctuation, and two are a line, so "Ann -- CFO" is two positions.
 - In a box, rows of dashes or dots are left out of the label. A box with no words is refused, as is any other ring in a solid line between names. One with an upright line in it is split there or refused.
 - An upright line may miss its name by one column or one blank row. A side line may stop three columns short of the name, or of the label's widest line.
@@ -34,14 +29,18 @@ Reading
 - A line that leaves a manager's side and turns down is an assistant's, unless several names hang from it.
 - Of two level names on a dotted line, the manager is the one nearer the top. At the same depth they're peers.
 - Stacked rows that each have a dotted line to the same side are separate names, unless an upright or a side line that's solid touches them.
-- Two positions have at most one dotted line. If it's drawn twice, the first direction that's given counts.
+- Two positions have at most one dotted line. If it's drawn twice, the first direction that's given counts, and a line the other way gets a note.
 - A dotted line that stops at a solid one reaches that line's manager. On the drop to one of several reports, it's refused.
+- These dots belong to a label, a box or a page number, and get no note: up to three that touch a word, one that's a space from a word, an underline as wide as its words, a closed rectangle, the lids of a box with solid walls, and a row with no words next to a page number, unless it touches a name. Any others around a heading, or in a legend, get one.
+- A dotted line may run two columns past a corner. Any further and it's a branch, which gets a note at its tip if it reaches no name.
 - A position with only dotted lines is refused, unless it repeats one that has a solid line.
 
 Pages
 - Page numbers are footers if there's a chart just above the first and none below the last. Otherwise each heads a page, unless it's below a chart on the page of that number. If they begin at 2 and any words follow the last, they're headers.
 - A continuation may give just one line of the label, or one part between commas. If it gives more than the position's label, the list has the shorter one, and a note has the longer.
 - A report that's drawn again with no mark and no team counts once if it gives the start of the label, as "Ben" does for "Ben / CFO". With any other longer or shorter label it's another position, and a note says so.
+- A title alone, as "CFO" is for "Ben / CFO", repeats a report only if it has a mark or a team.
+- An unmarked continuation is refused if the same label hangs anywhere else, on any page, except below the continuation itself.
 - If a repeat could be several positions, page references decide, or else it's refused. Page numbers decide in any order of pages, and "(see page 3)" says nothing about a repeat on page 2. Marks without numbers are matched in the order that the pages come.
 - "p. 4" and "P 4" are page references, but "P-4" and "P4" are grades, and stay in the label.
 - A name at the end of a dotted line, such as "Lead (page 3)", is the one that has a solid line on that page, even if it's "Ann / Lead" there. The same goes for "Lead (from page 3)".
@@ -57,4 +56,6 @@ Changes
 - A move of several is "a whole team" if they're all of their old manager's reports, and each one's team is intact.
 - If a label such as "Clerk" is lost in one place and gained in another, that's a move.
 - Of pairings with as many moves, the report takes the one that breaks up the fewest distinctive teams, then the one with the fewest changes of role and dotted lines, then the one where the fewest get a new manager.
+- One move and nothing else comes before a reading with no move and changes of role or dotted lines, even if that breaks up a distinctive team.
+- A team is distinctive if it's so either with its manager's own role or without it.
 - A position with nobody below it isn't a team, so it's never distinctive.

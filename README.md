@@ -108,8 +108,14 @@ Read the notes on standard error. They name any text that was left out, such as 
 that was counted as several positions, and repeats that were guessed. A chart that can't be read, or
 that gives someone two solid-line managers or none, is refused with a line and column.
 
-Wherever dotted lines meet from all four sides, they're read as joined, and a note at that place says
-that they may have been meant to cross.
+Notes change neither the output nor the exit code. These are about dotted lines:
+- Wherever dotted lines meet from all four sides, they're read as joined, and a note at that place
+  says that they may have been meant to cross.
+- A dotted line that reaches no name is left out, with one note at its start. So is one in a legend,
+  or one that reaches only a name from another page. A branch that falls short, or a line that
+  reverses an earlier one, gets a note too.
+- Dots or dashes that belong to a label, a box or a page number get none. NOTES.md says how they're
+  known.
 
 Where page numbers say "of 5" or "/5", one note names those of pages 1 to 5 that are missing, with
 runs as ranges. If totals differ, the largest counts. A page with no position on it, or an
@@ -179,7 +185,8 @@ Only tested:
   positions are typed out and read back, whole and damaged. They're centered or left-aligned, with
   lookalikes, shuffled pages, and dotted lines that cross solid ones.
 - Small generated charts check headers and footers, lost pages, shortened labels, what's in a box,
-  and arrowheads. Only examples check dotted lines that branch or stop at a solid one.
+  arrowheads, dotted lines that meet, and that no dotted line is dropped in silence. Only examples
+  check dotted lines that stop at a solid one, and which dots belong to a label or a box.
 - Choosing among lookalikes, and so both rules for labels that repeat. The first is tried on
   generated charts of up to 120 positions, and the second against every pairing of charts of up to 7.
 - All the printed text. Tests read the list and the report of generated reorganizations back, and

@@ -26,12 +26,13 @@ pub fn read(text: Str) -> Chart {
   if waiting.first() is some(head) { fail second_top(drawn.figures[head], drawn.figures[top]) }
   check_pages(drawn.figures, whole.placed)
   whole.check_guesses()
-  add_dotted(edit whole.org, drawn, whole.placed)
+  dotted_notes = add_dotted(edit whole.org, drawn, whole.placed)
   lost_pages.check_next_pages(drawn.figures, whole.drawn_as, has_breaks: all_pages.size > 1)
   charted = whole.drawn_as.flat_map(ids => ids.map(id => drawn.figures[id].page))
   notes = drawn.notes
     + whole.notes
     + left_out(drawn.figures, whole.placed)
+    + dotted_notes
     + shared_labels(whole, drawn.figures)
     + lost_pages.notes(all_pages, charted)
   Chart { org: whole.org, notes: notes.sorted_by(note => (note.spot.row, note.spot.column)) }
@@ -231,25 +232,32 @@ fn shared_labels(whole: Assembly, figures: [Figure]) -> List<Note> {
 }
 
 // Of two names that are drawn level, the one nearer the top of the organization is the manager.
-fn add_dotted(edit whole: Org, drawn: Drawing, placed: [Size?]) {
+// Returns a note for each line that's left out.
+fn add_dotted(edit whole: Org, drawn: Drawing, placed: [Size?]) -> List<Note> {
   // Dotted lines add nobody, and change nobody's manager.
   claim whole.positions == (old whole).positions
 
-  // None that reaches a position is lost.
+  // None that reaches a position is lost, and the rest get notes.
   claim if succeeds {
     every link in drawn.dotted {
       match (placed.get(link.upper), placed.get(link.lower)) {
         (some(some(upper)), some(some(lower))) => whole.dotted.has(org.pair(upper, lower))
-        (some(none), some(none)) => true
+        (some(none), some(none)) => any note in result { note.spot == link.spot }
         else => false
       }
     }
   }
 
   depths = whole.depths()
+  var notes = List<Note>()
   for link in drawn.dotted {
     // A dotted line in a legend has no position at either end.
-    if placed[link.upper] is none and placed[link.lower] is none { continue }
+    if placed[link.upper] is none and placed[link.lower] is none {
+      // One that branches is several links, and gets one note.
+      if notes.last()?.spot != link.spot { notes.push(drawing.unjoined_line(link.spot)) }
+      continue
+    }
+
     upper = placed[link.upper] else fail only_dotted(drawn.figures[link.upper])
     lower = placed[link.lower] else fail only_dotted(drawn.figures[link.lower])
     if upper == lower {
@@ -263,7 +271,13 @@ fn add_dotted(edit whole: Org, drawn: Drawing, placed: [Size?]) {
     (manager, report) = if is_reversed { (lower, upper) } else { (upper, lower) }
     is_between_peers = link.is_level and depths[lower] == depths[upper]
     whole.add_dotted(DottedLine { manager, report, is_between_peers })
+    if not is_between_peers and whole.dotted.get(org.pair(upper, lower))?.manager != manager {
+      message = "left out a dotted line, which is already drawn the other way around"
+      notes.push(Note { spot: link.spot, message })
+    }
   }
+
+  notes
 }
 
 fn only_dotted(figure: Figure) -> Refusal {

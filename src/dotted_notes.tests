@@ -117,6 +117,7 @@ test "so is one that runs down, or turns a corner" {
 test "a branch that falls short gets a note, though the rest of its line is listed" {
   page = "Ada\n+-----------+\nBen         Cy\n|           :\nEve #:\n|           :\nGustavo Halevy"
   expect dropped(page.replace("#", "    ....")) == ["5:9:"]
+  expect dropped(page.replace("#:", "    ....:....")) == ["5:9:"]
   expect dropped(page.replace("#", each("........", "      ..", "        "))).is_empty()
 }
 

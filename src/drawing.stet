@@ -7,6 +7,7 @@ import ./pages { Page }
 import ./reference { Reference }
 import ./remark { Note, Refusal }
 import ./sheet { Block, Sheet }
+import ./trim
 import ./wires { Contact, End, Tap, Wire }
 
 // One block of words. It may turn out to be a position, or only a heading.
@@ -85,7 +86,8 @@ pub fn Drawing.reports(self) -> List<List<Size>> {
 
 pub fn read(all_pages: [Page]) -> Drawing {
   var drawing = Drawing { figures: [] }
-  for page in all_pages { drawing.add_page(page) }
+  number_rows = Set.of(all_pages.filter_map(page => page.printed?.row))
+  for page in all_pages { drawing.add_page(page, number_rows) }
   drawing.settle_side_lines()
   drawing
 }
@@ -93,11 +95,11 @@ pub fn read(all_pages: [Page]) -> Drawing {
 // Whether a name hangs from another here. A title's rule or box doesn't make a chart.
 pub fn has_chart(grid: Grid) -> Bool {
   var drawing = Drawing { figures: [] }
-  drawing.add_page(Page { number: 1, grid })
+  drawing.add_page(Page { number: 1, grid }, number_rows: Set())
   drawing.figures.any(figure => figure.manager is not none)
 }
 
-fn Drawing.add_page(edit self, page: Page) {
+fn Drawing.add_page(edit self, page: Page, number_rows: Set<Int>) {
   sheet = Sheet(page.grid)
 
   // From here on, a wire's ends are numbered among the figures of all the pages.
@@ -111,12 +113,15 @@ fn Drawing.add_page(edit self, page: Page) {
   solid = traced.filter(wire => wire.style == :solid)
   entered = Set.of(solid.flat_map(wire => reached(wire, :down, :aimed)))
   junctions = traced.map(wire => Junction(wire, entered))
+  var idle = List<Wire>()
   for index, wire in traced {
     match wire.style {
       :solid => @add_solid(wire, @without_pointers(junctions[index]))
-      :dotted => @add_dotted(wire, junctions)
+      :dotted => if not @add_dotted(wire, junctions) { idle.push(wire) }
     }
   }
+
+  for spot in trim.line_starts(sheet, idle, solid, number_rows) { @notes.push(unjoined_line(spot)) }
 }
 
 // The blocks that a solid wire really joins.
@@ -195,10 +200,13 @@ fn Drawing.add_solid(edit self, wire: Wire, junction: Junction) {
 }
 
 // The highest name on a dotted line is the manager of the others. A line that stops at a solid one
-// reaches that line's manager.
-fn Drawing.add_dotted(edit self, wire: Wire, junctions: [Junction]) {
+// reaches that line's manager. Returns false if the line links nobody.
+fn Drawing.add_dotted(edit self, wire: Wire, junctions: [Junction]) -> Bool {
   // A dotted line gives nobody a solid-line manager, and takes none away.
   claim has_same_managers(@figures, old @figures)
+
+  // A line that's said to link anyone is kept.
+  claim if succeeds { result == (@dotted.size > old @dotted.size) }
 
   for spot in wire.crossroads {
     message =
@@ -210,7 +218,15 @@ fn Drawing.add_dotted(edit self, wire: Wire, junctions: [Junction]) {
   if reached(wire, :up, :aimed).is_empty() { aimed.extend(reached(wire, :up, :joint)) }
   ends = distinct(aimed + wire.taps.map(tap => tapped_manager(tap, junctions[tap.wire])))
     .sorted_by(id => (@figures[id].last_row, @figures[id].spot.column))
-  if not @is_link(wire, ends) { return }
+  if not @is_link(wire, ends) { return false }
+
+  // A row of dots that falls short at both ends is one line.
+  for _, tips in wire.dead_ends.group_by(tip => tip.row) {
+    @notes.push(Note {
+      spot: tips[0],
+      message: "left out a dotted line that branches off and reaches no name",
+    })
+  }
 
   upper = ends[0]
   for lower in ends[1..] {
@@ -222,6 +238,12 @@ fn Drawing.add_dotted(edit self, wire: Wire, junctions: [Junction]) {
 
     @dotted.push(DottedLink { upper, lower, is_level, spot: wire.spot })
   }
+
+  true
+}
+
+pub fn unjoined_line(spot: Spot) -> Note {
+  Note { spot, message: "left out a dotted line, which joins no two positions" }
 }
 
 spec fn has_same_managers(figures: [Figure], others: [Figure]) -> Bool {

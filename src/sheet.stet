@@ -66,6 +66,10 @@ pub fn Sheet.stroke_at(self, spot: Spot) -> Stroke? {
   if @cell(spot) is :stroke(stroke) { stroke } else { none }
 }
 
+pub fn Sheet.has_words(self, row: Int) -> Bool {
+  @cells[row - @first_row].any(cell => cell is :block(_))
+}
+
 // The block that a flat line points to, if the line ends at `spot` and within reach of it. Under a
 // centered name, a longer title may be all that comes near.
 pub fn Sheet.block_beside(self, spot: Spot, side: Direction) -> Size? {

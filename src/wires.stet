@@ -4,6 +4,9 @@ import ./grid { Direction, Spot, opposite }
 import ./ink { Stroke, Style }
 import ./sheet { Sheet }
 
+// How many columns a dotted line may run past a corner before that's a branch.
+const max_overshoot = 2
+
 // How surely a line is meant to meet a block, surest first.
 pub type Contact =
   | aimed    // The line runs toward the block, and stops.
@@ -21,12 +24,16 @@ pub data Tap { wire: Size, spot: Spot, is_on_drop: Bool }
 pub data Wire {
   style: Style,
   spot: Spot,
+  spots: List<Spot> = [],  // In reading order.
   ends: List<End> = [],
   taps: List<Tap> = [],
   loose_end: Spot? = none,      // A flat line that overhangs doesn't count.
   ring: Spot? = none,           // Where it runs back into itself.
   crossroads: List<Spot> = [],  // Where it goes on in all four directions.
+  dead_ends: List<Spot> = [],   // The tips of flat dotted branches that reach nothing.
 }
+
+pub fn Wire.last(self) -> Spot { @spots.last() else panic("a wire has a stroke") }
 
 // A stroke, and the directions in which its line goes on.
 data Piece { id: Size, stroke: Stroke, joins: List<Direction> = [] }
@@ -60,6 +67,7 @@ pub fn follow(sheet: Sheet) -> List<Wire> {
   for spot, piece in pieces {
     ends = Direction.all.filter_map(direction => end_at(sheet, spot, piece, direction))
     edit wire = wires[indexes[connected.find(piece.id)]]
+    wire.spots.push(spot)
     wire.ends.extend(ends)
     if rings.has(spot) { wire.ring = spot }
     if piece.joins.size == Direction.all.size { wire.crossroads.push(spot) }
@@ -68,6 +76,8 @@ pub fn follow(sheet: Sheet) -> List<Wire> {
       wire.taps.push(Tap { wire: tapped, spot, is_on_drop: is_on_drop(sheet, pieces, solid) })
     } else if wire.loose_end is none and is_loose(piece, ends) {
       wire.loose_end = spot
+    } else if is_dead_end(pieces, spot, piece, ends) {
+      wire.dead_ends.push(spot)
     }
   }
 
@@ -76,6 +86,18 @@ pub fn follow(sheet: Sheet) -> List<Wire> {
 
 fn is_loose(piece: Piece, ends: [End]) -> Bool {
   piece.stroke.is_upright() and piece.joins.size + ends.size < 2
+}
+
+fn is_dead_end(pieces: Map<Spot, Piece>, spot: Spot, piece: Piece, ends: [End]) -> Bool {
+  if piece.stroke.style != :dotted or piece.stroke.is_upright() { return false }
+  [inward] = piece.joins else return false
+  if not inward.is_sideways() or ends.any(end => end.contact == :aimed) { return false }
+  for distance in 1..=max_overshoot {
+    near = pieces.get(spot.step(inward, distance)) else continue
+    if near.joins.any(way => not way.is_sideways()) { return false }
+  }
+
+  true
 }
 
 // The stroke that carries this one on in `direction`, and the way back from it. It's enough that

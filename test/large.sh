@@ -1,6 +1,6 @@
 #!/bin/sh
 # Runs the built program on charts far larger than anyone types: 2,000 pages, one very wide team,
-# one very long chain, and thousands of managers who share a title.
+# one very long chain, thousands of managers who share a title, and thousands of notes.
 set -eu
 
 # Departments on a page each, all with 50 clerks. With 1, the last department is under the first.
@@ -59,3 +59,11 @@ supervisors 1000 > proposed
 "$PROGRAM" current proposed --changes-only > out 2> err
 grep -qx '1000 moves, 0 positions added, 0 removed' out
 test "$(grep -cx '  Supervisor (at [0-9]*:36 in the current chart), with a team of 2 intact' out)" = 1000
+
+# Every other page of 20,000 is lost, and each of the rest has a dotted line that reaches no name.
+awk 'BEGIN {
+  for (p = 1; p < 20000; p += 2) printf "Page %d of 20000\nN%d\n|\nN%d      .....\n", p, p, p + 2
+}' > gaps
+"$PROGRAM" gaps > out 2> err
+test "$(grep -c 'pages 2, 4, .*, 20000 are missing' err)" = 1
+test "$(grep -c 'left out a dotted line' err)" = 10000
