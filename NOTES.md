@@ -1,9 +1,9 @@
 # Notes
 
 ## Open questions
-- **Should "(see next page)" be refused in a file with no page breaks?** Such a file has no later page, but its pages may just be unseparated. Here it's accepted if that position is drawn again further down.
-- **Should "(continued from overleaf)" be refused on the last page?** It says "overleaf", but means the page before. Here it's accepted.
-- **Should one of two plain Clerks get a place when one moves and one becomes an assistant?** Here the mover has none, since neither is an assistant yet. So only a look at the proposed chart shows whether the Clerk under "Changed role" is the one who moves.
+- **Does a position that `--same` removes or adds still count as having its title or name?** Here it doesn't in step 3, so `Cy =>` lets the other of two Clerks be paired. It does in step 4, which counts the whole chart.
+- **Should "Vacant / Rep" move when one Rep's seat is filled and another falls vacant?** Here it does, since equal labels come before seats. The new holder is then added and the old one removed, and any teams of theirs move. A line of `--same` mends it.
+- **Should a team that moves be followed if its head has a new holder and a title that others share?** Here it isn't, since nothing else is guessed. The head is removed and added, so no seat below is paired, and the team may take several moves.
 
 ## Rules that must always hold
 1. Everyone but the top has exactly one solid-line manager. A chart that says otherwise is refused, with the place to look at.
@@ -11,8 +11,10 @@
 3. A position that's repeated to continue on another page counts once.
 4. No name is dropped in silence. It's in the list, or a note says that it was left out, or the chart is refused.
 5. A team that moves intact is reported as one move, and nobody who keeps their manager is said to move. Where labels repeat, that's within README.md's two rules for them.
-6. The changes are complete: with the two charts' places to hand, following the report's words from the current chart gives the proposed one, dotted directions included, even where labels repeat.
+6. The changes are complete: with the two charts' places to hand, following the report's words from the current chart gives the proposed one, labels and dotted directions included, even where labels repeat.
 7. No dotted line is dropped in silence. It's in the list, or a note says that it was left out, or the chart is refused.
+8. Positions with different labels are paired only if a line of `--same` says so, or if `--names` is given and they share a name or a title. Every line of `--same` is obeyed or refused.
+9. A pair is one position, whatever its labels. So nobody moves just because their manager is relabeled, and a team that moves intact is one move, whoever in it is relabeled.
 
 ## Other rules
 Reading
@@ -50,7 +52,10 @@ Pages
 - The list's Page is where the position hangs from its manager. Indenting stops at depth 20.
 
 Changes
-- A position is its whole label, so a new name or title is one position removed and one added. Its team then makes one move.
+- A new name or title that neither `--names` nor `--same` follows is one position removed and one added. Its team then makes one move.
+- A name or a title with no words matches nothing. In `--same`, "Vacant" fits a position only as its whole label or its title.
+- A side in `--same` that's one position's name and another's title fits several. A line with no side, or with two arrows, has another form.
+- The two tops are a seat of their own. Their reports share seats only once the tops are paired.
 - All who go from the same old manager to the same new one are one move.
 - A team is intact if everyone in it stays and keeps their manager, even if it gains people. It's rearranged if everyone is still in it, but not all under the same managers.
 - A move of several is "a whole team" if they're all of their old manager's reports, and each one's team is intact.
