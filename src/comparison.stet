@@ -13,7 +13,7 @@ pub fn text(current: Org, proposed: Org) -> Text {
   if found.is_empty() { return "No changes.\n" }
 
   (before, after) = (View(current, "current"), View(proposed, "proposed"))
-  story = Story { before, after, pairs }
+  story = Story { before, after, pairs, singled_out: before.with_lookalikes(found.recast) }
   moves = found.moves.entry_list().sorted_by(entry => before.ranks[entry.value[0]])
   [
     "{counted(found.moves.size, "move")}, {counted(found.added.size, "position")} added, {found.removed.size} removed\n",
@@ -59,19 +59,30 @@ fn View.new(whole: Org, title: Str) -> View {
   View { org: whole, title, names, order, ranks, team_sizes, confusable }
 }
 
+// Each group that shares both a label and a manager.
+fn lookalikes(whole: Org, names: Names) -> List<List<Size>> {
+  names.duplicates()
+    .flat_map(ids => ids.group_by(id => whole.positions[id].manager).values())
+    .filter(alike => alike.size > 1)
+}
+
 // Those who share both a label and a manager, unless they're all so plain that any would do.
 fn confusable_reports(whole: Org, names: Names, team_sizes: [Int]) -> Set<Size> {
   dotted = Set.of(whole.dotted.values().flat_map(line => [line.manager, line.report]))
   var confusable = Set<Size>()
-  for ids in names.duplicates() {
-    for _, alike in ids.group_by(id => whole.positions[id].manager) {
-      stands_out =
-        alike.any(id => whole.positions[id].is_assistant or team_sizes[id] > 0 or dotted.has(id))
-      if alike.size > 1 and stands_out { confusable.extend(alike) }
-    }
+  for alike in lookalikes(whole, names) {
+    stands_out =
+      alike.any(id => whole.positions[id].is_assistant or team_sizes[id] > 0 or dotted.has(id))
+    if stands_out { confusable.extend(alike) }
   }
 
   confusable
+}
+
+// Those who share both a label and a manager, where one of them is among `ids`.
+fn View.with_lookalikes(self, ids: [Size]) -> Set<Size> {
+  chosen = Set.of(ids)
+  Set.of(lookalikes(@org, @names).filter(alike => alike.any(id => chosen.has(id))).join([]))
 }
 
 fn View.label(self, id: Size) -> Text { @org.positions[id].label.text() }
@@ -138,7 +149,12 @@ fn View.dotted(self, line: DottedLine) -> Text {
   listing.dotted_line(line, @name(line.report), @name(line.manager))
 }
 
-data Story { before: View, after: View, pairs: Pairing }
+data Story {
+  before: View,
+  after: View,
+  pairs: Pairing,
+  singled_out: Set<Size>,  // Lookalikes of whom one changes role, so it matters which one moves.
+}
 
 fn Story.describe_move(self, route: Route, heads: [Size]) -> List<Text> {
   ends: List<Text> = ["  from {@before.manager(route.from)}", "  to   {@after.manager(route.to)}"]
@@ -154,7 +170,8 @@ fn Story.describe_move(self, route: Route, heads: [Size]) -> List<Text> {
 
 // A position that moves, and how much of its team goes with it.
 fn Story.mover(self, id: Size) -> Text {
-  (name, size, followers) = (@before.name_in_team(id), @before.team_sizes[id], @followers(id))
+  name = if @singled_out.has(id) { @before.name(id) } else { @before.name_in_team(id) }
+  (size, followers) = (@before.team_sizes[id], @followers(id))
   new_size = @after.team_sizes[@counterpart(id)]
   gains = if new_size > followers { ", gaining {new_size - followers}" } else { "" }
   if size == 0 {

@@ -79,9 +79,7 @@ fn Checklist.line_count(self, id: Int) -> Int {
   @everyone().count(other => @ways(id, other) != (false, false))
 }
 
-// Each of `pools` is some plain lookalikes, of whom one moves and one becomes an assistant. Whether
-// that's the same one is read from the proposed chart (see NOTES.md).
-data Reader { before: Checklist, after: Checklist, pools: List<List<Int>> = [] }
+data Reader { before: Checklist, after: Checklist }
 
 // Each change has to be true of the chart, and has to change it, so none can be listed twice.
 fn Reader.follow(edit self, edit rng: random.Rng, report: Report) {
@@ -94,9 +92,6 @@ fn Reader.follow(edit self, edit rng: random.Rng, report: Report) {
       boss = @before.manager(move.from)
       id = @before.pick(edit rng, name, boss)
       @before.moved[id] = @after.manager(move.to)
-      alike = @before.named(name)
-        .filter(each => @before.plan.bosses[each] == boss and not @before.listed.has(each))
-      if alike.any(each => recast.has(each)) { @pools.push(alike) }
     }
   }
 
@@ -131,17 +126,12 @@ fn Reader.can_seat(self, waiting: [Int], seats: Map<Int, Int>) -> Bool {
 
 fn Reader.is_complete(self, seats: Map<Int, Int>) -> Bool {
   seats.size + @after.listed.size == @after.plan.names.size
-    and @pools.all(
-      pool => pool.count(id => @before.plan.assistants[id])
-        == seats.count((id, seat) => pool.has(id) and @after.plan.assistants[seat])
-    )
 }
 
 fn Reader.fits(self, id: Int, seat: Int, seats: Map<Int, Int>) -> Bool {
   arrivals = @before.moved.count((_, boss) => boss == seat)
   @before.plan.names[id] == @after.plan.names[seat]
-    and (@before.plan.assistants[id] == @after.plan.assistants[seat]
-      or @pools.any(pool => pool.has(id)))
+    and @before.plan.assistants[id] == @after.plan.assistants[seat]
     and @before.untouched_under(id).size + arrivals == @after.untouched_under(seat).size
     and @before.line_count(id) == @after.line_count(seat)
     and seats.all((one, other) => @before.ways(id, one) == @after.ways(seat, other))

@@ -61,6 +61,17 @@ fn Model.keeps_manager(self, id: Int) -> Bool {
   new_boss is some(boss) and @after.counterparts[boss] == old_boss
 }
 
+// Even a plain lookalike who moves has a place, if any of them changes role.
+fn Model.mover_name(self, id: Int) -> Text {
+  (was, now) = (@before.plan, @after.plan)
+  alike = was.under(was.bosses[id]).filter(other => was.names[other] == was.names[id])
+  one_changes = alike.any(
+    each => @before.counterparts[each] is some(other)
+      and was.assistants[each] != now.assistants[other]
+  )
+  if alike.size > 1 and one_changes { @before.name(id) } else { @before.listed_name(id) }
+}
+
 fn Model.is_intact(self, head: Int) -> Bool {
   @before.plan.team(head).all(id => @keeps_manager(id))
 }
@@ -113,7 +124,7 @@ fn Model.report(self) -> Report {
       title: @title_for(heads),
       from: @before.name(route.0),
       to: @after.name(route.1),
-      movers: heads.map(id => (@before.listed_name(id), @words_for(id))).sorted(),
+      movers: heads.map(id => (@mover_name(id), @words_for(id))).sorted(),
     }),
     added: @after.entries(),
     removed: @before.entries(),

@@ -356,16 +356,19 @@ test "members of a group and indented entries get places, however the label is s
   ]
 }
 
-test "a plain clerk who moves has no place, even if one of the clerks becomes an assistant" {
+test "a plain clerk who moves has a place if one of the clerks becomes an assistant" {
   current = "Ada\n|\nBen\n+------+\nClerk  Clerk"
   proposed = "Ada\n+------+\nClerk  Ben --- Clerk"
   expect described(current, proposed).lines()[3..] == [
     "Moved",
-    "  Clerk",
+    "  Clerk (at 5:8 in the current chart)",
     "    from Ben",
     "    to   Ada",
     "",
     "Changed role",
     "  Clerk (at 5:1 in the current chart) becomes an assistant",
   ]
+
+  // One who is removed can't be the one who changes role.
+  expect described(current, "Ada\n|\nBen --- Clerk").lines()[4] == "  Clerk, under Ben"
 }
