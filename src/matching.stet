@@ -1,8 +1,9 @@
-// Finds each position's counterpart in a proposed chart. Only positions with the same label are
-// paired. Where several share a label, the pairing with the lowest `tally.Cost` that's found wins.
-// README.md has the rules, under "When labels repeat".
+// Finds each position's counterpart in a proposed chart: first those that the user gives, and then
+// those with the same label. Where several share a label, the pairing with the lowest `tally.Cost`
+// that's found wins. README.md has the rules, under "When labels repeat".
 import ./blend
 import ./guess
+import ./known { Known }
 import ./org { Org }
 import ./pairing { Pairing }
 import ./review
@@ -10,26 +11,36 @@ import ./side { Feature, Sides }
 import ./single_move
 import ./tally { Tally }
 
-pub fn pair_up(current: Org, proposed: Org) -> Pairing {
+pub fn pair_up(current: Org, proposed: Org, given: Known = Known()) -> Pairing {
+  require given.is_within(current, proposed)
   claim result.forward.size == current.size() and result.backward.size == proposed.size()
 
-  // A position is never taken for one with another label.
+  // What's given is obeyed.
+  claim every one, counterpart in given.forward { result.forward[one] == counterpart }
+  claim every other, counterpart in given.backward { result.backward[other] == counterpart }
+
+  // No other position is taken for one with another label.
   claim every one, was in current.positions {
     if result.forward[one] is some(other) {
-      was.label.key() == proposed.positions[other].label.key()
+      given.forward.get(one) == some(some(other))
+        or was.label.key() == proposed.positions[other].label.key()
     }
   }
 
-  // A label is never left unpaired in both charts.
+  // A label is never left unpaired in both charts, unless that's given.
   claim every one, was in current.positions {
     every other, now in proposed.positions {
       if result.forward[one] is none and result.backward[other] is none {
-        was.label.key() != now.label.key()
+        given.forward.has(one) or given.backward.has(other) or was.label.key() != now.label.key()
       }
     }
   }
 
-  sides = Sides(current, proposed)
+  sides = Sides(current, proposed, given)
+  prove every one, counterpart in given.forward {
+    if counterpart is some(other) { sides.before.keys[one] == sides.after.keys[other] }
+  }
+
   pairing.by_keys(sides.before.keys, sides.after.keys, best_found(sides))
 }
 

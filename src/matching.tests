@@ -5,8 +5,10 @@ import ./pairing_model
 import ./plan { Plan, plan_of, random_plan }
 
 // Each position's counterpart, counting the names of an outline from 0.
-fn counterparts(current: Str, proposed: Str) -> Text {
-  pairs = pair_up(from_outline(current), from_outline(proposed))
+fn counterparts(current: Str, proposed: Str, lines: [(Size?, Size?)] = []) -> Text {
+  var given = Known()
+  for (one, other) in lines { given.add(one, other) }
+  pairs = pair_up(from_outline(current), from_outline(proposed), given)
   pairs.forward.map(other => if other is some(id) { "{id}" } else { "-" }).join(" ")
 }
 
@@ -29,6 +31,15 @@ test "two teams of lookalikes that move are kept apart" {
 
 test "a team that moves doesn't lose a member to a lookalike" {
   expect counterparts("A(E B(L(E F)) C(L(G)) D)", "A(B C(L(G)) D(L(E)))") == "0 - 1 6 7 - 2 3 4 5"
+}
+
+test "what's given comes before equal labels" {
+  expect counterparts("A(B C)", "A(B C)", [(1, 2)]) == "0 2 -"
+  expect counterparts("A(B C)", "A(B C)", [(1, none), (none, 2)]) == "0 - -"
+}
+
+test "lookalikes stay with managers who are given new labels" {
+  expect counterparts("A(B(E) C(E))", "A(X(E) Y(E))", [(1, 3), (3, 1)]) == "0 3 4 1 2"
 }
 
 fn compared(current: Org, proposed: Org) -> Changes {

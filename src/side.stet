@@ -1,11 +1,12 @@
 // What's known of each position in the two charts that are compared, before any are paired.
+import ./known { Identity, Known }
 import ./marks
 import ./org { DottedLine, Org }
 
 // The numbers in the first six lists mean the same in both charts.
 pub data Side {
   org: read Org,
-  keys: List<Size>,      // The same for the same label.
+  keys: List<Size>,      // The same for the same label, or for a known pair.
   patterns: List<Size>,  // The same if two positions and their whole teams look the same.
   shapes: List<Size>,    // The same if their own roles are too.
   looks: List<Size>,     // The same if their teams' dotted lines also lead to the same labels.
@@ -20,15 +21,25 @@ pub data Side {
 // `distinctive` has the managers of the teams whose pattern is in each chart just once.
 pub data Sides { before: Side, after: Side, distinctive: Map<Size, Size> }
 
-pub fn Sides.new(current: Org, proposed: Org) -> Sides {
+pub fn Sides.new(current: Org, proposed: Org, given: Known = Known()) -> Sides {
   claim result.before.keys.size == current.size() and result.after.keys.size == proposed.size()
   claim every one, was in current.positions {
     every other, now in proposed.positions {
-      (result.before.keys[one] == result.after.keys[other]) == (was.label.key() == now.label.key())
+      (result.before.keys[one] == result.after.keys[other])
+        == (given.current_identity(one, was.label.key())
+          == given.proposed_identity(other, now.label.key()))
     }
   }
 
-  keys = numbered(label_keys(current) + label_keys(proposed))
+  ones = List.filled_by(
+    current.size(),
+    id => given.current_identity(id, current.positions[id].label.key()),
+  )
+  others = List.filled_by(
+    proposed.size(),
+    id => given.proposed_identity(id, proposed.positions[id].label.key()),
+  )
+  keys = numbered(ones + others)
   var numbers = Numbers {}
   before = Side(current, keys[..current.size()], edit numbers)
   after = Side(proposed, keys[current.size()..], edit numbers)
@@ -37,24 +48,22 @@ pub fn Sides.new(current: Org, proposed: Org) -> Sides {
   Sides { before, after, distinctive }
 }
 
-fn label_keys(whole: Org) -> List<Text> { whole.positions.map(position => position.label.key()) }
-
-// A number for each text: the place where it first comes.
-fn numbered(texts: [Text]) -> List<Size> {
-  claim result.size == texts.size
-  claim every one in 0..texts.size {
-    every other in 0..texts.size {
-      (result[one] == result[other]) == (texts[one] == texts[other])
+// A number for each identity: the place where it first comes.
+fn numbered(identities: [Identity]) -> List<Size> {
+  claim result.size == identities.size
+  claim every one in 0..identities.size {
+    every other in 0..identities.size {
+      (result[one] == result[other]) == (identities[one] == identities[other])
     }
   }
 
-  var firsts = Map<Text, Size>(), numbers = List<Size>()
-  for index, text in texts {
+  var firsts = Map<Identity, Size>(), numbers = List<Size>()
+  for index, identity in identities {
     invariant numbers.size == index
-    invariant every key, first in firsts { first < index and texts[first] == key }
-    invariant every done in 0..index { firsts.get(texts[done]) == numbers[done] }
+    invariant every key, first in firsts { first < index and identities[first] == key }
+    invariant every done in 0..index { firsts.get(identities[done]) == numbers[done] }
 
-    numbers.push(firsts.get_or_insert(text, index))
+    numbers.push(firsts.get_or_insert(identity, index))
   }
 
   numbers
