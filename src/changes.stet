@@ -12,6 +12,7 @@ pub data Changes {
   moves: Map<Route, List<Size>>,  // All who take one route are one move.
   added: List<Size>,
   removed: List<Size>,
+  relabeled: List<Size>,
   recast: List<Size>,  // These become assistants, or stop being assistants.
   dotted_added: List<DottedLine>,
   dotted_removed: List<DottedLine>,
@@ -22,6 +23,7 @@ pub fn Changes.is_empty(self) -> Bool {
     == (@moves.size
         + @added.size
         + @removed.size
+        + @relabeled.size
         + @recast.size
         + @dotted_added.size
         + @dotted_removed.size
@@ -30,6 +32,7 @@ pub fn Changes.is_empty(self) -> Bool {
   @moves.is_empty()
     and @added.is_empty()
     and @removed.is_empty()
+    and @relabeled.is_empty()
     and @recast.is_empty()
     and @dotted_added.is_empty()
     and @dotted_removed.is_empty()
@@ -61,6 +64,12 @@ pub fn find(current: Org, proposed: Org, pairs: Pairing) -> Changes {
         and current.positions[id].is_assistant != proposed.positions[other].is_assistant)
   }
 
+  claim every id in 0..current.size() {
+    result.relabeled.has(id)
+      == (pairs.forward[id] is some(other)
+        and current.positions[id].label.key() != proposed.positions[other].label.key())
+  }
+
   claim every line: DottedLine {
     result.dotted_added.has(line)
       == (proposed.dotted.values().has(line) and not is_drawn_in(current, line, pairs.backward))
@@ -74,7 +83,7 @@ pub fn find(current: Org, proposed: Org, pairs: Pairing) -> Changes {
   // No move is empty, and no position is listed twice, or made up.
   claim every _, ids in result.moves { ids.size > 0 and is_rising(ids, current.size()) }
   claim is_rising(result.removed, current.size()) and is_rising(result.added, proposed.size())
-  claim is_rising(result.recast, current.size())
+  claim is_rising(result.recast, current.size()) and is_rising(result.relabeled, current.size())
 
   var moves = Map<Route, List<Size>>(), recast = List<Size>()
   for id, position in current.positions {
@@ -90,6 +99,7 @@ pub fn find(current: Org, proposed: Org, pairs: Pairing) -> Changes {
     moves,
     added: unpaired(pairs.backward),
     removed: unpaired(pairs.forward),
+    relabeled: relabeled(current, proposed, pairs),
     recast,
     dotted_added: proposed.dotted.values()
       .filter(line => not has_dotted(current, line, pairs.backward)),
@@ -181,6 +191,26 @@ fn unpaired(counterparts: [Size?]) -> List<Size> {
   var ids = List<Size>()
   for id, counterpart in counterparts {
     if counterpart is none { ids.push(id) }
+  }
+
+  ids
+}
+
+// The current positions whose counterparts have other labels.
+pub fn relabeled(current: Org, proposed: Org, pairs: Pairing) -> List<Size> {
+  claim is_rising(result, current.size())
+  claim every id in 0..current.size() {
+    result.has(id)
+      == (pairs.forward[id] is some(other)
+        and current.positions[id].label.key() != proposed.positions[other].label.key())
+  }
+
+  var ids = List<Size>()
+  for id, was in current.positions {
+    now = proposed.positions[pairs.forward[id] else continue]
+
+    // Keys are slow to work out, and most labels are typed the same in both charts.
+    if was.label != now.label and was.label.key() != now.label.key() { ids.push(id) }
   }
 
   ids

@@ -1,5 +1,6 @@
 // Describes a reorganization in words.
 import ./changes { Route }
+import ./known { Known }
 import ./listing { counted }
 import ./matching
 import ./names { Names }
@@ -7,20 +8,25 @@ import ./org { DottedLine, Org }
 import ./pairing { Pairing }
 import ./remark
 
-pub fn text(current: Org, proposed: Org) -> Text {
-  pairs = matching.pair_up(current, proposed)
+pub fn text(current: Org, proposed: Org, given: Known = Known()) -> Text {
+  pairs = matching.pair_up(current, proposed, given)
   found = changes.find(current, proposed, pairs)
   if found.is_empty() { return "No changes.\n" }
 
   (before, after) = (View(current, "current"), View(proposed, "proposed"))
-  story = Story { before, after, pairs, singled_out: before.with_lookalikes(found.recast) }
+  singled_out = before.with_lookalikes(found.recast + found.relabeled)
+  story = Story { before, after, pairs, singled_out }
   moves = found.moves.entry_list().sorted_by(entry => before.ranks[entry.value[0]])
+  relabeled = found.relabeled.sorted_by(id => before.ranks[id])
+  relabeled_count = if relabeled.is_empty() { "" } else { ", {relabeled.size} relabeled" }
   [
-    "{counted(found.moves.size, "move")}, {counted(found.added.size, "position")} added, {found.removed.size} removed\n",
+    "{counted(found.moves.size, "move")}, {counted(found.added.size, "position")} added, ",
+    "{found.removed.size} removed{relabeled_count}\n",
     "Head count {change(current.size(), proposed.size())}, management depth {change(current.depth(), proposed.depth())}\n",
     section("Moved", moves.flat_map(entry => story.describe_move(entry.key, entry.value))),
     section("Added", after.teams(found.added)),
     section("Removed", before.teams(found.removed)),
+    section("Renamed", relabeled.map(id => story.relabeling(id))),
     section("Changed role", found.recast.map(id => before.recast(id))),
     section("Dotted lines added", found.dotted_added.map(line => after.dotted(line))),
     section("Dotted lines removed", found.dotted_removed.map(line => before.dotted(line))),
@@ -153,7 +159,7 @@ data Story {
   before: View,
   after: View,
   pairs: Pairing,
-  singled_out: Set<Size>,  // Lookalikes of whom one changes role, so it matters which one moves.
+  singled_out: Set<Size>,  // Lookalikes of whom one changes role or label, so it matters who moves.
 }
 
 fn Story.describe_move(self, route: Route, heads: [Size]) -> List<Text> {
@@ -185,8 +191,12 @@ fn Story.mover(self, id: Size) -> Text {
   }
 }
 
+fn Story.relabeling(self, id: Size) -> Text {
+  "{@before.name(id)} becomes {@after.name(@counterpart(id))}"
+}
+
 fn Story.counterpart(self, id: Size) -> Size {
-  @pairs.forward[id] else panic("a position that moves is in both charts")
+  @pairs.forward[id] else panic("a position that moves or is relabeled is in both charts")
 }
 
 // How many of a position's team are still somewhere in it.

@@ -86,6 +86,25 @@ test "roles and dotted lines change without any move" {
     """
 }
 
+test "a new label is listed after those removed, and before changes of role" {
+  var given = Known()
+  given.add(1, 1)
+  expect text(from_outline("A(B(C) D) C>B"), from_outline("A(*X(C)) C>X"), given) == """
+    0 moves, 0 positions added, 1 removed, 1 relabeled
+    Head count goes from 4 to 3, management depth stays 2
+
+    Removed
+      D, under A
+
+    Renamed
+      B becomes X
+
+    Changed role
+      B becomes an assistant
+
+    """
+}
+
 test "a dotted line that gains or loses its direction is one removed and one added" {
   level = """
     Ada

@@ -2,7 +2,8 @@
 // two charts' places. It never asks the program who is who.
 import random
 import ./comparison
-import ./plan { Plan, Steps, reorganization }
+import ./known { Known }
+import ./plan { Plan, Steps, random_known, reorganization }
 import ./report_reader { Entry, Line, Report }
 
 // A chart on which a reader ticks off what the report mentions.
@@ -79,14 +80,21 @@ fn Checklist.line_count(self, id: Int) -> Int {
   @everyone().count(other => @ways(id, other) != (false, false))
 }
 
-data Reader { before: Checklist, after: Checklist }
+// `becomes` has the proposed position for each one that's relabeled.
+data Reader { before: Checklist, after: Checklist, becomes: Map<Int, Int> = Map() }
 
 // Each change has to be true of the chart, and has to change it, so none can be listed twice.
 fn Reader.follow(edit self, edit rng: random.Rng, report: Report) {
-  // One who changes role is plainly not the lookalike who is removed.
+  for entry in report.relabeled {
+    (id, seat) = (@before.only(entry.from), @after.only(entry.to))
+    expect not @becomes.has(id) and @before.plan.names[id] != @after.plan.names[seat]
+    @becomes[id] = seat
+  }
+
+  // One who changes role or label is plainly not the lookalike who is removed or added.
   recast = report.recast.map(((name, _)) => @before.only(name))
-  @before.tick_entries(edit rng, report.removed, spared: recast)
-  @after.tick_entries(edit rng, report.added)
+  @before.tick_entries(edit rng, report.removed, spared: recast + @becomes.keys())
+  @after.tick_entries(edit rng, report.added, spared: @becomes.values())
   for move in report.moves {
     for (name, _) in move.movers {
       boss = @before.manager(move.from)
@@ -130,7 +138,12 @@ fn Reader.is_complete(self, seats: Map<Int, Int>) -> Bool {
 
 fn Reader.fits(self, id: Int, seat: Int, seats: Map<Int, Int>) -> Bool {
   arrivals = @before.moved.count((_, boss) => boss == seat)
-  @before.plan.names[id] == @after.plan.names[seat]
+  has_label = match @becomes.get(id) {
+    some(named) => named == seat
+    none => @before.plan.names[id] == @after.plan.names[seat]
+  }
+
+  has_label
     and @before.plan.assistants[id] == @after.plan.assistants[seat]
     and @before.untouched_under(id).size + arrivals == @after.untouched_under(seat).size
     and @before.line_count(id) == @after.line_count(seat)
@@ -142,7 +155,12 @@ test "following the printed report turns the current chart into the proposed one
   steps: Steps,
 ) {
   (before, after) = reorganization(seed, steps, has_lookalikes: each(false, true))
-  report = report_reader.read(comparison.text(before.build(0), after.build(1)))
+  check_following(seed, before, after, Known())
+  check_following(seed, before, after, random_known(seed, before, after))
+}
+
+fn check_following(seed: u32, before: Plan, after: Plan, given: Known) {
+  report = report_reader.read(comparison.text(before.build(0), after.build(1), given))
   var rng = random.new(seed)
   var reader = Reader { before: Checklist(before, "current"), after: Checklist(after, "proposed") }
   reader.follow(edit rng, report)

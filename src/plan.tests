@@ -1,6 +1,7 @@
 // Helpers that let a test generate an organization, and reorganize it.
 import random
 import ./grid { Spot }
+import ./known { Known }
 import ./label { Label }
 import ./org { DottedLine, Org, Position }
 
@@ -93,6 +94,22 @@ pub fn reorganization(seed: u32, steps: [Step], has_lookalikes: Bool) -> (Plan, 
   }
 
   (plan, changed)
+}
+
+// What a user might say of two charts: that a few positions are the same, removed or added.
+pub fn random_known(seed: u32, before: Plan, after: Plan) -> Known {
+  var rng = random.new(seed), given = Known()
+  for _ in 0..rng.between(1, 5) {
+    (one, other) = (rng.below(before.names.size), rng.below(after.names.size))
+    if given.forward.has(one) or given.backward.has(other) { continue }
+    match rng.below(5) {
+      0 => given.add(one, none)
+      1 => given.add(none, other)
+      else => given.add(one, other)
+    }
+  }
+
+  given
 }
 
 // `name` is for a step that needs a new one.

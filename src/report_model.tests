@@ -1,9 +1,10 @@
 // A slow model of what the report says, once it's known who is who. Labels may repeat here.
 import random
 import ./comparison
+import ./known { Known }
 import ./matching
-import ./plan { Plan, Steps, random_plan, reorganization }
-import ./report_reader { Entry, Line, Move, Report }
+import ./plan { Plan, Steps, random_known, random_plan, reorganization }
+import ./report_reader { Entry, Line, Move, Relabeling, Report }
 
 // One of the two charts, with each position's counterpart in the other.
 data Half { plan: Plan, title: Text, counterparts: List<Int?> }
@@ -53,7 +54,8 @@ fn Half.lines_beyond(self, other: Half) -> List<Line> {
   })
 }
 
-data Model { before: Half, after: Half }
+// `order` is that of the current list.
+data Model { before: Half, after: Half, order: List<Int> }
 
 fn Model.keeps_manager(self, id: Int) -> Bool {
   new_boss = @after.plan.bosses[@before.counterparts[id] else return false]
@@ -61,13 +63,13 @@ fn Model.keeps_manager(self, id: Int) -> Bool {
   new_boss is some(boss) and @after.counterparts[boss] == old_boss
 }
 
-// Even a plain lookalike who moves has a place, if any of them changes role.
+// Even a plain lookalike who moves has a place, if any of them changes role or label.
 fn Model.mover_name(self, id: Int) -> Text {
   (was, now) = (@before.plan, @after.plan)
   alike = was.under(was.bosses[id]).filter(other => was.names[other] == was.names[id])
   one_changes = alike.any(
     each => @before.counterparts[each] is some(other)
-      and was.assistants[each] != now.assistants[other]
+      and (was.assistants[each] != now.assistants[other] or was.names[each] != now.names[other])
   )
   if alike.size > 1 and one_changes { @before.name(id) } else { @before.listed_name(id) }
 }
@@ -107,6 +109,12 @@ fn Model.title_for(self, heads: [Int]) -> Text? {
   if is_whole { "A whole team of {size}, intact" } else { "A group of {size}" }
 }
 
+fn Model.relabeling(self, id: Int) -> Relabeling? {
+  other = try @before.counterparts[id]
+  if @before.plan.names[id] == @after.plan.names[other] { return none }
+  Relabeling { section: "Renamed", from: @before.name(id), to: @after.name(other) }
+}
+
 fn Model.report(self) -> Report {
   staying = @before.ids().filter(id => @before.counterparts[id] is not none)
   var routes = Map<(Int?, Int?), List<Int>>(), recast = List<(Text, Bool)>()
@@ -128,6 +136,7 @@ fn Model.report(self) -> Report {
     }),
     added: @after.entries(),
     removed: @before.entries(),
+    relabeled: @order.filter_map(id => @relabeling(id)),
     recast,
     dotted_added: @after.lines_beyond(@before),
     dotted_removed: @before.lines_beyond(@after),
@@ -143,8 +152,9 @@ fn Model.totals(self, report: Report) -> List<Text> {
     else panic("there are two")
   moves = report.moves.size.with_noun("move", "moves")
   added = report.added.size.with_noun("position", "positions")
+  relabeled = if report.relabeled.size > 0 { ", {report.relabeled.size} relabeled" } else { "" }
   [
-    "{moves}, {added} added, {report.removed.size} removed",
+    "{moves}, {added} added, {report.removed.size} removed{relabeled}",
     "Head count {heads}, management depth {depth}",
   ]
 }
@@ -163,7 +173,7 @@ fn check_entries(printed: [Entry], wanted: [Entry]) {
 }
 
 // Returns the report that was checked.
-fn checked_report(before: Plan, after: Plan) -> Text {
+fn checked_report(before: Plan, after: Plan, given: Known = Known()) -> Text {
   (current, proposed) = (before.build(0), after.build(1))
   var model = Model {
     before: Half {
@@ -176,21 +186,23 @@ fn checked_report(before: Plan, after: Plan) -> Text {
       title: "proposed",
       counterparts: List<Int?>.filled(after.names.size, none),
     },
+    order: current.reading_order().map(id => current.positions[id].spot.row),
   }
 
-  for one, counterpart in matching.pair_up(current, proposed).forward {
+  for one, counterpart in matching.pair_up(current, proposed, given).forward {
     (was, now) =
       (current.positions[one].spot.row, proposed.positions[counterpart else continue].spot.row)
     model.before.counterparts[was] = now
     model.after.counterparts[now] = was
   }
 
-  text = comparison.text(current, proposed)
+  text = comparison.text(current, proposed, given)
   (printed, wanted) = (report_reader.read(text), model.report())
   expect printed.totals == if wanted == Report {} { [] } else { model.totals(wanted) }
   expect in_any_order(printed.moves) == in_any_order(wanted.moves)
   check_entries(printed.added, wanted.added)
   check_entries(printed.removed, wanted.removed)
+  expect printed.relabeled == wanted.relabeled
   expect printed.recast.sorted() == wanted.recast.sorted()
   expect in_any_order(printed.dotted_added) == in_any_order(wanted.dotted_added)
   expect in_any_order(printed.dotted_removed) == in_any_order(wanted.dotted_removed)
@@ -204,6 +216,7 @@ test "the report has every change once, in the right words" (
 ) {
   (before, after) = reorganization(seed, steps, has_lookalikes)
   _ = checked_report(before, after)
+  _ = checked_report(before, after, random_known(seed, before, after))
 }
 
 // Any two of these have most of their names in common, in quite different places.

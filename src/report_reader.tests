@@ -5,6 +5,7 @@ pub data Report {
   moves: List<Move> = [],
   added: List<Entry> = [],
   removed: List<Entry> = [],
+  relabeled: List<Relabeling> = [],
   recast: List<(Text, Bool)> = [],  // Each name, and whether it becomes an assistant.
   dotted_added: List<Line> = [],
   dotted_removed: List<Line> = [],
@@ -15,6 +16,8 @@ pub data Move { title: Text?, from: Text, to: Text, movers: List<(Text, Text)> }
 
 // Where only the indent shows the manager, `below` is that entry's index, and `boss` is its label.
 pub data Entry { label: Text, boss: Text, is_assistant: Bool, below: Size? = none }
+
+pub data Relabeling { section: Text, from: Text, to: Text }
 
 pub data Line { report: Text, manager: Text, is_between_peers: Bool }
 
@@ -34,6 +37,10 @@ pub fn read(text: Str) -> Report {
       "Moved" => report.moves = read_moves(body)
       "Added" => report.added = read_entries(body)
       "Removed" => report.removed = read_entries(body)
+      "Renamed" => for line in body {
+        (from, to) = split_at(line, " becomes ")
+        report.relabeled.push(Relabeling { section: lines[0], from, to })
+      }
       "Changed role" => report.recast = body.map(line => read_role(line))
       "Dotted lines added" => report.dotted_added = body.map(line => read_line(line))
       "Dotted lines removed" => report.dotted_removed = body.map(line => read_line(line))
