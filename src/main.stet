@@ -5,28 +5,40 @@ import cli
 import io
 import ./chart
 import ./comparison
+import ./known { Known }
 import ./listing
 import ./org { Org }
 import ./remark
+import ./same
 
 // Lists who reports to whom in a typed organization chart, and what a proposed chart changes.
 data Options {
   current: cli.FileOrDash,    // the chart, as a text file, or - for standard input
   proposed: cli.FileOrDash?,  // a proposed chart to compare it with
   changes_only: Bool,         // leave out the two reporting lists
+  same: cli.FileOrDash?,      // lines of "OLD => NEW", "OLD =>" (removed) or "=> NEW" (added)
 }
   where not changes_only or proposed is not none, "--changes-only needs a proposed chart",
-    current.text() != "-" or proposed?.text() != "-", "only one chart can come from standard input"
+    current.text() != "-" or proposed?.text() != "-", "only one chart can come from standard input",
+    same is none or proposed is not none, "--same needs a proposed chart",
+    same?.text() != "-" or (current.text() != "-" and proposed?.text() != "-"),
+    "--same and a chart can't both come from standard input"
 
-Options is cli.Cli { current as "CHART", proposed as "PROPOSED" }
+Options is cli.Cli {
+  current as "CHART", proposed as "PROPOSED", same as "--same FILE"
+}
 
 // The ways that a run can fail. Each one holds the message for the user.
 type Failure = refused(Text) | read_failed(Text) | write_failed(Text)
 
+fn read_text(file: cli.FileOrDash) -> Text {
+  bytes = io.reader_or_stdin(file.path()).read_all() catch e { fail Failure.read_failed("{e}") }
+  bytes.into_text() else fail Failure.read_failed("{file.text()}: this isn't UTF-8 text")
+}
+
 // Reads a chart, and prints its notes on standard error.
 fn load(file: cli.FileOrDash) -> Org {
-  bytes = io.reader_or_stdin(file.path()).read_all() catch e { fail Failure.read_failed("{e}") }
-  text = bytes.utf8() else fail Failure.read_failed("{file.text()}: this isn't UTF-8 text")
+  text = read_text(file)
   found = chart.read(text) catch e {
     fail Failure.refused("{file.text()}:{remark.place(e.spot)}: {e.message}")
   }
@@ -38,10 +50,18 @@ fn load(file: cli.FileOrDash) -> Org {
   found.org
 }
 
+fn load_known(file: cli.FileOrDash, current: Org, proposed: Org) -> Known {
+  text = read_text(file)
+  same.read(text, current, proposed) catch e {
+    fail Failure.refused("{file.text()}:{e.line_number}: {e.message}")
+  }
+}
+
 fn report(options: Options) -> Text {
   current = load(options.current)
   proposed = load(options.proposed else return listing.text(current))
-  differences = comparison.text(current, proposed)
+  given = if options.same is some(file) { load_known(file, current, proposed) } else { Known() }
+  differences = comparison.text(current, proposed, given)
   if options.changes_only { return differences }
   "CURRENT\n{listing.text(current)}\nPROPOSED\n{listing.text(proposed)}\nCHANGES\n{differences}"
 }
@@ -58,7 +78,7 @@ fn report_error(exit_code: u8, message: Str) -> u8 {
   exit_code
 }
 
-fn main() -> u8 {
+pub fn main() -> u8 {
   options = cli.read<Options>("untangle") catch e { return cli.report(e) }
   run(options) catch failure {
     return match failure {

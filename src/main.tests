@@ -127,6 +127,21 @@ test "a refused chart exits with 1, and one that can't be read with 2" with scen
   })
 }
 
+test "--same needs a proposed chart, and a file that can be read" with scenarios {
+  with_tool(() => {
+    expect run_command("current current --same - --changes-only", input: "Di =>").stdout
+      .starts_with("0 moves, 1 position added, 1 removed\n")
+    expect run_command("current current --same -", input: "\nAl =>") == CommandResult {
+      exit_code: 1,
+      stderr: "untangle: -:2: \"Al\" fits no position in the current chart\n",
+    }
+
+    for line in ["current --same -", "current - --same -", "current current --same x"] {
+      expect run_command(line, input: current) is CommandResult { exit_code: 2, stdout: "", .. }
+    }
+  })
+}
+
 test "a reader that goes away ends the tool with 141" with scenarios {
   with_tool(() => {
     process = start_command("current")

@@ -33,9 +33,10 @@ pub fn reading(text: Str) -> Text {
 }
 
 // The organization that an outline such as "Boss(*Al Bo(Cy)) Cy>Al" describes, with one-word names.
+// A slash parts the lines of a label, as in "Al/CFO".
 pub fn from_outline(text: Str) -> Org {
   words = text.replace("(", " ( ").replace(")", " ) ").words().map(word => "{word}")
-  var whole = Org(Position { label: Label { lines: [words[0]] } }), managers = List<Size>()
+  var whole = Org(Position { label: stacked(words[0]) }), managers = List<Size>()
   for word in words[1..] {
     if word == "(" {
       managers.push(whole.size() - 1)
@@ -54,7 +55,7 @@ pub fn from_outline(text: Str) -> Org {
         is_between_peers: true,
       })
     } else {
-      name = Label { lines: [word.trim_prefix("*")] }
+      name = stacked(word.trim_prefix("*"))
       _ = whole.add(Position {
         label: name,
         manager: managers.last(),
@@ -65,6 +66,8 @@ pub fn from_outline(text: Str) -> Org {
 
   whole
 }
+
+fn stacked(word: Str) -> Label { Label { lines: word.split('/').map(line => "{line}") } }
 
 fn named(whole: Org, name: Str) -> Size {
   whole.positions.find_where(position => position.label.text() == name) else panic("no {name}")
