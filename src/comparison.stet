@@ -4,11 +4,12 @@ import ./known { Known }
 import ./listing { counted }
 import ./matching
 import ./names { Names }
+import ./naming { Naming }
 import ./org { DottedLine, Org }
 import ./pairing { Pairing }
 import ./remark
 
-pub fn text(current: Org, proposed: Org, given: Known = Known()) -> Text {
+pub fn text(current: Org, proposed: Org, given: Known = Known(), naming: Naming? = none) -> Text {
   pairs = matching.pair_up(current, proposed, given)
   found = changes.find(current, proposed, pairs)
   if found.is_empty() { return "No changes.\n" }
@@ -17,16 +18,15 @@ pub fn text(current: Org, proposed: Org, given: Known = Known()) -> Text {
   singled_out = before.with_lookalikes(found.recast + found.relabeled)
   story = Story { before, after, pairs, singled_out }
   moves = found.moves.entry_list().sorted_by(entry => before.ranks[entry.value[0]])
-  relabeled = found.relabeled.sorted_by(id => before.ranks[id])
-  relabeled_count = if relabeled.is_empty() { "" } else { ", {relabeled.size} relabeled" }
+  relabeled = if found.relabeled.is_empty() { "" } else { ", {found.relabeled.size} relabeled" }
   [
     "{counted(found.moves.size, "move")}, {counted(found.added.size, "position")} added, ",
-    "{found.removed.size} removed{relabeled_count}\n",
+    "{found.removed.size} removed{relabeled}\n",
     "Head count {change(current.size(), proposed.size())}, management depth {change(current.depth(), proposed.depth())}\n",
     section("Moved", moves.flat_map(entry => story.describe_move(entry.key, entry.value))),
     section("Added", after.teams(found.added)),
     section("Removed", before.teams(found.removed)),
-    section("Renamed", relabeled.map(id => story.relabeling(id))),
+    story.relabelings(found.relabeled, naming),
     section("Changed role", found.recast.map(id => before.recast(id))),
     section("Dotted lines added", found.dotted_added.map(line => after.dotted(line))),
     section("Dotted lines removed", found.dotted_removed.map(line => before.dotted(line))),
@@ -191,8 +191,30 @@ fn Story.mover(self, id: Size) -> Text {
   }
 }
 
-fn Story.relabeling(self, id: Size) -> Text {
-  "{@before.name(id)} becomes {@after.name(@counterpart(id))}"
+table Relabeling | heading: Str {
+  new_holder     | "New holder"
+  new_title      | "New title"
+  renamed        | "Renamed"
+}
+
+fn Story.relabeling(self, id: Size, naming: Naming?) -> Relabeling {
+  parts = naming else return :renamed
+  (was, now) = (@before.org.positions[id].label, @after.org.positions[@counterpart(id)].label)
+  if parts.shares(was, now, :title) { return :new_holder }
+  if parts.shares(was, now, :name) { :new_title } else { :renamed }
+}
+
+// A section for each kind of new label.
+fn Story.relabelings(self, ids: [Size], naming: Naming?) -> Text {
+  by_kind = ids.sorted_by(id => @before.ranks[id]).group_by(id => @relabeling(id, naming))
+  var sections = ""
+  for kind in Relabeling.all {
+    listed = by_kind.get(kind) else continue
+    lines = listed.map(id => "{@before.name(id)} becomes {@after.name(@counterpart(id))}")
+    sections.add(section(kind.heading, lines))
+  }
+
+  sections
 }
 
 fn Story.counterpart(self, id: Size) -> Size {

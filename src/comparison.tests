@@ -180,3 +180,25 @@ test "the README's example" {
 
     """
 }
+
+test "with --names, a pair goes under what its labels share" {
+  current = from_outline("Al/CEO(TBD/CFO Cy/Rep Di/Buyer *Eve/Aide)")
+  proposed = from_outline("Al/CEO(TBD/COO Cy/Lead Open/Buyer *Fay/Aide)")
+  var given = Known()
+  for id in 0..5 { given.add(id, id) }
+  expect text(current, proposed, given, :first) == """
+    0 moves, 0 positions added, 0 removed, 4 relabeled
+    Head count stays 5, management depth stays 1
+
+    New holder
+      Eve / Aide becomes Fay / Aide
+      Di / Buyer becomes Open / Buyer
+
+    New title
+      Cy / Rep becomes Cy / Lead
+
+    Renamed
+      TBD / CFO becomes TBD / COO
+
+    """
+}

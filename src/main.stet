@@ -7,25 +7,28 @@ import ./chart
 import ./comparison
 import ./known { Known }
 import ./listing
+import ./naming { Naming }
 import ./org { Org }
 import ./remark
 import ./same
 
 // Lists who reports to whom in a typed organization chart, and what a proposed chart changes.
 data Options {
-  current: cli.FileOrDash,    // the chart, as a text file, or - for standard input
+  current: cli.FileOrDash,  // the chart, as a text file, or - for standard input
   proposed: cli.FileOrDash?,  // a proposed chart to compare it with
-  changes_only: Bool,         // leave out the two reporting lists
-  same: cli.FileOrDash?,      // lines of "OLD => NEW", "OLD =>" (removed) or "=> NEW" (added)
+  changes_only: Bool,  // leave out the two reporting lists
+  names: Naming?,  // where each label has its holder's name, to follow new holders and titles
+  same: cli.FileOrDash?,  // lines of "OLD => NEW", "OLD =>" (removed) or "=> NEW" (added)
 }
   where not changes_only or proposed is not none, "--changes-only needs a proposed chart",
     current.text() != "-" or proposed?.text() != "-", "only one chart can come from standard input",
+    names is none or proposed is not none, "--names needs a proposed chart",
     same is none or proposed is not none, "--same needs a proposed chart",
     same?.text() != "-" or (current.text() != "-" and proposed?.text() != "-"),
     "--same and a chart can't both come from standard input"
 
 Options is cli.Cli {
-  current as "CHART", proposed as "PROPOSED", same as "--same FILE"
+  current as "CHART", proposed as "PROPOSED", names as "--names", same as "--same FILE"
 }
 
 // The ways that a run can fail. Each one holds the message for the user.
@@ -50,9 +53,10 @@ fn load(file: cli.FileOrDash) -> Org {
   found.org
 }
 
-fn load_known(file: cli.FileOrDash, current: Org, proposed: Org) -> Known {
+fn load_known(options: Options, current: Org, proposed: Org) -> Known {
+  file = options.same else return Known()
   text = read_text(file)
-  same.read(text, current, proposed) catch e {
+  same.read(text, current, proposed, options.names) catch e {
     fail Failure.refused("{file.text()}:{e.line_number}: {e.message}")
   }
 }
@@ -60,8 +64,8 @@ fn load_known(file: cli.FileOrDash, current: Org, proposed: Org) -> Known {
 fn report(options: Options) -> Text {
   current = load(options.current)
   proposed = load(options.proposed else return listing.text(current))
-  given = if options.same is some(file) { load_known(file, current, proposed) } else { Known() }
-  differences = comparison.text(current, proposed, given)
+  given = load_known(options, current, proposed)
+  differences = comparison.text(current, proposed, given, options.names)
   if options.changes_only { return differences }
   "CURRENT\n{listing.text(current)}\nPROPOSED\n{listing.text(proposed)}\nCHANGES\n{differences}"
 }

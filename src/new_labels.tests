@@ -68,3 +68,79 @@ test "a renamed office moves intact, to a manager that's renamed too" with scena
     """
   check(current, proposed, "--same same.txt", CommandResult { stdout }, same)
 }
+
+test "a line may give just a name or a title, and comes before equal labels" with scenarios {
+  current = """
+               Ada
+               CEO
+                |
+      +---------+----------+
+      |         |          |
+     Ben        Di        Fay
+     CFO       COO      Counsel
+      |         |
+      Cy       Eve
+    Buyer    Planner
+    """
+  proposed = """
+                Ada
+                CEO
+                 |
+      +---------++----------+
+      |         |           |
+     Ben       Fay         Hal
+     CFO     Counsel    Secretary
+      |         |
+     Gus       Eve
+    Buyer    Planner
+    """
+  same = "Cy =>\nCOO => Fay\n"
+  stdout = """
+    0 moves, 2 positions added, 2 removed, 1 relabeled
+    Head count stays 6, management depth stays 2
+
+    Added
+      Gus / Buyer, under Ben / CFO
+      Hal / Secretary, under Ada / CEO
+
+    Removed
+      Cy / Buyer, under Ben / CFO
+      Fay / Counsel, under Ada / CEO
+
+    Renamed
+      Di / COO becomes Fay / Counsel
+
+    """
+  check(current, proposed, "--names first --same same.txt", CommandResult { stdout }, same)
+}
+
+test "a title that fits two positions is refused" with scenarios {
+  current = """
+         Ada
+         CEO
+          |
+      +---+----+
+      |        |
+     Ben       Cy
+    Clerk    Clerk
+    """
+  proposed = """
+          Di
+         CEO
+          |
+      +---+----+
+      |        |
+     Ben      Eve
+    Clerk    Buyer
+    """
+  same = "Ada => Di\n\nClerk => Buyer\n"
+  stderr =
+    "untangle: same.txt:3: \"Clerk\" fits 2 positions in the current chart, as at 6:2 and 6:12\n"
+  check(
+    current,
+    proposed,
+    "--names first --same same.txt",
+    CommandResult { exit_code: 1, stderr },
+    same,
+  )
+}

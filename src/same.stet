@@ -2,13 +2,14 @@
 import unicode
 import ./known { Known }
 import ./label
+import ./naming { Naming, Part }
 import ./org { Org }
 import ./remark
 
 pub data Refusal { line_number: Int, message: Text }
 
-pub fn read(text: Str, current: Org, proposed: Org) -> Known {
-  (before, after) = (Directory(current, "current"), Directory(proposed, "proposed"))
+pub fn read(text: Str, current: Org, proposed: Org, naming: Naming?) -> Known {
+  (before, after) = (Directory(current, "current", naming), Directory(proposed, "proposed", naming))
   var given = Known()
   for index, line in text.trim_prefix("\u{feff}").lines() {
     line_number = index + 1
@@ -27,21 +28,32 @@ pub fn read(text: Str, current: Org, proposed: Org) -> Known {
 }
 
 // One chart's positions, by the words that a line may use for them.
-data Directory { org: read Org, title: Text, by_label: Map<Text, List<Size>> }
+data Directory {
+  org: read Org,
+  title: Text,
+  by_label: Map<Text, List<Size>>,
+  by_part: Map<Text, List<Size>>,
+}
 
-fn Directory.new(whole: Org, title: Str) -> Directory {
+fn Directory.new(whole: Org, title: Str, naming: Naming?) -> Directory {
   from whole
 
-  var by_label = Map<Text, List<Size>>()
-  for id, position in whole.positions { by_label.get_or_insert(position.label.key(), []).push(id) }
+  var by_label = Map<Text, List<Size>>(), by_part = Map<Text, List<Size>>()
+  for id, position in whole.positions {
+    by_label.get_or_insert(position.label.key(), []).push(id)
+    for key in Set.of(Part.all.filter_map(part => naming?.key(position.label, part))) {
+      by_part.get_or_insert(key, []).push(id)
+    }
+  }
 
-  Directory { org: whole, title, by_label }
+  Directory { org: whole, title, by_label, by_part }
 }
 
 // The one position that a side of a line fits, or none if that side is blank.
 fn Directory.find(self, side: Str, taken: Map<Size, Size?>, line_number: Int) -> Size? {
   if side.is_empty() { return none }
-  ids = @by_label.get(label.key_of(side)) else []
+  key = label.key_of(side)
+  ids = @by_label.get(key) else @by_part.get(key) else []
   problem = match ids {
     [] => "fits no position in the {@title} chart"
     [id] if not taken.has(id) => return id

@@ -1,12 +1,12 @@
 import ./outline { from_outline }
 
-fn given_by(text: Str) -> Known {
+fn given_by(text: Str, naming: Naming? = none) -> Known {
   current = from_outline("Ada/CEO(Ben/CFO Clerk Clerk Ben Vacant/Buyer Cook/Porter Di/Cook)")
-  read(text, current, from_outline("Eve/CEO(Ben/COO Typist Typist)"))
+  read(text, current, from_outline("Eve/CEO(Ben/COO Typist Typist)"), naming)
 }
 
-fn refusal(text: Str) -> Text {
-  _ = given_by(text) catch e { return "{e.line_number}: {e.message}" }
+fn refusal(text: Str, naming: Naming? = none) -> Text {
+  _ = given_by(text, naming) catch e { return "{e.line_number}: {e.message}" }
   "accepted"
 }
 
@@ -35,4 +35,12 @@ test "no position may be given again, even to say the same" {
     == `2: "Ben" is a position in the current chart that an earlier line gives`
   expect refusal("{each("=> Ben COO", "Ben => Ben COO")}\nAda CEO => ben, coo")
     == `2: "ben, coo" is a position in the proposed chart that an earlier line gives`
+}
+
+test "with --names, a side that's no whole label may be a name or a title" {
+  given = given_by("Ben => Ben\nCFO => Eve\nBuyer =>", :first)
+  expect given.forward.map((one, other) => (one, other)) == [(4, some(1)), (1, some(0)), (5, none)]
+  expect refusal("Vacant =>", :first) == `1: "Vacant" fits no position in the current chart`
+  expect refusal("Cook =>", :first).starts_with(`1: "Cook" fits 2 positions`)
+  expect refusal("Ada =>\nCEO =>", :first).ends_with("that an earlier line gives")
 }
