@@ -10,7 +10,7 @@ import ./pairing { Pairing }
 import ./remark
 
 pub fn text(current: Org, proposed: Org, given: Known = Known(), naming: Naming? = none) -> Text {
-  pairs = matching.pair_up(current, proposed, given)
+  pairs = matching.pair_up(current, proposed, given, naming)
   found = changes.find(current, proposed, pairs)
   if found.is_empty() { return "No changes.\n" }
 

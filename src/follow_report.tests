@@ -3,7 +3,8 @@
 import random
 import ./comparison
 import ./known { Known }
-import ./plan { Plan, Steps, random_known, reorganization }
+import ./naming { Naming }
+import ./plan { Plan, Steps, random_known, reorganization, staffed_reorganization }
 import ./report_reader { Entry, Line, Report }
 
 // A chart on which a reader ticks off what the report mentions.
@@ -159,8 +160,14 @@ test "following the printed report turns the current chart into the proposed one
   check_following(seed, before, after, random_known(seed, before, after))
 }
 
-fn check_following(seed: u32, before: Plan, after: Plan, given: Known) {
-  report = report_reader.read(comparison.text(before.build(0), after.build(1), given))
+test "so it does with --names, labels included" (seed: u32, steps: Steps) {
+  (before, after) = staffed_reorganization(seed, steps)
+  check_following(seed, before, after, Known(), :first)
+  check_following(seed, before, after, random_known(seed, before, after), :first)
+}
+
+fn check_following(seed: u32, before: Plan, after: Plan, given: Known, naming: Naming? = none) {
+  report = report_reader.read(comparison.text(before.build(0), after.build(1), given, naming))
   var rng = random.new(seed)
   var reader = Reader { before: Checklist(before, "current"), after: Checklist(after, "proposed") }
   reader.follow(edit rng, report)

@@ -24,6 +24,10 @@ pub fn Known.add(edit self, current: Size?, proposed: Size?) {
   if proposed is some(other) { @backward[other] = current }
 }
 
+pub fn Known.leaves_open(self, one: Size, other: Size) -> Bool {
+  not @forward.has(one) and not @backward.has(other)
+}
+
 pub fn Known.is_within(self, current: Org, proposed: Org) -> Bool {
   @forward.all((one, _) => one < current.size())
     and @backward.all((other, _) => other < proposed.size())

@@ -127,6 +127,15 @@ test "a refused chart exits with 1, and one that can't be read with 2" with scen
   })
 }
 
+test "--names needs a proposed chart, and changes neither list" with scenarios {
+  with_tool(() => {
+    (proposed, proposed_list) = (current.replace("Ada", "Eve"), current_list.replace("Ada", "Eve"))
+    expect run_command("current - --names first", input: proposed).stdout
+      .starts_with("CURRENT\n{current_list}\nPROPOSED\n{proposed_list}\nCHANGES\n0 moves")
+    expect run_command(each("current --names first", "current current --names x")).exit_code == 2
+  })
+}
+
 test "--same needs a proposed chart, and a file that can be read" with scenarios {
   with_tool(() => {
     expect run_command("current current --same - --changes-only", input: "Di =>").stdout

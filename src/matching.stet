@@ -1,17 +1,25 @@
-// Finds each position's counterpart in a proposed chart: first those that the user gives, and then
-// those with the same label. Where several share a label, the pairing with the lowest `tally.Cost`
-// that's found wins. README.md has the rules, under "When labels repeat".
+// Finds each position's counterpart in a proposed chart: those that the user gives, then those with
+// the same label, and with --names those that share a title or a name. Where several share a label,
+// the pairing with the lowest `tally.Cost` that's found wins. README.md has the rules, under "When
+// labels repeat" and "When a label changes".
 import ./blend
 import ./guess
 import ./known { Known }
+import ./naming { Naming }
 import ./org { Org }
 import ./pairing { Pairing }
 import ./review
+import ./seats { Clues }
 import ./side { Feature, Sides }
 import ./single_move
 import ./tally { Tally }
 
-pub fn pair_up(current: Org, proposed: Org, given: Known = Known()) -> Pairing {
+pub fn pair_up(
+  current: Org,
+  proposed: Org,
+  given: Known = Known(),
+  naming: Naming? = none,
+) -> Pairing {
   require given.is_within(current, proposed)
   claim result.forward.size == current.size() and result.backward.size == proposed.size()
 
@@ -19,11 +27,15 @@ pub fn pair_up(current: Org, proposed: Org, given: Known = Known()) -> Pairing {
   claim every one, counterpart in given.forward { result.forward[one] == counterpart }
   claim every other, counterpart in given.backward { result.backward[other] == counterpart }
 
-  // No other position is taken for one with another label.
+  // No other position is taken for one with another label, unless they share a title or a name.
   claim every one, was in current.positions {
     if result.forward[one] is some(other) {
+      now = proposed.positions[other]
       given.forward.get(one) == some(some(other))
-        or was.label.key() == proposed.positions[other].label.key()
+        or was.label.key() == now.label.key()
+        or (naming is some(parts)
+          and (parts.shares(was.label, now.label, :title)
+            or parts.shares(was.label, now.label, :name)))
     }
   }
 
@@ -41,7 +53,42 @@ pub fn pair_up(current: Org, proposed: Org, given: Known = Known()) -> Pairing {
     if counterpart is some(other) { sides.before.keys[one] == sides.after.keys[other] }
   }
 
-  pairing.by_keys(sides.before.keys, sides.after.keys, best_found(sides))
+  equal = pairing.by_keys(sides.before.keys, sides.after.keys, best_found(sides))
+  parts = naming else return equal
+  guessed = seats.follow(sides, Clues(current, proposed, given, parts), equal)
+  with_guesses(current, proposed, given, parts, equal, guessed)
+}
+
+// Nothing is proved of how seats are guessed, so each guess is checked as it's added to `equal`.
+fn with_guesses(
+  current: Org,
+  proposed: Org,
+  given: Known,
+  naming: Naming,
+  equal: Pairing,
+  guessed: Pairing,
+) -> Pairing {
+  require equal.forward.size == current.size() and equal.backward.size == proposed.size()
+  claim result.forward.size == current.size() and result.backward.size == proposed.size()
+  claim every one, was in current.positions {
+    result.forward[one] == equal.forward[one]
+      or (equal.forward[one] is none
+        and result.forward[one] is some(other)
+        and given.leaves_open(one, other)
+        and naming.shares_a_part(was.label, proposed.positions[other].label))
+  }
+
+  var pairs = copy equal
+  for one, was in current.positions {
+    other = guessed.forward[one] else continue
+    if not pairs.add(one, other) { continue }
+    if not given.leaves_open(one, other) { panic("a guess leaves alone those who are given") }
+    if not naming.shares_a_part(was.label, proposed.positions[other].label) {
+      panic("a guess shares a title or a name")
+    }
+  }
+
+  pairs
 }
 
 // The search goes by hashes and stops when its steps run out, so nothing is proved of its answer.

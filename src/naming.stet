@@ -23,6 +23,10 @@ pub fn Naming.shares(self, one: Label, other: Label, part: Part) -> Bool {
   @key(one, part) is some(key) and @key(other, part) == key
 }
 
+pub fn Naming.shares_a_part(self, one: Label, other: Label) -> Bool {
+  @shares(one, other, :title) or @shares(one, other, :name)
+}
+
 // A label's name and title, as they're typed.
 fn Naming.divide(self, whole: Label) -> (Text, Text)? {
   var pieces = copy whole.lines

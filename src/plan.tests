@@ -96,6 +96,33 @@ pub fn reorganization(seed: u32, steps: [Step], has_lookalikes: Bool) -> (Plan, 
   (plan, changed)
 }
 
+// The same with labels of a name and a title, about half of which get a new one or the other. There
+// are so few of each that they repeat, and so do whole labels.
+pub fn staffed_reorganization(seed: u32, steps: [Step]) -> (Plan, Plan) {
+  var rng = random.new(seed), plan = reorganization(seed, [], false).0, changed = copy plan
+  variety = rng.between(2, 12)
+  for id in 0..plan.names.size {
+    (was, now) = (random_parts(edit rng, variety), random_parts(edit rng, variety))
+    plan.names[id] = "{was.0} / {was.1}"
+    changed.names[id] = match rng.below(4) {
+      0 => "{now.0} / {was.1}"
+      1 => "{was.0} / {now.1}"
+      else => plan.names[id]
+    }
+  }
+
+  for step in steps {
+    (name, title) = random_parts(edit rng, variety)
+    changed.change(edit rng, step, if rng.chance(0.2) { title } else { "{name} / {title}" })
+  }
+
+  (plan, changed)
+}
+
+fn random_parts(edit rng: random.Rng, variety: Int) -> (Text, Text) {
+  (if rng.chance(0.3) { "Vacant" } else { "P{rng.below(variety)}" }, "T{rng.below(variety)}")
+}
+
 // What a user might say of two charts: that a few positions are the same, removed or added.
 pub fn random_known(seed: u32, before: Plan, after: Plan) -> Known {
   var rng = random.new(seed), given = Known()
@@ -216,15 +243,19 @@ pub fn Plan.counterparts(self, moved: Plan) -> List<Size?> {
   forward
 }
 
+fn Plan.label(self, id: Int) -> Label {
+  Label { lines: @names[id].split_text(" / ").map(line => "{line}") }
+}
+
 fn Plan.build_with_places(self, seed: u8) -> (Org, List<Size>) {
-  var rng = random.new(seed), whole = Org(Position { label: Label { lines: [@names[0]] } })
+  var rng = random.new(seed), whole = Org(Position { label: @label(0) })
   var waiting: List<(Int, Size)> = [(0, org.top)], places = List<Size>.filled(@names.size, org.top)
   while waiting.pop() is some((boss, manager)) {
     var ids = @under(boss)
     rng.shuffle(edit ids)
     for id in ids {
       position = Position {
-        label: Label { lines: [@names[id]] },
+        label: @label(id),
         manager,
         is_assistant: @assistants[id],
         spot: Spot { row: id, column: 0 },

@@ -3,7 +3,8 @@ import random
 import ./comparison
 import ./known { Known }
 import ./matching
-import ./plan { Plan, Steps, random_known, random_plan, reorganization }
+import ./naming { Naming }
+import ./plan { Plan, Steps, random_known, random_plan, reorganization, staffed_reorganization }
 import ./report_reader { Entry, Line, Move, Relabeling, Report }
 
 // One of the two charts, with each position's counterpart in the other.
@@ -111,8 +112,17 @@ fn Model.title_for(self, heads: [Int]) -> Text? {
 
 fn Model.relabeling(self, id: Int) -> Relabeling? {
   other = try @before.counterparts[id]
-  if @before.plan.names[id] == @after.plan.names[other] { return none }
-  Relabeling { section: "Renamed", from: @before.name(id), to: @after.name(other) }
+  (was, now) = (@before.plan.names[id].cut_text(" / "), @after.plan.names[other].cut_text(" / "))
+  if was == now { return none }
+  section = if was.1 is not none and was.1 == now.1 {
+    "New holder"
+  } else if was.0 == now.0 and was.0 != "Vacant" {
+    "New title"
+  } else {
+    "Renamed"
+  }
+
+  Relabeling { section, from: @before.name(id), to: @after.name(other) }
 }
 
 fn Model.report(self) -> Report {
@@ -136,7 +146,7 @@ fn Model.report(self) -> Report {
     }),
     added: @after.entries(),
     removed: @before.entries(),
-    relabeled: @order.filter_map(id => @relabeling(id)),
+    relabeled: @order.filter_map(id => @relabeling(id)).sorted_by(entry => entry.section[..]),
     recast,
     dotted_added: @after.lines_beyond(@before),
     dotted_removed: @before.lines_beyond(@after),
@@ -173,7 +183,12 @@ fn check_entries(printed: [Entry], wanted: [Entry]) {
 }
 
 // Returns the report that was checked.
-fn checked_report(before: Plan, after: Plan, given: Known = Known()) -> Text {
+fn checked_report(
+  before: Plan,
+  after: Plan,
+  given: Known = Known(),
+  naming: Naming? = none,
+) -> Text {
   (current, proposed) = (before.build(0), after.build(1))
   var model = Model {
     before: Half {
@@ -189,14 +204,14 @@ fn checked_report(before: Plan, after: Plan, given: Known = Known()) -> Text {
     order: current.reading_order().map(id => current.positions[id].spot.row),
   }
 
-  for one, counterpart in matching.pair_up(current, proposed, given).forward {
+  for one, counterpart in matching.pair_up(current, proposed, given, naming).forward {
     (was, now) =
       (current.positions[one].spot.row, proposed.positions[counterpart else continue].spot.row)
     model.before.counterparts[was] = now
     model.after.counterparts[now] = was
   }
 
-  text = comparison.text(current, proposed, given)
+  text = comparison.text(current, proposed, given, naming)
   (printed, wanted) = (report_reader.read(text), model.report())
   expect printed.totals == if wanted == Report {} { [] } else { model.totals(wanted) }
   expect in_any_order(printed.moves) == in_any_order(wanted.moves)
@@ -217,6 +232,12 @@ test "the report has every change once, in the right words" (
   (before, after) = reorganization(seed, steps, has_lookalikes)
   _ = checked_report(before, after)
   _ = checked_report(before, after, random_known(seed, before, after))
+}
+
+test "so it has with --names" (seed: u32, steps: Steps) {
+  (before, after) = staffed_reorganization(seed, steps)
+  _ = checked_report(before, after, Known(), :first)
+  _ = checked_report(before, after, random_known(seed, before, after), :first)
 }
 
 // Any two of these have most of their names in common, in quite different places.

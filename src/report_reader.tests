@@ -37,7 +37,7 @@ pub fn read(text: Str) -> Report {
       "Moved" => report.moves = read_moves(body)
       "Added" => report.added = read_entries(body)
       "Removed" => report.removed = read_entries(body)
-      "Renamed" => for line in body {
+      "New holder" | "New title" | "Renamed" => for line in body {
         (from, to) = split_at(line, " becomes ")
         report.relabeled.push(Relabeling { section: lines[0], from, to })
       }
