@@ -53,10 +53,42 @@ pub fn pair_up(
     if counterpart is some(other) { sides.before.keys[one] == sides.after.keys[other] }
   }
 
-  equal = pairing.by_keys(sides.before.keys, sides.after.keys, best_found(sides))
-  parts = naming else return equal
-  guessed = seats.follow(sides, Clues(current, proposed, given, parts), equal)
-  with_guesses(current, proposed, given, parts, equal, guessed)
+  var found = best_found(sides)
+  if naming is some(parts) {
+    found = with_new_labels(sides, given, Clues(current, proposed, given, parts), found)
+  }
+
+  equal = pairing.by_keys(sides.before.keys, sides.after.keys, found)
+  with_guesses(current, proposed, given, naming else return equal, equal, found)
+}
+
+// Each round searches the whole of both charts, and one is nearly always enough.
+const max_rounds = 3
+
+// Adds the pairs whose labels differ. Each is one position for the rules on labels that repeat, so
+// the lookalikes are then paired again, and that in turn may change who shares a seat.
+fn with_new_labels(sides: Sides, given: Known, clues: Clues, take equal: Pairing) -> Pairing {
+  (before, after) = (sides.before, sides.after)
+  var pairs = seats.follow(sides, clues, equal)
+  if not before.keys.any(key => sides.is_in_doubt(key)) { return pairs }
+
+  for _ in 0..max_rounds {
+    var settled = copy given
+    for one, counterpart in pairs.forward {
+      if counterpart is some(other) and before.keys[one] != after.keys[other] {
+        settled.add(one, other)
+      }
+    }
+
+    if settled == given { break }
+    joined = Sides(before.org, after.org, settled)
+    rival = best_found(joined)
+    if Tally(joined, pairs).cost() < Tally(joined, rival).cost() { break }
+    pairs = seats.follow(sides, clues, pairing.by_keys(before.keys, after.keys, rival))
+    if pairs.forward == rival.forward { break }
+  }
+
+  pairs
 }
 
 // Nothing is proved of how seats are guessed, so each guess is checked as it's added to `equal`.

@@ -345,3 +345,38 @@ test "neither one of two Clerks nor a vacancy is guessed" with scenarios {
     """
   check(current, proposed, "--names first", CommandResult { stdout })
 }
+
+test "lookalikes and dotted lines stay with seats that get new holders" with scenarios {
+  current = """
+                       Ada, CEO
+                           |
+             +-------------+-------------+
+             |                           |
+         Ben, CFO ................... Cy, COO
+             |                           |
+        +----+----+                 +----+----+
+        |         |                 |         |
+      Clerk     Clerk             Clerk     Clerk
+    """
+  proposed = """
+                       Ada, CEO
+                           |
+             +-------------+-------------+
+             |                           |
+         Eve, COO ................... Di, CFO
+             |                           |
+        +----+----+                 +----+----+
+        |         |                 |         |
+      Clerk     Clerk             Clerk     Clerk
+    """
+  stdout = """
+    0 moves, 0 positions added, 0 removed, 2 relabeled
+    Head count stays 7, management depth stays 2
+
+    New holder
+      Ben, CFO becomes Di, CFO
+      Cy, COO becomes Eve, COO
+
+    """
+  check(current, proposed, "--names first", CommandResult { stdout })
+}
