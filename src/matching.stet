@@ -5,6 +5,7 @@
 import ./blend
 import ./guess
 import ./known { Known }
+import ./lineup
 import ./naming { Naming }
 import ./org { Org }
 import ./pairing { Pairing }
@@ -69,9 +70,9 @@ const max_rounds = 3
 // the lookalikes are then paired again, and that in turn may change who shares a seat.
 fn with_new_labels(sides: Sides, given: Known, clues: Clues, take equal: Pairing) -> Pairing {
   (before, after) = (sides.before, sides.after)
-  var pairs = seats.follow(sides, clues, equal)
-  if not before.keys.any(key => sides.is_in_doubt(key)) { return pairs }
+  if not before.keys.any(key => sides.is_in_doubt(key)) { return seats.follow(sides, clues, equal) }
 
+  var pairs = lineup.best(sides, clues, equal)
   for _ in 0..max_rounds {
     var settled = copy given
     for one, counterpart in pairs.forward {
@@ -84,8 +85,10 @@ fn with_new_labels(sides: Sides, given: Known, clues: Clues, take equal: Pairing
     joined = Sides(before.org, after.org, settled)
     rival = best_found(joined)
     if Tally(joined, pairs).cost() < Tally(joined, rival).cost() { break }
-    pairs = seats.follow(sides, clues, pairing.by_keys(before.keys, after.keys, rival))
-    if pairs.forward == rival.forward { break }
+    next = seats.follow(sides, clues, pairing.by_keys(before.keys, after.keys, rival))
+    if next.forward == rival.forward { return next }
+    if lineup.cost(sides, pairs) < lineup.cost(sides, next) { break }
+    pairs = next
   }
 
   pairs

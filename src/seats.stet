@@ -44,6 +44,11 @@ fn clues_of(whole: Org, naming: Naming, edit numbers: Map<Text, Size>) -> List<L
   }))
 }
 
+// A number for the title of each current position, and then of each proposed one.
+pub fn Clues.titles(self) -> List<Size?> {
+  (@before + @after).map(clues => clues.first_where(clue => clue.part == :title)?.number)
+}
+
 // The current and the proposed positions that have one clue.
 data Holders { ones: Set<Size> = Set(), others: Set<Size> = Set() }
 

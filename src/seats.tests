@@ -41,6 +41,11 @@ test "the tops are a seat, and their reports share seats only if they're paired"
   expect followed("A/y(B/x M(C/x))", "D/z(E/x M(C/x))") == ""
 }
 
+test "a seat is followed below a lookalike whose manager is relabeled" {
+  expect followed("T(A/x(L(B/z)) C/y(L(D/z)))", "T(G/y(L(H/z)) E/x(L(F/z)))")
+    == "A/x=E/x B/z=F/z C/y=G/y D/z=H/z"
+}
+
 test "after the given pairs and equal labels, the pairs are just the model's" (
   seed: u32,
   steps: Steps,

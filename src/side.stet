@@ -39,7 +39,13 @@ pub fn Sides.new(current: Org, proposed: Org, given: Known = Known()) -> Sides {
     proposed.size(),
     id => given.proposed_identity(id, proposed.positions[id].label.key()),
   )
-  keys = numbered(ones + others)
+  Sides.with_keys(current, proposed, numbered(ones + others))
+}
+
+// `keys` has those of the current positions, and then those of the proposed ones.
+pub fn Sides.with_keys(current: Org, proposed: Org, keys: [Size]) -> Sides {
+  from current, proposed
+
   var numbers = Numbers {}
   before = Side(current, keys[..current.size()], edit numbers)
   after = Side(proposed, keys[current.size()..], edit numbers)
@@ -159,4 +165,9 @@ pub fn Sides.is_in_doubt(self, key: Size) -> Bool {
   ones = @before.by_key.get(key) else return false
   others = @after.by_key.get(key) else return false
   ones.size + others.size > 2
+}
+
+// How many more positions have a label in the current chart than in the proposed one.
+pub fn Sides.surplus(self, key: Size) -> Int {
+  (@before.by_key.get(key)?.size else 0) - (@after.by_key.get(key)?.size else 0)
 }

@@ -1,6 +1,6 @@
 #!/bin/sh
 # Runs the built program on charts far larger than anyone types: 2,000 pages, one very wide team,
-# one very long chain, thousands of managers who share a title, and thousands of notes.
+# one very long chain, thousands of managers who share a title, thousands of notes, and new labels.
 set -eu
 
 # Departments on a page each, all with 50 clerks. With 1, the last department is under the first.
@@ -67,3 +67,35 @@ awk 'BEGIN {
 "$PROGRAM" gaps > out 2> err
 test "$(grep -c 'pages 2, 4, .*, 20000 are missing' err)" = 1
 test "$(grep -c 'left out a dotted line' err)" = 10000
+
+# The first chart again, with the holder $1 in every seat but the vacant ones, and a title for each
+# of a department's clerks. With 1 for $2, the last department is under the first.
+holders() {
+  awk -v name="$1" -v moved="$2" 'BEGIN {
+    for (i = 0; i < 50; i++) { bar = bar (i < 49 ? "+-------" : "+"); jobs = jobs sprintf("J%-7d", i) }
+    for (d = 1; d <= 1000; d++) {
+      printf "%s\n%s\n|\n", name, (moved && d == 1000 ? "Head 1" : "Top")
+      printf "%s\nHead %d\n\f%s\nHead %d\n|\n%s\nVacant  ", name, d, name, d, bar
+      for (i = 1; i < 50; i++) printf "%s%-7d", name, 50 * d + i
+      printf "\n%s\n\f", jobs
+    }
+  }'
+}
+
+holders A 0 > current
+holders B 1 > proposed
+"$PROGRAM" current proposed --changes-only --names first > out 2> err
+grep -qx '1 move, 0 positions added, 0 removed, 50001 relabeled' out
+grep -qx '  A / Head 1000, with a team of 50 intact' out
+
+# A long chain, in which new holders of one title alternate with lookalikes.
+awk 'BEGIN { printf "Top\n"; for (i = 0; i < 25000; i++) printf "|\nA%d, Lead\n|\nDeputy\n", i }' > current
+sed 's/^A/B/' current > proposed
+"$PROGRAM" current proposed --changes-only --names first > out 2> err
+grep -qx '0 moves, 0 positions added, 0 removed, 25000 relabeled' out
+
+# A line of --same for everyone in the wide team.
+sed 's/N/M/g' wide > proposed
+awk 'BEGIN { for (i = 0; i < 20000; i++) printf "N%d => M%d\n", i, i }' > same
+"$PROGRAM" wide proposed --changes-only --same same > out
+grep -qx '0 moves, 0 positions added, 0 removed, 20000 relabeled' out

@@ -1,0 +1,227 @@
+// Chooses among lookalikes with --names. Who shares a seat depends on how the lookalikes above are
+// paired, and that in turn depends on the seats above them. So a walk down both charts settles the
+// two together. Only its pairs of equal labels are kept, and `seats.follow` adds the rest.
+import ./changes
+import ./guess
+import ./org { top }
+import ./pairing { Pairing }
+import ./seats { Clues }
+import ./side { Feature, Side, Sides }
+import ./single_move
+import ./tally { Cost, Tally }
+
+// How many positions may be walked, over all the tries of single pairs.
+const max_steps = 200_000
+
+// Adds the pairs whose labels differ to `equal`, or to a better pairing of the equal labels.
+pub fn best(sides: Sides, clues: Clues, equal: Pairing) -> Pairing {
+  pairs = seats.follow(sides, clues, equal)
+  var choice = Choice { cost: cost(sides, pairs), pairs }
+  if choice.is_perfect() { return choice.pairs }
+
+  hints = Hints(sides, clues)
+  choice.improve(hints, hints.starts())
+  choice.improve(hints, single_pairs(sides, choice.pairs))
+  choice.pairs
+}
+
+// The best pairing so far, and the pairs that its walk started from.
+data Choice { pairs: Pairing, cost: (Cost, Int), start: List<(Size, Size)> = [] }
+
+fn Choice.is_perfect(self) -> Bool { @cost.0.moves + @cost.0.other_changes + @cost.1 == 0 }
+
+fn Choice.improve(edit self, hints: Hints, ideas: [List<(Size, Size)>]) {
+  for idea in ideas {
+    if @is_perfect() { return }
+    start = idea + copy @start
+    pairs = hints.walk(start)
+    rival = Choice { cost: cost(hints.sides, pairs), pairs, start }
+    if rival.cost < @cost { self = rival }
+  }
+}
+
+// The old rules choose among lookalikes, and the number who are removed only breaks a tie. So no
+// move is made up just to free a seat.
+pub fn cost(sides: Sides, pairs: Pairing) -> (Cost, Int) {
+  var found = Tally(sides, pairs).cost()
+  unpaired = (pairs.forward + pairs.backward).count(counterpart => counterpart is none)
+  found.other_changes -= unpaired
+  if found.moves + found.other_changes == 0 { found.is_complex = false }
+  (found, unpaired)
+}
+
+// Other counterparts for the lookalikes at or above a change, as many as there's time to try.
+fn single_pairs(sides: Sides, pairs: Pairing) -> List<List<(Size, Size)>> {
+  found = changes.find(sides.before.org, sides.after.org, pairs)
+  var suspects = Set.of(found.moves.values().join([]) + found.removed + found.recast)
+  for line in found.dotted_removed { suspects.extend([line.manager, line.report]) }
+  for id in reverse 0..pairs.forward.size {
+    if suspects.has(id) and sides.before.manager(id) is some(boss) { suspects.add(boss) }
+  }
+
+  limit = max_steps / (pairs.forward.size + pairs.backward.size)
+  var starts = List<List<(Size, Size)>>()
+  for one, key in sides.before.keys {
+    if not (suspects.has(one) and sides.is_in_doubt(key)) { continue }
+    others = sides.after.by_key.get(key) else panic("a label in doubt is in both charts")
+    for other in others {
+      if starts.size == limit { return starts }
+      starts.push([(one, other)])
+    }
+  }
+
+  starts
+}
+
+data Hints {
+  sides: read Sides,
+  clues: read Clues,
+  // The charts with labels that may change cut to their titles, and to nothing.
+  blurred: List<Sides>,
+  leads: Pairing,  // Who is who, going by those below them.
+}
+
+fn Hints.new(sides: Sides, clues: Clues) -> Hints {
+  from sides, clues
+
+  (keys, titles) = (sides.before.keys + sides.after.keys, clues.titles())
+  blurred = [true, false].map(has_titles => {
+    blurred_keys = List<Size>.filled_by(keys.size, id => match titles[id] {
+      some(title) if sides.surplus(keys[id]) != 0 => keys.size + if has_titles { title } else { 0 }
+      else => keys[id]
+    })
+
+    Sides.with_keys(sides.before.org, sides.after.org, blurred_keys)
+  })
+
+  Hints { sides, clues, blurred, leads: leads(sides, clues) }
+}
+
+// Starts from the labels, titles and names that are unique, and pairs each manager with the one who
+// has most of the same reports.
+fn leads(sides: Sides, clues: Clues) -> Pairing {
+  (before, after) = (sides.before, sides.after)
+  var pairs = Pairing(before.keys.size, after.keys.size)
+  for (one, other) in side.once_in_each(before.keys, after.keys) + clues.unique {
+    _ = pairs.add(one, other)
+  }
+
+  for one, reports in reverse before.reports {
+    var votes = Map<Size, Int>()
+    for report in reports {
+      if after.manager(pairs.forward[report] else continue) is some(boss) { votes.increment(boss) }
+    }
+
+    if votes.entry_list().max_by(entry => entry.value) is some(most) {
+      _ = pairs.add(one, most.key)
+    }
+  }
+
+  pairs
+}
+
+// A walk trusts where people sit, unless it starts from pairs that say who has moved.
+fn Hints.starts(self) -> List<List<(Size, Size)>> {
+  var led = List<(Size, Size)>()
+  for one, other in @leads.forward { led.push((one, other else continue)) }
+  var starts: List<List<(Size, Size)>> = [[], led]
+  for view in @blurred {
+    for feature in [Feature.bearing, :shape] { starts.extend(single_move.find(view, feature)) }
+  }
+
+  Set.of(starts).keys()
+}
+
+fn Hints.walk(self, start: [(Size, Size)]) -> Pairing {
+  (before, after) = (@sides.before, @sides.after)
+  var walker = Walker { hints: self, pairs: Pairing(before.keys.size, after.keys.size) }
+  for (one, other) in side.once_in_each(before.keys, after.keys) + start {
+    if before.keys[one] == after.keys[other] { walker.pair(one, other) }
+  }
+
+  walker.settle([top], [top])
+  for (one, other) in @clues.unique { walker.pair(one, other) }
+  walker.settle([], [])
+
+  // What's left has moved.
+  walker.settle(
+    heads(before, walker.pairs.forward, after),
+    heads(after, walker.pairs.backward, before),
+  )
+  seats.follow(@sides, @clues, guess.complete(@sides, walker.equal))
+}
+
+// The managers who could yet be paired by their labels, but whose own managers couldn't.
+fn heads(chart: Side, counterparts: [Size?], other: Side) -> List<Size> {
+  var open = Set<Size>()
+  for id, counterpart in counterparts {
+    if counterpart is none and chart.team_sizes[id] > 0 and other.by_key.has(chart.keys[id]) {
+      open.add(id)
+    }
+  }
+
+  open.keys().filter(id => not (chart.manager(id) is some(boss) and open.has(boss)))
+}
+
+data Walker {
+  hints: read Hints,
+  pairs: Pairing,
+  equal: List<(Size, Size)> = [],      // The pairs whose labels are the same.
+  unsettled: List<(Size, Size)> = [],  // Pairs whose reports haven't been compared yet.
+}
+
+fn Walker.pair(edit self, one: Size, other: Size) {
+  if not @pairs.add(one, other) { return }
+  @unsettled.push((one, other))
+  if @hints.sides.before.keys[one] == @hints.sides.after.keys[other] { @equal.push((one, other)) }
+}
+
+// Pairs these, and then everyone who can be taken to have kept their manager.
+fn Walker.settle(edit self, ones: [Size], others: [Size]) {
+  sides = @hints.sides
+  @pair_among(ones, others)
+  while @unsettled.pop() is some((one, other)) {
+    @pair_among(sides.before.reports[one], sides.after.reports[other])
+  }
+}
+
+fn Walker.pair_among(edit self, ones: [Size], others: [Size]) {
+  if ones.is_empty() or others.is_empty() { return }
+  (hints, sides) = (@hints, @hints.sides)
+  @pair_teams(ones, others, sides)
+  for view in hints.blurred { @pair_teams(ones, others, view) }
+  @pair_equal(ones, others, sides, :key)
+
+  // A label can only change if its chart has more of it than the other does.
+  found = hints.clues.same_seats(
+    ones.filter(id => @pairs.forward[id] is none and sides.surplus(sides.before.keys[id]) > 0),
+    others.filter(id => @pairs.backward[id] is none and sides.surplus(sides.after.keys[id]) < 0),
+  )
+  for (one, other) in found { @pair(one, other) }
+}
+
+fn Walker.pair_teams(edit self, ones: [Size], others: [Size], view: Sides) {
+  for feature in [Feature.mark, :bearing, :shape] { @pair_equal(ones, others, view, feature) }
+}
+
+// Pairs those with the same label and the same feature, as the leads suggest if there's a choice.
+fn Walker.pair_equal(edit self, ones: [Size], others: [Size], view: Sides, feature: Feature) {
+  (sides, led) = (@hints.sides, @hints.leads.forward)
+  free = others
+    .filter(id => @pairs.backward[id] is none and sides.before.by_key.has(sides.after.keys[id]))
+    .group_by(id => (sides.after.keys[id], view.after.feature(id, feature)))
+  if free.is_empty() { return }
+  for kind, alike in ones.group_by(
+    id => (sides.before.keys[id], view.before.feature(id, feature))
+  ) {
+    choices = Set.of(free.get(kind) else continue)
+    for one in alike {
+      if led[one] is some(other) and choices.has(other) { @pair(one, other) }
+    }
+
+    rest = choices.keys().filter(id => @pairs.backward[id] is none)
+    for index, one in alike.filter(id => @pairs.forward[id] is none) {
+      @pair(one, rest.get(index) else break)
+    }
+  }
+}
