@@ -116,12 +116,23 @@ fn Matcher.pair_equal(edit self, ones: [Size], others: [Size], feature: Feature)
   }
 }
 
+// Pairs those with the most reports in common first, and otherwise in the order of the charts.
 fn Matcher.pair_similar(edit self, ones: [Size], others: [Size]) {
-  // For a manager's label and a kind of report, the managers who have such reports, and how many.
+  // Those who are equally like each of `ones` are weighed once, or thousands would be slow.
+  wanted = Set.of(ones.flat_map(one => staffing(@before, one).keys()))
+  var groups = others.sorted()
+    .reversed()
+    .group_by(other => {
+      shared = staffing(@after, other).map((kind, count) => (kind, count))
+      (@after.keys[other], shared.filter(((kind, _)) => wanted.has(kind)))
+    })
+    .values()
+
+  // For a manager's label and a kind of report, the groups that have such reports, and how many.
   var employers = Map<(Size, (Feature, Size)), List<(Size, Int)>>()
-  for other in others {
-    for kind, count in staffing(@after, other) {
-      employers.get_or_insert((@after.keys[other], kind), []).push((other, count))
+  for group, members in groups {
+    for kind, count in staffing(@after, members[0]) {
+      employers.get_or_insert((@after.keys[members[0]], kind), []).push((group, count))
     }
   }
 
@@ -130,13 +141,23 @@ fn Matcher.pair_similar(edit self, ones: [Size], others: [Size]) {
     var in_common = Map<Size, Int>()
     for kind, own_count in staffing(@before, one) {
       alike = employers.get((@before.keys[one], kind)) else continue
-      for (other, count) in alike { in_common.get_or_insert(other, 0) += min(own_count, count) }
+      for (group, count) in alike { in_common.get_or_insert(group, 0) += min(own_count, count) }
     }
 
-    for other, count in in_common { candidates.push((-count, one, other)) }
+    for group, count in in_common { candidates.push((-count, one, group)) }
   }
 
-  for (_, one, other) in candidates.sorted() { @pair(one, other) }
+  candidates.sort()
+  for tied in candidates.chunks_by(((count, one, _)) => (count, one)) {
+    one = tied[0].1
+    if @pairs.forward[one] is not none { continue }
+    (other, first) = tied
+        .filter_map(((_, _, group)) => some((try groups[group].last(), group)))
+        .min()
+      else continue
+    _ = groups[first].pop()
+    @pair(one, other)
+  }
 }
 
 // Pairs the groups that look exactly the same in their new places.

@@ -94,6 +94,18 @@ sed 's/^A/B/' current > proposed
 "$PROGRAM" current proposed --changes-only --names first > out 2> err
 grep -qx '0 moves, 0 positions added, 0 removed, 25000 relabeled' out
 
+# 10,000 Supervisors with similar teams, whose managers are all new holders.
+awk 'BEGIN {
+  for (v = 0; v < 100; v++) printf "Top\n|\nDivision %d\n\f", v
+  for (d = 0; d < 10000; d++) {
+    printf "Division %d\n|\nA%d, Head %d\n|\nSupervisor\n|\n", d % 100, d, d
+    printf "+------+\nClerk  AA%d, Rep\n\f", d
+  }
+}' > current
+sed 's/A/B/g' current > proposed
+"$PROGRAM" current proposed --changes-only --names first > out 2> err
+grep -qx '0 moves, 0 positions added, 0 removed, 20000 relabeled' out
+
 # A line of --same for everyone in the wide team.
 sed 's/N/M/g' wide > proposed
 awk 'BEGIN { for (i = 0; i < 20000; i++) printf "N%d => M%d\n", i, i }' > same
