@@ -2,8 +2,9 @@
 
 ## Open questions
 - **Does a position that `--same` removes or adds still count as having its title or name?** Here it doesn't in step 3, so `Cy =>` lets the other of two Clerks be paired. It does in step 4, which counts the whole chart.
-- **Should "Vacant / Rep" move when one Rep's seat is filled and another falls vacant?** Here it does, since equal labels come before seats. The new holder is then added and the old one removed, and any teams of theirs move. A line of `--same` mends it.
+- **Should "Vacant / Rep" move when one Rep's seat is filled and another falls vacant?** Here it does, since equal labels come before seats. The new holder is then added and the old one removed, and any teams of theirs move. A line of `--same` mends it, unless that chart repeats the label.
 - **Should a team that moves be followed if its head has a new holder and a title that others share?** Here it isn't, since nothing else is guessed. The head is removed and added, so no seat below is paired, and the team may take several moves.
+- **Does a manager's only Clerk get a place under Moved, if it also changes role or label?** Here it doesn't, even if other managers have Clerks, since "from" already says which it is.
 
 ## Rules that must always hold
 1. Everyone but the top has exactly one solid-line manager. A chart that says otherwise is refused, with the place to look at.
@@ -61,6 +62,7 @@ Changes
 - A move of several is "a whole team" if they're all of their old manager's reports, and each one's team is intact.
 - If a label such as "Clerk" is lost in one place and gained in another, that's a move.
 - Of pairings with as many moves, the report takes the one that breaks up the fewest distinctive teams, then the one with the fewest changes of role and dotted lines, then the one where the fewest get a new manager.
+- With `--names`, pairing more seats only breaks a tie that those leave.
 - One move and nothing else comes before a reading with no move and changes of role or dotted lines, even if that breaks up a distinctive team.
 - A team is distinctive if it's so either with its manager's own role or without it.
 - A position with nobody below it isn't a team, so it's never distinctive.

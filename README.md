@@ -2,7 +2,8 @@
 
 `untangle` reads an organization chart typed as plain text, over any number of pages. It lists who
 reports to whom, with team sizes and management depth. Given a proposed chart too, it says which
-teams move and which positions are added or removed.
+teams move and which positions are added or removed. With `--names` or `--same`, it also follows a
+position that gets a new holder or a new title.
 
 Build it with `stet release -o out/untangle`, and then:
 
@@ -124,8 +125,73 @@ position whose mark says "next page" or "overleaf" is refused if no later page h
 "From overleaf" needs no later page, and in a file with no page breaks it's enough that the position
 is drawn again further down.
 
-The exit code is 0 for a report, 1 for a refused chart, 2 for a wrong command line or a file that
-can't be read, and 3 if output was lost.
+The exit code is 0 for a report, 1 for a refused chart or line of `--same`, 2 for a wrong command
+line or a file that can't be read, and 3 if output was lost.
+
+## When a label changes
+
+A position is known by its whole label, so a new holder is one position removed and one added. Two
+options, alone or together, follow it instead. Both need a proposed chart, and neither changes the
+lists.
+
+`--names first` says that a label's first line is a person's name, and the rest a title. With
+`--names last`, the name is the last line. A label of one line divides at its first or last comma,
+and with no comma it has neither part. Parts are compared as labels are. "Vacant", "Open" and "TBD"
+match no name.
+
+    sed 's/Ada Okafor/Nia Bright/; s/Controller/Accountant/' examples/current.txt |
+      out/untangle examples/current.txt - --changes-only --names first
+
+```text
+0 moves, 0 positions added, 0 removed, 2 relabeled
+Head count stays 11, management depth stays 3
+
+New holder
+  Ada Okafor / Chief Executive becomes Nia Bright / Chief Executive
+
+New title
+  Eve Wong / Controller becomes Eve Wong / Accountant
+```
+
+`--same FILE` gives what you know. For the two charts in examples/, these lines say that one
+position becomes another, that one is removed and that one is added:
+
+```text
+Fay Stone / Sales Ops => Lou Diaz / Site Director
+Ida Roy / Buyer =>
+=> Ida Roy / Buyer
+```
+
+Each side is a whole label or, with `--names` and if no whole label fits, a name or a title. Blank
+lines are skipped. A line is refused, with `FILE:LINE` and the reason, if it has another form, if a
+side fits no position or several in its chart, or if it gives a position again.
+
+Each step pairs only positions that are still unpaired, and never one that you said is removed or
+added. Steps 3 and 4 need `--names`.
+
+1. Your lines.
+2. Equal labels.
+3. The same seat. Among the unpaired direct reports of paired managers, or the two tops, it pairs by
+   title and then by name, wherever just one on each side has it, until no more pair.
+4. Anywhere. It pairs by title and then by name, wherever just one position in each whole chart has
+   it. Then it does step 3 again.
+
+A pair is one position for every other rule. If its labels differ it's listed once, even if it also
+moves: under "New holder" if the titles match, "New title" if the names do, and otherwise, or
+without `--names`, "Renamed". Added, "to" and added dotted lines use proposed labels, and the other
+entries use current ones.
+
+Nothing else is guessed, and a guess can be wrong:
+- Two Clerks under one manager who are both replaced are removed and added. So is a position whose
+  name and title both change, or one that moves and gets a new holder while others have its title.
+  Its reports then share no seats, so a team of new holders below it isn't followed either.
+- Titles come before names. Two peers who swap titles are two new holders, and each team stays with
+  its title.
+- Equal labels come before seats. If one "Vacant / Rep" is filled and another Rep leaves, the
+  vacancy is said to move.
+- Two people with one name, or two jobs with one title, are taken for one if each chart has just one.
+
+A line of `--same` puts any of these right, but it can't pick out one of several with the same label.
 
 ## When labels repeat
 
@@ -145,12 +211,15 @@ does a limited amount of work, so that large charts still compare in seconds:
   than the best that it found with the distinctive teams whole.
 - Dotted lines and their directions help to tell lookalikes apart. Where a great many lookalikes
   have them, a line that hasn't changed may be listed as removed and added.
+- With `--names`, the choice among lookalikes also settles who shares a seat, and it may miss the
+  best. It makes up no move just to pair one more seat.
 
 The report tells lookalikes apart by line and column, as in "Supervisor (at 9:14 in the current
-chart)". A manager, a change of role and the end of a dotted line get a place if anyone in that
-chart shares the label. A position that's listed under Moved, Removed or Added gets one if its
+chart)". A manager, a change of role or label and the end of a dotted line get a place if anyone in
+that chart shares the label. A position that's listed under Moved, Removed or Added gets one if its
 manager has another direct report with that label, unless none of those lookalikes is an assistant
-or has a team or a dotted line. Where several would do equally well, any may be named.
+or has a team or a dotted line. Even then, one who moves gets a place if any of them changes role or
+label. Where several would do equally well, any may be named.
 
 ## What's proved, and what's tested
 
@@ -164,8 +233,13 @@ Proved, about the organization once it has been read:
 - The order that the list follows has every position just once. Printing it is only tested.
 
 Proved, about the changes before they're put into words:
-- A position has at most one counterpart in the other chart, and it has the same label. No label is
-  left unpaired in both charts. Which spellings count as the same label is only tested.
+- A position has at most one counterpart in the other chart.
+- Once the lines of `--same` have been read, each is obeyed. Reading and refusing them is only tested.
+- Without `--names`, counterparts have the same label unless a line of `--same` pairs them. With it,
+  that any others share a name or a title, and go against no line, is checked on every call.
+- No label is left unpaired in both charts, unless `--same` removes or adds one of the two. Which
+  spellings count as the same label, and how a label divides into name and title, are only tested.
+- The relabeled are exactly those whose counterpart has another label, each once.
 - Those with no counterpart are exactly the ones added and removed, each once.
 - A position that keeps its manager is in no move. Every other one that's in both charts is, once,
   in the move from its old manager to its new one. So if only a team's head has a new manager,
@@ -189,8 +263,12 @@ Only tested:
   check dotted lines that stop at a solid one, and which dots belong to a label or a box.
 - Choosing among lookalikes, and so both rules for labels that repeat. The first is tried on
   generated charts of up to 120 positions, and the second against every pairing of charts of up to 7.
+- Steps 3 and 4, against a slow model. That a new label moves nobody is tried on generated charts of
+  up to 120 positions, that an intact team is at most one move on up to 30, and that a pair is one
+  position for the rules on repeated labels on up to 7.
 - All the printed text. Tests read the list and the report of generated reorganizations back, and
   compare them with a slow model, including "intact", "rearranged", "gaining" and "A whole team".
-  They also follow the report's words, even where labels repeat, and get the proposed chart.
+  They also follow the report's words, even where labels repeat or change, and get the proposed chart.
 
-test/large.sh compares two charts of 51,001 positions on 2,000 pages, which takes about two seconds.
+test/large.sh compares two charts of 51,001 positions on 2,000 pages, which takes about two seconds,
+or four with `--names` when every holder is new.

@@ -202,3 +202,33 @@ test "with --names, a pair goes under what its labels share" {
 
     """
 }
+
+test "a plain lookalike who moves has a place if one of them is relabeled" {
+  current = chart.read("Ada\n|\nBen\n+-----------+\nTBD, Clerk  TBD, Clerk").org
+  proposed = chart.read("Ada\n+---------+\nBen       TBD, Clerk\n|\nCy, Clerk").org
+  expect text(current, proposed, naming: :first).lines()[3..] == [
+    "Moved",
+    "  TBD, Clerk (at 5:1 in the current chart)",
+    "    from Ben",
+    "    to   Ada",
+    "",
+    "New holder",
+    "  TBD, Clerk (at 5:13 in the current chart) becomes Cy, Clerk",
+  ]
+}
+
+test "the README's example of --names" {
+  current = current_example.utf8_lossy()
+  proposed = current.replace("Ada Okafor", "Nia Bright").replace("Controller", "Accountant")
+  expect text(chart.read(current).org, chart.read(proposed).org, naming: :first) == """
+    0 moves, 0 positions added, 0 removed, 2 relabeled
+    Head count stays 11, management depth stays 3
+
+    New holder
+      Ada Okafor / Chief Executive becomes Nia Bright / Chief Executive
+
+    New title
+      Eve Wong / Controller becomes Eve Wong / Accountant
+
+    """
+}

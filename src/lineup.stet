@@ -40,7 +40,7 @@ fn Choice.improve(edit self, hints: Hints, ideas: [List<(Size, Size)>]) {
   }
 }
 
-// The old rules choose among lookalikes, and the number who are removed only breaks a tie. So no
+// The usual cost chooses among lookalikes, but the number left unpaired only breaks a tie. So no
 // move is made up just to free a seat.
 pub fn cost(sides: Sides, pairs: Pairing) -> (Cost, Int) {
   var found = Tally(sides, pairs).cost()
@@ -76,7 +76,8 @@ fn single_pairs(sides: Sides, pairs: Pairing) -> List<List<(Size, Size)>> {
 data Hints {
   sides: read Sides,
   clues: read Clues,
-  // The charts with labels that may change cut to their titles, and to nothing.
+  // Two views in which a team looks the same after its labels change. In the first, each label that
+  // may change is just its title, and in the second they're all alike.
   blurred: List<Sides>,
   leads: Pairing,  // Who is who, going by those below them.
 }
@@ -211,9 +212,8 @@ fn Walker.pair_equal(edit self, ones: [Size], others: [Size], view: Sides, featu
     .filter(id => @pairs.backward[id] is none and sides.before.by_key.has(sides.after.keys[id]))
     .group_by(id => (sides.after.keys[id], view.after.feature(id, feature)))
   if free.is_empty() { return }
-  for kind, alike in ones.group_by(
-    id => (sides.before.keys[id], view.before.feature(id, feature))
-  ) {
+  kinds = ones.group_by(id => (sides.before.keys[id], view.before.feature(id, feature)))
+  for kind, alike in kinds {
     choices = Set.of(free.get(kind) else continue)
     for one in alike {
       if led[one] is some(other) and choices.has(other) { @pair(one, other) }

@@ -28,7 +28,7 @@ data Options {
     "--same and a chart can't both come from standard input"
 
 Options is cli.Cli {
-  current as "CHART", proposed as "PROPOSED", names as "--names", same as "--same FILE"
+  current as "CHART", proposed as "PROPOSED", names as "--names WHERE", same as "--same FILE"
 }
 
 // The ways that a run can fail. Each one holds the message for the user.
