@@ -10,8 +10,9 @@ import ./side { Feature, Side, Sides }
 import ./single_move
 import ./tally { Cost, Tally }
 
-// How many positions may be walked, over all the tries of single pairs.
+// How many positions may be walked, in each round of trying single pairs.
 const max_steps = 200_000
+const max_rounds = 3
 
 // Adds the pairs whose labels differ to `equal`, or to a better pairing of the equal labels.
 pub fn best(sides: Sides, clues: Clues, equal: Pairing) -> Pairing {
@@ -21,7 +22,14 @@ pub fn best(sides: Sides, clues: Clues, equal: Pairing) -> Pairing {
 
   hints = Hints(sides, clues)
   choice.improve(hints, hints.starts())
-  choice.improve(hints, single_pairs(sides, choice.pairs))
+
+  // A pair may only help once another has been mended.
+  for _ in 0..max_rounds {
+    last_cost = choice.cost
+    choice.improve(hints, single_pairs(sides, choice.pairs))
+    if choice.cost == last_cost { break }
+  }
+
   choice.pairs
 }
 

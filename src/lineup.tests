@@ -51,6 +51,15 @@ test "a team that moves intact is at most one move, whoever in it is relabeled" 
   }
 }
 
+test "a vacancy that moves doesn't take the seat of a holder who leaves" {
+  (before, after) = succession(5945, 25, moves: 1)
+  var was = before, now = after, rng = random.new(5945)
+  was.add_dotted(edit rng, rng.below(5))
+  now.dotted = was.dotted
+  found = compared(was.build(0), now.build(1))
+  expect found.moves.size == 1 and found.removed.is_empty()
+}
+
 test "a pair is one position for both rules on labels that repeat" (seed: u32) {
   (before, after) = succession(seed, 7, moves: 3)
   (current, proposed) = (before.build(0), after.build(1))
