@@ -87,6 +87,9 @@ pub fn find(current: Org, proposed: Org, pairs: Pairing) -> Changes {
 
   var moves = Map<Route, List<Size>>(), recast = List<Size>()
   for id, position in current.positions {
+    // The proof is slow and unsteady without this.
+    invariant every _, ids in moves { ids.size > 0 and is_rising(ids, id) }
+
     other = pairs.forward[id] else continue
     counterpart = proposed.positions[other]
     if position.is_assistant != counterpart.is_assistant { recast.push(id) }

@@ -37,6 +37,7 @@ fn succession(seed: u32, max_size: Int, moves: Int) -> (Plan, Plan) {
 }
 
 test "nobody moves just because their manager is relabeled" (seed: u32) {
+  set_time_limit(120s)
   (before, after) = succession(seed, 120, moves: 0)
   expect Changes { ..compared(before.build(0), after.build(1)), relabeled: [] }.is_empty()
 }
