@@ -1,0 +1,124 @@
+// Types one label in many settings, with its line meeting each of its columns in turn.
+import ./outline { reading }
+
+// A box's top row, a row of its words and its bottom row, each as a left end, a filler and a right
+// end. `tees` has what's typed where a line meets the top and the bottom.
+table Border | top: Str | walls: Str | bottom: Str | tees: Str | margin: Int {
+  plain      | "+-+"    | "| |"      | "+-+"       | "--"      | 1
+  tight      | "+-+"    | "| |"      | "+-+"       | "--"      | 0
+  jointed    | "+-+"    | "| |"      | "+-+"       | "++"      | 1
+  dotted     | "+.+"    | "¦ ¦"      | "+.+"       | ".."      | 1
+  drawn      | "┌─┐"    | "│ │"      | "└─┘"       | "┴┬"      | 1
+}
+
+fn width_of(lines: [Text]) -> Int {
+  lines.map(line => line.char_count()).max() else panic("a label has a line")
+}
+
+fn overtyped(row: Str, column: Int, c: Char) -> Text {
+  var chars = row.char_list()
+  chars[column] = c
+  chars.map(each => "{each}").join("")
+}
+
+// A label in a box, which lines meet in `column` from above and below.
+fn boxed(lines: [Text], border: Border, column: Int) -> List<Text> {
+  (width, tees) = (width_of(lines) + 2 * border.margin, border.tees.char_list())
+  [overtyped(box_row(border.top, "", width), column, tees[0])]
+    + lines.map(line => box_row(border.walls, " ".repeat(border.margin) + line, width))
+    + [overtyped(box_row(border.bottom, "", width), column, tees[1])]
+}
+
+fn box_row(pattern: Str, words: Str, width: Int) -> Text {
+  chars = pattern.char_list()
+  "{chars[0]}{words}{"{chars[1]}".repeat(width - words.char_count())}{chars[2]}"
+}
+
+// A chart with `rows` between Ada and Ben. Each character of `drop` is a row of the line that comes
+// down to them from a shared line. The columns count from the start of `rows`.
+fn hung(rows: [Text], drop: Str, column: Int, stem_column: Int) -> Text {
+  (
+    ["Ada", "|", "-".repeat(width_of(rows) + 4)]
+      + drop.char_list().map(c => "{c}".pad_start(column + 3))
+      + rows.map(row => "  {row}")
+      + ["|".pad_start(stem_column + 3), "Ben".pad_start(stem_column + 4)]
+  ).join("\n")
+}
+
+fn check(page: Str, lines: [Text]) {
+  expect (page, reading(page)) == (page, "Ada({lines.join(" / ")}(Ben))")
+}
+
+fn check_bare(lines: [Text], drop: Str) {
+  for column in -1..=lines[0].char_count() { check(hung(lines, drop, column, 0), lines) }
+}
+
+fn check_boxed(lines: [Text], drop: Str, border: Border) {
+  for column in 1..=width_of(lines) + 2 * border.margin {
+    check(hung(boxed(lines, border, column), drop, column, column), lines)
+  }
+}
+
+// A # stands for the letter that's being tried.
+table Word | text: Str {
+  initial  | "#"
+  other    | "P"
+  begun    | "#ice"
+  whole    | "Sales"
+}
+
+table Joiner    | text: Str {
+  nothing       | ""
+  space         | " "
+  dot           | "."
+  spaced_dot    | ". "
+  hyphen        | "-"
+  dotted_hyphen | ".-"
+  dash          | " - "
+  underscore    | "_"
+  plus          | "+"
+  spaced_plus   | " + "
+  colon         | ": "
+  bullet        | " · "
+  slash         | "/"
+  comma         | ", "
+}
+
+type Tail = List<(Joiner, Word)> where it.size <= 3
+data Line { first: Word, tail: Tail, has_stop: Bool }
+type Lines = List<Line> where 1 <= it.size <= 3
+
+// An initial that has a line to itself gets a dot, since a bare V there may be an arrowhead.
+fn Line.text(self, letter: Char) -> Text {
+  text = @first.text + @tail.map(((joiner, word)) => joiner.text + word.text).join("")
+  (if @has_stop or text == "#" { "{text}." } else { text }).replace("#", "{letter}")
+}
+
+test "a label keeps its letters, however it's punctuated and wherever the line meets it" (
+  label: Lines,
+  border: Border,
+) {
+  for letter in "Vv".chars {
+    lines = label.map(line => line.text(letter))
+    for drop in ["", "|"] { check_bare(lines, drop) }
+    check_boxed(lines, "|", border)
+  }
+}
+
+test "no letter of the alphabet is taken for part of a line" {
+  pattern = each("#.P.", "S.#.P.", "Sr. #. P.", "#-P", "#.#. Rao", "# # Rao", "Eng. #", "#.", "#+")
+  for letter in "ABCDEFGHIJKLMNOPQRSTUVWXYZabcdefghijklmnopqrstuvwxyz".chars {
+    lines: List<Text> = [pattern.replace("#", "{letter}"), "Ivo Singh"]
+    check_bare(lines, "|")
+    check_boxed(lines[..1], "|", :drawn)
+  }
+}
+
+test "in a box, even a V that stands alone is a letter" {
+  (letter, border) = (each("V", "v"), each(Border.all))
+  check_boxed([letter], "|", border)
+  check_boxed(["Engineer", letter], "|", border)
+  check(hung(boxed(["Clerk  {letter}"], border, 1), "|", 1, 1), ["Clerk {letter}"])
+  check(hung(boxed([letter, "Patel"], border, 4), "|", 4, 4), [letter, "Patel"])
+  check(hung(boxed(["Clerk", "---", letter], border, 1), "|", 1, 1), ["Clerk", letter])
+}
