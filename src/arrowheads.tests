@@ -122,3 +122,25 @@ test "in a box, even a V that stands alone is a letter" {
   check(hung(boxed([letter, "Patel"], border, 4), "|", 4, 4), [letter, "Patel"])
   check(hung(boxed(["Clerk", "---", letter], border, 1), "|", 1, 1), ["Clerk", letter])
 }
+
+test "an arrowhead may be set in a box's lid, or just inside if its line comes through" {
+  top = each("+--#--+", "+--#+", "+--+--+\n|  #  |").replace("#", each("V", "v"))
+  box = boxed(["Eve".pad_end(top.lines()[0].size - 2)], :tight, 3)
+  check(hung(top.lines().map(row => "{row}") + box[1..], "|", 3, 3), ["Eve"])
+}
+
+test "a dotted line that runs down beside an arrowhead isn't its punctuation" {
+  arrow = each('V', 'v')
+  expect reading("Adaline\n |:\n {arrow}:\nBenedict") == "Adaline(Benedict) Benedict>Adaline"
+}
+
+test "a grade may stand below any part of its title" {
+  title = each("C++ Eng.", "Sr.-Level", "Eng.: R+D")
+  for column in 0..title.size {
+    check(hung([title, "V".pad_start(column + 1), "Ramaswamy"], "|", 0, 0), [
+      title,
+      "V",
+      "Ramaswamy",
+    ])
+  }
+}

@@ -24,8 +24,13 @@ pub fn find(inks: [List<Ink>]) -> List<Frame> {
   frames
 }
 
+pub fn ink_at(inks: [List<Ink>], spot: Spot) -> Ink {
+  row = inks.get(spot.row) else return :blank
+  row.get(spot.column) else :blank
+}
+
 pub fn stroke_at(inks: [List<Ink>], spot: Spot) -> Stroke? {
-  if (try inks.get(spot.row)).get(spot.column) is some(:stroke(stroke)) { stroke } else { none }
+  if ink_at(inks, spot) is :stroke(stroke) { stroke } else { none }
 }
 
 // The box whose walls begin on `first_row`, if there is one with words in it. It goes on past a
@@ -41,7 +46,7 @@ fn frame_from(inks: [List<Ink>], first_row: Int, left: Int, right: Int) -> Frame
       frame = Frame { top: first_row - 1, bottom: row, left, right }
       has_words = false
     } else if is_walled(inks, row, left, right, style) {
-      has_words = has_words or inks[row][left..right].has(:text)
+      has_words = has_words or inks[row][left..right].any(cell => cell is :text | :lone_v(_))
     } else {
       break
     }
@@ -50,11 +55,13 @@ fn frame_from(inks: [List<Ink>], first_row: Int, left: Int, right: Int) -> Frame
   frame
 }
 
-// Whether a line runs all the way between two columns. Other lines may meet it on the way.
+// Whether a line runs all the way between two columns. Lines and arrows may meet it on the way.
 fn is_rule(inks: [List<Ink>], row: Int, left: Int, right: Int, style: Style) -> Bool {
   var has_flat = false
   for column in left + 1..right {
-    stroke = stroke_at(inks, Spot { row, column }) else return false
+    cell = ink_at(inks, Spot { row, column })
+    if cell is :lone_v(_) { continue }
+    :stroke(stroke) = cell else return false
     if stroke.is_flat() and stroke.style != style { return false }
     has_flat = has_flat or stroke.is_flat()
   }

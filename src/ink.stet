@@ -32,7 +32,9 @@ const cross = Stroke { style: :solid, up: true, down: true, left: true, right: t
 
 const sides = [Direction.left, Direction.right]
 
-pub type Ink = blank | text | stroke(Stroke)
+// A `lone_v` stands apart from any word, just below the stroke `shaft`. It may be a letter or an
+// arrowhead, which `arrowheads.settle` decides once the boxes are known.
+pub type Ink = blank | text | stroke(Stroke) | lone_v(shaft: Stroke)
 
 // What's in each column of each row of `grid`.
 pub fn classify(grid: Grid) -> List<List<Ink>> {
@@ -40,13 +42,41 @@ pub fn classify(grid: Grid) -> List<List<Ink>> {
   for row in grid.first_row..grid.end_row() {
     var inks = List<Ink>()
     for column in 0..grid.width(row) {
-      inks.push(ink_at(grid, Spot { row, column }, inks.last() == :text))
+      spot = Spot { row, column }
+      inks.push(lone_v(grid, spot, rows, inks) else ink_at(grid, spot, inks.last() == :text))
     }
 
     rows.push(inks)
   }
 
   rows
+}
+
+// The ink for a V that's no part of a longer phrase, as it is in "V.P." or "Eng. V". `rows` has the
+// inks above `spot`, and `before` has those to its left.
+fn lone_v(grid: Grid, spot: Spot, rows: [List<Ink>], before: [Ink]) -> Ink? {
+  if grid.at(spot) is not 'V' | 'v' or before is [.., :text] | [.., :text, :blank] { return none }
+  above = try rows.last()
+  some(:stroke(shaft)) = above.get(spot.column) else return none
+  is_set_in_line = before is [.., :stroke(left)] and left.is_flat()
+  var last = spot
+  loop {
+    next = past_space(grid, last, :right)
+    if ink_at(grid, next, follows_text: next == last.step(:right)) != :text {
+      return :lone_v(shaft)
+    }
+
+    // What looks like punctuation may be the rest of a lid, as in "+--v+", or a line that runs down
+    // beside this one.
+    c = grid.at(next)
+    is_lid = is_set_in_line and (c == '+' or c == grid.at(spot.step(:left)))
+    is_parallel = shaft.down
+      and above.get(next.column) is some(:stroke(other))
+      and other.down
+      and c == grid.at(next.step(:up))
+    if not (is_lid or is_parallel) { return none }
+    last = next
+  }
 }
 
 fn ink_at(grid: Grid, spot: Spot, follows_text: Bool) -> Ink {
@@ -80,7 +110,7 @@ fn drawing_stroke(c: Char) -> Stroke? {
 
 fn is_dash(c: Char) -> Bool { c is '-' | '_' | '=' | '–' | '—' }
 
-fn is_solid_flat(c: Char) -> Bool { is_dash(c) or drawing_stroke(c) == flat(:solid) }
+pub fn is_solid_flat(c: Char) -> Bool { is_dash(c) or drawing_stroke(c) == flat(:solid) }
 
 fn is_dot(c: Char) -> Bool { c is '.' | '·' | '…' }
 
@@ -151,8 +181,7 @@ fn typed_stroke(grid: Grid, spot: Spot, follows_text: Bool) -> Stroke? {
     // An arrowhead is just the end of its line, since charts point them either way.
     '>' | '►' | '▶' | '→' if not follows_text => flat(try style_beside(grid, spot, :left))
     '<' | '◄' | '◀' | '←' => flat(try style_beside(grid, spot, :right))
-    'v' | '▼' | '↓' => upright_arrowhead(grid, spot, :up)
-    'V' if is_word(below) or is_solid_flat(below) => upright_arrowhead(grid, spot, :up)
+    '▼' | '↓' => upright_arrowhead(grid, spot, :up)
     '^' | '▲' | '↑' => upright_arrowhead(grid, spot, :down)
     else => none
   }

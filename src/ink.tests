@@ -7,7 +7,7 @@ fn letter(ink: Ink) -> Text {
   match ink {
     :blank => " "
     :text => "t"
-    :stroke(stroke) => if stroke.style == :solid { "s" } else { "d" }
+    :stroke(stroke) | :lone_v(stroke) => if stroke.style == :solid { "s" } else { "d" }
   }
 }
 

@@ -1,6 +1,7 @@
 // A page whose words have been grouped into blocks, with the strokes that lie between them.
 import graph
 import printf
+import ./arrowheads
 import ./boxes { Frame }
 import ./grid { Direction, Grid, Spot }
 import ./ink { Ink, Stroke, Style }
@@ -21,7 +22,9 @@ pub type Sheet { pub readonly blocks: List<Block>, first_row: Int, cells: List<L
 data Phrase { start: Spot, end: Int }
 
 pub fn Sheet.new(grid: Grid) -> Sheet {
-  inks = ink.classify(grid)
+  var inks = ink.classify(grid)
+  page_frames = boxes.find(inks)
+  arrowheads.settle(grid, edit inks, page_frames)
   cells =
     inks.map(row => row.map(each => if each is :stroke(s) { Cell.stroke(s) } else { Cell.blank }))
   var sheet = Sheet { blocks: [], first_row: grid.first_row, cells }
@@ -30,7 +33,7 @@ pub fn Sheet.new(grid: Grid) -> Sheet {
   for phrase in phrases { refuse_slant(grid, phrase) }
 
   // All the words in a box are one block, which takes in the box's sides.
-  frames = boxes.find(inks).map(frame => Frame {
+  frames = page_frames.map(frame => Frame {
     ..frame,
     top: frame.top + grid.first_row,
     bottom: frame.bottom + grid.first_row,
