@@ -169,3 +169,25 @@ test "a V below a title, or after one, is a grade" with scenarios {
     """
   check_list(page, list)
 }
+
+test "a V over a space or a dot in a name is an arrowhead" with scenarios {
+  page = """
+            President
+                |
+         +------+------+
+         |             |
+         V             V
+      Ann Lee      Asst. Mgr.
+       Buyer
+    """
+  list = """
+    3 positions, 1 with reports, 0 assistants, management depth 1
+
+    Position           Role     Depth  Direct  Team  Page  Reports to
+    President          manager      0       2     2  1     -
+      Ann Lee / Buyer  staff        1       0     0  1     President
+      Asst. Mgr.       staff        1       0     0  1     President
+
+    """
+  check_list(page, list)
+}
