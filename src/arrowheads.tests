@@ -144,3 +144,61 @@ test "a grade may stand below any part of its title" {
     ])
   }
 }
+
+test "an arrowhead is no part of a label, whichever part of it or its box the arrow points at" (
+  label: Lines,
+  border: Border,
+) {
+  lines = label.map(line => line.text('V'))
+  for arrow in "Vv▼↓".chars {
+    for drop in ["{arrow}", "|{arrow}"] { check_bare(lines, drop) }
+    check_boxed(lines, "|{arrow}", border)
+  }
+}
+
+test "an arrow may meet a box at a corner, or miss it by a column, as a plain line may" {
+  (arrow, border) = (each('|', 'V', 'v', '▼', '↓'), each(Border.all))
+  rows = boxed(["Eve"], border, 2)
+  for column in -1..=width_of(rows) { check(hung(rows, "|{arrow}", column, 2), ["Eve"]) }
+}
+
+test "an arrowhead may be set anywhere in a lid" {
+  (arrow, border) = (each('V', 'v', '▼', '↓'), each(Border.all))
+  lines: List<Text> = ["V.P. Sales"]
+  for column in 1..=width_of(lines) + 2 * border.margin {
+    var rows = boxed(lines, border, column)
+    rows[0] = overtyped(rows[0], column, arrow)
+    check(hung(rows, "|", column, column), lines)
+  }
+}
+
+test "an arrow may point past a short name, or through a gap in it, at a longer title" {
+  arrow = each('|', 'V', 'v', '▼', '↓')
+  (name, title) = (each("Al", "      Al", "            Al", "Ann     Lee"), "Chief of Staff")
+  for column in -1..=title.size {
+    check(hung([name, title], "|{arrow}", column, 0), [name.words().list().join(" "), title])
+  }
+}
+
+test "a solid and a dotted arrow may point at one name, side by side" {
+  (arrow, gap) = (each('V', 'v', '▼', '↓', '^', '▲', '↑'), each("", " ", "  "))
+  (shafts, heads) = (" |{gap}:", " {arrow}{gap}{arrow}")
+  arrows = if arrow is '^' | '▲' | '↑' { "{heads}\n{shafts}" } else { "{shafts}\n{heads}" }
+  expect reading("Adaline\n{arrows}\nBenedict") == "Adaline(Benedict) Benedict>Adaline"
+}
+
+test "a dotted line may cross an arrow at its head" {
+  across = each(".....#.....", " . . # . . ", ". . .#. . .", "- - -#- - -", "┄┄┄┄┄#┄┄┄┄┄")
+    .replace("#", each("|", "V", "v", "▼", "↓"))
+  expect reading(
+    "        Ada\n         |\n+--------+--------+\n|        |        |\nBen {across}  Cy\n        Di"
+  ) == "Ada(Ben Di Cy) Ben~Cy"
+}
+
+test "a V is a name if the words near it have a line of their own, or are a row away" {
+  expect reading("U\n+---+\nV   |\n Walter") == "U(V Walter)"
+  expect reading("U\n+-----+\nV     |\n      Al\nController") == "U(V Al / Controller)"
+  expect reading("U\n|\nV\n+--+\nW  X") == "U(V(W X))"
+  expect reading("U\n|\nV\nV\n^\n|\nW") == "U(V(W))"
+  expect reading("U\n|\nV\n\nV\n|\nW") == "U(V(W))"
+}
