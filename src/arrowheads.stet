@@ -1,38 +1,89 @@
 // Decides whether a V that stands alone below a line is that line's arrowhead, or a letter.
 import ./boxes { Frame, ink_at }
-import ./grid { Grid, Spot }
+import ./grid { Direction, Grid, Spot }
 import ./ink { Ink, Stroke }
+
+const sides = [Direction.left, Direction.right]
 
 // Turns each lone V into text or a stroke. Here rows count from the top of the page.
 pub fn settle(grid: Grid, edit inks: List<List<Ink>>, frames: [Frame]) {
-  // A line ends at a box, so a V inside is a letter unless the line comes in through the lid.
-  for frame in frames {
-    for row in frame.top..frame.bottom {
-      for column in frame.left + 1..frame.right {
-        spot = Spot { row, column }
-        :lone_v(shaft) = ink_at(inks, spot) else continue
-        comes_in = shaft.down and row + 1 < frame.bottom and points_at_words(inks, spot)
-        inks[row][column] = settled(shaft, is_arrowhead: row == frame.top or comes_in)
-      }
-    }
-  }
-
+  for frame in frames { settle_box(edit inks, frame) }
   for row in 0..inks.size {
     for column in 0..inks[row].size {
       :lone_v(shaft) = inks[row][column] else continue
       in_file = Spot { row: grid.first_row + row, column }
+
+      // A capital may be a name, so it has to point at something.
       is_arrowhead = grid.at(in_file) == 'v'
         or ink.is_solid_flat(grid.at(in_file.step(:down)))
-        or points_at_words(inks, Spot { row, column })
-      inks[row][column] = settled(shaft, is_arrowhead)
+        or points_at_label(inks, Spot { row, column }, shaft)
+      inks[row][column] = if is_arrowhead { arrowhead(shaft) } else { :text }
     }
   }
 }
 
-fn settled(shaft: Stroke, is_arrowhead: Bool) -> Ink {
-  if is_arrowhead { :stroke(ink.upright(shaft.style)) } else { :text }
+// An arrowhead is just the end of its line.
+fn arrowhead(shaft: Stroke) -> Ink { :stroke(ink.upright(shaft.style)) }
+
+fn settle_box(edit inks: List<List<Ink>>, frame: Frame) {
+  // A V in the lid or just above it points at the box, even if it misses by a column.
+  for column in frame.left - 1..=frame.right + 1 {
+    lid = Spot { row: frame.top, column }
+    if not (frame.left <= column <= frame.right or ink_at(inks, lid) == :blank) { continue }
+    for spot in [lid.step(:up), lid] {
+      if ink_at(inks, spot) is :lone_v(shaft) { inks[spot.row][column] = arrowhead(shaft) }
+    }
+  }
+
+  // A line ends at a box, so a V inside is a letter, unless the line comes in to words below it.
+  for row in frame.top + 1..frame.bottom {
+    for column in frame.left + 1..frame.right {
+      :lone_v(shaft) = inks[row][column] else continue
+      is_arrowhead =
+        shaft.down and row + 1 < frame.bottom and points_at_label(inks, Spot { row, column }, shaft)
+      inks[row][column] = if is_arrowhead { arrowhead(shaft) } else { :text }
+    }
+  }
 }
 
-fn points_at_words(inks: [List<Ink>], spot: Spot) -> Bool {
-  ink_at(inks, spot.step(:down)) == :text
+fn points_at_label(inks: [List<Ink>], spot: Spot, shaft: Stroke) -> Bool {
+  // A line may pass through a gap in a dashed lid.
+  next = spot.step(:down)
+  is_gap = ink_at(inks, next) == :blank
+    and sides.all(side => boxes.stroke_at(inks, next.step(side)) is some(lid) and lid.is_flat())
+  below = if is_gap { next.step(:down) } else { next }
+  over_label = first_line_near(inks, below).map(at => ink_at(inks, at.step(:up)))
+
+  // Under a line that only passes by, a V is one of any words beside it, as in "Clerk  V".
+  if over_label.is_empty() or (over_label.has(:text) and not shaft.down) { return false }
+
+  // A near miss counts, unless it would bring a second solid line down to the label.
+  is_second = shaft.style == :solid
+    and over_label.any(cell => cell is :stroke(other) and other.down and other.style == :solid)
+  ink_at(inks, below) == :text or not is_second
+}
+
+// The spots of a label's first line, if it's on this row and a line that came down to `spot` would
+// reach the label. Under a short name, a longer title may be all that comes near.
+fn first_line_near(inks: [List<Ink>], spot: Spot) -> List<Spot> {
+  if ink_at(inks, spot) is :stroke(_) { return [] }
+  name = phrase_near(inks, spot)
+  if not name.is_empty() { return name }
+  over_title = phrase_near(inks, spot.step(:down)).map(at => at.step(:up))
+  phrase_near(inks, over_title.first_where(at => ink_at(inks, at) == :text) else return [])
+}
+
+// The spots of the words that run on from within a column of `spot`, with single spaces between.
+fn phrase_near(inks: [List<Ink>], spot: Spot) -> List<Spot> {
+  var spots = List<Spot>()
+  if ink_at(inks, spot) == :text { spots.push(spot) }
+  for side in sides {
+    var at = spot
+    while ink_at(inks, at) == :text or ink_at(inks, at.step(side)) == :text {
+      at = at.step(side)
+      if ink_at(inks, at) == :text { spots.push(at) }
+    }
+  }
+
+  spots
 }

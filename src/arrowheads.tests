@@ -202,3 +202,12 @@ test "a V is a name if the words near it have a line of their own, or are a row 
   expect reading("U\n|\nV\nV\n^\n|\nW") == "U(V(W))"
   expect reading("U\n|\nV\n\nV\n|\nW") == "U(V(W))"
 }
+
+test "a grade under a shared line may be two spaces from its title" {
+  name = each("Ann Lee Smith", "Ann Leeson")
+  check(hung(["Clerk  V", name], "", 0, 0), ["Clerk V", name])
+}
+
+test "an arrow may point through a gap in a dashed lid" {
+  check(hung(["+ - - - +", ":  Eve  :", "+ - - - +"], each("||", "|V", "|v"), 3, 3), ["Eve"])
+}

@@ -66,15 +66,15 @@ fn lone_v(grid: Grid, spot: Spot, rows: [List<Ink>], before: [Ink]) -> Ink? {
       return :lone_v(shaft)
     }
 
-    // What looks like punctuation may be the rest of a lid, as in "+--v+", or a line that runs down
-    // beside this one.
+    // What looks like text may be the rest of a flat line, as in "+--v+", or a line or an arrow
+    // that runs down beside this one.
     c = grid.at(next)
-    is_lid = is_set_in_line and (c == '+' or c == grid.at(spot.step(:left)))
+    is_flat_line = is_set_in_line and (c == '+' or c == grid.at(spot.step(:left)))
     is_parallel = shaft.down
       and above.get(next.column) is some(:stroke(other))
       and other.down
-      and c == grid.at(next.step(:up))
-    if not (is_lid or is_parallel) { return none }
+      and (c is 'V' | 'v' or c == grid.at(next.step(:up)))
+    if not (is_flat_line or is_parallel) { return none }
     last = next
   }
 }
@@ -151,7 +151,7 @@ fn typed_stroke(grid: Grid, spot: Spot, follows_text: Bool) -> Stroke? {
 
   (above, below) = (grid.at(spot.step(:up)), grid.at(spot.step(:down)))
   if is_dot(c) {
-    if (follows_text and not is_dot(after)) or (before == ' ' and is_word(after)) { return none }
+    if (follows_text and not is_dot(after)) or begins_word(grid, spot) { return none }
     is_in_row = is_dot(nearest(grid, spot, :left)) or is_dot(nearest(grid, spot, :right))
 
     // A column of dots may be typed right through a solid line.
@@ -171,7 +171,7 @@ fn typed_stroke(grid: Grid, spot: Spot, follows_text: Bool) -> Stroke? {
 
   match c {
     '+' => {
-      is_in_word = (follows_text and not is_dash(after)) or (before == ' ' and is_word(after))
+      is_in_word = (follows_text and not is_dash(after)) or begins_word(grid, spot)
       if is_in_word or is_between_words(grid, spot) { none } else { cross }
     }
     ':' => {
@@ -190,10 +190,34 @@ fn typed_stroke(grid: Grid, spot: Spot, follows_text: Bool) -> Stroke? {
 // The stroke for an arrowhead, if it stands apart from any word and has a line `behind` it.
 fn upright_arrowhead(grid: Grid, spot: Spot, behind: Direction) -> Stroke? {
   shaft = spot.step(behind)
-  if is_near_word(grid, spot) or not may_be_line(grid.at(shaft)) { return none }
+  is_in_phrase = sides.any(side => {
+    near = past_space(grid, spot, side)
+    is_word(grid.at(near)) and not may_be_arrowhead(grid, near)
+  })
+
+  if is_in_phrase or not may_be_line(grid.at(shaft)) { return none }
   :stroke(stroke) =
     ink_at(grid, shaft, follows_text: is_word(grid.at(shaft.step(:left)))) else return none
   upright(stroke.style)
+}
+
+// Whether this has an arrowhead's shape, and something like an upright line behind it.
+fn may_be_arrowhead(grid: Grid, spot: Spot) -> Bool {
+  behind: Direction = match grid.at(spot) {
+    'V' | 'v' | '▼' | '↓' => :up
+    '^' | '▲' | '↑' => :down
+    else => return false
+  }
+
+  style_beside(grid, spot, behind) is not none or is_dot(grid.at(spot.step(behind)))
+}
+
+// Whether this mark begins a word, as in ".NET", and not a line with an arrowhead, as in "+v--+".
+fn begins_word(grid: Grid, spot: Spot) -> Bool {
+  (second, third) = (spot.step(:right), spot.step(:right, 2))
+  if grid.at(spot.step(:left)) != ' ' or not is_word(grid.at(second)) { return false }
+  is_line_next = may_be_line(grid.at(third)) and not is_word(nearest(grid, third, :right))
+  not (is_line_next and may_be_arrowhead(grid, second))
 }
 
 // The next spot that way, looking past one space.
