@@ -1,10 +1,8 @@
 # Notes
 
 ## Open questions
-- **Does a position that `--same` removes or adds still count as having its title or name?** Here it doesn't in step 3, so `Cy =>` lets the other of two Clerks be paired. It does in step 4, which counts the whole chart.
-- **Should "Vacant / Rep" move when one Rep's seat is filled and another falls vacant?** Here it does, since equal labels come before seats. The new holder is then added and the old one removed, and any teams of theirs move. A line of `--same` mends it, unless that chart repeats the label.
-- **Should a team that moves be followed if its head has a new holder and a title that others share?** Here it isn't, since nothing else is guessed. The head is removed and added, so no seat below is paired, and the team may take several moves.
-- **Does a manager's only Clerk get a place under Moved, if it also changes role or label?** Here it doesn't, even if other managers have Clerks, since "from" already says which it is.
+- **Is a bare V on a label's first line ever an initial?** Here it's an arrowhead if it's just below a line, so "V" over "Patel" is listed as "Patel", with no note. "V." is a letter, and so is a V in a box, unless a line comes through the lid to it.
+- **Is a capital V an arrowhead if it has no name just below?** Here it's a position named "V" above a blank row or a shared line's joint, and an arrowhead above a shared line's plain dash.
 
 ## Rules that must always hold
 1. Everyone but the top has exactly one solid-line manager. A chart that says otherwise is refused, with the place to look at.
@@ -16,6 +14,8 @@
 7. No dotted line is dropped in silence. It's in the list, or a note says that it was left out, or the chart is refused.
 8. Positions with different labels are paired only if a line of `--same` says so, or if `--names` is given and they share a name or a title. Every line of `--same` is obeyed or refused.
 9. A pair is one position, whatever its labels. So nobody moves just because their manager is relabeled, and a team that moves intact is one move, whoever in it is relabeled.
+10. No letter of a name or a title is taken for part of a line.
+11. No arrowhead between a line and its name is taken for part of the label.
 
 ## Other rules
 Reading
@@ -27,7 +27,8 @@ Reading
 - In a box, rows of dashes or dots are left out of the label. A box with no words is refused, as is any other ring in a solid line between names. One with an upright line in it is split there or refused.
 - An upright line may miss its name by one column or one blank row. A side line may stop three columns short of the name, or of the label's widest line.
 - A name that only stands on a shared line is its manager unless another comes down to that line.
-- Arrowheads are ignored, and a capital V is one between a line and the name or box just below. Slanted lines are refused. Tabs stop every 8 columns, and a message's column is the one on screen.
+- A capital V that's an arrowhead may miss its name by a column, or point only at a longer second line. But on a solid line, it's then a position itself if another solid line comes down to that unboxed name.
+- Slanted lines are refused. Tabs stop every 8 columns, and a message's column is the one on screen.
 - Of two names side by side, the manager is the one with a manager, or else with reports, or else the one that repeats a label or its start. A tie is refused, even if the other could repeat only a title. If neither is any of those, both are left out, as a legend is.
 - A line that leaves a manager's side and turns down is an assistant's, unless several names hang from it.
 - Of two level names on a dotted line, the manager is the one nearer the top. At the same depth they're peers.
@@ -56,6 +57,8 @@ Changes
 - A new name or title that neither `--names` nor `--same` follows is one position removed and one added. Its team then makes one move.
 - A name or a title with no words matches nothing. In `--same`, "Vacant" fits a position only as its whole label or its title.
 - A side in `--same` that's one position's name and another's title fits several. A line with no side, or with two arrows, has another form.
+- A position that `--same` removes or adds competes for no seat in step 3, but its title and name still count in step 4.
+- A manager's only Clerk gets no place under Moved, even if it also changes role or label, and other managers have Clerks.
 - The two tops are a seat of their own. Their reports share seats only once the tops are paired.
 - All who go from the same old manager to the same new one are one move.
 - A team is intact if everyone in it stays and keeps their manager, even if it gains people. It's rearranged if everyone is still in it, but not all under the same managers.

@@ -102,8 +102,13 @@ added, even if a move is the cause.
 | Reports | Names that hang below a line from their manager: `\|`, `-`, `_`, `=`, `+` or box-drawing characters |
 | An assistant | A solid line, of two dashes or more, that meets the name from the side |
 | A dotted line | `....`, `. . .` or `- - -` across, and `:` or `.` down. It may cross solid lines, but it joins any dotted one that it meets. The higher name is the manager |
+| An arrowhead | `v`, `V`, `^`, `<`, `>` or an arrow symbol at the end of a line. It's optional, and its direction is ignored |
 | A new page | A form feed, or a header or footer such as `Page 2` or `--- Page 2 of 5 ---` |
 | A continuation | The position again, with no manager above it. `(see page 2)` and `(continued)` are optional |
+
+A V is an arrowhead only if it stands alone below a line, and a capital also has to be just above a
+name, a box or a row of dashes. In "V.P. Sales", "V. Patel" or "Clerk V" it's a letter, wherever the
+line meets it. So is a V inside a box, unless a line comes through the lid to it, with words below.
 
 Read the notes on standard error. They name any text that was left out, such as a heading, any label
 that was counted as several positions, and repeats that were guessed. A chart that can't be read, or
@@ -261,6 +266,8 @@ Only tested:
 - Small generated charts check headers and footers, lost pages, shortened labels, what's in a box,
   arrowheads, dotted lines that meet, and that no dotted line is dropped in silence. Only examples
   check dotted lines that stop at a solid one, and which dots belong to a label or a box.
+- That no letter is taken for part of a line, and no arrowhead for part of a label. Generated labels
+  are typed bare and in boxes, with a line or an arrow at each of their columns.
 - Choosing among lookalikes, and so both rules for labels that repeat. The first is tried on
   generated charts of up to 120 positions, and the second against every pairing of charts of up to 7.
 - Steps 3 and 4, against a slow model. That a new label moves nobody is tried on generated charts of
