@@ -1,8 +1,9 @@
 # Notes
 
 ## Open questions
-- **Is a bare V on a label's first line ever an initial?** Here it's an arrowhead if it's just below a line, so "V" over "Patel" is listed as "Patel", with no note. "V." is a letter, and so is a V in a box, unless a line comes through the lid to it.
-- **Is a capital V an arrowhead if it has no name just below?** Here it's a position named "V" above a blank row or a shared line's joint, and an arrowhead above a shared line's plain dash.
+- **With `--filled-only`, whom do the people below a vacancy report to?** Here it's the nearest position above them that remains, and each gets a note. An assistant stays an assistant. So when a manager's seat falls empty or is filled, the team makes one move.
+- **What if the top is vacant?** Here it's left out if that leaves one person at the top, or nobody at all. If it would leave several with no manager, rule 1 comes first: the top stays, with a note. It's then a position like any other, in the first line, the head count and `--same`.
+- **Is "Ann Lee" over "TBD" a vacancy?** Here it is, as "Buyer" over "TBD" is, since nothing tells a name from a title. So is a title that wraps to leave "Open" alone. Only the note shows it.
 
 ## Rules that must always hold
 1. Everyone but the top has exactly one solid-line manager. A chart that says otherwise is refused, with the place to look at.
@@ -16,6 +17,7 @@
 9. A pair is one position, whatever its labels. So nobody moves just because their manager is relabeled, and a team that moves intact is one move, whoever in it is relabeled.
 10. No letter of a name or a title is taken for part of a line.
 11. No arrowhead between a line and its name is taken for part of the label.
+12. `--filled-only` leaves out nobody who holds a position, as README.md's rule tells them from vacancies.
 
 ## Other rules
 Reading
@@ -28,6 +30,8 @@ Reading
 - An upright line may miss its name by one column or one blank row. A side line may stop three columns short of the name, or of the label's widest line.
 - A name that only stands on a shared line is its manager unless another comes down to that line.
 - A capital V that's an arrowhead may miss its name by a column, or point only at a longer second line. But on a solid line, it's then a position itself if another solid line comes down to that unboxed name.
+- A bare V on a label's first line is an arrowhead if it's just below a line, so "V" over "Patel" is "Patel", with no note.
+- A lone capital V between a line and the shared line just below it is an arrowhead, at a dash, a joint or a corner. It's a position above a blank row, or above a joint from which only assistants' lines branch off.
 - Slanted lines are refused. Tabs stop every 8 columns, and a message's column is the one on screen.
 - Of two names side by side, the manager is the one with a manager, or else with reports, or else the one that repeats a label or its start. A tie is refused, even if the other could repeat only a title. If neither is any of those, both are left out, as a legend is.
 - A line that leaves a manager's side and turns down is an assistant's, unless several names hang from it.
@@ -52,6 +56,12 @@ Pages
 - A page with no number isn't missing if it has a position, or if form feeds set it apart, even if it's blank. Nothing but blanks after the last form feed is no page. Words above the first header are a cover, and so page 1, unless the same words are above another page number.
 - For "next page" and "overleaf", a later page is one with a higher number. If two pages with positions share a number, it's one that's later in the file. Such words that are on no position are ignored.
 - The list's Page is where the position hangs from its manager. Indenting stops at depth 20.
+
+Vacancies, with `--filled-only`
+- A chart is read whole first, so it's refused, and gets notes, as it would without the option. The label that's judged is the one that the list would have.
+- Those who lose a vacant manager take its place in the list's order. One who becomes the top is no longer an assistant.
+- A dotted line that ends at a vacancy is left out with it, and gets a note there. The others keep their directions, even if depths change.
+- A chart of nothing but vacancies has 0 positions, and management depth 0.
 
 Changes
 - A new name or title that neither `--names` nor `--same` follows is one position removed and one added. Its team then makes one move.
