@@ -107,8 +107,9 @@ added, even if a move is the cause.
 | A continuation | The position again, with no manager above it. `(see page 2)` and `(continued)` are optional |
 
 A V is an arrowhead only if it stands alone below a line, and a capital also has to be just above a
-name, a box or a row of dashes. In "V.P. Sales", "V. Patel" or "Clerk V" it's a letter, wherever the
-line meets it. So is a V inside a box, unless a line comes through the lid to it, with words below.
+name, a box, a row of dashes or a shared line's joint or corner. In "V.P. Sales", "V. Patel" or
+"Clerk V" it's a letter, wherever the line meets it. So is a V inside a box, unless a line comes
+through the lid to it, with words below.
 
 Read the notes on standard error. They name any text that was left out, such as a heading, any label
 that was counted as several positions, and repeats that were guessed. A chart that can't be read, or

@@ -2,16 +2,31 @@
 import ./boxes { Frame, ink_at }
 import ./grid { Direction, Grid, Spot }
 import ./ink { Ink, Stroke }
+import ./sheet { max_side_gap }
 
 const sides = [Direction.left, Direction.right]
 
 // Turns each lone V into text or a stroke. Here rows count from the top of the page.
 pub fn settle(grid: Grid, edit inks: List<List<Ink>>, frames: [Frame]) {
   for frame in frames { settle_box(edit inks, frame) }
+  walls = walls_of(frames)
   for row in 0..inks.size {
     for column in 0..inks[row].size {
       :lone_v(shaft) = inks[row][column] else continue
       in_file = Spot { row: grid.first_row + row, column }
+      below = Spot { row: row + 1, column }
+
+      // A rounded corner looks like text until it's known that a line comes down to it.
+      corner = ink.corner_shape(grid, in_file.step(:down))
+      joint = boxes.stroke_at(inks, below) else corner
+      if grid.at(in_file) == 'V'
+          and joint is some(stroke)
+          and stroke.style == :solid
+          and sides.any(side => is_shared_line(inks, walls, below, side)) {
+        inks[row][column] = arrowhead(shaft)
+        inks[below.row][column] = :stroke(stroke)
+        continue
+      }
 
       // A capital may be a name, so it has to point at something.
       is_arrowhead = grid.at(in_file) == 'v'
@@ -44,6 +59,47 @@ fn settle_box(edit inks: List<List<Ink>>, frame: Frame) {
       inks[row][column] = if is_arrowhead { arrowhead(shaft) } else { :text }
     }
   }
+}
+
+fn walls_of(frames: [Frame]) -> Set<Spot> {
+  var walls = Set<Spot>()
+  for frame in frames {
+    for row in frame.top..=frame.bottom {
+      for column in [frame.left, frame.right] { walls.add(Spot { row, column }) }
+    }
+  }
+
+  walls
+}
+
+// Whether a solid line leaves `joint` on this side, and isn't just an assistant's, which runs
+// straight to a name or a box.
+fn is_shared_line(inks: [List<Ink>], walls: Set<Spot>, joint: Spot, side: Direction) -> Bool {
+  var at = joint.step(side), has_line = false
+  while boxes.stroke_at(inks, at) is some(stroke) and not walls.has(at) {
+    if stroke.style == :solid {
+      if not (has_line or stroke.is_flat()) { return false }
+      if stroke.down or is_drop(inks, walls, at.step(:down)) { return true }
+      has_line = true
+    } else if stroke.is_flat() {
+      break
+    }
+
+    at = at.step(side)
+  }
+
+  if not has_line { return false }
+  if is_drop(inks, walls, at.step(:down)) { return true }
+  for gap in 0..=max_side_gap {
+    next = at.step(side, gap)
+    if ink_at(inks, next) != :blank { return ink_at(inks, next) != :text and not walls.has(next) }
+  }
+
+  true
+}
+
+fn is_drop(inks: [List<Ink>], walls: Set<Spot>, spot: Spot) -> Bool {
+  boxes.stroke_at(inks, spot) == ink.upright(:solid) and not walls.has(spot)
 }
 
 fn points_at_label(inks: [List<Ink>], spot: Spot, shaft: Stroke) -> Bool {

@@ -198,7 +198,6 @@ test "a dotted line may cross an arrow at its head" {
 test "a V is a name if the words near it have a line of their own, or are a row away" {
   expect reading("U\n+---+\nV   |\n Walter") == "U(V Walter)"
   expect reading("U\n+-----+\nV     |\n      Al\nController") == "U(V Al / Controller)"
-  expect reading("U\n|\nV\n+--+\nW  X") == "U(V(W X))"
   expect reading("U\n|\nV\nV\n^\n|\nW") == "U(V(W))"
   expect reading("U\n|\nV\n\nV\n|\nW") == "U(V(W))"
 }
@@ -210,4 +209,53 @@ test "a grade under a shared line may be two spaces from its title" {
 
 test "an arrow may point through a gap in a dashed lid" {
   check(hung(["+ - - - +", ":  Eve  :", "+ - - - +"], each("||", "|V", "|v"), 3, 3), ["Eve"])
+}
+
+test "a V is an arrowhead at any dash, joint or corner of a shared line" {
+  line = each(
+    "+---+---+",
+    "+-+-+-+-+",
+    "|---|---|",
+    "┌───┴───┐",
+    "├───┼───┤",
+    "╔═══╦═══╗",
+    ".---+---.",
+    "____|____",
+  )
+  (drops, has_assistant) = (each("|   |   |\n", ""), each(false, true))
+
+  // A dot is a corner only above a bar.
+  if line.has('.') and drops.is_empty() { return }
+  for column in 0..line.char_count() {
+    indent = " ".repeat(column)
+    page = "{indent}Ada\n{indent}|\n{indent}V\n{line}{if has_assistant { "-- Sam" } else { "" }}\n"
+      + "{drops}Al  Bo  Cy"
+    expect (page, reading(page))
+      == (page, "Ada({if has_assistant { "*Sam " } else { "" }}Al Bo Cy)")
+  }
+}
+
+test "a shared line below a V may have any shape" {
+  below = each(
+    "+--+\nW  X",
+    "└──┐\nW  X",
+    "'--.\nW  |\n   X",
+    "+----\nW   X",
+    "+---- Sam\nW  |\n   X",
+    "|__\n|  |\nW  X",
+  )
+  expect reading("U\n|\nV\n{below}").replace("*Sam ", "") == "U(W X)"
+}
+
+test "a dotted line may cross the shared line beside a V" {
+  expect reading("Ada\n|:\nV:\n+:---+\n|:   |\nBen  Cy") == "Ada(Ben Cy) Ben>Ada"
+}
+
+test "a V is still a name above a plain drop, or above an assistant's line" {
+  expect reading("U\n|\nV\n{each("|", "+")}\nW") == "U(V(W))"
+  expect reading("U\n|\nV\n{each("+-- Sam", "├──Sam", "|--   Sam")}\n|\nW") == "U(V(*Sam W))"
+  expect reading("U\n|\nV\n+---- Sam\n|  Secretary\nW") == "U(V(*Sam / Secretary W))"
+  expect reading("U\n|\nV   +-----+\n+{each("---", "-- ")}| Sam |\n|   +-----+\nW")
+    == "U(V(*Sam W))"
+  expect reading("U\n|\nV\n|.... W\nW") == reading("U\n|\nQ\n|.... W\nW").replace("Q", "V")
 }

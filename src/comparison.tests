@@ -232,3 +232,34 @@ test "the README's example of --names" {
 
     """
 }
+
+test "beside an organization of nobody, everyone is added or removed" {
+  (staffed, naming) = (from_outline("Ada(Ben Cy) Cy>Ben"), each(none, some(Naming.first)))
+  expect text(Org.empty(), Org.empty(), naming: naming) == "No changes.\n"
+  expect text(Org.empty(), staffed, naming: naming) == """
+    0 moves, 3 positions added, 0 removed
+    Head count goes from 0 to 3, management depth goes from 0 to 1
+
+    Added
+      Ada, at the top
+        Ben
+        Cy
+
+    Dotted lines added
+      Cy reports to Ben
+
+    """
+  expect text(staffed, Org.empty(), naming: naming) == """
+    0 moves, 0 positions added, 3 removed
+    Head count goes from 3 to 0, management depth goes from 1 to 0
+
+    Removed
+      Ada, at the top
+        Ben
+        Cy
+
+    Dotted lines removed
+      Cy reports to Ben
+
+    """
+}

@@ -122,6 +122,12 @@ fn is_word(c: Char) -> Bool { c != ' ' and not may_be_line(c) }
 
 // A rounded corner, as in ".--" above a bar or "`--" below one.
 fn corner(grid: Grid, spot: Spot) -> Stroke? {
+  shape = try corner_shape(grid, spot)
+  if grid.at(spot.step(if shape.up { :up } else { :down })) is '|' | '+' { shape } else { none }
+}
+
+// The rounded corner that this is, if an upright line meets it.
+pub fn corner_shape(grid: Grid, spot: Spot) -> Stroke? {
   toward_bar: Direction = match grid.at(spot) {
     '.' | ',' => :down
     '\'' | '`' | '\\' | '/' => :up
@@ -129,10 +135,7 @@ fn corner(grid: Grid, spot: Spot) -> Stroke? {
   }
 
   (before, after) = (grid.at(spot.step(:left)), grid.at(spot.step(:right)))
-  is_corner = (is_dash(before) or is_dash(after))
-    and not (is_word(before) or is_word(after))
-    and grid.at(spot.step(toward_bar)) is '|' | '+'
-  if is_corner {
+  if (is_dash(before) or is_dash(after)) and not (is_word(before) or is_word(after)) {
     Stroke { ..cross, up: toward_bar == :up, down: toward_bar == :down }
   } else {
     none

@@ -191,3 +191,25 @@ test "a V over a space or a dot in a name is an arrowhead" with scenarios {
     """
   check_list(page, list)
 }
+
+test "a V over a shared line's joint is an arrowhead" with scenarios {
+  page = """
+            Ada
+            CEO
+             |
+             V
+        +----+----+
+        |         |
+       Ben        Cy
+    """
+  list = """
+    3 positions, 1 with reports, 0 assistants, management depth 1
+
+    Position   Role     Depth  Direct  Team  Page  Reports to
+    Ada / CEO  manager      0       2     2  1     -
+      Ben      staff        1       0     0  1     Ada / CEO
+      Cy       staff        1       0     0  1     Ada / CEO
+
+    """
+  check_list(page, list)
+}

@@ -75,3 +75,11 @@ test "so does the list of a chain that's too deep to indent" {
   for id in 1..25 { _ = plan.hire("N{id}", id - 1, is_assistant: false) }
   check_list(plan)
 }
+
+test "an organization of nobody has only the first line and the headings" {
+  expect text(Org.empty()).lines() == [
+    "0 positions, 0 with reports, 0 assistants, management depth 0",
+    "",
+    "Position  Role  Depth  Direct  Team  Page  Reports to",
+  ]
+}

@@ -49,6 +49,8 @@ pub fn pair_up(
     }
   }
 
+  if current.size() == 0 or proposed.size() == 0 { return Pairing(current.size(), proposed.size()) }
+
   sides = Sides(current, proposed, given)
   prove every one, counterpart in given.forward {
     if counterpart is some(other) { sides.before.keys[one] == sides.after.keys[other] }

@@ -21,7 +21,7 @@ pub type Org {
   pub readonly dotted: Map<(Size, Size), DottedLine> = Map(),  // Keyed by `pair`.
 }
   // Everyone but the top has a manager. Managers come first, so no chain of them is a loop.
-  claim @positions.size > 0 and @positions[top].manager is none
+  claim if @positions.size > 0 { @positions[top].manager is none }
   claim every id in 1..@positions.size { @positions[id].manager is some(boss) and boss < id }
 
   // A dotted line joins two of the positions, and no others join the same two.
@@ -35,11 +35,19 @@ pub fn Org.new(take first: Position) -> Org {
   Org { positions: [first] }
 }
 
+// What's left of a chart in which every position is vacant. It's the only one with no top.
+pub fn Org.empty() -> Org { Org { positions: [] } }
+
 pub fn Org.size(self) -> Size { @positions.size }
 
-// Adds a position below one that's already there, and returns its index.
+// Adds the top, or a position below one that's already there, and returns its index.
 pub fn Org.add(edit self, take position: Position) -> Size {
-  require position.manager is some(boss) and boss < @positions.size
+  require if position.manager is some(boss) {
+    boss < @positions.size
+  } else {
+    @positions.is_empty()
+  }
+
   claim @positions == old @positions + [old position] and result == old @positions.size
 
   @positions.push(position)
@@ -86,6 +94,7 @@ pub fn Org.reading_order(self) -> List<Size> {
   claim every id in 0..@positions.size { result.count_of(id) == 1 }
   claim every id in result { id < @positions.size }
 
+  if @positions.is_empty() { return [] }
   reports = @reports()
   var order = List<Size>(), waiting: List<Size> = [top]
   while waiting.pop() is some(id) {
@@ -118,7 +127,8 @@ proof fn each_comes_once(org: Org, order: [Size], end: Int) {
 
 // The number of solid lines between each position and the top.
 pub fn Org.depths(self) -> List<Int> {
-  claim result.size == @positions.size and result[top] == 0
+  claim result.size == @positions.size
+  claim if @positions.size > 0 { result[top] == 0 }
   claim every id, position in @positions {
     if position.manager is some(boss) { result[id] == result[boss] + 1 }
   }
@@ -133,9 +143,10 @@ pub fn Org.depths(self) -> List<Int> {
 
 // The length of the longest chain of solid lines.
 pub fn Org.depth(self) -> Int {
-  claim @depths().has(result) and every depth in @depths() { depth <= result }
+  claim if @positions.is_empty() { result == 0 } else { @depths().has(result) }
+  claim every depth in @depths() { depth <= result }
 
-  @depths().max() else panic("there's always a top")
+  @depths().max() else 0
 }
 
 // The number of positions below each one, at any depth.
@@ -146,7 +157,7 @@ pub fn Org.team_sizes(self) -> List<Int> {
   }
 
   // Nobody is left out of the whole organization, or counted in it twice.
-  claim result[top] == @positions.size - 1
+  claim if @positions.size > 0 { result[top] == @positions.size - 1 }
 
   var sizes = List.filled(@size(), 0)
   for id in reverse 0..@size() {
@@ -165,7 +176,10 @@ pub fn Org.team_sizes(self) -> List<Int> {
     if @positions[id].manager is some(boss) { sizes[boss] += sizes[id] + 1 }
   }
 
-  proof all_below_top(self, @positions.size)
+  if @positions.size > 0 {
+    proof all_below_top(self, @positions.size)
+  }
+
   sizes
 }
 

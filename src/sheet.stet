@@ -8,7 +8,7 @@ import ./ink { Ink, Stroke, Style }
 import ./remark { Refusal }
 
 // How many blank columns may lie between the end of a flat line and its name.
-const max_side_gap = 3
+pub const max_side_gap = 3
 
 // Words that belong together. `spot` is where the first of them begins, and `left` and `right` are
 // the outermost columns that any of them takes.
