@@ -1,6 +1,8 @@
 // The words that name a position, and how two spellings of them are compared.
 import unicode
 
+const part_ends = ascii_set(",()")
+
 // A label has a line for each row of the chart that it was stacked on.
 pub data Label { lines: List<Text> }
 
@@ -20,6 +22,13 @@ pub fn Label.parts(self) -> List<Text> {
 
 // Whether a label is a shorter one and then more words, as "Cy / CTO" is for "Cy".
 pub fn Label.begins_with(self, shorter: Label) -> Bool { @key().starts_with("{shorter.key()} ") }
+
+// Whether a line, or a part of one that commas or round brackets set off, says that nobody is here.
+pub fn Label.is_vacancy(self) -> Bool {
+  @lines.any(line => line.split_in(part_ends).any(part => means_nobody(key_of(part))))
+}
+
+pub fn means_nobody(key: Str) -> Bool { key is "vacant" | "open" | "tbd" }
 
 // The words of `text` in lower case, without punctuation, and with one space between them.
 pub fn key_of(text: Str) -> Text {

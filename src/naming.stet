@@ -15,7 +15,7 @@ pub fn Naming.key(self, whole: Label, part: Part) -> Text? {
     :name => name
   })
 
-  is_nobody = part == :name and key is "vacant" | "open" | "tbd"
+  is_nobody = part == :name and label.means_nobody(key)
   if key.is_empty() or is_nobody { none } else { key }
 }
 
