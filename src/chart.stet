@@ -35,7 +35,7 @@ pub fn read(text: Str) -> Chart {
     + dotted_notes
     + shared_labels(whole, drawn.figures)
     + lost_pages.notes(all_pages, charted)
-  Chart { org: whole.org, notes: notes.sorted_by(note => (note.spot.row, note.spot.column)) }
+  Chart { org: whole.org, notes: remark.in_order(notes) }
 }
 
 // Joins the trees below `heads`, and returns those that fit nowhere. Pages may be out of order, so

@@ -3,8 +3,9 @@
 // Reads a typed organization chart, and prints who reports to whom, and what a proposal changes.
 import cli
 import io
-import ./chart
+import ./chart { Chart }
 import ./comparison
+import ./filled
 import ./known { Known }
 import ./listing
 import ./naming { Naming }
@@ -17,6 +18,7 @@ data Options {
   current: cli.FileOrDash,  // the chart, as a text file, or - for standard input
   proposed: cli.FileOrDash?,  // a proposed chart to compare it with
   changes_only: Bool,  // leave out the two reporting lists
+  filled_only: Bool,  // leave out the positions that are marked Vacant, Open or TBD
   names: Naming?,  // where each label has its holder's name, to follow new holders and titles
   same: cli.FileOrDash?,  // lines of "OLD => NEW", "OLD =>" (removed) or "=> NEW" (added)
 }
@@ -40,10 +42,15 @@ fn read_text(file: cli.FileOrDash) -> Text {
 }
 
 // Reads a chart, and prints its notes on standard error.
-fn load(file: cli.FileOrDash) -> Org {
+fn load(file: cli.FileOrDash, filled_only: Bool) -> Org {
   text = read_text(file)
-  found = chart.read(text) catch e {
+  var found = chart.read(text) catch e {
     fail Failure.refused("{file.text()}:{remark.place(e.spot)}: {e.message}")
+  }
+
+  if filled_only {
+    rest = filled.of(found.org)
+    found = Chart { org: rest.org, notes: remark.in_order(found.notes + rest.notes) }
   }
 
   for note in found.notes {
@@ -62,8 +69,9 @@ fn load_known(options: Options, current: Org, proposed: Org) -> Known {
 }
 
 fn report(options: Options) -> Text {
-  current = load(options.current)
-  proposed = load(options.proposed else return listing.text(current))
+  current = load(options.current, options.filled_only)
+  proposed_file = options.proposed else return listing.text(current)
+  proposed = load(proposed_file, options.filled_only)
   given = load_known(options, current, proposed)
   differences = comparison.text(current, proposed, given, options.names)
   if options.changes_only { return differences }

@@ -7,5 +7,9 @@ pub data Refusal { spot: Spot, message: Text }
 // The chart was read, in a way that its user should check.
 pub data Note { spot: Spot, message: Text }
 
+pub fn in_order(notes: [Note]) -> List<Note> {
+  notes.sorted_by(note => (note.spot.row, note.spot.column))
+}
+
 // The line and column of a spot, as an editor counts them.
 pub fn place(spot: Spot) -> Text { "{spot.row + 1}:{spot.column + 1}" }

@@ -111,3 +111,11 @@ sed 's/N/M/g' wide > proposed
 awk 'BEGIN { for (i = 0; i < 20000; i++) printf "N%d => M%d\n", i, i }' > same
 "$PROGRAM" wide proposed --changes-only --same same > out
 grep -qx '0 moves, 0 positions added, 0 removed, 20000 relabeled' out
+
+# Without its vacancies: a chain in which every other seat is empty, and one that empties entirely.
+awk 'BEGIN { printf "Top\n"; for (i = 0; i < 25000; i++) printf "|\nVacant\n|\nN%d\n", i }' > current
+sed -e 's/^N/Open, N/' -e 's/^Top/TBD/' current > proposed
+"$PROGRAM" current proposed --filled-only > out 2> err
+grep -qx '25001 positions, 25000 with reports, 0 assistants, management depth 25000' out
+grep -qx '0 moves, 0 positions added, 25001 removed' out
+test "$(grep -c 'which is a vacancy$' err)" = 75001
