@@ -3,7 +3,7 @@
 `untangle` reads an organization chart typed as plain text, over any number of pages. It lists who
 reports to whom, with team sizes and management depth. Given a proposed chart too, it says which
 teams move and which positions are added or removed. With `--names` or `--same`, it also follows a
-position that gets a new holder or a new title.
+position that gets a new holder or a new title. With `--filled-only`, it leaves the vacancies out.
 
 Build it with `stet release -o out/untangle`, and then:
 
@@ -134,6 +134,34 @@ is drawn again further down.
 The exit code is 0 for a report, 1 for a refused chart or line of `--same`, 2 for a wrong command
 line or a file that can't be read, and 3 if output was lost.
 
+## Counting only the positions that are filled
+
+With `--filled-only`, a vacancy has no row, and counts in neither the first line, Direct nor Team.
+Each one that's left out gets a note, with its place and label.
+
+A position is a vacancy if a line of its label, or a part of a line set off by commas or round
+brackets, is just "Vacant", "Open" or "TBD", compared as labels are. So "(VACANT)", "T.B.D.", "Clerk
+(open)" and "Vacant, Porter" are vacancies, and "Open Source Lead" isn't. `--names` makes no
+difference.
+
+The rule goes by those words alone, so it has a limit either way:
+- An empty seat that's marked in another way is counted, as "Unfilled", "Vacant Rep", "Rep - Vacant"
+  and "Rep [open]" are.
+- A filled one is left out if one of those words stands alone in its label, as in "Ann Lee" over
+  "TBD", or "Open" over "Source Lead". Read the notes, and retype such a label.
+
+Roles and management depth go by what remains, so a manager with only vacancies below is staff.
+- Those who report to a vacancy are counted under the nearest position above that remains, each with
+  a note. An assistant stays an assistant, unless that one becomes the top.
+- A vacant top is left out, unless several people would then have no manager. In that case it stays
+  and is counted, with a note, and its Team is the number of people.
+- A dotted line that ends at a vacancy is left out with it, and gets a note.
+
+With two charts, both lose their vacancies before they're compared. A seat that gets filled is a
+position added, and one that falls empty is removed. If it's a manager's, the team makes one move.
+`--names` and `--same` work on what remains, so a side in `--same` that fits only a vacancy that was
+left out is refused.
+
 ## When a label changes
 
 A position is known by its whole label, so a new holder is one position removed and one added. Two
@@ -238,6 +266,13 @@ Proved, about the organization once it has been read:
   Each position's depth is one more than its manager's, and the management depth is the greatest.
 - The order that the list follows has every position just once. Printing it is only tested.
 
+Proved, about what `--filled-only` leaves of it:
+- Every position that isn't a vacancy is there once, with its label, and nobody else is, except
+  perhaps a vacant top. Which labels are vacancies, and when the top stays, are only tested.
+- Each reports to the nearest position above it that remains. That this leaves just one top is
+  checked on every call.
+- There's a note at the place of each position that's left out. Its words are only tested.
+
 Proved, about the changes before they're put into words:
 - A position has at most one counterpart in the other chart.
 - Once the lines of `--same` have been read, each is obeyed. Reading and refusing them is only tested.
@@ -274,6 +309,7 @@ Only tested:
 - Steps 3 and 4, against a slow model. That a new label moves nobody is tried on generated charts of
   up to 120 positions, that an intact team is at most one move on up to 30, and that a pair is one
   position for the rules on repeated labels on up to 7.
+- The roles and dotted lines that `--filled-only` leaves, and their notes, against a slow model.
 - All the printed text. Tests read the list and the report of generated reorganizations back, and
   compare them with a slow model, including "intact", "rearranged", "gaining" and "A whole team".
   They also follow the report's words, even where labels repeat or change, and get the proposed chart.

@@ -3,7 +3,7 @@ import ./listing
 import ./org { DottedLine, Org, Position, top }
 import ./remark { Note }
 
-// `places` has each of the whole organization's positions' index in `org`, unless it's left out.
+// `places` says where each of the original positions is in `org`, unless it's left out.
 pub data Filled { org: Org, places: List<Size?>, notes: List<Note> }
 
 pub fn of(whole: Org) -> Filled {
@@ -96,6 +96,7 @@ proof fn managers_are_nearest(
 // An organization of the positions in `order`, under new managers, and each position's place in it.
 fn rebuilt(whole: Org, order: [Size], managers: [Size?]) -> (Org, List<Size?>) {
   proved require every id in order { id < whole.size() and order.count_of(id) == 1 }
+  require managers.size == whole.size()
   claim result.0.size() == order.size and result.1.size == whole.size()
   claim every at, id in order {
     result.1[id] == at
@@ -106,8 +107,6 @@ fn rebuilt(whole: Org, order: [Size], managers: [Size?]) -> (Org, List<Size?>) {
   claim every id, place in result.1 {
     if place is some(at) { at < order.size and order[at] == id }
   }
-
-  require managers.size == whole.size()
 
   var rest = Org.empty(), places = List<Size?>.filled(whole.size(), none)
   for done, id in order {
