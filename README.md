@@ -257,48 +257,55 @@ label. Where several would do equally well, any may be named.
 
 ## What's proved, and what's tested
 
-The proofs cover calls that return. They don't rule out a crash.
+The proofs don't rule out a crash. Nor do they show that a chart is read as its typist meant, or
+that an answer is printed correctly. Those are only tested.
 
 Proved, about the organization once it has been read:
 - Everyone but the top has exactly one solid-line manager, and no chain of managers loops. That a
   new position's manager is already there is checked on every call.
 - A team's size is the number of positions below its manager, and dotted lines never change it.
   Each position's depth is one more than its manager's, and the management depth is the greatest.
-- The order that the list follows has every position just once. Printing it is only tested.
+- The order that the list follows has every position just once.
 
 Proved, about what `--filled-only` leaves of it:
 - Every position that isn't a vacancy is there once, with its label, and nobody else is, except
   perhaps a vacant top. Which labels are vacancies, and when the top stays, are only tested.
 - Each reports to the nearest position above it that remains. That this leaves just one top is
   checked on every call.
-- There's a note at the place of each position that's left out. Its words are only tested.
+- Each position that's left out gets a note with its place.
 
-Proved, about the changes before they're put into words:
-- A position has at most one counterpart in the other chart.
+To compare two charts, the program pairs each position with its counterpart: the one that it takes
+for the same position in the other chart. Proved, about the pairs:
+- A position has at most one counterpart.
 - Once the lines of `--same` have been read, each is obeyed. Reading and refusing them is only tested.
-- Without `--names`, counterparts have the same label unless a line of `--same` pairs them. With it,
-  that any others share a name or a title, and go against no line, is checked on every call.
+- Counterparts have the same label, unless `--same` or `--names` pairs them. That a pair from
+  `--names` shares a name or a title, and goes against no line of `--same`, is checked on every call.
 - No label is left unpaired in both charts, unless `--same` removes or adds one of the two. Which
   spellings count as the same label, and how a label divides into name and title, are only tested.
+
+Where labels repeat, or with `--names`, it isn't proved that the pairs are the right ones. A wrong
+pair can report a move for someone who stayed put. Proved, about the changes that the pairs give:
 - The relabeled are exactly those whose counterpart has another label, each once.
 - Those with no counterpart are exactly the ones added and removed, each once.
-- A position that keeps its manager is in no move. Every other one that's in both charts is, once,
-  in the move from its old manager to its new one. So if only a team's head has a new manager,
-  there's just one move. Making the moves puts everyone who stays under their proposed manager.
+- A position that keeps its manager is in no move. One with a new manager is in just one, from the
+  old manager to the new. So if only a team's head has a new manager, there's just one move.
+- Making the moves puts everyone who stays under their proposed manager.
 - The changes of role are exactly those who stay and become or stop being assistants.
 - A dotted line is added or removed exactly when the other chart has none between the same two
   positions, has it the other way around, or only one of the two charts has it between peers.
 
-Proved, about three steps of reading:
-- Giving a name a second solid-line manager fails.
-- Once words are grouped into names, a line that's recognized as dotted changes nobody's manager.
-- Adding the dotted lines that were traced changes no position, and loses none that reaches one.
+Proved, about recording a chart's lines once they've been traced:
+- A name that's typed in one place can't get a second solid-line manager. This doesn't cover a
+  name that's typed twice, under two managers, which is read as two positions.
+- Recording a dotted line changes nobody's manager.
+- Two positions that a traced dotted line joins have a dotted line in the organization. Its
+  direction is only tested.
 
 Only tested:
-- The rest of reading: words, boxes and pages, telling dotted lines from solid ones, that a
-  continuation counts once, and that no name is dropped in silence. Generated charts of up to 26
-  positions are typed out and read back, whole and damaged. They're centered or left-aligned, with
-  lookalikes, shuffled pages, and dotted lines that cross solid ones.
+- The rest of reading: words, boxes and pages, tracing lines and telling dotted from solid, that a
+  continuation joins the right position and counts once, and that no name is dropped in silence.
+  Generated charts of up to 26 positions are typed out and read back, whole and damaged. They're
+  centered or left-aligned, with lookalikes, shuffled pages, and dotted lines that cross solid ones.
 - Small generated charts check headers and footers, lost pages, shortened labels, what's in a box,
   arrowheads, dotted lines that meet, and that no dotted line is dropped in silence. Only examples
   check dotted lines that stop at a solid one, and which dots belong to a label or a box.
