@@ -362,3 +362,88 @@ test "when a manager's seat falls empty, the team stays in the head count" with 
   options = "current - --changes-only{each("", " --names first", " --names last")}"
   check(options, [("current", current)], CommandResult { stdout, stderr }, input)
 }
+
+test "a vacant manager keeps the team and the assistant, and isn't counted" with scenarios {
+  chart = """
+                     Ada Okafor
+                        CEO
+                         |
+              +----------+--------------------+
+              |                               |
+            Vacant                        Cara Singh
+             CFO                           VP Sales
+              |                               |
+              +---- Sam Lee              +----+----+
+              |     Secretary            |         |
+           Eve Wong                   Gus Hale   Vacant
+          Controller                    Rep        Rep
+    """
+  stdout = """
+    5 positions, 2 with reports, 1 assistant, management depth 2
+
+    Position                   Role       Depth  Direct  Team  Page  Reports to
+    Ada Okafor / CEO           manager        0       1     4  1     -
+      Vacant / CFO             vacant         1       2     2  1     Ada Okafor / CEO
+        Sam Lee / Secretary    assistant      2       0     0  1     Vacant / CFO
+        Eve Wong / Controller  staff          2       0     0  1     Vacant / CFO
+      Cara Singh / VP Sales    manager        1       1     1  1     Ada Okafor / CEO
+        Gus Hale / Rep         staff          2       0     0  1     Cara Singh / VP Sales
+
+    """
+  stderr = """
+    untangle: chart.txt:6:9: note: kept "Vacant / CFO" for the people below it, but didn't count it
+    untangle: chart.txt:11:46: note: left out "Vacant / Rep", which is a vacancy
+
+    """
+  check("chart.txt", [("chart.txt", chart)], CommandResult { stdout, stderr })
+}
+
+test "--names follows a manager's seat that falls empty, even at the top" with scenarios {
+  current = """
+                     Ada Okafor
+                        CEO
+                         |
+              +----------+--------------------+
+              |                               |
+           Ben Ruiz                       Cara Singh
+             CFO                           VP Sales
+              |                               |
+              +---- Sam Lee              +----+----+
+              |     Secretary            |         |
+           Eve Wong                   Gus Hale   Ida Roy
+          Controller                    Rep        Rep
+    """
+  proposed = """
+                       Vacant
+                        CEO
+                         |
+              +----------+--------------------+
+              |                               |
+           Ben Ruiz                         Vacant
+             CFO                           VP Sales
+              |                               |
+              +---- Sam Lee              +----+----+
+              |     Secretary            |         |
+           Eve Wong                   Gus Hale   Ida Roy
+          Controller                    Rep        Rep
+    """
+  stdout = """
+    0 moves, 0 positions added, 0 removed, 2 relabeled
+    Head count goes from 7 to 5, management depth stays 2
+
+    New holder
+      Ada Okafor / CEO becomes Vacant / CEO
+      Cara Singh / VP Sales becomes Vacant / VP Sales
+
+    """
+  stderr = """
+    untangle: proposed.txt:1:20: note: kept "Vacant / CEO" for the people below it, but didn't count it
+    untangle: proposed.txt:6:41: note: kept "Vacant / VP Sales" for the people below it, but didn't count it
+
+    """
+  check(
+    "current.txt proposed.txt --changes-only --names first",
+    [("current.txt", current), ("proposed.txt", proposed)],
+    CommandResult { stdout, stderr },
+  )
+}
