@@ -35,6 +35,14 @@ pub fn of(whole: Org) -> Filled {
     }
   }
 
+  // Nobody gets another manager, or becomes the top.
+  claim every id, was in whole.positions {
+    if result.places[id] is some(place) {
+      manager = result.org.positions[place].manager
+      manager == place_of(result.places, was.manager) and (manager is none) == (was.manager is none)
+    }
+  }
+
   // Each position that's left out has a note at its place.
   claim every id, was in whole.positions {
     if result.places[id] is none {
