@@ -1,13 +1,11 @@
 # Notes
 
 ## Open questions
-- **With `--filled-only`, whom do the people below a vacancy report to?** Here it's the nearest position above them that remains, and each gets a note. An assistant stays an assistant. So when a manager's seat falls empty or is filled, the team makes one move.
-- **What if the top is vacant?** Here it's left out if that leaves one person at the top, or nobody at all. If it would leave several with no manager, rule 1 comes first: the top stays, with a note. It's then a position like any other, in the first line, the head count and `--same`.
-- **Is "Ann Lee" over "TBD" a vacancy?** Here it is, as "Buyer" over "TBD" is, since nothing tells a name from a title. So is a title that wraps to leave "Open" alone. Only the note shows it.
+- **With `--filled-only`, how large is a team that moves while a seat in it is filled or falls empty?** Here, if `--names` or `--same` follows the seat, the team's size is that of the current chart, and whoever fills a vacancy is a gain.
 
 ## Rules that must always hold
 1. Everyone but the top has exactly one solid-line manager. A chart that says otherwise is refused, with the place to look at.
-2. A team's size is the number of positions below its manager by solid lines. A dotted line never adds to a head count.
+2. A team's size is the number of positions below its manager by solid lines, or with `--filled-only` of those that are filled. A dotted line never adds to a head count.
 3. A position that's repeated to continue on another page counts once.
 4. No name is dropped in silence. It's in the list, or a note says that it was left out, or the chart is refused.
 5. A team that moves intact is reported as one move, and nobody who keeps their manager is said to move. Where labels repeat, that's within README.md's two rules for them.
@@ -17,7 +15,7 @@
 9. A pair is one position, whatever its labels. So nobody moves just because their manager is relabeled, and a team that moves intact is one move, whoever in it is relabeled.
 10. No letter of a name or a title is taken for part of a line.
 11. No arrowhead between a line and its name is taken for part of the label.
-12. `--filled-only` leaves out nobody who holds a position, as README.md's rule tells them from vacancies.
+12. `--filled-only` leaves out nobody who holds a position, as README.md's rule tells them from vacancies. It changes nobody's manager, and its counts are of exactly those who hold positions.
 
 ## Other rules
 Reading
@@ -59,8 +57,9 @@ Pages
 
 Vacancies, with `--filled-only`
 - A chart is read whole first, so it's refused, and gets notes, as it would without the option. The label that's judged is the one that the list would have.
-- Those who lose a vacant manager take its place in the list's order. One who becomes the top is no longer an assistant.
-- A dotted line that ends at a vacancy is left out with it, and gets a note there. The others keep their directions, even if depths change.
+- A vacant assistant with a person below it has the Role `vacant` too.
+- A dotted line that's left out with a vacancy gets its note at that vacancy.
+- If only the head count changes, as when "Lead (open)" becomes "Lead - open", the report has its first two lines, and not "No changes."
 - A chart of nothing but vacancies has 0 positions, and management depth 0.
 
 Changes

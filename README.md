@@ -3,7 +3,7 @@
 `untangle` reads an organization chart typed as plain text, over any number of pages. It lists who
 reports to whom, with team sizes and management depth. Given a proposed chart too, it says which
 teams move and which positions are added or removed. With `--names` or `--same`, it also follows a
-position that gets a new holder or a new title. With `--filled-only`, it leaves the vacancies out.
+position that gets a new holder or a new title. With `--filled-only`, it counts no vacancies.
 
 Build it with `stet release -o out/untangle`, and then:
 
@@ -136,8 +136,8 @@ line or a file that can't be read, and 3 if output was lost.
 
 ## Counting only the positions that are filled
 
-With `--filled-only`, a vacancy has no row, and counts in neither the first line, Direct nor Team.
-Each one that's left out gets a note, with its place and label.
+With `--filled-only`, the counts are of those who hold positions, and nobody's manager changes. Each
+vacancy gets a note, with its place and label.
 
 A position is a vacancy if a line of its label, or a part of a line set off by commas or round
 brackets, is just "Vacant", "Open" or "TBD", compared as labels are. So "(VACANT)", "T.B.D.", "Clerk
@@ -147,20 +147,23 @@ difference.
 The rule goes by those words alone, so it has a limit either way:
 - An empty seat that's marked in another way is counted, as "Unfilled", "Vacant Rep", "Rep - Vacant"
   and "Rep [open]" are.
-- A filled one is left out if one of those words stands alone in its label, as in "Ann Lee" over
+- A filled one isn't counted if one of those words stands alone in its label, as in "Ann Lee" over
   "TBD", or "Open" over "Source Lead". Read the notes, and retype such a label.
 
-Roles and management depth go by what remains, so a manager with only vacancies below is staff.
-- Those who report to a vacancy are counted under the nearest position above that remains, each with
-  a note. An assistant stays an assistant, unless that one becomes the top.
-- A vacant top is left out, unless several people would then have no manager. In that case it stays
-  and is counted, with a note, and its Team is the number of people.
-- A dotted line that ends at a vacancy is left out with it, and gets a note.
+What becomes of a vacancy depends on who is below it:
+- With no person below it, it's left out, and so are its dotted lines, each with a note. So a manager
+  with only vacancies below is staff.
+- With any person below it, it keeps its row, reports and dotted lines, even at the top. Its Role is
+  `vacant`. It's a level of depth, but counts in no other number of the first line, and in nobody's
+  Direct or Team. So someone above it has reports, even with a Direct of 0.
 
-With two charts, both lose their vacancies before they're compared. A seat that gets filled is a
-position added, and one that falls empty is removed. If it's a manager's, the team makes one move.
-`--names` and `--same` work on what remains, so a side in `--same` that fits only a vacancy that was
-left out is refused.
+With two charts, that's done to both before they're compared, and the head count and the teams that
+move are counted in people. A seat with nobody below it is added when it's filled, and removed when
+it falls empty. A side in `--same` that fits only such a vacancy is refused.
+
+A vacancy that's kept is compared like any other position. When a manager leaves, `--names` or
+`--same` can follow the seat. If neither does, the manager is removed, the vacancy is added, and the
+team makes one move to it.
 
 ## When a label changes
 
@@ -263,16 +266,16 @@ that an answer is printed correctly. Those are only tested.
 Proved, about the organization once it has been read:
 - Everyone but the top has exactly one solid-line manager, and no chain of managers loops. That a
   new position's manager is already there is checked on every call.
-- A team's size is the number of positions below its manager, and dotted lines never change it.
-  Each position's depth is one more than its manager's, and the management depth is the greatest.
+- A team's size is the number of counted positions below its manager, and dotted lines never change
+  it. Each position's depth is one more than its manager's, and the management depth is the greatest.
 - The order that the list follows has every position just once.
 
 Proved, about what `--filled-only` leaves of it:
-- Every position that isn't a vacancy is there once, with its label, and nobody else is, except
-  perhaps a vacant top. Which labels are vacancies, and when the top stays, are only tested.
-- Each reports to the nearest position above it that remains. That this leaves just one top is
-  checked on every call.
-- Each position that's left out gets a note with its place.
+- Every position that isn't a vacancy is there once, with its label, and just those are counted.
+  Which labels are vacancies is only tested.
+- Nobody gets another manager, or starts or stops being an assistant. That the manager of each one
+  who stays also stays is checked on every call.
+- A vacancy stays only if one of its reports does, and each vacancy gets a note with its place.
 
 To compare two charts, the program pairs each position with its counterpart: the one that it takes
 for the same position in the other chart. Proved, about the pairs:
@@ -316,7 +319,8 @@ Only tested:
 - Steps 3 and 4, against a slow model. That a new label moves nobody is tried on generated charts of
   up to 120 positions, that an intact team is at most one move on up to 30, and that a pair is one
   position for the rules on repeated labels on up to 7.
-- The roles and dotted lines that `--filled-only` leaves, and their notes, against a slow model.
+- The list and the dotted lines that `--filled-only` leaves, and their notes, against a slow model.
+  Only examples check its numbers for a team that moves.
 - All the printed text. Tests read the list and the report of generated reorganizations back, and
   compare them with a slow model, including "intact", "rearranged", "gaining" and "A whole team".
   They also follow the report's words, even where labels repeat or change, and get the proposed chart.

@@ -12,7 +12,9 @@ import ./remark
 pub fn text(current: Org, proposed: Org, given: Known = Known(), naming: Naming? = none) -> Text {
   pairs = matching.pair_up(current, proposed, given, naming)
   found = changes.find(current, proposed, pairs)
-  if found.is_empty() { return "No changes.\n" }
+
+  // "Lead (open)" and "Lead - open" are the same label, though only the first is a vacancy.
+  if found.is_empty() and current.head_count() == proposed.head_count() { return "No changes.\n" }
 
   (before, after) = (View(current, "current"), View(proposed, "proposed"))
   singled_out = before.with_lookalikes(found.recast + found.relabeled)
@@ -22,7 +24,7 @@ pub fn text(current: Org, proposed: Org, given: Known = Known(), naming: Naming?
   [
     "{counted(found.moves.size, "move")}, {counted(found.added.size, "position")} added, ",
     "{found.removed.size} removed{relabeled}\n",
-    "Head count {change(current.size(), proposed.size())}, management depth {change(current.depth(), proposed.depth())}\n",
+    "Head count {change(current.head_count(), proposed.head_count())}, management depth {change(current.depth(), proposed.depth())}\n",
     section("Moved", moves.flat_map(entry => story.describe_move(entry.key, entry.value))),
     section("Added", after.teams(found.added)),
     section("Removed", before.teams(found.removed)),
@@ -49,6 +51,7 @@ data View {
   order: List<Size>,
   ranks: List<Int>,
   team_sizes: List<Int>,
+  head_counts: List<Int>,
   confusable: Set<Size>,
 }
 
@@ -60,9 +63,9 @@ fn View.new(whole: Org, title: Str) -> View {
     names.add(whole.positions[id].label, id)
   }
 
-  team_sizes = whole.team_sizes()
+  (team_sizes, head_counts) = (whole.team_sizes(), whole.head_counts())
   confusable = confusable_reports(whole, names, team_sizes)
-  View { org: whole, title, names, order, ranks, team_sizes, confusable }
+  View { org: whole, title, names, order, ranks, team_sizes, head_counts, confusable }
 }
 
 // Each group that shares both a label and a manager.
@@ -115,6 +118,8 @@ fn View.manager(self, id: Size?) -> Text {
 
 fn View.team(self, id: Size) -> [Size] { @order[@ranks[id] + 1..@ranks[id] + 1 + @team_sizes[id]] }
 
+fn View.people(self, ids: [Size]) -> List<Size> { ids.filter(id => @org.positions[id].is_counted) }
+
 fn View.is_below(self, id: Size, boss: Size) -> Bool {
   @ranks[boss] < @ranks[id] <= @ranks[boss] + @team_sizes[boss]
 }
@@ -166,9 +171,9 @@ fn Story.describe_move(self, route: Route, heads: [Size]) -> List<Text> {
   ends: List<Text> = ["  from {@before.manager(route.from)}", "  to   {@after.manager(route.to)}"]
   if heads is [only] { return [@mover(only)] + ends }
 
-  size = heads.sum(id => 1 + @followers(id))
+  size = @before.people(heads + heads.flat_map(id => @followers(id))).size
   is_whole = route.from is some(boss)
-    and size == @before.team_sizes[boss]
+    and heads.sum(id => 1 + @before.team_sizes[id]) == @before.team_sizes[boss]
     and heads.all(id => @is_intact(id))
   title = if is_whole { "A whole team of {size}, intact" } else { "A group of {size}" }
   [title] + ends + heads.sorted_by(id => @before.ranks[id]).map(id => "  - {@mover(id)}")
@@ -177,17 +182,21 @@ fn Story.describe_move(self, route: Route, heads: [Size]) -> List<Text> {
 // A position that moves, and how much of its team goes with it.
 fn Story.mover(self, id: Size) -> Text {
   name = if @singled_out.has(id) { @before.name(id) } else { @before.name_in_team(id) }
-  (size, followers) = (@before.team_sizes[id], @followers(id))
-  new_size = @after.team_sizes[@counterpart(id)]
-  gains = if new_size > followers { ", gaining {new_size - followers}" } else { "" }
+  (size, followers) = (@before.head_counts[id], @before.people(@followers(id)))
+
+  // Whoever fills one of the team's vacancies is a gain too.
+  newcomers = @after.head_counts[@counterpart(id)]
+    - @after.people(followers.map(member => @counterpart(member))).size
+  gains = if newcomers > 0 { ", gaining {newcomers}" } else { "" }
   if size == 0 {
     name + gains
   } else if @is_intact(id) {
     "{name}, with a team of {size} intact{gains}"
-  } else if followers == size {
+  } else if followers.size == size {
     "{name}, with a team of {size} rearranged{gains}"
   } else {
-    "{name}, with {if followers == 0 { "none" } else { "{followers}" }} of a team of {size}{gains}"
+    part = if followers.is_empty() { "none" } else { "{followers.size}" }
+    "{name}, with {part} of a team of {size}{gains}"
   }
 }
 
@@ -221,11 +230,11 @@ fn Story.counterpart(self, id: Size) -> Size {
   @pairs.forward[id] else panic("a position that moves or is relabeled is in both charts")
 }
 
-// How many of a position's team are still somewhere in it.
-fn Story.followers(self, id: Size) -> Int {
+// Those of a position's team who are still somewhere in it.
+fn Story.followers(self, id: Size) -> List<Size> {
   head = @counterpart(id)
   @before.team(id)
-    .count(member => @pairs.forward[member] is some(other) and @after.is_below(other, head))
+    .filter(member => @pairs.forward[member] is some(other) and @after.is_below(other, head))
 }
 
 fn Story.is_intact(self, id: Size) -> Bool {

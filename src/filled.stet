@@ -1,6 +1,7 @@
-// Leaves the vacancies out of an organization, as --filled-only asks.
+// Leaves the vacancies out of an organization, as --filled-only asks. One with any person below it
+// stays, so that nobody gets another manager, but it isn't counted.
 import ./listing
-import ./org { DottedLine, Org, Position, top }
+import ./org { DottedLine, Org, Position }
 import ./remark { Note }
 
 // `places` says where each of the original positions is in `org`, unless it's left out.
@@ -9,14 +10,24 @@ pub data Filled { org: Org, places: List<Size?>, notes: List<Note> }
 pub fn of(whole: Org) -> Filled {
   claim result.places.size == whole.size()
 
-  // Nobody who holds a position is left out, and no vacancy stays but the top.
+  // Nobody who holds a position is left out or changes role, and nobody else is counted.
   claim every id, was in whole.positions {
     if result.places[id] is some(place) {
       place < result.org.size()
         and result.org.positions[place].label == was.label
-        and (id == top or not was.label.is_vacancy())
+        and result.org.positions[place].is_assistant == was.is_assistant
+        and result.org.positions[place].is_counted == not was.label.is_vacancy()
     } else {
       was.label.is_vacancy()
+    }
+  }
+
+  // A vacancy stays only for a report who stays, so there's a person somewhere below it.
+  claim every id, was in whole.positions {
+    if was.label.is_vacancy() and result.places[id] is not none {
+      any report, below in whole.positions {
+        below.manager == id and result.places[report] is not none
+      }
     }
   }
 
@@ -28,13 +39,6 @@ pub fn of(whole: Org) -> Filled {
   // Nobody is made up.
   claim every place in 0..result.org.size() { result.places.has(place) }
 
-  // Each reports to the nearest position above that stays, or else is the top.
-  claim every id, place in result.places {
-    if place is some(at) {
-      result.org.positions[at].manager == nearest_above(whole, result.places, id)
-    }
-  }
-
   // Nobody gets another manager, or becomes the top.
   claim every id, was in whole.positions {
     if result.places[id] is some(place) {
@@ -43,149 +47,82 @@ pub fn of(whole: Org) -> Filled {
     }
   }
 
-  // Each position that's left out has a note at its place.
-  claim every id, was in whole.positions {
-    if result.places[id] is none {
+  // Each vacancy has a note at its place.
+  claim every was in whole.positions {
+    if was.label.is_vacancy() {
       any note in result.notes { note.spot == was.spot }
     }
   }
 
   stays = who_stays(whole)
-  managers = managers_among(whole, stays)
-  var (rest, places) = rebuilt(whole, in_order(whole, stays), managers)
-  proof managers_are_nearest(whole, stays, managers, places, whole.size())
+  var (rest, places) = rebuilt(whole, stays)
   dotted_notes = add_dotted(edit rest, whole, places)
-  Filled { org: rest, places, notes: position_notes(whole, stays, managers) + dotted_notes }
-}
-
-// The place of the first position that has one, on the way up from `id`.
-spec fn nearest_above(whole: Org, places: [Size?], id: Int) -> Size? {
-  decreases max(id, 0)
-
-  boss = whole.positions.get(id)?.manager else return none
-  if places.get(boss) is some(some(place)) { place } else { nearest_above(whole, places, boss) }
-}
-
-spec fn skips_those_who_go(whole: Org, stays: [Bool], managers: [Size?]) -> Bool {
-  stays.size == whole.positions.size
-    and managers.size == whole.positions.size
-    and every id, position in whole.positions {
-      managers[id]
-        == if position.manager is some(boss) and not stays[boss] {
-          managers[boss]
-        } else {
-          position.manager
-        }
-    }
+  Filled { org: rest, places, notes: vacancy_notes(whole, stays) + dotted_notes }
 }
 
 spec fn place_of(places: [Size?], id: Size?) -> Size? {
   if id is some(at) and at < places.size { places[at] } else { none }
 }
 
-proof fn managers_are_nearest(
-  whole: Org,
-  stays: [Bool],
-  managers: [Size?],
-  places: [Size?],
-  end: Int,
-) {
-  require skips_those_who_go(whole, stays, managers) and 0 <= end <= places.size == stays.size
-  require every id, place in places { (place is not none) == stays[id] }
-  claim every id in 0..end {
-    place_of(places, managers[id]) == nearest_above(whole, places, id)
+// Those who hold positions, and everyone above them.
+fn who_stays(whole: Org) -> List<Bool> {
+  claim result.size == whole.size()
+  claim every id, was in whole.positions {
+    if was.label.is_vacancy() {
+      not result[id]
+        or any report, below in whole.positions { below.manager == id and result[report] }
+    } else {
+      result[id]
+    }
   }
 
-  if end > 0 {
-    managers_are_nearest(whole, stays, managers, places, end - 1)
+  var stays = whole.positions.map(position => not position.label.is_vacancy())
+  for id, position in reverse whole.positions {
+    if stays[id] and position.manager is some(boss) { stays[boss] = true }
   }
+
+  stays
 }
 
-// An organization of the positions in `order`, under new managers, and each position's place in it.
-fn rebuilt(whole: Org, order: [Size], managers: [Size?]) -> (Org, List<Size?>) {
-  proved require every id in order { id < whole.size() and order.count_of(id) == 1 }
-  require managers.size == whole.size()
-  claim result.0.size() == order.size and result.1.size == whole.size()
-  claim every at, id in order {
-    result.1[id] == at
-      and result.0.positions[at].label == whole.positions[id].label
-      and result.0.positions[at].manager == place_of(result.1, managers[id])
-  }
+// An organization of those who stay, and each position's place in it.
+fn rebuilt(whole: Org, stays: [Bool]) -> (Org, List<Size?>) {
+  require stays.size == whole.size()
+  claim result.1.size == whole.size() and is_copy(whole, stays, result.0, result.1)
 
-  claim every id, place in result.1 {
-    if place is some(at) { at < order.size and order[at] == id }
-  }
+  var rest = Org.empty(), places = List<Size?>()
+  for id, was in whole.positions {
+    invariant places.size == id and is_copy(whole, stays, rest, places)
 
-  var rest = Org.empty(), places = List<Size?>.filled(whole.size(), none)
-  for done, id in order {
-    invariant rest.size() == done and places.size == whole.size()
-    invariant every each, place in places {
-      if place is some(at) { at < done and order[at] == each }
+    if stays[id] {
+      manager = was.manager.map(boss => places[boss] else panic("a manager stays with the team"))
+      places.push(rest.add(Position { ..was, manager, is_counted: not was.label.is_vacancy() }))
+    } else {
+      places.push(none)
     }
-
-    invariant every at, each in order[..done] {
-      places[each] == at
-        and rest.positions[at].label == whole.positions[each].label
-        and rest.positions[at].manager == place_of(places, managers[each])
-        and (managers[each] is none) == (rest.positions[at].manager is none)
-    }
-
-    was = whole.positions[id]
-    manager = managers[id].map(boss => places[boss] else panic("a manager comes first"))
-    is_assistant = was.is_assistant and manager is not none
-    places[id] = rest.add(Position { ..was, manager, is_assistant })
   }
 
   (rest, places)
 }
 
-// There can be only one top, so a vacant one stays if several would be left with no manager.
-fn who_stays(whole: Org) -> List<Bool> {
-  claim result.size == whole.size()
-  claim every id, was in whole.positions {
-    result[id] == not was.label.is_vacancy() or (id == top and result[id])
-  }
-
-  var stays = whole.positions.map(position => not position.label.is_vacancy()), heads = 0
-  for id, manager in managers_among(whole, stays) {
-    if stays[id] and manager is none { heads += 1 }
-  }
-
-  if heads > 1 { stays[top] = true }
-  stays
-}
-
-// For each position, the nearest one above it that stays.
-fn managers_among(whole: Org, stays: [Bool]) -> List<Size?> {
-  require stays.size == whole.size()
-  claim skips_those_who_go(whole, stays, result)
-
-  var managers = List<Size?>()
-  for position in whole.positions {
-    managers.push(match position.manager {
-      some(boss) if not stays[boss] => managers[boss]
-      else => position.manager
-    })
-  }
-
-  managers
-}
-
-// Those who stay, in the order that they had. Any whose manager is left out take that one's turn.
-fn in_order(whole: Org, stays: [Bool]) -> List<Size> {
-  require stays.size == whole.size()
-  claim every id in 0..whole.size() {
-    result.count_of(id) == if stays[id] { 1 } else { 0 }
-  }
-
-  claim every id in result { id < whole.size() }
-
-  var turns = List<Size>()
-  for id, position in whole.positions {
-    turns.push(if position.manager is some(boss) and not stays[boss] { turns[boss] } else { id })
-  }
-
-  whole.reading_order().filter(id => stays[id]).sorted_by(id => turns[id])
+// Whether `rest` has just those who stay, as far as `places` goes.
+spec fn is_copy(whole: Org, stays: [Bool], rest: Org, places: [Size?]) -> Bool {
+  places.size <= whole.size() == stays.size
+    and (every at in 0..rest.size() { places.has(at) })
+    and every id, place in places {
+      was = whole.positions[id]
+      if place is some(at) {
+        stays[id]
+          and at < rest.size()
+          and rest.positions[at].label == was.label
+          and rest.positions[at].is_assistant == was.is_assistant
+          and rest.positions[at].is_counted == not was.label.is_vacancy()
+          and rest.positions[at].manager == place_of(places, was.manager)
+          and (rest.positions[at].manager is none) == (was.manager is none)
+          and every other in 0..id { places[other] != place }
+      } else {
+        not stays[id]
+      }
+    }
 }
 
 // Returns a note for each line that's left out.
@@ -209,24 +146,18 @@ fn add_dotted(edit rest: Org, whole: Org, places: [Size?]) -> List<Note> {
   notes
 }
 
-fn position_notes(whole: Org, stays: [Bool], managers: [Size?]) -> List<Note> {
-  require stays.size == whole.size()
-  claim every id, was in whole.positions {
-    stays[id] or any note in result { note.spot == was.spot }
+fn vacancy_notes(whole: Org, stays: [Bool]) -> List<Note> {
+  claim every was in whole.positions {
+    not was.label.is_vacancy() or any note in result { note.spot == was.spot }
   }
 
   var notes = List<Note>()
   for id, position in whole.positions {
-    name = quoted(whole, id)
-    message = if not stays[id] {
-      "left out {name}, which is a vacancy"
-    } else if managers[id] != position.manager {
-      place = if managers[id] is some(boss) { "under {quoted(whole, boss)}" } else { "as the top" }
-      "counted {name} {place}, since it reports to a vacancy"
-    } else if id == top and position.label.is_vacancy() {
-      "counted {name}, though it's a vacancy, since there would be several tops without it"
+    if not position.label.is_vacancy() { continue }
+    message = if stays[id] {
+      "kept {quoted(whole, id)} for the people below it, but didn't count it"
     } else {
-      continue
+      "left out {quoted(whole, id)}, which is a vacancy"
     }
 
     notes.push(Note { spot: position.spot, message })

@@ -1,4 +1,5 @@
 import random
+import ./comparison
 import ./outline { from_outline, outline }
 import ./plan { Plan, Steps, reorganization }
 
@@ -6,22 +7,39 @@ fn remains(text: Str) -> Text { outline(of(from_outline(text)).org) }
 
 fn messages(text: Str) -> List<Text> { of(from_outline(text)).notes.map(note => note.message) }
 
-test "those below a vacancy take its place, under the nearest position that's filled" {
-  expect remains("Ada(Al Vacant(*Sam Bo(Cy) Open(Di) Eve) Fay)") == "Ada(Al *Sam Bo(Cy) Di Eve Fay)"
-  expect remains("Ada(*TBD(Al) Bo(Open(Open)))") == "Ada(Al Bo)"
-  expect messages("Ada(Vacant/CFO(Al))") == [
-    `left out "Vacant / CFO", which is a vacancy`,
-    `counted "Al" under "Ada", since it reports to a vacancy`,
+test "a vacancy stays just if there's a person below it, even at the top" {
+  chart = each("Ada(Al Vacant(*Sam Bo(Cy) Open(Di) Eve) Fay)", "Vacant(Ada)", "Vacant(Open(Al Bo))")
+  expect remains(chart) == chart
+  expect remains("Ada(*TBD(Al) Bo(Open(Open)))") == "Ada(*TBD(Al) Bo)"
+  expect messages("Ada(Vacant/CFO(Al Open))") == [
+    `kept "Vacant / CFO" for the people below it, but didn't count it`,
+    `left out "Open", which is a vacancy`,
   ]
+  expect of(from_outline(each("Vacant", "Vacant(Open TBD) Open>TBD"))).org.size() == 0
 }
 
-test "a vacant top is left out, unless that would leave several" {
-  expect remains("Vacant(Open TBD({each("", "*")}Ada(Al Bo)))") == "Ada(Al Bo)"
-  expect messages("Vacant(Ada)")[1] == `counted "Ada" as the top, since it reports to a vacancy`
-  expect remains("Vacant(Open(Al Bo))") == "Vacant(Al Bo)"
-  expect messages("Vacant(Al Bo)")
-    == [`counted "Vacant", though it's a vacancy, since there would be several tops without it`]
-  expect of(from_outline(each("Vacant", "Vacant(Open TBD) Open>TBD"))).org.size() == 0
+fn compared(current: Str, proposed: Str) -> Text {
+  comparison.text(of(from_outline(current)).org, of(from_outline(proposed)).org, naming: :first)
+}
+
+test "the numbers in a move are of people" {
+  (team, moved, words) = each(
+    ("Cy(Open(Di Ed))", "Cy(Open(Di Ed))", "Cy, with a team of 2 intact"),
+    ("Open(Di Ed)", "Open(Di Ed)", "Open, with a team of 2 intact"),
+    ("Cy Open(Di Ed)", "Cy Open(Di Ed)", "A whole team of 3, intact"),
+    ("Cy Open(Di Ed)", "Cy Open(Di)", "A group of 2"),
+    ("Cy(Open(Di Ed))", "Cy(Di Ed)", "Cy, with a team of 2 rearranged"),
+    ("Cy(Open(Di Ed))", "Cy(Open(Di))", "Cy, with 1 of a team of 2"),
+    ("Cy(Di)", "Cy(Di Open(Ed))", "Cy, with a team of 1 intact, gaining 1"),
+    ("Cy(Open/Lead(Di))", "Cy(Ed/Lead(Di))", "Cy, with a team of 1 intact, gaining 1"),
+    ("Cy(Ed/Lead(Di))", "Cy(Open/Lead(Di) Fay)", "Cy, with a team of 2 intact, gaining 1"),
+  )
+  expect compared("Ada(Al({team}) Bo)", "Ada(Al Bo({moved}))").contains("\n  {words}\n")
+}
+
+test "a head count that changes is reported, even if the labels count as the same" {
+  expect compared("Ada(Lead,open(Al))", "Ada(Lead-open(Al))")
+    .contains("Head count goes from 2 to 3")
 }
 
 test "a dotted line goes with a vacancy at either end, and gets a note" {
@@ -33,11 +51,6 @@ test "a dotted line goes with a vacancy at either end, and gets a note" {
   ]
 }
 
-// A plan's managers, from the nearest up to the top.
-fn chain(plan: Plan, id: Int) -> List<Int> {
-  if plan.bosses[id] is some(boss) { [boss] + chain(plan, boss) } else { [] }
-}
-
 // Each position is on a page of its own, which gives away its place in the plan.
 fn planned(whole: Org, id: Size) -> Int { whole.positions[id].page - 1 }
 
@@ -46,22 +59,21 @@ test "what remains of any organization is what a slow model says" (seed: u32, st
   (ids, rate) = (List.filled_by(plan.names.size, id => id), rng.float())
   vacant = ids.filter(_ => rng.chance(rate))
   for id in vacant { plan.names[id].add(" (open)") }
-  heads = ids.filter(id => not vacant.has(id) and chain(plan, id).all(boss => vacant.has(boss)))
-  gone = vacant.filter(id => id > 0 or heads.size < 2)
+  gone = vacant.filter(id => plan.team(id).all(member => vacant.has(member)))
 
   Filled { org: rest, notes, .. } = of(plan.build(1))
   expect rest.positions.map(position => position.page - 1).sorted()
     == ids.filter(id => not gone.has(id))
-  team_sizes = rest.team_sizes()
+  expect rest.head_count() == ids.size - vacant.size
+  head_counts = rest.head_counts()
   for place, position in rest.positions {
     id = planned(rest, place)
-    manager = chain(plan, id).filter(boss => not gone.has(boss)).first()
     expect position.label.text() == plan.names[id] and position.spot.row == id
-    expect position.manager.map(boss => planned(rest, boss)) == manager
-    expect position.is_assistant == (plan.assistants[id] and manager is not none)
-    expect team_sizes[place] == plan.team(id).count(member => not vacant.has(member))
-    expect notes.count(note => note.spot.row == id and note.message.ends_with("to a vacancy"))
-      == if manager == plan.bosses[id] { 0 } else { 1 }
+    expect position.manager.map(boss => planned(rest, boss)) == plan.bosses[id]
+    expect position.is_assistant == plan.assistants[id]
+    expect head_counts[place] == plan.team(id).count(member => not vacant.has(member))
+    expect notes.count(note => note.spot.row == id and note.message.starts_with("kept"))
+      == if vacant.has(id) { 1 } else { 0 }
   }
 
   kept_lines =

@@ -337,30 +337,48 @@ test "a side in --same that fits only a vacancy is refused" with scenarios {
 
 test "when a manager's seat falls empty, the team stays in the head count" with scenarios {
   current = "Ada\n|\nBen, CFO\n|\n+---+\nCy  Di"
-  stdout = """
-    1 move, 0 positions added, 1 removed
-    Head count goes from 4 to 3, management depth goes from 2 to 1
+  unpaired = """
+    1 move, 1 position added, 1 removed
+    Head count goes from 4 to 3, management depth stays 2
 
     Moved
       A whole team of 2, intact
         from Ben, CFO
-        to   Ada
+        to   Vacant, CFO
         - Cy
         - Di
+
+    Added
+      Vacant, CFO, under Ada
 
     Removed
       Ben, CFO, under Ada
 
     """
-  stderr = """
-    untangle: -:3:1: note: left out "Vacant, CFO", which is a vacancy
-    untangle: -:6:1: note: counted "Cy" under "Ada", since it reports to a vacancy
-    untangle: -:6:5: note: counted "Di" under "Ada", since it reports to a vacancy
+  paired = """
+    0 moves, 0 positions added, 0 removed, 1 relabeled
+    Head count goes from 4 to 3, management depth stays 2
+
+    #
+      Ben, CFO becomes Vacant, CFO
 
     """
-  input = current.replace("Ben", "Vacant")
-  options = "current - --changes-only{each("", " --names first", " --names last")}"
-  check(options, [("current", current)], CommandResult { stdout, stderr }, input)
+  stderr = """
+    untangle: -:3:1: note: kept "Vacant, CFO" for the people below it, but didn't count it
+
+    """
+  (option, stdout) = each(
+    ("", "{unpaired}"),
+    (" --names first", paired.replace("#", "New holder")),
+    (" --names last", paired.replace("#", "New title")),
+    (" --same same", paired.replace("#", "Renamed")),
+  )
+  check(
+    "current - --changes-only{option}",
+    [("current", current), ("same", "Ben, CFO => Vacant, CFO")],
+    CommandResult { stdout, stderr },
+    input: current.replace("Ben", "Vacant"),
+  )
 }
 
 test "a vacant manager keeps the team and the assistant, and isn't counted" with scenarios {

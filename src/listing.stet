@@ -8,7 +8,7 @@ pub const max_indent = 20
 pub fn indent(depth: Int) -> Text { "  ".repeat(min(depth, max_indent)) }
 
 pub fn text(whole: Org) -> Text {
-  (depths, team_sizes, reports) = (whole.depths(), whole.team_sizes(), whole.reports())
+  (depths, head_counts, reports) = (whole.depths(), whole.head_counts(), whole.reports())
   var rows: List<List<Text>> = [
     ["Position", "Role", "Depth", "Direct", "Team", "Page", "Reports to"],
   ]
@@ -18,8 +18,8 @@ pub fn text(whole: Org) -> Text {
       indent(depths[id]) + position.label.text(),
       role(position, reports[id].size),
       "{depths[id]}",
-      "{reports[id].size}",
-      "{team_sizes[id]}",
+      "{reports[id].count(report => whole.positions[report].is_counted)}",
+      "{head_counts[id]}",
       "{position.page}",
       if position.manager is some(boss) { whole.positions[boss].label.text() } else { "-" },
     ])
@@ -51,13 +51,15 @@ pub fn dotted_line(line: DottedLine, report: Str, manager: Str) -> Text {
 }
 
 fn role(position: Position, direct_reports: Int) -> Str {
+  if not position.is_counted { return "vacant" }
   if position.is_assistant { "assistant" } else if direct_reports > 0 { "manager" } else { "staff" }
 }
 
 fn summary(whole: Org) -> Text {
-  managers = whole.reports().count(direct => not direct.is_empty())
-  assistants = whole.positions.count(position => position.is_assistant)
-  "{counted(whole.size(), "position")}, {managers} with reports, "
+  managers = Set.of(whole.positions.filter_map(position => position.manager))
+    .count(boss => whole.positions[boss].is_counted)
+  assistants = whole.positions.count(position => position.is_assistant and position.is_counted)
+  "{counted(whole.head_count(), "position")}, {managers} with reports, "
     + "{counted(assistants, "assistant")}, management depth {whole.depth()}"
 }
 

@@ -1,4 +1,6 @@
 // Reads the printed list back, and compares it with the plan that it was made from.
+import random
+import ./filled
 import ./plan { Plan, Steps, plan_of, reorganization }
 
 // `id` is the position's place in the plan, which the Page column gives away.
@@ -10,27 +12,35 @@ fn read_row(line: Str) -> Row {
   Row { id: page - 1, indent: line.size - line.trim_start().size, cells }
 }
 
-fn check_list(plan: Plan) {
-  whole = plan.build(1)
+fn check_list(plan: Plan) { check_counts(plan, plan.build(1), []) }
+
+// `whole` is the plan's organization, in which those who are `vacant` aren't counted.
+fn check_counts(plan: Plan, whole: Org, vacant: [Int]) {
   sections = text(whole).split_text("\n\n").map(section => section.lines().map(line => "{line}"))
-  ids = List.filled_by(plan.names.size, id => id)
+  everyone = List.filled_by(plan.names.size, id => id)
+  people = everyone.filter(id => not vacant.has(id))
+  ids = everyone.filter(id => people.any(person => plan.is_within(person, id)))
   expect sections.size == if whole.dotted.is_empty() { 2 } else { 3 }
   expect sections[0][0].replace(",", "").words().filter_map(word => word.to_int()) == [
-    ids.size,
-    ids.count(id => plan.bosses.has(id)),
-    ids.count(id => plan.assistants[id]),
-    plan.greatest_depth(),
+    people.size,
+    people.count(id => plan.team(id).any(member => people.has(member))),
+    people.count(id => plan.assistants[id]),
+    people.map(id => plan.depth(id)).max() else 0,
   ]
 
   rows = sections[1][1..].map(line => read_row(line))
   order = rows.map(row => row.id)
   expect order.sorted() == ids
   for at, row in rows {
-    (id, direct, team) = (row.id, plan.under(row.id), plan.team(row.id))
+    id = row.id
+    direct = plan.under(id).filter(each => ids.has(each))
+    team = plan.team(id).filter(each => ids.has(each))
     expect row.indent == 2 * min(plan.depth(id), 20)
     expect row.cells == [
       plan.names[id],
-      if plan.assistants[id] {
+      if vacant.has(id) {
+        "vacant"
+      } else if plan.assistants[id] {
         "assistant"
       } else if direct.is_empty() {
         "staff"
@@ -38,8 +48,8 @@ fn check_list(plan: Plan) {
         "manager"
       },
       "{plan.depth(id)}",
-      "{direct.size}",
-      "{team.size}",
+      "{direct.count(each => people.has(each))}",
+      "{team.count(each => people.has(each))}",
       "{id + 1}",
       if plan.bosses[id] is some(boss) { plan.names[boss] } else { "-" },
     ]
@@ -51,6 +61,7 @@ fn check_list(plan: Plan) {
 
   expect sections[2..].flat_map(section => copy section[1..]).sorted()
     == plan.dotted_lines()
+      .filter(((report, boss, _)) => ids.has(report) and ids.has(boss))
       .map(
         ((report, boss, is_peer)) => "  "
           + if is_peer {
@@ -74,6 +85,17 @@ test "so does the list of a chain that's too deep to indent" {
   var plan = plan_of([])
   for id in 1..25 { _ = plan.hire("N{id}", id - 1, is_assistant: false) }
   check_list(plan)
+}
+
+test "with --filled-only, its numbers are of just those who hold positions" (
+  seed: u32,
+  steps: Steps,
+) {
+  var rng = random.new(seed), plan = reorganization(seed, steps, has_lookalikes: true).1
+  rate = rng.float()
+  vacant = List.filled_by(plan.names.size, id => id).filter(_ => rng.chance(rate))
+  for id in vacant { plan.names[id].add(" (open)") }
+  check_counts(plan, filled.of(plan.build(1)).org, vacant)
 }
 
 test "an organization of nobody has only the first line and the headings" {

@@ -18,7 +18,7 @@ data Options {
   current: cli.FileOrDash,  // the chart, as a text file, or - for standard input
   proposed: cli.FileOrDash?,  // a proposed chart to compare it with
   changes_only: Bool,  // leave out the two reporting lists
-  filled_only: Bool,  // leave out the positions that are marked Vacant, Open or TBD
+  filled_only: Bool,  // don't count the positions that are marked Vacant, Open or TBD
   names: Naming?,  // where each label has its holder's name, to follow new holders and titles
   same: cli.FileOrDash?,  // lines of "OLD => NEW", "OLD =>" (removed) or "=> NEW" (added)
 }

@@ -9,6 +9,7 @@ pub data Position {
   label: Label,
   manager: Size? = none,
   is_assistant: Bool = false,
+  is_counted: Bool = true,                  // False for a vacancy that --filled-only keeps.
   spot: Spot = Spot { row: 0, column: 0 },  // Where it hangs from its manager.
   page: Int = 1,
 }
@@ -149,35 +150,64 @@ pub fn Org.depth(self) -> Int {
   @depths().max() else 0
 }
 
-// The number of positions below each one, at any depth.
+pub fn Org.head_count(self) -> Int { @positions.count(position => position.is_counted) }
+
+// The number of counted positions below each one, at any depth.
+pub fn Org.head_counts(self) -> List<Int> {
+  claim result.size == @positions.size
+  claim every boss in 0..@positions.size {
+    result[boss] == count_below(@positions, :counted, boss, 0, @positions.size)
+  }
+
+  @totals_below(:counted)
+}
+
+// The same for all positions, whether they're counted or not.
 pub fn Org.team_sizes(self) -> List<Int> {
   claim result.size == @positions.size
   claim every boss in 0..@positions.size {
-    result[boss] == count_below(@positions, boss, 0, @positions.size)
+    result[boss] == count_below(@positions, :everyone, boss, 0, @positions.size)
   }
 
   // Nobody is left out of the whole organization, or counted in it twice.
   claim if @positions.size > 0 { result[top] == @positions.size - 1 }
 
+  if @positions.size > 0 {
+    proof all_below_top(self, @positions.size)
+  }
+
+  @totals_below(:everyone)
+}
+
+// Which positions a total takes in.
+type Scope = everyone | counted
+
+fn Scope.weight(self, position: Position) -> Int {
+  if self == :everyone or position.is_counted { 1 } else { 0 }
+}
+
+fn Org.totals_below(self, scope: Scope) -> List<Int> {
+  claim result.size == @positions.size
+  claim every boss in 0..@positions.size {
+    result[boss] == count_below(@positions, scope, boss, 0, @positions.size)
+  }
+
   var sizes = List.filled(@size(), 0)
   for id in reverse 0..@size() {
     invariant every boss in 0..sizes.size {
-      sizes[boss] == count_below(@positions, boss, id, sizes.size)
+      sizes[boss] == count_below(@positions, scope, boss, id, sizes.size)
     }
 
+    with_team = sizes[id] + scope.weight(@positions[id])
     prove every boss in 0..sizes.size {
-      count_below(@positions, boss, id, sizes.size)
-        == count_below(@positions, boss, id + 1, sizes.size)
-          + if @positions[id].manager == boss { sizes[id] + 1 } else { 0 }
+      count_below(@positions, scope, boss, id, sizes.size)
+        == count_below(@positions, scope, boss, id + 1, sizes.size)
+          + if @positions[id].manager == boss { with_team } else { 0 }
     } by {
-      one_more_line(@positions, boss, id, sizes.size)
+      one_more_line(@positions, scope, boss, id, sizes.size)
     }
 
-    if @positions[id].manager is some(boss) { sizes[boss] += sizes[id] + 1 }
-  }
-
-  if @positions.size > 0 {
-    proof all_below_top(self, @positions.size)
+    if @positions[id].manager is some(boss) { sizes[boss] += with_team }
   }
 
   sizes
@@ -187,6 +217,7 @@ pub fn Org.team_sizes(self) -> List<Int> {
 pub proof fn dotted_lines_count_for_nothing(one: Org, other: Org) {
   require one.positions == other.positions
   claim one.team_sizes() == other.team_sizes()
+  claim one.head_counts() == other.head_counts() and one.head_count() == other.head_count()
 }
 
 // Whether solid lines lead up from `id` to `boss`, using only those of the positions from `first`
@@ -200,29 +231,30 @@ spec fn is_below(positions: [Position], id: Int, boss: Int, first: Int) -> Bool 
   manager < id and (manager == boss or is_below(positions, manager, boss, first))
 }
 
-// How many of the positions before `end` are below `boss` in that way.
-spec fn count_below(positions: [Position], boss: Int, first: Int, end: Int) -> Int {
+// How many of the positions before `end` are in `scope`, and below `boss` in that way.
+spec fn count_below(positions: [Position], scope: Scope, boss: Int, first: Int, end: Int) -> Int {
   claim if end <= first { result == 0 }
 
   if end <= 0 { return 0 }
-  count_below(positions, boss, first, end - 1)
-    + if is_below(positions, end - 1, boss, first) { 1 } else { 0 }
+  is_in_scope = scope == :everyone or positions.get(end - 1)?.is_counted == true
+  count_below(positions, scope, boss, first, end - 1)
+    + if is_in_scope and is_below(positions, end - 1, boss, first) { 1 } else { 0 }
 }
 
 // Taking in the line from `first` to its manager puts `first` and its team below that manager.
-proof fn one_more_line(positions: [Position], boss: Int, first: Int, end: Int) {
+proof fn one_more_line(positions: [Position], scope: Scope, boss: Int, first: Int, end: Int) {
   require 0 <= first < positions.size
   require if positions[first].manager is some(manager) { manager < first }
-  claim count_below(positions, boss, first, end)
-    == count_below(positions, boss, first + 1, end)
+  claim count_below(positions, scope, boss, first, end)
+    == count_below(positions, scope, boss, first + 1, end)
       + if positions[first].manager == boss and first < end {
-        count_below(positions, first, first + 1, end) + 1
+        count_below(positions, scope, first, first + 1, end) + scope.weight(positions[first])
       } else {
         0
       }
 
   if end > 0 {
-    one_more_line(positions, boss, first, end - 1)
+    one_more_line(positions, scope, boss, first, end - 1)
     one_more_line_for(positions, end - 1, boss, first)
   }
 }
@@ -246,7 +278,7 @@ proof fn one_more_line_for(positions: [Position], id: Int, boss: Int, first: Int
 proof fn all_below_top(org: Org, end: Int) {
   require 1 <= end <= org.positions.size
   claim every id in 1..end { is_below(org.positions, id, top, 0) }
-  claim count_below(org.positions, top, 0, end) == end - 1
+  claim count_below(org.positions, :everyone, top, 0, end) == end - 1
 
   if end > 1 { all_below_top(org, end - 1) }
 }

@@ -116,6 +116,8 @@ grep -qx '0 moves, 0 positions added, 0 removed, 20000 relabeled' out
 awk 'BEGIN { printf "Top\n"; for (i = 0; i < 25000; i++) printf "|\nVacant\n|\nN%d\n", i }' > current
 sed -e 's/^N/Open, N/' -e 's/^Top/TBD/' current > proposed
 "$PROGRAM" current proposed --filled-only > out 2> err
-grep -qx '25001 positions, 25000 with reports, 0 assistants, management depth 25000' out
-grep -qx '0 moves, 0 positions added, 25001 removed' out
-test "$(grep -c 'which is a vacancy$' err)" = 75001
+grep -qx '25001 positions, 25000 with reports, 0 assistants, management depth 50000' out
+grep -qx '0 moves, 0 positions added, 50001 removed' out
+grep -qx 'Head count goes from 25001 to 0, management depth goes from 50000 to 0' out
+test "$(grep -c 'note: kept "Vacant"' err)" = 25000
+test "$(grep -c 'which is a vacancy$' err)" = 50001
