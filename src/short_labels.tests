@@ -85,3 +85,24 @@ test "a short label beside the whole one is someone else, and a marked title isn
 test "a legend isn't joined to someone whose title it gives" {
   expect reading("Ada\n|\nBen\nManager\n\nManager ---- Aide").lines()[0] == "Ada(Ben / Manager)"
 }
+
+test "a name counts once, after a title or a reference that a dash or brackets set off" {
+  text = """
+    Page 1
+                              Ann
+                               |
+           +-------------------+--------------------+
+           |                   |                    |
+    Ben Ruiz - CFO      Cy Young (COO)     Di Roy — see page 2
+
+    Page 2
+                   Ann
+                    |
+        +-----------+-----------+
+        |           |           |
+    Ben Ruiz    Cy Young     Di Roy
+        |                       |
+        Al                      Bo
+    """
+  expect reading(text).lines()[0] == "Ann(Ben Ruiz - CFO(Al) Cy Young (COO) Di Roy(Bo))"
+}
