@@ -47,3 +47,42 @@ test "a grade stays in the label, whatever its letter and wherever it's typed" {
   name = each("Ann\n#", "#\nAnn", "Ann (#)", "Ann [#]", "Ann, #", "Ann - #").replace("#", grade)
   expect separated(name) == name.replace("\n", "/")
 }
+
+test "a label is the same with a reference after any of its parts, however that's set off" {
+  name = each(
+    "Cy#",
+    "Cy#, CTO",
+    "Cy# - CTO",
+    "Cy# — CTO",
+    "Cy# (CTO)",
+    "Cy – CTO#",
+    "Cy (CTO)#",
+    "Cy#\nCTO",
+    "Al\nCy#, CTO, East",
+  )
+  (words, numbers) = each(
+    ("see page 2", "[2]"),
+    ("p. 2", "[2]"),
+    ("pages 2-4", "[2, 3, 4]"),
+    ("pages 2 – 4", "[2, 3, 4]"),
+    ("pages 2, 3 and 5", "[2, 3, 5]"),
+    ("continued", "[]"),
+  )
+  mark = each(" (#)", " [#]", " - #", " – #", " — #").replace("#", words)
+  expect separated(name.replace("#", mark))
+    == "{name.replace("#", "").replace("\n", "/")} {numbers}"
+}
+
+test "a reference in mid-line leaves one divider, and a line may have several" {
+  (text, wanted) = each(
+    ("Cy (see page 2) CTO", "Cy CTO [2]"),
+    ("Cy(p. 2)CTO", "Cy CTO [2]"),
+    ("Cy, (p. 2), CTO", "Cy, CTO [2]"),
+    ("(from page 2) - Cy", "Cy [2]"),
+    ("Cy (CTO — see page 2)", "Cy (CTO) [2]"),
+    ("Cy — see\npage 2", "Cy [2]"),
+    ("Cy (continued), CTO (see page 2)", "Cy, CTO [2]"),
+    ("Cy (P-4), CTO — Cont. (acting)", "Cy (P-4), CTO — Cont. (acting)"),
+  )
+  expect separated(text) == wanted
+}

@@ -4,9 +4,18 @@ import ./outline { reading }
 
 type Form = whole | name | title
 
-fn typed(person: Int, form: Form) -> Text {
+// What's typed before a title, and after it.
+table Divider | before: Str | after: Str {
+  comma       | ", "        | ""
+  brackets    | " ("        | ")"
+  hyphen      | " - "       | ""
+  en_dash     | " – "       | ""
+  em_dash     | " — "       | ""
+}
+
+fn typed(person: Int, form: Form, divider: Divider) -> Text {
   match form {
-    :whole => "N{person}, T{person}"
+    :whole => "N{person}{divider.before}T{person}{divider.after}"
     :name => "N{person}"
     :title => "T{person}"
   }
@@ -25,7 +34,7 @@ fn page(manager: Str, team: [(Text, Bool)]) -> Text {
       stem.add("+-- {name}\n")
     } else {
       bar.add(if bar.is_empty() { "|" } else { "---------+" })
-      names.add(name.pad_end(10))
+      names.add(name + " ".repeat(10 - name.char_count()))
     }
   }
 
@@ -35,17 +44,22 @@ fn page(manager: Str, team: [(Text, Bool)]) -> Text {
 test "a name alone counts once, and a title alone is never counted again in silence" (
   members: Members,
   manager: Form,
+  divider: Divider,
 ) {
   var first = List<(Text, Bool)>()
   var second: List<(Text, Bool)> = [("New", false)]
   var titles = List<Text>()
   for person, member in members {
-    first.push((typed(person, :whole), member.is_assistant))
-    if member.again is some(form) { second.push((typed(person, form), member.is_assistant)) }
-    if member.again == :title { titles.push(typed(person, :title)) }
+    first.push((typed(person, :whole, divider), member.is_assistant))
+    if member.again is some(form) {
+      second.push((typed(person, form, divider), member.is_assistant))
+    }
+
+    if member.again == :title { titles.push(typed(person, :title, divider)) }
   }
 
-  found = chart.read(page(typed(9, :whole), first) + page(typed(9, manager), second))
+  found =
+    chart.read(page(typed(9, :whole, divider), first) + page(typed(9, manager, divider), second))
   reports = found.org.positions[1..]
   expect reports.all(position => position.manager == 0)
   expect reports.map(position => position.label.text()).sorted()
@@ -58,10 +72,11 @@ test "a name alone counts once, and a title alone is never counted again in sile
 }
 
 test "a manager beside an assistant is never read the other way around" {
-  ben = typed(1, each(Form.all))
+  divider = each(Divider.all)
+  ben = typed(1, each(Form.all), divider)
   assistant = each("Sam", "Secretary")
   line = if each(true, false) { "{ben} --- {assistant}" } else { "{assistant} --- {ben}" }
-  first = typed(1, each(Form.all))
+  first = typed(1, each(Form.all), divider)
 
   // A name and a title have nothing in common, so nobody could tell that they're one position.
   if not (ben.contains(first) or first.contains(ben)) { return }
@@ -105,4 +120,46 @@ test "a name counts once, after a title or a reference that a dash or brackets s
         Al                      Bo
     """
   expect reading(text).lines()[0] == "Ann(Ben Ruiz - CFO(Al) Cy Young (COO) Di Roy(Bo))"
+}
+
+// Second pages, with a # for a label that may repeat one on the first.
+const repeats: List<Text> = [
+  "#\n|\nAl",
+  "# (continued)\n|\nAl",
+  "Ada\n|\n#\n|\nAl",
+  "Ada\n|\n# (from page 1)",
+  "Al --- #",
+]
+
+// The same, where it has no mark and no team.
+const bare_repeats: List<Text> = ["Ada\n|\n#", "Ada\n|\nAl ... #", "Ada --- #"]
+
+test "every divider gives the reading that a comma does, wherever a label is repeated" {
+  (divider, first, second) = (each(Divider.all), each(Form.all), each(Form.all))
+  layout = "Ada\n|\n@\n\u{c}{each(repeats + bare_repeats)}"
+  [found, wanted] = [divider, Divider.comma].map(way => {
+    text = layout.replace("@", typed(1, first, way)).replace("#", typed(1, second, way))
+    reading(text).replace(typed(1, :whole, way), "whole")
+  }) else panic("there are two")
+
+  expect found == wanted
+}
+
+test "a title repeats a bracketed vacancy just if it has a mark or a team" {
+  vacancy = each("Clerk (open)", "Clerk (VACANT)", "Clerk (East, T.B.D.)")
+  second = each(repeats + bare_repeats)
+  found = reading("Ada\n|\n{vacancy}\n\u{c}{second.replace("#", "Clerk")}").lines()[0]
+  if repeats.has(second) {
+    expect found.starts_with("Ada({vacancy}") and found.count("Clerk") == 1
+  } else if second.contains("...") {
+    expect found.ends_with(`"Clerk" has a dotted line, but no solid-line manager`)
+  } else {
+    expect found.replace("*", "") == "Ada({vacancy} Clerk)"
+  }
+}
+
+test "a dash within a word divides nothing, and a part between commas may hold a dash" {
+  expect reading("Ada\n|\nAnn{each("-", "–")}Marie\n\u{c}Ada\n|\nAnn").ends_with("Marie Ann)")
+  expect reading("Ada\n|\nBen, VP - Sales\n\u{c}VP - Sales (continued)\n|\nAl")
+    == "Ada(Ben, VP - Sales(Al))"
 }
