@@ -2,6 +2,7 @@
 
 ## Open questions
 - **With `--filled-only`, how large is a team that moves while a seat in it is filled or falls empty?** Here, if `--names` or `--same` follows the seat, the team's size is that of the current chart, and whoever fills a vacancy is a gain.
+- **Should a plain "Clerk" repeat "Clerk" over "(vacant)", or "Clerk, open"?** It doesn't repeat "Clerk (open)". But it does repeat those two, with a note, since the owner asked for no change on that finding of the reviews. If they're really two seats, `--filled-only` then counts neither.
 
 ## Rules that must always hold
 1. Everyone but the top has exactly one solid-line manager. A chart that says otherwise is refused, with the place to look at.
@@ -43,7 +44,7 @@ Reading
 
 Pages
 - Page numbers are footers if there's a chart just above the first and none below the last. Otherwise each heads a page, unless it's below a chart on the page of that number. If they begin at 2 and any words follow the last, they're headers.
-- A continuation may give just one line of the label, or one part between commas. If it gives more than the position's label, the list has the shorter one, and a note has the longer.
+- If a continuation gives more than the position's label, the list has the shorter one, and a note has the longer.
 - A report that's drawn again with no mark and no team counts once if it gives the start of the label, as "Ben" does for "Ben / CFO". With any other longer or shorter label it's another position, and a note says so.
 - A title alone, as "CFO" is for "Ben / CFO", repeats a report only if it has a mark or a team.
 - An unmarked continuation is refused if the same label hangs anywhere else, on any page, except below the continuation itself.

@@ -134,6 +134,20 @@ is drawn again further down.
 The exit code is 0 for a report, 1 for a refused chart or line of `--same`, 2 for a wrong command
 line or a file that can't be read, and 3 if output was lost.
 
+## Continuing a position on another page
+
+A repeat may give just one part of the label: a line, or what's set off by commas, round brackets,
+or a hyphen, en dash or em dash between spaces. So "Ben Ruiz" repeats "Ben Ruiz - CFO" and "Ben Ruiz
+(CFO)". Brackets and dashes divide a label only for repeats, and not for `--names`.
+- Two parts of three aren't enough, unless they're a line or lie between commas. So "Ben Ruiz - CFO"
+  and "Ben Ruiz - CFO (acting)" are two positions.
+- A "Clerk" with no mark or team stays separate from "Clerk (open)". But under the same manager on a
+  later page it repeats "Clerk (nights)", with a note.
+
+A page reference is taken out of the label if it's a line of its own, follows a comma or a hyphen at
+a line's end, or is in brackets or after a spaced dash anywhere in a line. So "Ben Ruiz (see page 2),
+CFO" is listed as "Ben Ruiz, CFO". One that wraps onto a second line has to end that line.
+
 ## Counting only the positions that are filled
 
 With `--filled-only`, the counts are of those who hold positions, and nobody's manager changes. Each

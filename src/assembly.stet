@@ -4,6 +4,7 @@ import ./drawing { Figure }
 import ./names { Names }
 import ./org { Org, Position }
 import ./remark { Note, Refusal }
+import ./label { Label }
 
 pub type Assembly {
   figures: List<Figure>,
@@ -62,7 +63,7 @@ pub fn Assembly.join(edit self, head: Size, may_abbreviate: Bool) -> Bool {
   var candidates = @names.exact(figure.label)
   is_abbreviated = (candidates.is_empty() and may_abbreviate)
     or ((is_mention or figure.looks_back()) and @refers_to_abbreviated(figure))
-  if is_abbreviated { candidates = @names.abbreviated(figure.label) }
+  if is_abbreviated { candidates = @forms_of(head) }
   if candidates.is_empty() { return false }
 
   position = @choose(figure, candidates, is_mention)
@@ -77,6 +78,19 @@ pub fn Assembly.join(edit self, head: Size, may_abbreviate: Bool) -> Bool {
   }
 
   true
+}
+
+fn Assembly.label(self, position: Size) -> read Label { @org.positions[position].label }
+
+// Whether a mark or a team suggests that a figure is a repeat.
+fn Assembly.has_sign(self, figure: Size) -> Bool {
+  @figures[figure].is_marked() or not @figure_reports[figure].is_empty()
+}
+
+// The positions that a head could repeat under a longer or a shorter label.
+fn Assembly.forms_of(self, head: Size) -> List<Size> {
+  name = @figures[head].label
+  @names.abbreviated(name).filter(id => @has_sign(head) or not @label(id).differs_by_vacancy(name))
 }
 
 // Whether the pages that a figure refers to have its label only in a longer or a shorter form.
@@ -200,9 +214,8 @@ fn Assembly.repeated_report(self, report: Size, known: Names, drawn: Names) -> S
   figure = @figures[report]
 
   // With no mark and no team, "Ben" repeats "Ben / CFO", but "Clerk" isn't "Senior / Clerk".
-  has_sign = figure.is_marked() or not @figure_reports[report].is_empty()
   candidates = known.exact(figure.label) + @other_forms(figure, known, drawn)
-    .filter(id => has_sign or @org.positions[id].label.begins_with(figure.label))
+    .filter(id => @has_sign(report) or @label(id).is_shortened_to(figure.label))
 
   tied = candidates.filter(id => @refers_to(id, figure.page) or @is_referred_to(id, figure))
   if narrowed(tied, id => @refers_to(id, figure.page)) is [only] { return only }

@@ -325,7 +325,7 @@ fn Drawing.standings(self, linked: Names) -> List<Standing?> {
     } else if @figures[id].is_marked() {
       :is_marked
     } else if linked.count(name) > 0
-        or linked.abbreviated(name).any(other => @figures[other].label.begins_with(name)) {
+        or linked.abbreviated(name).any(other => @figures[other].label.is_shortened_to(name)) {
       :is_named_elsewhere
     } else {
       none
@@ -357,8 +357,9 @@ fn Drawing.settle_side_lines(edit self) {
         line = copy @side_lines[index]
         for other in line.figures.filter(id => id != boss) {
           // A title alone is too weak a sign to make a manager, but it's enough for a tie.
+          name = copy @figures[other].label
           may_both_repeat = standing == :is_named_elsewhere
-            and not linked.abbreviated(@figures[other].label).is_empty()
+            and linked.abbreviated(name).any(id => not @figures[id].label.differs_by_vacancy(name))
           if may_both_repeat or (standings[other] == standing and standing != :has_manager) {
             fail @unclear_side(line, boss, other)
           }

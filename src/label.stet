@@ -3,6 +3,8 @@ import unicode
 
 const part_ends = ascii_set(",()")
 
+pub const spaced_dashes: List<Text> = [" - ", " – ", " — "]
+
 // A label has a line for each row of the chart that it was stacked on.
 pub data Label { lines: List<Text> }
 
@@ -11,17 +13,40 @@ pub fn Label.text(self) -> Text { @lines.join(" / ") }
 // Labels with the same key name the same thing, however they're wrapped or capitalized.
 pub fn Label.key(self) -> Text { key_of(@lines.join(" ")) }
 
-// The keys of a label's lines and of what its commas separate, such as a name and a title.
+// The keys of a label's lines, and of what commas, round brackets and spaced dashes separate, such
+// as a name and a title.
 pub fn Label.parts(self) -> List<Text> {
-  pieces = @lines.flat_map(line => [line] + line.split(',').map(piece => "{piece}"))
+  clauses = @clauses()
+  pieces = Set.of(clauses + clauses.flat_map(clause => pieces_of(clause)))
   whole = @key()
   Set.of(pieces.map(piece => key_of(piece)))
     .keys()
     .filter(part => part != whole and not part.is_empty())
 }
 
-// Whether a label is a shorter one and then more words, as "Cy / CTO" is for "Cy".
-pub fn Label.begins_with(self, shorter: Label) -> Bool { @key().starts_with("{shorter.key()} ") }
+// The lines, and what commas alone separate.
+fn Label.clauses(self) -> List<Text> {
+  @lines.flat_map(line => [line] + line.split(',').map(clause => "{clause}"))
+}
+
+fn pieces_of(take clause: Text) -> List<Text> {
+  var divided = clause
+  for dash in spaced_dashes { divided = divided.replace(dash, ",") }
+  divided.split_in(part_ends).map(piece => "{piece}")
+}
+
+// Whether just one of two forms of a label is a vacancy, and only brackets or a dash set the other
+// off in it, as with "Clerk (open)" and "Clerk". It takes a mark or a team to join those.
+pub fn Label.differs_by_vacancy(self, other: Label) -> Bool {
+  if @is_vacancy() == other.is_vacancy() { return false }
+  (vacancy, filled) = if @is_vacancy() { (self, other) } else { (other, self) }
+  not vacancy.clauses().any(clause => key_of(clause) == filled.key())
+}
+
+// Whether `shorter` can stand for this label with no mark or team, as "Cy" can for "Cy / CTO".
+pub fn Label.is_shortened_to(self, shorter: Label) -> Bool {
+  @key().starts_with("{shorter.key()} ") and not @differs_by_vacancy(shorter)
+}
 
 // Whether a line, or a part of one that commas or round brackets set off, says that nobody is here.
 pub fn Label.is_vacancy(self) -> Bool {

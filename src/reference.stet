@@ -26,13 +26,11 @@ pub fn separate(lines: [Text]) -> (List<Text>, Reference?) {
     // A reference may be wrapped onto a second line, unless that opens its own parentheses.
     may_wrap = lines.get(next + 1) is some(below) and not below.has('(') and not below.has('[')
     wrapped = if may_wrap { cut("{lines[next]} {lines[next + 1]}", lines[next].size) } else { none }
-    if (wrapped else cut(lines[next], lines[next].size)) is some((name, reference)) {
-      if not name.is_empty() { kept.push(name) }
-      found.push(reference)
-    } else {
-      kept.push(lines[next])
-    }
-
+    at_end = wrapped else cut(lines[next], lines[next].size)
+    (name, inner) = without_inner(at_end?.0 else lines[next])
+    if not name.is_empty() { kept.push(name) }
+    found.append(inner)
+    if at_end is some((_, reference)) { found.push(reference) }
     next += if wrapped is none { 1 } else { 2 }
   }
 
@@ -48,6 +46,7 @@ fn cut(text: Str, size: Size) -> (Text, Reference)? {
     head.find_last('['),
     head.find_last(','),
     head.find_last('-'),
+    if size < text.size { last_dash(text, size) } else { none },
   ] {
     at = start else continue
     if parse(text[at..]) is some(reference) { return (text[..at].trim(), reference) }
@@ -55,6 +54,73 @@ fn cut(text: Str, size: Size) -> (Text, Reference)? {
 
   none
 }
+
+// Where the last spaced dash begins, in the first `size` bytes.
+fn last_dash(text: Str, size: Size) -> Int? {
+  dividers(text).last_where(at => at < size and starts_with_dash(text[at..]))
+}
+
+fn starts_with_dash(text: Str) -> Bool { label.spaced_dashes.any(dash => text.starts_with(dash)) }
+
+// Where each comma, bracket and spaced dash begins, and then the end of the line.
+fn dividers(line: Str) -> List<Int> {
+  var found = List<Int>()
+  for at, c in line.bytes {
+    if c is ',' | '(' | ')' | '[' | ']' or (c == ' ' and starts_with_dash(line[at..])) {
+      found.push(at)
+    }
+  }
+
+  found + [line.size]
+}
+
+// Takes out the references that are in brackets or follow a spaced dash, anywhere in a line.
+fn without_inner(line: Str) -> (Text, List<Reference>) {
+  stops = dividers(line)
+  var name = "", found = List<Reference>(), done = 0
+  for index, start in stops {
+    if start < done { continue }
+    (end, reference) = reference_at(line, start, stops[index + 1..]) else continue
+    name = if found.is_empty() { "{line[..start]}" } else { rejoined(name, line[done..start]) }
+    found.push(reference)
+    done = end
+  }
+
+  (if found.is_empty() { line } else { rejoined(name, line[done..]) }, found)
+}
+
+// The reference that begins at the divider `start`, and where it ends. `stops` are the later
+// dividers, which it may run past, as in "pages 2, 3".
+fn reference_at(line: Str, start: Int, stops: [Int]) -> (Int, Reference)? {
+  if line.get(start) is some('(' | '[') {
+    last = try stops.first_where(at => line.get(at) is some('(' | ')' | '[' | ']'))
+    if line[last] is '(' | '[' { return none }
+    return (last + 1, try parse(line[start..=last]))
+  }
+
+  if not starts_with_dash(line[start..]) { return none }
+  var longest: (Int, Reference)? = none
+  for end in stops {
+    longest = (end, parse(line[start..end]) else break)
+    if line.get(end) is not some(',' | ' ') { break }
+  }
+
+  longest
+}
+
+// Closes the gap that a reference leaves, with no divider to spare.
+fn rejoined(before: Str, after: Str) -> Text {
+  left = before.trim()
+  var right = after.trim()
+  if is_divider(right.chars.first()) and (left.is_empty() or is_divider(left.char_list().last())) {
+    _ = right.next_char()
+  }
+
+  gap = if right.get(0) is some(',' | ')' | ']') { "" } else { " " }
+  "{left}{gap}{right.trim()}".trim()
+}
+
+fn is_divider(c: Char?) -> Bool { c is some(',' | '-' | '–' | '—') }
 
 fn parse(text: Str) -> Reference? {
   var numbers = List<Int>(), has_page = false, is_continued = false, looks_back = false
