@@ -7,7 +7,7 @@
 ## Rules that must always hold
 1. Everyone but the top has exactly one solid-line manager. A chart that says otherwise is refused, with the place to look at.
 2. A team's size is the number of positions below its manager by solid lines, or with `--filled-only` of those that are filled. A dotted line never adds to a head count.
-3. A position that's repeated to continue on another page counts once.
+3. A position that's repeated to continue on another page counts once, and its team never goes to a lookalike against the page references.
 4. No name is dropped in silence. It's in the list, or a note says that it was left out, or the chart is refused.
 5. A team that moves intact is reported as one move, and nobody who keeps their manager is said to move. Where labels repeat, that's within README.md's two rules for them.
 6. The changes are complete: with the two charts' places to hand, following the report's words from the current chart gives the proposed one, labels and dotted directions included, even where labels repeat.
@@ -48,7 +48,8 @@ Pages
 - A report that's drawn again with no mark and no team counts once if it gives the start of the label, as "Ben" does for "Ben / CFO". With any other longer or shorter label it's another position, and a note says so.
 - A title alone, as "CFO" is for "Ben / CFO", repeats a report only if it has a mark or a team.
 - An unmarked continuation is refused if the same label hangs anywhere else, on any page, except below the continuation itself.
-- If a repeat could be several positions, page references decide, or else it's refused. Page numbers decide in any order of pages, and "(see page 3)" says nothing about a repeat on page 2. Marks without numbers are matched in the order that the pages come.
+- Among lookalikes, page numbers decide in any order of pages, and "(see page 3)" says nothing about a repeat on page 2. Marks without numbers are matched in the order that the pages come.
+- A repeat's own reference comes before a lookalike's, if it says "from" or is to an earlier page. One to a later page where the same label heads a team only says where the team goes on.
 - "p. 4" and "P 4" are page references, but "P-4" and "P4" are grades, and stay in the label.
 - A name at the end of a dotted line, such as "Lead (page 3)", is the one that has a solid line on that page, even if it's "Ann / Lead" there. The same goes for "Lead (from page 3)".
 - A page reference, or a solid line that runs out, is refused unless the position is drawn again. So is a reference to a page that the file lacks, if it has several pages. "Pages 2-4" refers to page 3 too. A page with no position counts as lacking, unless it's a cover.

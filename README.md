@@ -148,6 +148,15 @@ A page reference is taken out of the label if it's a line of its own, follows a 
 a line's end, or is in brackets or after a spaced dash anywhere in a line. So "Ben Ruiz (see page 2),
 CFO" is listed as "Ben Ruiz, CFO". One that wraps onto a second line has to end that line.
 
+Where a repeat could be several positions, by whole label or by part, page references decide first.
+So a "Supervisor" on page 2 continues "Ben Ruiz, Supervisor (see page 2)", and not a plain
+"Supervisor". Then the whole label wins over a part, and then a mark that names no page, such as
+"(continued)". If several are still left, the chart is refused.
+- In that choice, "next page" and "overleaf" count as the next page's number, and "previous page"
+  and "from overleaf" as the one before. So among lookalikes, "next page" doesn't reach two pages on.
+  They name no page in a file with no page breaks, or if two pages of charts share a number.
+- Ben's "(see page 2)" doesn't beat the closer label if page 2 also has a team below his own name.
+
 ## Counting only the positions that are filled
 
 With `--filled-only`, the counts are of those who hold positions, and nobody's manager changes. Each

@@ -9,6 +9,7 @@ import ./label { Label }
 pub type Assembly {
   figures: List<Figure>,
   figure_reports: List<List<Size>>,
+  leaders: Names,   // The figures that have a team, if there are pages.
   has_pages: Bool,  // Without page breaks, nothing shows where a reference's number leads.
   pub org: Org,
   pub notes: List<Note> = [],
@@ -32,7 +33,12 @@ pub fn Assembly.new(
   whole = Org(position_of(figures[top], none))
   placed = List<Size?>.filled(figures.size, none)
   has_pages = figures.any(figure => figure.manager is not none and figure.page != figures[top].page)
-  var assembly = Assembly { figures, figure_reports, has_pages, org: whole, placed }
+  var leaders = Names()
+  for id, team in figure_reports {
+    if has_pages and not team.is_empty() { leaders.add(figures[id].label, id) }
+  }
+
+  var assembly = Assembly { figures, figure_reports, leaders, has_pages, org: whole, placed }
   assembly.register(top, org.top)
   assembly.place_team(top)
   assembly
@@ -60,13 +66,18 @@ fn Assembly.register(edit self, figure: Size, position: Size) {
 pub fn Assembly.join(edit self, head: Size, may_abbreviate: Bool) -> Bool {
   figure = copy @figures[head]
   is_mention = @figure_reports[head].is_empty()
-  var candidates = @names.exact(figure.label)
-  is_abbreviated = (candidates.is_empty() and may_abbreviate)
-    or ((is_mention or figure.looks_back()) and @refers_to_abbreviated(figure))
-  if is_abbreviated { candidates = @forms_of(head) }
+  exact = @names.exact(figure.label)
+  forms = @forms_of(head)
+  candidates = if exact.is_empty() and may_abbreviate {
+    forms
+  } else {
+    exact + @tied_forms(head, exact, forms)
+  }
+
   if candidates.is_empty() { return false }
 
   position = @choose(figure, candidates, is_mention)
+  is_abbreviated = not exact.has(position)
   is_guess = is_abbreviated and not @is_announced(figure, position)
   if is_guess or @says_more(figure, position) { @note_repeat(figure, position) }
   is_confirmed = @may_go_on(position, figure.page) or @is_referred_to(position, figure)
@@ -93,11 +104,37 @@ fn Assembly.forms_of(self, head: Size) -> List<Size> {
   @names.abbreviated(name).filter(id => @has_sign(head) or not @label(id).differs_by_vacancy(name))
 }
 
-// Whether the pages that a figure refers to have its label only in a longer or a shorter form.
-fn Assembly.refers_to_abbreviated(self, figure: Figure) -> Bool {
-  @has_pages
-    and not @names.exact(figure.label).any(id => @is_referred_to(id, figure))
-    and @names.abbreviated(figure.label).any(id => @is_referred_to(id, figure))
+// Those of `forms` that page references tie to a figure, and so may win over the `exact` labels.
+fn Assembly.tied_forms(self, repeat: Size, exact: [Size], forms: [Size]) -> List<Size> {
+  if not @has_pages or forms.is_empty() { return [] }
+  figure = @figures[repeat]
+
+  // Above a team, "(see page 3)" may only say where the rest of that team is.
+  seeks_form = (figure.names_origin() or not figure.leads_on or @figure_reports[repeat].is_empty())
+    and not exact.any(id => @is_referred_to(id, figure))
+  forms.filter(
+    id => (seeks_form and @is_referred_to(id, figure))
+      or (@refers_to(id, figure.page) and not @is_drawn_beside(id, figure))
+  )
+}
+
+// Whether a position is on a figure's page under another label, which explains its reference there.
+fn Assembly.is_drawn_beside(self, position: Size, figure: Figure) -> Bool {
+  (@drawn_as[position] + @leaders.alike(@label(position))).any(
+    id => @figures[id].page == figure.page
+      and @figures[id].label.key() != figure.label.key()
+      and if @placed[id] is some(found) { found == position } else { @will_continue(id, position) }
+  )
+}
+
+// Whether a figure that has a position's label in some form, and isn't placed yet, can go on from
+// it. It has to be a head or be below the same manager, and nobody else may have a closer label.
+fn Assembly.will_continue(self, leader: Size, position: Size) -> Bool {
+  closest = @names.exact(@figures[leader].label)
+  if not (closest.is_empty() or closest.has(position)) { return false }
+  boss = @figures[leader].manager else return true
+  @org.positions[position].manager is some(manager)
+    and @names.alike(@figures[boss].label).has(manager)
 }
 
 // Refuses a guess if a lookalike turned up later, unless that's somewhere below the head itself.
@@ -125,12 +162,21 @@ fn Assembly.came_with(self, position: Size, guess: Guess) -> Bool {
   id >= guess.first
 }
 
-// Tells positions with the same label apart by their page references. A mention has no team, so
-// it isn't what another position's "(see page 2)" promises, and its own reference comes first.
-fn Assembly.choose(self, figure: Figure, candidates: [Size], is_mention: Bool) -> Size {
-  var left = narrowed(candidates, id => is_mention and @is_referred_to(id, figure))
+// Tells lookalikes apart by page references, and then by the closer label. A mention has no team,
+// so it isn't what another position's "(see page 2)" promises, and its own reference comes first.
+// So does one that says where a team is from, since its page may have several teams.
+fn Assembly.likeliest(self, figure: Figure, candidates: [Size], is_mention: Bool) -> List<Size> {
+  goes_by_own = is_mention or figure.names_origin()
+  var left = narrowed(candidates, id => goes_by_own and @is_referred_to(id, figure))
   left = narrowed(left, id => @refers_to(id, figure.page))
   left = narrowed(left, id => @is_referred_to(id, figure))
+  if left.size < 2 { return left }
+  exact = Set.of(@names.exact(figure.label))
+  narrowed(left, id => exact.has(id))
+}
+
+fn Assembly.choose(self, figure: Figure, candidates: [Size], is_mention: Bool) -> Size {
+  var left = @likeliest(figure, candidates, is_mention)
   left = narrowed(left, id => @may_go_on(id, figure.page) and @drawn_as[id].size == 1)
   [only] = left else fail @unclear_repeat(figure, left)
   only
@@ -197,7 +243,8 @@ fn Assembly.place_reports(edit self, boss: Size) {
       if is_guess or @says_more(figure, position) { @note_repeat(figure, position) }
       @repeat(report, position)
     } else {
-      if @other_forms(figure, known, drawn).first() is some(similar) {
+      if known.count(figure.label) == 0
+          and @other_forms(figure, known, drawn).first() is some(similar) {
         @note_similar(figure, similar)
       }
 
@@ -212,13 +259,18 @@ fn Assembly.place_reports(edit self, boss: Size) {
 // engineers, only a page reference can say that it's the same one.
 fn Assembly.repeated_report(self, report: Size, known: Names, drawn: Names) -> Size? {
   figure = @figures[report]
+  exact = known.exact(figure.label)
 
   // With no mark and no team, "Ben" repeats "Ben / CFO", but "Clerk" isn't "Senior / Clerk".
-  candidates = known.exact(figure.label) + @other_forms(figure, known, drawn)
+  var forms = @other_forms(figure, known, drawn)
     .filter(id => @has_sign(report) or @label(id).is_shortened_to(figure.label))
+  if not exact.is_empty() {
+    forms = @tied_forms(report, exact, forms).filter(id => drawn.alike(@label(id)) == [report])
+  }
 
+  candidates = exact + forms
   tied = candidates.filter(id => @refers_to(id, figure.page) or @is_referred_to(id, figure))
-  if narrowed(tied, id => @refers_to(id, figure.page)) is [only] { return only }
+  if @likeliest(figure, tied, is_mention: false) is [only] { return only }
   [only] = candidates else return none
   (own_pages, other_pages) = (figure.referred_pages(), @referred_pages(only))
   lead_apart =
@@ -229,10 +281,9 @@ fn Assembly.repeated_report(self, report: Size, known: Names, drawn: Names) -> S
   if (lead_apart and not may_look_back) or drawn.count(figure.label) > 1 { none } else { only }
 }
 
-// The `known` reports whose labels are longer or shorter forms of this figure's, unless one has the
-// very same. Those who are `drawn` beside it are someone else.
+// The `known` reports whose labels are longer or shorter forms of this figure's. Those who are
+// `drawn` beside it are someone else.
 fn Assembly.other_forms(self, figure: Figure, known: Names, drawn: Names) -> List<Size> {
-  if known.count(figure.label) > 0 { return [] }
   known.abbreviated(figure.label).filter(id => drawn.count(@org.positions[id].label) == 0)
 }
 
@@ -263,14 +314,19 @@ fn Assembly.may_mean(self, numbers: [Int], pages: [Int]) -> Bool {
 
 // Whether a position is marked as drawn elsewhere, and that could be on this page.
 fn Assembly.may_go_on(self, position: Size, page: Int) -> Bool {
-  @drawn_as[position].any(id => @figures[id].is_marked())
-    and @may_mean(@referred_pages(position), [page])
+  @is_marked(position)
+    and @may_mean(@drawn_as[position].flat_map(id => @figures[id].meant_pages), [page])
 }
 
-// Whether the chart itself says that there's a repeat, so that no note has to.
+fn Assembly.is_marked(self, position: Size) -> Bool {
+  @drawn_as[position].any(id => @figures[id].is_marked())
+}
+
+// Whether the chart itself says that there's a repeat, so that no note has to. For this, "next
+// page" may mean any page.
 fn Assembly.is_announced(self, figure: Figure, position: Size) -> Bool {
   its_pages = @drawn_as[position].map(id => @figures[id].page) + @referred_pages(position)
-  @may_go_on(position, figure.page)
+  (@is_marked(position) and @may_mean(@referred_pages(position), [figure.page]))
     or (figure.is_marked() and @may_mean(figure.referred_pages(), its_pages))
 }
 

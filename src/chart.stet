@@ -73,6 +73,7 @@ data Forest {
   heads: List<Size> = [],  // The figures that have reports, and no manager.
   head_of: List<Size?>,
   hanging: Names = Names(),  // The figures that have a manager.
+  meant_pages: Set<Int>,     // Those that any reference gives.
   // For each head, the heads of the trees that page numbers say it goes on from.
   awaited: List<List<Size>>,
 }
@@ -81,6 +82,7 @@ fn Forest.new(drawn: Drawing) -> Forest {
   var forest = Forest {
     reports: drawn.reports(),
     head_of: List<Size?>.filled(drawn.figures.size, none),
+    meant_pages: Set.of(drawn.figures.flat_map(figure => figure.meant_pages)),
     awaited: List.filled(drawn.figures.size, List<Size>()),
   }
 
@@ -105,27 +107,78 @@ fn Forest.new(drawn: Drawing) -> Forest {
   }
 
   for id in 0..drawn.figures.size { forest.add_awaited(drawn.figures, id) }
+  for head in copy forest.heads {
+    if forest.awaited[head].is_empty() {
+      forest.awaited[head] = forest.earlier_heads(drawn.figures, head)
+    }
+  }
+
   forest
 }
 
-// A team may go on below a head, or below a marked figure whose manager is drawn again above it.
 fn Forest.add_awaited(edit self, figures: [Figure], id: Size) {
   (figure, head) = (figures[id], @head_of[id] else return)
-  if @reports[id].is_empty() or (id != head and not figure.is_marked()) { return }
-  var alike = @hanging.exact(figure.label)
-  if figure.looks_back() and not alike.any(other => figure.refers_to(figures[other].page)) {
-    alike.extend(@hanging.abbreviated(figure.label))
-  }
-
-  for other in alike {
-    points_here = figures[other].refers_to(figure.page) and not figures[other].looks_back()
-    is_tied = points_here or figure.refers_to(figures[other].page)
+  if @reports[id].is_empty() { return }
+  for other in @originals(figures, id) {
+    is_tied = points_to(figures[other], figure) or figure.refers_to(figures[other].page)
     if is_tied
         and figures[other].page != figure.page
         and (id == head or @reports[other].is_empty()) {
       @awaited[head].push_unique(@head_of[other] else panic("a figure that hangs is in a tree"))
     }
   }
+}
+
+fn points_to(pointer: Figure, figure: Figure) -> Bool {
+  pointer.refers_to(figure.page) and not pointer.looks_back()
+}
+
+// The figures that one with a team has to be joined after, if page references tie it to them.
+fn Forest.originals(self, figures: [Figure], id: Size) -> List<Size> {
+  figure = figures[id]
+  if figure.manager is not none and not figure.is_marked() {
+    if figure.manager != @head_of[id] or not @meant_pages.has(figure.page) { return [] }
+    return @contested(figures, figure)
+  }
+
+  (exact, forms) = (@hanging.exact(figure.label), @hanging.abbreviated(figure.label))
+  pointing = forms.filter(other => points_to(figures[other], figure))
+  is_explained =
+    figure.leads_on or (exact + pointing).any(other => points_to(figures[other], figure))
+  seeks_form = (figure.names_origin() or not is_explained)
+    and not exact.any(other => figure.refers_to(figures[other].page))
+  exact + if seeks_form { forms } else { pointing }
+}
+
+// An unmarked report, below a manager who is drawn again, may be joined before the one that points
+// to it. These are the pointers that have to go first, since a peer could take their place.
+fn Forest.contested(self, figures: [Figure], report: Figure) -> List<Size> {
+  alike = @hanging.alike(report.label)
+  alike.filter(
+    id => points_to(figures[id], report)
+      and alike.any(
+        peer => peer != id
+          and figures[peer].manager == figures[id].manager
+          and (figures[peer].is_marked() or figures[peer].label.key() != figures[id].label.key())
+      )
+  )
+}
+
+// Of a team on several pages, one may be tied only to the page before. If its head has lookalikes
+// with other labels, then that page has to show which of them is meant.
+fn Forest.earlier_heads(self, figures: [Figure], head: Size) -> List<Size> {
+  figure = figures[head]
+  if @hanging.abbreviated(figure.label).is_empty() { return [] }
+  alike = Set.of(@hanging.alike(figure.label))
+  if alike.size < 2 { return [] }
+  @heads.filter(id => {
+    other = figures[id]
+    is_tied = (figure.names_origin() and figure.refers_to(other.page))
+      or (other.page < figure.page and other.refers_to(figure.page))
+    is_tied
+      and other.page != figure.page
+      and @hanging.alike(other.label).any(each => alike.has(each))
+  })
 }
 
 fn Forest.is_in_tree(self, id: Size) -> Bool { @head_of[id] is not none }
@@ -137,11 +190,7 @@ fn Forest.is_elsewhere(self, ids: [Size], head: Size) -> Bool {
 // The first head that hangs in no other tree. If they all do, the top only shares its label. The
 // top may head several pages, so one that goes on from another is passed over.
 fn Forest.find_top(self, figures: [Figure]) -> Size {
-  free = @heads.filter(head => {
-    name = figures[head].label
-    not @is_elsewhere(@hanging.exact(name) + @hanging.abbreviated(name), head)
-  })
-
+  free = @heads.filter(head => not @is_elsewhere(@hanging.alike(figures[head].label), head))
   if (free.first_where(head => @awaited[head].is_empty()) else free.first()) is some(head) {
     return head
   }

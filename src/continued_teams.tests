@@ -1,5 +1,6 @@
 // A continued team goes where the page references say, whichever lookalike has the closer label.
 import random
+import ./chart
 import ./outline { reading }
 
 fn outline_of(text: Str) -> Text { reading(text).lines()[0] }
@@ -90,6 +91,17 @@ fn hanging_from(manager: Str, labels: [Text]) -> Text {
   "{manager}\n|\n{bar}\n{labels.map(label => label.pad_end(40)).join("")}"
 }
 
+// For each position, the labels from the top down to it.
+fn chains(text: Str) -> List<Text> {
+  var found = List<Text>()
+  for position in chart.read(text).org.positions {
+    above = position.manager.map(boss => "{found[boss]} > ") else ""
+    found.push(above + position.label.text())
+  }
+
+  found
+}
+
 test "true references give each team to its own manager, in any order of pages" (
   leads: Leads,
   seed: u32,
@@ -101,11 +113,12 @@ test "true references give each team to its own manager, in any order of pages" 
   var rng = random.new(seed), numbers = List.filled_by(4 + leads.size, index => index + 1)
   rng.shuffle(edit numbers)
   var bodies = List<Text>.filled(numbers.size, "Notes")
-  var drawn = List.filled(3, List<Text>()), wanted = List.filled(3, List<Text>())
+  var drawn = List.filled(3, List<Text>()), wanted = List<Text>(), either_way = List<Text>()
   for id, lead in leads {
     (home, away) = (numbers[lead.manager], numbers[4 + id])
     var name = lead_label(id, lead.is_named)
-    wanted[lead.manager].push(name + if lead.team is none { "" } else { "(A{id})" })
+    wanted.push("Ada > M{lead.manager} > {name}")
+    if lead.team is not none { wanted.push("Ada > M{lead.manager} > {name} > A{id}") }
     if lead.team is some(team) {
       var head = lead_label(id, team.is_named)
       is_alone = leads.count(other => other.manager == lead.manager) == 1
@@ -116,19 +129,29 @@ test "true references give each team to its own manager, in any order of pages" 
       if team.tie != :pointer { head.add(" ({back}{page_words(away, home, is_relative)})") }
       above = if team.is_under_manager { "M{lead.manager}\n|\n" } else { "" }
       bodies[away - 1] = "{above}{head}\n|\nA{id}"
+
+      // An unmarked repeat that hangs from the manager on an earlier page may give the label.
+      if team.is_under_manager and team.tie == :pointer and away < home {
+        either_way.push("N{id}, ")
+      }
     }
 
     drawn[lead.manager].push(name)
   }
 
   bodies[numbers[3] - 1] = hanging_from("Ada", ["M0", "M1", "M2"])
-  var teams = List<Text>()
-  for manager, labels in wanted {
-    bodies[numbers[manager] - 1] = hanging_from("M{manager}", drawn[manager])
-    teams.push("M{manager}({labels.join(" ")})".replace("()", ""))
+  for manager, labels in drawn {
+    bodies[numbers[manager] - 1] = hanging_from("M{manager}", labels)
+    wanted.push("Ada > M{manager}")
   }
 
-  expect outline_of(bodies.join("\n\u{c}")) == "Ada({teams.join(" ")})"
+  var found = chains(bodies.join("\n\u{c}"))
+  for name in either_way {
+    found = found.map(chain => chain.replace(name, ""))
+    wanted = wanted.map(chain => chain.replace(name, ""))
+  }
+
+  expect found[1..].sorted() == wanted.sorted()
 }
 
 test "among lookalikes, the previous and the next page decide as their numbers would" {
@@ -153,4 +176,55 @@ test "among lookalikes, the previous and the next page decide as their numbers w
   }) else panic("there are two")
 
   expect worded == numbered
+}
+
+fn outline_of_pages(bodies: [Text]) -> Text { outline_of(bodies.join("\n\u{c}")) }
+
+test "two teams on one page each go where they say they're from" {
+  (first, second) = each((" (see page 3)", ""), ("", " (see next page)"))
+  expect outline_of_pages([
+    "Ada\n+---+\nCy  Lead{first}",
+    "Cy\n|\nLead{second}",
+    "Lead (from page 1)\n|\nAl\n\n\nLead (from previous page)\n|\nBo",
+  ]) == "Ada(Cy(Lead(Bo)) Lead(Al))"
+}
+
+test "a longer label takes no other team from a page that has its own" {
+  (own, other) = (each("Ben, Lead", "Ben", "Ada\n|\nBen"), each("Lead", "Ada\n|\nLead"))
+  var teams: List<Text> = ["{own}\n|\nAl", "{other}\n|\nBo"]
+  if each(true, false) { teams.reverse() }
+  expect outline_of_pages(["Ada\n+-----+\nLead  Ben, Lead (see page 2)", teams.join("\n\n\n")])
+    == "Ada(Lead(Bo) Ben, Lead(Al))"
+}
+
+test "a team that goes on to another page isn't given to a lookalike who hangs there" {
+  expect outline_of_pages([
+    "Ada\n|\nLead",
+    "Lead (see {each("page 3", "next page")})\n|\nAl",
+    "Lead\n|\nBen, Lead",
+  ]) == "Ada(Lead(Al Ben, Lead))"
+}
+
+test "a team on two pages follows its references from one to the other, in either order" {
+  (head, onward, back) = (each("Lead", "Ben"), each("", " (see page 3)"), " (from page 2)")
+  var teams: List<Text> = [
+    "Page 2\n{head}{onward}\n|\nClerk\n",
+    "Page 3\nLead{if onward.is_empty() { back } else { "" }}\n|\nAl\n",
+  ]
+  if each(true, false) { teams.reverse() }
+  expect outline_of("Page 1\nAda\n+-----+\nLead  Ben, Lead (see page 2)\n{teams.join("")}")
+    == "Ada(Lead Ben, Lead(Clerk Al))"
+}
+
+test "with no lookalike, the next page may be any later one" {
+  above = each("", "Ada\n|\n")
+  text = "Ada\n|\nBen, CFO (see next page)\n\u{c}Notes\n\u{c}{above}Ben (from previous page)\n|\nAl"
+  expect reading(text).lines()
+    == ["Ada(Ben, CFO(Al))", `4:1: left out "Notes", which no line joins to the chart`]
+}
+
+test "with no page breaks, the closer label and then the order of the marks decide" {
+  (first, last) = ("Ada\n+---+\nCy  Lead (see next page)", "Lead (from previous page)\n|\nAl")
+  other = each("Lead", "Ben, Lead")
+  expect outline_of("{first}\n\n\nCy\n|\n{other}\n\n\n{last}") == "Ada(Cy({other}) Lead(Al))"
 }

@@ -22,6 +22,9 @@ pub data Figure {
   manager: Size? = none,
   is_assistant: Bool = false,
   stubs: List<Stub> = [],
+  // The pages that its reference gives, by number or as the next or the previous one.
+  meant_pages: List<Int> = [],
+  leads_on: Bool = false,  // Its label heads a team on one of those pages.
 }
 
 // A line that leaves a figure and reaches nothing else. A flat one may be a heading's ornament.
@@ -47,9 +50,10 @@ pub fn Figure.is_marked(self) -> Bool {
 
 pub fn Figure.referred_pages(self) -> List<Int> { @reference?.pages else [] }
 
-pub fn Figure.refers_to(self, page: Int) -> Bool {
-  @reference is some(found) and found.pages.has(page)
-}
+pub fn Figure.refers_to(self, page: Int) -> Bool { @meant_pages.has(page) }
+
+// Whether its reference says "from", or is to an earlier page.
+pub fn Figure.names_origin(self) -> Bool { @looks_back() or @meant_pages.any(page => page < @page) }
 
 pub fn Figure.looks_back(self) -> Bool { @reference?.looks_back else false }
 
@@ -89,6 +93,7 @@ pub fn read(all_pages: [Page]) -> Drawing {
   number_rows = Set.of(all_pages.filter_map(page => page.printed?.row))
   for page in all_pages { drawing.add_page(page, number_rows) }
   drawing.settle_side_lines()
+  drawing.settle_references()
   drawing
 }
 
@@ -377,5 +382,29 @@ fn Drawing.unclear_side(self, line: SideLine, one: Size, other: Size) -> Refusal
   Refusal {
     spot: line.spot,
     message: "can't tell which of {names} is the assistant; branch this line off below the manager",
+  }
+}
+
+// Works out which pages each reference means. "Next page" and "previous page" stand for numbers
+// only if there are several pages, and no two have the same one.
+fn Drawing.settle_references(edit self) {
+  if @figures.all(figure => figure.reference is none) { return }
+  bosses = distinct(@figures.filter_map(figure => figure.manager))
+  numbers = Set.of(bosses.map(id => @figures[id].page))
+  is_numbered = numbers.size >= max(2, Set.of(bosses.map(id => @figures[id].page_start)).size)
+  heads = Set.of(
+    bosses
+      .filter(id => @figures[id].manager is none)
+      .map(id => (@figures[id].label.key(), @figures[id].page))
+  )
+
+  for edit figure in @figures {
+    if figure.reference is none { continue }
+    var meant = figure.referred_pages()
+    if is_numbered and figure.reference?.names_previous == true { meant.push(figure.page - 1) }
+    if is_numbered and figure.looks_ahead() { meant.push(figure.page + 1) }
+    key = figure.label.key()
+    figure.leads_on = meant.any(page => heads.has((key, page)))
+    figure.meant_pages = meant
   }
 }

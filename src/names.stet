@@ -20,5 +20,7 @@ pub fn Names.abbreviated(self, name: Label) -> List<Size> {
   longer + name.parts().flat_map(part => @by_key.get(part) else [])
 }
 
+pub fn Names.alike(self, name: Label) -> List<Size> { @exact(name) + @abbreviated(name) }
+
 // Each group that shares one label.
 pub fn Names.duplicates(self) -> List<List<Size>> { @by_key.values().filter(ids => ids.size > 1) }

@@ -6,8 +6,8 @@ const max_range = 1000  // Of a longer range of pages, only the two ends are kep
 
 // Says that a position is drawn somewhere else too, and on which pages if it knows. One that
 // `looks_back`, as "(from page 1)" does, is on a repeat. One that `looks_ahead` says "next page" or
-// "overleaf".
-pub data Reference { pages: List<Int>, looks_back: Bool, looks_ahead: Bool }
+// "overleaf", and one that `names_previous` says "previous page" or "from overleaf".
+pub data Reference { pages: List<Int>, looks_back: Bool, looks_ahead: Bool, names_previous: Bool }
 
 // All that several references say, as one.
 pub fn combined(references: [Reference]) -> Reference? {
@@ -16,6 +16,7 @@ pub fn combined(references: [Reference]) -> Reference? {
     pages: references.flat_map(each => each.pages),
     looks_back: references.any(each => each.looks_back),
     looks_ahead: references.any(each => each.looks_ahead),
+    names_previous: references.any(each => each.names_previous),
   }
 }
 
@@ -153,8 +154,9 @@ fn parse(text: Str) -> Reference? {
   looks_ahead = (has_page and words.has("next"))
     or (words.find_last_where(word => word == "overleaf") is some(at)
       and words.get(at - 1) != "from")
+  names_previous = (has_page and words.has("previous")) or words.join(" ").contains("from overleaf")
   if is_continued or not numbers.is_empty() {
-    Reference { pages: numbers, looks_back, looks_ahead }
+    Reference { pages: numbers, looks_back, looks_ahead, names_previous }
   } else {
     none
   }

@@ -264,10 +264,18 @@ fn Typist.type_reports(self, edit paper: Paper, teams: [Paper], row: Int) {
   }
 }
 
+// Whether "next page" would be untrue, where it has to tell someone from a lookalike.
+fn Typist.would_mislead(self, person: Int) -> Bool {
+  @habits.page_break != :blank_lines
+    and @has_lookalike(person)
+    and @page_of_team(person) != @page_of_team(@boss(person)) + 1
+}
+
 fn Typist.type_name(self, person: Int, is_head: Bool) -> Paper {
   var lines = @name(person)
   if @starts_page(person) and not @is_unmarked(person) {
     match @habits.marks {
+      :worded if not is_head and @would_mislead(person) => lines.push("(continued)")
       :worded => lines.push(if is_head { "(cont.)" } else { "(see next page)" })
       _ if not is_head => lines.push("(see page {@page_of_team(person)})")
       else => lines.push(
