@@ -89,3 +89,17 @@ test "whatever is in a box, it's one position with its team, or the chart is ref
     and found.org.positions.all(position => not position.is_assistant)
   expect found.notes.is_empty() or rows.any(row => row.is_upright)
 }
+
+test "a box that only lies below a shared line doesn't hang from it" {
+  page = """
+                 ┌─────┐
+                 │ Ann │
+                 └──┬──┘
+       ┌────────────┴─────────────┐
+    ┌──┴──┐    ┌─────────┐     ┌──┴──┐
+    │ Ben │....│ Auditor │     │ Cy  │
+    └─────┘    └─────────┘     └─────┘
+    """
+  expect reading(page) == `refused at 6:14: "Auditor" has a dotted line, but no solid-line manager`
+  expect reading(page.replace("│....│", "├────┤")) == "Ann(Ben(*Auditor) Cy)"
+}
