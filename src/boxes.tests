@@ -103,3 +103,70 @@ test "a box that only lies below a shared line doesn't hang from it" {
   expect reading(page) == `refused at 6:14: "Auditor" has a dotted line, but no solid-line manager`
   expect reading(page.replace("│....│", "├────┤")) == "Ann(Ben(*Auditor) Cy)"
 }
+
+// What a shared line has above the middle of a box, and what the lid has there.
+table Meeting | line: Str | lid: Str {
+  both        | "┬"       | "┴"
+  lid_only    | "─"       | "┴"
+  arrowhead   | "┬"       | "▼"
+  line_only   | "┬"       | "─"
+  neither     | "─"       | "─"
+}
+
+type Meetings = List<Meeting> where 1 <= it.size <= 5
+
+fn in_ascii(text: Str) -> Text {
+  var typed = text.replace("─", "-").replace("│", "|").replace("▼", "v")
+  for joint in "┌┐└┘┬┴".chars { typed = typed.replace("{joint}", "+") }
+  typed
+}
+
+test "where boxes hang by joints in their lids, the team is just the boxes that are joined" (
+  meetings: Meetings,
+  is_ascii: Bool,
+) {
+  has_joints = meetings.any(meeting => meeting != :neither) and not meetings.has(:line_only)
+  var rows: List<Text> = ["└─", "  ", "  ", "  "], team = List<Text>(), notes = List<Text>()
+  for id, meeting in meetings {
+    rows[0].add("───{meeting.line}─────")
+    rows[1].add("┌──{meeting.lid}──┐  ")
+    rows[2].add("│ N{id}  │  ")
+    rows[3].add("└─────┘  ")
+    if meeting == :neither and has_joints {
+      notes.push("5:{9 * id + 5}: left out \"N{id}\", which no line joins to the chart")
+    } else {
+      team.push("N{id}")
+    }
+  }
+
+  page = "Ada\n│\n{rows.join("\n")}"
+  expect reading(if is_ascii { in_ascii(page) } else { page })
+    == (["Ada({team.join(" ")})"] + notes).join("\n")
+}
+
+test "that holds where the drops are longer, and a name with no box still hangs" {
+  page = """
+                  Ann
+       ┌───────────┴──────────────────┐
+       │       ┌─────────┐    Di      │
+    ┌──┴──┐    │         │         ┌──┴──┐
+    │ Ben │────│ Auditor │         │ Cy  │
+    └─────┘    └─────────┘         └─────┘
+    """
+  expect reading(each("{page}", in_ascii(page))) == "Ann(Ben(*Auditor) Di Cy)"
+}
+
+test "the + that ends a stem joins a plain lid only if no other line explains that box" {
+  page = """
+                   Ann
+                    │
+       ┌────────────┼─────────────┐
+    ┌──┴──┐    ┌─────────┐     ┌──┴──┐
+    │ Ben │####│ Auditor │     │ Cy  │
+    └─────┘    └─────────┘     └─────┘
+    """
+  expect reading(in_ascii(page).replace("#", ".")).ends_with("but no solid-line manager")
+  expect reading(in_ascii(page).replace("#", "-")) == "Ann(Ben(*Auditor) Cy)"
+  expect reading(in_ascii(page).replace("#", " ")) == "Ann(Ben Auditor Cy)"
+  expect reading(page.replace("#", ".")) == "Ann(Ben Auditor Cy) Ben~Auditor"
+}
