@@ -27,6 +27,7 @@ Reading
 - One dash between words is punctuation, and two are a line, so "Ann -- CFO" is two positions.
 - In a box, rows of dashes or dots are left out of the label. A box with no words is refused, as is any other ring in a solid line between names. One with an upright line in it is split there or refused.
 - An upright line may miss its name by one column or one blank row. A side line may stop three columns short of the name, or of the label's widest line.
+- Among boxes with joints in their lids, one with a plain lid may lie below the `+` where the manager's stem meets the line. It hangs from that `+`, unless it has a dotted line or a side line. From a `┼` it always does.
 - A name that only stands on a shared line is its manager unless another comes down to that line.
 - A capital V that's an arrowhead may miss its name by a column, or point only at a longer second line. But on a solid line, it's then a position itself if another solid line comes down to that unboxed name.
 - A bare V on a label's first line is an arrowhead if it's just below a line, so "V" over "Patel" is "Patel", with no note.

@@ -111,6 +111,10 @@ name, a box, a row of dashes or a shared line's joint or corner. In "V.P. Sales"
 "Clerk V" it's a letter, wherever the line meets it. So is a V inside a box, unless a line comes
 through the lid to it, with words below.
 
+Where a shared line meets its other boxes at joints in their lids, such as `┴` or `+`, a box that
+only lies below the line doesn't hang from it. That needs every box that's joined to the line to have
+such a joint. Otherwise any box just below the line hangs from it, as a name with no box always does.
+
 Read the notes on standard error. They name any text that was left out, such as a heading, any label
 that was counted as several positions, and repeats that were guessed. A chart that can't be read, or
 that gives someone two solid-line managers or none, is refused with a line and column.

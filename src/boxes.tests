@@ -102,6 +102,7 @@ test "a box that only lies below a shared line doesn't hang from it" {
     """
   expect reading(page) == `refused at 6:14: "Auditor" has a dotted line, but no solid-line manager`
   expect reading(page.replace("│....│", "├────┤")) == "Ann(Ben(*Auditor) Cy)"
+  expect reading(in_ascii(page)) == reading(page)
 }
 
 // What a shared line has above the middle of a box, and what the lid has there.
@@ -117,7 +118,7 @@ type Meetings = List<Meeting> where 1 <= it.size <= 5
 
 fn in_ascii(text: Str) -> Text {
   var typed = text.replace("─", "-").replace("│", "|").replace("▼", "v")
-  for joint in "┌┐└┘┬┴".chars { typed = typed.replace("{joint}", "+") }
+  for joint in "┌┐└┘┬┴┼".chars { typed = typed.replace("{joint}", "+") }
   typed
 }
 

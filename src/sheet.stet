@@ -16,7 +16,15 @@ pub data Block { lines: List<Text>, spot: Spot, last_row: Int, left: Int, right:
 
 type Cell = blank | block(Size) | stroke(Stroke)
 
-pub type Sheet { pub readonly blocks: List<Block>, first_row: Int, cells: List<List<Cell>> }
+pub type Sheet {
+  pub readonly blocks: List<Block>,
+  pub readonly frames: List<Frame> = [],       // The boxes of the first blocks. The rest have none.
+  pub readonly lid_joints: Set<Spot> = Set(),  // Where a lid takes a line from above.
+  // The spots in lids that are just below a + or a |, which points down even if it isn't meant to.
+  pub readonly below_typed_joints: Set<Spot> = Set(),
+  first_row: Int,
+  cells: List<List<Cell>>,
+}
 
 // Words on one row with single spaces between them, up to the column `end`.
 data Phrase { start: Spot, end: Int }
@@ -50,7 +58,12 @@ pub fn Sheet.new(grid: Grid) -> Sheet {
   }
 
   for stack in boxed + sheet.stacks(unboxed) { sheet.add_block(grid, stack) }
-  for frame in frames { sheet.keep_tees(inks, frame) }
+  for frame in frames {
+    sheet.keep_tees(inks, frame)
+    sheet.add_lid(grid, inks, frame)
+  }
+
+  sheet.frames = frames
   sheet
 }
 
@@ -137,6 +150,17 @@ fn Sheet.keep_tees(edit self, inks: [List<Ink>], frame: Frame) {
       if tee.points(outward) and @block_at(spot.step(outward)) is not none {
         @set(spot, :stroke(ink.upright(tee.style)))
       }
+    }
+  }
+}
+
+fn Sheet.add_lid(edit self, grid: Grid, inks: [List<Ink>], frame: Frame) {
+  for column in frame.left..=frame.right {
+    spot = Spot { row: frame.top, column }
+    if grid.at(spot.step(:up)) is '+' | '|' { @below_typed_joints.add(spot) }
+    stroke = boxes.stroke_at(inks, Spot { row: frame.top - @first_row, column }) else continue
+    if frame.left < column < frame.right and stroke.up and stroke != ink.upright(:dotted) {
+      @lid_joints.add(spot)
     }
   }
 }
