@@ -128,6 +128,16 @@ Notes change neither the output nor the exit code. These are about dotted lines:
 - Dots or dashes that belong to a label, a box or a page number get none. NOTES.md says how they're
   known.
 
+On a row with no part of a position, a page number may start or end the row, set off from a title by
+two or more spaces, a dash or a colon, as in `Acme Ltd    Page 1 of 3` or `Page 1 of 3: Finance`.
+The title is left out, with a note. The number must give a total, or have the same title as another
+such row, so running headers count and a list of contents doesn't. `(Page 1 of 3)` counts too, with
+or without a title.
+- A number is missed between two titles, or level with a position's label, box or lines.
+- Leave a blank row next to such a header. A title that touches a name is read as part of its label,
+  unless the other pages show that it's a running header.
+- Entries in a list of contents are taken for headers if they give totals, or if two share a title.
+
 Where page numbers say "of 5" or "/5", one note names those of pages 1 to 5 that are missing, with
 runs as ranges. If totals differ, the largest counts. A page with no position on it, or an
 unnumbered cover, isn't missing. The chart is still listed, since it may be an excerpt. But a

@@ -1,11 +1,11 @@
 // Reads a typed chart as an organization, and accounts for every name on it.
 import ./assembly { Assembly }
 import ./drawing { Drawing, Figure }
-import ./grid { Spot }
+import ./grid { Grid, Spot }
 import ./lost_pages
 import ./names { Names }
 import ./org { DottedLine, Org }
-import ./pages
+import ./pages { Page }
 import ./remark { Note, Refusal }
 
 pub data Chart { org: Org, notes: List<Note> }
@@ -34,6 +34,7 @@ pub fn read(text: Str) -> Chart {
     + left_out(drawn.figures, whole.placed)
     + dotted_notes
     + shared_labels(whole, drawn.figures)
+    + title_notes(all_pages)
     + lost_pages.notes(all_pages, charted)
   Chart { org: whole.org, notes: remark.in_order(notes) }
 }
@@ -268,6 +269,17 @@ fn left_out(figures: [Figure], placed: [Size?]) -> List<Note> {
   }
 
   notes
+}
+
+// A title beside a page number is left out, with the notes that it would get on a page of its own.
+fn title_notes(all_pages: [Page]) -> List<Note> {
+  titles = drawing.read(all_pages
+    .filter_map(page => page.printed)
+    .map(printed => Page { number: printed.number, grid: Grid([printed.title], printed.row) }))
+
+  titles.notes
+    + left_out(titles.figures, List<Size?>.filled(titles.figures.size, none))
+    + titles.dotted.map(link => drawing.unjoined_line(link.spot))
 }
 
 fn shared_labels(whole: Assembly, figures: [Figure]) -> List<Note> {

@@ -1,4 +1,5 @@
 // What a chart shows, as it's drawn: each block of words, and whom it hangs from.
+import ./boxes { Frame }
 import ./grid { Direction, Grid, Spot }
 import ./ink { Style }
 import ./label { Label }
@@ -17,6 +18,7 @@ pub data Figure {
   page_start: Int,  // The page's first row, which tells apart two pages with one number.
   spot: Spot,
   last_row: Int,
+  reach: Rows,  // With its box, its lines and the references at their ends.
   reference: Reference?,
   is_pointer: Bool,  // It's nothing but a reference.
   manager: Size? = none,
@@ -27,10 +29,16 @@ pub data Figure {
   leads_on: Bool = false,  // Its label heads a team on one of those pages.
 }
 
+pub data Rows { first: Int, last: Int }
+
+fn Rows.including(self, other: Rows) -> Rows {
+  Rows { first: min(@first, other.first), last: max(@last, other.last) }
+}
+
 // A line that leaves a figure and reaches nothing else. A flat one may be a heading's ornament.
 pub data Stub { spot: Spot, style: Style, is_flat: Bool }
 
-fn Figure.new(block: Block, page: Page) -> Figure {
+fn Figure.new(block: Block, frame: Frame?, page: Page) -> Figure {
   (lines, found) = reference.separate(block.lines)
   Figure {
     label: Label { lines: if lines.is_empty() { block.lines } else { lines } },
@@ -38,6 +46,7 @@ fn Figure.new(block: Block, page: Page) -> Figure {
     page_start: page.grid.first_row,
     spot: block.spot,
     last_row: block.last_row,
+    reach: Rows { first: frame?.top else block.spot.row, last: frame?.bottom else block.last_row },
     reference: found,
     is_pointer: lines.is_empty(),
   }
@@ -113,13 +122,14 @@ fn Drawing.add_page(edit self, page: Page, number_rows: Set<Int>) {
     wire.ends = wire.ends.map(end => End { ..end, block: end.block + @figures.size })
   }
 
-  for block in sheet.blocks { @figures.push(Figure(block, page)) }
+  for id, block in sheet.blocks { @figures.push(Figure(block, sheet.frames.get(id), page)) }
 
   solid = traced.filter(wire => wire.style == :solid)
   entered = Set.of(solid.flat_map(wire => reached(wire, :down, :aimed)))
   junctions = traced.map(wire => Junction(wire, entered))
   var idle = List<Wire>()
   for index, wire in traced {
+    @extend_reach(wire, junctions[index].ends())
     match wire.style {
       :solid => @add_solid(wire, @without_pointers(junctions[index]))
       :dotted => if not @add_dotted(wire, junctions) { idle.push(wire) }
@@ -127,6 +137,38 @@ fn Drawing.add_page(edit self, page: Page, number_rows: Set<Int>) {
   }
 
   for spot in trim.line_starts(sheet, idle, solid, number_rows) { @notes.push(unjoined_line(spot)) }
+}
+
+fn Drawing.extend_reach(edit self, wire: Wire, ends: [Size]) {
+  var rows = Rows { first: wire.spot.row, last: wire.last().row }
+  for id in ends {
+    if @figures[id].is_pointer { rows = rows.including(@figures[id].reach) }
+  }
+
+  for id in ends { @figures[id].reach = rows.including(@figures[id].reach) }
+}
+
+// The rows that have any part of a position, each after its page's first row. A name with no solid
+// link is taken for a position if it has a line, and is like one that has such a link.
+pub fn Drawing.charted_rows(self) -> Set<(Int, Int)> {
+  linked = @linked()
+  dotted = Set.of(@dotted.flat_map(link => [link.upper, link.lower]))
+  bosses = Set.of(@figures.filter_map(figure => figure.manager))
+  var reaches = Set<(Int, Rows)>(), rows = Set<(Int, Int)>()
+  for id, figure in @figures {
+    has_line = dotted.has(id) or figure.stubs.any(stub => not stub.is_flat)
+    if figure.manager is not none
+        or bosses.has(id)
+        or (has_line and not linked.alike(figure.label).is_empty()) {
+      _ = reaches.add((figure.page_start, figure.reach))
+    }
+  }
+
+  for (page_start, reach) in reaches {
+    for row in reach.first..=reach.last { _ = rows.add((page_start, row)) }
+  }
+
+  rows
 }
 
 // The blocks that a solid wire really joins.

@@ -73,6 +73,12 @@ pub fn Grid.text(self, start: Spot, end: Int) -> Str {
   row.text[row.starts[start.column]..row.starts[end]]
 }
 
+// Those of the rows from `from` up to `end` that the page has.
+pub fn Grid.rows_between(self, from: Int, end: Int) -> Grid {
+  first_row = max(from, @first_row)
+  Grid { first_row, rows: @rows[first_row - @first_row..].first_items(end - first_row) }
+}
+
 // The rows that aren't blank, without the spaces around them.
 pub fn Grid.typed_lines(self) -> List<Text> {
   @rows.map(row => "{row.text.trim()}").filter(line => not line.is_empty())

@@ -105,6 +105,14 @@ test "a running header still counts where a name or a line that runs out comes c
   expect paged(text) == ["Ann 1, Ben 1, Cy 2", `left out "Acme"`, `left out "Acme"`]
 }
 
+test "one title right above different names is a header, and above one title it's a name" {
+  expect paged(two_pages("Acme    Page #{each("", " of 3")}\n@\n\n"))[0] == "Ann 2, Ben 2, Cy 3"
+  again = each("CEO", "CEO (continued)", "(continued)")
+  expect paged(
+    "Ann    Page 1 of 2\nCEO\n|\nBen\n\nAnn                Page 2 of 2\n{again}\n|\nCy"
+  )[0] == "Ann / CEO 1, Ben 1, Cy 1"
+}
+
 test "a number has to start or end its row, and be set off" {
   row = each(
     "Acme Page # of 3",

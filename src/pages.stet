@@ -2,17 +2,33 @@
 import ./drawing
 import ./grid { Grid }
 import ./label
+import ./page_titles { Titled }
 
 pub type PageNumber = Int where 0 <= it <= 1 << 32
 
-// A line such as "Page 2 of 5".
-pub data Printed { number: PageNumber, total: PageNumber? = none, row: Int }
+// A line such as "Page 2 of 5". `title` is the rest of its row, in the columns that it has there.
+pub data Printed { number: PageNumber, total: PageNumber? = none, row: Int, title: Text = "" }
 
 // `printed` is the line just below the grid, which is this page's footer or the next one's header.
 pub data Page { number: Int, grid: Grid, printed: Printed? = none }
 
 pub fn split(text: Str) -> List<Page> {
   sections = sections_of(text)
+  var rows = List<Titled>()
+  for id, section in sections {
+    for index, line in section.lines {
+      if page_titles.parse(line, id, section.grid.first_row + index) is some(row) { rows.push(row) }
+    }
+  }
+
+  if rows.is_empty() { return numbered(sections) }
+  titled = page_titles.confirmed(rows, numbered(sections)).group_by(row => row.section)
+  var parts = List<Section>()
+  for id, section in sections { parts.append(section.cut_at(titled.get(id) else [])) }
+  numbered(parts)
+}
+
+fn numbered(take sections: List<Section>) -> List<Page> {
   has_footers = has_only_footers(sections)
   var pages = List<Page>(), number = 1, follows_footer = false
   for section in take sections {
@@ -35,13 +51,30 @@ pub fn split(text: Str) -> List<Page> {
 }
 
 // The lines up to a form feed, a page's number or the end of the file. `printed` is that number.
-data Section { grid: Grid, is_blank: Bool, printed: Printed? }
+data Section { lines: List<Text>, grid: Grid, is_blank: Bool, printed: Printed? }
 
 fn Section.new(lines: [Str], first_row: Int, printed: Printed?) -> Section {
-  Section { grid: Grid(lines, first_row), is_blank: lines.all(line => line.is_blank()), printed }
+  Section {
+    lines: lines.map(line => "{line}"),
+    grid: Grid(lines, first_row),
+    is_blank: lines.all(line => line.is_blank()),
+    printed,
+  }
 }
 
 fn Section.has_chart(self) -> Bool { drawing.has_chart(@grid) }
+
+fn Section.cut_at(self, rows: [Titled]) -> List<Section> {
+  lines = @lines.map(line => line[..])
+  var parts = List<Section>(), start = 0
+  for row in rows {
+    end = row.printed.row - @grid.first_row
+    parts.push(Section(lines[start..end], @grid.first_row + start, row.printed))
+    start = end + 1
+  }
+
+  parts + [Section(lines[start..], @grid.first_row + start, @printed)]
+}
 
 fn sections_of(text: Str) -> List<Section> {
   var sections = List<Section>(), lines = List<Str>(), first_row = 0
@@ -89,7 +122,7 @@ fn has_only_footers(sections: [Section]) -> Bool {
   )
 }
 
-fn printed_number(line: Str, row: Int) -> Printed? {
+pub fn printed_number(line: Str, row: Int) -> Printed? {
   // In parentheses, it's a reference from the name above it.
   if line.has('(') or line.has(')') or line.has('|') { return none }
   match label.key_of(line.replace("#", " ")).words().list() {

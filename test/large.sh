@@ -121,3 +121,17 @@ grep -qx '0 moves, 0 positions added, 50001 removed' out
 grep -qx 'Head count goes from 25001 to 0, management depth goes from 50000 to 0' out
 test "$(grep -c 'note: kept "Vacant"' err)" = 25000
 test "$(grep -c 'which is a vacancy$' err)" = 50001
+
+# 4,000 pages with a running header. Each of 2,000 named Leads points to a team that's headed by the
+# title alone, and has a plain Lead beside it.
+awk 'BEGIN {
+  for (d = 1; d <= 2000; d++) {
+    printf "Acme    Page %d of 4001\n\nTop\n|\nHead %d\n+-----+\n", 2 * d - 1, d
+    printf "Lead  N%d (see next page) - Lead\n\n", d
+    printf "Acme    Page %d of 4001\n\nLead\n|\nA%d\n\n", 2 * d, d
+  }
+}' > titled
+"$PROGRAM" titled > out 2> err
+grep -qx '8001 positions, 4001 with reports, 0 assistants, management depth 3' out
+grep -q '^ *A2000  *staff .* 4000  N2000 - Lead$' out
+grep -q 'page 4001 is missing' err
