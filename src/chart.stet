@@ -121,10 +121,7 @@ fn Forest.add_awaited(edit self, figures: [Figure], id: Size) {
   (figure, head) = (figures[id], @head_of[id] else return)
   if @reports[id].is_empty() { return }
   for other in @originals(figures, id) {
-    is_tied = points_to(figures[other], figure) or figure.refers_to(figures[other].page)
-    if is_tied
-        and figures[other].page != figure.page
-        and (id == head or @reports[other].is_empty()) {
+    if figures[other].page != figure.page and (id == head or @reports[other].is_empty()) {
       @awaited[head].push_unique(@head_of[other] else panic("a figure that hangs is in a tree"))
     }
   }
@@ -134,7 +131,8 @@ fn points_to(pointer: Figure, figure: Figure) -> Bool {
   pointer.refers_to(figure.page) and not pointer.looks_back()
 }
 
-// The figures that one with a team has to be joined after, if page references tie it to them.
+// The figures that page references say one with a team goes on from, and that have to be joined
+// first.
 fn Forest.originals(self, figures: [Figure], id: Size) -> List<Size> {
   figure = figures[id]
   if figure.manager is not none and not figure.is_marked() {
@@ -142,13 +140,21 @@ fn Forest.originals(self, figures: [Figure], id: Size) -> List<Size> {
     return @contested(figures, figure)
   }
 
-  (exact, forms) = (@hanging.exact(figure.label), @hanging.abbreviated(figure.label))
-  pointing = forms.filter(other => points_to(figures[other], figure))
-  is_explained =
-    figure.leads_on or (exact + pointing).any(other => points_to(figures[other], figure))
-  seeks_form = (figure.names_origin() or not is_explained)
-    and not exact.any(other => figure.refers_to(figures[other].page))
-  exact + if seeks_form { forms } else { pointing }
+  alike = @hanging.alike(figure.label)
+  pointing = alike.filter(other => points_to(figures[other], figure))
+  var referred = @hanging.exact(figure.label).filter(other => figure.refers_to(figures[other].page))
+  if referred.is_empty() {
+    referred = alike.filter(other => figure.refers_to(figures[other].page))
+  }
+
+  // Its own reference to a later page may only say where the team goes on.
+  goes_on = if figure.looks_back() {
+    alike.any(other => figures[other].page < figure.page and figure.refers_to(figures[other].page))
+  } else {
+    figure.leads_on or not pointing.is_empty()
+  }
+
+  pointing + referred.filter(other => figures[other].page < figure.page or not goes_on)
 }
 
 // An unmarked report, below a manager who is drawn again, may be joined before the one that points
@@ -165,11 +171,11 @@ fn Forest.contested(self, figures: [Figure], report: Figure) -> List<Size> {
   )
 }
 
-// Of a team on several pages, one may be tied only to the page before. If its head has lookalikes
-// with other labels, then that page has to show which of them is meant.
+// Of a team on several pages, one may be tied only to the page before. If its head has lookalikes,
+// then that page has to show which of them is meant.
 fn Forest.earlier_heads(self, figures: [Figure], head: Size) -> List<Size> {
   figure = figures[head]
-  if @hanging.abbreviated(figure.label).is_empty() { return [] }
+  if not (figure.names_origin() or @meant_pages.has(figure.page)) { return [] }
   alike = Set.of(@hanging.alike(figure.label))
   if alike.size < 2 { return [] }
   @heads.filter(id => {
@@ -178,6 +184,7 @@ fn Forest.earlier_heads(self, figures: [Figure], head: Size) -> List<Size> {
       or (other.page < figure.page and other.refers_to(figure.page))
     is_tied
       and other.page != figure.page
+      and not @awaited[id].has(head)
       and @hanging.alike(other.label).any(each => alike.has(each))
   })
 }

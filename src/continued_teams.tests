@@ -198,11 +198,19 @@ test "a longer label takes no other team from a page that has its own" {
 }
 
 test "a team that goes on to another page isn't given to a lookalike who hangs there" {
-  expect outline_of_pages([
+  (back, other) = (each("", " (from page 1)"), each("Lead", "Ben, Lead"))
+  found = outline_of_pages([
     "Ada\n|\nLead",
-    "Lead (see {each("page 3", "next page")})\n|\nAl",
-    "Lead\n|\nBen, Lead",
-  ]) == "Ada(Lead(Al Ben, Lead))"
+    "Lead{back} (see {each("page 3", "next page")})\n|\nAl",
+    "Lead\n|\n{other}",
+  ])
+
+  // With nothing to say where the team is from, the very same label could be either.
+  if back.is_empty() and other == "Lead" {
+    expect found.contains("could repeat any of the positions at 3:1, 9:1")
+  } else {
+    expect found == "Ada(Lead(Al {other}))"
+  }
 }
 
 test "a team on two pages follows its references from one to the other, in either order" {
@@ -214,6 +222,21 @@ test "a team on two pages follows its references from one to the other, in eithe
   if each(true, false) { teams.reverse() }
   expect outline_of("Page 1\nAda\n+-----+\nLead  Ben, Lead (see page 2)\n{teams.join("")}")
     == "Ada(Lead Ben, Lead(Clerk Al))"
+}
+
+test "so it does if the page that it hangs on comes between the two, or after a page that it leads to" {
+  expect outline_of_pages([
+    "Ada\n|\nLead (see page 3)",
+    "Lead (see page 4)\n|\nAl",
+    "Lead (from page 1)\n|\nLead (see page 2)",
+    "Lead (from page 2)\n|\nBo",
+  ]) == "Ada(Lead(Lead(Al Bo)))"
+  expect outline_of_pages([
+    "Ada\n|\nLead (see page 3)",
+    "Lead (from page 4)\n|\nAl",
+    "Lead (from page 1)\n|\nBo",
+    "Lead (from page 3)\n+----------+\nBen, Lead  Lead (see page 2)",
+  ]) == "Ada(Lead(Bo Ben, Lead Lead(Al)))"
 }
 
 test "with no lookalike, the next page may be any later one" {
