@@ -40,8 +40,9 @@ pub data Stub { spot: Spot, style: Style, is_flat: Bool }
 
 fn Figure.new(block: Block, frame: Frame?, page: Page) -> Figure {
   (lines, found) = reference.separate(block.lines)
+  halves = if found is none { [] } else { block.lines.flat_map(line => reference.halves(line)) }
   Figure {
-    label: Label { lines: if lines.is_empty() { block.lines } else { lines } },
+    label: Label { lines: if lines.is_empty() { block.lines } else { lines }, halves },
     page: page.number,
     page_start: page.grid.first_row,
     spot: block.spot,

@@ -5,8 +5,9 @@ const part_ends = ascii_set(",()")
 
 pub const spaced_dashes: List<Text> = [" - ", " – ", " — "]
 
-// A label has a line for each row of the chart that it was stacked on.
-pub data Label { lines: List<Text> }
+// A label has a line for each row of the chart that it was stacked on. Where a page reference was
+// taken out of a line, `halves` has the words before it and after it.
+pub data Label { lines: List<Text>, halves: List<Text> = [] }
 
 pub fn Label.text(self) -> Text { @lines.join(" / ") }
 
@@ -16,8 +17,11 @@ pub fn Label.key(self) -> Text { key_of(@lines.join(" ")) }
 // The keys of a label's lines, and of what commas, round brackets and spaced dashes separate, such
 // as a name and a title.
 pub fn Label.parts(self) -> List<Text> {
-  clauses = @clauses()
-  pieces = Set.of(clauses + clauses.flat_map(clause => pieces_of(clause)))
+  var pieces = copy @halves
+  for clause in @clauses() { pieces.append(pieces_of(clause) + [clause]) }
+
+  // Keys are slow to work out, and most lines are all one piece.
+  pieces.dedup()
   whole = @key()
   Set.of(pieces.map(piece => key_of(piece)))
     .keys()

@@ -28,7 +28,9 @@ pub fn separate(lines: [Text]) -> (List<Text>, Reference?) {
     may_wrap = lines.get(next + 1) is some(below) and not below.has('(') and not below.has('[')
     wrapped = if may_wrap { cut("{lines[next]} {lines[next + 1]}", lines[next].size) } else { none }
     at_end = wrapped else cut(lines[next], lines[next].size)
-    (name, inner) = without_inner(at_end?.0 else lines[next])
+    (pieces, inner) = split_at_inner(at_end?.0 else lines[next])
+    var name = copy pieces[0]
+    for piece in pieces[1..] { name = rejoined(name, piece) }
     if not name.is_empty() { kept.push(name) }
     found.append(inner)
     if at_end is some((_, reference)) { found.push(reference) }
@@ -50,7 +52,10 @@ fn cut(text: Str, size: Size) -> (Text, Reference)? {
     if size < text.size { last_dash(text, size) } else { none },
   ] {
     at = start else continue
-    if parse(text[at..]) is some(reference) { return (text[..at].trim(), reference) }
+    reference = parse(text[at..]) else continue
+    var name = text[..at]
+    for dash in label.spaced_dashes { name = name.trim_suffix(dash) }
+    return (name.trim(), reference)
   }
 
   none
@@ -75,19 +80,26 @@ fn dividers(line: Str) -> List<Int> {
   found + [line.size]
 }
 
-// Takes out the references that are in brackets or follow a spaced dash, anywhere in a line.
-fn without_inner(line: Str) -> (Text, List<Reference>) {
+// Splits a line at the references that are in brackets or follow a spaced dash.
+fn split_at_inner(line: Str) -> (List<Text>, List<Reference>) {
   stops = dividers(line)
-  var name = "", found = List<Reference>(), done = 0
+  var pieces = List<Text>(), found = List<Reference>(), done = 0
   for index, start in stops {
     if start < done { continue }
     (end, reference) = reference_at(line, start, stops[index + 1..]) else continue
-    name = if found.is_empty() { "{line[..start]}" } else { rejoined(name, line[done..start]) }
+    pieces.push(line[done..start])
     found.push(reference)
     done = end
   }
 
-  (if found.is_empty() { line } else { rejoined(name, line[done..]) }, found)
+  pieces.push(line[done..])
+  (pieces, found)
+}
+
+// The words on either side of a reference in mid-line, which still divides them.
+pub fn halves(line: Str) -> List<Text> {
+  pieces = split_at_inner(line).0.filter(piece => not piece.is_blank())
+  if pieces.size > 1 { pieces } else { [] }
 }
 
 // The reference that begins at the divider `start`, and where it ends. `stops` are the later

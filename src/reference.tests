@@ -76,6 +76,7 @@ test "a label is the same with a reference after any of its parts, however that'
 test "a reference in mid-line leaves one divider, and a line may have several" {
   (text, wanted) = each(
     ("Cy (see page 2) CTO", "Cy CTO [2]"),
+    ("Cy — (p. 2)", "Cy [2]"),
     ("Cy(p. 2)CTO", "Cy CTO [2]"),
     ("Cy, (p. 2), CTO", "Cy, CTO [2]"),
     ("(from page 2) - Cy", "Cy [2]"),

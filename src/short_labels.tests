@@ -163,3 +163,8 @@ test "a dash within a word divides nothing, and a part between commas may hold a
   expect reading("Ada\n|\nBen, VP - Sales\n\u{c}VP - Sales (continued)\n|\nAl")
     == "Ada(Ben, VP - Sales(Al))"
 }
+
+test "a reference in mid-line divides a label, even with no comma beside it" {
+  expect reading("Ada\n|\nBen (see page 2) CFO\n\u{c}{each("Ben", "CFO", "Ben, CFO")}\n|\nAl")
+    == "Ada(Ben CFO(Al))"
+}
