@@ -45,7 +45,7 @@ Reading
 
 Pages
 - Page numbers are footers if there's a chart just above the first and none below the last. Otherwise each heads a page, unless it's below a chart on the page of that number. If they begin at 2 and any words follow the last, they're headers.
-- A title that touches a label, or is a blank row from a line's end, is still a header if no upright line is on or next to its row, and either another page has it as a header, or it tops different words on two pages. That needs a total, or two spaces beside the number. A bare "(Page 1 of 3)" may top a label too.
+- A title that touches a label, or is a blank row from a line's end, is still a header if no upright line is on or next to its row, and either another page has it as a header, or it's just above different words on two pages. That needs a total, or two spaces beside the number. A bare "(Page 1 of 3)" may top a label too.
 - An entry in a list of contents, above the first position, is no header just because its own page's header has the same title, so long as another titled number comes between the two.
 - If a continuation gives more than the position's label, the list has the shorter one, and a note has the longer.
 - A report that's drawn again with no mark and no team counts once if it gives the start of the label, as "Ben" does for "Ben / CFO". With any other longer or shorter label it's another position, and a note says so.

@@ -107,14 +107,13 @@ pub fn confirmed(rows: [Titled], plain: [Page]) -> List<Titled> {
 
   // A header with no blank row beside it is stacked into the nearest label, or met by a line that
   // runs out. So the other pages have to show that it's no part of that position.
-  sure = numbering(in_order(free + above_labels(crowded, plain)))
+  sure = numbering(free) + above_labels(crowded, plain)
   titles = Set.of(sure.map(row => row.title))
   numbers = Set.of(sure.map(row => row.printed.number))
-  running = crowded.filter(row => titles.has(row.title) and not numbers.has(row.printed.number))
-  without_contents(in_order(sure + running), first_charted)
+  running =
+    (free + crowded).filter(row => titles.has(row.title) and not numbers.has(row.printed.number))
+  without_contents((sure + running).sorted_by(row => row.printed.row), first_charted)
 }
-
-fn in_order(rows: [Titled]) -> List<Titled> { rows.sorted_by(row => row.printed.row) }
 
 // The rows that give a total, or have the same title as another.
 fn numbering(rows: [Titled]) -> List<Titled> {
@@ -130,15 +129,16 @@ fn is_near_upright(grid: Grid, row: Int) -> Bool {
 
 // The rows with no words above them that have no title, or have one title above different words.
 fn above_labels(rows: [Titled], plain: [Page]) -> List<Titled> {
-  tops = rows.filter(
-    row => words_near(row, -1, plain).is_empty() and not words_near(row, 1, plain).is_empty()
-  )
+  stacked = rows.filter(row => not words_near(row, 1, plain).is_empty())
   var below = Map<Text, Set<Text>>()
-  for row in tops {
+  for row in stacked {
     _ = below.get_or_insert(row.title, Set()).add(words_near(row, 1, plain))
   }
 
-  tops.filter(row => row.title.is_empty() or below[row.title].size > 1)
+  stacked.filter(
+    row => words_near(row, -1, plain).is_empty()
+      and (row.title.is_empty() or below[row.title].size > 1)
+  )
 }
 
 // The key of a nearby row, without any page reference.

@@ -106,7 +106,8 @@ test "a running header still counts where a name or a line that runs out comes c
 }
 
 test "one title right above different names is a header, and above one title it's a name" {
-  expect paged(two_pages("Acme    Page #{each("", " of 3")}\n@\n\n"))[0] == "Ann 2, Ben 2, Cy 3"
+  header = each("Acme    Page #", "Acme    Page # of 3", "Acme - Page # of 3")
+  expect paged(two_pages("{header}\n@\n{each("", "\n")}"))[0] == "Ann 2, Ben 2, Cy 3"
   again = each("CEO", "CEO (continued)", "(continued)")
   expect paged(
     "Ann    Page 1 of 2\nCEO\n|\nBen\n\nAnn                Page 2 of 2\n{again}\n|\nCy"
