@@ -17,11 +17,10 @@ pub fn Label.key(self) -> Text { key_of(@lines.join(" ")) }
 // The keys of a label's lines, and of what commas, round brackets and spaced dashes separate, such
 // as a name and a title.
 pub fn Label.parts(self) -> List<Text> {
-  var pieces = copy @halves
-  for clause in @clauses() { pieces.append(pieces_of(clause) + [clause]) }
+  var pieces = Set.of(@clauses() + @lines.flat_map(line => pieces_of(line)) + @halves)
 
-  // Keys are slow to work out, and most lines are all one piece.
-  pieces.dedup()
+  // Keys are slow to work out, so the whole label's is only done once.
+  _ = pieces.swap_remove(@lines.join(" "))
   whole = @key()
   Set.of(pieces.map(piece => key_of(piece)))
     .keys()
@@ -33,8 +32,8 @@ fn Label.clauses(self) -> List<Text> {
   @lines.flat_map(line => [line] + line.split(',').map(clause => "{clause}"))
 }
 
-fn pieces_of(take clause: Text) -> List<Text> {
-  var divided = clause
+fn pieces_of(take line: Text) -> List<Text> {
+  var divided = line
   for dash in spaced_dashes { divided = divided.replace(dash, ",") }
   divided.split_in(part_ends).map(piece => "{piece}")
 }
