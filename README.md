@@ -349,6 +349,9 @@ Only tested:
 - Small generated charts check headers and footers, lost pages, shortened labels, what's in a box,
   arrowheads, dotted lines that meet, and that no dotted line is dropped in silence. Only examples
   check dotted lines that stop at a solid one, and which dots belong to a label or a box.
+- That true page references give each team to its own manager, among up to 5 lookalikes on shuffled
+  pages, and that a row of up to 5 boxes hangs by its joints. Tables of cases check the dividers in
+  a label, references in mid-line, and page numbers beside titles.
 - That no letter is taken for part of a line, and no arrowhead for part of a label. Generated labels
   are typed bare and in boxes, with a line or an arrow at each of their columns.
 - Choosing among lookalikes, and so both rules for labels that repeat. The first is tried on
