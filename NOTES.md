@@ -3,6 +3,7 @@
 ## Open questions
 - **With `--filled-only`, how large is a team that moves while a seat in it is filled or falls empty?** Here, if `--names` or `--same` follows the seat, the team's size is that of the current chart, and whoever fills a vacancy is a gain.
 - **Should a plain "Clerk" repeat "Clerk" over "(vacant)", or "Clerk, open"?** It doesn't repeat "Clerk (open)". But it does repeat those two, with a note, since the owner asked for no change on that finding of the reviews. If they're really two seats, `--filled-only` then counts neither.
+- **What if only some of a line's boxes have joints in their lids?** Here that's one of the "other layouts", so a box that only lies below the line hangs from it and is counted, even if it has just a dotted line.
 
 ## Rules that must always hold
 1. Everyone but the top has exactly one solid-line manager. A chart that says otherwise is refused, with the place to look at.

@@ -165,7 +165,7 @@ CFO" is listed as "Ben Ruiz, CFO". One that wraps onto a second line has to end 
 Where a repeat could be several positions, by whole label or by part, page references decide first.
 So a "Supervisor" on page 2 continues "Ben Ruiz, Supervisor (see page 2)", and not a plain
 "Supervisor". Then the whole label wins over a part, and then a mark that names no page, such as
-"(continued)". If several are still left, the chart is refused.
+"(continued)". If that doesn't settle whom a page's head repeats, the chart is refused.
 - In that choice, "next page" and "overleaf" count as the next page's number, and "previous page"
   and "from overleaf" as the one before. So among lookalikes, "next page" doesn't reach two pages on.
   They name no page in a file with no page breaks, or if two pages of charts share a number.
