@@ -1,13 +1,6 @@
 // Whole charts with vacancies, listed and compared by the real main with --filled-only.
-import server/scenarios { CommandResult, run_command }
-import ./main
-
-fn check(options: Str, files: [(Str, Str)], wanted: CommandResult, input: Str = "") {
-  scenarios.run(main.main, autostart: false, () => {
-    for (name, text) in files { scenarios.write_file(name, text) }
-    expect run_command("{options} --filled-only", input: input) == wanted
-  })
-}
+import server/scenarios { CommandResult }
+import ./command { changes_only, untangle }
 
 test "vacancies count in neither the first line, Direct nor Team" with scenarios {
   chart = """
@@ -46,7 +39,8 @@ test "vacancies count in neither the first line, Direct nor Team" with scenarios
     untangle: chart.txt:14:33: note: left out "Vacant / Rep", which is a vacancy
 
     """
-  check("chart.txt", [("chart.txt", chart)], CommandResult { stdout, stderr })
+  found = untangle("chart.txt --filled-only", [("chart.txt", chart)])
+  expect found == CommandResult { stdout, stderr }
 }
 
 test "a manager with only vacancies below is staff" with scenarios {
@@ -80,7 +74,8 @@ test "a manager with only vacancies below is staff" with scenarios {
     untangle: chart.txt:9:39: note: left out "Vacant, Porter", which is a vacancy
 
     """
-  check("chart.txt", [("chart.txt", chart)], CommandResult { stdout, stderr })
+  found = untangle("chart.txt --filled-only", [("chart.txt", chart)])
+  expect found == CommandResult { stdout, stderr }
 }
 
 test "vacancies are left out of a continuation" with scenarios {
@@ -126,7 +121,8 @@ test "vacancies are left out of a continuation" with scenarios {
     untangle: -:23:10: note: left out "Vacant / Welder", which is a vacancy
 
     """
-  check("-", [], CommandResult { stdout, stderr }, input)
+  found = untangle("- --filled-only", [], input)
+  expect found == CommandResult { stdout, stderr }
 }
 
 test "a seat that's filled is added, and one that falls empty is removed" with scenarios {
@@ -177,11 +173,8 @@ test "a seat that's filled is added, and one that falls empty is removed" with s
     untangle: proposed.txt:11:22: note: left out "Vacant / Rep", which is a vacancy
 
     """
-  check(
-    "current.txt proposed.txt --changes-only --names first",
-    [("current.txt", current), ("proposed.txt", proposed)],
-    CommandResult { stdout, stderr },
-  )
+  expect changes_only(current, proposed, "--names first --filled-only")
+    == CommandResult { stdout, stderr }
 }
 
 test "vacancies that come and go are no change" with scenarios {
@@ -219,11 +212,7 @@ test "vacancies that come and go are no change" with scenarios {
     untangle: proposed.txt:9:26: note: left out "TBD", which is a vacancy
 
     """
-  check(
-    "current.txt proposed.txt --changes-only",
-    [("current.txt", current), ("proposed.txt", proposed)],
-    CommandResult { stdout, stderr },
-  )
+  expect changes_only(current, proposed, "--filled-only") == CommandResult { stdout, stderr }
 }
 
 test "a team that moves with a vacancy is intact" with scenarios {
@@ -293,11 +282,11 @@ test "a team that moves with a vacancy is intact" with scenarios {
     untangle: proposed.txt:11:14: note: left out "Vacant", which is a vacancy
 
     """
-  check(
-    "current.txt proposed.txt",
-    [("current.txt", current), ("proposed.txt", proposed)],
-    CommandResult { stdout, stderr },
-  )
+  found = untangle("current.txt proposed.txt --filled-only", [
+    ("current.txt", current),
+    ("proposed.txt", proposed),
+  ])
+  expect found == CommandResult { stdout, stderr }
 }
 
 test "a side in --same that fits only a vacancy is refused" with scenarios {
@@ -328,11 +317,8 @@ test "a side in --same that fits only a vacancy is refused" with scenarios {
     untangle: same.txt:2: "Vacant / Buyer" fits no position in the current chart
 
     """
-  check(
-    "current.txt proposed.txt --changes-only --same same.txt",
-    [("current.txt", current), ("proposed.txt", proposed), ("same.txt", same)],
-    CommandResult { exit_code: 1, stderr },
-  )
+  expect changes_only(current, proposed, "--same same.txt --filled-only", same)
+    == CommandResult { exit_code: 1, stderr }
 }
 
 test "when a manager's seat falls empty, the team stays in the head count" with scenarios {
@@ -373,12 +359,12 @@ test "when a manager's seat falls empty, the team stays in the head count" with 
     (" --names last", paired.replace("#", "New title")),
     (" --same same", paired.replace("#", "Renamed")),
   )
-  check(
-    "current - --changes-only{option}",
+  found = untangle(
+    "current - --changes-only{option} --filled-only",
     [("current", current), ("same", "Ben, CFO => Vacant, CFO")],
-    CommandResult { stdout, stderr },
     input: current.replace("Ben", "Vacant"),
   )
+  expect found == CommandResult { stdout, stderr }
 }
 
 test "a vacant manager keeps the team and the assistant, and isn't counted" with scenarios {
@@ -413,7 +399,8 @@ test "a vacant manager keeps the team and the assistant, and isn't counted" with
     untangle: chart.txt:11:46: note: left out "Vacant / Rep", which is a vacancy
 
     """
-  check("chart.txt", [("chart.txt", chart)], CommandResult { stdout, stderr })
+  found = untangle("chart.txt --filled-only", [("chart.txt", chart)])
+  expect found == CommandResult { stdout, stderr }
 }
 
 test "--names follows a manager's seat that falls empty, even at the top" with scenarios {
@@ -459,9 +446,6 @@ test "--names follows a manager's seat that falls empty, even at the top" with s
     untangle: proposed.txt:6:41: note: kept "Vacant / VP Sales" for the people below it, but didn't count it
 
     """
-  check(
-    "current.txt proposed.txt --changes-only --names first",
-    [("current.txt", current), ("proposed.txt", proposed)],
-    CommandResult { stdout, stderr },
-  )
+  expect changes_only(current, proposed, "--names first --filled-only")
+    == CommandResult { stdout, stderr }
 }

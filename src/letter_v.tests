@@ -1,12 +1,9 @@
 // Whole charts in which a V is a letter or an arrowhead, read by the real main.
-import server/scenarios { CommandResult, run_command }
-import ./main
+import server/scenarios { CommandResult }
+import ./command { changes_only, untangle }
 
 fn check_list(page: Str, list: Str) {
-  scenarios.run(main.main, autostart: false, () => {
-    scenarios.write_file("chart.txt", "{page}\n")
-    expect run_command("chart.txt") == CommandResult { stdout: list }
-  })
+  expect untangle("chart.txt", [("chart.txt", "{page}\n")]) == CommandResult { stdout: list }
 }
 
 test "a boxed V.P. keeps its place between its manager and its report" with scenarios {
@@ -82,12 +79,7 @@ test "a label keeps its V where the line meets it" with scenarios {
 test "a V.P. is the same position wherever the line meets it" with scenarios {
   current = "President\n    |\nV.P. Sales\nIvo Singh\n    |\n  Clerk\n"
   proposed = "President\n|\nV.P. Sales\nIvo Singh\n|\nClerk\n"
-  scenarios.run(main.main, autostart: false, () => {
-    scenarios.write_file("current.txt", current)
-    scenarios.write_file("proposed.txt", proposed)
-    expect run_command("current.txt proposed.txt --changes-only")
-      == CommandResult { stdout: "No changes.\n" }
-  })
+  expect changes_only(current, proposed) == CommandResult { stdout: "No changes.\n" }
 }
 
 test "a V.P. under an arrowhead continues on another page" with scenarios {

@@ -1,5 +1,6 @@
 // These tests run the real main on a simulated machine.
 import server/scenarios { CommandResult, run_command, start_command }
+import ./command { with_files }
 
 const current = """
       Ada
@@ -27,19 +28,17 @@ const current_list = """
 
   """
 
-fn with_tool(scene: fn()) {
-  scenarios.run(main, autostart: false, files: [("current", current)], scene)
-}
+const files: [(Str, Str)] = [("current", current)]
 
 test "a chart is listed, from a file or standard input" with scenarios {
-  with_tool(() => {
+  with_files(files, () => {
     expect run_command("current") == CommandResult { stdout: current_list }
     expect run_command("-", input: current) == CommandResult { stdout: current_list }
   })
 }
 
 test "a proposed chart adds its list, and the changes" with scenarios {
-  with_tool(() => {
+  with_files(files, () => {
     expect run_command("current -", input: current) == CommandResult {
       stdout: "CURRENT\n{current_list}\nPROPOSED\n{current_list}\nCHANGES\nNo changes.\n",
     }
@@ -52,7 +51,7 @@ test "a proposed chart adds its list, and the changes" with scenarios {
 }
 
 test "a manager whose label is shared is named by its place" with scenarios {
-  with_tool(() => {
+  with_files(files, () => {
     scenarios.write_file("leads", "Ada\n+-----+\nLead  Lead\n|     |\nAl    Bo")
     stdout = run_command(
       "leads - --changes-only",
@@ -63,7 +62,7 @@ test "a manager whose label is shared is named by its place" with scenarios {
 }
 
 test "nothing is listed if the proposed chart is refused" with scenarios {
-  with_tool(() => {
+  with_files(files, () => {
     expect run_command("current -", input: "") == CommandResult {
       exit_code: 1,
       stderr: "untangle: -:1:1: found no top position with a line down to its reports\n",
@@ -72,7 +71,7 @@ test "nothing is listed if the proposed chart is refused" with scenarios {
 }
 
 test "notes go to standard error" with scenarios {
-  with_tool(() => {
+  with_files(files, () => {
     stderr = "untangle: -:1:1: note: left out \"ACME\", which no line joins to the chart\n"
     expect run_command("-", input: "ACME\n\n{current}")
       == CommandResult { stdout: current_list, stderr }
@@ -104,13 +103,13 @@ test "a file that ends at page 2 of 3 is listed, with a note" with scenarios {
 
     """
   stderr = "untangle: -:8:1: note: page 3 is missing from the file\n"
-  with_tool(() => {
+  with_files(files, () => {
     expect run_command("-", input: excerpt) == CommandResult { stdout, stderr }
   })
 }
 
 test "a refused chart exits with 1, and one that can't be read with 2" with scenarios {
-  with_tool(() => {
+  with_files(files, () => {
     scenarios.write_file("torn", "Al\n|\nBo\n|")
     scenarios.write_file("latin", [0x5a, 0x6f, 0xeb])
     expect run_command("torn") == CommandResult {
@@ -128,7 +127,7 @@ test "a refused chart exits with 1, and one that can't be read with 2" with scen
 }
 
 test "--names needs a proposed chart, and changes neither list" with scenarios {
-  with_tool(() => {
+  with_files(files, () => {
     (proposed, proposed_list) = (current.replace("Ada", "Eve"), current_list.replace("Ada", "Eve"))
     expect run_command("current - --names first", input: proposed).stdout
       .starts_with("CURRENT\n{current_list}\nPROPOSED\n{proposed_list}\nCHANGES\n0 moves")
@@ -137,7 +136,7 @@ test "--names needs a proposed chart, and changes neither list" with scenarios {
 }
 
 test "--same needs a proposed chart, and a file that can be read" with scenarios {
-  with_tool(() => {
+  with_files(files, () => {
     expect run_command("current current --same - --changes-only", input: "Di =>").stdout
       .starts_with("0 moves, 1 position added, 1 removed\n")
     expect run_command("current current --same -", input: "\nAl =>") == CommandResult {
@@ -152,7 +151,7 @@ test "--same needs a proposed chart, and a file that can be read" with scenarios
 }
 
 test "a reader that goes away ends the tool with 141" with scenarios {
-  with_tool(() => {
+  with_files(files, () => {
     process = start_command("current")
     process.close_output()
     expect process.wait_for_exit(1m) == 141

@@ -1,20 +1,6 @@
 // Whole charts in which labels change, compared by the real main with --names or --same.
-import server/scenarios { CommandResult, run_command }
-import ./main
-
-// Notes on how the charts were read are left out of the comparison.
-fn check(current: Str, proposed: Str, options: Str, wanted: CommandResult, same: Str = "") {
-  scenarios.run(main.main, autostart: false, () => {
-    scenarios.write_file("current.txt", current)
-    scenarios.write_file("proposed.txt", proposed)
-    scenarios.write_file("same.txt", same)
-    found = run_command("current.txt proposed.txt --changes-only {options}")
-    expect found.stdout == wanted.stdout
-    expect found.stderr.lines().filter(line => not line.contains(": note: "))
-      == wanted.stderr.lines()
-    expect found.exit_code == wanted.exit_code
-  })
-}
+import server/scenarios { CommandResult }
+import ./command { changes_only, without_notes }
 
 test "a renamed office moves intact, to a manager that's renamed too" with scenarios {
   current = """
@@ -66,7 +52,8 @@ test "a renamed office moves intact, to a manager that's renamed too" with scena
       Works becomes Operations
 
     """
-  check(current, proposed, "--same same.txt", CommandResult { stdout }, same)
+  found = changes_only(current, proposed, "--same same.txt", same)
+  expect without_notes(found) == CommandResult { stdout }
 }
 
 test "a line may give just a name or a title, and comes before equal labels" with scenarios {
@@ -111,7 +98,8 @@ test "a line may give just a name or a title, and comes before equal labels" wit
       Di / COO becomes Fay / Counsel
 
     """
-  check(current, proposed, "--names first --same same.txt", CommandResult { stdout }, same)
+  found = changes_only(current, proposed, "--names first --same same.txt", same)
+  expect without_notes(found) == CommandResult { stdout }
 }
 
 test "a title that fits two positions is refused" with scenarios {
@@ -136,13 +124,8 @@ test "a title that fits two positions is refused" with scenarios {
   same = "Ada => Di\n\nClerk => Buyer\n"
   stderr =
     "untangle: same.txt:3: \"Clerk\" fits 2 positions in the current chart, as at 6:2 and 6:12\n"
-  check(
-    current,
-    proposed,
-    "--names first --same same.txt",
-    CommandResult { exit_code: 1, stderr },
-    same,
-  )
+  found = changes_only(current, proposed, "--names first --same same.txt", same)
+  expect without_notes(found) == CommandResult { exit_code: 1, stderr }
 }
 
 test "new holders and a new title change no reporting line" with scenarios {
@@ -196,7 +179,8 @@ test "new holders and a new title change no reporting line" with scenarios {
       Tom Baker / VP Sales becomes Tom Baker / SVP Sales
 
     """
-  check(current, proposed, "--names first", CommandResult { stdout })
+  found = changes_only(current, proposed, "--names first")
+  expect without_notes(found) == CommandResult { stdout }
 }
 
 test "a chain of promotions is a new holder for each seat" with scenarios {
@@ -238,7 +222,8 @@ test "a chain of promotions is a new holder for each seat" with scenarios {
       Rep / Ann Fox becomes Rep / Vacant (at 11:2 in the proposed chart)
 
     """
-  check(current, proposed, "--names last", CommandResult { stdout })
+  found = changes_only(current, proposed, "--names last")
+  expect without_notes(found) == CommandResult { stdout }
 }
 
 test "a team moves intact, though its head and a member are relabeled" with scenarios {
@@ -296,7 +281,8 @@ test "a team moves intact, though its head and a member are relabeled" with scen
       Eli Ross / QA Lead becomes Eli Ross / VP Quality
 
     """
-  check(current, proposed, "--names first", CommandResult { stdout })
+  found = changes_only(current, proposed, "--names first")
+  expect without_notes(found) == CommandResult { stdout }
 }
 
 test "neither one of two Clerks nor a vacancy is guessed" with scenarios {
@@ -343,7 +329,8 @@ test "neither one of two Clerks nor a vacancy is guessed" with scenarios {
       Vacant / Buyer, under Ben / CFO
 
     """
-  check(current, proposed, "--names first", CommandResult { stdout })
+  found = changes_only(current, proposed, "--names first")
+  expect without_notes(found) == CommandResult { stdout }
 }
 
 test "lookalikes and dotted lines stay with seats that get new holders" with scenarios {
@@ -378,5 +365,6 @@ test "lookalikes and dotted lines stay with seats that get new holders" with sce
       Cy, COO becomes Eve, COO
 
     """
-  check(current, proposed, "--names first", CommandResult { stdout })
+  found = changes_only(current, proposed, "--names first")
+  expect without_notes(found) == CommandResult { stdout }
 }
