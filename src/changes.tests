@@ -1,10 +1,7 @@
+import ./compare { compared }
 import ./matching
 import ./outline { from_outline }
 import ./plan { Plan, Seats, Steps, plan_of, reorganization }
-
-fn compared(current: Org, proposed: Org) -> Changes {
-  find(current, proposed, matching.pair_up(current, proposed))
-}
 
 test "a chart that's only drawn in another order has no changes" (seats: Seats, seed: u8) {
   plan = plan_of(seats)

@@ -1,14 +1,10 @@
 import random
 import ./changes { Changes }
+import ./compare { compared }
 import ./matching
-import ./org { Org }
 import ./outline { from_outline }
 import ./pairing_model
 import ./plan { Plan, random_plan }
-
-fn compared(current: Org, proposed: Org) -> Changes {
-  changes.find(current, proposed, matching.pair_up(current, proposed, naming: :first))
-}
 
 // A plan that's full of lookalikes, and a copy with some moves, in which each seat that can be
 // followed may get a new holder or a new title. Vacancies are filled or made, but not both.
@@ -39,13 +35,13 @@ fn succession(seed: u32, max_size: Int, moves: Int) -> (Plan, Plan) {
 test "nobody moves just because their manager is relabeled" (seed: u32) {
   set_time_limit(120s)
   (before, after) = succession(seed, 120, moves: 0)
-  expect Changes { ..compared(before.build(0), after.build(1)), relabeled: [] }.is_empty()
+  expect Changes { ..compared(before.build(0), after.build(1), :first), relabeled: [] }.is_empty()
 }
 
 // It's no move if the charts could also show a lookalike removed, and a newcomer added elsewhere.
 test "a team that moves intact is at most one move, whoever in it is relabeled" (seed: u32) {
   (before, after) = succession(seed, 30, moves: 1)
-  found = compared(before.build(0), after.build(1))
+  found = compared(before.build(0), after.build(1), :first)
   expect found.moves.size <= 1
   if found.moves.size == 1 {
     expect Changes { ..found, moves: Map(), relabeled: [] }.is_empty()
@@ -57,7 +53,7 @@ test "a vacancy that moves doesn't take the seat of a holder who leaves" {
   var was = before, now = after, rng = random.new(5945)
   was.add_dotted(edit rng, rng.below(5))
   now.dotted = was.dotted
-  found = compared(was.build(0), now.build(1))
+  found = compared(was.build(0), now.build(1), :first)
   expect found.moves.size == 1 and found.removed.is_empty()
 }
 
@@ -81,7 +77,7 @@ test "a pair is one position for both rules on labels that repeat" (seed: u32) {
 
 // How many moves there are, and how many positions are removed and relabeled.
 fn totals(current: Str, proposed: Str) -> (Int, Int, Int) {
-  found = compared(from_outline(current), from_outline(proposed))
+  found = compared(from_outline(current), from_outline(proposed), :first)
   (found.moves.size, found.removed.size, found.relabeled.size)
 }
 

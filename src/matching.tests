@@ -1,5 +1,6 @@
 import random
 import ./changes { Changes }
+import ./compare { compared }
 import ./outline { from_outline }
 import ./pairing_model
 import ./plan { Plan, plan_of, random_plan }
@@ -40,10 +41,6 @@ test "what's given comes before equal labels" {
 
 test "lookalikes stay with managers who are given new labels" {
   expect counterparts("A(B(E) C(E))", "A(X(E) Y(E))", [(1, 3), (3, 1)]) == "0 3 4 1 2"
-}
-
-fn compared(current: Org, proposed: Org) -> Changes {
-  changes.find(current, proposed, pair_up(current, proposed))
 }
 
 test "lookalikes in another order have no changes, even with dotted lines" (seed: u32) {

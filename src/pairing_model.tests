@@ -19,8 +19,8 @@ fn pattern(whole: Org, id: Int) -> Text {
   "{whole.positions[id].label.text()}({below.sorted().join(",")})"
 }
 
-// The managers of the distinctive teams, in both charts. The ticket doesn't say whether a
-// manager's own role is part of the pattern, so a team is distinctive if it is either way.
+// The managers of the distinctive teams, in both charts. A team is distinctive if it's so either
+// with its manager's own role in the pattern or without it.
 fn distinctive(current: Org, proposed: Org) -> Map<Int, Int> {
   var found = Map<Int, Int>()
   for with_role in [false, true] {

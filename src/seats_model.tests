@@ -1,4 +1,5 @@
-// A slow model of steps 3 and 4, in the ticket's words, for labels of a name above a title.
+// A slow model of steps 3 and 4 in README.md, under "When a label changes", for labels of a name
+// above a title.
 import ./known { Known }
 import ./org { Org }
 
