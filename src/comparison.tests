@@ -1,4 +1,5 @@
 import ./chart
+import ./compare { report_on }
 import ./outline { from_outline }
 
 fn described(current: Str, proposed: Str) -> Text {
@@ -262,4 +263,121 @@ test "beside an organization of nobody, everyone is added or removed" {
       Cy reports to Ben
 
     """
+}
+
+const two_supervisors = """
+                     Ada
+                      |
+            +---------+---------+
+            |                   |
+           Ben                 Cy
+            |
+      +-----+------+
+      |            |
+  Supervisor   Supervisor
+      |            |
+     Eve          Fay
+  """
+
+const one_supervisor = """
+                Ada
+                 |
+      +----------+----------+
+      |                     |
+     Ben                   Cy
+      |                     |
+  Supervisor               Fay
+      |
+     Eve
+  """
+
+test "of one manager's two supervisors, the one that moves is named by its place" {
+  proposed = """
+                       Ada
+                        |
+              +---------+---------+
+              |                   |
+             Ben                 Cy
+              |                   |
+          Supervisor          Supervisor
+              |                   |
+             Eve                 Fay
+    """
+  expect report_on(two_supervisors, proposed) == """
+    1 move, 0 positions added, 0 removed
+    Head count stays 7, management depth stays 3
+
+    Moved
+      Supervisor (at 9:14 in the current chart), with a team of 1 intact
+        from Ben
+        to   Cy
+
+    """
+}
+
+test "so is the one that's removed" {
+  expect report_on(two_supervisors, one_supervisor) == """
+    1 move, 0 positions added, 1 removed
+    Head count goes from 7 to 6, management depth stays 3
+
+    Moved
+      Fay
+        from Supervisor (at 9:14 in the current chart)
+        to   Cy
+
+    Removed
+      Supervisor (at 9:14 in the current chart), under Ben
+
+    """
+}
+
+test "so is the one that's added" {
+  expect report_on(one_supervisor, two_supervisors) == """
+    1 move, 1 position added, 0 removed
+    Head count goes from 6 to 7, management depth stays 3
+
+    Moved
+      Fay
+        from Cy
+        to   Supervisor (at 9:14 in the proposed chart)
+
+    Added
+      Supervisor (at 9:14 in the proposed chart), under Ben
+
+    """
+}
+
+test "members of a group and indented entries get places, however the label is spelled" {
+  team = "+-----+-----+------+\nLead  LEAD  Clerk  Clerk\n|\nAl"
+  expect report_on("Ada\n|\nBen\n{team}", "Ada\n{team}").lines()[7..11] == [
+    "    - Lead (at 5:1 in the current chart), with a team of 1 intact",
+    "    - LEAD (at 5:7 in the current chart)",
+    "    - Clerk",
+    "    - Clerk",
+  ]
+  expect report_on("Ada", "Ada\n|\nBen\n{team}").lines()[4..] == [
+    "  Ben, under Ada",
+    "    Lead (at 5:1 in the proposed chart)",
+    "      Al",
+    "    LEAD (at 5:7 in the proposed chart)",
+    "    Clerk",
+    "    Clerk",
+  ]
+}
+
+test "a plain clerk who moves has a place if one of the clerks becomes an assistant" {
+  current = "Ada\n|\nBen\n+------+\nClerk  Clerk"
+  proposed = "Ada\n+------+\nClerk  Ben --- Clerk"
+  expect report_on(current, proposed).lines()[3..] == [
+    "Moved",
+    "  Clerk (at 5:8 in the current chart)",
+    "    from Ben",
+    "    to   Ada",
+    "",
+    "Changed role",
+    "  Clerk (at 5:1 in the current chart) becomes an assistant",
+  ]
+
+  // One who is removed can't be the one who changes role.
+  expect report_on(current, "Ada\n|\nBen --- Clerk").lines()[4] == "  Clerk, under Ben"
 }

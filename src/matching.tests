@@ -1,6 +1,6 @@
 import random
 import ./changes { Changes }
-import ./compare { compared }
+import ./compare { compared, report_on }
 import ./outline { from_outline }
 import ./pairing_model
 import ./plan { Plan, plan_of, random_plan }
@@ -253,4 +253,254 @@ test "among many managers with one title, each is known by the teams that it kee
   current = company("M(S(A#) S(B#) S(C#)) M(S(D#) S(E#))", 60)
   proposed = company("M(S(D#) S(E#) S(C#)) M(S(A#) S(B#))", 60)
   expect movers(current, proposed) == [("S", 60)]
+}
+
+test "two supervisors' teams that move are two moves" {
+  current = """
+                        President
+                            |
+           +----------------+----------------+
+           |                |                |
+     Sales Manager    Plant Manager   Finance Manager
+           |                |                |
+      Supervisor         Planner        Supervisor
+           |                                 |
+       +---+----+                         Cashier
+       |        |
+    Analyst   Clerk
+    """
+  proposed = """
+                            President
+                                |
+          +-------------------+-+----------------------+
+          |                   |                        |
+    Sales Manager       Plant Manager           Finance Manager
+          |                   |
+     Supervisor        +------+------+
+          |            |             |
+       Cashier      Planner     Supervisor
+                                     |
+                                 +---+----+
+                                 |        |
+                              Analyst   Clerk
+    """
+  expect report_on(current, proposed) == """
+    2 moves, 0 positions added, 0 removed
+    Head count stays 10, management depth stays 3
+
+    Moved
+      Supervisor, with a team of 2 intact
+        from Sales Manager
+        to   Plant Manager
+      Supervisor, with a team of 1 intact
+        from Finance Manager
+        to   Sales Manager
+
+    """
+}
+
+test "one supervisor's team moves between managers who share a title" {
+  current = """
+               VP Plant
+                   |
+         +---------+---------+
+         |                   |
+      Manager             Manager
+         |                   |
+    Supervisor        +------+------+
+         |            |             |
+      Analyst    Supervisor    Supervisor
+                      |             |
+                    Clerk       +---+----+
+                                |        |
+                              Clerk   Analyst
+    """
+  proposed = """
+                        VP Plant
+                            |
+                +-----------+-----------+
+                |                       |
+             Manager                 Manager
+                |                       |
+         +------+------+           Supervisor
+         |             |                |
+    Supervisor    Supervisor          Clerk
+         |             |
+      Analyst      +---+----+
+                   |        |
+                 Clerk   Analyst
+    """
+  expect report_on(current, proposed) == """
+    1 move, 0 positions added, 0 removed
+    Head count stays 10, management depth stays 3
+
+    Moved
+      Supervisor (at 9:28 in the current chart), with a team of 2 intact
+        from Manager (at 5:23 in the current chart)
+        to   Manager (at 5:10 in the proposed chart)
+
+    """
+}
+
+test "a clerk changes supervisors, though that breaks up two distinctive teams" {
+  current = """
+              President
+                  |
+          +-------+-------+
+          |               |
+    Sales Manager   Plant Manager
+          |               |
+     Supervisor      Supervisor
+          |               |
+      +---+---+         Clerk
+      |       |
+    Clerk   Clerk
+    """
+  proposed = """
+              President
+                  |
+          +-------+-------+
+          |               |
+    Sales Manager   Plant Manager
+          |               |
+     Supervisor      Supervisor
+          |               |
+        Clerk         +---+---+
+                      |       |
+                    Clerk   Clerk
+    """
+  expect report_on(current, proposed) == """
+    1 move, 0 positions added, 0 removed
+    Head count stays 8, management depth stays 3
+
+    Moved
+      Clerk
+        from Supervisor (at 7:2 in the current chart)
+        to   Supervisor (at 7:18 in the proposed chart)
+
+    """
+}
+
+test "distinctive teams stay whole on a tie" {
+  current = """
+                    President
+                        |
+            +-----------+------------+
+            |                        |
+      Sales Manager            Plant Manager
+            |                        |
+         Vacant                   Vacant
+            |                        |
+       +----+----+          +--------++-------+
+       |         |          |         |       |
+    Ann Fox   Bob Day   Raj Nair   Jo Tan   Al Ng
+    """
+  proposed = """
+                        President
+                            |
+                 +----------+-----------+
+                 |                      |
+           Sales Manager          Plant Manager
+                 |                      |
+              Vacant                 Vacant
+                 |                      |
+        +--------++-------+        +----+----+
+        |         |       |        |         |
+    Raj Nair   Jo Tan   Al Ng   Ann Fox   Bob Day
+    """
+  expect report_on(current, proposed) == """
+    2 moves, 0 positions added, 0 removed
+    Head count stays 10, management depth stays 3
+
+    Moved
+      Vacant, with a team of 2 intact
+        from Sales Manager
+        to   Plant Manager
+      Vacant, with a team of 3 intact
+        from Plant Manager
+        to   Sales Manager
+
+    """
+}
+
+test "distinctive teams stay whole while others are added and removed" {
+  current = """
+                             President
+                                 |
+              +------------------+--+----------------+
+              |                     |                |
+        Sales Manager         Plant Manager   Finance Manager
+              |                     |                |
+         Supervisor              Planner        Supervisor
+              |                                      |
+      +-------+--------+                        +----+----+
+      |       |        |                        |         |
+    Clerk   Clerk   Analyst                   Clerk   Operator
+    """
+  proposed = """
+                              President
+                                  |
+            +---------------------+---------------------+
+            |                     |                     |
+      Sales Manager         Plant Manager        Finance Manager
+            |                     |                     |
+       Supervisor            Supervisor              Auditor
+            |                     |
+        +---+----+        +-------++-------+
+        |        |        |        |       |
+    Operator   Clerk   Analyst   Clerk   Clerk
+    """
+  expect report_on(current, proposed) == """
+    2 moves, 1 position added, 1 removed
+    Head count stays 12, management depth stays 3
+
+    Moved
+      Supervisor, with a team of 3 intact
+        from Sales Manager
+        to   Plant Manager
+      Supervisor, with a team of 2 intact
+        from Finance Manager
+        to   Sales Manager
+
+    Added
+      Auditor, under Finance Manager
+
+    Removed
+      Planner, under Plant Manager
+
+    """
+}
+
+test "managers who share a title are only drawn in another order" {
+  current = """
+               VP Plant
+                   |
+         +---------+---------+
+         |                   |
+      Manager             Manager
+         |                   |
+    Supervisor        +------+------+
+         |            |             |
+      Analyst    Supervisor    Supervisor
+                      |             |
+                    Clerk       +---+----+
+                                |        |
+                              Clerk   Analyst
+    """
+  proposed = """
+                         VP Plant
+                             |
+                   +---------+----------+
+                   |                    |
+                Manager              Manager
+                   |                    |
+           +-------+-------+       Supervisor
+           |               |            |
+      Supervisor      Supervisor     Analyst
+           |               |
+       +---+----+        Clerk
+       |        |
+    Analyst   Clerk
+    """
+  expect report_on(current, proposed) == "No changes.\n"
 }

@@ -1,3 +1,5 @@
+import server/scenarios { CommandResult }
+import ./command { changes_only, without_notes }
 import ./outline { from_outline }
 
 fn given_by(text: Str, naming: Naming? = none) -> Known {
@@ -43,4 +45,130 @@ test "with --names, a side that's no whole label may be a name or a title" {
   expect refusal("Vacant =>", :first) == `1: "Vacant" fits no position in the current chart`
   expect refusal("Cook =>", :first).starts_with(`1: "Cook" fits 2 positions`)
   expect refusal("Ada =>\nCEO =>", :first).ends_with("that an earlier line gives")
+}
+
+test "a renamed office moves intact, to a manager that's renamed too" with scenarios {
+  current = """
+                       President
+                           |
+                   +-------+--------+
+                   |                |
+            Administration        Works
+                   |
+            +------+-------+
+            |              |
+        Personnel        Legal
+          Office
+            |
+       +----+----+
+       |         |
+    Hiring    Payroll
+    """
+  proposed = """
+                    President
+                        |
+           +------------+-------------+
+           |                          |
+    Administration               Operations
+           |                          |
+         Legal                +-------+-------+
+                              |               |
+                       Human Resources     Safety
+                              |
+                         +----+----+
+                         |         |
+                      Hiring    Payroll
+    """
+  same = "works => OPERATIONS\n\nPersonnel Office => Human Resources\n"
+  stdout = """
+    1 move, 1 position added, 0 removed, 2 relabeled
+    Head count goes from 7 to 8, management depth stays 3
+
+    Moved
+      Personnel / Office, with a team of 2 intact
+        from Administration
+        to   Operations
+
+    Added
+      Safety, under Operations
+
+    Renamed
+      Personnel / Office becomes Human Resources
+      Works becomes Operations
+
+    """
+  found = changes_only(current, proposed, "--same same.txt", same)
+  expect without_notes(found) == CommandResult { stdout }
+}
+
+test "a line may give just a name or a title, and comes before equal labels" with scenarios {
+  current = """
+               Ada
+               CEO
+                |
+      +---------+----------+
+      |         |          |
+     Ben        Di        Fay
+     CFO       COO      Counsel
+      |         |
+      Cy       Eve
+    Buyer    Planner
+    """
+  proposed = """
+                Ada
+                CEO
+                 |
+      +---------++----------+
+      |         |           |
+     Ben       Fay         Hal
+     CFO     Counsel    Secretary
+      |         |
+     Gus       Eve
+    Buyer    Planner
+    """
+  same = "Cy =>\nCOO => Fay\n"
+  stdout = """
+    0 moves, 2 positions added, 2 removed, 1 relabeled
+    Head count stays 6, management depth stays 2
+
+    Added
+      Gus / Buyer, under Ben / CFO
+      Hal / Secretary, under Ada / CEO
+
+    Removed
+      Cy / Buyer, under Ben / CFO
+      Fay / Counsel, under Ada / CEO
+
+    Renamed
+      Di / COO becomes Fay / Counsel
+
+    """
+  found = changes_only(current, proposed, "--names first --same same.txt", same)
+  expect without_notes(found) == CommandResult { stdout }
+}
+
+test "a title that fits two positions is refused" with scenarios {
+  current = """
+         Ada
+         CEO
+          |
+      +---+----+
+      |        |
+     Ben       Cy
+    Clerk    Clerk
+    """
+  proposed = """
+          Di
+         CEO
+          |
+      +---+----+
+      |        |
+     Ben      Eve
+    Clerk    Buyer
+    """
+  same = "Ada => Di\n\nClerk => Buyer\n"
+  stderr =
+    "untangle: same.txt:3: \"Clerk\" fits 2 positions in the current chart, as at 6:2 and 6:12\n"
+  found = changes_only(current, proposed, "--names first --same same.txt", same)
+  expect without_notes(found) == CommandResult { exit_code: 1, stderr }
 }
