@@ -1,4 +1,6 @@
+import server/scenarios { CommandResult }
 import ./chart
+import ./command { untangle }
 import ./outline { reading }
 
 test "names may be in boxes, or some of them" {
@@ -170,4 +172,39 @@ test "the + that ends a stem joins a plain lid only if no other line explains th
   expect reading(in_ascii(page).replace("#", "-")) == "Ann(Ben(*Auditor) Cy)"
   expect reading(in_ascii(page).replace("#", " ")) == "Ann(Ben Auditor Cy)"
   expect reading(page.replace("#", ".")) == "Ann(Ben Auditor Cy) Ben~Auditor"
+}
+
+test "arrowheads and loose boxes are known on a later page too" with scenarios {
+  text = """
+    Page 1
+
+      Ada
+       |
+      Ann
+
+    Page 2
+
+                 +-----+
+                 | Ann |
+                 +--+--+
+                    |
+                    V
+       +------------+-------------+
+    +--+--+    +---------+     +--+--+
+    | Ben |----| V. Shah |     | Cy  |
+    +-----+    +---------+     +-----+
+
+    """
+  stdout = """
+    5 positions, 3 with reports, 1 assistant, management depth 3
+
+    Position       Role       Depth  Direct  Team  Page  Reports to
+    Ada            manager        0       1     4  1     -
+      Ann          manager        1       2     3  1     Ada
+        Ben        manager        2       1     1  2     Ann
+          V. Shah  assistant      3       0     0  2     Ben
+        Cy         staff          2       0     0  2     Ann
+
+    """
+  expect untangle("chart.txt", [("chart.txt", text)]) == CommandResult { stdout }
 }

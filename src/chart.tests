@@ -1,3 +1,5 @@
+import server/scenarios { CommandResult }
+import ./command { untangle }
 import ./outline { reading }
 
 const first_page = "   Ada\n    |\n+---+---+\nBen     Cy\n        CTO\n"
@@ -264,4 +266,31 @@ test "a dotted line can't run off the page" {
 
 test "a pay grade isn't a page reference" {
   expect reading("Chief\nD-1\n|\nOfficer\nP-4") == "Chief / D-1(Officer / P-4)"
+}
+
+test "a page that a range promises is missed, and nothing is listed" with scenarios {
+  text = """
+    Page 1
+
+    Ann
+     |
+    Ben
+    (see pages 2-4)
+
+    Page 2
+
+    Ben
+     |
+    Al
+
+    Page 4
+
+    Ben
+     |
+    Bo
+
+    """
+  found = untangle("chart.txt", [("chart.txt", text)])
+  expect found is CommandResult { exit_code: 1, stdout: "", .. }
+  expect found.stderr.contains("page 3")
 }

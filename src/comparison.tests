@@ -1,4 +1,6 @@
+import server/scenarios { CommandResult }
 import ./chart
+import ./command { changes_only }
 import ./compare { report_on }
 import ./outline { from_outline }
 
@@ -380,4 +382,57 @@ test "a plain clerk who moves has a place if one of the clerks becomes an assist
 
   // One who is removed can't be the one who changes role.
   expect report_on(current, "Ada\n|\nBen --- Clerk").lines()[4] == "  Clerk, under Ben"
+}
+
+test "one report has a whole team that moves, a manager who is removed and a change of role"
+    with scenarios {
+  current = """
+             Ada
+              |
+              +---- Sam
+              |
+         +----+-----+
+         |          |
+        Ben         Cy
+         |
+      +--+--+
+      |     |
+     Dee   Eve
+            |
+           Fay
+
+    """
+  proposed = """
+             Ada
+              |
+         +----+-----+
+         |          |
+        Sam         Cy
+                    |
+                 +--+--+
+                 |     |
+                Dee   Eve
+                       |
+                      Fay
+
+    """
+  stdout = """
+    1 move, 0 positions added, 1 removed
+    Head count goes from 7 to 6, management depth stays 3
+
+    Moved
+      A whole team of 3, intact
+        from Ben
+        to   Cy
+        - Dee
+        - Eve, with a team of 1 intact
+
+    Removed
+      Ben, under Ada
+
+    Changed role
+      Sam stops being an assistant
+
+    """
+  expect changes_only(current, proposed) == CommandResult { stdout }
 }

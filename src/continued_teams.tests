@@ -1,6 +1,8 @@
 // A continued team goes where the page references say, whichever lookalike has the closer label.
 import random
+import server/scenarios { CommandResult }
 import ./chart
+import ./command { untangle }
 import ./outline { reading }
 
 fn outline_of(text: Str) -> Text { reading(text).lines()[0] }
@@ -250,4 +252,36 @@ test "with no page breaks, the closer label and then the order of the marks deci
   (first, last) = ("Ada\n+---+\nCy  Lead (see next page)", "Lead (from previous page)\n|\nAl")
   other = each("Lead", "Ben, Lead")
   expect outline_of("{first}\n\n\nCy\n|\n{other}\n\n\n{last}") == "Ada(Cy({other}) Lead(Al))"
+}
+
+test "overleaf gives a team to the longer label, and not to a plain lookalike" with scenarios {
+  text = """
+    Page 1
+
+                Ann
+                 |
+         +-------+-------+
+         |               |
+    Supervisor        Ben Ruiz
+                     Supervisor
+                   (see overleaf)
+
+    Page 2
+
+    Supervisor
+        |
+        Al
+
+    """
+  stdout = """
+    4 positions, 2 with reports, 0 assistants, management depth 2
+
+    Position                 Role     Depth  Direct  Team  Page  Reports to
+    Ann                      manager      0       2     3  1     -
+      Supervisor             staff        1       0     0  1     Ann
+      Ben Ruiz / Supervisor  manager      1       1     1  1     Ann
+        Al                   staff        2       0     0  2     Ben Ruiz / Supervisor
+
+    """
+  expect untangle("chart.txt", [("chart.txt", text)]) == CommandResult { stdout }
 }

@@ -1,6 +1,6 @@
 import random
 import server/scenarios { CommandResult }
-import ./command { changes_only, untangle }
+import ./command { changes_only, untangle, without_notes }
 import ./comparison
 import ./outline { from_outline, outline }
 import ./plan { Plan, Steps, reorganization }
@@ -552,4 +552,66 @@ test "--names follows a manager's seat that falls empty, even at the top" with s
     """
   expect changes_only(current, proposed, "--names first --filled-only")
     == CommandResult { stdout, stderr }
+}
+
+test "whoever fills a vacancy in a team that moves is a gain" with scenarios {
+  current = """
+              Ada, CEO
+                 |
+         +-------+-------+
+         |               |
+     Ben, CFO         Cy, COO
+         |
+    Vacant, Controller
+         |
+     Eve, Clerk
+
+    """
+  proposed = """
+      Ada, CEO
+         |
+      Cy, COO
+         |
+     Ben, CFO
+         |
+    Dee, Controller
+         |
+     Eve, Clerk
+
+    """
+  stdout = """
+    1 move, 0 positions added, 0 removed, 1 relabeled
+    Head count goes from 4 to 5, management depth goes from 3 to 4
+
+    Moved
+      Ben, CFO, with a team of 1 intact, gaining 1
+        from Ada, CEO
+        to   Cy, COO
+
+    New holder
+      Vacant, Controller becomes Dee, Controller
+
+    """
+  stderr = """
+    untangle: current.txt:7:1: note: kept "Vacant, Controller" for the people below it, but didn't count it
+
+    """
+  expect changes_only(current, proposed, "--filled-only --names first")
+    == CommandResult { stdout, stderr }
+}
+
+test "a chart of nothing but vacancies has no seat to follow" with scenarios {
+  current = "Vacant, CEO\n   |\nOpen, Clerk\n"
+  proposed = "Ada, CEO\n   |\nOpen, Clerk\n"
+  stdout = """
+    0 moves, 1 position added, 0 removed
+    Head count goes from 0 to 1, management depth stays 0
+
+    Added
+      Ada, CEO, at the top
+
+    """
+  found = changes_only(current, proposed, "--filled-only --names first")
+  expect without_notes(found) == CommandResult { stdout }
+  expect found.stderr.contains("vacancy")
 }

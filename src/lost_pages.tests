@@ -1,4 +1,6 @@
+import server/scenarios { CommandResult }
 import ./chart
+import ./command { untangle, without_notes }
 import ./outline { reading }
 
 fn missing_notes(text: Str) -> List<Text> {
@@ -149,4 +151,21 @@ test "a repeat further down the last page isn't on the next one" {
 test "a mark that looks back, or that's on no position, needs no later page" {
   mark = each("(continued)", "(from previous page)", "(continued from overleaf)")
   expect reading("Ada\n|\nBen\n\u{c}Ben {mark}\n|\nEve\n\n\n(see next page)") == "Ada(Ben(Eve))"
+}
+
+test "the next page is a later one in the file if the numbers start again after a cover"
+    with scenarios {
+  text = "Page 1\n\nAnn\n |\nBen\n(see next page)\n\n\u{c}Finance\n\u{c}Page 1\n\nBen\n |\nAl\n"
+  stdout = """
+    3 positions, 2 with reports, 0 assistants, management depth 2
+
+    Position  Role     Depth  Direct  Team  Page  Reports to
+    Ann       manager      0       1     2  1     -
+      Ben     manager      1       1     1  1     Ann
+        Al    staff        2       0     0  1     Ben
+
+    """
+  found = untangle("chart.txt", [("chart.txt", text)])
+  expect without_notes(found) == CommandResult { stdout }
+  expect found.stderr.contains("Finance")
 }

@@ -1,4 +1,6 @@
+import server/scenarios { CommandResult }
 import ./chart
+import ./command { untangle, without_notes }
 import ./outline { reading }
 
 test "a page number beside a title numbers its page, and shows that one is lost" {
@@ -131,4 +133,47 @@ test "each thing in a title gets its note, at its place" {
     "5:21: left out a dotted line, which joins no two positions",
     `5:26: left out "advises", which no line joins to the chart`,
   ]
+}
+
+test "running headers follow a list of contents, and a reference in mid-line finds its page"
+    with scenarios {
+  text = """
+    Finance      Page 2
+    Sales        Page 3
+
+    Acme Ltd     Page 1
+
+                     Ann
+                      |
+             +--------+-----------+
+             |                    |
+    Ben Ruiz (see page 2) CFO    Cy Young
+
+    Acme Ltd     Page 2
+
+    Ben Ruiz
+       |
+       Al
+
+    Acme Ltd     Page 3
+
+    Cy Young
+       |
+       Bo
+
+    """
+  stdout = """
+    5 positions, 3 with reports, 0 assistants, management depth 2
+
+    Position        Role     Depth  Direct  Team  Page  Reports to
+    Ann             manager      0       2     4  1     -
+      Ben Ruiz CFO  manager      1       1     1  1     Ann
+        Al          staff        2       0     0  2     Ben Ruiz CFO
+      Cy Young      manager      1       1     1  1     Ann
+        Bo          staff        2       0     0  3     Cy Young
+
+    """
+  found = untangle("chart.txt", [("chart.txt", text)])
+  expect without_notes(found) == CommandResult { stdout }
+  expect found.stderr.contains("Acme")
 }
