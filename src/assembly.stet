@@ -1,6 +1,6 @@
 // Joins the separate trees of a drawing into one organization. A figure with no manager above it
 // repeats a position that hangs somewhere else, and that position counts once.
-import ./drawing { Figure }
+import ./figure { Figure }
 import ./names { Names }
 import ./org { Org, Position }
 import ./remark { Note, Refusal }

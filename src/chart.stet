@@ -1,6 +1,7 @@
 // Reads a typed chart as an organization, and accounts for every name on it.
 import ./assembly { Assembly }
-import ./drawing { Drawing, Figure }
+import ./drawing { Drawing }
+import ./figure { Figure, reports_of }
 import ./grid { Grid, Spot }
 import ./lost_pages
 import ./names { Names }
@@ -81,7 +82,7 @@ data Forest {
 
 fn Forest.new(drawn: Drawing) -> Forest {
   var forest = Forest {
-    reports: drawn.reports(),
+    reports: reports_of(drawn.figures),
     head_of: List<Size?>.filled(drawn.figures.size, none),
     meant_pages: Set.of(drawn.figures.flat_map(figure => figure.meant_pages)),
     awaited: List.filled(drawn.figures.size, List<Size>()),

@@ -1,78 +1,13 @@
 // What a chart shows, as it's drawn: each block of words, and whom it hangs from.
-import ./boxes { Frame }
+import ./figure { Figure, Rows, Stub, set_manager, solidly_linked }
 import ./grid { Direction, Grid, Spot }
-import ./ink { Style }
-import ./label { Label }
-import ./names { Names }
 import ./pages { Page }
 import ./reference { Reference }
 import ./remark { Note, Refusal }
 import ./sheet { Block, Sheet }
+import ./side_lines { SideLine }
 import ./trim
 import ./wires { Contact, End, Tap, Wire }
-
-// One block of words. It may turn out to be a position, or only a heading.
-pub data Figure {
-  label: Label,
-  page: Int,
-  page_start: Int,  // The page's first row, which tells apart two pages with one number.
-  spot: Spot,
-  last_row: Int,
-  reach: Rows,  // With its box, its lines and the references at their ends.
-  reference: Reference?,
-  is_pointer: Bool,  // It's nothing but a reference.
-  manager: Size? = none,
-  is_assistant: Bool = false,
-  stubs: List<Stub> = [],
-  // The pages that its reference gives, by number or as the next or the previous one.
-  meant_pages: List<Int> = [],
-  leads_on: Bool = false,  // Its label heads a team on one of those pages.
-}
-
-pub data Rows { first: Int, last: Int }
-
-fn Rows.including(self, other: Rows) -> Rows {
-  Rows { first: min(@first, other.first), last: max(@last, other.last) }
-}
-
-// A line that leaves a figure and reaches nothing else. A flat one may be a heading's ornament.
-pub data Stub { spot: Spot, style: Style, is_flat: Bool }
-
-fn Figure.new(block: Block, frame: Frame?, page: Page) -> Figure {
-  (lines, found) = reference.separate(block.lines)
-  halves = if found is none { [] } else { block.lines.flat_map(line => reference.halves(line)) }
-  Figure {
-    label: Label { lines: if lines.is_empty() { block.lines } else { lines }, halves },
-    page: page.number,
-    page_start: page.grid.first_row,
-    spot: block.spot,
-    last_row: block.last_row,
-    reach: Rows { first: frame?.top else block.spot.row, last: frame?.bottom else block.last_row },
-    reference: found,
-    is_pointer: lines.is_empty(),
-  }
-}
-
-// Whether the figure shows that it's drawn somewhere else too.
-pub fn Figure.is_marked(self) -> Bool {
-  @reference is not none or @stubs.any(stub => not stub.is_flat)
-}
-
-pub fn Figure.referred_pages(self) -> List<Int> { @reference?.pages else [] }
-
-pub fn Figure.refers_to(self, page: Int) -> Bool { @meant_pages.has(page) }
-
-// Whether its reference says "from", or is to an earlier page.
-pub fn Figure.names_origin(self) -> Bool { @looks_back() or @meant_pages.any(page => page < @page) }
-
-pub fn Figure.looks_back(self) -> Bool { @reference?.looks_back else false }
-
-pub fn Figure.looks_ahead(self) -> Bool { @reference?.looks_ahead else false }
-
-pub fn Figure.quoted(self) -> Text { "\"{@label.text()}\"" }
-
-// A solid line that meets every name from the side, so its shape doesn't say who assists whom.
-data SideLine { spot: Spot, figures: List<Size> }
 
 // `upper` is drawn above `lower`, unless they're level.
 pub data DottedLink { upper: Size, lower: Size, is_level: Bool, spot: Spot }
@@ -84,25 +19,11 @@ pub type Drawing {
   side_lines: List<SideLine> = [],
 }
 
-// The figures that hang from each figure: its assistants, and then the rest from left to right.
-pub fn Drawing.reports(self) -> List<List<Size>> {
-  var reports = List.filled(@figures.size, List<Size>())
-  for id, figure in @figures {
-    if figure.manager is some(boss) { reports[boss].push(id) }
-  }
-
-  for edit team in reports {
-    team.sort_by(id => if @figures[id].is_assistant { -1 } else { @figures[id].spot.column })
-  }
-
-  reports
-}
-
 pub fn read(all_pages: [Page]) -> Drawing {
   var drawing = Drawing { figures: [] }
   number_rows = Set.of(all_pages.filter_map(page => page.printed?.row))
   for page in all_pages { drawing.add_page(page, number_rows) }
-  drawing.settle_side_lines()
+  side_lines.settle(edit drawing.figures, drawing.side_lines)
   drawing.settle_references()
   drawing
 }
@@ -152,7 +73,7 @@ fn Drawing.extend_reach(edit self, wire: Wire, ends: [Size]) {
 // The rows that have any part of a position, each after its page's first row. A name with no solid
 // link is taken for a position if it has a line, and is like one that has such a link.
 pub fn Drawing.charted_rows(self) -> Set<(Int, Int)> {
-  linked = @linked()
+  linked = solidly_linked(@figures)
   dotted = Set.of(@dotted.flat_map(link => [link.upper, link.lower]))
   bosses = Set.of(@figures.filter_map(figure => figure.manager))
   var reaches = Set<(Int, Rows)>(), rows = Set<(Int, Int)>()
@@ -232,8 +153,13 @@ fn Drawing.add_solid(edit self, wire: Wire, junction: Junction) {
   }
 
   if above is [boss] {
-    for assistant in beside { @set_manager(assistant, boss, is_assistant: true) }
-    for report in below { @set_manager(report, boss, is_assistant: false) }
+    for assistant in beside {
+      set_manager(edit @figures, assistant, boss, is_assistant: true)
+    }
+
+    for report in below {
+      set_manager(edit @figures, report, boss, is_assistant: false)
+    }
   } else if above is [first, second, ..] {
     names = "{@figures[first].quoted()} and {@figures[second].quoted()}"
     fail Refusal { spot: wire.spot, message: "this line has two managers above it, {names}" }
@@ -243,7 +169,9 @@ fn Drawing.add_solid(edit self, wire: Wire, junction: Junction) {
     // A line that leaves a manager's side and turns down is an assistant's, unless it's shared.
     [boss] = beside
       else fail Refusal { spot: wire.spot, message: "this line has no manager above it" }
-    for report in below { @set_manager(report, boss, is_assistant: below.size == 1) }
+    for report in below {
+      set_manager(edit @figures, report, boss, is_assistant: below.size == 1)
+    }
   }
 }
 
@@ -325,107 +253,6 @@ fn Drawing.is_link(edit self, wire: Wire, ends: [Size]) -> Bool {
 
 pub fn leads_nowhere(spot: Spot) -> Refusal {
   Refusal { spot, message: "this line doesn't reach a name or another line" }
-}
-
-fn Drawing.set_manager(edit self, report: Size, boss: Size, is_assistant: Bool) {
-  // A second manager is refused, and never replaces the first.
-  claim if (old @figures)[report].manager is not none { fails }
-  claim if succeeds { @figures[report].manager == boss }
-
-  figure = @figures[report]
-  if figure.manager is some(other) {
-    message = if other == boss {
-      "two lines come down to {figure.quoted()}; if that's two positions, put two spaces between them"
-    } else {
-      "{figure.quoted()} has two solid-line managers, {@figures[other].quoted()} and "
-        + @figures[boss].quoted()
-    }
-
-    fail Refusal { spot: figure.spot, message }
-  }
-
-  @figures[report].manager = boss
-  @figures[report].is_assistant = is_assistant
-}
-
-// The signs that a figure is the manager on a side line, surest first.
-type Standing = has_manager | has_reports | is_marked | is_named_elsewhere
-
-// The figures that have a manager or reports so far.
-fn Drawing.linked(self) -> Names {
-  reports = @reports()
-  var linked = Names()
-  for id, figure in @figures {
-    if figure.manager is not none or not reports[id].is_empty() { linked.add(figure.label, id) }
-  }
-
-  linked
-}
-
-fn Drawing.standings(self, linked: Names) -> List<Standing?> {
-  reports = @reports()
-  List.filled_by(@figures.size, id => {
-    name = @figures[id].label
-    standing: Standing? = if @figures[id].manager is not none {
-      :has_manager
-    } else if not reports[id].is_empty() {
-      :has_reports
-    } else if @figures[id].is_marked() {
-      :is_marked
-    } else if linked.count(name) > 0
-        or linked.abbreviated(name).any(other => @figures[other].label.is_shortened_to(name)) {
-      :is_named_elsewhere
-    } else {
-      none
-    }
-
-    standing
-  })
-}
-
-// Works outward along the side lines from the figures that are known to be in the chart. A line
-// with no standing at either end, as in a legend, links nobody.
-fn Drawing.settle_side_lines(edit self) {
-  linked = @linked()
-  standings = @standings(linked)
-  var lines_at = List.filled(@figures.size, List<Size>()), settled = Set<Size>()
-  for index, line in @side_lines {
-    for id in line.figures { lines_at[id].push(index) }
-  }
-
-  for standing in Standing.all {
-    var waiting = List<Size>()
-    for id in reverse 0..standings.size {
-      if standings[id] == standing { waiting.push(id) }
-    }
-
-    while waiting.pop() is some(boss) {
-      for index in lines_at[boss] {
-        if not settled.add(index) { continue }
-        line = copy @side_lines[index]
-        for other in line.figures.filter(id => id != boss) {
-          // A title alone is too weak a sign to make a manager, but it's enough for a tie.
-          name = copy @figures[other].label
-          may_both_repeat = standing == :is_named_elsewhere
-            and linked.abbreviated(name).any(id => not @figures[id].label.differs_by_vacancy(name))
-          if may_both_repeat or (standings[other] == standing and standing != :has_manager) {
-            fail @unclear_side(line, boss, other)
-          }
-
-          @set_manager(other, boss, is_assistant: true)
-          waiting.push(other)
-        }
-      }
-    }
-  }
-}
-
-fn Drawing.unclear_side(self, line: SideLine, one: Size, other: Size) -> Refusal {
-  names = "{@figures[one].quoted()} and {@figures[other].quoted()}"
-  Refusal {
-    spot: line.spot,
-    message: "can't tell which of {names} is the assistant; branch this line off below the manager",
-  }
 }
 
 // Works out which pages each reference means. "Next page" and "previous page" stand for numbers

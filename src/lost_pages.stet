@@ -1,5 +1,5 @@
 // Looks for signs that a file lacks some of its pages.
-import ./drawing { Figure }
+import ./figure { Figure }
 import ./grid { Spot }
 import ./pages { Page }
 import ./remark { Note, Refusal }
