@@ -3,6 +3,7 @@ import ./assembly { Assembly }
 import ./drawing { Drawing }
 import ./figure { Figure, reports_of }
 import ./grid { Grid, Spot }
+import ./links
 import ./lost_pages
 import ./names { Names }
 import ./org { DottedLine, Org }
@@ -226,7 +227,7 @@ fn check_marks(whole: Assembly, figure: Figure, position: Size?, is_in_tree: Boo
   for stub in figure.stubs {
     is_ornament = stub.is_flat and not is_in_tree
     if not (is_ornament or (is_repeated and stub.style == :solid)) {
-      fail drawing.leads_nowhere(stub.spot)
+      fail links.leads_nowhere(stub.spot)
     }
   }
 
@@ -287,7 +288,7 @@ fn title_notes(all_pages: [Page]) -> List<Note> {
 
   titles.notes
     + left_out(titles.figures, List<Size?>.filled(titles.figures.size, none))
-    + titles.dotted.map(link => drawing.unjoined_line(link.spot))
+    + titles.dotted.map(link => links.unjoined_line(link.spot))
 }
 
 fn shared_labels(whole: Assembly, figures: [Figure]) -> List<Note> {
@@ -323,7 +324,7 @@ fn add_dotted(edit whole: Org, drawn: Drawing, placed: [Size?]) -> List<Note> {
     // A dotted line in a legend has no position at either end.
     if placed[link.upper] is none and placed[link.lower] is none {
       // One that branches is several links, and gets one note.
-      if notes.last()?.spot != link.spot { notes.push(drawing.unjoined_line(link.spot)) }
+      if notes.last()?.spot != link.spot { notes.push(links.unjoined_line(link.spot)) }
       continue
     }
 
