@@ -7,13 +7,14 @@ import ./links
 import ./lost_pages
 import ./names { Names }
 import ./org { DottedLine, Org }
+import ./page_breaks
 import ./pages { Page }
 import ./remark { Note, Refusal }
 
 pub data Chart { org: Org, notes: List<Note> }
 
 pub fn read(text: Str) -> Chart {
-  all_pages = pages.split(text)
+  all_pages = page_breaks.split(text)
   drawn = drawing.read(all_pages)
   forest = Forest(drawn)
   top = forest.find_top(drawn.figures)
@@ -213,7 +214,7 @@ fn Forest.find_top(self, figures: [Figure]) -> Size {
 
 // A name with no solid line may stand for a position on another page, as at a dotted line's end.
 fn join_mentions(edit whole: Assembly, drawn: Drawing, forest: Forest) {
-  dotted = Set.of(drawn.dotted.flat_map(link => [link.upper, link.lower]))
+  dotted = drawn.dotted_ends()
   for id, figure in drawn.figures {
     if whole.placed[id] is not none or forest.is_in_tree(id) or figure.is_pointer { continue }
     if dotted.has(id) or figure.is_marked() { _ = whole.join(id, may_abbreviate: true) }

@@ -1,6 +1,5 @@
 // What a chart shows, as it's drawn: each block of words, and whom it hangs from.
 import ./figure { Figure, Rows, Stub, set_manager, solidly_linked }
-import ./grid { Direction, Grid, Spot }
 import ./links { DottedLink }
 import ./pages { Page }
 import ./remark { Note, Refusal }
@@ -20,32 +19,9 @@ pub fn read(all_pages: [Page]) -> Drawing {
   drawing
 }
 
-// Whether a name hangs from another here. A title's rule or box doesn't make a chart.
-pub fn has_chart(grid: Grid) -> Bool {
-  links.find([Page { number: 1, grid }]).figures.any(figure => figure.manager is not none)
-}
-
-// The rows that have any part of a position, each after its page's first row. A name with no solid
-// link is taken for a position if it has a line, and is like one that has such a link.
-pub fn Drawing.charted_rows(self) -> Set<(Int, Int)> {
-  linked = solidly_linked(@figures)
-  dotted = Set.of(@dotted.flat_map(link => [link.upper, link.lower]))
-  bosses = Set.of(@figures.filter_map(figure => figure.manager))
-  var reaches = Set<(Int, Rows)>(), rows = Set<(Int, Int)>()
-  for id, figure in @figures {
-    has_line = dotted.has(id) or figure.stubs.any(stub => not stub.is_flat)
-    if figure.manager is not none
-        or bosses.has(id)
-        or (has_line and not linked.alike(figure.label).is_empty()) {
-      _ = reaches.add((figure.page_start, figure.reach))
-    }
-  }
-
-  for (page_start, reach) in reaches {
-    for row in reach.first..=reach.last { _ = rows.add((page_start, row)) }
-  }
-
-  rows
+// The figures that have a dotted link.
+pub fn Drawing.dotted_ends(self) -> Set<Size> {
+  Set.of(@dotted.flat_map(link => [link.upper, link.lower]))
 }
 
 // Works out which pages each reference means. "Next page" and "previous page" stand for numbers

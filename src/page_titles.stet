@@ -1,7 +1,8 @@
 // Finds the page numbers that share a row with a title, as in "Acme Ltd    Page 1 of 3", or that
 // are in round brackets. A name with a page reference can look just the same, and so can a list of
 // contents.
-import ./drawing
+import ./drawing { Drawing }
+import ./figure { Rows, solidly_linked }
 import ./grid { Grid }
 import ./ink
 import ./label
@@ -93,7 +94,7 @@ fn without_start(back: Str) -> Str {
 // Those of `rows` that are headers or footers. `plain` has the pages as they are without them.
 pub fn confirmed(rows: [Titled], plain: [Page]) -> List<Titled> {
   if numbering(rows).is_empty() { return [] }
-  charted = drawing.read(plain).charted_rows()
+  charted = charted_rows(drawing.read(plain))
   first_charted = charted.map(((_, row)) => row).min() else 0
   var free = List<Titled>(), crowded = List<Titled>()
   for row in rows {
@@ -113,6 +114,29 @@ pub fn confirmed(rows: [Titled], plain: [Page]) -> List<Titled> {
   running =
     (free + crowded).filter(row => titles.has(row.title) and not numbers.has(row.printed.number))
   without_contents((sure + running).sorted_by(row => row.printed.row), first_charted)
+}
+
+// The rows that have any part of a position, each after its page's first row. A name with no solid
+// link is taken for a position if it has a line, and is like one that has such a link.
+fn charted_rows(drawn: Drawing) -> Set<(Int, Int)> {
+  linked = solidly_linked(drawn.figures)
+  dotted = drawn.dotted_ends()
+  bosses = Set.of(drawn.figures.filter_map(figure => figure.manager))
+  var reaches = Set<(Int, Rows)>(), rows = Set<(Int, Int)>()
+  for id, figure in drawn.figures {
+    has_line = dotted.has(id) or figure.stubs.any(stub => not stub.is_flat)
+    if figure.manager is not none
+        or bosses.has(id)
+        or (has_line and not linked.alike(figure.label).is_empty()) {
+      _ = reaches.add((figure.page_start, figure.reach))
+    }
+  }
+
+  for (page_start, reach) in reaches {
+    for row in reach.first..=reach.last { _ = rows.add((page_start, row)) }
+  }
+
+  rows
 }
 
 // The rows that give a total, or have the same title as another.
