@@ -1,22 +1,22 @@
 // Joins the separate trees of a drawing into one organization. A figure with no manager above it
 // repeats a position that hangs somewhere else, and that position counts once.
 import ./figure { Figure }
-import ./names { Names }
+import ./label { Label }
+import ./label_index { LabelIndex }
 import ./org { Org, Position }
 import ./remark { Note, Refusal }
-import ./label { Label }
 
 pub type Assembly {
   figures: List<Figure>,
   figure_reports: List<List<Size>>,
-  leaders: Names,   // The figures that have a team, if there are pages.
-  has_pages: Bool,  // Without page breaks, nothing shows where a reference's number leads.
+  leaders: LabelIndex,  // The figures that have a team, if there are pages.
+  has_pages: Bool,      // Without page breaks, nothing shows where a reference's number leads.
   pub org: Org,
   pub notes: List<Note> = [],
-  pub readonly placed: List<Size?>,              // Each figure's position.
-  pub readonly drawn_as: List<List<Size>> = [],  // Each position's figures.
-  pub readonly names: Names = Names(),           // Of the positions.
-  reports: List<List<Size>> = [],                // Of the positions.
+  pub readonly placed: List<Size?>,                // Each figure's position.
+  pub readonly drawn_as: List<List<Size>> = [],    // Each position's figures.
+  pub readonly labels: LabelIndex = LabelIndex(),  // Of the positions.
+  reports: List<List<Size>> = [],                  // Of the positions.
   guesses: List<Guess> = [],
 }
 
@@ -33,7 +33,7 @@ pub fn Assembly.new(
   whole = Org(position_of(figures[top], none))
   placed = List<Size?>.filled(figures.size, none)
   has_pages = figures.any(figure => figure.manager is not none and figure.page != figures[top].page)
-  var leaders = Names()
+  var leaders = LabelIndex()
   for id, team in figure_reports {
     if has_pages and not team.is_empty() { leaders.add(figures[id].label, id) }
   }
@@ -58,7 +58,7 @@ fn Assembly.register(edit self, figure: Size, position: Size) {
   @placed[figure] = position
   @drawn_as.push([figure])
   @reports.push([])
-  @names.add(@figures[figure].label, position)
+  @labels.add(@figures[figure].label, position)
 }
 
 // Places a figure that has no manager, and its team, as a repeat of the position that it names.
@@ -66,7 +66,7 @@ fn Assembly.register(edit self, figure: Size, position: Size) {
 pub fn Assembly.join(edit self, head: Size, may_abbreviate: Bool) -> Bool {
   figure = copy @figures[head]
   is_mention = @figure_reports[head].is_empty()
-  exact = @names.exact(figure.label)
+  exact = @labels.exact(figure.label)
   forms = @forms_of(head)
   candidates = if exact.is_empty() and may_abbreviate {
     forms
@@ -101,7 +101,7 @@ fn Assembly.has_sign(self, figure: Size) -> Bool {
 // The positions that a head could repeat under a longer or a shorter label.
 fn Assembly.forms_of(self, head: Size) -> List<Size> {
   name = @figures[head].label
-  @names.abbreviated(name).filter(id => @has_sign(head) or not @label(id).differs_by_vacancy(name))
+  @labels.abbreviated(name).filter(id => @has_sign(head) or not @label(id).differs_by_vacancy(name))
 }
 
 // Those of `forms` that page references tie to a figure, and so may win over the `exact` labels.
@@ -130,11 +130,11 @@ fn Assembly.is_drawn_beside(self, position: Size, figure: Figure) -> Bool {
 // Whether a figure that has a position's label in some form, and isn't placed yet, can go on from
 // it. It has to be a head or be below the same manager, and nobody else may have a closer label.
 fn Assembly.will_continue(self, leader: Size, position: Size) -> Bool {
-  closest = @names.exact(@figures[leader].label)
+  closest = @labels.exact(@figures[leader].label)
   if not (closest.is_empty() or closest.has(position)) { return false }
   boss = @figures[leader].manager else return true
   @org.positions[position].manager is some(manager)
-    and @names.alike(@figures[boss].label).has(manager)
+    and @labels.alike(@figures[boss].label).has(manager)
 }
 
 // Refuses a guess if a lookalike turned up later, unless that's somewhere below the head itself.
@@ -142,9 +142,9 @@ pub fn Assembly.check_guesses(self) {
   for guess in @guesses {
     figure = @figures[guess.head]
     alike = if guess.is_abbreviated {
-      @names.abbreviated(figure.label)
+      @labels.abbreviated(figure.label)
     } else {
-      @names.exact(figure.label)
+      @labels.exact(figure.label)
     }
 
     rivals = alike.filter(id => id >= guess.end and not @came_with(id, guess))
@@ -171,7 +171,7 @@ fn Assembly.likeliest(self, figure: Figure, candidates: [Size], is_mention: Bool
   left = narrowed(left, id => @refers_to(id, figure.page))
   left = narrowed(left, id => @is_referred_to(id, figure))
   if left.size < 2 { return left }
-  exact = Set.of(@names.exact(figure.label))
+  exact = Set.of(@labels.exact(figure.label))
   narrowed(left, id => exact.has(id))
 }
 
@@ -231,7 +231,7 @@ fn Assembly.place_team(edit self, head: Size) {
 // A continuation may draw some of a manager's reports again, to show where its own team belongs.
 fn Assembly.place_reports(edit self, boss: Size) {
   manager = @placed[boss] else panic("a manager is placed before the reports")
-  var known = Names(), drawn = Names(), repeated = Set<Size>()
+  var known = LabelIndex(), drawn = LabelIndex(), repeated = Set<Size>()
   for position in @reports[manager] { known.add(@org.positions[position].label, position) }
   for report in @figure_reports[boss] { drawn.add(@figures[report].label, report) }
 
@@ -257,7 +257,7 @@ fn Assembly.place_reports(edit self, boss: Size) {
 
 // Which of a manager's `known` reports this figure repeats. Where the label is shared, as by three
 // engineers, only a page reference can say that it's the same one.
-fn Assembly.repeated_report(self, report: Size, known: Names, drawn: Names) -> Size? {
+fn Assembly.repeated_report(self, report: Size, known: LabelIndex, drawn: LabelIndex) -> Size? {
   figure = @figures[report]
   exact = known.exact(figure.label)
 
@@ -283,7 +283,7 @@ fn Assembly.repeated_report(self, report: Size, known: Names, drawn: Names) -> S
 
 // The `known` reports whose labels are longer or shorter forms of this figure's. Those who are
 // `drawn` beside it are someone else.
-fn Assembly.other_forms(self, figure: Figure, known: Names, drawn: Names) -> List<Size> {
+fn Assembly.other_forms(self, figure: Figure, known: LabelIndex, drawn: LabelIndex) -> List<Size> {
   known.abbreviated(figure.label).filter(id => drawn.count(@org.positions[id].label) == 0)
 }
 

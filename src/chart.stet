@@ -3,9 +3,9 @@ import ./assembly { Assembly }
 import ./drawing { Drawing }
 import ./figure { Figure, reports_of }
 import ./grid { Grid, Spot }
+import ./label_index { LabelIndex }
 import ./links
 import ./lost_pages
-import ./names { Names }
 import ./org { DottedLine, Org }
 import ./page_breaks
 import ./pages { Page }
@@ -76,8 +76,8 @@ data Forest {
   reports: List<List<Size>>,
   heads: List<Size> = [],  // The figures that have reports, and no manager.
   head_of: List<Size?>,
-  hanging: Names = Names(),  // The figures that have a manager.
-  meant_pages: Set<Int>,     // Those that any reference gives.
+  hanging: LabelIndex = LabelIndex(),  // The figures that have a manager.
+  meant_pages: Set<Int>,               // Those that any reference gives.
   // For each head, the heads of the trees that page numbers say it goes on from.
   awaited: List<List<Size>>,
 }
@@ -293,7 +293,7 @@ fn title_notes(all_pages: [Page]) -> List<Note> {
 }
 
 fn shared_labels(whole: Assembly, figures: [Figure]) -> List<Note> {
-  whole.names.duplicates().map(ids => {
+  whole.labels.duplicates().map(ids => {
     second = figures[whole.drawn_as[ids[1]][0]]
     Note {
       spot: second.spot,

@@ -1,9 +1,9 @@
 // Describes a reorganization in words.
 import ./changes { Route }
 import ./known { Known }
+import ./label_index { LabelIndex }
 import ./listing { counted }
 import ./matching
-import ./names { Names }
 import ./naming { Naming }
 import ./org { DottedLine, Org }
 import ./pairing { Pairing }
@@ -47,41 +47,41 @@ fn section(title: Str, lines: [Text]) -> Text {
 data View {
   org: Org,
   title: Text,
-  names: Names,
+  labels: LabelIndex,
   order: List<Size>,
   ranks: List<Int>,
-  team_sizes: List<Int>,
+  positions_below: List<Int>,
   head_counts: List<Int>,
   confusable: Set<Size>,
 }
 
 fn View.new(whole: Org, title: Str) -> View {
   order = whole.reading_order()
-  var names = Names(), ranks = List.filled(whole.size(), 0)
+  var labels = LabelIndex(), ranks = List.filled(whole.size(), 0)
   for rank, id in order {
     ranks[id] = rank
-    names.add(whole.positions[id].label, id)
+    labels.add(whole.positions[id].label, id)
   }
 
-  (team_sizes, head_counts) = (whole.team_sizes(), whole.head_counts())
-  confusable = confusable_reports(whole, names, team_sizes)
-  View { org: whole, title, names, order, ranks, team_sizes, head_counts, confusable }
+  (positions_below, head_counts) = (whole.positions_below(), whole.head_counts())
+  confusable = confusable_reports(whole, labels, positions_below)
+  View { org: whole, title, labels, order, ranks, positions_below, head_counts, confusable }
 }
 
 // Each group that shares both a label and a manager.
-fn lookalikes(whole: Org, names: Names) -> List<List<Size>> {
-  names.duplicates()
+fn lookalikes(whole: Org, labels: LabelIndex) -> List<List<Size>> {
+  labels.duplicates()
     .flat_map(ids => ids.group_by(id => whole.positions[id].manager).values())
     .filter(alike => alike.size > 1)
 }
 
 // Those who share both a label and a manager, unless they're all so plain that any would do.
-fn confusable_reports(whole: Org, names: Names, team_sizes: [Int]) -> Set<Size> {
+fn confusable_reports(whole: Org, labels: LabelIndex, positions_below: [Int]) -> Set<Size> {
   dotted = Set.of(whole.dotted.values().flat_map(line => [line.manager, line.report]))
   var confusable = Set<Size>()
-  for alike in lookalikes(whole, names) {
+  for alike in lookalikes(whole, labels) {
     stands_out =
-      alike.any(id => whole.positions[id].is_assistant or team_sizes[id] > 0 or dotted.has(id))
+      alike.any(id => whole.positions[id].is_assistant or positions_below[id] > 0 or dotted.has(id))
     if stands_out { confusable.extend(alike) }
   }
 
@@ -91,7 +91,7 @@ fn confusable_reports(whole: Org, names: Names, team_sizes: [Int]) -> Set<Size> 
 // Those who share both a label and a manager, where one of them is among `ids`.
 fn View.with_lookalikes(self, ids: [Size]) -> Set<Size> {
   chosen = Set.of(ids)
-  Set.of(lookalikes(@org, @names).filter(alike => alike.any(id => chosen.has(id))).join([]))
+  Set.of(lookalikes(@org, @labels).filter(alike => alike.any(id => chosen.has(id))).join([]))
 }
 
 fn View.label(self, id: Size) -> Text { @org.positions[id].label.text() }
@@ -99,7 +99,7 @@ fn View.label(self, id: Size) -> Text { @org.positions[id].label.text() }
 // A position's label, and where it's drawn if others share that.
 fn View.name(self, id: Size) -> Text {
   position = @org.positions[id]
-  is_shared = @names.count(position.label) > 1
+  is_shared = @labels.count(position.label) > 1
   if is_shared {
     "{@label(id)} (at {remark.place(position.spot)} in the {@title} chart)"
   } else {
@@ -116,12 +116,14 @@ fn View.manager(self, id: Size?) -> Text {
   if id is some(boss) { @name(boss) } else { "the top" }
 }
 
-fn View.team(self, id: Size) -> [Size] { @order[@ranks[id] + 1..@ranks[id] + 1 + @team_sizes[id]] }
+fn View.team(self, id: Size) -> [Size] {
+  @order[@ranks[id] + 1..@ranks[id] + 1 + @positions_below[id]]
+}
 
 fn View.people(self, ids: [Size]) -> List<Size> { ids.filter(id => @org.positions[id].is_counted) }
 
 fn View.is_below(self, id: Size, boss: Size) -> Bool {
-  @ranks[boss] < @ranks[id] <= @ranks[boss] + @team_sizes[boss]
+  @ranks[boss] < @ranks[id] <= @ranks[boss] + @positions_below[boss]
 }
 
 // Lists the positions, each indented below its manager if that's listed just above it.
@@ -173,7 +175,7 @@ fn Story.describe_move(self, route: Route, heads: [Size]) -> List<Text> {
 
   size = @before.people(heads + heads.flat_map(id => @followers(id))).size
   is_whole = route.from is some(boss)
-    and heads.sum(id => 1 + @before.team_sizes[id]) == @before.team_sizes[boss]
+    and heads.sum(id => 1 + @before.positions_below[id]) == @before.positions_below[boss]
     and heads.all(id => @is_intact(id))
   title = if is_whole { "A whole team of {size}, intact" } else { "A group of {size}" }
   [title] + ends + heads.sorted_by(id => @before.ranks[id]).map(id => "  - {@mover(id)}")

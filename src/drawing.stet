@@ -1,9 +1,9 @@
 // What a chart shows, as it's drawn: each block of words, and whom it hangs from.
-import ./figure { Figure, Rows, Stub, set_manager, solidly_linked }
+import ./figure { Figure }
 import ./links { DottedLink }
 import ./pages { Page }
-import ./remark { Note, Refusal }
-import ./side_lines { SideLine }
+import ./remark { Note }
+import ./side_lines
 
 pub type Drawing {
   pub readonly figures: List<Figure>,

@@ -3,7 +3,7 @@ import ./boxes { Frame }
 import ./grid { Spot }
 import ./ink { Style }
 import ./label { Label }
-import ./names { Names }
+import ./label_index { LabelIndex }
 import ./pages { Page }
 import ./reference { Reference }
 import ./remark { Refusal }
@@ -105,9 +105,9 @@ pub fn reports_of(figures: [Figure]) -> List<List<Size>> {
 }
 
 // The figures that have a manager or reports so far.
-pub fn solidly_linked(figures: [Figure]) -> Names {
+pub fn solidly_linked(figures: [Figure]) -> LabelIndex {
   reports = reports_of(figures)
-  var linked = Names()
+  var linked = LabelIndex()
   for id, figure in figures {
     if figure.manager is not none or not reports[id].is_empty() { linked.add(figure.label, id) }
   }

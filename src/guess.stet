@@ -19,8 +19,8 @@ pub fn complete(sides: Sides, given: [(Size, Size)]) -> Pairing {
     (ones, others) =
       (unpaired(before, matcher.pairs.forward), unpaired(after, matcher.pairs.backward))
     matcher.pair_alike(
-      ones.filter(id => not wants_managers or before.team_sizes[id] > 0),
-      others.filter(id => not wants_managers or after.team_sizes[id] > 0),
+      ones.filter(id => not wants_managers or before.positions_below[id] > 0),
+      others.filter(id => not wants_managers or after.positions_below[id] > 0),
     )
     matcher.settle()
   }
@@ -35,7 +35,7 @@ fn unpaired(chart: Side, counterparts: [Size?]) -> List<Size> {
     if counterpart is none { ids.push(id) }
   }
 
-  ids.sorted_by(id => -chart.team_sizes[id])
+  ids.sorted_by(id => -chart.positions_below[id])
 }
 
 // The groups that may have moved as one: each manager's unpaired reports together, and each of
@@ -48,7 +48,7 @@ fn bundles_of(chart: Side, counterparts: [Size?], other: Side) -> List<List<Size
     for id in loose { bundles.push([id]) }
   }
 
-  weighed = bundles.map(ids => (ids.sum(id => chart.team_sizes[id] + 1), ids))
+  weighed = bundles.map(ids => (ids.sum(id => chart.positions_below[id] + 1), ids))
   weighed.sorted_by(((weight, _)) => -weight).map(((_, ids)) => ids)
 }
 
@@ -59,7 +59,7 @@ fn staffing(chart: Side, id: Size) -> Map<(Feature, Size), Int> {
   var counts = Map<(Feature, Size), Int>()
   for report in chart.reports[id] {
     counts.increment((:key, chart.keys[report]))
-    size = chart.team_sizes[report]
+    size = chart.positions_below[report]
     if size > 0 {
       counts.get_or_insert((:shape, chart.shapes[report]), 0) += size + 1
     }
@@ -98,7 +98,9 @@ fn Matcher.pair_alike(edit self, ones: [Size], others: [Size]) {
 
 // Pairs those whose teams are the same, as their dotted lines suggest if there's a choice.
 fn Matcher.pair_same(edit self, ones: [Size], others: [Size]) {
-  for feature in [Feature.mark, :bearing, :look, :shape] { @pair_equal(ones, others, feature) }
+  for feature in [Feature.fingerprint, :bearing, :look, :shape] {
+    @pair_equal(ones, others, feature)
+  }
 }
 
 fn Matcher.pair_equal(edit self, ones: [Size], others: [Size], feature: Feature) {
@@ -168,7 +170,7 @@ fn Matcher.pair_bundles(edit self, wants_managers: Bool) {
   }
 
   for ones in bundles_of(@before, @pairs.forward, @after) {
-    if wants_managers and ones.all(id => @before.team_sizes[id] == 0) { continue }
+    if wants_managers and ones.all(id => @before.positions_below[id] == 0) { continue }
     if ones.any(id => @pairs.forward[id] is not none) { continue }
     edit alike = free.get(shapes_of(@before, ones)) else continue
     while alike.pop() is some(others) {

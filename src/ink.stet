@@ -215,7 +215,7 @@ fn may_be_arrowhead(grid: Grid, spot: Spot) -> Bool {
   style_beside(grid, spot, behind) is not none or is_dot(grid.at(spot.step(behind)))
 }
 
-// Whether this mark begins a word, as in ".NET", and not a line with an arrowhead, as in "+v--+".
+// Whether this sign begins a word, as in ".NET", and not a line with an arrowhead, as in "+v--+".
 fn begins_word(grid: Grid, spot: Spot) -> Bool {
   (second, third) = (spot.step(:right), spot.step(:right, 2))
   if grid.at(spot.step(:left)) != ' ' or not is_word(grid.at(second)) { return false }

@@ -164,7 +164,7 @@ fn Hints.walk(self, start: [(Size, Size)]) -> Pairing {
 fn heads(chart: Side, counterparts: [Size?], other: Side) -> List<Size> {
   var open = Set<Size>()
   for id, counterpart in counterparts {
-    if counterpart is none and chart.team_sizes[id] > 0 and other.by_key.has(chart.keys[id]) {
+    if counterpart is none and chart.positions_below[id] > 0 and other.by_key.has(chart.keys[id]) {
       open.add(id)
     }
   }
@@ -210,7 +210,9 @@ fn Walker.pair_among(edit self, ones: [Size], others: [Size]) {
 }
 
 fn Walker.pair_teams(edit self, ones: [Size], others: [Size], view: Sides) {
-  for feature in [Feature.mark, :bearing, :shape] { @pair_equal(ones, others, view, feature) }
+  for feature in [Feature.fingerprint, :bearing, :shape] {
+    @pair_equal(ones, others, view, feature)
+  }
 }
 
 // Pairs those with the same label and the same feature, as the leads suggest if there's a choice.

@@ -2,6 +2,7 @@
 // the same label, and with --names those that share a title or a name. Where several share a label,
 // the pairing with the lowest `tally.Cost` that's found wins. README.md has the rules, under "When
 // labels repeat" and "When a label changes".
+import ./area_search
 import ./blend
 import ./guess
 import ./known { Known }
@@ -9,7 +10,6 @@ import ./lineup
 import ./naming { Naming }
 import ./org { Org }
 import ./pairing { Pairing }
-import ./review
 import ./seats { Clues }
 import ./side { Feature, Sides }
 import ./single_move
@@ -142,9 +142,9 @@ fn best_found(sides: Sides) -> Pairing {
 
   // The distinctive teams are given their best chance before anything may break them up.
   if best.cost().is_complex {
-    review.improve(edit best, keeps_teams: true)
+    area_search.improve(edit best, keeps_teams: true)
     blend.improve(edit best, in_place.pairs)
-    review.improve(edit best, keeps_teams: false)
+    area_search.improve(edit best, keeps_teams: false)
   }
 
   if best.cost() < in_place.cost() { best.pairs } else { in_place.pairs }

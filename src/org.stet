@@ -152,7 +152,7 @@ pub fn Org.depth(self) -> Int {
 
 pub fn Org.head_count(self) -> Int { @positions.count(position => position.is_counted) }
 
-// The number of counted positions below each one, at any depth.
+// The number of counted positions below each one, at any depth. This is the list's Team.
 pub fn Org.head_counts(self) -> List<Int> {
   claim result.size == @positions.size
   claim every boss in 0..@positions.size {
@@ -162,8 +162,8 @@ pub fn Org.head_counts(self) -> List<Int> {
   @totals_below(:counted)
 }
 
-// The same for all positions, whether they're counted or not.
-pub fn Org.team_sizes(self) -> List<Int> {
+// The same for all positions, whether they're counted or not. This is the shape of the tree.
+pub fn Org.positions_below(self) -> List<Int> {
   claim result.size == @positions.size
   claim every boss in 0..@positions.size {
     result[boss] == count_below(@positions, :everyone, boss, 0, @positions.size)
@@ -216,7 +216,7 @@ fn Org.totals_below(self, scope: Scope) -> List<Int> {
 // Dotted lines never add to a head count: the solid lines alone settle every team's size.
 pub proof fn dotted_lines_count_for_nothing(one: Org, other: Org) {
   require one.positions == other.positions
-  claim one.team_sizes() == other.team_sizes()
+  claim one.positions_below() == other.positions_below()
   claim one.head_counts() == other.head_counts() and one.head_count() == other.head_count()
 }
 

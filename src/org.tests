@@ -8,7 +8,7 @@ test "sizes, depths and order of a small organization" {
     _ = org.add(position)
   }
 
-  expect org.team_sizes() == [5, 2, 0, 1, 0, 0]
+  expect org.positions_below() == [5, 2, 0, 1, 0, 0]
   expect org.depths() == [0, 1, 1, 2, 1, 3]
   expect org.reading_order() == [0, 4, 1, 3, 5, 2]
 }

@@ -13,10 +13,10 @@ import ./reference
 // any such row has begun another. `title` is the key of its other words.
 pub data Titled { section: Size, printed: Printed, title: Text, may_be_reference: Bool }
 
-// What may lie between a title and a page number. Of these, two spaces or one of `marks` sets it
-// off.
-const marks = "\t:-–—"
-const filling = " \u{a0}=*~_{marks}"
+// What may lie between a title and a page number. Of these, two spaces or one of `separators` sets
+// it off.
+const separators = "\t:-–—"
+const filling = " \u{a0}=*~_{separators}"
 
 pub fn parse(line: Str, section: Size, row: Int) -> Titled? {
   lower = line.lower_ascii()
@@ -36,7 +36,7 @@ pub fn parse(line: Str, section: Size, row: Int) -> Titled? {
     is_set_off = if key.is_empty() {
       before.has('(') and number.total is not none
     } else {
-      before.has('(') or is_spaced or gap.chars.any(c => marks.chars.has(c))
+      before.has('(') or is_spaced or gap.chars.any(c => separators.chars.has(c))
     }
 
     if not is_set_off { continue }

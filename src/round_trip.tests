@@ -73,7 +73,7 @@ fn check_reading(typist: Typist) {
   people = people_of(found, typed)
   expect people.sorted() == typist.everyone()
 
-  (team_sizes, depths) = (found.org.team_sizes(), found.org.depths())
+  (positions_below, depths) = (found.org.positions_below(), found.org.depths())
   for id, position in found.org.positions {
     person = people[id]
     expect position.label.lines == typist.name(person)
@@ -81,7 +81,7 @@ fn check_reading(typist: Typist) {
       == if person == 0 { none } else { some(typist.boss(person)) }
     expect position.is_assistant == typist.is_assistant(person)
     expect depths[id] == superiors(typist, person).size
-    expect team_sizes[id] == people.count(other => superiors(typist, other).has(person))
+    expect positions_below[id] == people.count(other => superiors(typist, other).has(person))
   }
 
   expect found.org.dotted.values()

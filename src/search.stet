@@ -40,7 +40,7 @@ fn slots_of(tally: Tally, ones: [Size], others: [Size]) -> List<Slot> {
   (before, after) = (tally.sides.before, tally.sides.after)
   (twins, other_twins) = (
     twins_of(before, ones),
-    twins_of(after, others.filter(id => after.team_sizes[id] == 0).sorted()),
+    twins_of(after, others.filter(id => after.positions_below[id] == 0).sorted()),
   )
   ones.map(one => {
     alike = others.filter(other => after.keys[other] == before.keys[one])

@@ -1,21 +1,21 @@
 // What's known of each position in the two charts that are compared, before any are paired.
+import ./fingerprints
 import ./known { Identity, Known }
-import ./marks
 import ./org { DottedLine, Org }
 
 // The numbers in the first six lists mean the same in both charts.
 pub data Side {
   org: read Org,
-  keys: List<Size>,      // The same for the same label, or for a known pair.
-  patterns: List<Size>,  // The same if two positions and their whole teams look the same.
-  shapes: List<Size>,    // The same if their own roles are too.
-  looks: List<Size>,     // The same if their teams' dotted lines also lead to the same labels.
-  bearings: List<Size>,  // The same if those lines also have the same directions.
-  marks: List<u64>,      // These tell apart the same looks, by just where those lines lead.
+  keys: List<Size>,         // The same for the same label, or for a known pair.
+  patterns: List<Size>,     // The same if two positions and their whole teams look the same.
+  shapes: List<Size>,       // The same if their own roles are too.
+  looks: List<Size>,        // The same if their teams' dotted lines also lead to the same labels.
+  bearings: List<Size>,     // The same if those lines also have the same directions.
+  fingerprints: List<u64>,  // These tell apart the same looks, by just where those lines lead.
   by_key: Map<Size, List<Size>>,
   reports: List<List<Size>>,
   dotted: List<List<DottedLine>>,  // The lines that end at each position.
-  team_sizes: List<Int>,
+  positions_below: List<Int>,
 }
 
 // `distinctive` has the managers of the teams whose pattern is in each chart just once.
@@ -50,7 +50,7 @@ pub fn Sides.with_keys(current: Org, proposed: Org, keys: [Size]) -> Sides {
   before = Side(current, keys[..current.size()], edit numbers)
   after = Side(proposed, keys[current.size()..], edit numbers)
   once = once_in_each(before.patterns, after.patterns) + once_in_each(before.shapes, after.shapes)
-  distinctive = Map.of_pairs(once.filter(((id, _)) => before.team_sizes[id] > 0))
+  distinctive = Map.of_pairs(once.filter(((id, _)) => before.positions_below[id] > 0))
   Sides { before, after, distinctive }
 }
 
@@ -127,11 +127,11 @@ fn Side.new(whole: Org, take keys: List<Size>, edit numbers: Numbers) -> Side {
     shapes,
     looks,
     bearings,
-    marks: marks.of(whole, looks),
+    fingerprints: fingerprints.of(whole, looks),
     by_key: places_of(keys),
     reports,
     dotted,
-    team_sizes: whole.team_sizes(),
+    positions_below: whole.positions_below(),
   }
 }
 
@@ -144,11 +144,11 @@ fn direction(line: DottedLine, id: Size) -> Size {
   if line.is_between_peers { 0 } else if line.report == id { 1 } else { 2 }
 }
 
-pub type Feature = mark | bearing | look | shape | key
+pub type Feature = fingerprint | bearing | look | shape | key
 
 pub fn Side.feature(self, id: Size, feature: Feature) -> u64 {
   match feature {
-    :mark => @marks[id]
+    :fingerprint => @fingerprints[id]
     :bearing => u64(@bearings[id])
     :look => u64(@looks[id])
     :shape => u64(@shapes[id])

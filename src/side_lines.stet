@@ -2,7 +2,7 @@
 // depend on another page, so it's done once every page has been traced.
 import ./figure { Figure, reports_of, set_manager, solidly_linked }
 import ./grid { Spot }
-import ./names { Names }
+import ./label_index { LabelIndex }
 import ./remark { Refusal }
 
 // A solid line that meets every name from the side, so its shape doesn't say who assists whom.
@@ -11,7 +11,7 @@ pub data SideLine { spot: Spot, figures: List<Size> }
 // The signs that a figure is the manager on a side line, surest first.
 type Standing = has_manager | has_reports | is_marked | is_named_elsewhere
 
-fn standings_of(figures: [Figure], linked: Names) -> List<Standing?> {
+fn standings_of(figures: [Figure], linked: LabelIndex) -> List<Standing?> {
   reports = reports_of(figures)
   List.filled_by(figures.size, id => {
     name = figures[id].label

@@ -1,5 +1,6 @@
-// Tells apart lookalikes that have dotted lines. Each gets a mark of its own, which doesn't depend
-// on the chart's left-to-right order, so it has the same mark when the chart is drawn again.
+// Tells apart lookalikes that have dotted lines. Each gets a fingerprint of its own, which doesn't
+// depend on the chart's left-to-right order, so it has the same fingerprint when the chart is drawn
+// again.
 import graph { UnionFind }
 import splitmix { mix }
 import ./org { Org }
@@ -11,18 +12,19 @@ type Relation = manager | report | dotted_manager | dotted_report | dotted_peer
 
 data Link { relation: Relation, to: Size }
 
-// Marks are hashes, which start from each position's look, and take in its neighbors' marks until
-// no two are the same. A position with no dotted line in its team keeps the mark of its look.
+// Fingerprints are hashes, which start from each position's look, and take in its neighbors'
+// fingerprints until no two are the same. A position with no dotted line in its team keeps the
+// fingerprint of its look.
 pub fn of(whole: Org, looks: [Size]) -> List<u64> {
-  var marker = Marker { links: links_of(whole), marks: looks.map(look => mix(u64(look))) }
+  var refiner = Refiner { links: links_of(whole), fingerprints: looks.map(look => mix(u64(look))) }
   ids = List<Size>.filled_by(whole.size(), id => id)
-  var alike = marker.refine(ids.filter(id => not marker.links[id].is_empty()))
-  while not alike.is_empty() and marker.steps < max_steps {
-    marker.single_out(alike)
-    alike = marker.refine(alike)
+  var alike = refiner.refine(ids.filter(id => not refiner.links[id].is_empty()))
+  while not alike.is_empty() and refiner.steps < max_steps {
+    refiner.single_out(alike)
+    alike = refiner.refine(alike)
   }
 
-  marker.marks
+  refiner.fingerprints
 }
 
 // The dotted lines, and the solid ones that lead from their ends to the top.
@@ -49,52 +51,54 @@ fn links_of(whole: Org) -> List<List<Link>> {
   links
 }
 
-data Marker { links: List<List<Link>>, marks: List<u64>, steps: Int = 0 }
+data Refiner { links: List<List<Link>>, fingerprints: List<u64>, steps: Int = 0 }
 
-// Takes in neighbors' marks until that tells no more apart, and returns those who are still alike.
-fn Marker.refine(edit self, take ids: List<Size>) -> List<Size> {
+// Takes in neighbors' fingerprints until that tells no more apart, and returns those who are still
+// alike.
+fn Refiner.refine(edit self, take ids: List<Size>) -> List<Size> {
   var alike = ids
   loop {
     var counts = Map<u64, Int>()
-    for id in alike { counts.increment(@marks[id]) }
-    alike.retain(id => counts.get(@marks[id]) != 1)
+    for id in alike { counts.increment(@fingerprints[id]) }
+    alike.retain(id => counts.get(@fingerprints[id]) != 1)
     refined = alike.map(id => @with_neighbors(id))
-    for index, id in alike { @marks[id] = refined[index] }
+    for index, id in alike { @fingerprints[id] = refined[index] }
     @steps += alike.sum(id => @links[id].size)
     is_stable = Set.of(refined).size == counts.count((_, count) => count > 1)
     if is_stable or @steps >= max_steps { return alike }
   }
 }
 
-fn Marker.with_neighbors(self, id: Size) -> u64 {
-  var sum = @marks[id]
+fn Refiner.with_neighbors(self, id: Size) -> u64 {
+  var sum = @fingerprints[id]
   for link in @links[id] {
-    sum = sum +% mix(@marks[link.to] +% u64(Int(link.relation) + 1))
+    sum = sum +% mix(@fingerprints[link.to] +% u64(Int(link.relation) + 1))
   }
 
   mix(sum)
 }
 
-// Gives a new mark to one of each connected group, and numbers the groups that are the same.
-fn Marker.single_out(edit self, alike: [Size]) {
+// Gives a new fingerprint to one of each connected group, and numbers the groups that are the same.
+fn Refiner.single_out(edit self, alike: [Size]) {
   var counts = Map<u64, Int>()
   for group in @groups(alike) {
     // The choice can't depend on the order, so it goes by what would come of each.
     var outcomes = List<(u64, Size)>()
     for id in group {
-      if @marks[id] != @marks[group[0]] { break }
+      if @fingerprints[id] != @fingerprints[group[0]] { break }
       outcomes.push((@outcome(group, id), id))
       if @steps >= max_steps / 2 { break }
     }
 
     (outcome, chosen) = outcomes.min() else panic("a group's first position is always tried")
     counts.increment(outcome)
-    @marks[chosen] = mix(outcome +% u64(counts.get(outcome) else panic("it was just counted")))
+    @fingerprints[chosen] =
+      mix(outcome +% u64(counts.get(outcome) else panic("it was just counted")))
   }
 }
 
-// The groups that lines join, each in the order of its marks.
-fn Marker.groups(self, alike: [Size]) -> List<List<Size>> {
+// The groups that lines join, each in the order of its fingerprints.
+fn Refiner.groups(self, alike: [Size]) -> List<List<Size>> {
   members = Set.of(alike)
   var joined = UnionFind(), groups = Map<Size, List<Size>>()
   for id in alike {
@@ -103,20 +107,20 @@ fn Marker.groups(self, alike: [Size]) -> List<List<Size>> {
     }
   }
 
-  for id in alike.sorted_by(each => @marks[each]) {
+  for id in alike.sorted_by(each => @fingerprints[each]) {
     groups.get_or_insert(joined.find(id), []).push(id)
   }
 
   groups.values()
 }
 
-// A hash of the marks and lines that a group would have if one of it were singled out.
-fn Marker.outcome(edit self, group: [Size], chosen: Size) -> u64 {
-  saved = group.map(id => @marks[id])
-  @marks[chosen] = mix(@marks[chosen])
+// A hash of the fingerprints and lines that a group would have if one of it were singled out.
+fn Refiner.outcome(edit self, group: [Size], chosen: Size) -> u64 {
+  saved = group.map(id => @fingerprints[id])
+  @fingerprints[chosen] = mix(@fingerprints[chosen])
   _ = @refine(group)
   var sum: u64 = 0
   for id in group { sum = sum +% @with_neighbors(id) }
-  for index, id in group { @marks[id] = saved[index] }
+  for index, id in group { @fingerprints[id] = saved[index] }
   sum
 }

@@ -67,7 +67,7 @@ fn doubts(sides: Sides, chart: Side, kept: [Size]) -> List<Bool> {
 fn Atlas.add(edit self, chart: Side, is_in_doubt: [Bool], place: fn(Size) -> Place) {
   for id, reports in chart.reports {
     if is_in_doubt[id] { @in_doubt.add(place(id)) }
-    var near = reports.sorted_by(report => -chart.team_sizes[report])
+    var near = reports.sorted_by(report => -chart.positions_below[report])
     if chart.manager(id) is some(boss) { near.insert(0, boss) }
     @neighbors[place(id)] = near.filter(each => is_in_doubt[each]).map(each => place(each))
   }
@@ -120,7 +120,7 @@ fn search_ranks(sides: Sides) -> List<Int> {
     rank += 1
     waiting.extend(
       before.reports[id].sorted_by(
-        each => (not unchanged.has(before.shapes[each]), before.team_sizes[each])
+        each => (not unchanged.has(before.shapes[each]), before.positions_below[each])
       )
     )
   }
