@@ -332,5 +332,5 @@ fn Assembly.is_announced(self, figure: Figure, position: Size) -> Bool {
 
 // Whether a repeat has words that the list will leave out, as "Cy / CTO" has beside "CTO".
 fn Assembly.says_more(self, figure: Figure, position: Size) -> Bool {
-  figure.label.parts().has(@org.positions[position].label.key())
+  figure.label.part_keys().has(@org.positions[position].label.key())
 }

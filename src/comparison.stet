@@ -209,10 +209,10 @@ table Relabeling | heading: Str {
 }
 
 fn Story.relabeling(self, id: Size, naming: Naming?) -> Relabeling {
-  parts = naming else return :renamed
+  scheme = naming else return :renamed
   (was, now) = (@before.org.positions[id].label, @after.org.positions[@counterpart(id)].label)
-  if parts.shares(was, now, :title) { return :new_holder }
-  if parts.shares(was, now, :name) { :new_title } else { :renamed }
+  if scheme.shares(was, now, :title) { return :new_holder }
+  if scheme.shares(was, now, :name) { :new_title } else { :renamed }
 }
 
 // A section for each kind of new label.

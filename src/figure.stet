@@ -38,9 +38,17 @@ pub data Stub { spot: Spot, style: Style, is_flat: Bool }
 
 pub fn Figure.new(block: Block, frame: Frame?, page: Page) -> Figure {
   (lines, found) = reference.separate(block.lines)
-  halves = if found is none { [] } else { block.lines.flat_map(line => reference.halves(line)) }
+  parts_around_references = if found is none {
+    []
+  } else {
+    block.lines.flat_map(line => reference.parts_around(line))
+  }
+
   Figure {
-    label: Label { lines: if lines.is_empty() { block.lines } else { lines }, halves },
+    label: Label {
+      lines: if lines.is_empty() { block.lines } else { lines },
+      parts_around_references,
+    },
     page: page.number,
     page_start: page.grid.first_row,
     spot: block.spot,

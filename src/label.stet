@@ -5,37 +5,41 @@ const part_ends = ascii_set(",()")
 
 pub const spaced_dashes: List<Text> = [" - ", " – ", " — "]
 
-// A label has a line for each row of the chart that it was stacked on. Where a page reference was
-// taken out of a line, `halves` has the words before it and after it.
-pub data Label { lines: List<Text>, halves: List<Text> = [] }
+// A label has a line for each row of the chart that it was stacked on. Its parts are what a repeat
+// may give in its place, such as a name or a title: each line, and whatever is set off in one by
+// commas, round brackets, spaced dashes or a page reference.
+pub data Label {
+  lines: List<Text>,
+  parts_around_references: List<Text> = [],  // The lines no longer show where the references were.
+}
 
 pub fn Label.text(self) -> Text { @lines.join(" / ") }
 
 // Labels with the same key name the same thing, however they're wrapped or capitalized.
 pub fn Label.key(self) -> Text { key_of(@lines.join(" ")) }
 
-// The keys of a label's lines, and of what commas, round brackets and spaced dashes separate, such
-// as a name and a title.
-pub fn Label.parts(self) -> List<Text> {
-  var pieces = Set.of(@clauses() + @lines.flat_map(line => pieces_of(line)) + @halves)
+// The keys of a label's parts, other than that of the whole label.
+pub fn Label.part_keys(self) -> List<Text> {
+  var parts = Set.of(
+    @comma_parts() + @lines.flat_map(line => smallest_parts(line)) + @parts_around_references
+  )
 
   // Keys are slow to work out, so the whole label's is only done once.
-  _ = pieces.swap_remove(@lines.join(" "))
+  _ = parts.swap_remove(@lines.join(" "))
   whole = @key()
-  Set.of(pieces.map(piece => key_of(piece)))
-    .keys()
-    .filter(part => part != whole and not part.is_empty())
+  Set.of(parts.map(part => key_of(part))).keys().filter(key => key != whole and not key.is_empty())
 }
 
-// The lines, and what commas alone separate.
-fn Label.clauses(self) -> List<Text> {
-  @lines.flat_map(line => [line] + line.split(',').map(clause => "{clause}"))
+// The parts that are a line, or are set off by commas alone.
+fn Label.comma_parts(self) -> List<Text> {
+  @lines.flat_map(line => [line] + line.split(',').map(part => "{part}"))
 }
 
-fn pieces_of(take line: Text) -> List<Text> {
+// The parts of a line, when it's cut at every comma, round bracket and spaced dash.
+fn smallest_parts(take line: Text) -> List<Text> {
   var divided = line
   for dash in spaced_dashes { divided = divided.replace(dash, ",") }
-  divided.split_in(part_ends).map(piece => "{piece}")
+  divided.split_in(part_ends).map(part => "{part}")
 }
 
 // Whether just one of two forms of a label is a vacancy, and only brackets or a dash set the other
@@ -43,7 +47,7 @@ fn pieces_of(take line: Text) -> List<Text> {
 pub fn Label.differs_by_vacancy(self, other: Label) -> Bool {
   if @is_vacancy() == other.is_vacancy() { return false }
   (vacancy, filled) = if @is_vacancy() { (self, other) } else { (other, self) }
-  not vacancy.clauses().any(clause => key_of(clause) == filled.key())
+  not vacancy.comma_parts().any(part => key_of(part) == filled.key())
 }
 
 // Whether `shorter` can stand for this label with no mark or team, as "Cy" can for "Cy / CTO".

@@ -10,7 +10,7 @@ pub fn LabelIndex.new() -> LabelIndex { LabelIndex {} }
 
 pub fn LabelIndex.add(edit self, label: Label, id: Size) {
   @by_key.get_or_insert(label.key(), []).push(id)
-  for part in label.parts() { @by_part.get_or_insert(part, []).push(id) }
+  for part in label.part_keys() { @by_part.get_or_insert(part, []).push(id) }
 }
 
 pub fn LabelIndex.exact(self, label: Label) -> List<Size> { @by_key.get(label.key()) else [] }
@@ -20,7 +20,7 @@ pub fn LabelIndex.count(self, label: Label) -> Size { @by_key.get(label.key())?.
 // Those of which `label` is a short form, as "Cy" is of "Cy / CTO", or the other way around.
 pub fn LabelIndex.abbreviated(self, label: Label) -> List<Size> {
   longer = @by_part.get(label.key()) else []
-  longer + label.parts().flat_map(part => @by_key.get(part) else [])
+  longer + label.part_keys().flat_map(part => @by_key.get(part) else [])
 }
 
 pub fn LabelIndex.alike(self, label: Label) -> List<Size> { @exact(label) + @abbreviated(label) }

@@ -34,9 +34,9 @@ pub fn pair_up(
       now = proposed.positions[other]
       given.forward.get(one) == some(some(other))
         or was.label.key() == now.label.key()
-        or (naming is some(parts)
-          and (parts.shares(was.label, now.label, :title)
-            or parts.shares(was.label, now.label, :name)))
+        or (naming is some(scheme)
+          and (scheme.shares(was.label, now.label, :title)
+            or scheme.shares(was.label, now.label, :name)))
     }
   }
 
@@ -57,8 +57,8 @@ pub fn pair_up(
   }
 
   var found = best_found(sides)
-  if naming is some(parts) {
-    found = with_new_labels(sides, given, Clues(current, proposed, given, parts), found)
+  if naming is some(scheme) {
+    found = with_new_labels(sides, given, Clues(current, proposed, given, scheme), found)
   }
 
   equal = pairing.by_keys(sides.before.keys, sides.after.keys, found)
@@ -112,7 +112,7 @@ fn with_guesses(
       or (equal.forward[one] is none
         and result.forward[one] is some(other)
         and given.leaves_open(one, other)
-        and naming.shares_a_part(was.label, proposed.positions[other].label))
+        and naming.shares_title_or_name(was.label, proposed.positions[other].label))
   }
 
   var pairs = copy equal
@@ -120,7 +120,7 @@ fn with_guesses(
     other = guessed.forward[one] else continue
     if not pairs.add(one, other) { continue }
     if not given.leaves_open(one, other) { panic("a guess leaves alone those who are given") }
-    if not naming.shares_a_part(was.label, proposed.positions[other].label) {
+    if not naming.shares_title_or_name(was.label, proposed.positions[other].label) {
       panic("a guess shares a title or a name")
     }
   }

@@ -4,38 +4,38 @@ import ./label { Label }
 // Where the name is in each label.
 pub type Naming = first | last
 
-// Positions are paired by their parts in this order.
-pub type Part = title | name
+// Positions are paired by these in this order.
+pub type Field = title | name
 
-// The key of one part of a label. It's none if that part can match nothing.
-pub fn Naming.key(self, whole: Label, part: Part) -> Text? {
+// The key of one field of a label. It's none if that field can match nothing.
+pub fn Naming.key(self, whole: Label, field: Field) -> Text? {
   (name, title) = try @divide(whole)
-  key = label.key_of(match part {
+  key = label.key_of(match field {
     :title => title
     :name => name
   })
 
-  is_nobody = part == :name and label.means_nobody(key)
+  is_nobody = field == :name and label.means_nobody(key)
   if key.is_empty() or is_nobody { none } else { key }
 }
 
-pub fn Naming.shares(self, one: Label, other: Label, part: Part) -> Bool {
-  @key(one, part) is some(key) and @key(other, part) == key
+pub fn Naming.shares(self, one: Label, other: Label, field: Field) -> Bool {
+  @key(one, field) is some(key) and @key(other, field) == key
 }
 
-pub fn Naming.shares_a_part(self, one: Label, other: Label) -> Bool {
+pub fn Naming.shares_title_or_name(self, one: Label, other: Label) -> Bool {
   @shares(one, other, :title) or @shares(one, other, :name)
 }
 
 // A label's name and title, as they're typed.
 fn Naming.divide(self, whole: Label) -> (Text, Text)? {
-  var pieces = copy whole.lines
-  if whole.lines is [line] { pieces = line.split(',').map(piece => "{piece}") }
-  if pieces.size < 2 { return none }
-  name = pieces.remove(match self {
+  var parts = copy whole.lines
+  if whole.lines is [line] { parts = line.split(',').map(part => "{part}") }
+  if parts.size < 2 { return none }
+  name = parts.remove(match self {
     :first => 0
-    :last => pieces.size - 1
+    :last => parts.size - 1
   })
 
-  (name, pieces.join(" "))
+  (name, parts.join(" "))
 }

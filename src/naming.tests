@@ -21,5 +21,5 @@ test "a vacancy has no name, and a part with no words is no part" {
   expect name_and_title(:first, ["Al Open", "TBD"]) == ["al open", "tbd"]
 
   (buyer, clerk) = (Label { lines: ["Vacant, Buyer"] }, Label { lines: ["Vacant, Clerk"] })
-  expect not Naming.first.shares(buyer, clerk, each(Part.all))
+  expect not Naming.first.shares(buyer, clerk, each(Field.all))
 }

@@ -28,9 +28,9 @@ pub fn separate(lines: [Text]) -> (List<Text>, Reference?) {
     may_wrap = lines.get(next + 1) is some(below) and not below.has('(') and not below.has('[')
     wrapped = if may_wrap { cut("{lines[next]} {lines[next + 1]}", lines[next].size) } else { none }
     at_end = wrapped else cut(lines[next], lines[next].size)
-    (pieces, inner) = split_at_inner(at_end?.0 else lines[next])
-    var name = copy pieces[0]
-    for piece in pieces[1..] { name = rejoined(name, piece) }
+    (parts, inner) = split_at_inner(at_end?.0 else lines[next])
+    var name = copy parts[0]
+    for part in parts[1..] { name = rejoined(name, part) }
     if not name.is_empty() { kept.push(name) }
     found.append(inner)
     if at_end is some((_, reference)) { found.push(reference) }
@@ -83,23 +83,23 @@ fn dividers(line: Str) -> List<Int> {
 // Splits a line at the references that are in brackets or follow a spaced dash.
 fn split_at_inner(line: Str) -> (List<Text>, List<Reference>) {
   stops = dividers(line)
-  var pieces = List<Text>(), found = List<Reference>(), done = 0
+  var parts = List<Text>(), found = List<Reference>(), done = 0
   for index, start in stops {
     if start < done { continue }
     (end, reference) = reference_at(line, start, stops[index + 1..]) else continue
-    pieces.push(line[done..start])
+    parts.push(line[done..start])
     found.push(reference)
     done = end
   }
 
-  pieces.push(line[done..])
-  (pieces, found)
+  parts.push(line[done..])
+  (parts, found)
 }
 
 // The words on either side of a reference in mid-line, which still divides them.
-pub fn halves(line: Str) -> List<Text> {
-  pieces = split_at_inner(line).0.filter(piece => not piece.is_blank())
-  if pieces.size > 1 { pieces } else { [] }
+pub fn parts_around(line: Str) -> List<Text> {
+  parts = split_at_inner(line).0.filter(part => not part.is_blank())
+  if parts.size > 1 { parts } else { [] }
 }
 
 // The reference that begins at the divider `start`, and where it ends. `stops` are the later

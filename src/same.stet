@@ -2,7 +2,7 @@
 import unicode
 import ./known { Known }
 import ./label
-import ./naming { Naming, Part }
+import ./naming { Naming, Field }
 import ./org { Org }
 import ./remark
 
@@ -32,28 +32,28 @@ data Directory {
   org: read Org,
   title: Text,
   by_label: Map<Text, List<Size>>,
-  by_part: Map<Text, List<Size>>,
+  by_field: Map<Text, List<Size>>,
 }
 
 fn Directory.new(whole: Org, title: Str, naming: Naming?) -> Directory {
   from whole
 
-  var by_label = Map<Text, List<Size>>(), by_part = Map<Text, List<Size>>()
+  var by_label = Map<Text, List<Size>>(), by_field = Map<Text, List<Size>>()
   for id, position in whole.positions {
     by_label.get_or_insert(position.label.key(), []).push(id)
-    for key in Set.of(Part.all.filter_map(part => naming?.key(position.label, part))) {
-      by_part.get_or_insert(key, []).push(id)
+    for key in Set.of(Field.all.filter_map(field => naming?.key(position.label, field))) {
+      by_field.get_or_insert(key, []).push(id)
     }
   }
 
-  Directory { org: whole, title, by_label, by_part }
+  Directory { org: whole, title, by_label, by_field }
 }
 
 // The one position that a side of a line fits, or none if that side is blank.
 fn Directory.find(self, side: Str, taken: Map<Size, Size?>, line_number: Int) -> Size? {
   if side.is_empty() { return none }
   key = label.key_of(side)
-  ids = @by_label.get(key) else @by_part.get(key) else []
+  ids = @by_label.get(key) else @by_field.get(key) else []
   problem = match ids {
     [] => "fits no position in the {@title} chart"
     [id] if not taken.has(id) => return id

@@ -1,13 +1,13 @@
 // Pairs positions whose labels differ, by a title or a name that they share. These are steps 3 and
 // 4 in README.md, under "When a label changes".
 import ./known { Known }
-import ./naming { Naming, Part }
+import ./naming { Naming, Field }
 import ./org { Org, top }
 import ./pairing { Pairing }
 import ./side { Sides }
 
 // A title or a name, by a number that means the same in both charts.
-data Clue { part: Part, number: Size }
+data Clue { field: Field, number: Size }
 
 pub type Clues {
   before: List<List<Clue>>,
@@ -23,8 +23,8 @@ pub fn Clues.new(current: Org, proposed: Org, given: Known, naming: Naming) -> C
   }
 
   everyone = clues.holders(current.reading_order(), proposed.reading_order())
-  clues.unique = Part.all
-    .flat_map(part => everyone.filter_map((clue, holders) => if clue.part == part {
+  clues.unique = Field.all
+    .flat_map(field => everyone.filter_map((clue, holders) => if clue.field == field {
       holders.only()
     } else {
       none
@@ -38,15 +38,15 @@ pub fn Clues.new(current: Org, proposed: Org, given: Known, naming: Naming) -> C
 }
 
 fn clues_of(whole: Org, naming: Naming, edit numbers: Map<Text, Size>) -> List<List<Clue>> {
-  whole.positions.map(position => Part.all.filter_map(part => {
-    key = try naming.key(position.label, part)
-    Clue { part, number: numbers.get_or_insert(key, numbers.size) }
+  whole.positions.map(position => Field.all.filter_map(field => {
+    key = try naming.key(position.label, field)
+    Clue { field, number: numbers.get_or_insert(key, numbers.size) }
   }))
 }
 
 // A number for the title of each current position, and then of each proposed one.
 pub fn Clues.titles(self) -> List<Size?> {
-  (@before + @after).map(clues => clues.first_where(clue => clue.part == :title)?.number)
+  (@before + @after).map(clues => clues.first_where(clue => clue.field == :title)?.number)
 }
 
 // The current and the proposed positions that have one clue.
@@ -76,9 +76,9 @@ pub fn Clues.same_seats(self, ones: [Size], others: [Size]) -> List<(Size, Size)
   // A clue is only tried again once it has lost a holder, so a wide team is quick.
   var untried = holders.keys()
   while not untried.is_empty() {
-    for part in Part.all {
-      due = untried.filter(clue => clue.part == part)
-      untried.retain(clue => clue.part != part)
+    for field in Field.all {
+      due = untried.filter(clue => clue.field == field)
+      untried.retain(clue => clue.field != field)
       for clue in due {
         (one, other) = holders.get(clue)?.only() else continue
         found.push((one, other))
