@@ -272,12 +272,12 @@ fn Assembly.repeated_report(self, report: Size, known: LabelIndex, drawn: LabelI
   tied = candidates.filter(id => @refers_to(id, figure.page) or @is_referred_to(id, figure))
   if @likeliest(figure, tied, is_mention: false) is [only] { return only }
   [only] = candidates else return none
-  (own_pages, other_pages) = (figure.referred_pages(), @referred_pages(only))
+  (own_pages, other_pages) = (figure.typed_numbers(), @typed_numbers(only))
   lead_apart =
     own_pages.size > 0 and other_pages.size > 0 and not own_pages.any(page => other_pages.has(page))
 
   // In a file with no page breaks, "(see page 3)" and "(from page 2)" may well be one position.
-  may_look_back = figure.looks_back() and figure.page == @org.positions[only].page
+  may_look_back = figure.says_from() and figure.page == @org.positions[only].page
   if (lead_apart and not may_look_back) or drawn.count(figure.label) > 1 { none } else { only }
 }
 
@@ -287,8 +287,8 @@ fn Assembly.other_forms(self, figure: Figure, known: LabelIndex, drawn: LabelInd
   known.abbreviated(figure.label).filter(id => drawn.count(@org.positions[id].label) == 0)
 }
 
-fn Assembly.referred_pages(self, position: Size) -> List<Int> {
-  @drawn_as[position].flat_map(id => @figures[id].referred_pages())
+fn Assembly.typed_numbers(self, position: Size) -> List<Int> {
+  @drawn_as[position].flat_map(id => @figures[id].typed_numbers())
 }
 
 // In a file with no page breaks, a repeat's "(from page 1)" doesn't say that more is to come there.
@@ -325,9 +325,9 @@ fn Assembly.is_marked(self, position: Size) -> Bool {
 // Whether the chart itself says that there's a repeat, so that no note has to. For this, "next
 // page" may mean any page.
 fn Assembly.is_announced(self, figure: Figure, position: Size) -> Bool {
-  its_pages = @drawn_as[position].map(id => @figures[id].page) + @referred_pages(position)
-  (@is_marked(position) and @may_mean(@referred_pages(position), [figure.page]))
-    or (figure.is_marked() and @may_mean(figure.referred_pages(), its_pages))
+  its_pages = @drawn_as[position].map(id => @figures[id].page) + @typed_numbers(position)
+  (@is_marked(position) and @may_mean(@typed_numbers(position), [figure.page]))
+    or (figure.is_marked() and @may_mean(figure.typed_numbers(), its_pages))
 }
 
 // Whether a repeat has words that the list will leave out, as "Cy / CTO" has beside "CTO".

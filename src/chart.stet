@@ -131,7 +131,7 @@ fn Forest.add_awaited(edit self, figures: [Figure], id: Size) {
 }
 
 fn points_to(pointer: Figure, figure: Figure) -> Bool {
-  pointer.refers_to(figure.page) and not pointer.looks_back()
+  pointer.refers_to(figure.page) and not pointer.says_from()
 }
 
 // The figures that page references say one with a team goes on from, and that have to be joined
@@ -151,7 +151,7 @@ fn Forest.originals(self, figures: [Figure], id: Size) -> List<Size> {
   }
 
   // Its own reference to a later page may only say where the team goes on.
-  goes_on = if figure.looks_back() {
+  goes_on = if figure.says_from() {
     alike.any(other => figures[other].page < figure.page and figure.refers_to(figures[other].page))
   } else {
     figure.leads_on or not pointing.is_empty()
@@ -252,7 +252,7 @@ fn check_pages(figures: [Figure], placed: [Size?]) {
 
   if charted.size == 1 { return }
   for id, figure in figures {
-    missing = figure.referred_pages().filter(page => not (charted.has(page) or covers.has(page)))
+    missing = figure.typed_numbers().filter(page => not (charted.has(page) or covers.has(page)))
     if placed[id] is not none and missing.first() is some(page) {
       fail Refusal {
         spot: figure.spot,

@@ -1,5 +1,5 @@
 // What a chart shows, as it's drawn: each block of words, and whom it hangs from.
-import ./figure { Figure }
+import ./figure { Figure, are_numbered_apart }
 import ./links { DottedLink }
 import ./pages { Page }
 import ./remark { Note }
@@ -30,7 +30,7 @@ fn Drawing.settle_references(edit self) {
   if @figures.all(figure => figure.reference is none) { return }
   bosses = Set.of(@figures.filter_map(figure => figure.manager)).keys()
   numbers = Set.of(bosses.map(id => @figures[id].page))
-  is_numbered = numbers.size >= max(2, Set.of(bosses.map(id => @figures[id].page_start)).size)
+  is_numbered = numbers.size > 1 and are_numbered_apart(@figures, bosses)
   heads = Set.of(
     bosses
       .filter(id => @figures[id].manager is none)
@@ -39,9 +39,9 @@ fn Drawing.settle_references(edit self) {
 
   for edit figure in @figures {
     if figure.reference is none { continue }
-    var meant = figure.referred_pages()
-    if is_numbered and figure.reference?.names_previous == true { meant.push(figure.page - 1) }
-    if is_numbered and figure.looks_ahead() { meant.push(figure.page + 1) }
+    var meant = figure.typed_numbers()
+    if is_numbered and figure.reference?.says_previous == true { meant.push(figure.page - 1) }
+    if is_numbered and figure.says_next() { meant.push(figure.page + 1) }
     key = figure.label.key()
     figure.leads_on = meant.any(page => heads.has((key, page)))
     figure.meant_pages = meant

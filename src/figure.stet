@@ -64,16 +64,16 @@ pub fn Figure.is_marked(self) -> Bool {
   @reference is not none or @stubs.any(stub => not stub.is_flat)
 }
 
-pub fn Figure.referred_pages(self) -> List<Int> { @reference?.pages else [] }
+pub fn Figure.typed_numbers(self) -> List<Int> { @reference?.numbers else [] }
 
 pub fn Figure.refers_to(self, page: Int) -> Bool { @meant_pages.has(page) }
 
 // Whether its reference says "from", or is to an earlier page.
-pub fn Figure.names_origin(self) -> Bool { @looks_back() or @meant_pages.any(page => page < @page) }
+pub fn Figure.names_origin(self) -> Bool { @says_from() or @meant_pages.any(page => page < @page) }
 
-pub fn Figure.looks_back(self) -> Bool { @reference?.looks_back else false }
+pub fn Figure.says_from(self) -> Bool { @reference?.says_from else false }
 
-pub fn Figure.looks_ahead(self) -> Bool { @reference?.looks_ahead else false }
+pub fn Figure.says_next(self) -> Bool { @reference?.says_next else false }
 
 pub fn Figure.quoted(self) -> Text { "\"{@label.text()}\"" }
 
@@ -96,6 +96,11 @@ pub fn set_manager(edit figures: List<Figure>, report: Size, boss: Size, is_assi
 
   figures[report].manager = boss
   figures[report].is_assistant = is_assistant
+}
+
+// Whether the pages that these figures are on each have a number of their own.
+pub fn are_numbered_apart(figures: [Figure], ids: [Size]) -> Bool {
+  Set.of(ids.map(id => figures[id].page)).size >= Set.of(ids.map(id => figures[id].page_start)).size
 }
 
 // The figures that hang from each figure: its assistants, and then the rest from left to right.

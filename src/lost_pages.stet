@@ -1,5 +1,5 @@
 // Looks for signs that a file lacks some of its pages.
-import ./figure { Figure }
+import ./figure { Figure, are_numbered_apart }
 import ./grid { Spot }
 import ./pages { Page }
 import ./remark { Note, Refusal }
@@ -10,16 +10,15 @@ pub fn check_next_pages(figures: [Figure], drawn_as: [List<Size>], has_breaks: B
   charted = drawn_as.flat_map(ids => ids)
 
   // Pages go by their numbers, unless two have the same one.
-  is_numbered = Set.of(charted.map(id => figures[id].page)).size
-    >= Set.of(charted.map(id => figures[id].page_start)).size
-  ranks = figures.map(figure => if is_numbered { figure.page } else { figure.page_start })
+  goes_by_number = are_numbered_apart(figures, charted)
+  ranks = figures.map(figure => if goes_by_number { figure.page } else { figure.page_start })
   last = charted.map(id => ranks[id]).max()
   for ids in drawn_as {
     lowest = ids.map(id => figures[id].spot.row).max()
     for id in ids {
       figure = figures[id]
       is_last = if has_breaks { ranks[id] == last } else { figure.spot.row == lowest }
-      if figure.looks_ahead() and is_last {
+      if figure.says_next() and is_last {
         message = "{figure.quoted()} refers to the next page, but no later page has a position"
         fail Refusal { spot: figure.spot, message }
       }

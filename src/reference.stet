@@ -4,19 +4,23 @@ import ./pages
 
 const max_range = 1000  // Of a longer range of pages, only the two ends are kept.
 
-// Says that a position is drawn somewhere else too, and on which pages if it knows. One that
-// `looks_back`, as "(from page 1)" does, is on a repeat. One that `looks_ahead` says "next page" or
-// "overleaf", and one that `names_previous` says "previous page" or "from overleaf".
-pub data Reference { pages: List<Int>, looks_back: Bool, looks_ahead: Bool, names_previous: Bool }
+// Says that a position is drawn somewhere else too. These are just its words, and any of them may
+// come together, as in "(from page 1) (see next page)".
+pub data Reference {
+  numbers: List<Int>,
+  says_from: Bool,      // As "(from page 1)" does, whether that page is earlier or later.
+  says_next: Bool,      // "Next page" or "overleaf".
+  says_previous: Bool,  // "Previous page" or "from overleaf".
+}
 
 // All that several references say, as one.
 pub fn combined(references: [Reference]) -> Reference? {
   if references.is_empty() { return none }
   Reference {
-    pages: references.flat_map(each => each.pages),
-    looks_back: references.any(each => each.looks_back),
-    looks_ahead: references.any(each => each.looks_ahead),
-    names_previous: references.any(each => each.names_previous),
+    numbers: references.flat_map(each => each.numbers),
+    says_from: references.any(each => each.says_from),
+    says_next: references.any(each => each.says_next),
+    says_previous: references.any(each => each.says_previous),
   }
 }
 
@@ -136,7 +140,7 @@ fn rejoined(before: Str, after: Str) -> Text {
 fn is_divider(c: Char?) -> Bool { c is some(',' | '-' | '–' | '—') }
 
 fn parse(text: Str) -> Reference? {
-  var numbers = List<Int>(), has_page = false, is_continued = false, looks_back = false
+  var numbers = List<Int>(), has_page = false, is_continued = false, says_from = false
   words = words_of(text)
   for index, word in words {
     match word {
@@ -146,7 +150,7 @@ fn parse(text: Str) -> Reference? {
       "p" if words.get(index + 1) == "to" => return none  // "P-4" is a pay grade.
       "page" | "pages" | "pg" | "p" | "pp" => has_page = true
       "next" | "previous" => is_continued = is_continued or text.lower_ascii().contains("page")
-      "from" => looks_back = true
+      "from" => says_from = true
       "see" | "on" | "to" | "and" => {}
       else => {
         if not has_page { return none }
@@ -163,12 +167,12 @@ fn parse(text: Str) -> Reference? {
   }
 
   // "From overleaf" is on the back of the leaf, and means the page before.
-  looks_ahead = (has_page and words.has("next"))
+  says_next = (has_page and words.has("next"))
     or (words.find_last_where(word => word == "overleaf") is some(at)
       and words.get(at - 1) != "from")
-  names_previous = (has_page and words.has("previous")) or words.join(" ").contains("from overleaf")
+  says_previous = (has_page and words.has("previous")) or words.join(" ").contains("from overleaf")
   if is_continued or not numbers.is_empty() {
-    Reference { pages: numbers, looks_back, looks_ahead, names_previous }
+    Reference { numbers, says_from, says_next, says_previous }
   } else {
     none
   }

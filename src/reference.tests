@@ -1,6 +1,6 @@
 fn separated(text: Str) -> Text {
   (name, reference) = separate(text.lines().map(line => "{line}"))
-  name.join("/") + if reference is some(found) { " {found.pages}" } else { "" }
+  name.join("/") + if reference is some(found) { " {found.numbers}" } else { "" }
 }
 
 test "a reference is found beside, below or above a name" {
