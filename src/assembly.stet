@@ -1,9 +1,9 @@
 // Joins the separate trees of a drawing into one organization. A figure with no manager above it
 // repeats a position that hangs somewhere else, and that position counts once.
 import ./figure { Figure }
-import ./label { Label }
 import ./label_index { LabelIndex }
-import ./org { Org, Position }
+import ./org
+import ./placement { Placement }
 import ./remark { Note, Refusal }
 
 pub type Assembly {
@@ -11,12 +11,8 @@ pub type Assembly {
   figure_reports: List<List<Size>>,
   leaders: LabelIndex,  // The figures that have a team, if there are pages.
   has_pages: Bool,      // Without page breaks, nothing shows where a reference's number leads.
-  pub org: Org,
-  pub notes: List<Note> = [],
-  pub readonly placed: List<Size?>,                // Each figure's position.
-  pub readonly drawn_as: List<List<Size>> = [],    // Each position's figures.
-  pub readonly labels: LabelIndex = LabelIndex(),  // Of the positions.
-  reports: List<List<Size>> = [],                  // Of the positions.
+  pub readonly so_far: Placement,
+  pub readonly notes: List<Note> = [],
   guesses: List<Guess> = [],
 }
 
@@ -30,35 +26,17 @@ pub fn Assembly.new(
   take figure_reports: List<List<Size>>,
   top: Size,
 ) -> Assembly {
-  whole = Org(position_of(figures[top], none))
-  placed = List<Size?>.filled(figures.size, none)
+  so_far = Placement(figures.size)
   has_pages = figures.any(figure => figure.manager is not none and figure.page != figures[top].page)
   var leaders = LabelIndex()
   for id, team in figure_reports {
     if has_pages and not team.is_empty() { leaders.add(figures[id].label, id) }
   }
 
-  var assembly = Assembly { figures, figure_reports, leaders, has_pages, org: whole, placed }
-  assembly.register(top, org.top)
+  var assembly = Assembly { figures, figure_reports, leaders, has_pages, so_far }
+  assembly.so_far.add(top, assembly.figures[top], none)
   assembly.place_team(top)
   assembly
-}
-
-fn position_of(figure: Figure, manager: Size?) -> Position {
-  Position {
-    label: figure.label,
-    manager,
-    is_assistant: figure.is_assistant,
-    spot: figure.spot,
-    page: figure.page,
-  }
-}
-
-fn Assembly.register(edit self, figure: Size, position: Size) {
-  @placed[figure] = position
-  @drawn_as.push([figure])
-  @reports.push([])
-  @labels.add(@figures[figure].label, position)
 }
 
 // Places a figure that has no manager, and its team, as a repeat of the position that it names.
@@ -66,7 +44,7 @@ fn Assembly.register(edit self, figure: Size, position: Size) {
 pub fn Assembly.join(edit self, head: Size, may_abbreviate: Bool) -> Bool {
   figure = copy @figures[head]
   is_mention = @figure_reports[head].is_empty()
-  exact = @labels.exact(figure.label)
+  exact = @so_far.labels.exact(figure.label)
   forms = @forms_of(head)
   candidates = if exact.is_empty() and may_abbreviate {
     forms
@@ -81,17 +59,15 @@ pub fn Assembly.join(edit self, head: Size, may_abbreviate: Bool) -> Bool {
   is_guess = is_abbreviated and not @is_announced(figure, position)
   if is_guess or @says_more(figure, position) { @note_repeat(figure, position) }
   is_confirmed = @may_go_on(position, figure.page) or @is_referred_to(position, figure)
-  first = @org.size()
-  @repeat(head, position)
+  first = @so_far.org.size()
+  @so_far.repeat(head, position)
   @place_team(head)
   if not is_confirmed {
-    @guesses.push(Guess { head, position, is_abbreviated, first, end: @org.size() })
+    @guesses.push(Guess { head, position, is_abbreviated, first, end: @so_far.org.size() })
   }
 
   true
 }
-
-fn Assembly.label(self, position: Size) -> read Label { @org.positions[position].label }
 
 // Whether a mark or a team suggests that a figure is a repeat.
 fn Assembly.has_sign(self, figure: Size) -> Bool {
@@ -101,7 +77,8 @@ fn Assembly.has_sign(self, figure: Size) -> Bool {
 // The positions that a head could repeat under a longer or a shorter label.
 fn Assembly.forms_of(self, head: Size) -> List<Size> {
   name = @figures[head].label
-  @labels.abbreviated(name).filter(id => @has_sign(head) or not @label(id).differs_by_vacancy(name))
+  @so_far.labels.abbreviated(name)
+    .filter(id => @has_sign(head) or not @so_far.label(id).differs_by_vacancy(name))
 }
 
 // Those of `forms` that page references tie to a figure, and so may win over the `exact` labels.
@@ -120,21 +97,25 @@ fn Assembly.tied_forms(self, repeat: Size, exact: [Size], forms: [Size]) -> List
 
 // Whether a position is on a figure's page under another label, which explains its reference there.
 fn Assembly.is_drawn_beside(self, position: Size, figure: Figure) -> Bool {
-  (@drawn_as[position] + @leaders.alike(@label(position))).any(
+  (@so_far.drawn_as[position] + @leaders.alike(@so_far.label(position))).any(
     id => @figures[id].page == figure.page
       and @figures[id].label.key() != figure.label.key()
-      and if @placed[id] is some(found) { found == position } else { @will_continue(id, position) }
+      and if @so_far.placed[id] is some(found) {
+        found == position
+      } else {
+        @will_continue(id, position)
+      }
   )
 }
 
 // Whether a figure that has a position's label in some form, and isn't placed yet, can go on from
 // it. It has to be a head or be below the same manager, and nobody else may have a closer label.
 fn Assembly.will_continue(self, leader: Size, position: Size) -> Bool {
-  closest = @labels.exact(@figures[leader].label)
+  closest = @so_far.labels.exact(@figures[leader].label)
   if not (closest.is_empty() or closest.has(position)) { return false }
   boss = @figures[leader].manager else return true
-  @org.positions[position].manager is some(manager)
-    and @labels.alike(@figures[boss].label).has(manager)
+  @so_far.org.positions[position].manager is some(manager)
+    and @so_far.labels.alike(@figures[boss].label).has(manager)
 }
 
 // Refuses a guess if a lookalike turned up later, unless that's somewhere below the head itself.
@@ -142,9 +123,9 @@ pub fn Assembly.check_guesses(self) {
   for guess in @guesses {
     figure = @figures[guess.head]
     alike = if guess.is_abbreviated {
-      @labels.abbreviated(figure.label)
+      @so_far.labels.abbreviated(figure.label)
     } else {
-      @labels.exact(figure.label)
+      @so_far.labels.exact(figure.label)
     }
 
     rivals = alike.filter(id => id >= guess.end and not @came_with(id, guess))
@@ -156,7 +137,7 @@ pub fn Assembly.check_guesses(self) {
 fn Assembly.came_with(self, position: Size, guess: Guess) -> Bool {
   var id = position
   while id >= guess.end {
-    id = @org.positions[id].manager else panic("only the top has no manager")
+    id = @so_far.org.positions[id].manager else panic("only the top has no manager")
   }
 
   id >= guess.first
@@ -171,19 +152,19 @@ fn Assembly.likeliest(self, figure: Figure, candidates: [Size], is_mention: Bool
   left = narrowed(left, id => @refers_to(id, figure.page))
   left = narrowed(left, id => @is_referred_to(id, figure))
   if left.size < 2 { return left }
-  exact = Set.of(@labels.exact(figure.label))
+  exact = Set.of(@so_far.labels.exact(figure.label))
   narrowed(left, id => exact.has(id))
 }
 
 fn Assembly.choose(self, figure: Figure, candidates: [Size], is_mention: Bool) -> Size {
   var left = @likeliest(figure, candidates, is_mention)
-  left = narrowed(left, id => @may_go_on(id, figure.page) and @drawn_as[id].size == 1)
+  left = narrowed(left, id => @may_go_on(id, figure.page) and @so_far.drawn_as[id].size == 1)
   [only] = left else fail @unclear_repeat(figure, left)
   only
 }
 
 fn Assembly.unclear_repeat(self, figure: Figure, candidates: [Size]) -> Refusal {
-  places = candidates.map(id => remark.place(@org.positions[id].spot)).join(", ")
+  places = candidates.map(id => remark.place(@so_far.org.positions[id].spot)).join(", ")
   message = "{figure.quoted()} could repeat any of the positions at {places}; "
     + "add \"(see page {figure.page})\" to the right one"
   Refusal { spot: figure.spot, message }
@@ -193,14 +174,6 @@ fn Assembly.unclear_repeat(self, figure: Figure, candidates: [Size]) -> Refusal 
 fn narrowed(candidates: [Size], passes: fn(Size) -> Bool) -> List<Size> {
   passing = candidates.filter(passes)
   if passing.is_empty() { candidates } else { passing }
-}
-
-fn Assembly.repeat(edit self, figure: Size, position: Size) {
-  // A repeat adds nobody.
-  claim @org.size() == (old @org).size()
-
-  @placed[figure] = position
-  @drawn_as[position].push(figure)
 }
 
 fn Assembly.note_repeat(edit self, figure: Figure, position: Size) {
@@ -216,7 +189,7 @@ fn Assembly.note_similar(edit self, figure: Figure, position: Size) {
 }
 
 fn Assembly.cited(self, position: Size) -> Text {
-  first = @org.positions[position]
+  first = @so_far.org.positions[position]
   "\"{first.label.text()}\" on line {first.spot.row + 1}"
 }
 
@@ -230,9 +203,12 @@ fn Assembly.place_team(edit self, head: Size) {
 
 // A continuation may draw some of a manager's reports again, to show where its own team belongs.
 fn Assembly.place_reports(edit self, boss: Size) {
-  manager = @placed[boss] else panic("a manager is placed before the reports")
+  manager = @so_far.placed[boss] else panic("a manager is placed before the reports")
   var known = LabelIndex(), drawn = LabelIndex(), repeated = Set<Size>()
-  for position in @reports[manager] { known.add(@org.positions[position].label, position) }
+  for position in @so_far.reports[manager] {
+    known.add(@so_far.org.positions[position].label, position)
+  }
+
   for report in @figure_reports[boss] { drawn.add(@figures[report].label, report) }
 
   for report in copy @figure_reports[boss] {
@@ -241,16 +217,14 @@ fn Assembly.place_reports(edit self, boss: Size) {
       is_plain_assistant = figure.is_assistant and known.count(figure.label) > 0
       is_guess = not (is_plain_assistant or @is_announced(figure, position))
       if is_guess or @says_more(figure, position) { @note_repeat(figure, position) }
-      @repeat(report, position)
+      @so_far.repeat(report, position)
     } else {
       if known.count(figure.label) == 0
           and @other_forms(figure, known, drawn).first() is some(similar) {
         @note_similar(figure, similar)
       }
 
-      position = @org.add(position_of(figure, manager))
-      @register(report, position)
-      @reports[manager].push(position)
+      @so_far.add(report, figure, manager)
     }
   }
 }
@@ -263,9 +237,10 @@ fn Assembly.repeated_report(self, report: Size, known: LabelIndex, drawn: LabelI
 
   // With no mark and no team, "Ben" repeats "Ben / CFO", but "Clerk" isn't "Senior / Clerk".
   var forms = @other_forms(figure, known, drawn)
-    .filter(id => @has_sign(report) or @label(id).is_shortened_to(figure.label))
+    .filter(id => @has_sign(report) or @so_far.label(id).is_shortened_to(figure.label))
   if not exact.is_empty() {
-    forms = @tied_forms(report, exact, forms).filter(id => drawn.alike(@label(id)) == [report])
+    forms =
+      @tied_forms(report, exact, forms).filter(id => drawn.alike(@so_far.label(id)) == [report])
   }
 
   candidates = exact + forms
@@ -277,31 +252,31 @@ fn Assembly.repeated_report(self, report: Size, known: LabelIndex, drawn: LabelI
     own_pages.size > 0 and other_pages.size > 0 and not own_pages.any(page => other_pages.has(page))
 
   // In a file with no page breaks, "(see page 3)" and "(from page 2)" may well be one position.
-  may_look_back = figure.says_from() and figure.page == @org.positions[only].page
+  may_look_back = figure.says_from() and figure.page == @so_far.org.positions[only].page
   if (lead_apart and not may_look_back) or drawn.count(figure.label) > 1 { none } else { only }
 }
 
 // The `known` reports whose labels are longer or shorter forms of this figure's. Those who are
 // `drawn` beside it are someone else.
 fn Assembly.other_forms(self, figure: Figure, known: LabelIndex, drawn: LabelIndex) -> List<Size> {
-  known.abbreviated(figure.label).filter(id => drawn.count(@org.positions[id].label) == 0)
+  known.abbreviated(figure.label).filter(id => drawn.count(@so_far.org.positions[id].label) == 0)
 }
 
 fn Assembly.typed_numbers(self, position: Size) -> List<Int> {
-  @drawn_as[position].flat_map(id => @figures[id].typed_numbers())
+  @so_far.drawn_as[position].flat_map(id => @figures[id].typed_numbers())
 }
 
 // In a file with no page breaks, a repeat's "(from page 1)" doesn't say that more is to come there.
 fn Assembly.refers_to(self, position: Size, page: Int) -> Bool {
-  first = @drawn_as[position][0]
-  @drawn_as[position].any(
+  first = @so_far.drawn_as[position][0]
+  @so_far.drawn_as[position].any(
     id => @figures[id].refers_to(page) and (id == first or @figures[id].page != page)
   )
 }
 
 // A reference is to a page where the position has a solid line, and isn't just mentioned.
 fn Assembly.is_referred_to(self, position: Size, figure: Figure) -> Bool {
-  @drawn_as[position].any(
+  @so_far.drawn_as[position].any(
     id => figure.refers_to(@figures[id].page)
       and (@figures[id].manager is not none or not @figure_reports[id].is_empty())
   )
@@ -315,22 +290,22 @@ fn Assembly.may_mean(self, numbers: [Int], pages: [Int]) -> Bool {
 // Whether a position is marked as drawn elsewhere, and that could be on this page.
 fn Assembly.may_go_on(self, position: Size, page: Int) -> Bool {
   @is_marked(position)
-    and @may_mean(@drawn_as[position].flat_map(id => @figures[id].meant_pages), [page])
+    and @may_mean(@so_far.drawn_as[position].flat_map(id => @figures[id].meant_pages), [page])
 }
 
 fn Assembly.is_marked(self, position: Size) -> Bool {
-  @drawn_as[position].any(id => @figures[id].is_marked())
+  @so_far.drawn_as[position].any(id => @figures[id].is_marked())
 }
 
 // Whether the chart itself says that there's a repeat, so that no note has to. For this, "next
 // page" may mean any page.
 fn Assembly.is_announced(self, figure: Figure, position: Size) -> Bool {
-  its_pages = @drawn_as[position].map(id => @figures[id].page) + @typed_numbers(position)
+  its_pages = @so_far.drawn_as[position].map(id => @figures[id].page) + @typed_numbers(position)
   (@is_marked(position) and @may_mean(@typed_numbers(position), [figure.page]))
     or (figure.is_marked() and @may_mean(figure.typed_numbers(), its_pages))
 }
 
 // Whether a repeat has words that the list will leave out, as "Cy / CTO" has beside "CTO".
 fn Assembly.says_more(self, figure: Figure, position: Size) -> Bool {
-  figure.label.part_keys().has(@org.positions[position].label.key())
+  figure.label.part_keys().has(@so_far.org.positions[position].label.key())
 }

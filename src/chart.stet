@@ -23,23 +23,24 @@ pub fn read(text: Str) -> Chart {
   waiting = join_trees(edit whole, drawn.figures, forest, forest.heads.filter(head => head != top))
   join_mentions(edit whole, drawn, forest)
   for id, figure in drawn.figures {
-    check_marks(whole, figure, whole.placed[id], forest.is_in_tree(id))
+    lost_pages.check_marks(whole.so_far, id, figure, forest.is_in_tree(id))
   }
 
   if waiting.first() is some(head) { fail second_top(drawn.figures[head], drawn.figures[top]) }
-  check_pages(drawn.figures, whole.placed)
+  lost_pages.check_numbers(drawn.figures, whole.so_far.placed)
   whole.check_guesses()
-  dotted_notes = add_dotted(edit whole.org, drawn, whole.placed)
-  lost_pages.check_next_pages(drawn.figures, whole.drawn_as, has_breaks: all_pages.size > 1)
-  charted = whole.drawn_as.flat_map(ids => ids.map(id => drawn.figures[id].page))
+  var whole_org = whole.so_far.org
+  dotted_notes = add_dotted(edit whole_org, drawn, whole.so_far.placed)
+  lost_pages.check_next_pages(drawn.figures, whole.so_far.drawn_as, has_breaks: all_pages.size > 1)
+  charted = whole.so_far.drawn_as.flat_map(ids => ids.map(id => drawn.figures[id].page))
   notes = drawn.notes
     + whole.notes
-    + left_out(drawn.figures, whole.placed)
+    + left_out(drawn.figures, whole.so_far.placed)
     + dotted_notes
     + shared_labels(whole, drawn.figures)
     + title_notes(all_pages)
     + lost_pages.notes(all_pages, charted)
-  Chart { org: whole.org, notes: remark.in_order(notes) }
+  Chart { org: whole_org, notes: remark.in_order(notes) }
 }
 
 // Joins the trees below `heads`, and returns those that fit nowhere. Pages may be out of order, so
@@ -56,7 +57,7 @@ fn join_trees(
     var unjoined = List<Size>()
     for head in waiting {
       // References can go around in a circle, and then one tree has to go first.
-      is_ready = is_stuck or forest.awaited[head].all(id => whole.placed[id] is not none)
+      is_ready = is_stuck or forest.awaited[head].all(id => whole.so_far.placed[id] is not none)
       may_abbreviate = not forest.is_elsewhere(forest.hanging.exact(figures[head].label), head)
       if is_ready and whole.join(head, may_abbreviate) {
         is_stuck = false
@@ -216,49 +217,11 @@ fn Forest.find_top(self, figures: [Figure]) -> Size {
 fn join_mentions(edit whole: Assembly, drawn: Drawing, forest: Forest) {
   dotted = drawn.dotted_ends()
   for id, figure in drawn.figures {
-    if whole.placed[id] is not none or forest.is_in_tree(id) or figure.is_pointer { continue }
+    if whole.so_far.placed[id] is not none or forest.is_in_tree(id) or figure.is_pointer {
+      continue
+    }
+
     if dotted.has(id) or figure.is_marked() { _ = whole.join(id, may_abbreviate: true) }
-  }
-}
-
-// A page reference, or a solid line that runs out, promises that the position goes on elsewhere.
-// If it doesn't, part of the organization is missing.
-fn check_marks(whole: Assembly, figure: Figure, position: Size?, is_in_tree: Bool) {
-  is_repeated = position is some(id) and whole.drawn_as[id].size > 1
-  for stub in figure.stubs {
-    is_ornament = stub.is_flat and not is_in_tree
-    if not (is_ornament or (is_repeated and stub.style == :solid)) {
-      fail links.leads_nowhere(stub.spot)
-    }
-  }
-
-  if figure.reference is not none and is_in_tree and not is_repeated {
-    message = "{figure.quoted()} refers to another page, but isn't drawn anywhere else"
-    fail Refusal { spot: figure.spot, message }
-  }
-}
-
-// A file with no page breaks is all one page, so its references can't be checked by number.
-fn check_pages(figures: [Figure], placed: [Size?]) {
-  var charted = Set<Int>(), covers = Set<Int>()
-  for id, figure in figures {
-    // Later words with no position may be just the rest of a footer, so they aren't a page.
-    if placed[id] is not none {
-      charted.add(figure.page)
-    } else if charted.is_empty() {
-      covers.add(figure.page)
-    }
-  }
-
-  if charted.size == 1 { return }
-  for id, figure in figures {
-    missing = figure.typed_numbers().filter(page => not (charted.has(page) or covers.has(page)))
-    if placed[id] is not none and missing.first() is some(page) {
-      fail Refusal {
-        spot: figure.spot,
-        message: "{figure.quoted()} refers to page {page}, which isn't in the file",
-      }
-    }
   }
 }
 
@@ -293,8 +256,8 @@ fn title_notes(all_pages: [Page]) -> List<Note> {
 }
 
 fn shared_labels(whole: Assembly, figures: [Figure]) -> List<Note> {
-  whole.labels.duplicates().map(ids => {
-    second = figures[whole.drawn_as[ids[1]][0]]
+  whole.so_far.labels.duplicates().map(ids => {
+    second = figures[whole.so_far.drawn_as[ids[1]][0]]
     Note {
       spot: second.spot,
       message: "counted {second.quoted()} as {ids.size} separate positions",

@@ -1,8 +1,52 @@
 // Looks for signs that a file lacks some of its pages.
 import ./figure { Figure, are_numbered_apart }
 import ./grid { Spot }
+import ./links
 import ./pages { Page }
+import ./placement { Placement }
 import ./remark { Note, Refusal }
+
+// A page reference, or a solid line that runs out, promises that the position goes on elsewhere.
+// If it doesn't, part of the organization is missing.
+pub fn check_marks(whole: Placement, id: Size, figure: Figure, is_in_tree: Bool) {
+  is_repeated = whole.placed[id] is some(position) and whole.drawn_as[position].size > 1
+  for stub in figure.stubs {
+    is_ornament = stub.is_flat and not is_in_tree
+    if not (is_ornament or (is_repeated and stub.style == :solid)) {
+      fail links.leads_nowhere(stub.spot)
+    }
+  }
+
+  if figure.reference is not none and is_in_tree and not is_repeated {
+    message = "{figure.quoted()} refers to another page, but isn't drawn anywhere else"
+    fail Refusal { spot: figure.spot, message }
+  }
+}
+
+// Refuses a reference to a page number that the file lacks. A file with no page breaks is all one
+// page, so its references can't be checked by number.
+pub fn check_numbers(figures: [Figure], placed: [Size?]) {
+  var charted = Set<Int>(), covers = Set<Int>()
+  for id, figure in figures {
+    // Later words with no position may be just the rest of a footer, so they aren't a page.
+    if placed[id] is not none {
+      charted.add(figure.page)
+    } else if charted.is_empty() {
+      covers.add(figure.page)
+    }
+  }
+
+  if charted.size == 1 { return }
+  for id, figure in figures {
+    missing = figure.typed_numbers().filter(page => not (charted.has(page) or covers.has(page)))
+    if placed[id] is not none and missing.first() is some(page) {
+      fail Refusal {
+        spot: figure.spot,
+        message: "{figure.quoted()} refers to page {page}, which isn't in the file",
+      }
+    }
+  }
+}
 
 // Refuses a position that says "next page" on the last page that has any. `drawn_as` has each
 // position's figures. With no page breaks, the position itself has to go on further down.
