@@ -22,9 +22,6 @@ pub data Figure {
   manager: Size? = none,
   is_assistant: Bool = false,
   stubs: List<Stub> = [],
-  // The pages that its reference gives, by number or as the next or the previous one.
-  meant_pages: List<Int> = [],
-  leads_on: Bool = false,  // Its label heads a team on one of those pages.
 }
 
 pub data Rows { first: Int, last: Int }
@@ -64,12 +61,8 @@ pub fn Figure.is_marked(self) -> Bool {
   @reference is not none or @stubs.any(stub => not stub.is_flat)
 }
 
+// The page numbers in its reference. Only repeats.stet ever takes "next page" for a number too.
 pub fn Figure.typed_numbers(self) -> List<Int> { @reference?.numbers else [] }
-
-pub fn Figure.refers_to(self, page: Int) -> Bool { @meant_pages.has(page) }
-
-// Whether its reference says "from", or is to an earlier page.
-pub fn Figure.names_origin(self) -> Bool { @says_from() or @meant_pages.any(page => page < @page) }
 
 pub fn Figure.says_from(self) -> Bool { @reference?.says_from else false }
 

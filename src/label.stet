@@ -18,6 +18,11 @@ pub fn Label.text(self) -> Text { @lines.join(" / ") }
 // Labels with the same key name the same thing, however they're wrapped or capitalized.
 pub fn Label.key(self) -> Text { key_of(@lines.join(" ")) }
 
+// Keys are slow to work out, and most labels are typed the same each time.
+pub fn Label.is_same_as(self, other: Label) -> Bool {
+  @lines == other.lines or @key() == other.key()
+}
+
 // The keys of a label's parts, other than that of the whole label.
 pub fn Label.part_keys(self) -> List<Text> {
   var parts = Set.of(

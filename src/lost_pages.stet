@@ -1,5 +1,6 @@
 // Looks for signs that a file lacks some of its pages.
 import ./figure { Figure, are_numbered_apart }
+import ./forest { Forest }
 import ./grid { Spot }
 import ./links
 import ./pages { Page }
@@ -8,18 +9,20 @@ import ./remark { Note, Refusal }
 
 // A page reference, or a solid line that runs out, promises that the position goes on elsewhere.
 // If it doesn't, part of the organization is missing.
-pub fn check_marks(whole: Placement, id: Size, figure: Figure, is_in_tree: Bool) {
-  is_repeated = whole.placed[id] is some(position) and whole.drawn_as[position].size > 1
-  for stub in figure.stubs {
-    is_ornament = stub.is_flat and not is_in_tree
-    if not (is_ornament or (is_repeated and stub.style == :solid)) {
-      fail links.leads_nowhere(stub.spot)
+pub fn check_marks(figures: [Figure], forest: Forest, whole: Placement) {
+  for id, figure in figures {
+    is_repeated = whole.placed[id] is some(position) and whole.drawn_as[position].size > 1
+    for stub in figure.stubs {
+      is_ornament = stub.is_flat and not forest.is_in_tree(id)
+      if not (is_ornament or (is_repeated and stub.style == :solid)) {
+        fail links.leads_nowhere(stub.spot)
+      }
     }
-  }
 
-  if figure.reference is not none and is_in_tree and not is_repeated {
-    message = "{figure.quoted()} refers to another page, but isn't drawn anywhere else"
-    fail Refusal { spot: figure.spot, message }
+    if figure.reference is not none and forest.is_in_tree(id) and not is_repeated {
+      message = "{figure.quoted()} refers to another page, but isn't drawn anywhere else"
+      fail Refusal { spot: figure.spot, message }
+    }
   }
 }
 
