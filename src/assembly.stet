@@ -3,17 +3,18 @@
 import ./drawing { Drawing }
 import ./figure { Figure }
 import ./forest { Forest }
+import ./lost_pages
 import ./org
 import ./placement { Placement }
 import ./remark { Note, Refusal }
 import ./repeats { Order, Peers, Repeats }
 
-pub type Assembly {
+type Assembly {
   figures: [Figure],
   forest: read Forest,
   repeats: Repeats,
-  pub readonly so_far: Placement,
-  pub readonly notes: List<Note> = [],
+  so_far: Placement,
+  notes: List<Note> = [],
   waiting: List<Size>,  // The heads of the trees that aren't joined.
   guesses: List<Guess> = [],
 }
@@ -22,8 +23,21 @@ pub type Assembly {
 // Its tree added the positions from `first` up to `end`.
 data Guess { head: Size, position: Size, is_abbreviated: Bool, first: Size, end: Size }
 
-// Places every figure that can be. `check_one_top` and `check_guesses` say if that's good enough.
-pub fn Assembly.new(drawn: Drawing, forest: Forest) -> Assembly {
+// Returns where each figure was placed, and the notes on the repeats.
+pub fn assemble(drawn: Drawing) -> (Placement, List<Note>) {
+  forest = Forest(drawn.figures)
+  joined = Assembly(drawn, forest)
+
+  // A chart is refused for the first of these that it fails.
+  lost_pages.check_marks(drawn.figures, forest, joined.so_far)
+  joined.check_one_top()
+  lost_pages.check_numbers(drawn.figures, joined.so_far.placed)
+  joined.check_guesses()
+  (joined.so_far, joined.notes)
+}
+
+// Places every figure that can be.
+fn Assembly.new(drawn: Drawing, forest: Forest) -> Assembly {
   from drawn, forest
 
   repeats = Repeats(drawn.figures, forest)
@@ -104,12 +118,13 @@ fn Assembly.place_reports(edit self, boss: Size) {
 
   for report in reports {
     figure = @figures[report]
-    is_known_label = peers.known.count(figure.label) > 0
     if @repeats.choose_for_report(@so_far, report, peers) is some(position)
         and repeated.add(position) {
-      @place_repeat(report, position, is_obvious: figure.is_assistant and is_known_label)
+      is_obvious = figure.is_assistant and peers.known.count(figure.label) > 0
+      @place_repeat(report, position, is_obvious)
     } else {
-      if not is_known_label and peers.other_forms(@so_far, figure).first() is some(similar) {
+      if peers.known.count(figure.label) == 0
+          and peers.other_forms(@so_far, figure).first() is some(similar) {
         @note_similar(figure, similar)
       }
 
@@ -144,7 +159,7 @@ fn Assembly.cited(self, position: Size) -> Text {
 }
 
 // Refuses a tree that fits nowhere.
-pub fn Assembly.check_one_top(self) {
+fn Assembly.check_one_top(self) {
   figure = @figures[@waiting.first() else return]
   top = @figures[@so_far.drawn_as[org.top][0]]
   message = "{figure.quoted()} has no solid-line manager, and doesn't repeat a position under "
@@ -153,7 +168,7 @@ pub fn Assembly.check_one_top(self) {
 }
 
 // Refuses a guess if a lookalike turned up later, unless that's somewhere below the head itself.
-pub fn Assembly.check_guesses(self) {
+fn Assembly.check_guesses(self) {
   for guess in @guesses {
     figure = @figures[guess.head]
     alike = if guess.is_abbreviated {

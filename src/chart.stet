@@ -1,8 +1,7 @@
 // Reads a typed chart as an organization, and accounts for every name on it.
-import ./assembly { Assembly }
+import ./assembly
 import ./drawing { Drawing }
 import ./figure { Figure }
-import ./forest { Forest }
 import ./grid { Grid }
 import ./links
 import ./lost_pages
@@ -17,28 +16,19 @@ pub data Chart { org: Org, notes: List<Note> }
 pub fn read(text: Str) -> Chart {
   all_pages = page_breaks.split(text)
   drawn = drawing.read(all_pages)
-  forest = Forest(drawn.figures)
-  joined = Assembly(drawn, forest)
-
-  // A chart is refused for the first of these that it fails.
-  lost_pages.check_marks(drawn.figures, forest, joined.so_far)
-  joined.check_one_top()
-  lost_pages.check_numbers(drawn.figures, joined.so_far.placed)
-  joined.check_guesses()
-  placement = joined.so_far
-  var whole = placement.org
-  dotted_notes = add_dotted(edit whole, drawn, placement.placed)
+  var (placement, repeat_notes) = assembly.assemble(drawn)
+  dotted_notes = add_dotted(edit placement.org, drawn, placement.placed)
   lost_pages.check_next_pages(drawn.figures, placement.drawn_as, has_breaks: all_pages.size > 1)
 
   charted = placement.drawn_as.flat_map(ids => ids.map(id => drawn.figures[id].page))
   notes = drawn.notes
-    + joined.notes
+    + repeat_notes
     + left_out(drawn.figures, placement.placed)
     + dotted_notes
     + shared_labels(placement, drawn.figures)
     + title_notes(all_pages)
     + lost_pages.notes(all_pages, charted)
-  Chart { org: whole, notes: remark.in_order(notes) }
+  Chart { org: placement.org, notes: remark.in_order(notes) }
 }
 
 fn left_out(figures: [Figure], placed: [Size?]) -> List<Note> {

@@ -5,7 +5,7 @@ import ./label_index { LabelIndex }
 import ./org { Org, Position }
 
 pub type Placement {
-  pub readonly org: Org,
+  pub org: Org,
   pub readonly placed: List<Size?>,                // Each figure's position.
   pub readonly drawn_as: List<List<Size>> = [],    // Each position's figures.
   pub readonly reports: List<List<Size>> = [],     // Of the positions.
