@@ -2,6 +2,9 @@
 // "J.-P. Roy ....", so each is judged by its neighbors.
 import ./grid { Direction, Grid, Spot, opposite }
 
+// How many blank columns may lie between the end of a flat line and its name.
+pub const max_side_gap = 3
+
 pub type Style = solid | dotted
 
 // A piece of a line, with the directions that it points in.
@@ -36,8 +39,25 @@ const sides = [Direction.left, Direction.right]
 // arrowhead, which `arrowheads.settle` decides once the boxes are known.
 pub type Ink = blank | text | stroke(Stroke) | lone_v(shaft: Stroke)
 
-// What's in each column of each row of `grid`.
-pub fn classify(grid: Grid) -> List<List<Ink>> {
+// What's at each spot of a page.
+pub type Inks { pub readonly first_row: Int, pub readonly rows: List<List<Ink>> }
+
+pub fn Inks.end_row(self) -> Int { @first_row + @rows.size }
+
+pub fn Inks.row(self, row: Int) -> [Ink] { @rows[row - @first_row] }
+
+pub fn Inks.at(self, spot: Spot) -> Ink {
+  row = @rows.get(spot.row - @first_row) else return :blank
+  row.get(spot.column) else :blank
+}
+
+pub fn Inks.stroke_at(self, spot: Spot) -> Stroke? {
+  if @at(spot) is :stroke(stroke) { stroke } else { none }
+}
+
+pub fn Inks.set(edit self, spot: Spot, ink: Ink) { @rows[spot.row - @first_row][spot.column] = ink }
+
+pub fn classify(grid: Grid) -> Inks {
   var rows = List<List<Ink>>()
   for row in grid.first_row..grid.end_row() {
     var inks = List<Ink>()
@@ -49,7 +69,7 @@ pub fn classify(grid: Grid) -> List<List<Ink>> {
     rows.push(inks)
   }
 
-  rows
+  Inks { first_row: grid.first_row, rows }
 }
 
 // The ink for a V that's no part of a longer phrase, as it is in "V.P." or "Eng. V". `rows` has the

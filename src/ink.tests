@@ -1,6 +1,6 @@
 // Redraws the lines with t for text, s for a solid stroke and d for a dotted one.
 fn sketch(text: Str) -> Text {
-  classify(Grid(text.lines())).map(inks => inks.map(ink => letter(ink)).join("")).join("\n")
+  classify(Grid(text.lines())).rows.map(inks => inks.map(ink => letter(ink)).join("")).join("\n")
 }
 
 fn letter(ink: Ink) -> Text {

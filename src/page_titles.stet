@@ -147,7 +147,7 @@ fn numbering(rows: [Titled]) -> List<Titled> {
 }
 
 fn is_near_upright(grid: Grid, row: Int) -> Bool {
-  ink.classify(grid.rows_between(row - 1, row + 2))
+  ink.classify(grid.rows_between(row - 1, row + 2)).rows
     .any(inks => inks.any(each => each is :stroke(stroke) and stroke.is_upright()))
 }
 

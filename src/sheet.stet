@@ -4,11 +4,8 @@ import printf
 import ./arrowheads
 import ./boxes { Frame }
 import ./grid { Direction, Grid, Spot }
-import ./ink { Ink, Stroke, Style }
+import ./ink { Ink, Inks, Stroke, Style, max_side_gap }
 import ./remark { Refusal }
-
-// How many blank columns may lie between the end of a flat line and its name.
-pub const max_side_gap = 3
 
 // Words that belong together. `spot` is where the first of them begins, and `left` and `right` are
 // the outermost columns that any of them takes.
@@ -31,22 +28,20 @@ data Phrase { start: Spot, end: Int }
 
 pub fn Sheet.new(grid: Grid) -> Sheet {
   var inks = ink.classify(grid)
-  page_frames = boxes.find(inks)
-  arrowheads.settle(grid, edit inks, page_frames)
-  cells =
-    inks.map(row => row.map(each => if each is :stroke(s) { Cell.stroke(s) } else { Cell.blank }))
+  frames = boxes.find(inks)
+  arrowheads.settle(grid, edit inks, frames)
+  cells = inks.rows.map(row => row.map(each => if each is :stroke(s) {
+    Cell.stroke(s)
+  } else {
+    Cell.blank
+  }))
+
   var sheet = Sheet { blocks: [], first_row: grid.first_row, cells }
   var phrases = List<Phrase>()
-  for index, row in inks { phrases.append(phrases_in(row, grid.first_row + index)) }
+  for row in inks.first_row..inks.end_row() { phrases.append(phrases_in(inks.row(row), row)) }
   for phrase in phrases { refuse_slant(grid, phrase) }
 
   // All the words in a box are one block, which takes in the box's sides.
-  frames = page_frames.map(frame => Frame {
-    ..frame,
-    top: frame.top + grid.first_row,
-    bottom: frame.bottom + grid.first_row,
-  })
-
   for id, frame in frames { sheet.fill(frame, id) }
   var boxed = List.filled(frames.size, List<Phrase>()), unboxed = List<Phrase>()
   for phrase in phrases {
@@ -142,11 +137,11 @@ fn Sheet.fill(edit self, frame: Frame, block: Size) {
 
 // Where a box stands right on another name, or under one, a tee in its side is all the line there
 // is.
-fn Sheet.keep_tees(edit self, inks: [List<Ink>], frame: Frame) {
+fn Sheet.keep_tees(edit self, inks: Inks, frame: Frame) {
   for (row, outward) in [(frame.top, Direction.up), (frame.bottom, Direction.down)] {
     for column in frame.left + 1..frame.right {
       spot = Spot { row, column }
-      tee = boxes.stroke_at(inks, Spot { row: row - @first_row, column }) else continue
+      tee = inks.stroke_at(spot) else continue
       if tee.points(outward) and @block_at(spot.step(outward)) is not none {
         @set(spot, :stroke(ink.upright(tee.style)))
       }
@@ -154,11 +149,11 @@ fn Sheet.keep_tees(edit self, inks: [List<Ink>], frame: Frame) {
   }
 }
 
-fn Sheet.add_lid(edit self, grid: Grid, inks: [List<Ink>], frame: Frame) {
+fn Sheet.add_lid(edit self, grid: Grid, inks: Inks, frame: Frame) {
   for column in frame.left..=frame.right {
     spot = Spot { row: frame.top, column }
     if grid.at(spot.step(:up)) is '+' | '|' { @below_typed_joints.add(spot) }
-    stroke = boxes.stroke_at(inks, Spot { row: frame.top - @first_row, column }) else continue
+    stroke = inks.stroke_at(spot) else continue
     if frame.left < column < frame.right and stroke.up and stroke != ink.upright(:dotted) {
       @lid_joints.add(spot)
     }
