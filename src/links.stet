@@ -1,13 +1,14 @@
 // Turns each page's blocks into figures, and its wires into links between them.
 import ./figure { Figure, Rows, Stub, set_manager }
 import ./grid { Direction, Spot }
+import ./loose_boxes
 import ./pages { Page }
+import ./reference
 import ./remark { Note, Refusal }
 import ./sheet { Sheet }
 import ./side_lines { SideLine }
 import ./trim
 import ./wires { Contact, End, Tap, Wire }
-import ./reference
 
 // `upper` is drawn above `lower`, unless they're level.
 pub data DottedLink { upper: Size, lower: Size, is_level: Bool, spot: Spot }
@@ -29,9 +30,10 @@ pub fn find(all_pages: [Page]) -> Links {
 
 fn Links.add_page(edit self, page: Page, number_rows: Set<Int>) {
   sheet = Sheet(page.grid)
+  var traced = wires.follow(sheet)
+  loose_boxes.detach(page.grid, sheet, edit traced)
 
   // From here on, a wire's ends are numbered among the figures of all the pages.
-  var traced = wires.follow(sheet)
   for edit wire in traced {
     wire.ends = wire.ends.map(end => End { ..end, block: end.block + @figures.size })
   }

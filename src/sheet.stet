@@ -15,10 +15,8 @@ type Cell = blank | block(Size) | stroke(Stroke)
 
 pub type Sheet {
   pub readonly blocks: List<Block>,
-  pub readonly frames: List<Frame> = [],       // The boxes of the first blocks. The rest have none.
-  pub readonly lid_joints: Set<Spot> = Set(),  // Where a lid takes a line from above.
-  // The spots in lids that are just below a + or a |, which points down even if it isn't meant to.
-  pub readonly below_typed_joints: Set<Spot> = Set(),
+  pub readonly frames: List<Frame> = [],  // The boxes of the first blocks. The rest have none.
+  pub readonly inks: Inks,                // These still show the sides of boxes.
   first_row: Int,
   cells: List<List<Cell>>,
 }
@@ -36,10 +34,11 @@ pub fn Sheet.new(grid: Grid) -> Sheet {
     Cell.blank
   }))
 
-  var sheet = Sheet { blocks: [], first_row: grid.first_row, cells }
   var phrases = List<Phrase>()
   for row in inks.first_row..inks.end_row() { phrases.append(phrases_in(inks.row(row), row)) }
   for phrase in phrases { refuse_slant(grid, phrase) }
+
+  var sheet = Sheet { blocks: [], inks, first_row: grid.first_row, cells }
 
   // All the words in a box are one block, which takes in the box's sides.
   for id, frame in frames { sheet.fill(frame, id) }
@@ -53,11 +52,7 @@ pub fn Sheet.new(grid: Grid) -> Sheet {
   }
 
   for stack in boxed + sheet.stacks(unboxed) { sheet.add_block(grid, stack) }
-  for frame in frames {
-    sheet.keep_tees(inks, frame)
-    sheet.add_lid(grid, inks, frame)
-  }
-
+  for frame in frames { sheet.keep_tees(frame) }
   sheet.frames = frames
   sheet
 }
@@ -137,25 +132,14 @@ fn Sheet.fill(edit self, frame: Frame, block: Size) {
 
 // Where a box stands right on another name, or under one, a tee in its side is all the line there
 // is.
-fn Sheet.keep_tees(edit self, inks: Inks, frame: Frame) {
+fn Sheet.keep_tees(edit self, frame: Frame) {
   for (row, outward) in [(frame.top, Direction.up), (frame.bottom, Direction.down)] {
     for column in frame.left + 1..frame.right {
       spot = Spot { row, column }
-      tee = inks.stroke_at(spot) else continue
+      tee = @inks.stroke_at(spot) else continue
       if tee.points(outward) and @block_at(spot.step(outward)) is not none {
         @set(spot, :stroke(ink.upright(tee.style)))
       }
-    }
-  }
-}
-
-fn Sheet.add_lid(edit self, grid: Grid, inks: Inks, frame: Frame) {
-  for column in frame.left..=frame.right {
-    spot = Spot { row: frame.top, column }
-    if grid.at(spot.step(:up)) is '+' | '|' { @below_typed_joints.add(spot) }
-    stroke = inks.stroke_at(spot) else continue
-    if frame.left < column < frame.right and stroke.up and stroke != ink.upright(:dotted) {
-      @lid_joints.add(spot)
     }
   }
 }

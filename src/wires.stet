@@ -14,7 +14,13 @@ pub type Contact =
   | passing  // A flat line runs just above or below the block.
 
 // `toward` is the way from the line to the block, so it's :up at the manager's end.
-pub data End { block: Size, toward: Direction, contact: Contact, spot: Spot }
+pub data End {
+  block: Size,
+  toward: Direction,
+  contact: Contact,
+  spot: Spot,
+  is_foot_of_stem: Bool = false,  // It points down from where a stem or a name meets a flat line.
+}
 
 // A dotted line stops at the solid wire with this index. `is_on_drop` says that it's on the last
 // straight stretch down to a name.
@@ -81,57 +87,7 @@ pub fn follow(sheet: Sheet) -> List<Wire> {
     }
   }
 
-  if not sheet.lid_joints.is_empty() { part_from_loose_boxes(sheet, pieces, edit wires) }
   wires
-}
-
-// Where a solid line meets its boxes at joints in their lids, it doesn't reach a box that only lies
-// below it.
-fn part_from_loose_boxes(sheet: Sheet, pieces: Map<Spot, Piece>, edit wires: List<Wire>) {
-  // The blocks that have a dotted line or a side line.
-  var attached = Set<Size>()
-  for wire in wires {
-    for end in wire.ends {
-      if end.contact == :aimed and (wire.style == :dotted or end.toward.is_sideways()) {
-        attached.add(end.block)
-      }
-    }
-  }
-
-  for edit wire in wires {
-    if wire.style != :solid { continue }
-    var jointed = Set<Size>(), aimed_at = Set<Size>(), under_stem = Set<Size>()
-    for end in wire.ends {
-      lid = lid_below(sheet, end) else continue
-      if sheet.lid_joints.has(lid) { jointed.add(end.block) }
-      if end.contact != :aimed { continue }
-      if [Direction.left, Direction.right].any(side => sheet.lid_joints.has(lid.step(side))) {
-        jointed.add(end.block)
-      }
-
-      // The + where a stem comes down to the line may be above a box by chance.
-      piece = pieces[end.spot]
-      ends_stem = sheet.below_typed_joints.has(lid)
-        and piece.joins_sideways()
-        and (piece.joins.has(:up) or sheet.block_at(end.spot.step(:up)) is not none)
-      if not ends_stem {
-        aimed_at.add(end.block)
-      } else if not attached.has(end.block) {
-        under_stem.add(end.block)
-      }
-    }
-
-    if jointed.is_empty() or not jointed.has_all(aimed_at) { continue }
-    wire.ends.retain(
-      end => lid_below(sheet, end) is none or jointed.has(end.block) or under_stem.has(end.block)
-    )
-  }
-}
-
-// The spot in a lid that's straight below an end, if that comes down to a box.
-fn lid_below(sheet: Sheet, end: End) -> Spot? {
-  frame = try sheet.frames.get(end.block)
-  if end.toward == :down { Spot { ..end.spot, row: frame.top } } else { none }
 }
 
 fn is_loose(piece: Piece, ends: [End]) -> Bool {
@@ -244,7 +200,9 @@ fn end_at(sheet: Sheet, spot: Spot, piece: Piece, toward: Direction) -> End? {
     :aimed
   }
 
-  End { block, toward, contact, spot }
+  is_foot_of_stem =
+    contact == :aimed and (piece.joins.has(:up) or sheet.block_at(spot.step(:up)) is not none)
+  End { block, toward, contact, spot, is_foot_of_stem }
 }
 
 // A typist's upright line may miss its name by a column, or stop a row short of it.
