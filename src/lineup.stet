@@ -2,6 +2,7 @@
 // paired, and that in turn depends on the seats above them. So a walk down both charts settles the
 // two together. Only its pairs of equal labels are kept, and `seats.follow` adds the rest.
 import ./changes
+import ./descent { Descent }
 import ./guess
 import ./org { top }
 import ./pairing { Pairing }
@@ -131,9 +132,7 @@ fn leads(sides: Sides, clues: Clues) -> Pairing {
 
 // A walk trusts where people sit, unless it starts from pairs that say who has moved.
 fn Hints.starts(self) -> List<List<(Size, Size)>> {
-  var led = List<(Size, Size)>()
-  for one, other in @leads.forward { led.push((one, other else continue)) }
-  var starts: List<List<(Size, Size)>> = [[], led]
+  var starts: List<List<(Size, Size)>> = [[], @leads.list()]
   for view in @blurred {
     for feature in [Feature.bearing, :shape] { starts.extend(single_move.find(view, feature)) }
   }
@@ -143,21 +142,28 @@ fn Hints.starts(self) -> List<List<(Size, Size)>> {
 
 fn Hints.walk(self, start: [(Size, Size)]) -> Pairing {
   (before, after) = (@sides.before, @sides.after)
-  var walker = Walker { hints: self, pairs: Pairing(before.keys.size, after.keys.size) }
-  for (one, other) in side.once_in_each(before.keys, after.keys) + start {
-    if before.keys[one] == after.keys[other] { walker.pair(one, other) }
+  var descent = Descent(@sides)
+  for (one, other) in start {
+    if before.keys[one] == after.keys[other] { descent.pair(one, other) }
   }
 
-  walker.settle([top], [top])
-  for (one, other) in @clues.unique { walker.pair(one, other) }
-  walker.settle([], [])
+  @pair_among(edit descent, [top], [top])
+  @pair_below(edit descent)
+  for (one, other) in @clues.unique { descent.pair(one, other) }
+  @pair_below(edit descent)
 
   // What's left has moved.
-  walker.settle(
-    heads(before, walker.pairs.forward, after),
-    heads(after, walker.pairs.backward, before),
-  )
-  seats.follow(@sides, @clues, guess.complete(@sides, walker.equal))
+  (ones, others) =
+    (heads(before, descent.pairs.forward, after), heads(after, descent.pairs.backward, before))
+  @pair_among(edit descent, ones, others)
+  @pair_below(edit descent)
+
+  equal = descent.pairs.list().filter(((one, other)) => before.keys[one] == after.keys[other])
+  seats.follow(@sides, @clues, guess.complete(@sides, equal))
+}
+
+fn Hints.pair_below(self, edit descent: Descent) {
+  descent.settle((edit so_far, ones, others) => @pair_among(edit so_far, ones, others))
 }
 
 // The managers who could yet be paired by their labels, but whose own managers couldn't.
@@ -172,66 +178,57 @@ fn heads(chart: Side, counterparts: [Size?], other: Side) -> List<Size> {
   open.keys().filter(id => not (chart.manager(id) is some(boss) and open.has(boss)))
 }
 
-data Walker {
-  hints: read Hints,
-  pairs: Pairing,
-  equal: List<(Size, Size)> = [],      // The pairs whose labels are the same.
-  unsettled: List<(Size, Size)> = [],  // Pairs whose reports haven't been compared yet.
-}
-
-fn Walker.pair(edit self, one: Size, other: Size) {
-  if not @pairs.add(one, other) { return }
-  @unsettled.push((one, other))
-  if @hints.sides.before.keys[one] == @hints.sides.after.keys[other] { @equal.push((one, other)) }
-}
-
-// Pairs these, and then everyone who can be taken to have kept their manager.
-fn Walker.settle(edit self, ones: [Size], others: [Size]) {
-  sides = @hints.sides
-  @pair_among(ones, others)
-  while @unsettled.pop() is some((one, other)) {
-    @pair_among(sides.before.reports[one], sides.after.reports[other])
-  }
-}
-
-fn Walker.pair_among(edit self, ones: [Size], others: [Size]) {
+fn Hints.pair_among(self, edit descent: Descent, ones: [Size], others: [Size]) {
   if ones.is_empty() or others.is_empty() { return }
-  (hints, sides) = (@hints, @hints.sides)
-  @pair_teams(ones, others, sides)
-  for view in hints.blurred { @pair_teams(ones, others, view) }
-  @pair_equal(ones, others, sides, :key)
+  sides = @sides
+  @pair_teams(edit descent, ones, others, sides)
+  for view in @blurred { @pair_teams(edit descent, ones, others, view) }
+  @pair_equal(edit descent, ones, others, sides, :key)
 
   // A label can only change if its chart has more of it than the other does.
-  found = hints.clues.same_seats(
-    ones.filter(id => @pairs.forward[id] is none and sides.surplus(sides.before.keys[id]) > 0),
-    others.filter(id => @pairs.backward[id] is none and sides.surplus(sides.after.keys[id]) < 0),
+  found = @clues.same_seats(
+    ones.filter(
+      id => descent.pairs.forward[id] is none and sides.surplus(sides.before.keys[id]) > 0
+    ),
+    others.filter(
+      id => descent.pairs.backward[id] is none and sides.surplus(sides.after.keys[id]) < 0
+    ),
   )
-  for (one, other) in found { @pair(one, other) }
+  for (one, other) in found { descent.pair(one, other) }
 }
 
-fn Walker.pair_teams(edit self, ones: [Size], others: [Size], view: Sides) {
+fn Hints.pair_teams(self, edit descent: Descent, ones: [Size], others: [Size], view: Sides) {
   for feature in [Feature.fingerprint, :bearing, :shape] {
-    @pair_equal(ones, others, view, feature)
+    @pair_equal(edit descent, ones, others, view, feature)
   }
 }
 
 // Pairs those with the same label and the same feature, as the leads suggest if there's a choice.
-fn Walker.pair_equal(edit self, ones: [Size], others: [Size], view: Sides, feature: Feature) {
-  (sides, led) = (@hints.sides, @hints.leads.forward)
+fn Hints.pair_equal(
+  self,
+  edit descent: Descent,
+  ones: [Size],
+  others: [Size],
+  view: Sides,
+  feature: Feature,
+) {
+  (sides, led) = (@sides, @leads.forward)
   free = others
-    .filter(id => @pairs.backward[id] is none and sides.before.by_key.has(sides.after.keys[id]))
+    .filter(
+      id => descent.pairs.backward[id] is none and sides.before.by_key.has(sides.after.keys[id])
+    )
     .group_by(id => (sides.after.keys[id], view.after.feature(id, feature)))
   if free.is_empty() { return }
   kinds = ones.group_by(id => (sides.before.keys[id], view.before.feature(id, feature)))
   for kind, alike in kinds {
     choices = Set.of(free.get(kind) else continue)
     for one in alike {
-      if led[one] is some(other) and choices.has(other) { @pair(one, other) }
+      if led[one] is some(other) and choices.has(other) { descent.pair(one, other) }
     }
 
-    rest = choices.keys().filter(id => @pairs.backward[id] is none)
-    for index, one in alike.filter(id => @pairs.forward[id] is none) {
-      @pair(one, rest.get(index) else break)
+    rest = choices.keys().filter(id => descent.pairs.backward[id] is none)
+    for index, one in alike.filter(id => descent.pairs.forward[id] is none) {
+      descent.pair(one, rest.get(index) else break)
     }
   }
 }

@@ -36,6 +36,13 @@ pub fn Pairing.remove(edit self, current: Size) {
   @backward[proposed] = none
 }
 
+// Each current position that has a counterpart, with that counterpart.
+pub fn Pairing.list(self) -> List<(Size, Size)> {
+  var pairs = List<(Size, Size)>()
+  for one, other in @forward { pairs.push((one, other else continue)) }
+  pairs
+}
+
 // Pairs as many positions with the same key as can be, and follows `preferred` wherever it may.
 pub fn by_keys(ones: [Size], others: [Size], preferred: Pairing) -> Pairing {
   require preferred.forward.size == ones.size and preferred.backward.size == others.size
