@@ -18,45 +18,49 @@ const max_rounds = 3
 // Adds the pairs whose labels differ to `equal`, or to a better pairing of the equal labels.
 pub fn best(sides: Sides, clues: Clues, equal: Pairing) -> Pairing {
   pairs = seats.follow(sides, clues, equal)
-  var choice = Choice { cost: cost(sides, pairs), pairs }
-  if choice.is_perfect() { return choice.pairs }
+  var choice = Choice { score: score(sides, pairs), pairs }
+  if choice.score.is_perfect() { return choice.pairs }
 
   hints = Hints(sides, clues)
   choice.improve(hints, hints.starts())
 
   // A pair may only help once another has been mended.
   for _ in 0..max_rounds {
-    last_cost = choice.cost
+    last_score = choice.score
     choice.improve(hints, single_pairs(sides, choice.pairs))
-    if choice.cost == last_cost { break }
+    if choice.score == last_score { break }
   }
 
   choice.pairs
 }
 
 // The best pairing so far, and the pairs that its walk started from.
-data Choice { pairs: Pairing, cost: (Cost, Int), start: List<(Size, Size)> = [] }
-
-fn Choice.is_perfect(self) -> Bool { @cost.0.moves + @cost.0.other_changes + @cost.1 == 0 }
+data Choice { pairs: Pairing, score: Score, start: List<(Size, Size)> = [] }
 
 fn Choice.improve(edit self, hints: Hints, ideas: [List<(Size, Size)>]) {
   for idea in ideas {
-    if @is_perfect() { return }
+    if @score.is_perfect() { return }
     start = idea + copy @start
     pairs = hints.walk(start)
-    rival = Choice { cost: cost(hints.sides, pairs), pairs, start }
-    if rival.cost < @cost { self = rival }
+    rival = Choice { score: score(hints.sides, pairs), pairs, start }
+    if rival.score < @score { self = rival }
   }
 }
 
 // The usual cost chooses among lookalikes, but the number left unpaired only breaks a tie. So no
-// move is made up just to free a seat.
-pub fn cost(sides: Sides, pairs: Pairing) -> (Cost, Int) {
-  var found = Tally(sides, pairs).cost()
+// move is made up just to free a seat. The lower score is the better.
+pub data Score { cost: Cost, unpaired: Int }
+
+Score is Ordered
+
+fn Score.is_perfect(self) -> Bool { @cost.moves + @cost.other_changes + @unpaired == 0 }
+
+pub fn score(sides: Sides, pairs: Pairing) -> Score {
+  var cost = Tally(sides, pairs).cost()
   unpaired = (pairs.forward + pairs.backward).count(counterpart => counterpart is none)
-  found.other_changes -= unpaired
-  if found.moves + found.other_changes == 0 { found.is_complex = false }
-  (found, unpaired)
+  cost.other_changes -= unpaired
+  if cost.moves + cost.other_changes == 0 { cost.is_complex = false }
+  Score { cost, unpaired }
 }
 
 // Other counterparts for the lookalikes at or above a change, as many as there's time to try.

@@ -49,6 +49,7 @@ pub fn pair_up(
     }
   }
 
+  // Every guess starts from the two tops, and --filled-only leaves a chart of vacancies with none.
   if current.size() == 0 or proposed.size() == 0 { return Pairing(current.size(), proposed.size()) }
 
   sides = Sides(current, proposed, given)
@@ -89,7 +90,7 @@ fn with_new_labels(sides: Sides, given: Known, clues: Clues, take equal: Pairing
     if Tally(joined, pairs).cost() < Tally(joined, rival).cost() { break }
     next = seats.follow(sides, clues, pairing.by_keys(before.keys, after.keys, rival))
     if next.forward == rival.forward { return next }
-    if lineup.cost(sides, pairs) < lineup.cost(sides, next) { break }
+    if lineup.score(sides, pairs) < lineup.score(sides, next) { break }
     pairs = next
   }
 

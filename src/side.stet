@@ -1,7 +1,7 @@
 // What's known of each position in the two charts that are compared, before any are paired.
 import ./fingerprints
 import ./known { Identity, Known }
-import ./org { DottedLine, Org }
+import ./org { DottedLine, Org, Position }
 
 // The numbers in the first six lists mean the same in both charts.
 pub data Side {
@@ -110,14 +110,16 @@ fn Side.new(whole: Org, take keys: List<Size>, edit numbers: Numbers) -> Side {
   var patterns = List<Size>.filled(whole.size(), 0), shapes = copy patterns
   var looks = copy patterns, bearings = copy patterns
   for id, position in reverse whole.positions {
-    role = if position.is_assistant { 1 } else { 0 }
     ends = dotted[id].map(line => keys[far_end(line, id)])
-    ways: List<Size> = dotted[id].map(line => 3 * keys[far_end(line, id)] + direction(line, id))
+    ways = dotted[id].map(line => with_direction(keys[far_end(line, id)], line, id))
     patterns[id] = numbers.pattern(keys[id], reports[id].map(report => shapes[report]))
-    shapes[id] = 2 * patterns[id] + role
-    looks[id] = 2 * numbers.pattern(keys[id], reports[id].map(report => looks[report]), ends) + role
-    bearings[id] =
-      2 * numbers.pattern(keys[id], reports[id].map(report => bearings[report]), ways) + role
+    shapes[id] = with_role(patterns[id], position)
+    looks[id] =
+      with_role(numbers.pattern(keys[id], reports[id].map(report => looks[report]), ends), position)
+    bearings[id] = with_role(
+      numbers.pattern(keys[id], reports[id].map(report => bearings[report]), ways),
+      position,
+    )
   }
 
   Side {
@@ -139,9 +141,15 @@ fn far_end(line: DottedLine, id: Size) -> Size {
   if line.report == id { line.manager } else { line.report }
 }
 
-// A number for each of the three ways that a line can meet a position.
-fn direction(line: DottedLine, id: Size) -> Size {
-  if line.is_between_peers { 0 } else if line.report == id { 1 } else { 2 }
+// One number for a team and its manager's role together. There are two roles, so doubling the
+// team's number leaves room for both, and no two combinations share a number.
+fn with_role(team: Size, manager: Position) -> Size {
+  2 * team + if manager.is_assistant { 1 } else { 0 }
+}
+
+// The same for the label at a line's far end, and the three ways that the line can meet `id`.
+fn with_direction(far_key: Size, line: DottedLine, id: Size) -> Size {
+  3 * far_key + if line.is_between_peers { 0 } else if line.report == id { 1 } else { 2 }
 }
 
 pub type Feature = fingerprint | bearing | look | shape | key
