@@ -1,8 +1,8 @@
 import server/scenarios { CommandResult }
-import ./chart
 import ./command { changes_only }
 import ./compare { report_on }
 import ./outline { from_outline }
+import ./reading/chart
 
 fn described(current: Str, proposed: Str) -> Text {
   text(from_outline(current), from_outline(proposed))

@@ -3,13 +3,13 @@
 // Reads a typed organization chart, and prints who reports to whom, and what a proposal changes.
 import cli
 import io
-import ./chart { Chart }
 import ./comparison
 import ./filled
 import ./known { Known }
 import ./listing
 import ./naming { Naming }
 import ./org { Org }
+import ./reading/chart { Chart }
 import ./remark
 import ./same
 

@@ -1,7 +1,7 @@
 // Helpers that let a test state an organization in one line.
-import ./chart
 import ./label { Label }
 import ./org { DottedLine, Org, Position }
+import ./reading/chart
 import ./remark
 
 // An organization as "Boss(*Al Bo(Cy)) Cy>Al Al~Bo", where * marks an assistant, > is a dotted line
