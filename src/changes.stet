@@ -1,7 +1,7 @@
 // What a reorganization changes. A position that keeps its manager hasn't moved, wherever that
 // manager goes, which is what makes a whole team's move a single change.
 import ./org { DottedLine, Org }
-import ./pairing { Pairing }
+import ./pairing/pairing { Pairing }
 
 // A manager in the current chart, and one in the proposed chart. The top has none.
 pub data Route { from: Size?, to: Size? }

@@ -1,6 +1,6 @@
 import ./compare { compared }
-import ./matching
 import ./outline { from_outline }
+import ./pairing/matching
 import ./plan { Plan, Seats, Steps, plan_of, reorganization }
 
 test "a chart that's only drawn in another order has no changes" (seats: Seats, seed: u8) {

@@ -1,9 +1,9 @@
 // Helpers that let a test compare two charts.
 import ./changes { Changes }
 import ./comparison
-import ./matching
 import ./naming { Naming }
 import ./org { Org }
+import ./pairing/matching
 import ./reading/chart
 
 pub fn compared(current: Org, proposed: Org, naming: Naming? = none) -> Changes {

@@ -1,12 +1,12 @@
 // Describes a reorganization in words.
 import ./changes { Route }
-import ./known { Known }
 import ./label_index { LabelIndex }
 import ./listing { counted }
-import ./matching
 import ./naming { Naming }
 import ./org { DottedLine, Org }
-import ./pairing { Pairing }
+import ./pairing/known { Known }
+import ./pairing/matching
+import ./pairing/pairing { Pairing }
 import ./remark
 
 pub fn text(current: Org, proposed: Org, given: Known = Known(), naming: Naming? = none) -> Text {

@@ -2,8 +2,8 @@
 // two charts' places. It never asks the program who is who.
 import random
 import ./comparison
-import ./known { Known }
 import ./naming { Naming }
+import ./pairing/known { Known }
 import ./plan { Plan, Steps, random_known, reorganization, staffed_reorganization }
 import ./report_reader { Entry, Line, Report }
 

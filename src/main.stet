@@ -5,10 +5,10 @@ import cli
 import io
 import ./comparison
 import ./filled
-import ./known { Known }
 import ./listing
 import ./naming { Naming }
 import ./org { Org }
+import ./pairing/known { Known }
 import ./reading/chart { Chart }
 import ./remark
 import ./same

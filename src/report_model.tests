@@ -1,9 +1,9 @@
 // A slow model of what the report says, once it's known who is who. Labels may repeat here.
 import random
 import ./comparison
-import ./known { Known }
-import ./matching
 import ./naming { Naming }
+import ./pairing/known { Known }
+import ./pairing/matching
 import ./plan { Plan, Steps, random_known, random_plan, reorganization, staffed_reorganization }
 import ./report_reader { Entry, Line, Move, Relabeling, Report }
 

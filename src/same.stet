@@ -1,9 +1,9 @@
 // Reads the file that --same names, whose lines are "OLD => NEW", "OLD =>" or "=> NEW".
 import unicode
-import ./known { Known }
 import ./label
 import ./naming { Naming, Field }
 import ./org { Org }
+import ./pairing/known { Known }
 import ./remark
 
 pub data Refusal { line_number: Int, message: Text }

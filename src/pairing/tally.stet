@@ -1,6 +1,6 @@
 // A pairing, with running counts of the changes that it would report. They let a search change a
 // few pairs in a large chart, and see at once whether that helped.
-import ./changes { Route }
+import ../changes { Route }
 import ./pairing { Pairing }
 import ./side { Sides }
 

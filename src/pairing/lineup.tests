@@ -1,10 +1,10 @@
 import random
-import ./changes { Changes }
-import ./compare { compared }
+import ../changes { Changes }
+import ../compare { compared }
+import ../outline { from_outline }
+import ../plan { Plan, random_plan }
 import ./matching
-import ./outline { from_outline }
 import ./pairing_model
-import ./plan { Plan, random_plan }
 
 // A plan that's full of lookalikes, and a copy with some moves, in which each seat that can be
 // followed may get a new holder or a new title. Vacancies are filled or made, but not both.

@@ -3,7 +3,7 @@
 // again.
 import graph { UnionFind }
 import splitmix { mix }
-import ./org { Org }
+import ../org { Org }
 
 // This is enough for a row of 1,000 lookalikes that each have a dotted line to the next.
 const max_steps = 10_000_000

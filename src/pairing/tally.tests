@@ -1,6 +1,6 @@
 import random
+import ../plan { random_plan }
 import ./pairing_model
-import ./plan { random_plan }
 
 test "the running counts agree with the report, however the pairs are changed" (seed: u32) {
   var rng = random.new(seed), plan = random_plan(edit rng, rng.between(2, 8))

@@ -1,7 +1,7 @@
 // A slow model of steps 3 and 4 in README.md, under "When a label changes", for labels of a name
 // above a title.
+import ../org { Org }
 import ./known { Known }
-import ./org { Org }
 
 data Model { current: read Org, proposed: read Org, given: read Known, forward: List<Size?> }
 

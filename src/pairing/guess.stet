@@ -1,7 +1,7 @@
 // A quick way to pair two charts, from the top down. Where several positions share a label, it
 // keeps people with their managers, and then looks for teams that have moved together.
+import ../org { top }
 import ./descent { Descent }
-import ./org { top }
 import ./pairing { Pairing }
 import ./side { Feature, Side, Sides }
 

@@ -1,5 +1,5 @@
 // A slow model of the rules for labels that repeat. It tries every way to pair two small charts.
-import ./org { Org }
+import ../org { Org }
 
 pub data Outcome {
   moves: Int,

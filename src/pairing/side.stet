@@ -1,7 +1,7 @@
 // What's known of each position in the two charts that are compared, before any are paired.
+import ../org { DottedLine, Org, Position }
 import ./fingerprints
 import ./known { Identity, Known }
-import ./org { DottedLine, Org, Position }
 
 // The numbers in the first six lists mean the same in both charts.
 pub data Side {

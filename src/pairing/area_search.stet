@@ -1,7 +1,7 @@
 // Looks for a better pairing than a guess, by searching among the positions whose labels repeat:
 // first those near each move, and then all of them, if they're few.
-import ./changes
-import ./org { top }
+import ../changes
+import ../org { top }
 import ./pairing { Pairing }
 import ./search
 import ./side { Side, Sides }

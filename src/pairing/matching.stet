@@ -2,13 +2,33 @@
 // the same label, and with --names those that share a title or a name. Where several share a label,
 // the pairing with the lowest `tally.Cost` that's found wins. README.md has the rules, under "When
 // labels repeat" and "When a label changes".
+//
+// `pair_up` is the way into this folder. These are what it works with:
+//   known          The pairs that are settled beforehand, as by --same.
+//   pairing        The answer, in which nobody has two counterparts.
+//   side           Numbers for each position's label and team, which mean the same in both charts.
+//   fingerprints   Hashes that tell apart the lookalikes that have dotted lines.
+//   tally          What a pairing costs, kept up to date as its pairs change.
+//
+// `best_found` pairs the equal labels. It tries these in order, and keeps the cheapest answer:
+//   guess          Completes a few pairs to a whole pairing, by a quick `descent` of both charts.
+//   single_move    Finds the pairs to guess from, if one move explains everything.
+//   area_search    Picks small areas around the moves, and has `search` try every way to pair each.
+//   blend          Takes the better parts of another guess. Then the areas are searched again.
+//
+// With --names, `with_new_labels` then pairs the labels that differ:
+//   seats          Pairs by a shared title or name, once the equal labels are paired.
+//   lineup         Pairs lookalikes again, by a `descent` that takes the seats into account.
+//
+// Nothing is proved of those two searches. The claims below hold because their answer then goes
+// through `pairing.by_keys` and `with_guesses`.
+import ../naming { Naming }
+import ../org { Org }
 import ./area_search
 import ./blend
 import ./guess
 import ./known { Known }
 import ./lineup
-import ./naming { Naming }
-import ./org { Org }
 import ./pairing { Pairing }
 import ./seats { Clues }
 import ./side { Feature, Sides }

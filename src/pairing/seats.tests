@@ -1,8 +1,8 @@
 import server/scenarios { CommandResult }
-import ./command { changes_only, without_notes }
+import ../command { changes_only, without_notes }
+import ../outline { from_outline }
+import ../plan { Steps, random_known, staffed_reorganization }
 import ./matching
-import ./outline { from_outline }
-import ./plan { Steps, random_known, staffed_reorganization }
 import ./seats_model
 
 // The pairs whose labels differ, as "OLD=NEW".

@@ -1,10 +1,10 @@
 // Chooses among lookalikes with --names. Who shares a seat depends on how the lookalikes above are
 // paired, and that in turn depends on the seats above them. So a walk down both charts settles the
 // two together. Only its pairs of equal labels are kept, and `seats.follow` adds the rest.
-import ./changes
+import ../changes
+import ../org { top }
 import ./descent { Descent }
 import ./guess
-import ./org { top }
 import ./pairing { Pairing }
 import ./seats { Clues }
 import ./side { Feature, Side, Sides }

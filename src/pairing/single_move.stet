@@ -3,7 +3,7 @@
 // A move changes only the teams that hold the old manager or the new one. So under each position,
 // the reports whose teams are the same in both charts can be set aside. What's left is one path
 // down from the top, which forks at most once, toward those two managers.
-import ./org { top }
+import ../org { top }
 import ./side { Feature, Side, Sides }
 
 // Each way lists the managers along its paths, and those who move. The rest keep their managers.

@@ -1,8 +1,8 @@
 // Pairs positions whose labels differ, by a title or a name that they share. These are steps 3 and
 // 4 in README.md, under "When a label changes".
+import ../naming { Naming, Field }
+import ../org { Org, top }
 import ./known { Known }
-import ./naming { Naming, Field }
-import ./org { Org, top }
 import ./pairing { Pairing }
 import ./side { Sides }
 

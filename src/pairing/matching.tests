@@ -1,9 +1,9 @@
 import random
-import ./changes { Changes }
-import ./compare { compared, report_on }
-import ./outline { from_outline }
+import ../changes { Changes }
+import ../compare { compared, report_on }
+import ../outline { from_outline }
+import ../plan { Plan, plan_of, random_plan }
 import ./pairing_model
-import ./plan { Plan, plan_of, random_plan }
 
 // Each position's counterpart, counting the names of an outline from 0.
 fn counterparts(current: Str, proposed: Str, lines: [(Size?, Size?)] = []) -> Text {

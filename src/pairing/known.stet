@@ -1,5 +1,5 @@
 // The positions whose counterparts are settled before any labels are compared.
-import ./org { Org }
+import ../org { Org }
 
 // A position that maps to none is removed or added. One that isn't here is still open.
 pub type Known {
