@@ -1,7 +1,7 @@
-import ./compare { compared }
-import ./outline { from_outline }
+import ./helpers/compare { compared }
+import ./helpers/outline { from_outline }
+import ./helpers/plan { Plan, Seats, Steps, plan_of, reorganization }
 import ./pairing/matching
-import ./plan { Plan, Seats, Steps, plan_of, reorganization }
 
 test "a chart that's only drawn in another order has no changes" (seats: Seats, seed: u8) {
   plan = plan_of(seats)

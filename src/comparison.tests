@@ -1,7 +1,7 @@
 import server/scenarios { CommandResult }
-import ./command { changes_only }
-import ./compare { report_on }
-import ./outline { from_outline }
+import ./helpers/command { changes_only }
+import ./helpers/compare { report_on }
+import ./helpers/outline { from_outline }
 import ./reading/chart
 
 fn described(current: Str, proposed: Str) -> Text {

@@ -1,9 +1,9 @@
 import random
 import server/scenarios { CommandResult }
-import ./command { changes_only, untangle, without_notes }
 import ./comparison
-import ./outline { from_outline, outline }
-import ./plan { Plan, Steps, reorganization }
+import ./helpers/command { changes_only, untangle, without_notes }
+import ./helpers/outline { from_outline, outline }
+import ./helpers/plan { Plan, Steps, reorganization }
 
 fn remains(text: Str) -> Text { outline(of(from_outline(text)).org) }
 

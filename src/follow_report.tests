@@ -2,10 +2,10 @@
 // two charts' places. It never asks the program who is who.
 import random
 import ./comparison
+import ./helpers/plan { Plan, Steps, random_known, reorganization, staffed_reorganization }
+import ./helpers/report_reader { Entry, Line, Report }
 import ./naming { Naming }
 import ./pairing/known { Known }
-import ./plan { Plan, Steps, random_known, reorganization, staffed_reorganization }
-import ./report_reader { Entry, Line, Report }
 
 // A chart on which a reader ticks off what the report mentions.
 data Checklist {

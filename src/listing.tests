@@ -1,7 +1,7 @@
 // Reads the printed list back, and compares it with the plan that it was made from.
 import random
 import ./filled
-import ./plan { Plan, Steps, plan_of, reorganization }
+import ./helpers/plan { Plan, Steps, plan_of, reorganization }
 
 // `id` is the position's place in the plan, which the Page column gives away.
 data Row { id: Int, indent: Int, cells: List<Text> }

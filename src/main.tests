@@ -1,6 +1,6 @@
 // These tests run the real main on a simulated machine.
 import server/scenarios { CommandResult, run_command, start_command }
-import ./command { with_files }
+import ./helpers/command { with_files }
 
 const current = """
       Ada

@@ -1,11 +1,13 @@
 // A slow model of what the report says, once it's known who is who. Labels may repeat here.
 import random
 import ./comparison
+import ./helpers/plan {
+  Plan, Steps, random_known, random_plan, reorganization, staffed_reorganization,
+}
+import ./helpers/report_reader { Entry, Line, Move, Relabeling, Report }
 import ./naming { Naming }
 import ./pairing/known { Known }
 import ./pairing/matching
-import ./plan { Plan, Steps, random_known, random_plan, reorganization, staffed_reorganization }
-import ./report_reader { Entry, Line, Move, Relabeling, Report }
 
 // One of the two charts, with each position's counterpart in the other.
 data Half { plan: Plan, title: Text, counterparts: List<Int?> }

@@ -1,6 +1,6 @@
 import server/scenarios { CommandResult }
-import ./command { changes_only, without_notes }
-import ./outline { from_outline }
+import ./helpers/command { changes_only, without_notes }
+import ./helpers/outline { from_outline }
 
 fn given_by(text: Str, naming: Naming? = none) -> Known {
   current = from_outline("Ada/CEO(Ben/CFO Clerk Clerk Ben Vacant/Buyer Cook/Porter Di/Cook)")

@@ -1,4 +1,4 @@
-import ../outline { from_outline }
+import ../helpers/outline { from_outline }
 
 test "a manager is known by the teams that it keeps, before the number of its reports" {
   current = from_outline("Top(M(S(A) S(B) S(C)) M(S(D) S(E)))")

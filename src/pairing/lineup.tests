@@ -1,8 +1,8 @@
 import random
 import ../changes { Changes }
-import ../compare { compared }
-import ../outline { from_outline }
-import ../plan { Plan, random_plan }
+import ../helpers/compare { compared }
+import ../helpers/outline { from_outline }
+import ../helpers/plan { Plan, random_plan }
 import ./matching
 import ./pairing_model
 

@@ -1,8 +1,8 @@
 import random
 import ../changes { Changes }
-import ../compare { compared, report_on }
-import ../outline { from_outline }
-import ../plan { Plan, plan_of, random_plan }
+import ../helpers/compare { compared, report_on }
+import ../helpers/outline { from_outline }
+import ../helpers/plan { Plan, plan_of, random_plan }
 import ./pairing_model
 
 // Each position's counterpart, counting the names of an outline from 0.

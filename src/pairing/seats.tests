@@ -1,7 +1,7 @@
 import server/scenarios { CommandResult }
-import ../command { changes_only, without_notes }
-import ../outline { from_outline }
-import ../plan { Steps, random_known, staffed_reorganization }
+import ../helpers/command { changes_only, without_notes }
+import ../helpers/outline { from_outline }
+import ../helpers/plan { Steps, random_known, staffed_reorganization }
 import ./matching
 import ./seats_model
 

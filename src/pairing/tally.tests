@@ -1,5 +1,5 @@
 import random
-import ../plan { random_plan }
+import ../helpers/plan { random_plan }
 import ./pairing_model
 
 test "the running counts agree with the report, however the pairs are changed" (seed: u32) {

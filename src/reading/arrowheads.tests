@@ -1,8 +1,8 @@
 // Types one label in many settings, with its line meeting each of its columns in turn. The last
 // tests give whole charts to the real main.
 import server/scenarios { CommandResult }
-import ../command { changes_only, untangle }
-import ../outline { reading }
+import ../helpers/command { changes_only, untangle }
+import ../helpers/outline { reading }
 
 // A box's top row, a row of its words and its bottom row, each as a left end, a filler and a right
 // end. `tees` has what's typed where a line meets the top and the bottom.

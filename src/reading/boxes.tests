@@ -1,4 +1,4 @@
-import ../outline { reading }
+import ../helpers/outline { reading }
 import ./chart
 
 test "names may be in boxes, or some of them" {

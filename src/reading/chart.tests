@@ -1,6 +1,6 @@
 import server/scenarios { CommandResult }
-import ../command { untangle }
-import ../outline { reading }
+import ../helpers/command { untangle }
+import ../helpers/outline { reading }
 
 const first_page = "   Ada\n    |\n+---+---+\nBen     Cy\n        CTO\n"
 

@@ -1,5 +1,5 @@
 // Whole charts with dotted lines that the reader has to warn about.
-import ../outline { reading }
+import ../helpers/outline { reading }
 
 const crossing =
   "the dotted lines that meet here were read as joined, and may have been meant to cross"

@@ -1,4 +1,4 @@
-import ../outline { reading }
+import ../helpers/outline { reading }
 
 test "names hang from shared lines" {
   page = """

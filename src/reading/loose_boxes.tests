@@ -1,6 +1,6 @@
 import server/scenarios { CommandResult }
-import ../command { untangle }
-import ../outline { reading }
+import ../helpers/command { untangle }
+import ../helpers/outline { reading }
 
 test "a box that only lies below a shared line doesn't hang from it" {
   page = """

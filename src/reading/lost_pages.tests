@@ -1,6 +1,6 @@
 import server/scenarios { CommandResult }
-import ../command { untangle, without_notes }
-import ../outline { reading }
+import ../helpers/command { untangle, without_notes }
+import ../helpers/outline { reading }
 import ./chart
 
 fn missing_notes(text: Str) -> List<Text> {

@@ -1,8 +1,8 @@
 // A continued team goes where the page references say, whichever lookalike has the closer label.
 import random
 import server/scenarios { CommandResult }
-import ../command { untangle }
-import ../outline { reading }
+import ../helpers/command { untangle }
+import ../helpers/outline { reading }
 import ./chart
 
 fn outline_of(text: Str) -> Text { reading(text).lines()[0] }

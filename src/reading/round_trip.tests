@@ -1,8 +1,8 @@
 // Generated charts, read back whole and damaged.
 import random
-import ../dotter { Dots }
-import ../paper { Patch }
-import ../typist {
+import ../helpers/dotter { Dots }
+import ../helpers/paper { Patch }
+import ../helpers/typist {
   Break, Habits, Hire, Marks, Naming, Paging, Spacing, Typed, Typeface, Typist, Wish,
 }
 import ./chart { Chart }

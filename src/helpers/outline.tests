@@ -1,8 +1,8 @@
 // Helpers that let a test state an organization in one line.
-import ./label { Label }
-import ./org { DottedLine, Org, Position }
-import ./reading/chart
-import ./remark
+import ../label { Label }
+import ../org { DottedLine, Org, Position }
+import ../reading/chart
+import ../remark
 
 // An organization as "Boss(*Al Bo(Cy)) Cy>Al Al~Bo", where * marks an assistant, > is a dotted line
 // to a manager and ~ is one between peers.

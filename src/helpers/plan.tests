@@ -1,9 +1,9 @@
 // Helpers that let a test generate an organization, and reorganize it.
 import random
-import ./grid { Spot }
-import ./label { Label }
-import ./org { DottedLine, Org, Position }
-import ./pairing/known { Known }
+import ../grid { Spot }
+import ../label { Label }
+import ../org { DottedLine, Org, Position }
+import ../pairing/known { Known }
 
 pub type Title = clerk | lead | typist
 

@@ -1,6 +1,6 @@
 // Helpers that let a test run the real main, on a simulated machine.
 import server/scenarios { CommandResult, run_command }
-import ./main
+import ../main
 
 // Plays a scene on a machine that has these files, each as a name and its text.
 pub fn with_files(files: [(Str, Str)], scene: fn()) {
