@@ -46,11 +46,10 @@ fn Assembly.new(drawn: Drawing, forest: Forest) -> Assembly {
     figures: drawn.figures,
     forest,
     repeats,
-    so_far: Placement(drawn.figures.size),
+    so_far: Placement(drawn.figures, top),
     waiting: forest.heads.filter(head => head != top),
   }
 
-  assembly.so_far.add(top, drawn.figures[top], none)
   assembly.place_team(top)
   assembly.join_trees(awaited)
   assembly.join_mentions(drawn.dotted_ends())

@@ -12,25 +12,39 @@ pub type Placement {
   pub readonly labels: LabelIndex = LabelIndex(),  // Of the positions.
 }
 
-pub fn Placement.new(figure_count: Size) -> Placement {
-  Placement { org: Org.empty(), placed: List<Size?>.filled(figure_count, none) }
+// Begins with the figure `top` alone.
+pub fn Placement.new(figures: [Figure], top: Size) -> Placement {
+  var placement = Placement {
+    org: Org(position_of(figures[top], none)),
+    placed: List<Size?>.filled(figures.size, none),
+  }
+
+  placement.register(top, org.top)
+  placement
 }
 
-// Makes a new position of the figure `id`. The first has no manager, and is the top.
-pub fn Placement.add(edit self, id: Size, figure: Figure, manager: Size?) {
-  position = @org.add(Position {
+// Makes a new position of the figure `id`.
+pub fn Placement.add(edit self, id: Size, figure: Figure, manager: Size) {
+  position = @org.add(position_of(figure, manager))
+  @register(id, position)
+  @reports[manager].push(position)
+}
+
+fn position_of(figure: Figure, manager: Size?) -> Position {
+  Position {
     label: figure.label,
     manager,
     is_assistant: figure.is_assistant,
     spot: figure.spot,
     page: figure.page,
-  })
+  }
+}
 
-  @placed[id] = position
-  @drawn_as.push([id])
+fn Placement.register(edit self, figure: Size, position: Size) {
+  @placed[figure] = position
+  @drawn_as.push([figure])
   @reports.push([])
-  @labels.add(figure.label, position)
-  if manager is some(boss) { @reports[boss].push(position) }
+  @labels.add(@org.positions[position].label, position)
 }
 
 pub fn Placement.repeat(edit self, figure: Size, position: Size) {
