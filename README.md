@@ -1,17 +1,17 @@
 # Organization Chart Untangler
 
-`untangle` reads an organization chart typed as plain text, over any number of pages. It lists who
-reports to whom, with team sizes and management depth. Given a proposed chart too, it says which
-teams move and which positions are added or removed. With `--names` or `--same`, it also follows a
-position that gets a new holder or a new title. With `--filled-only`, it counts no vacancies.
+`untangle` reads an organization chart that's typed as plain text, over any number of pages. It
+lists who reports to whom, with team sizes and management depth. If you give it a proposed chart
+too, it says which teams move, and which positions are added or removed.
 
-Build it with `stet release -o out/untangle`, and then:
+## List a chart
 
+Build the program, and run it on the example:
+
+    stet release -o out/untangle
     out/untangle examples/current.txt
-    out/untangle examples/current.txt examples/proposed.txt
-    out/untangle examples/current.txt examples/proposed.txt --changes-only
 
-A file name of `-` is standard input. examples/current.txt is this:
+That file holds this chart:
 
 ```text
 --- Page 1 ---
@@ -43,7 +43,8 @@ A file name of `-` is standard input. examples/current.txt is this:
       Foreman     Inspector
 ```
 
-The first command prints:
+The command prints this list. Direct counts a position's own reports, and Team counts everyone below
+it.
 
 ```text
 11 positions, 5 with reports, 1 assistant, management depth 3
@@ -66,7 +67,18 @@ Dotted lines, which count in no team
   Ida Roy / Buyer reports to Ben Ruiz / CFO
 ```
 
-The second prints both charts' lists and then the changes, and the third only the changes:
+**With a chart of your own, read the notes on standard error.** They name any text or dotted line
+that was left out, any label that was counted as several positions, any repeat that was guessed, and
+any page that's missing. A few mistakes get no note, so see [What to check](#what-to-check) too.
+
+A chart that can't be read, or that gives someone two solid-line managers or none, is refused with a
+line and column.
+
+## Compare two charts
+
+Give the current chart and then the proposed one:
+
+    out/untangle examples/current.txt examples/proposed.txt --changes-only
 
 ```text
 2 moves, 1 position added, 1 removed
@@ -91,8 +103,64 @@ Dotted lines removed
   Ida Roy / Buyer reports to Ben Ruiz / CFO
 ```
 
-A dotted line that's reversed, or that gains or loses its direction, is one line removed and one
-added, even if a move is the cause.
+Without `--changes-only`, both charts' lists come first. These are the other options:
+- `--filled-only` [counts no vacancies](#counting-only-the-positions-that-are-filled), in one chart
+  or two.
+- `--names` and `--same` [follow a position](#when-a-label-changes) that gets a new holder or title.
+
+A file name of `-` means standard input. The exit code is 0 for a report, with or without notes. It's
+1 for a refused chart or line of `--same`, 2 for a wrong command line or a file that can't be read,
+and 3 if output was lost.
+
+## What's proved, and what's only tested
+
+The proofs cover what's done with a chart once it has been read. They don't show that it's read as
+its typist meant or that the answer is printed correctly, and they don't rule out a crash.
+
+These things are proved about one chart:
+- Everyone but the top has exactly one solid-line manager, and no chain of managers loops. A name
+  that's typed in one place can't get a second manager.
+- A team's size is the number of counted positions below its manager. Each position's depth is one
+  more than its manager's, and the management depth is the greatest.
+- Dotted lines change nobody's manager and no team's size. One that has been traced between two
+  positions is kept, though its direction is only tested.
+- The order that the list follows has every position just once.
+- `--filled-only` keeps each filled position once, with its label, and counts just those. Nobody
+  gets another manager, or starts or stops being an assistant. Each vacancy gets a note with its
+  place, and stays only if one of its reports does.
+
+To compare two charts, the program pairs each position with the one that it takes for the same in
+the other chart. These things are proved about the pairs, and the changes that follow from them:
+- A position is in at most one pair, and each line of `--same` that has been read is obeyed.
+- A pair has one label, unless `--same` or `--names` made it. No label is left unpaired in both
+  charts, unless `--same` removes or adds one of the two.
+- The positions that are added and removed are exactly the unpaired ones. Those that are relabeled,
+  or change role, are exactly the pairs that differ in that way. None is in a list twice.
+- A position that keeps its manager is in no move. One with a new manager is in just one, from the
+  old manager to the new. So if only a team's head has a new manager, there's just one move, and
+  making the moves puts everyone who stays under their proposed manager.
+- A dotted line is added or removed exactly when the other chart has none with the same ends and
+  direction. So one that's reversed, or gains or loses its direction, is one removed and one added.
+
+Three rules are checked on every call instead. A new position's manager is already there, the
+manager of anyone whom `--filled-only` keeps is kept too, and a pair from `--names` shares a name or
+a title and goes against no line of `--same`.
+
+Everything else is only tested:
+- **Reading is only tested,** including that a continuation counts once and that nothing is dropped
+  in silence. Generated charts of up to 26 positions are typed out and read back, whole and damaged.
+  Smaller generated charts and examples check pages, references, boxes, arrowheads and dotted lines.
+- **What a label means is only tested.** That covers which spellings are the same, which labels are
+  vacancies, how one divides into a name and a title, and reading the lines of `--same`.
+- **Choosing the right pairs is only tested,** where labels repeat or with `--names`. A wrong pair
+  can report a move for someone who stayed put. The tests use slow models, generated charts of up to
+  120 positions, and every pairing of charts of up to 7.
+- **The printed text is only tested,** as are the dotted lines that `--filled-only` leaves. Tests
+  read lists and reports back and compare them with slow models. They also follow a report's words
+  from the current chart, and arrive at the proposed one.
+
+test/large.sh compares two charts of 51,001 positions on 2,000 pages, which takes about two seconds,
+or four with `--names` when every holder is new.
 
 ## How to type a chart
 
@@ -106,70 +174,46 @@ added, even if a move is the cause.
 | A new page | A form feed, or a header or footer such as `Page 2` or `--- Page 2 of 5 ---` |
 | A continuation | The position again, with no manager above it. `(see page 2)` and `(continued)` are optional |
 
-A V is an arrowhead only if it stands alone below a line, and a capital also has to be just above a
-name, a box, a row of dashes or a shared line's joint or corner. In "V.P. Sales", "V. Patel" or
-"Clerk V" it's a letter, wherever the line meets it. So is a V inside a box, unless a line comes
-through the lid to it, with words below.
-
 Where a shared line meets its other boxes at joints in their lids, such as `┴` or `+`, a box that
 only lies below the line doesn't hang from it. That needs every box that's joined to the line to have
 such a joint. Otherwise any box just below the line hangs from it, as a name with no box always does.
 
-Read the notes on standard error. They name any text that was left out, such as a heading, any label
-that was counted as several positions, and repeats that were guessed. A chart that can't be read, or
-that gives someone two solid-line managers or none, is refused with a line and column.
+A continuation may give just one part of the label, so "Ben Ruiz" repeats "Ben Ruiz - CFO". Where it
+could be several positions, page references decide first. So a "Supervisor" on page 2 continues "Ben
+Ruiz, Supervisor (see page 2)", and not a plain "Supervisor". Then the whole label wins over a part,
+and then a mark that names no page, such as "(continued)". If that doesn't settle whom a page's head
+repeats, the chart is refused.
 
-Notes change neither the output nor the exit code. These are about dotted lines:
-- Wherever dotted lines meet from all four sides, they're read as joined, and a note at that place
-  says that they may have been meant to cross.
-- A dotted line that reaches no name is left out, with one note at its start. So is one in a legend,
-  or one that reaches only a name from another page. A branch that falls short, or a line that
-  reverses an earlier one, gets a note too.
-- Dots or dashes that belong to a label, a box or a page number get none. NOTES.md says how they're
-  known.
+[NOTES.md](NOTES.md) has the fine points of lines, arrowheads, page numbers and repeats.
 
-On a row with no part of a position, a page number may start or end the row, set off from a title by
-two or more spaces, a dash or a colon, as in `Acme Ltd    Page 1 of 3` or `Page 1 of 3: Finance`.
-The title is left out, with a note. The number must give a total, or have the same title as another
-such row, so running headers count and a list of contents doesn't. `(Page 1 of 3)` counts too, with
-or without a title.
-- A number is missed between two titles, or level with a position's label, box or lines.
-- Leave a blank row next to such a header. A title that touches a name is read as part of its label,
-  unless the other pages show that it's a running header.
+## What to check
+
+The head count can be wrong in these cases:
+- Other text can add positions, with no note. That happens with a signature line such as
+  `Approved ________ Ann Lee`, a heading such as `Bo Ruiz -- Finance`, a footer below a rule that
+  touches a name, and a caption just below a line.
+- Positions that share a label and are all drawn again count again. At the head of two pages,
+  `Secretary --- Ann --- Secretary` gives four Secretaries, with a note of that number.
+- A lone `↓` between two names joins them into one label, with no note.
+
+Lines and pages can be misread:
+- Two dotted lines that point at one stem from both sides become one line between peers.
+- Widely spaced dashes that reach no name vanish, with no note.
+- A name at a dotted line's end satisfies that position's "(see page 2)", so its team can be missing
+  with no note.
+- A footer such as `- 2 -` ends no page. A page number is also missed between two titles, or level
+  with a position's label, box or lines.
+- A header's title that touches a name is read as part of its label, unless the other pages show
+  that it's a running header. Leave a blank row next to it.
 - Entries in a list of contents are taken for headers if they give totals, or if two share a title.
+- A stray V between the lids of two boxes can crash the program, with exit code 101.
 
-Where page numbers say "of 5" or "/5", one note names those of pages 1 to 5 that are missing, with
-runs as ranges. If totals differ, the largest counts. A page with no position on it, or an
-unnumbered cover, isn't missing. The chart is still listed, since it may be an excerpt. But a
-position whose mark says "next page" or "overleaf" is refused if no later page has a position.
-"From overleaf" needs no later page, and in a file with no page breaks it's enough that the position
-is drawn again further down.
-
-The exit code is 0 for a report, 1 for a refused chart or line of `--same`, 2 for a wrong command
-line or a file that can't be read, and 3 if output was lost.
-
-## Continuing a position on another page
-
-A repeat may give just one part of the label: a line, or what's set off by commas, round brackets,
-or a hyphen, en dash or em dash between spaces. So "Ben Ruiz" repeats "Ben Ruiz - CFO" and "Ben Ruiz
-(CFO)". Brackets and dashes divide a label only for repeats, and not for `--names`.
-- Two parts of three aren't enough, unless they're a line or lie between commas. So "Ben Ruiz - CFO"
-  and "Ben Ruiz - CFO (acting)" are two positions.
-- A "Clerk" with no mark or team stays separate from "Clerk (open)". But under the same manager on a
-  later page it repeats "Clerk (nights)", with a note.
-
-A page reference is taken out of the label if it's a line of its own, follows a comma or a hyphen at
-a line's end, or is in brackets or after a spaced dash anywhere in a line. So "Ben Ruiz (see page 2),
-CFO" is listed as "Ben Ruiz, CFO". One that wraps onto a second line has to end that line.
-
-Where a repeat could be several positions, by whole label or by part, page references decide first.
-So a "Supervisor" on page 2 continues "Ben Ruiz, Supervisor (see page 2)", and not a plain
-"Supervisor". Then the whole label wins over a part, and then a mark that names no page, such as
-"(continued)". If that doesn't settle whom a page's head repeats, the chart is refused.
-- In that choice, "next page" and "overleaf" count as the next page's number, and "previous page"
-  and "from overleaf" as the one before. So among lookalikes, "next page" doesn't reach two pages on.
-  They name no page in a file with no page breaks, or if two pages of charts share a number.
-- Ben's "(see page 2)" doesn't beat the closer label if page 2 also has a team below his own name.
+Labels can be misread too:
+- "Lead 1.12" and "Lead 11.2" are one label, since dots are ignored.
+- `--names first` takes "Lee, Ann, CFO" for someone called Lee.
+- ".NET Lead" loses its dot where it touches a box's wall.
+- A position called "Clerks etc..." is refused, since its dots are taken for a line. In a box, it
+  loses them.
 
 ## Counting only the positions that are filled
 
@@ -289,81 +333,14 @@ does a limited amount of work, so that large charts still compare in seconds:
   best. It makes up no move just to pair one more seat.
 
 The report tells lookalikes apart by line and column, as in "Supervisor (at 9:14 in the current
-chart)". A manager, a change of role or label and the end of a dotted line get a place if anyone in
-that chart shares the label. A position that's listed under Moved, Removed or Added gets one if its
-manager has another direct report with that label, unless none of those lookalikes is an assistant
-or has a team or a dotted line. Even then, one who moves gets a place if any of them changes role or
-label. Where several would do equally well, any may be named.
+chart)".
 
-## What's proved, and what's tested
+## Finding your way in the code
 
-The proofs don't rule out a crash. Nor do they show that a chart is read as its typist meant, or
-that an answer is printed correctly. Those are only tested.
-
-Proved, about the organization once it has been read:
-- Everyone but the top has exactly one solid-line manager, and no chain of managers loops. That a
-  new position's manager is already there is checked on every call.
-- A team's size is the number of counted positions below its manager, and dotted lines never change
-  it. Each position's depth is one more than its manager's, and the management depth is the greatest.
-- The order that the list follows has every position just once.
-
-Proved, about what `--filled-only` leaves of it:
-- Every position that isn't a vacancy is there once, with its label, and just those are counted.
-  Which labels are vacancies is only tested.
-- Nobody gets another manager, or starts or stops being an assistant. That the manager of each one
-  who stays also stays is checked on every call.
-- A vacancy stays only if one of its reports does, and each vacancy gets a note with its place.
-
-To compare two charts, the program pairs each position with its counterpart: the one that it takes
-for the same position in the other chart. Proved, about the pairs:
-- A position has at most one counterpart.
-- Once the lines of `--same` have been read, each is obeyed. Reading and refusing them is only tested.
-- Counterparts have the same label, unless `--same` or `--names` pairs them. That a pair from
-  `--names` shares a name or a title, and goes against no line of `--same`, is checked on every call.
-- No label is left unpaired in both charts, unless `--same` removes or adds one of the two. Which
-  spellings count as the same label, and how a label divides into name and title, are only tested.
-
-Where labels repeat, or with `--names`, it isn't proved that the pairs are the right ones. A wrong
-pair can report a move for someone who stayed put. Proved, about the changes that the pairs give:
-- The relabeled are exactly those whose counterpart has another label, each once.
-- Those with no counterpart are exactly the ones added and removed, each once.
-- A position that keeps its manager is in no move. One with a new manager is in just one, from the
-  old manager to the new. So if only a team's head has a new manager, there's just one move.
-- Making the moves puts everyone who stays under their proposed manager.
-- The changes of role are exactly those who stay and become or stop being assistants.
-- A dotted line is added or removed exactly when the other chart has none between the same two
-  positions, has it the other way around, or only one of the two charts has it between peers.
-
-Proved, about recording a chart's lines once they've been traced:
-- A name that's typed in one place can't get a second solid-line manager. This doesn't cover a
-  name that's typed twice, under two managers, which is read as two positions.
-- Recording a dotted line changes nobody's manager.
-- Two positions that a traced dotted line joins have a dotted line in the organization. Its
-  direction is only tested.
-
-Only tested:
-- The rest of reading: words, boxes and pages, tracing lines and telling dotted from solid, that a
-  continuation joins the right position and counts once, and that no name is dropped in silence.
-  Generated charts of up to 26 positions are typed out and read back, whole and damaged. They're
-  centered or left-aligned, with lookalikes, shuffled pages, and dotted lines that cross solid ones.
-- Small generated charts check headers and footers, lost pages, shortened labels, what's in a box,
-  arrowheads, dotted lines that meet, and that no dotted line is dropped in silence. Only examples
-  check dotted lines that stop at a solid one, and which dots belong to a label or a box.
-- That true page references give each team to its own manager, among up to 5 lookalikes on shuffled
-  pages, and that a row of up to 5 boxes hangs by its joints. Tables of cases check the dividers in
-  a label, references in mid-line, and page numbers beside titles.
-- That no letter is taken for part of a line, and no arrowhead for part of a label. Generated labels
-  are typed bare and in boxes, with a line or an arrow at each of their columns.
-- Choosing among lookalikes, and so both rules for labels that repeat. The first is tried on
-  generated charts of up to 120 positions, and the second against every pairing of charts of up to 7.
-- Steps 3 and 4, against a slow model. That a new label moves nobody is tried on generated charts of
-  up to 120 positions, that an intact team is at most one move on up to 30, and that a pair is one
-  position for the rules on repeated labels on up to 7.
-- The list and the dotted lines that `--filled-only` leaves, and their notes, against a slow model.
-  Only examples check its numbers for a team that moves.
-- All the printed text. Tests read the list and the report of generated reorganizations back, and
-  compare them with a slow model, including "intact", "rearranged", "gaining" and "A whole team".
-  They also follow the report's words, even where labels repeat or change, and get the proposed chart.
-
-test/large.sh compares two charts of 51,001 positions on 2,000 pages, which takes about two seconds,
-or four with `--names` when every holder is new.
+src/main.stet is the command. It reads each chart into an `Org` (src/org.stet), and prints it with
+src/listing.stet. For two charts, src/changes.stet finds the changes that the pairs give, and
+src/comparison.stet puts them in words.
+- The top of src/reading/chart.stet gives the stages of reading, in order.
+- The top of src/pairing/matching.stet is a map of how positions are paired.
+- A module's tests are beside it, and the helpers that they share are in src/helpers/. Run
+  `stet prove --thorough` and `stet test --thorough --scripts` to check everything.
